@@ -1,0 +1,39 @@
+// Says which closing is responsible for a wait.
+import ./schedule { Closing, Day }
+
+// Shares out the days between `today` and the last closing among the closings that cause them.
+// `dates` has to be the earliest that work, and no closing may have a day before `today`.
+//
+// It walks forward from today. On each day that it reaches, some closing that's still to come can't
+// be held, or they'd all be. The one whose next day is furthest off is charged for the days until
+// then. A tie goes to the one that closes first, since the others would wait for it anyway.
+pub fn days_added(closings: [Closing], dates: [Day], today: Day) -> List<Int> {
+  var added = List.filled(closings.size, 0), day = today
+  last = dates.last() else return added
+  while day < last {
+    var slowest = 0, furthest = day
+    for at, closing in closings {
+      if dates[at] < day { continue }
+      next = closing.days[closing.days.partition_point(each => each < day)]
+      if next > furthest {
+        slowest = at
+        furthest = next
+      }
+    }
+
+    if furthest == day { panic("the dates weren't the earliest") }
+    added[slowest] += furthest - day
+    day = furthest
+  }
+
+  added
+}
+
+// Returns the first closing that can't follow those before it on any of their days.
+pub fn first_impossible(closings: [Closing]) -> Size? {
+  for at in 0..closings.size {
+    if schedule.earliest(closings[..at + 1]) is none { return at }
+  }
+
+  none
+}
