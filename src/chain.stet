@@ -1,0 +1,135 @@
+// The sales behind one move into the village, and the dates on which they can close. There are no
+// names or prices here, so nothing that's worked out from a Chain can give one away.
+import ./schedule { Allowance, Closing, Day, Days }
+
+pub data Household { id: Int, is_ready: Bool, days: Days, allowance: Allowance }
+pub data OpenSale { id: Int, buyer: Household? }
+pub data ClosedSale { id: Int, buyer_id: Int, on: Day }
+
+// The sales are in the order in which they have to close, so the closed ones come first. Each one's
+// seller is the next one's buyer. The last is the resident's move in, and its seller is the
+// village.
+pub data Chain { id: Int, unit_ready_on: Day, closed: List<ClosedSale>, open: List<OpenSale> }
+
+// ## What a workable plan is
+
+spec fn is_free(household: Household?, day: Day) -> Bool {
+  household is some(it) and it.is_ready and it.days.has(day)
+}
+
+// Whether both sides of an open sale can close it on this day, and the day hasn't passed.
+pub spec fn Chain.suits(self, at: Int, day: Day, today: Day) -> Bool {
+  0 <= at < @open.size
+    and day >= today
+    and (if @closed.last() is some(sold) { day >= sold.on } else { true })
+    and is_free(@open[at].buyer, day)
+    and if at + 1 < @open.size { is_free(@open[at + 1].buyer, day) } else { day >= @unit_ready_on }
+}
+
+spec fn permits(household: Household?, sold: Day, bought: Day) -> Bool {
+  household is some(it) and it.allowance.permits(sold, bought)
+}
+
+// Whether the open sales can close on these dates.
+pub spec fn Chain.works_on(self, dates: [Day], today: Day) -> Bool {
+  dates.size == @open.size
+    and every at in 0..dates.size { @suits(at, dates[at], today) }
+    and every at in 1..dates.size { permits(@open[at].buyer, dates[at - 1], dates[at]) }
+    and if @closed.last() is some(sold) and dates.size > 0 {
+      permits(@open[0].buyer, sold.on, dates[0])
+    } else {
+      true
+    }
+}
+
+// ## Planning
+
+// Returns the days that both lists have.
+fn common_days(some_days: Days, other_days: Days) -> Days {
+  claim every day: Day {
+    result.has(day) == (some_days.has(day) and other_days.has(day))
+  }
+
+  others = Set.of(other_days)
+  some_days.filter(day => others.has(day))
+}
+
+fn days_from(days: Days, first: Day) -> Days {
+  claim every day: Day { result.has(day) == (days.has(day) and day >= first) }
+
+  days.filter(day => day >= first)
+}
+
+fn Chain.days_for(self, at: Size, today: Day) -> Days {
+  require at < @open.size
+  claim every day: Day { result.has(day) == @suits(at, day, today) }
+
+  buyer = @open[at].buyer else return []
+  if not buyer.is_ready { return [] }
+
+  // A sale can be dated after today, if the clock or the time zone has been put back since.
+  days = days_from(buyer.days, max(today, @closed.last()?.on else today))
+  if at + 1 == @open.size { return days_from(days, @unit_ready_on) }
+  seller = @open[at + 1].buyer else return []
+  if seller.is_ready { common_days(days, seller.days) } else { [] }
+}
+
+// Returns a Closing for each open sale.
+pub fn Chain.closings(self, today: Day) -> List<Closing> {
+  claim result.size == @open.size
+  claim every at in 0..result.size {
+    every day: Day { result[at].days.has(day) == @suits(at, day, today) }
+  }
+
+  claim every at in 0..result.size {
+    if @open[at].buyer is some(buyer) { result[at].buyer == buyer.allowance }
+  }
+
+  List.filled_by(@open.size, at => Closing {
+    days: @days_for(at, today),
+    buyer: @open[at].buyer?.allowance else Allowance {},
+  })
+}
+
+// The day on which the first open sale's buyer sold its home, if a household is between homes.
+pub fn Chain.between_homes_since(self) -> Day? {
+  if @open.is_empty() { none } else { @closed.last()?.on }
+}
+
+// Returns the earliest date for each open sale, or none if no dates work.
+pub fn Chain.plan(self, today: Day) -> List<Day>? {
+  claim if result is some(dates) { @works_on(dates, today) }
+  claim every other: List<Day> {
+    if @works_on(other, today) {
+      result is some(dates) and every at in 0..dates.size { dates[at] <= other[at] }
+    }
+  }
+
+  // No purchase closes before the sale that pays for it, and no buyer is without a home for more
+  // nights than it agreed to.
+  claim if result is some(dates) {
+    every at in 1..dates.size {
+      @open[at].buyer is some(buyer)
+        and 0 <= dates[at] - dates[at - 1] <= buyer.allowance.max_nights
+    }
+  }
+
+  claim if result is some(dates) and dates.size > 0 and @closed.last() is some(sold) {
+    @open[0].buyer is some(buyer) and 0 <= dates[0] - sold.on <= buyer.allowance.max_nights
+  }
+
+  closings = @closings(today)
+  dates = try schedule.earliest(closings)
+
+  // If the earliest dates are too late for a household that has already sold, so are all others.
+  if @between_homes_since() is some(sold) and not closings[0].buyer.permits(sold, dates[0]) {
+    return none
+  }
+
+  dates
+}
+
+// Whether a household has sold its home, and no dates get it into the next one in time.
+pub fn Chain.is_stranded(self, today: Day) -> Bool {
+  @between_homes_since() is not none and @plan(today) is none
+}
