@@ -1,0 +1,48 @@
+import ./chain { Household }
+import ./samples { chain_of, free_on, with_closing }
+
+fn date(day: Day) -> Date? { Date.from_day_number(day) }
+
+fn hold_up_in(buyers: List<Household?>) -> (Int, Reason)? {
+  of(chain_of(buyers), 0).hold_up.map(it => (it.sale_id, it.reason))
+}
+
+fn unready() -> Household { Household { ..free_on([1]), is_ready: false } }
+
+test "a blocked chain names the first sale that can't close, and why" {
+  expect hold_up_in([none, unready()]) == (1, :no_buyer)
+  expect hold_up_in([unready(), unready()]) == (1, :buyer_not_ready)
+  expect hold_up_in([free_on([1]), free_on([1]), unready()]) == (2, :seller_not_ready)
+  expect hold_up_in([free_on([1]), free_on([1]), free_on([2])]) == (2, :no_shared_day)
+  expect hold_up_in([free_on([1]), free_on([1, 2]), free_on([2])]) == (2, :cannot_follow)
+
+  blocked = of(chain_of([none, free_on([1])]), 0)
+  expect blocked.status == :blocked and blocked.move_in_on is none
+  expect blocked.links.map(link => link.progress) == [:no_buyer, :ready]
+}
+
+test "a late household's sale is named, and not the purchase that waits for it" {
+  expect hold_up_in([free_on([1, 9]), free_on([1, 9]), free_on([9]), free_on([1, 9])])
+    == (2, :not_free_sooner)
+}
+
+test "nothing holds up a chain that can close today" {
+  expect hold_up_in([free_on([0]), free_on([0])]) is none
+}
+
+test "the shared date may be later than the earliest dates" {
+  seen = of(chain_of([free_on([1, 9]), free_on([1, 3, 9], 2), free_on([3, 9])]), 0)
+  expect seen.status == :scheduled
+  expect seen.links.map(link => link.earliest_on) == [date(1), date(3), date(3)]
+  expect seen.move_in_on == date(3) and seen.shared_date == date(9)
+}
+
+test "a missed date strands the household that has sold, and the quickest way out is shown" {
+  sold = with_closing(chain_of([free_on([1]), free_on([1, 3, 9], 2)]), 1)
+  expect of(sold, 3).status == :scheduled
+  expect of(sold, 4).status == :stranded and of(sold, 4).move_in_on == date(9)
+  expect of(sold, 10).status == :stranded and of(sold, 10).move_in_on is none
+
+  done = of(with_closing(sold, 9), 20)
+  expect done.status == :complete and done.move_in_on == date(9) and done.hold_up is none
+}
