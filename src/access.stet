@@ -4,9 +4,11 @@
 import json { Json }
 import keys
 import sql { Row }
+import time { Date }
 import server/auth
 import server/http { Staff }
 import server/tables
+import ./schedule { Nights }
 
 // ## Callers
 
@@ -46,6 +48,60 @@ Accounts is tables.OfMember {
   member_column = "id"
 }
 
-pub fn accounts_for_staff(staff: Staff<Text>) -> sql.Writable<Accounts, sql.Everyone> {
+pub type Chains {}
+Chains is tables.Shared { name = "chain" }
+
+pub type Households {}
+
+Households is tables.Shared {
+  name = "household"
+  fixed = ["chain_id"]
+}
+
+pub type Sales {}
+
+Sales is tables.Shared {
+  name = "sale"
+  fixed = ["chain_id", "seller_id"]
+}
+
+// ## What staff reach
+
+pub fn accounts(staff: Staff<Text>) -> sql.Writable<Accounts, sql.Everyone> {
   Accounts.whole().for_staff(staff)
+}
+
+pub fn chains(_: Staff<Text>) -> sql.Writable<Chains, sql.Everyone> { Chains.rows() }
+
+pub fn households(_: Staff<Text>) -> sql.Writable<Households, sql.Everyone> { Households.rows() }
+
+pub fn sales(_: Staff<Text>) -> sql.Writable<Sales, sql.Everyone> { Sales.rows() }
+
+// ## What planning reaches
+
+// A sale and its buyer. These are read on behalf of anyone in the chain, so never add a name, an
+// address or a price.
+pub data SaleFacts is Row {
+  id: Int,
+  chain_id: Int,
+  unit_ready_on: Date,
+  closed_on: Date?,
+  buyer_id: Int?,
+  is_ready: Bool,
+  available_dates: List<Date>,
+  max_nights: Nights,
+  own_nights: Nights,
+}
+
+pub fn sale_facts() -> sql.Rows<SaleFacts> {
+  """
+    select sale.id, sale.chain_id, chain.unit_ready_on, sale.closed_on, sale.buyer_id,
+      coalesce(household.is_ready, false) as is_ready,
+      coalesce(household.available_dates, array[]::date[]) as available_dates,
+      coalesce(household.max_nights, 0) as max_nights,
+      coalesce(household.own_nights, 0) as own_nights
+    from {Sales.rows()}
+    join {Chains.rows()} on chain.id = sale.chain_id
+    left join {Households.rows()} on household.id = sale.buyer_id
+    """
 }

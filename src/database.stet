@@ -21,5 +21,36 @@ pub Migrations is db.Schema {
         insert into account (name, role) values ('admin', 'staff')
         """,
     ),
+    db.step(
+      "create_chain",
+      """
+        create table chain (id bigserial primary key, unit_ready_on date not null);
+
+        create table household (
+          id bigserial primary key,
+          chain_id bigint not null references chain,
+          name text not null,
+          is_ready boolean not null default false,
+          available_dates date[] not null default array[]::date[],
+          max_nights bigint not null default 0,
+          own_nights bigint not null default 0,
+          constraint nights_in_range check (
+            0 <= own_nights and own_nights <= max_nights and max_nights <= 365),
+          unique (chain_id, id));
+
+        create table sale (
+          id bigserial primary key,
+          chain_id bigint not null references chain,
+          property text not null,
+          price_cents bigint,
+          seller_id bigint unique,
+          buyer_id bigint unique,
+          closed_on date,
+          constraint closed_with_buyer check (closed_on is null or buyer_id is not null),
+          foreign key (chain_id, seller_id) references household (chain_id, id),
+          foreign key (chain_id, buyer_id) references household (chain_id, id));
+        create index sale_by_chain on sale (chain_id, id)
+        """,
+    ),
   ]
 }

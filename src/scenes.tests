@@ -2,7 +2,7 @@
 // and clock.
 import json
 import keys { FakeKeys }
-import server/scenarios { TestClient, as_user }
+import server/scenarios { Reply, TestClient, as_user }
 
 const admin_token: Str = "the admin's token for tests"
 
@@ -24,3 +24,46 @@ pub fn add_member(name: Str) -> Member {
   id = staff().post("/accounts", body).int_at("id")
   Member { id, client: with_token(name, staff().post("/accounts/{id}/token", "").text_at("token")) }
 }
+
+// A scene begins on 2027-03-01.
+pub fn march(day: Int) -> Text { "2027-03-{day.zero_pad(2)}" }
+
+pub fn add_chain(resident: Str) -> Reply {
+  body = json.object()
+    .put("resident", resident)
+    .put("home_to_sell", "{resident}'s house")
+    .put("unit", "{resident}'s cottage")
+    .put("unit_ready_on", march(1))
+    .put("price_cents", 11_100_000)
+  staff().post("/chains", body.finish())
+}
+
+pub fn add_buyer(sale_id: Int, name: Str, price_cents: Int, has_home: Bool) -> Reply {
+  home = if has_home { json.quote("{name}'s house") } else { "null" }
+  body = "\{\"name\":{json.quote(name)},\"price_cents\":{price_cents},\"home_to_sell\":{home}}"
+  staff().post("/sales/{sale_id}/buyer", body)
+}
+
+// A household, with the sale in which it's the buyer.
+pub data Party { id: Int, purchase_id: Int, member: Member }
+
+// Cy has nothing to sell, and buys Bo's house. Bo buys Ann's, and Ann moves into the village.
+pub data Trio { id: Int, ann: Party, bo: Party, cy: Party }
+
+fn party(name: Str, added: Reply, purchase_id: Int) -> Party {
+  Party { id: added.int_at("household_id"), purchase_id, member: add_member(name) }
+}
+
+pub fn add_trio(family: Str = "") -> Trio {
+  ann = add_chain("Ann{family}")
+  bo = add_buyer(ann.int_at("sale_id"), "Bo{family}", 22_200_000, has_home: true)
+  cy = add_buyer(bo.int_at("sale_id"), "Cy{family}", 33_300_000, has_home: false)
+  Trio {
+    id: ann.int_at("id"),
+    ann: party("Ann{family}", ann, ann.int_at("move_in_id")),
+    bo: party("Bo{family}", bo, ann.int_at("sale_id")),
+    cy: party("Cy{family}", cy, bo.int_at("sale_id")),
+  }
+}
+
+pub fn Trio.shown(self) -> Reply { staff().get("/chains/{@id}") }

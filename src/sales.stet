@@ -1,0 +1,126 @@
+// Staff record each resident's move, and the sales that it depends on.
+import error
+import format
+import json { Json }
+import sql { Row }
+import time { Date }
+import server/db { Page, Tx }
+import server/http { Created, Staff }
+import server/owned
+import server/row
+import server/verbs { Verbs }
+import ./access
+import ./views { ChainView }
+
+pub fn add_routes(edit router: http.Router<Text>) {
+  router.change("POST /chains", add_chain)
+  router.query("GET /chains", list_chains)
+  router.query("GET /chains/:id", show_chain)
+  router.change("POST /sales/:id/buyer", add_buyer)
+}
+
+// Real chains seldom have ten. This bounds the work that one request can be made to do.
+const max_sales = 30
+
+type Label = Text where not it.is_blank() and it.char_count() <= 200, "must be 1 to 200 characters"
+type Cents = Int where 0 <= it <= 1_000_000_000_000
+
+data SaleRow is Row { id: Int, chain_id: Int, buyer_id: Int? }
+
+fn insert_household(staff: Staff<Text>, edit tx: Tx, chain_id: Int, name: Str) -> Int {
+  row.required(
+    tx.execute_one<Int>(
+      "insert into {access.households(staff)} (chain_id, name) values ({chain_id}, {name}) returning id"
+    )
+  )
+}
+
+// Records a home that has no buyer yet, and whose sale pays for its seller's purchase.
+fn insert_sale(staff: Staff<Text>, edit tx: Tx, chain_id: Int, seller_id: Int, home: Str) -> Int {
+  count = row.required(
+    tx.one<Int>("select count(*) from {access.sales(staff)} where chain_id = {chain_id}")
+  )
+  if count >= max_sales { fail error.conflict(code: "chain_too_long") }
+  row.required(tx.execute_one<Int>("""
+    insert into {access.sales(staff)} (chain_id, seller_id, property)
+    values ({chain_id}, {seller_id}, {home}) returning id
+    """))
+}
+
+data NewChain is Json {
+  resident: Label,
+  home_to_sell: Label,
+  unit: Label,
+  unit_ready_on: Date,
+  price_cents: Cents? = none,
+}
+
+data AddedChain is Json { id: Int, household_id: Int, move_in_id: Int, sale_id: Int }
+
+fn add_chain(staff: Staff<Text>, edit tx: Tx, new: NewChain) -> Created<AddedChain> {
+  id = row.required(
+    tx.execute_one<Int>(
+      "insert into {access.chains(staff)} (unit_ready_on) values ({new.unit_ready_on}) returning id"
+    )
+  )
+  household_id = insert_household(staff, edit tx, id, new.resident)
+  move_in_id = row.required(tx.execute_one<Int>("""
+    insert into {access.sales(staff)} (chain_id, buyer_id, property, price_cents)
+    values ({id}, {household_id}, {new.unit}, {new.price_cents}) returning id
+    """))
+  sale_id = insert_sale(staff, edit tx, id, household_id, new.home_to_sell)
+  Created(AddedChain { id, household_id, move_in_id, sale_id })
+}
+
+// `home_to_sell` may be null but not left out, or a slip would let the purchase close unpaid for.
+data NewBuyer is Json { name: Label, price_cents: Cents, home_to_sell: Label?? }
+data AddedBuyer { household_id: Int, sale_id: Int? }
+AddedBuyer is Json { writes_null = true }
+
+fn add_buyer(staff: Staff<Text>, edit tx: Tx, id: Int, new: NewBuyer) -> Created<AddedBuyer> {
+  home = error.check_field("home_to_sell", new.home_to_sell, "is needed, but may be null")
+  sale = error.found(tx.find<SaleRow>(access.sales(staff), id))
+  if sale.buyer_id is not none { fail error.conflict(code: "already_has_buyer") }
+  household_id = insert_household(staff, edit tx, sale.chain_id, new.name)
+  tx.must_change("""
+    update {access.sales(staff)} set buyer_id = {household_id}, price_cents = {new.price_cents}
+    where id = {id}
+    """)
+
+  var sale_id: Int? = none
+  if home is some(address) {
+    sale_id = insert_sale(staff, edit tx, sale.chain_id, household_id, address)
+  }
+
+  Created(AddedBuyer { household_id, sale_id })
+}
+
+data ChainRow is Row { id: Int, unit_ready_on: Date }
+data HouseholdRow is Json, Row { id: Int, name: Text }
+
+data StaffView is Json {
+  id: Int,
+  unit_ready_on: Date,
+  households: List<HouseholdRow>,
+  chain: format.Flat<ChainView>,
+}
+
+fn staff_view(staff: Staff<Text>, edit tx: Tx, found: ChainRow) -> StaffView {
+  households = tx.all<HouseholdRow>(
+    "select * from {access.households(staff)} where chain_id = {found.id} order by id desc"
+  )
+  chain = format.Flat(views.of_chain(edit tx, found.id, access.sales(staff).read_only()))
+  StaffView { id: found.id, unit_ready_on: found.unit_ready_on, households, chain }
+}
+
+fn show_chain(staff: Staff<Text>, edit tx: Tx, id: Int) -> StaffView {
+  found = error.found(tx.find<ChainRow>(access.chains(staff), id))
+  staff_view(staff, edit tx, found)
+}
+
+fn list_chains(staff: Staff<Text>, edit tx: Tx, paging: owned.Wanted<50>) -> Page<StaffView> {
+  page = tx.page<ChainRow>(access.chains(staff), "id", paging.page())
+  var items = List<StaffView>()
+  for found in page.items { items.push(staff_view(staff, edit tx, found)) }
+  Page { items, next: page.next }
+}
