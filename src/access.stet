@@ -6,7 +6,7 @@ import keys
 import sql { Row }
 import time { Date }
 import server/auth
-import server/http { Staff }
+import server/http { SignedIn, Staff }
 import server/tables
 import ./schedule { Nights }
 
@@ -65,6 +65,14 @@ Sales is tables.Shared {
   fixed = ["chain_id", "seller_id"]
 }
 
+// Which accounts speak for which households. An agent may speak for several.
+pub type Speakers {}
+
+Speakers is tables.OfMember {
+  name = "speaker"
+  member_column = "account_id"
+}
+
 // ## What staff reach
 
 pub fn accounts(staff: Staff<Text>) -> sql.Writable<Accounts, sql.Everyone> {
@@ -76,6 +84,27 @@ pub fn chains(_: Staff<Text>) -> sql.Writable<Chains, sql.Everyone> { Chains.row
 pub fn households(_: Staff<Text>) -> sql.Writable<Households, sql.Everyone> { Households.rows() }
 
 pub fn sales(_: Staff<Text>) -> sql.Writable<Sales, sql.Everyone> { Sales.rows() }
+
+pub fn speakers(staff: Staff<Text>) -> sql.Writable<Speakers, sql.Everyone> {
+  Speakers.whole().for_staff(staff)
+}
+
+// ## What a member reaches
+
+pub fn own_households(member: SignedIn<Text>) -> sql.Writable<Households, sql.Everyone> {
+  Households.rows()
+    .where("id in (select speaker.household_id from {Speakers.readable(member.owner())})")
+}
+
+// The household's own sale and purchase, if the member speaks for it.
+pub fn own_sales(member: SignedIn<Text>, household_id: Int) -> sql.Rows<Sales> {
+  Sales.rows()
+    .where("{household_id} in (seller_id, buyer_id)")
+    .where(
+      "{household_id} in (select speaker.household_id from {Speakers.readable(member.owner())})"
+    )
+    .read_only()
+}
 
 // ## What planning reaches
 

@@ -52,5 +52,15 @@ pub Migrations is db.Schema {
         create index sale_by_chain on sale (chain_id, id)
         """,
     ),
+    db.step(
+      "create_speaker",
+      """
+        create table speaker (
+          household_id bigint not null references household on delete cascade,
+          account_id bigint not null references account,
+          primary key (account_id, household_id));
+        create index speaker_by_household on speaker (household_id)
+        """,
+    ),
   ]
 }

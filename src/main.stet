@@ -12,11 +12,13 @@ import ./access { Role }
 import ./accounts
 import ./calendar
 import ./database
+import ./households
 import ./sales
 
 fn add_routes(edit router: http.Router<Text>) {
   accounts.add_routes(edit router)
   sales.add_routes(edit router)
+  households.add_routes(edit router)
   router.health("/healthz", () => true)
 }
 

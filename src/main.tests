@@ -1,8 +1,8 @@
 import tasks
 import server/db { Schema }
-import server/scenarios { anonymous }
+import server/scenarios { anonymous, kill, move_clock, start }
 import server/test_db
-import ./scenes { add_buyer, add_chain, add_member, add_trio, staff }
+import ./scenes { add_buyer, add_chain, add_member, add_trio, march, staff }
 
 with scenarios
 with Keys, KeyChecks = scenes.fake_keys()
@@ -75,5 +75,105 @@ test "a retry doesn't record a resident twice, even if a reply is lost" {
     _ = simulate(only: [:lost_reply], () => client.post("/chains", body))
     expect client.post("/chains", body).status() == 201
     expect staff().get("/chains").int_at("items.size") == 1
+  })
+}
+
+// ## Households
+
+test "a chain gets its dates once every household is ready" {
+  with_server(() => {
+    trio = add_trio()
+    trio.ann.is_free_on([5, 12, 19])
+    trio.cy.is_free_on([5, 12, 19])
+    expect trio.shown().text_at("hold_up.reason") == "seller_not_ready"
+
+    trio.bo.is_free_on([12, 19])
+    var shown = trio.shown()
+    expect shown.text_at("status") == "scheduled" and shown.text_at("shared_date") == march(12)
+    for at in 0..3 { expect shown.text_at("sales.{at}.earliest_on") == march(12) }
+    expect shown.text_at("hold_up.property") == "Bo's house"
+    expect shown.int_at("sales.0.days_added") == 11
+
+    trio.bo.is_free_on([5, 12], max_nights: 7, own_nights: 7)
+    trio.ann.is_free_on([12])
+    shown = trio.ann.shown()
+    expect shown.text_at("chain.sales.0.earliest_on") == march(5)
+    expect shown.text_at("chain.move_in_on") == march(12)
+    expect shown.text_at("chain.hold_up.property") == "Ann's house"
+  })
+}
+
+test "a date passes at the village's midnight" {
+  with_server(() => {
+    trio = add_trio()
+    for party in [trio.ann, trio.bo, trio.cy] { party.is_free_on([1, 8]) }
+    move_clock(17h)  // It's now 02:00 UTC on the 2nd.
+    expect trio.shown().text_at("move_in_on") == march(8)
+    kill()
+    start(["TIME_ZONE=America/Chicago"])
+    expect trio.shown().text_at("move_in_on") == march(1)
+  })
+}
+
+test "a household sees other links' progress, without names or prices" {
+  with_server(() => {
+    trio = add_trio()
+    var seen = trio.cy.shown()
+    expect seen.int_at("chain.sales.size") == 3
+    expect seen.text_at("chain.sales.2.progress") == "buyer_not_ready"
+    expect seen.int_at("chain.sales.0.details.price_cents") == 33_300_000
+    for secret in ["Ann", "22200000", "11100000"] { expect not seen.contains(secret) }
+
+    seen = trio.ann.shown()
+    expect seen.int_at("chain.hold_up.sale_id") == trio.cy.purchase_id
+    expect seen.int_at("chain.sales.1.details.price_cents") == 22_200_000
+    for secret in ["Bo", "Cy", "33300000"] { expect not seen.body.contains(secret) }
+  })
+}
+
+test "only a household's own accounts speak for it, and only until they're removed" {
+  with_server(() => {
+    (trio, agent) = (add_trio(), add_member("agent"))
+    (path, ready) = ("/households/{trio.bo.id}", `{"is_ready":true}`)
+    for other in [trio.ann.member.client, agent.client, staff()] {
+      expect other.get(path).status() == 404 and other.patch("{path}/terms", ready).status() == 404
+    }
+
+    expect agent.client.put("{path}/accounts/{agent.id}", "").status() == 403
+    expect staff().put("{path}/accounts/1", "").text_at("code") == "not_a_member"
+    expect staff().put("{path}/accounts/{agent.id}", "").status() == 204
+    expect trio.shown().int_at("households.1.account_ids.1") == agent.id
+    expect agent.client.get("/households").json_at("items") == `[{"id":2,"name":"Bo"}]`
+    expect agent.client.patch("{path}/terms", ready).status() == 200
+
+    expect staff().delete("{path}/accounts/{agent.id}").status() == 204
+    expect agent.client.get(path).status() == 404
+    expect agent.client.patch("{path}/terms", ready).status() == 404
+  })
+}
+
+test "changes to different terms at the same time are all kept" {
+  with_server(() => {
+    bo = add_trio().bo
+    changes = [
+      `{"is_ready":true}`,
+      `{"max_nights":4}`,
+      `{"available_dates":["2027-03-09","2027-03-02","2027-03-09"]}`,
+    ]
+    expect tasks.map_index(3, i => bo.says(changes[i]).status()) == [200, 200, 200]
+    expect bo.shown().json_at("terms")
+      == `{"is_ready":true,"available_dates":["2027-03-02","2027-03-09"],"max_nights":4,"own_nights":0}`
+  })
+}
+
+test "terms that make no sense are refused" {
+  with_server(() => {
+    bo = add_trio().bo
+    expect bo.says(`{"own_nights":1}`).status() == 400
+    expect bo.says(`{"max_nights":-1}`).status() == 400
+    expect bo.says(`{"max_nights":366}`).status() == 400
+    expect bo.says(`{"available_dates":["2027-02-30"]}`).status() == 400
+    expect bo.says(`{"available_dates":["9999-12-31","0001-01-01"]}`).status() == 200
+    expect bo.says(`{"available_dates":["0000-01-01"]}`).status() == 400
   })
 }

@@ -10,6 +10,7 @@ import server/owned
 import server/row
 import server/verbs { Verbs }
 import ./access
+import ./households { Terms }
 import ./views { ChainView }
 
 pub fn add_routes(edit router: http.Router<Text>) {
@@ -96,7 +97,7 @@ fn add_buyer(staff: Staff<Text>, edit tx: Tx, id: Int, new: NewBuyer) -> Created
 }
 
 data ChainRow is Row { id: Int, unit_ready_on: Date }
-data HouseholdRow is Json, Row { id: Int, name: Text }
+data HouseholdRow is Json, Row { id: Int, name: Text, terms: Terms, account_ids: List<Int> }
 
 data StaffView is Json {
   id: Int,
@@ -106,11 +107,14 @@ data StaffView is Json {
 }
 
 fn staff_view(staff: Staff<Text>, edit tx: Tx, found: ChainRow) -> StaffView {
-  households = tx.all<HouseholdRow>(
-    "select * from {access.households(staff)} where chain_id = {found.id} order by id desc"
-  )
+  parties = tx.all<HouseholdRow>("""
+    select *, array(
+      select speaker.account_id from {access.speakers(staff)}
+      where speaker.household_id = household.id order by speaker.account_id) as account_ids
+    from {access.households(staff)} where chain_id = {found.id} order by id desc
+    """)
   chain = format.Flat(views.of_chain(edit tx, found.id, access.sales(staff).read_only()))
-  StaffView { id: found.id, unit_ready_on: found.unit_ready_on, households, chain }
+  StaffView { id: found.id, unit_ready_on: found.unit_ready_on, households: parties, chain }
 }
 
 fn show_chain(staff: Staff<Text>, edit tx: Tx, id: Int) -> StaffView {

@@ -51,7 +51,9 @@ pub data Party { id: Int, purchase_id: Int, member: Member }
 pub data Trio { id: Int, ann: Party, bo: Party, cy: Party }
 
 fn party(name: Str, added: Reply, purchase_id: Int) -> Party {
-  Party { id: added.int_at("household_id"), purchase_id, member: add_member(name) }
+  (id, member) = (added.int_at("household_id"), add_member(name))
+  expect staff().put("/households/{id}/accounts/{member.id}", "").status() == 204
+  Party { id, purchase_id, member }
 }
 
 pub fn add_trio(family: Str = "") -> Trio {
@@ -67,3 +69,19 @@ pub fn add_trio(family: Str = "") -> Trio {
 }
 
 pub fn Trio.shown(self) -> Reply { staff().get("/chains/{@id}") }
+
+pub fn Party.shown(self) -> Reply { @member.client.get("/households/{@id}") }
+
+pub fn Party.says(self, changes: Str) -> Reply {
+  @member.client.patch("/households/{@id}/terms", changes)
+}
+
+// Says that the household is ready on these days of March.
+pub fn Party.is_free_on(self, days: [Int], max_nights: Int = 0, own_nights: Int = 0) {
+  terms = json.object()
+    .put("is_ready", true)
+    .put("available_dates", days.map(day => march(day)))
+    .put("max_nights", max_nights)
+    .put("own_nights", own_nights)
+  expect @says(terms.finish()).status() == 200
+}
