@@ -133,3 +133,46 @@ pub fn Chain.plan(self, today: Day) -> List<Day>? {
 pub fn Chain.is_stranded(self, today: Day) -> Bool {
   @between_homes_since() is not none and @plan(today) is none
 }
+
+// ## Closing
+
+pub type CloseRefusal =
+  | already_closed
+  | paying_sale_not_closed
+  | date_in_future
+  | date_not_available
+  | would_strand
+
+// Records that a sale closed. It's judged as of its own day, so it can be recorded late. A buyer
+// that's past its agreed nights may always close, since that's what gives it a home.
+pub fn Chain.close(edit self, sale_id: Int, on: Day, today: Day) {
+  claim if fails { self == old self }
+  claim if succeeds {
+    (old @open).first() is some(sale)
+      and sale.id == sale_id
+      and @open == (old @open)[1..]
+      and @closed.last() is some(sold)
+      and sold.on == on
+      and on <= today
+      and (old self).suits(0, on, on)
+  }
+
+  // The sale that pays for it has closed, and not on a later day.
+  claim if succeeds and (old @closed).last() is some(paying) { paying.on <= on }
+
+  // Its seller, and everyone after them, can still move within the nights that they agreed to.
+  claim if succeeds and not @open.is_empty() { @plan(on) is not none }
+
+  at = @open.find_where(sale => sale.id == sale_id) else fail CloseRefusal.already_closed
+  if at > 0 or (@closed.last() is some(paying) and on < paying.on) {
+    fail CloseRefusal.paying_sale_not_closed
+  }
+
+  if on > today { fail CloseRefusal.date_in_future }
+  if not @days_for(0, on).has(on) { fail CloseRefusal.date_not_available }
+  buyer = @open[0].buyer else panic("a sale with no buyer has no days")
+  sold = ClosedSale { id: sale_id, buyer_id: buyer.id, on }
+  after = Chain { ..copy self, closed: @closed + [sold], open: copy @open[1..] }
+  if after.is_stranded(on) { fail CloseRefusal.would_strand }
+  self = after
+}

@@ -27,3 +27,31 @@ test "a household's nights count from the day it sold" {
   expect sold.plan(5) is none and sold.is_stranded(5)
   expect not with_closing(sold, 4).is_stranded(5)
 }
+
+test "a sale closes in its turn, on a day that suits it and leaves its seller a way to move" {
+  var two = chain_of([free_on([1, 2, 3, 4]), free_on([1, 2, 4], 2)])
+  two.unit_ready_on = 4
+  expect two.close(2, 4, 4) fails :paying_sale_not_closed
+  expect two.close(1, 2, 1) fails :date_in_future
+  expect two.close(1, 3, 3) fails :date_not_available
+  expect two.close(1, 1, 1) fails :would_strand
+
+  two.close(1, 2, 3)
+  expect two.close(1, 2, 3) fails :already_closed
+  expect two.close(2, 1, 4) fails :paying_sale_not_closed
+  expect two.close(2, 2, 4) fails :date_not_available
+  two.close(2, 4, 4)
+  expect two.open.is_empty() and two.closed.map(sale => sale.on) == [2, 4]
+}
+
+type Small = Int where 0 <= it <= 6
+
+test "every sale can be closed on its planned date" (buyers: List<(List<Small>, Small)>) {
+  var planned =
+    chain_of(buyers.map(((days, nights)) => some(free_on(days.map(day => Day(day)) + [7], nights))))
+  dates = planned.plan(0) else panic("day 7 suits everyone")
+  for at, on in dates {
+    expect planned.plan(on) == copy dates[at..]
+    planned.close(at + 1, on, on)
+  }
+}

@@ -1,5 +1,6 @@
 // The tables.
 import server/db
+import server/db_rules
 import server/idempotency_sql
 
 pub type Migrations {}
@@ -60,6 +61,16 @@ pub Migrations is db.Schema {
           account_id bigint not null references account,
           primary key (account_id, household_id));
         create index speaker_by_household on speaker (household_id)
+        """,
+    ),
+    db_rules.always(
+      "purchase_follows_sale",
+      "sale",
+      """
+        closed_on is null or not exists (
+          select 1 from sale paying
+          where paying.seller_id = sale.buyer_id
+            and (paying.closed_on is null or paying.closed_on > sale.closed_on))
         """,
     ),
   ]

@@ -8,6 +8,7 @@ import server/http { SignedIn, Staff }
 import server/owned
 import server/verbs { Verbs }
 import ./access { Role }
+import ./records
 import ./schedule { Nights }
 import ./views { ChainView }
 
@@ -78,6 +79,9 @@ fn change_terms(member: SignedIn<Text>, edit tx: Tx, id: Int, patch: http.Patch<
   }
 
   terms.available_dates = Set.of(terms.available_dates).keys().sorted()
-  tx.save(access.own_households(member), own, HouseholdRow { ..copy own, terms })
+  records.change(edit tx, own.chain_id, same => {
+    same.save(access.own_households(member), own, HouseholdRow { ..copy own, terms })
+  })
+
   terms
 }

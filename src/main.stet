@@ -11,6 +11,7 @@ import server/http
 import ./access { Role }
 import ./accounts
 import ./calendar
+import ./closings
 import ./database
 import ./households
 import ./sales
@@ -19,6 +20,7 @@ fn add_routes(edit router: http.Router<Text>) {
   accounts.add_routes(edit router)
   sales.add_routes(edit router)
   households.add_routes(edit router)
+  closings.add_routes(edit router)
   router.health("/healthz", () => true)
 }
 

@@ -1,8 +1,8 @@
 import tasks
 import server/db { Schema }
-import server/scenarios { anonymous, kill, move_clock, start }
+import server/scenarios { anonymous, day, kill, move_clock, start }
 import server/test_db
-import ./scenes { add_buyer, add_chain, add_member, add_trio, march, staff }
+import ./scenes { add_buyer, add_chain, add_member, add_trio, add_trio_under_way, march, staff }
 
 with scenarios
 with Keys, KeyChecks = scenes.fake_keys()
@@ -175,5 +175,101 @@ test "terms that make no sense are refused" {
     expect bo.says(`{"available_dates":["2027-02-30"]}`).status() == 400
     expect bo.says(`{"available_dates":["9999-12-31","0001-01-01"]}`).status() == 200
     expect bo.says(`{"available_dates":["0000-01-01"]}`).status() == 400
+  })
+}
+
+// ## Closings
+
+test "sales are recorded in order, even days after they closed" {
+  with_server(() => {
+    trio = add_trio()
+    for party in [trio.ann, trio.bo, trio.cy] { party.is_free_on([5]) }
+    expect trio.cy.buys_on(5).text_at("code") == "date_in_future"
+    move_clock(day * 7)
+    expect trio.ann.buys_on(5).text_at("code") == "paying_sale_not_closed"
+    for party in [trio.cy, trio.bo, trio.ann] { expect party.buys_on(5).status() == 204 }
+    expect trio.shown().text_at("status") == "complete"
+    expect trio.shown().text_at("move_in_on") == march(5)
+  })
+}
+
+test "a sale can't close while its seller has nowhere to go" {
+  with_server(() => {
+    trio = add_trio()
+    for party in [trio.bo, trio.cy] { party.is_free_on([1], max_nights: 30, own_nights: 30) }
+    expect trio.cy.buys_on(1).text_at("code") == "would_strand"
+  })
+}
+
+test "once a household has sold, nobody can change terms that it depends on" {
+  with_server(() => {
+    trio = add_trio_under_way()
+    later = `{"available_dates":["2027-03-12"]}`
+    expect trio.ann.says(later).text_at("code") == "would_strand"
+    expect trio.ann.says(`{"is_ready":false}`).text_at("code") == "would_strand"
+    expect trio.bo.says(`{"own_nights":3}`).text_at("code") == "would_strand"
+    expect trio.shown().text_at("move_in_on") == march(5)
+
+    expect trio.bo.says(`{"max_nights":11,"own_nights":11}`).status() == 200
+    expect trio.ann.says(later).status() == 200
+    expect trio.shown().text_at("move_in_on") == march(12)
+  })
+}
+
+test "a closing and a change that would strand its seller can't both happen" {
+  with_server(() => {
+    trio = add_trio()
+    for party in [trio.ann, trio.bo, trio.cy] { party.is_free_on([1]) }
+    statuses = tasks.map_index(2, i => {
+      if i == 0 {
+        trio.cy.buys_on(1).status()
+      } else {
+        trio.ann.says(`{"is_ready":false}`).status()
+      }
+    })
+
+    expect statuses == [204, 409] or statuses == [409, 200]
+    expect trio.shown().text_at("status") != "stranded"
+  })
+}
+
+test "a missed date shows the chain as stranded, and the purchase can still close" {
+  with_server(() => {
+    trio = add_trio_under_way()
+    move_clock(day * 5)
+    expect trio.shown().text_at("status") == "stranded"
+    expect trio.shown().text_at("move_in_on") == march(12)
+    for party in [trio.ann, trio.bo] { party.is_free_on([6]) }
+    expect trio.bo.buys_on(6).status() == 204
+    expect trio.shown().text_at("status") == "scheduled"
+  })
+}
+
+test "only the latest closing can be taken back" {
+  with_server(() => {
+    trio = add_trio_under_way()
+    move_clock(day * 4)
+    expect trio.bo.buys_on(5).status() == 204
+    expect staff().delete("/sales/{trio.cy.purchase_id}/closing").status() == 409
+    expect staff().delete("/sales/{trio.bo.purchase_id}/closing").status() == 204
+    expect trio.shown().text_at("sales.1.progress") == "ready"
+  })
+}
+
+test "the database itself refuses a purchase that closes before its sale" {
+  with_server(() => {
+    _ = add_trio_under_way()
+    with db.Pool = db.new_pool(), db.Db = test_db.of_scene() {
+      expect db.transaction(
+        tx => tx.execute("update sale set closed_on = '2027-03-05' where id = 1")
+      ) fails _
+      expect db.transaction(
+        tx => tx.execute("update sale set closed_on = '2027-02-28' where id = 2")
+      ) fails _
+      db.transaction(tx => tx.execute("update sale set closed_on = '2027-03-01' where id = 2"))
+      expect db.transaction(
+        tx => tx.execute("update sale set closed_on = null where id = 3")
+      ) fails _
+    }
   })
 }

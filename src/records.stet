@@ -1,7 +1,8 @@
-// Loads chains for planning.
+// Loads chains for planning, and checks the changes that are made to them.
 import error
 import server/db { Tx }
 import ./access { SaleFacts }
+import ./calendar
 import ./chain { Chain, ClosedSale, Household, OpenSale }
 import ./schedule { Allowance }
 
@@ -35,4 +36,24 @@ pub fn load(edit tx: Tx, chain_id: Int) -> Chain {
   )
   if rows.is_empty() { fail error.not_found() }
   chain_from(rows)
+}
+
+pub fn load_with_sale(edit tx: Tx, sale_id: Int) -> Chain {
+  chain_id =
+    error.found(tx.one<Int>("select chain_id from {access.sale_facts()} where id = {sale_id}"))
+  load(edit tx, chain_id)
+}
+
+// Makes some writes, and fails the transaction if they take away the way home of a household that
+// has already sold. Any write that can take dates away from a chain has to go through this.
+pub fn change(edit tx: Tx, chain_id: Int, write: fn(edit Tx) fails error.Error) {
+  today = calendar.today()
+  was_stranded = load(edit tx, chain_id).is_stranded(today)
+  write(edit tx)
+  if not was_stranded and load(edit tx, chain_id).is_stranded(today) {
+    fail error.conflict(
+      "That would leave a household that has already sold without a home for longer than it agreed to.",
+      code: "would_strand",
+    )
+  }
 }

@@ -85,3 +85,17 @@ pub fn Party.is_free_on(self, days: [Int], max_nights: Int = 0, own_nights: Int 
     .put("own_nights", own_nights)
   expect @says(terms.finish()).status() == 200
 }
+
+pub fn Party.buys_on(self, day: Int) -> Reply {
+  staff().post("/sales/{@purchase_id}/closing", json.object().put("on", march(day)).finish())
+}
+
+// Bo sells on the 1st, and has agreed to wait for Ann's house until the 5th.
+pub fn add_trio_under_way() -> Trio {
+  trio = add_trio()
+  trio.cy.is_free_on([1])
+  trio.bo.is_free_on([1, 5, 12], max_nights: 4, own_nights: 4)
+  trio.ann.is_free_on([5, 12])
+  expect trio.cy.buys_on(1).status() == 204
+  trio
+}
