@@ -65,6 +65,9 @@ Sales is tables.Shared {
   fixed = ["chain_id", "seller_id"]
 }
 
+pub type Stays {}
+Stays is tables.Shared { name = "guest_stay" }
+
 // Which accounts speak for which households. An agent may speak for several.
 pub type Speakers {}
 
@@ -84,6 +87,8 @@ pub fn chains(_: Staff<Text>) -> sql.Writable<Chains, sql.Everyone> { Chains.row
 pub fn households(_: Staff<Text>) -> sql.Writable<Households, sql.Everyone> { Households.rows() }
 
 pub fn sales(_: Staff<Text>) -> sql.Writable<Sales, sql.Everyone> { Sales.rows() }
+
+pub fn stays(_: Staff<Text>) -> sql.Writable<Stays, sql.Everyone> { Stays.rows() }
 
 pub fn speakers(staff: Staff<Text>) -> sql.Writable<Speakers, sql.Everyone> {
   Speakers.whole().for_staff(staff)
@@ -106,6 +111,12 @@ pub fn own_sales(member: SignedIn<Text>, household_id: Int) -> sql.Rows<Sales> {
     .read_only()
 }
 
+pub fn own_stays(member: SignedIn<Text>) -> sql.Rows<Stays> {
+  Stays.rows()
+    .where("household_id in (select speaker.household_id from {Speakers.readable(member.owner())})")
+    .read_only()
+}
+
 // ## What planning reaches
 
 // A sale and its buyer. These are read on behalf of anyone in the chain, so never add a name, an
@@ -120,6 +131,8 @@ pub data SaleFacts is Row {
   available_dates: List<Date>,
   max_nights: Nights,
   own_nights: Nights,
+  check_in: Date?,
+  check_out: Date?,
 }
 
 pub fn sale_facts() -> sql.Rows<SaleFacts> {
@@ -128,9 +141,11 @@ pub fn sale_facts() -> sql.Rows<SaleFacts> {
       coalesce(household.is_ready, false) as is_ready,
       coalesce(household.available_dates, array[]::date[]) as available_dates,
       coalesce(household.max_nights, 0) as max_nights,
-      coalesce(household.own_nights, 0) as own_nights
+      coalesce(household.own_nights, 0) as own_nights,
+      guest_stay.check_in, guest_stay.check_out
     from {Sales.rows()}
     join {Chains.rows()} on chain.id = sale.chain_id
     left join {Households.rows()} on household.id = sale.buyer_id
+    left join {Stays.rows()} on guest_stay.household_id = sale.buyer_id
     """
 }

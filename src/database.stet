@@ -73,5 +73,17 @@ pub Migrations is db.Schema {
             and (paying.closed_on is null or paying.closed_on > sale.closed_on))
         """,
     ),
+    db.step(
+      "create_guest_stay",
+      """
+        create table guest_stay (
+          household_id bigint primary key references household on delete cascade,
+          check_in date not null unique,
+          check_out date not null,
+          constraint at_least_one_night check (check_in < check_out),
+          constraint one_household_at_a_time
+            exclude using gist (daterange(check_in, check_out) with &&))
+        """,
+    ),
   ]
 }

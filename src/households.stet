@@ -8,6 +8,7 @@ import server/http { SignedIn, Staff }
 import server/owned
 import server/verbs { Verbs }
 import ./access { Role }
+import ./apartment { Stay }
 import ./records
 import ./schedule { Nights }
 import ./views { ChainView }
@@ -57,7 +58,8 @@ pub Terms is Json
 pub Terms is Row
 
 data HouseholdRow is Row { id: Int, chain_id: Int, name: Text, terms: Terms }
-data HouseholdView is Json { id: Int, name: Text, terms: Terms, chain: ChainView }
+data HouseholdView { id: Int, name: Text, terms: Terms, guest_stay: Stay?, chain: ChainView }
+HouseholdView is Json { writes_null = true }
 
 fn list_own(member: SignedIn<Text>, paging: owned.Wanted<100>) -> Page<Named> {
   db.page<Named>(access.own_households(member), "id", paging.page())
@@ -67,7 +69,8 @@ fn list_own(member: SignedIn<Text>, paging: owned.Wanted<100>) -> Page<Named> {
 fn show_own(member: SignedIn<Text>, edit tx: Tx, id: Int) -> HouseholdView {
   own = error.found(tx.find<HouseholdRow>(access.own_households(member), id))
   chain = views.of_chain(edit tx, own.chain_id, access.own_sales(member, id))
-  HouseholdView { id, name: own.name, terms: own.terms, chain }
+  guest_stay = tx.one<Stay>("select * from {access.own_stays(member)} where household_id = {id}")
+  HouseholdView { id, name: own.name, terms: own.terms, guest_stay, chain }
 }
 
 // This is a patch, so that a household and its agent don't overwrite each other's fields.

@@ -10,6 +10,7 @@ import server/db { Db, Tx }
 import server/http
 import ./access { Role }
 import ./accounts
+import ./apartment
 import ./calendar
 import ./closings
 import ./database
@@ -21,6 +22,7 @@ fn add_routes(edit router: http.Router<Text>) {
   sales.add_routes(edit router)
   households.add_routes(edit router)
   closings.add_routes(edit router)
+  apartment.add_routes(edit router)
   router.health("/healthz", () => true)
 }
 

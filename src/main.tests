@@ -2,7 +2,9 @@ import tasks
 import server/db { Schema }
 import server/scenarios { anonymous, day, kill, move_clock, start }
 import server/test_db
-import ./scenes { add_buyer, add_chain, add_member, add_trio, add_trio_under_way, march, staff }
+import ./scenes {
+  add_buyer, add_chain, add_member, add_trio, add_trio_under_way, add_trio_with_gap, march, staff,
+}
 
 with scenarios
 with Keys, KeyChecks = scenes.fake_keys()
@@ -271,5 +273,58 @@ test "the database itself refuses a purchase that closes before its sale" {
         tx => tx.execute("update sale set closed_on = null where id = 3")
       ) fails _
     }
+  })
+}
+
+// ## The guest apartment
+
+test "a stay bridges a household's gap, and can't be taken away once it has sold" {
+  with_server(() => {
+    trio = add_trio_with_gap()
+    path = "/households/{trio.bo.id}/guest-stay"
+    expect trio.shown().text_at("hold_up.reason") == "cannot_follow"
+    expect trio.bo.is_lent(5, 5).status() == 400
+    expect trio.bo.is_lent(1, 9).text_at("code") == "more_nights_than_agreed"
+    expect trio.bo.is_lent(1, 5).status() == 204
+    expect trio.shown().text_at("move_in_on") == march(5)
+    expect trio.bo.shown().text_at("guest_stay.check_out") == march(5)
+    expect trio.ann.shown().json_at("guest_stay") == "null"
+
+    expect trio.cy.buys_on(1).status() == 204
+    expect staff().delete(path).text_at("code") == "would_strand"
+    expect trio.bo.is_lent(1, 4).text_at("code") == "would_strand"
+    expect trio.bo.is_lent(1, 7).status() == 204
+
+    move_clock(day * 4)
+    expect trio.bo.buys_on(5).status() == 204
+    expect staff().delete(path).status() == 204 and staff().delete(path).status() == 404
+  })
+}
+
+test "stays may meet, but not overlap" {
+  with_server(() => {
+    (first, second) = (add_trio_with_gap("a").bo, add_trio_with_gap("b").bo)
+    expect first.is_lent(3, 6).status() == 204
+    for (check_in, check_out) in [(1, 4), (5, 8), (4, 5), (2, 7)] {
+      expect second.is_lent(check_in, check_out).text_at("code") == "apartment_taken"
+    }
+
+    expect second.is_lent(6, 8).status() == 204 and second.is_lent(1, 3).status() == 204
+    listed = staff().get("/guest-apartment/stays")
+    expect listed.int_at("items.size") == 2 and listed.int_at("items.0.household_id") == second.id
+
+    with db.Pool = db.new_pool(), db.Db = test_db.of_scene() {
+      expect db.transaction(
+        tx => tx.execute("update guest_stay set check_out = '2027-03-06'")
+      ) fails _
+    }
+  })
+}
+
+test "when two households are lent the apartment at once, only one gets it" {
+  with_server(() => {
+    guests = [add_trio_with_gap("a").bo, add_trio_with_gap("b").bo]
+    expect tasks.map_index(2, i => guests[i].is_lent(1 + i, 5).status()).sorted() == [204, 409]
+    expect staff().get("/guest-apartment/stays").int_at("items.size") == 1
   })
 }

@@ -4,14 +4,22 @@ import server/db { Tx }
 import ./access { SaleFacts }
 import ./calendar
 import ./chain { Chain, ClosedSale, Household, OpenSale }
-import ./schedule { Allowance }
+import ./schedule { Allowance, Span }
+
+fn stay_in(row: SaleFacts) -> Span? {
+  Span { from: (try row.check_in).day_number(), until: (try row.check_out).day_number() }
+}
 
 fn buyer_in(row: SaleFacts) -> Household? {
   Household {
     id: try row.buyer_id,
     is_ready: row.is_ready,
     days: row.available_dates.map(date => date.day_number()).sorted(),
-    allowance: Allowance { max_nights: row.max_nights, own_nights: row.own_nights },
+    allowance: Allowance {
+      max_nights: row.max_nights,
+      own_nights: row.own_nights,
+      stay: stay_in(row),
+    },
   }
 }
 

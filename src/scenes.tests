@@ -99,3 +99,17 @@ pub fn add_trio_under_way() -> Trio {
   expect trio.cy.buys_on(1).status() == 204
   trio
 }
+
+pub fn Party.is_lent(self, check_in: Int, check_out: Int) -> Reply {
+  stay = json.object().put("check_in", march(check_in)).put("check_out", march(check_out))
+  staff().put("/households/{@id}/guest-stay", stay.finish())
+}
+
+// Cy can only close on the 1st and Ann on the 5th, and Bo has nowhere to stay in between.
+pub fn add_trio_with_gap(family: Str = "") -> Trio {
+  trio = add_trio(family)
+  trio.cy.is_free_on([1])
+  trio.bo.is_free_on([1, 5], max_nights: 7)
+  trio.ann.is_free_on([5])
+  trio
+}
