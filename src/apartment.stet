@@ -9,12 +9,14 @@ import server/owned
 import server/verbs { Verbs }
 import ./access
 import ./calendar
-import ./lending
+import ./chain { Chain }
+import ./lending { Booking, Offer }
 import ./records
-import ./schedule { Span }
+import ./schedule { Day, Span }
 
 pub fn add_routes(edit router: http.Router<Text>) {
   router.read("GET /guest-apartment/stays", list_stays)
+  router.read("GET /guest-apartment/offers", list_offers)
   router.change("PUT /households/:id/guest-stay", lend)
   router.change("DELETE /households/:id/guest-stay", release)
 }
@@ -28,11 +30,14 @@ fn Stay.span(self) -> Span {
   Span { from: @check_in.day_number(), until: @check_out.day_number() }
 }
 
-data ListedStay is Json, Row { household_id: Int, check_in: Date, check_out: Date }
+data ListedStay is Json, Row { household_id: Int, stay: Stay }
+
+fn stays_since(staff: Staff<Text>, day: Day) -> sql.Rows<access.Stays> {
+  access.stays(staff).where("check_out >= {Date.from_day_number(day)}").read_only()
+}
 
 fn list_stays(staff: Staff<Text>, paging: owned.Wanted<100>) -> Page<ListedStay> {
-  today = Date.from_day_number(calendar.today())
-  db.page<ListedStay>(access.stays(staff).where("check_out >= {today}"), "check_in", paging.page())
+  db.page<ListedStay>(stays_since(staff, calendar.today()), "check_in", paging.page())
 }
 
 fn chain_id_of(staff: Staff<Text>, edit tx: Tx, household_id: Int) -> Int {
@@ -71,4 +76,56 @@ fn release(staff: Staff<Text>, edit tx: Tx, id: Int) {
   records.change(edit tx, chain_id_of(staff, edit tx, id), same => {
     same.must_change("delete from {access.stays(staff)} where household_id = {id}")
   })
+}
+
+// ## Where lending would help
+
+data OfferView {
+  chain_id: Int,
+  household_id: Int,
+  stay: Stay,
+  moves_freed: Int,
+  move_in_on: Date,
+  days_saved: Int?,
+}
+
+OfferView is Json { writes_null = true }
+
+data Offers is Json { items: List<OfferView> }
+
+fn view_of(offer: Offer) -> OfferView {
+  OfferView {
+    chain_id: offer.chain_id,
+    household_id: offer.household_id,
+    stay: Stay {
+      check_in: Date.from_day_number(offer.stay.from),
+      check_out: Date.from_day_number(offer.stay.until),
+    },
+    moves_freed: offer.moves_freed,
+    move_in_on: Date.from_day_number(offer.move_in_on),
+    days_saved: offer.days_saved,
+  }
+}
+
+fn unfinished_chains(staff: Staff<Text>, edit tx: Tx) -> List<Chain> {
+  ids = tx.all<Int>(
+    "select distinct chain_id from {access.sales(staff)} where closed_on is null order by chain_id"
+  )
+  var chains = List<Chain>()
+  for id in ids { chains.push(records.load(edit tx, id)) }
+  chains
+}
+
+fn list_offers(staff: Staff<Text>, request: http.Request) -> Offers {
+  today = calendar.today()
+  (chains, stays) = db.snapshot(
+    tx => (
+      unfinished_chains(staff, edit tx),
+      tx.all<ListedStay>("select * from {stays_since(staff, today)}"),
+    )
+  )
+  bookings = stays.map(it => Booking { household_id: it.household_id, stay: it.stay.span() })
+
+  // This grows with the whole village, so it runs without holding up other requests.
+  Offers { items: request.compute(() => lending.offers(chains, bookings, today)).map(view_of) }
 }

@@ -118,7 +118,11 @@ pub fn Chain.plan(self, today: Day) -> List<Day>? {
     @open[0].buyer is some(buyer) and 0 <= dates[0] - sold.on <= buyer.allowance.max_nights
   }
 
-  closings = @closings(today)
+  @plan_for(@closings(today))
+}
+
+// Like `plan`, for this chain's closings after a change that's being considered.
+pub fn Chain.plan_for(self, closings: [Closing]) -> List<Day>? {
   dates = try schedule.earliest(closings)
 
   // If the earliest dates are too late for a household that has already sold, so are all others.

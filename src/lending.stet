@@ -1,5 +1,5 @@
-// The rules for lending the guest apartment.
-import ./chain { Chain }
+// The rules for lending the guest apartment, and the search for where it would help most.
+import ./chain { Chain, Household }
 import ./schedule { Day, Span }
 
 pub type Refusal = no_gap_to_fill | more_nights_than_agreed | night_has_passed
@@ -21,4 +21,94 @@ pub fn refusal(chain: Chain, household_id: Int, stay: Span, today: Day) -> Refus
   if stay.nights() > allowance.max_nights { return :more_nights_than_agreed }
   if adds_past_night(stay, allowance.stay, today) { return :night_has_passed }
   none
+}
+
+// ## Offers
+
+pub data Booking { household_id: Int, stay: Span }
+
+// What one more loan would do for a chain.
+pub data Offer {
+  chain_id: Int,
+  household_id: Int,
+  stay: Span,
+  moves_freed: Size,
+  move_in_on: Day,
+  days_saved: Int?,  // How much sooner the resident moves in. It's none if she had no date.
+}
+
+const last_day: Day = 2_932_896
+
+// Returns the runs of nights on which nobody else has the apartment. The household's own stay would
+// be replaced, so it counts as free, back to its start if it's still going on.
+fn free_spans(bookings: [Booking], household: Household, today: Day) -> List<Span> {
+  var spans = List<Span>(), from = today
+  if household.allowance.stay is some(own) and own.from < today <= own.until { from = own.from }
+  for booking in bookings {
+    if booking.household_id == household.id { continue }
+    if from < booking.stay.from { spans.push(Span { from, until: booking.stay.from }) }
+    from = max(from, booking.stay.until)
+  }
+
+  spans.push(Span { from, until: last_day })
+  spans
+}
+
+// Counts the moves that get a date, or an earlier one. A change that delays any move frees none.
+fn moves_freed(before: List<Day>?, after: [Day]) -> Size {
+  planned = before else return after.size
+  var freed = 0
+  for at, day in after {
+    if day > planned[at] { return 0 }
+    if day < planned[at] { freed += 1 }
+  }
+
+  freed
+}
+
+// Lower is better. Among equals, a chain that had no dates comes first, and then the resident who
+// gains most, the one who'd move in first, and the shorter stay.
+fn Offer.rank(self) -> (Int, Bool, Int, Int, Int) {
+  (-@moves_freed, @days_saved is not none, -(@days_saved else 0), @move_in_on, @stay.nights())
+}
+
+// Returns the best offer for each of the chain's households that has one.
+fn offers_in(chain: Chain, bookings: [Booking], today: Day) -> List<Offer> {
+  var closings = chain.closings(today), best = List<Offer>()
+  before = chain.plan_for(closings)
+  for at, sale in chain.open {
+    household = sale.buyer else continue
+    if not can_have_gap(chain, at) { continue }
+
+    // Lending more nights never delays a plan, so each free span is tried whole, and then trimmed.
+    var found = List<Offer>()
+    for free in free_spans(bookings, household, today) {
+      closings[at].buyer.stay = free
+      after = chain.plan_for(closings) else continue
+      freed = moves_freed(before, after)
+      if freed == 0 { continue }
+      sold = if at > 0 { after[at - 1] } else { chain.closed[chain.closed.size - 1].on }
+      last = after.size - 1
+      found.push(Offer {
+        chain_id: chain.id,
+        household_id: household.id,
+        stay: free.within(Span { from: sold, until: after[at] }),
+        moves_freed: freed,
+        move_in_on: after[last],
+        days_saved: before.map(dates => dates[last] - after[last]),
+      })
+    }
+
+    closings[at].buyer = household.allowance
+    if found.min_by(offer => offer.rank()) is some(offer) { best.push(offer) }
+  }
+
+  best
+}
+
+// Returns the loans that would free a move, best first. They're alternatives, so two may want the
+// same nights.
+pub fn offers(chains: [Chain], bookings: [Booking], today: Day) -> List<Offer> {
+  in_order = bookings.sorted_by(booking => booking.stay.from)
+  chains.flat_map(chain => offers_in(chain, in_order, today)).sorted_by(offer => offer.rank())
 }

@@ -1,4 +1,4 @@
-import ./chain { Household }
+import random
 import ./samples { chain_of, free_on, with_closing }
 import ./schedule { Allowance, Nights }
 
@@ -23,4 +23,106 @@ test "a stay that has begun can be extended, but not backdated" {
   expect refusal(sold, 2, span(1, 9), 4) == :night_has_passed
   expect refusal(sold, 2, span(2, 9), 5) == :night_has_passed
   expect refusal(sold, 2, span(5, 9), 5) is none
+}
+
+// ## Offers
+
+test "the loan that frees the most moves comes first" {
+  sooner = chain_of([free_on([1, 9]), guest([1, 3, 9], 5), free_on([3, 9])])
+  blocked = Chain { ..chain_of([free_on([1]), guest([1, 3], 5), free_on([3])]), id: 2 }
+  short = Chain { ..chain_of([free_on([1]), guest([1, 3], 5)]), id: 3, unit_ready_on: 3 }
+  unwilling = Chain { ..chain_of([free_on([1]), guest([1, 3], 1), free_on([3])]), id: 4 }
+  found = offers([unwilling, short, sooner, blocked], [], 0)
+  expect found.map(it => (it.chain_id, it.moves_freed, it.days_saved))
+    == [(2, 3, none), (1, 3, 6), (3, 2, none)]
+  expect found.all(it => it.household_id == 2 and it.stay == span(1, 3) and it.move_in_on == 3)
+}
+
+test "an offer fits around the other households' stays" {
+  three = chain_of([free_on([1, 6]), guest([1, 3, 6, 8], 5), free_on([3, 8])])
+  taken = Booking { household_id: 99, stay: span(2, 6) }
+  expect offers([three], [taken], 0).map(it => it.stay) == [span(6, 8)]
+  expect offers([three], [Booking { ..taken, stay: span(2, 7) }], 0).is_empty()
+}
+
+test "a stranded household is offered the nights that it still needs" {
+  sold = with_closing(chain_of([free_on([1]), guest([1, 6], 9, span(1, 4))]), 1)
+  expect offers([sold], [Booking { household_id: 2, stay: span(1, 4) }], 3).map(it => it.stay)
+    == [span(1, 6)]
+}
+
+fn with_stay(take chain: Chain, at: Size, stay: Span) -> Chain {
+  var lent = chain
+  if edit lent.open[at].buyer is some(buyer) { buyer.allowance.stay = stay }
+  lent
+}
+
+fn is_taken(bookings: [Booking], household_id: Int, stay: Span) -> Bool {
+  bookings.any(
+    it => it.household_id != household_id
+      and it.stay.from < stay.until
+      and stay.from < it.stay.until
+  )
+}
+
+// Books the stay as staff would, and counts the moves that are better off. A refusal frees none.
+fn freed_by(chain: Chain, at: Size, stay: Span, bookings: [Booking], today: Day) -> Int {
+  id = chain.open[at].id
+  if refusal(chain, id, stay, today) is not none or is_taken(bookings, id, stay) { return 0 }
+  after = with_stay(chain, at, stay).plan(today) else return 0
+  before = chain.plan(today) else return after.size
+  gains = List.filled_by(after.size, i => before[i] - after[i])
+  if gains.any(gain => gain < 0) { 0 } else { gains.count(gain => gain > 0) }
+}
+
+// Draws a chain over ten days, in which sales have few days each, so that gaps are common.
+fn draw_chain(edit rng: random.Rng) -> Chain {
+  var buyers = List<Household?>(), sale_days = List<Day>()
+  for _ in 0..2 + rng.below(3) {
+    purchase_days = sale_days
+    sale_days = List.filled_by(3, _ => Day(rng.below(10)))
+    nights = Nights(rng.below(8))
+    var buyer = guest(purchase_days + sale_days, nights)
+    buyer.allowance.own_nights = Nights(rng.below(min(nights, 2) + 1))
+    buyers.push(buyer)
+  }
+
+  drawn = chain_of(buyers)
+  if rng.below(3) == 0 { with_closing(drawn, 0) } else { drawn }
+}
+
+test "each offer can be booked, does what it says, and no other stay frees more" {
+  var rng = random.new(1), offer_count = 0
+  for _ in 0..3000 {
+    var drawn = draw_chain(edit rng), bookings = List<Booking>()
+    today = Day(rng.below(3))
+    for _ in 0..rng.below(4) {
+      (at, from) = (rng.below(drawn.open.size + 1), Day(rng.below(9)))
+      stay = span(from, from + 1 + rng.below(3))
+      id = drawn.open.get(at)?.id else (100 + bookings.size)
+      if is_taken(bookings, id, stay) or bookings.any(it => it.household_id == id) { continue }
+      bookings.push(Booking { household_id: id, stay })
+      if at < drawn.open.size { drawn = with_stay(drawn, at, stay) }
+    }
+
+    found = offers([drawn], bookings, today)
+    offer_count += found.size
+    for at, sale in drawn.open {
+      var most = 0
+      for from in 0..10 {
+        for until in from + 1..=10 {
+          most = max(most, freed_by(drawn, at, span(from, until), bookings, today))
+        }
+      }
+
+      offer = found.first_where(it => it.household_id == sale.id)
+      expect (offer?.moves_freed else 0) == most
+      if offer is some(it) {
+        expect freed_by(drawn, at, it.stay, bookings, today) == most
+        expect with_stay(drawn, at, it.stay).plan(today)?.last() == it.move_in_on
+      }
+    }
+  }
+
+  expect offer_count > 300
 }

@@ -328,3 +328,20 @@ test "when two households are lent the apartment at once, only one gets it" {
     expect staff().get("/guest-apartment/stays").int_at("items.size") == 1
   })
 }
+
+test "staff are shown where lending frees the most moves, and can book it" {
+  with_server(() => {
+    (small, large) = (add_trio_with_gap("a"), add_trio_with_gap("b"))
+    small.cy.is_free_on([1, 5])
+    offers = staff().get("/guest-apartment/offers")
+    expect offers.json_at("items.0")
+      == `{"chain_id":2,"household_id":5,"stay":{"check_in":"2027-03-01","check_out":"2027-03-05"},"moves_freed":3,"move_in_on":"2027-03-05","days_saved":null}`
+    expect offers.int_at("items.size") == 2 and offers.int_at("items.1.moves_freed") == 1
+    expect large.bo.member.client.get("/guest-apartment/offers").status() == 403
+
+    path = "/households/{large.bo.id}/guest-stay"
+    expect staff().put(path, offers.json_at("items.0.stay")).status() == 204
+    expect large.shown().text_at("move_in_on") == march(5)
+    expect staff().get("/guest-apartment/offers").int_at("items.size") == 0
+  })
+}
