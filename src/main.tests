@@ -122,7 +122,8 @@ test "a household sees other links' progress, without names or prices" {
     trio = add_trio()
     var seen = trio.cy.shown()
     expect seen.int_at("chain.sales.size") == 3
-    expect seen.text_at("chain.sales.2.progress") == "buyer_not_ready"
+    expect seen.json_at("chain.sales.2")
+      == `{"id":1,"progress":"buyer_not_ready","closed_on":null,"earliest_on":null,"days_added":null,"details":null}`
     expect seen.int_at("chain.sales.0.details.price_cents") == 33_300_000
     for secret in ["Ann", "22200000", "11100000"] { expect not seen.contains(secret) }
 

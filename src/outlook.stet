@@ -1,5 +1,6 @@
 // How a chain stands: each sale's progress and date, and the sale that's holding it up. Everyone in
 // the chain may see this, so it has no names or prices.
+import json { Json }
 import time { Date }
 import ./blame
 import ./chain { Chain }
@@ -26,6 +27,8 @@ pub data Link {
   earliest_on: Date? = none,
   days_added: Int? = none,  // How many days of the resident's wait are down to this sale.
 }
+
+pub Link is Json { writes_null = true }
 
 pub data HoldUp { sale_id: Int, reason: Reason }
 

@@ -19,7 +19,10 @@ SaleRow is Row
 Details is Row
 
 pub data SaleView { link: format.Flat<Link>, details: Details? }
+SaleView is Json { writes_null = true }
+
 pub data HoldUpView { sale_id: Int, reason: Reason, property: Text? }
+HoldUpView is Json { writes_null = true }
 
 pub data ChainView {
   status: Status,
