@@ -40,16 +40,10 @@ fn list_stays(staff: Staff<Text>, paging: owned.Wanted<100>) -> Page<ListedStay>
   db.page<ListedStay>(stays_since(staff, calendar.today()), "check_in", paging.page())
 }
 
-fn chain_id_of(staff: Staff<Text>, edit tx: Tx, household_id: Int) -> Int {
-  error.found(
-    tx.one<Int>("select chain_id from {access.households(staff)} where id = {household_id}")
-  )
-}
-
 // A household has one stay, so this replaces any that it had.
 fn lend(staff: Staff<Text>, edit tx: Tx, id: Int, stay: Stay) {
   if stay.check_out <= stay.check_in { fail error.bad_request("check_out must be after check_in") }
-  chain = records.load(edit tx, chain_id_of(staff, edit tx, id))
+  chain = records.load(edit tx, records.chain_id_of(staff, edit tx, id))
   if lending.refusal(chain, id, stay.span(), calendar.today()) is some(refusal) {
     fail error.conflict(code: "{refusal}")
   }
@@ -73,7 +67,7 @@ fn lend(staff: Staff<Text>, edit tx: Tx, id: Int, stay: Stay) {
 }
 
 fn release(staff: Staff<Text>, edit tx: Tx, id: Int) {
-  records.change(edit tx, chain_id_of(staff, edit tx, id), same => {
+  records.change(edit tx, records.chain_id_of(staff, edit tx, id), same => {
     same.must_change("delete from {access.stays(staff)} where household_id = {id}")
   })
 }

@@ -180,3 +180,11 @@ pub fn Chain.close(edit self, sale_id: Int, on: Day, today: Day) {
   if after.is_stranded(on) { fail CloseRefusal.would_strand }
   self = after
 }
+
+// ## Withdrawing
+
+// Whether an open sale's buyer may be taken out of the chain, with those before it. While a
+// household is between homes, only that household may, and only once its plan has failed.
+pub fn Chain.may_withdraw(self, at: Size, today: Day) -> Bool {
+  @between_homes_since() is none or (at == 0 and @is_stranded(today))
+}

@@ -10,6 +10,7 @@ import server/db { Db, Tx }
 import server/http
 import ./access { Role }
 import ./accounts
+import ./amendments
 import ./apartment
 import ./calendar
 import ./closings
@@ -20,6 +21,7 @@ import ./sales
 fn add_routes(edit router: http.Router<Text>) {
   accounts.add_routes(edit router)
   sales.add_routes(edit router)
+  amendments.add_routes(edit router)
   households.add_routes(edit router)
   closings.add_routes(edit router)
   apartment.add_routes(edit router)

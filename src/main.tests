@@ -346,3 +346,85 @@ test "staff are shown where lending frees the most moves, and can book it" {
     expect staff().get("/guest-apartment/offers").int_at("items.size") == 0
   })
 }
+
+// ## Corrections and withdrawals
+
+test "staff correct names, prices and the unit's date" {
+  with_server(() => {
+    trio = add_trio_under_way()
+    expect staff().patch("/sales/{trio.bo.purchase_id}", `{"price_cents":5}`).status() == 204
+    expect staff().patch("/households/{trio.bo.id}", `{"name":"Beau"}`).status() == 204
+    seen = trio.bo.shown()
+    expect seen.text_at("name") == "Beau" and seen.int_at("chain.sales.1.details.price_cents") == 5
+    expect seen.text_at("chain.sales.1.details.property") == "Ann's house"
+
+    path = "/chains/{trio.id}"
+    expect staff().patch(path, `{"unit_ready_on":"2027-03-05"}`).status() == 204
+    expect staff().patch(path, `{"unit_ready_on":"2027-03-06"}`).text_at("code") == "would_strand"
+    expect trio.shown().text_at("unit_ready_on") == march(5)
+  })
+}
+
+test "a buyer can turn out to need a sale, and then not to" {
+  with_server(() => {
+    (trio, home) = (add_trio_with_gap(), `{"home_to_sell":"Cy's flat"}`)
+    expect trio.bo.is_lent(1, 5).status() == 204
+    expect staff().post("/households/{trio.bo.id}/sale", home).text_at("code") == "already_has_sale"
+    sale_id = staff().post("/households/{trio.cy.id}/sale", home).int_at("sale_id")
+    expect trio.shown().text_at("hold_up.property") == "Cy's flat"
+    expect trio.cy.buys_on(1).text_at("code") == "paying_sale_not_closed"
+
+    expect staff().delete("/sales/{trio.cy.purchase_id}").text_at("code") == "already_has_buyer"
+    expect staff().delete("/sales/{sale_id}").status() == 204
+    expect trio.cy.buys_on(1).status() == 204
+    expect staff().post("/households/{trio.cy.id}/sale", home).text_at("code") == "already_closed"
+  })
+}
+
+test "when a purchase falls through, those behind it leave, and the house can be sold again" {
+  with_server(() => {
+    trio = add_trio()
+    trio.bo.is_free_on([5], max_nights: 7)
+    expect trio.bo.is_lent(2, 5).status() == 204
+    expect staff().delete("/sales/{trio.ann.purchase_id}/buyer").text_at("code") == "is_move_in"
+    expect staff().delete("/sales/{trio.bo.purchase_id}/buyer").status() == 204
+    expect staff().delete("/sales/{trio.bo.purchase_id}/buyer").status() == 404
+    expect trio.bo.shown().status() == 404 and trio.cy.shown().status() == 404
+    expect trio.shown().int_at("sales.size") == 2
+    expect trio.shown().json_at("sales.0.details.price_cents") == "null"
+    expect staff().get("/guest-apartment/stays").int_at("items.size") == 0
+    expect add_buyer(trio.bo.purchase_id, "Di", 1, has_home: false).status() == 201
+
+    expect staff().delete("/chains/{trio.id}").status() == 204
+    expect trio.shown().status() == 404 and trio.ann.shown().status() == 404
+  })
+}
+
+test "a household between homes is only let go once its plan has failed and it has checked out" {
+  with_server(() => {
+    trio = add_trio_with_gap()
+    (buyer, chain) = ("/sales/{trio.bo.purchase_id}/buyer", "/chains/{trio.id}")
+    expect trio.bo.is_lent(1, 8).status() == 204 and trio.cy.buys_on(1).status() == 204
+    expect staff().delete("/sales/{trio.cy.purchase_id}/buyer").text_at("code") == "already_closed"
+    for path in [buyer, chain] {
+      expect staff().delete(path).text_at("code") == "would_strand"
+    }
+
+    move_clock(day * 5)
+    expect staff().delete(chain).text_at("code") == "would_strand"
+    expect staff().delete(buyer).text_at("code") == "in_guest_apartment"
+    move_clock(day * 2)
+    expect staff().delete(buyer).status() == 204
+    expect trio.shown().text_at("hold_up.reason") == "no_buyer"
+  })
+}
+
+test "a complete chain can be deleted" {
+  with_server(() => {
+    trio = add_trio_under_way()
+    move_clock(day * 4)
+    for party in [trio.bo, trio.ann] { expect party.buys_on(5).status() == 204 }
+    expect staff().delete("/chains/{trio.id}").status() == 204
+    expect test_db.rows("select id from household").is_empty()
+  })
+}

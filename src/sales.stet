@@ -23,8 +23,10 @@ pub fn add_routes(edit router: http.Router<Text>) {
 // Real chains seldom have ten. This bounds the work that one request can be made to do.
 const max_sales = 30
 
-type Label = Text where not it.is_blank() and it.char_count() <= 200, "must be 1 to 200 characters"
-type Cents = Int where 0 <= it <= 1_000_000_000_000
+pub type Label = Text
+  where not it.is_blank() and it.char_count() <= 200, "must be 1 to 200 characters"
+
+pub type Cents = Int where 0 <= it <= 1_000_000_000_000
 
 data SaleRow is Row { id: Int, chain_id: Int, buyer_id: Int? }
 
@@ -37,7 +39,13 @@ fn insert_household(staff: Staff<Text>, edit tx: Tx, chain_id: Int, name: Str) -
 }
 
 // Records a home that has no buyer yet, and whose sale pays for its seller's purchase.
-fn insert_sale(staff: Staff<Text>, edit tx: Tx, chain_id: Int, seller_id: Int, home: Str) -> Int {
+pub fn insert_sale(
+  staff: Staff<Text>,
+  edit tx: Tx,
+  chain_id: Int,
+  seller_id: Int,
+  home: Str,
+) -> Int {
   count = row.required(
     tx.one<Int>("select count(*) from {access.sales(staff)} where chain_id = {chain_id}")
   )
