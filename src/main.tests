@@ -1,5 +1,8 @@
+import json
 import tasks
+import server/access_test { Customer }
 import server/db { Schema }
+import server/request_search
 import server/scenarios { anonymous, day, kill, move_clock, start }
 import server/test_db
 import ./scenes {
@@ -426,5 +429,78 @@ test "a complete chain can be deleted" {
     for party in [trio.bo, trio.ann] { expect party.buys_on(5).status() == 204 }
     expect staff().delete("/chains/{trio.id}").status() == 204
     expect test_db.rows("select id from household").is_empty()
+  })
+}
+
+// ## Every route
+
+fn set_up_customer(name: Str) -> Customer {
+  trio = add_trio(name)
+  added = staff().post("/households/{trio.cy.id}/sale", `{"home_to_sell":"A flat"}`)
+  _ = staff().delete("/sales/{added.int_at("sale_id")}")
+  _ = trio.bo.says(`{"is_ready":false}`)
+  for party in [trio.cy, trio.bo, trio.ann] { party.is_free_on([1, 5], max_nights: 4) }
+  _ = staff().get("/guest-apartment/offers")
+
+  // The customers share the apartment, so each gives it back.
+  _ = trio.bo.is_lent(1, 5)
+  _ = trio.bo.shown()
+  _ = staff().delete("/households/{trio.bo.id}/guest-stay")
+  _ = trio.cy.buys_on(1)
+  Customer {
+    people: [trio.bo.member.client, trio.ann.member.client, trio.cy.member.client],
+    staff: [staff()],
+    staff_only: [
+      "/accounts/*",
+      "/chains/*",
+      "/sales/*",
+      "/guest-apartment/*",
+      "PATCH /households/:id",
+      "/households/:id/accounts/*",
+      "/households/:id/guest-stay",
+      "/households/:id/sale",
+    ],
+    never_sees: [([trio.ann.member.client], "select name from household where id = {trio.cy.id}")],
+  }
+}
+
+// This finds each route by itself, and fails if one chain's people can see or change another's
+// data.
+test "each route keeps chains apart, and staff's routes refuse members" {
+  set_time_limit(5m)
+
+  // These are counts, so it's no leak if one happens to equal another customer's id.
+  counts: List<access_test.Exception> = [
+    :shared_input("PATCH /households/:id/terms", "own_nights"),
+    :shared_input("PATCH /households/:id/terms", "max_nights"),
+  ]
+  access_test.run(with_server, set_up_customer, counts, read_rows: test_db.rows)
+}
+
+test "no sequence of requests breaks a rule of the database, or panics" (
+  seed: request_search.Seed,
+) {
+  set_time_limit(5m)
+  request_search.run(with_server, seed, set_up_customer, requests: 200)
+}
+
+test "nothing that a household sees depends on other links' names or prices" {
+  with_server(() => {
+    trio = add_trio_with_gap()
+    expect trio.bo.is_lent(1, 5).status() == 204
+    parties = [trio.cy, trio.bo, trio.ann]
+    for at, viewer in parties {
+      before = viewer.shown().body
+      name = json.object().put("name", "Other {at}").finish()
+      sale = json.object().put("property", "Other {at}").put("price_cents", at).finish()
+      for other_at, other in parties {
+        if other_at == at { continue }
+        expect staff().patch("/households/{other.id}", name).status() == 204
+        if other_at + 1 == at { continue }  // It's buying the viewer's own home.
+        expect staff().patch("/sales/{other.purchase_id}", sale).status() == 204
+      }
+
+      expect viewer.shown().body == before
+    }
   })
 }
