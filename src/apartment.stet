@@ -16,7 +16,10 @@ import ./schedule { Day, Span }
 
 pub fn add_routes(edit router: http.Router<Text>) {
   router.read("GET /guest-apartment/stays", list_stays)
-  router.read("GET /guest-apartment/offers", list_offers)
+  router.with(http.Options { slow: :finish }, group => {
+    group.read("GET /guest-apartment/offers", list_offers)
+  })
+
   router.change("PUT /households/:id/guest-stay", lend)
   router.change("DELETE /households/:id/guest-stay", release)
 }

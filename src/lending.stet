@@ -1,6 +1,6 @@
 // The rules for lending the guest apartment, and the search for where it would help most.
 import ./chain { Chain, Household }
-import ./schedule { Day, Span }
+import ./schedule { Closing, Day, Span }
 
 pub type Refusal = no_gap_to_fill | more_nights_than_agreed | night_has_passed
 
@@ -37,7 +37,7 @@ pub data Offer {
   days_saved: Int?,  // How much sooner the resident moves in. It's none if she had no date.
 }
 
-const last_day: Day = 2_932_896
+const all_nights = Span { from: -719_528, until: 2_932_896 }  // The years 0 to 9999.
 
 // Returns the runs of nights on which nobody else has the apartment. The household's own stay would
 // be replaced, so it counts as free, back to its start if it's still going on.
@@ -50,7 +50,7 @@ fn free_spans(bookings: [Booking], household: Household, today: Day) -> List<Spa
     from = max(from, booking.stay.until)
   }
 
-  spans.push(Span { from, until: last_day })
+  spans.push(Span { from, until: all_nights.until })
   spans
 }
 
@@ -72,38 +72,57 @@ fn Offer.rank(self) -> (Int, Bool, Int, Int, Int) {
   (-@moves_freed, @days_saved is not none, -(@days_saved else 0), @move_in_on, @stay.nights())
 }
 
-// Returns the best offer for each of the chain's households that has one.
-fn offers_in(chain: Chain, bookings: [Booking], today: Day) -> List<Offer> {
-  var closings = chain.closings(today), best = List<Offer>()
-  before = chain.plan_for(closings)
-  for at, sale in chain.open {
-    household = sale.buyer else continue
-    if not can_have_gap(chain, at) { continue }
+// Returns the best loan to an open sale's buyer, if any frees a move. `before` is the chain's plan.
+fn best_offer(
+  chain: Chain,
+  closings: [Closing],
+  before: List<Day>?,
+  at: Size,
+  bookings: [Booking],
+  today: Day,
+) -> Offer? {
+  household = try chain.open[at].buyer
+  if not can_have_gap(chain, at) { return none }
 
-    // Lending more nights never delays a plan, so each free span is tried whole, and then trimmed.
-    var found = List<Offer>()
-    for free in free_spans(bookings, household, today) {
-      closings[at].buyer.stay = free
-      after = chain.plan_for(closings) else continue
-      freed = moves_freed(before, after)
-      if freed == 0 { continue }
-      sold = if at > 0 { after[at - 1] } else { chain.closed[chain.closed.size - 1].on }
-      last = after.size - 1
-      found.push(Offer {
-        chain_id: chain.id,
-        household_id: household.id,
-        stay: free.within(Span { from: sold, until: after[at] }),
-        moves_freed: freed,
-        move_in_on: after[last],
-        days_saved: before.map(dates => dates[last] - after[last]),
-      })
-    }
+  // Lending more nights never delays a plan. So no loan beats one of every night, and each free
+  // span can be tried whole, and then trimmed to the nights that are used.
+  var lent = copy closings
+  lent[at].buyer.stay = all_nights
+  ideal = try chain.plan_for(lent)
+  if moves_freed(before, ideal) == 0 { return none }
 
-    closings[at].buyer = household.allowance
-    if found.min_by(offer => offer.rank()) is some(offer) { best.push(offer) }
+  var found = List<Offer>()
+  for free in free_spans(bookings, household, today) {
+    lent[at].buyer.stay = free
+    after = chain.plan_for(lent) else continue
+    freed = moves_freed(before, after)
+    if freed == 0 { continue }
+    sold = if at > 0 { after[at - 1] } else { chain.closed[chain.closed.size - 1].on }
+    last = after.size - 1
+    found.push(Offer {
+      chain_id: chain.id,
+      household_id: household.id,
+      stay: free.within(Span { from: sold, until: after[at] }),
+      moves_freed: freed,
+      move_in_on: after[last],
+      days_saved: before.map(dates => dates[last] - after[last]),
+    })
+
+    if after == ideal { break }
   }
 
-  best
+  found.min_by(offer => offer.rank())
+}
+
+fn offers_in(chain: Chain, bookings: [Booking], today: Day) -> List<Offer> {
+  closings = chain.closings(today)
+  before = chain.plan_for(closings)
+  var found = List<Offer>()
+  for at in 0..closings.size {
+    if best_offer(chain, closings, before, at, bookings, today) is some(offer) { found.push(offer) }
+  }
+
+  found
 }
 
 // Returns the loans that would free a move, best first. They're alternatives, so two may want the
