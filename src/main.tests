@@ -97,7 +97,7 @@ test "a chain gets its dates once every household is ready" {
     expect shown.text_at("status") == "scheduled" and shown.text_at("shared_date") == march(12)
     for at in 0..3 { expect shown.text_at("sales.{at}.earliest_on") == march(12) }
     expect shown.text_at("hold_up.property") == "Bo's house"
-    expect shown.int_at("sales.0.days_added") == 11
+    expect shown.int_at("sales.0.days_added") == 7  // Ann could have moved on the 5th.
 
     trio.bo.is_free_on([5, 12], max_nights: 7, own_nights: 7)
     trio.ann.is_free_on([12])

@@ -98,7 +98,7 @@ pub fn of(chain: Chain, today: Day) -> Outlook {
   // out.
   var hold_up: HoldUp? = none
   if schedule.earliest(closings) is some(dates) {
-    days_added = blame.days_added(closings, dates, today)
+    days_added = blame.days_added(closings, dates, blame.start_of_wait(closings, dates, today))
     for at, edit link in open {
       link.earliest_on = Date.from_day_number(dates[at])
       link.days_added = days_added[at]

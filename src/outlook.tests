@@ -26,6 +26,16 @@ test "a late household's sale is named, and not the purchase that waits for it" 
     == (2, :not_free_sooner)
 }
 
+test "days on which no sale could close don't decide which one is named" {
+  buyers: List<Household?> = [free_on([100, 146]), free_on([100, 104, 146]), free_on([104, 146])]
+  expect hold_up_in(buyers) == (1, :not_free_sooner)
+  expect of(chain_of(buyers), 0).links.map(link => link.days_added) == [42, 4, 0]
+}
+
+test "if every sale has the same first day, the first to close is named" {
+  expect hold_up_in([free_on([1, 9]), free_on([9])]) == (1, :not_free_sooner)
+}
+
 test "nothing holds up a chain that can close today" {
   expect hold_up_in([free_on([0]), free_on([0])]) is none
 }
