@@ -12,3 +12,19 @@
 3. The guest apartment holds one household at a time.
 4. A household never sees another link's names or prices, and only it or its agent speaks for it.
 5. Nobody waits longer than they have to: the dates that we're given are the earliest that work, and we're only told that none work when none do.
+
+## Other rules
+- A new household isn't ready, has no dates, and agrees to no nights. Staff can't set its terms, or be made to speak for it.
+- The village can hand over a unit on any day from `unit_ready_on`. Weekends and holidays aren't special.
+- When a chain has dates, the wait runs from the first day that any of its sales could close, or from today if that's the day of the move in. Each day of it is charged to the sale that rules out the longest run of days from there. The sale with the most is the hold-up, and a tie goes to the one that closes first.
+- When it has none, the hold-up is the first sale that can't close on any day, or else the first that can't follow those before it.
+- A stranded chain shows the quickest dates that suit everyone else, though they exceed one household's nights. That household's purchase may still close, and changes to the chain aren't refused for its sake.
+- A closing can be recorded late but not in advance, and its date has to be among both sides' available dates. It's judged as of that date, so a late record can show the chain as stranded until the next is recorded.
+- Only a chain's latest closing can be taken back.
+- A stay covers the nights from check-in up to check-out, so one household can arrive on the day that another leaves.
+- A household has one stay, of at most its `max_nights`, and only if it sells before it buys. A stay can't gain a night that has passed, and it's held until staff release it, even if the plan no longer uses it.
+- Each offer is for one more loan, or for moving a household's stay, and never delays a move. Offers are alternatives. A chain that needs two more loans gets none, though staff can book both.
+- Among offers that free as many moves, a chain with no dates comes first, and then the resident who gains the most days, the earlier move in, and the shorter stay.
+- When a purchase falls through, its buyer and everyone whose sale led up to it are deleted, with their stays. That's refused if one of them is in the guest apartment. While a household is between homes, only it can be withdrawn, and only once it's stranded.
+- A household sees the address and price of its own sale and purchase, and no other household's name.
+- A chain has at most 30 sales, counting the move in. A household has at most 366 dates and 365 nights, and a name or an address at most 200 characters.
