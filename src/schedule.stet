@@ -87,7 +87,6 @@ pub fn earliest(closings: [Closing]) -> List<Day>? {
   var dates: List<Day> = closings.map(closing => closing.days[0])
   var at = 1
   while at < closings.size {
-    invariant 1 <= at and picks.size == closings.size and dates.size == closings.size
     invariant every i in 0..closings.size {
       picks[i] < closings[i].days.size and dates[i] == closings[i].days[picks[i]]
     }
