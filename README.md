@@ -36,7 +36,7 @@ call "$AGENT" GET /households/1     # Ann moves in on 8 June. She sees no detail
 ```
 
 ## Routes
-Every caller sends a bearer token. `ADMIN_TOKEN` is the first staff account's. A write may have an `idempotency-key` header, a list takes `after` and `limit`, and a refusal is `{"error": …, "code": …}`. `GET /healthz` is the readiness check.
+Every caller sends a bearer token. `ADMIN_TOKEN` is the first staff account's. A write may have an `idempotency-key` header, every list but the offers takes `after` and `limit`, and a refusal is `{"error": …, "code": …}`. `GET /healthz` is the readiness check.
 
 | For a household or its agent | |
 |-|-|
