@@ -36,7 +36,7 @@ call "$AGENT" GET /households/1     # Ann moves in on 8 June. She sees no detail
 ```
 
 ## Routes
-Every caller sends a bearer token. `ADMIN_TOKEN` is the first staff account's. A write may have an `idempotency-key` header, every list but the offers takes `after` and `limit`, and a refusal is `{"error": …, "code": …}`. `GET /healthz` is the readiness check.
+Every caller sends a bearer token. `ADMIN_TOKEN` is the first staff account's. A write may have an `idempotency-key` header, every list but the offers takes `after` and `limit`, and every refusal is `{"error": …, "code": …}`, with a `field` if one input is at fault. A 409's code names the rule, such as `would_strand`. The others' are general, such as `bad_request`, `bad_key` (401), `forbidden` and `not_found`. `GET /healthz` is the readiness check.
 
 | For a household or its agent | |
 |-|-|

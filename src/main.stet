@@ -16,6 +16,7 @@ import ./calendar
 import ./closings
 import ./database
 import ./households
+import ./refusals
 import ./sales
 
 fn add_routes(edit router: http.Router<Text>) {
@@ -58,7 +59,7 @@ fn main() {
         port,
         http_config,
         request => access.sign_in(request, admin_token),
-        http.json_errors,
+        refusals.reply,
         add_routes,
       )
     }

@@ -3,7 +3,7 @@ import tasks
 import server/access_test { Customer }
 import server/db { Schema }
 import server/request_search
-import server/scenarios { anonymous, day, kill, move_clock, start }
+import server/scenarios { anonymous, day, kill, move_clock, set_peer, start }
 import server/test_db
 import ./scenes {
   add_buyer, add_chain, add_member, add_trio, add_trio_under_way, add_trio_with_gap, march, staff,
@@ -24,6 +24,39 @@ test "only staff hand out tokens, and a new token ends the last one" {
     expect ann.client.post(path, "").status() == 403
     expect staff().post(path, "").status() == 201
     expect ann.client.post(path, "").status() == 401
+  })
+}
+
+// ## Refusals
+
+test "every kind of refusal has a message and a code" {
+  with_server(() => {
+    bo = add_trio().bo
+    keyed = bo.member.client.with_header("idempotency-key", "k")
+    expect keyed.patch("/households/{bo.id}/terms", `{"max_nights":1}`).status() == 200
+    refusals = [
+      (bo.says("not JSON"), 400, "bad_request"),
+      (bo.says(`{"max_nights":366}`), 400, "bad_request"),
+      (bo.says(`{"own_nights":2}`), 400, "bad_request"),
+      (anonymous().get("/households"), 401, "bad_key"),
+      (bo.member.client.get("/chains"), 403, "forbidden"),
+      (bo.member.client.get("/households/99"), 404, "not_found"),
+      (staff().get("/chains/first"), 404, "not_found"),
+      (staff().get("/nowhere"), 404, "no_route"),
+      (staff().delete("/chains/99"), 404, "not_found"),
+      (staff().delete("/accounts"), 405, "bad_method"),
+      (bo.is_lent(1, 9), 409, "more_nights_than_agreed"),
+      (keyed.patch("/households/{bo.id}/terms", `{"max_nights":2}`), 409, "key_reused"),
+      (bo.says(" ".repeat(70_000)), 413, "too_large"),
+    ]
+    for (reply, status, code) in refusals {
+      expect (reply.status(), reply.text_at("code")) == (status, code)
+      expect not reply.text_at("error").is_empty()
+    }
+
+    expect bo.says(`{"max_nights":366}`).text_at("field") == "max_nights"
+    set_peer("sql", :down)
+    expect bo.shown().text_at("code") == "unavailable"
   })
 }
 
