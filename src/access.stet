@@ -126,6 +126,7 @@ pub data SaleFacts is Row {
   chain_id: Int,
   unit_ready_on: Date,
   closed_on: Date?,
+  seller_id: Int?,
   buyer_id: Int?,
   is_ready: Bool,
   available_dates: List<Date>,
@@ -137,7 +138,8 @@ pub data SaleFacts is Row {
 
 pub fn sale_facts() -> sql.Rows<SaleFacts> {
   """
-    select sale.id, sale.chain_id, chain.unit_ready_on, sale.closed_on, sale.buyer_id,
+    select sale.id, sale.chain_id, chain.unit_ready_on, sale.closed_on,
+      sale.seller_id, sale.buyer_id,
       coalesce(household.is_ready, false) as is_ready,
       coalesce(household.available_dates, array[]::date[]) as available_dates,
       coalesce(household.max_nights, 0) as max_nights,

@@ -85,5 +85,22 @@ pub Migrations is db.Schema {
             exclude using gist (daterange(check_in, check_out) with &&))
         """,
     ),
+    // A chain is loaded newest first. So its oldest sale has to be the move in, and each of the
+    // others has to pay for the one that was recorded just before it.
+    db_rules.always(
+      "sales_form_a_line",
+      "sale",
+      """
+        case when seller_id is null then
+          buyer_id is not null and not exists (
+            select 1 from sale older where older.chain_id = sale.chain_id and older.id < sale.id)
+        else
+          seller_id = (
+            select older.buyer_id from sale older
+            where older.chain_id = sale.chain_id and older.id < sale.id
+            order by older.id desc limit 1)
+        end
+        """,
+    ),
   ]
 }

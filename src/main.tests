@@ -1,4 +1,5 @@
 import json
+import sql
 import tasks
 import server/access_test { Customer }
 import server/db { Schema }
@@ -83,6 +84,33 @@ test "staff see a chain's sales in the order in which they have to close" {
     expect shown.int_at("sales.0.details.price_cents") == 33_300_000
     expect shown.text_at("households.0.name") == "Cy"
     expect staff().get("/chains").json_at("items.0") == shown.body
+  })
+}
+
+// Sends a statement straight to the database, and returns why it was refused, if it was.
+fn refusal_of(statement: sql.Statement) -> Text? {
+  with db.Pool = db.new_pool(), db.Db = test_db.of_scene() {
+    db.transaction(tx => tx.execute(statement)) catch e { return e.detail() }
+  }
+
+  none
+}
+
+test "the database itself refuses sales that don't each pay for the one before" {
+  with_server(() => {
+    _ = add_trio()  // Households 1, 2 and 3 are the buyers in sales 1, 2 and 3.
+    broken = "it broke the rule sales_form_a_line"
+    expect refusal_of("update sale set id = 9 where id = 2") == broken
+    expect refusal_of("update sale set id = 9 where id = 1") == broken
+    expect refusal_of("delete from sale where id = 2") == broken
+    expect refusal_of("delete from sale where id = 1") == broken
+    expect refusal_of("update sale set buyer_id = null where id = 2") == broken
+    expect refusal_of("update sale set seller_id = 3 where id = 3") == broken
+    expect refusal_of("insert into sale (chain_id, property) values (1, 'A second unit')") == broken
+    expect refusal_of("insert into sale (chain_id, property, seller_id) values (1, 'Flat', 3)")
+      is none
+    expect refusal_of("delete from sale where id > 1") is none
+    expect refusal_of("update sale set buyer_id = null") == broken
   })
 }
 
