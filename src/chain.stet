@@ -30,16 +30,28 @@ spec fn permits(household: Household?, sold: Day, bought: Day) -> Bool {
   household is some(it) and it.allowance.permits(sold, bought)
 }
 
-// Whether the open sales can close on these dates.
-pub spec fn Chain.works_on(self, dates: [Day], today: Day) -> Bool {
+// Whether these dates would work, but for the nights of a household that has already sold.
+pub spec fn Chain.suits_the_rest(self, dates: [Day], today: Day) -> Bool {
   dates.size == @open.size
     and every at in 0..dates.size { @suits(at, dates[at], today) }
     and every at in 1..dates.size { permits(@open[at].buyer, dates[at - 1], dates[at]) }
+}
+
+// Whether the open sales can close on these dates.
+pub spec fn Chain.works_on(self, dates: [Day], today: Day) -> Bool {
+  @suits_the_rest(dates, today)
     and if @closed.last() is some(sold) and dates.size > 0 {
       permits(@open[0].buyer, sold.on, dates[0])
     } else {
       true
     }
+}
+
+// Whether every open sale can close on this one day.
+pub spec fn Chain.works_together_on(self, day: Day, today: Day) -> Bool {
+  @open.size > 0
+    and every at in 0..@open.size { @suits(at, day, today) }
+    and if @closed.last() is some(sold) { permits(@open[0].buyer, sold.on, day) } else { true }
 }
 
 // ## Planning
@@ -131,6 +143,19 @@ pub fn Chain.plan_for(self, closings: [Closing]) -> List<Day>? {
   }
 
   dates
+}
+
+// Returns the plan's dates. A stranded chain has no plan, and these are then its quickest way out.
+pub fn Chain.quickest_dates(self, today: Day) -> List<Day>? {
+  claim if @plan(today) is not none or @closed.is_empty() { result == @plan(today) }
+  claim if result is some(dates) { @suits_the_rest(dates, today) }
+  claim every other: List<Day> {
+    if @suits_the_rest(other, today) {
+      result is some(dates) and every at in 0..dates.size { dates[at] <= other[at] }
+    }
+  }
+
+  schedule.earliest(@closings(today))
 }
 
 // Whether a household has sold its home, and no dates get it into the next one in time.

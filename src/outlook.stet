@@ -60,14 +60,43 @@ fn progress_of(chain: Chain, at: Size, closing: Closing) -> Progress {
 
 fn status_of(chain: Chain, today: Day) -> Status {
   if chain.open.is_empty() { return :complete }
-  if chain.is_stranded(today) { return :stranded }
-  if chain.plan(today) is none { :blocked } else { :scheduled }
+  if chain.plan(today) is not none { return :scheduled }
+  if chain.closed.is_empty() { :blocked } else { :stranded }
 }
 
-fn shared_day(closings: [Closing]) -> Day? {
+// Returns the first day that every closing has.
+fn first_common_day(closings: [Closing]) -> Day? {
+  claim if result is some(day) {
+    closings.size > 0 and every closing in closings { closing.days.has(day) }
+  }
+
+  claim every day: Day {
+    if closings.size > 0 and every closing in closings { closing.days.has(day) } {
+      result is some(first) and first <= day
+    }
+  }
+
   same_day = closings.map(closing => Closing { days: closing.days, buyer: Allowance {} })
+  prove every day: Day {
+    if every closing in closings { closing.days.has(day) } {
+      schedule.is_workable(same_day, List.filled(closings.size, day))
+    }
+  }
+
   dates = try schedule.earliest(same_day)
+  prove dates.is_sorted()
+  prove every at in 0..dates.size { dates[at] == dates[0] }
   dates.first()
+}
+
+// A household that has already sold has to be able to wait for it, unless it's stranded anyway.
+fn shared_day(chain: Chain, closings: [Closing], status: Status) -> Day? {
+  day = try first_common_day(closings)
+  if status is :scheduled and chain.between_homes_since() is some(sold) {
+    if not closings[0].buyer.permits(sold, day) { return none }
+  }
+
+  day
 }
 
 // A sale that can't close at all comes before one that's only out of step with the others.
@@ -87,17 +116,62 @@ fn slowest(open: [Link], days_added: [Int]) -> HoldUp? {
   HoldUp { sale_id: open[try days_added.find(most)].id, reason: :not_free_sooner }
 }
 
+// Whether the open sales, and the move in, are shown with these dates.
+pub spec fn Outlook.shows(self, chain: Chain, dates: [Day]) -> Bool {
+  dates.size == chain.open.size
+    and @links.size == chain.closed.size + dates.size
+    and every at in 0..dates.size {
+      @links[chain.closed.size + at].earliest_on == Date.from_day_number(dates[at])
+    }
+    and if dates.last() is some(last) { @move_in_on == Date.from_day_number(last) } else { true }
+}
+
+pub spec fn Outlook.shows_no_dates(self) -> Bool {
+  @move_in_on is none and every link in @links { link.earliest_on is none }
+}
+
 pub fn of(chain: Chain, today: Day) -> Outlook {
+  // Every sale is shown, in order.
+  claim result.links.size == chain.closed.size + chain.open.size
+  claim every at, sale in chain.closed {
+    result.links[at].id == sale.id and result.links[at].closed_on == Date.from_day_number(sale.on)
+  }
+
+  claim every at, sale in chain.open {
+    result.links[chain.closed.size + at].id == sale.id
+      and result.links[chain.closed.size + at].closed_on is none
+  }
+
+  claim (result.status is :complete) == chain.open.is_empty()
+  claim (result.status is :stranded) == chain.is_stranded(today)
+  claim (result.status is :scheduled | :complete) == (chain.plan(today) is not none)
+  claim if chain.plan(today) is some(dates) { result.shows(chain, dates) }
+  claim if result.status is :blocked { result.shows_no_dates() and result.hold_up is not none }
+  claim if chain.quickest_dates(today) is some(dates) {
+    result.shows(chain, dates)
+  } else {
+    result.shows_no_dates()
+  }
+
+  // The shared date leaves nobody without a home for too long, and is the first that doesn't.
+  claim if result.status is not :stranded and result.shared_date is some(date) {
+    chain.works_together_on(date.day_number(), today)
+  }
+
+  claim every day: Day {
+    if chain.works_together_on(day, today) {
+      result.shared_date is some(date) and date.day_number() <= day
+    }
+  }
+
   closings = chain.closings(today)
   var open = List.filled_by(closings.size, at => Link {
     id: chain.open[at].id,
     progress: progress_of(chain, at, closings[at]),
   })
 
-  // These are the plan's dates. A stranded chain has no plan, and they're then its quickest way
-  // out.
   var hold_up: HoldUp? = none
-  if schedule.earliest(closings) is some(dates) {
+  if chain.quickest_dates(today) is some(dates) {
     days_added = blame.days_added(closings, dates, blame.start_of_wait(closings, dates, today))
     for at, edit link in open {
       link.earliest_on = Date.from_day_number(dates[at])
@@ -115,10 +189,11 @@ pub fn of(chain: Chain, today: Day) -> Outlook {
     closed_on: Date.from_day_number(sale.on),
   })
 
+  status = status_of(chain, today)
   Outlook {
-    status: status_of(chain, today),
+    status,
     move_in_on: if open.last() is some(last) { last.earliest_on } else { closed.last()?.closed_on },
-    shared_date: shared_day(closings).map(day => Date.from_day_number(day)),
+    shared_date: shared_day(chain, closings, status).map(day => Date.from_day_number(day)),
     hold_up,
     links: closed + open,
   }

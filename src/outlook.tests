@@ -1,5 +1,6 @@
 import ./chain { Household }
 import ./samples { chain_of, free_on, with_closing }
+import ./schedule { Nights }
 
 fn date(day: Day) -> Date? { Date.from_day_number(day) }
 
@@ -55,4 +56,16 @@ test "a missed date strands the household that has sold, and the quickest way ou
 
   done = of(with_closing(sold, 9), 20)
   expect done.status == :complete and done.move_in_on == date(9) and done.hold_up is none
+}
+
+test "no shared date is shown that would keep a household that has sold out too long" {
+  nights: Nights = each(7, 8)
+  buyers: List<Household?> = [free_on([1]), free_on([1, 3, 9], nights), free_on([3, 5, 9], 2)]
+  sold = with_closing(Chain { ..chain_of(buyers), unit_ready_on: 5 }, 1)
+  seen = of(sold, 2)
+  expect seen.status == :scheduled and seen.move_in_on == date(5)
+  expect seen.shared_date == if nights == 8 { date(9) } else { none }
+
+  // Once it's stranded, the shared date is a way out like any other.
+  expect of(sold, 4).shared_date == date(9)
 }
