@@ -47,6 +47,15 @@ pub spec fn Chain.works_on(self, dates: [Day], today: Day) -> Bool {
     }
 }
 
+// Whether these dates work, and no others that do are earlier for any sale.
+pub spec fn Chain.is_plan(self, dates: [Day], today: Day) -> Bool {
+  @works_on(dates, today) and every other: List<Day> {
+    if @works_on(other, today) {
+      every at in 0..dates.size { dates[at] <= other[at] }
+    }
+  }
+}
+
 // Whether every open sale can close on this one day.
 pub spec fn Chain.works_together_on(self, day: Day, today: Day) -> Bool {
   @open.size > 0

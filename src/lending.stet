@@ -1,25 +1,49 @@
 // The rules for lending the guest apartment, and the search for where it would help most.
-import ./chain { Chain, Household }
-import ./schedule { Closing, Day, Span }
+part proofs/lending
+
+import ./chain { Chain, Household, OpenSale }
+import ./schedule { Allowance, Closing, Day, Span }
 
 pub type Refusal = no_gap_to_fill | more_nights_than_agreed | night_has_passed
+
+// Whether this open sale's buyer sells first, agreed to this many nights, and already had the
+// apartment on any of them that are over.
+pub spec fn may_lend(chain: Chain, at: Int, stay: Span, today: Day) -> Bool {
+  0 <= at < chain.open.size
+    and at + chain.closed.size > 0
+    and chain.open[at].buyer is some(buyer)
+    and stay.until - stay.from <= buyer.allowance.max_nights
+    and every night in stay.from..min(stay.until, today) { buyer.allowance.is_guest_on(night) }
+}
 
 // Whether this open sale's buyer sells a home first, and so can be between homes.
 fn can_have_gap(chain: Chain, at: Size) -> Bool { at > 0 or not chain.closed.is_empty() }
 
 // A stay that has begun can be changed, but it can't gain a night that's over.
-fn adds_past_night(stay: Span, current: Span?, today: Day) -> Bool {
+fn adds_past_night(stay: Span, allowance: Allowance, today: Day) -> Bool {
+  claim result != every night in stay.from..min(stay.until, today) { allowance.is_guest_on(night) }
+
   past = Span { from: stay.from, until: min(stay.until, today) }
-  past.nights() > 0 and not (current is some(had) and had.within(past) == past)
+  prove if past.nights() > 0
+      and allowance.is_guest_on(past.from)
+      and allowance.is_guest_on(past.until - 1) {
+    allowance.stay is some(had) and had.within(past) == past
+  }
+
+  past.nights() > 0 and not (allowance.stay is some(had) and had.within(past) == past)
 }
 
 // Says why a household can't be lent the apartment for these nights, even if it's free.
 pub fn refusal(chain: Chain, household_id: Int, stay: Span, today: Day) -> Refusal? {
+  claim (result is none)
+    == (chain.open.find_where(sale => sale.buyer?.id == household_id) is some(at)
+      and may_lend(chain, at, stay, today))
+
   at = chain.open.find_where(sale => sale.buyer?.id == household_id) else return :no_gap_to_fill
   if not can_have_gap(chain, at) { return :no_gap_to_fill }
   allowance = chain.open[at].buyer?.allowance else panic("it was found by its buyer")
   if stay.nights() > allowance.max_nights { return :more_nights_than_agreed }
-  if adds_past_night(stay, allowance.stay, today) { return :night_has_passed }
+  if adds_past_night(stay, allowance, today) { return :night_has_passed }
   none
 }
 
@@ -31,10 +55,53 @@ pub data Booking { household_id: Int, stay: Span }
 pub data Offer {
   chain_id: Int,
   household_id: Int,
+  at: Size,  // The open sale in which that household is the buyer.
   stay: Span,
+  dates: List<Day>,  // The chain's plan, once the stay is booked.
   moves_freed: Size,
   move_in_on: Day,
   days_saved: Int?,  // How much sooner the resident moves in. It's none if she had no date.
+}
+
+// The chain as it would be if this open sale's buyer had this stay, in place of any that it has.
+pub spec fn with_loan(chain: Chain, at: Int, stay: Span) -> Chain {
+  sale = chain.open.get(at) else return chain
+  buyer = sale.buyer else return chain
+  guest = Household { ..buyer, allowance: Allowance { ..buyer.allowance, stay } }
+  Chain { ..chain, open: chain.open.with_item_at(at, OpenSale { id: sale.id, buyer: guest }) }
+}
+
+pub spec fn is_free_for(household_id: Int, stay: Span, bookings: [Booking]) -> Bool {
+  every other in bookings {
+    other.household_id == household_id
+      or other.stay.until <= stay.from
+      or stay.until <= other.stay.from
+  }
+}
+
+pub spec fn count_sooner(before: [Day], after: [Day]) -> Int {
+  range_list(0, min(before.size, after.size)).count(at => after[at] < before[at])
+}
+
+// Whether the offer says truly what it gains over the plan that there was, and delays no move.
+pub spec fn Offer.improves_on(self, before: List<Day>?) -> Bool {
+  @moves_freed > 0 and @dates.last() == @move_in_on and match before {
+    some(planned) => planned.size == @dates.size
+      and every at in 0..planned.size { @dates[at] <= planned[at] }
+      and @moves_freed == count_sooner(planned, @dates)
+      and @days_saved is some(saved)
+      and saved == planned[planned.size - 1] - @move_in_on
+    none => @moves_freed == @dates.size and @days_saved is none
+  }
+}
+
+// Whether staff could book the offer, and the chain would then have the offer's dates.
+pub spec fn Offer.works_in(self, chain: Chain, today: Day) -> Bool {
+  @chain_id == chain.id
+    and @stay.from < @stay.until
+    and may_lend(chain, @at, @stay, today)
+    and chain.open[@at].buyer?.id == @household_id
+    and with_loan(chain, @at, @stay).is_plan(@dates, today)
 }
 
 const all_nights = Span { from: -719_528, until: 2_932_896 }  // The years 0 to 9999.
@@ -42,9 +109,25 @@ const all_nights = Span { from: -719_528, until: 2_932_896 }  // The years 0 to 
 // Returns the runs of nights on which nobody else has the apartment. The household's own stay would
 // be replaced, so it counts as free, back to its start if it's still going on.
 fn free_spans(bookings: [Booking], household: Household, today: Day) -> List<Span> {
+  proved require are_in_order(bookings)
+  claim every span in result {
+    is_free_for(household.id, span, bookings)
+      and every night in span.from..today { household.allowance.is_guest_on(night) }
+  }
+
   var spans = List<Span>(), from = today
   if household.allowance.stay is some(own) and own.from < today <= own.until { from = own.from }
-  for booking in bookings {
+  for at, booking in bookings {
+    invariant every night in from..today { household.allowance.is_guest_on(night) }
+    invariant every other in bookings[..at] {
+      other.household_id == household.id or other.stay.until <= from
+    }
+
+    invariant every span in spans {
+      is_free_for(household.id, span, bookings)
+        and every night in span.from..today { household.allowance.is_guest_on(night) }
+    }
+
     if booking.household_id == household.id { continue }
     if from < booking.stay.from { spans.push(Span { from, until: booking.stay.from }) }
     from = max(from, booking.stay.until)
@@ -56,9 +139,21 @@ fn free_spans(bookings: [Booking], household: Household, today: Day) -> List<Spa
 
 // Counts the moves that get a date, or an earlier one. A change that delays any move frees none.
 fn moves_freed(before: List<Day>?, after: [Day]) -> Size {
+  claim if before is some(planned) and planned.size == after.size and result > 0 {
+    result == count_sooner(planned, after)
+      and every at in 0..after.size { after[at] <= planned[at] }
+      and any at in 0..after.size { after[at] < planned[at] }
+  }
+
+  claim if before is none { result == after.size }
+
   planned = before else return after.size
   var freed = 0
   for at, day in after {
+    invariant freed == range_list(0, at).count(i => after[i] < planned[i])
+    invariant every i in 0..at { after[i] <= planned[i] }
+    invariant freed == 0 or any i in 0..at { after[i] < planned[i] }
+
     if day > planned[at] { return 0 }
     if day < planned[at] { freed += 1 }
   }
@@ -81,6 +176,10 @@ fn best_offer(
   bookings: [Booking],
   today: Day,
 ) -> Offer? {
+  proved require at < chain.open.size and are_in_order(bookings)
+  proved require are_closings_of(chain, closings, today) and is_outcome(chain, before, today)
+  claim if result is some(offer) { is_sound(offer, chain, before, bookings, today) }
+
   household = try chain.open[at].buyer
   if not can_have_gap(chain, at) { return none }
 
@@ -93,16 +192,24 @@ fn best_offer(
 
   var found = List<Offer>()
   for free in free_spans(bookings, household, today) {
+    invariant every offer in found { is_sound(offer, chain, before, bookings, today) }
+    invariant differ_in_stay(closings, lent, at)
+
     lent[at].buyer.stay = free
+    proof closings_with_loan(chain, closings, lent, at, free, today)
     after = chain.plan_for(lent) else continue
     freed = moves_freed(before, after)
     if freed == 0 { continue }
     sold = if at > 0 { after[at - 1] } else { chain.closed[chain.closed.size - 1].on }
+    stay = free.within(Span { from: sold, until: after[at] })
+    proof trim_loan(chain, at, free, stay, after, today)
     last = after.size - 1
     found.push(Offer {
       chain_id: chain.id,
       household_id: household.id,
-      stay: free.within(Span { from: sold, until: after[at] }),
+      at,
+      stay,
+      dates: after,
       moves_freed: freed,
       move_in_on: after[last],
       days_saved: before.map(dates => dates[last] - after[last]),
@@ -115,6 +222,9 @@ fn best_offer(
 }
 
 fn offers_in(chain: Chain, bookings: [Booking], today: Day) -> List<Offer> {
+  proved require are_in_order(bookings)
+  claim every offer in result { is_sound(offer, chain, chain.plan(today), bookings, today) }
+
   closings = chain.closings(today)
   before = chain.plan_for(closings)
   var found = List<Offer>()
@@ -128,6 +238,12 @@ fn offers_in(chain: Chain, bookings: [Booking], today: Day) -> List<Offer> {
 // Returns the loans that would free a move, best first. They're alternatives, so two may want the
 // same nights.
 pub fn offers(chains: [Chain], bookings: [Booking], today: Day) -> List<Offer> {
+  claim every offer in result {
+    is_free_for(offer.household_id, offer.stay, bookings) and any chain in chains {
+      offer.works_in(chain, today) and offer.improves_on(chain.plan(today))
+    }
+  }
+
   in_order = bookings.sorted_by(booking => booking.stay.from)
   chains.flat_map(chain => offers_in(chain, in_order, today)).sorted_by(offer => offer.rank())
 }
