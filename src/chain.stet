@@ -47,6 +47,13 @@ pub spec fn Chain.works_on(self, dates: [Day], today: Day) -> Bool {
     }
 }
 
+pub spec fn Chain.can_finish(self, today: Day) -> Bool {
+  any dates: List<Day> { @works_on(dates, today) }
+}
+
+// Whether the first open sale's buyer has sold its home.
+pub spec fn Chain.has_household_between_homes(self) -> Bool { @closed.size > 0 and @open.size > 0 }
+
 // Whether these dates work, and no others that do are earlier for any sale.
 pub spec fn Chain.is_plan(self, dates: [Day], today: Day) -> Bool {
   @works_on(dates, today) and every other: List<Day> {
@@ -169,6 +176,8 @@ pub fn Chain.quickest_dates(self, today: Day) -> List<Day>? {
 
 // Whether a household has sold its home, and no dates get it into the next one in time.
 pub fn Chain.is_stranded(self, today: Day) -> Bool {
+  claim result == (@has_household_between_homes() and not @can_finish(today))
+
   @between_homes_since() is not none and @plan(today) is none
 }
 
@@ -201,6 +210,16 @@ pub fn Chain.close(edit self, sale_id: Int, on: Day, today: Day) {
   // Its seller, and everyone after them, can still move within the nights that they agreed to.
   claim if succeeds and not @open.is_empty() { @plan(on) is not none }
 
+  // A sale can always close on its planned date.
+  claim every dates: List<Day> {
+    if (old self).works_on(dates, on)
+        and dates.first() == on
+        and (old @open)[0].id == sale_id
+        and on <= today {
+      succeeds
+    }
+  }
+
   at = @open.find_where(sale => sale.id == sale_id) else fail CloseRefusal.already_closed
   if at > 0 or (@closed.last() is some(paying) and on < paying.on) {
     fail CloseRefusal.paying_sale_not_closed
@@ -211,6 +230,10 @@ pub fn Chain.close(edit self, sale_id: Int, on: Day, today: Day) {
   buyer = @open[0].buyer else panic("a sale with no buyer has no days")
   sold = ClosedSale { id: sale_id, buyer_id: buyer.id, on }
   after = Chain { ..copy self, closed: @closed + [sold], open: copy @open[1..] }
+  prove every dates: List<Day> {
+    if @works_on(dates, on) and dates.first() == on { after.works_on(copy dates[1..], on) }
+  }
+
   if after.is_stranded(on) { fail CloseRefusal.would_strand }
   self = after
 }
@@ -220,5 +243,7 @@ pub fn Chain.close(edit self, sale_id: Int, on: Day, today: Day) {
 // Whether an open sale's buyer may be taken out of the chain, with those before it. While a
 // household is between homes, only that household may, and only once its plan has failed.
 pub fn Chain.may_withdraw(self, at: Size, today: Day) -> Bool {
+  claim result == (not @has_household_between_homes() or (at == 0 and not @can_finish(today)))
+
   @between_homes_since() is none or (at == 0 and @is_stranded(today))
 }
