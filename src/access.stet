@@ -6,8 +6,11 @@ import keys
 import sql { Row }
 import time { Date }
 import server/auth
+import server/db { Tx }
 import server/http { SignedIn, Staff }
+import server/row
 import server/tables
+import ./records { Permit }
 import ./schedule { Nights }
 
 // ## Callers
@@ -82,13 +85,13 @@ pub fn accounts(staff: Staff<Text>) -> sql.Writable<Accounts, sql.Everyone> {
   Accounts.whole().for_staff(staff)
 }
 
-pub fn chains(_: Staff<Text>) -> sql.Writable<Chains, sql.Everyone> { Chains.rows() }
+pub fn chains(_: Staff<Text>) -> sql.Rows<Chains> { Chains.rows().read_only() }
 
-pub fn households(_: Staff<Text>) -> sql.Writable<Households, sql.Everyone> { Households.rows() }
+pub fn households(_: Staff<Text>) -> sql.Rows<Households> { Households.rows().read_only() }
 
-pub fn sales(_: Staff<Text>) -> sql.Writable<Sales, sql.Everyone> { Sales.rows() }
+pub fn sales(_: Staff<Text>) -> sql.Rows<Sales> { Sales.rows().read_only() }
 
-pub fn stays(_: Staff<Text>) -> sql.Writable<Stays, sql.Everyone> { Stays.rows() }
+pub fn stays(_: Staff<Text>) -> sql.Rows<Stays> { Stays.rows().read_only() }
 
 pub fn speakers(staff: Staff<Text>) -> sql.Writable<Speakers, sql.Everyone> {
   Speakers.whole().for_staff(staff)
@@ -96,9 +99,13 @@ pub fn speakers(staff: Staff<Text>) -> sql.Writable<Speakers, sql.Everyone> {
 
 // ## What a member reaches
 
-pub fn own_households(member: SignedIn<Text>) -> sql.Writable<Households, sql.Everyone> {
+fn spoken_for(member: SignedIn<Text>) -> sql.Writable<Households, sql.Everyone> {
   Households.rows()
     .where("id in (select speaker.household_id from {Speakers.readable(member.owner())})")
+}
+
+pub fn own_households(member: SignedIn<Text>) -> sql.Rows<Households> {
+  spoken_for(member).read_only()
 }
 
 // The household's own sale and purchase, if the member speaks for it.
@@ -115,6 +122,47 @@ pub fn own_stays(member: SignedIn<Text>) -> sql.Rows<Stays> {
   Stays.rows()
     .where("household_id in (select speaker.household_id from {Speakers.readable(member.owner())})")
     .read_only()
+}
+
+// ## What may be written
+// A chain's rows can only be written with a Permit for that chain. Keep it so, since that's what
+// has every route check its changes.
+
+pub fn insert_chain(_: Staff<Text>, edit tx: Tx, unit_ready_on: Date) -> Int {
+  row.required(
+    tx.execute_one<Int>(
+      "insert into {Chains.rows()} (unit_ready_on) values ({unit_ready_on}) returning id"
+    )
+  )
+}
+
+pub fn writable_chain(_: Staff<Text>, permit: Permit) -> sql.Writable<Chains, sql.Everyone> {
+  Chains.rows().restrict_to("id = {permit.chain_id}")
+}
+
+pub fn writable_households(
+  _: Staff<Text>,
+  permit: Permit,
+) -> sql.Writable<Households, sql.Everyone> {
+  Households.rows().restrict_to("chain_id = {permit.chain_id}")
+}
+
+pub fn writable_sales(_: Staff<Text>, permit: Permit) -> sql.Writable<Sales, sql.Everyone> {
+  Sales.rows().restrict_to("chain_id = {permit.chain_id}")
+}
+
+pub fn writable_stays(_: Staff<Text>, permit: Permit) -> sql.Writable<Stays, sql.Everyone> {
+  Stays.rows().restrict_to("""
+    household_id in (
+      select household.id from {Households.rows()} where household.chain_id = {permit.chain_id})
+    """)
+}
+
+pub fn writable_own_households(
+  member: SignedIn<Text>,
+  permit: Permit,
+) -> sql.Writable<Households, sql.Everyone> {
+  spoken_for(member).restrict_to("chain_id = {permit.chain_id}")
 }
 
 // ## What planning reaches

@@ -9,7 +9,7 @@ import server/verbs { Verbs }
 import ./access
 import ./calendar
 import ./chain { Chain }
-import ./records
+import ./records { Permit }
 import ./sales { Cents, Label }
 
 pub fn add_routes(edit router: http.Router<Text>) {
@@ -27,25 +27,30 @@ pub fn add_routes(edit router: http.Router<Text>) {
 data ChainChange is Json { unit_ready_on: Date }
 
 fn change_chain(staff: Staff<Text>, edit tx: Tx, id: Int, new: ChainChange) {
-  records.change(edit tx, id, same => {
-    same.must_change(
-      "update {access.chains(staff)} set unit_ready_on = {new.unit_ready_on} where id = {id}"
-    )
+  records.change(edit tx, id, (same, permit) => {
+    chains = access.writable_chain(staff, permit)
+    same.must_change("update {chains} set unit_ready_on = {new.unit_ready_on} where id = {id}")
   })
 }
 
 data SaleFields is Json, Row { property: Label, price_cents: Cents? }
-data SaleRow is Row { id: Int, fields: SaleFields }
+data SaleRow is Row { id: Int, chain_id: Int, fields: SaleFields }
 
 fn change_sale(staff: Staff<Text>, edit tx: Tx, id: Int, patch: http.Patch<SaleFields>) {
   sale = error.found(tx.find<SaleRow>(access.sales(staff), id))
-  tx.save(access.sales(staff), sale, SaleRow { id, fields: patch.applied_to(sale.fields) })
+  changed = SaleRow { ..copy sale, fields: patch.applied_to(sale.fields) }
+  records.change(edit tx, sale.chain_id, (same, permit) => {
+    same.save(access.writable_sales(staff, permit), sale, changed)
+  })
 }
 
 data NewName is Json { name: Label }
 
 fn rename_household(staff: Staff<Text>, edit tx: Tx, id: Int, new: NewName) {
-  tx.must_change("update {access.households(staff)} set name = {new.name} where id = {id}")
+  records.change(edit tx, records.chain_id_of(staff, edit tx, id), (same, permit) => {
+    households = access.writable_households(staff, permit)
+    same.must_change("update {households} set name = {new.name} where id = {id}")
+  })
 }
 
 data NewSale is Json { home_to_sell: Label }
@@ -59,7 +64,11 @@ fn add_sale(staff: Staff<Text>, edit tx: Tx, id: Int, new: NewSale) -> Created<A
     fail error.conflict(code: "already_has_sale")
   }
 
-  Created(AddedSale { sale_id: sales.insert_sale(staff, edit tx, chain.id, id, new.home_to_sell) })
+  records.change(edit tx, chain.id, (same, permit) => {
+    Created(AddedSale {
+      sale_id: sales.insert_sale(staff, edit same, permit, id, new.home_to_sell),
+    })
+  })
 }
 
 // For a household that no longer needs to sell in order to buy.
@@ -69,13 +78,15 @@ fn remove_sale(staff: Staff<Text>, edit tx: Tx, id: Int) {
     fail error.conflict(code: "already_has_buyer")
   }
 
-  tx.must_change("delete from {access.sales(staff)} where id = {id}")
+  records.change(edit tx, chain.id, (same, permit) => {
+    same.must_change("delete from {access.writable_sales(staff, permit)} where id = {id}")
+  })
 }
 
 // ## Withdrawals
 
 // Deletes households, with the sales of their homes, their accounts' access and their stays.
-fn remove_households(staff: Staff<Text>, edit tx: Tx, ids: [Int]) {
+fn remove_households(staff: Staff<Text>, edit tx: Tx, permit: Permit, ids: [Int]) {
   // Deleting a stay that has begun would show the apartment as free with someone in it.
   today = Date.from_day_number(calendar.today())
   guest = tx.one<Int>("""
@@ -84,19 +95,20 @@ fn remove_households(staff: Staff<Text>, edit tx: Tx, ids: [Int]) {
     """)
   if guest is not none { fail error.conflict(code: "in_guest_apartment") }
 
-  tx.execute("delete from {access.sales(staff)} where seller_id = any({ids})")
+  sale_rows = access.writable_sales(staff, permit)
+  tx.execute("delete from {sale_rows} where seller_id = any({ids})")
   tx.execute("""
-    update {access.sales(staff)} set buyer_id = null, price_cents = null, closed_on = null
+    update {sale_rows} set buyer_id = null, price_cents = null, closed_on = null
     where buyer_id = any({ids})
     """)
-  tx.execute("delete from {access.households(staff)} where id = any({ids})")
+  tx.execute("delete from {access.writable_households(staff, permit)} where id = any({ids})")
 }
 
 // Takes an open sale's buyer out of the chain, with everyone whose sale led up to its purchase.
-fn withdraw(staff: Staff<Text>, edit tx: Tx, chain: Chain, at: Size) {
+fn withdraw(staff: Staff<Text>, edit tx: Tx, permit: Permit, chain: Chain, at: Size) {
   if not chain.may_withdraw(at, calendar.today()) { fail records.would_strand() }
   waiting = chain.open[..at + 1].filter_map(sale => sale.buyer?.id)
-  remove_households(staff, edit tx, chain.closed.map(sale => sale.buyer_id) + waiting)
+  remove_households(staff, edit tx, permit, chain.closed.map(sale => sale.buyer_id) + waiting)
 }
 
 fn withdraw_buyer(staff: Staff<Text>, edit tx: Tx, id: Int) {
@@ -107,18 +119,20 @@ fn withdraw_buyer(staff: Staff<Text>, edit tx: Tx, id: Int) {
     fail error.conflict("Delete the chain instead.", code: "is_move_in")
   }
 
-  withdraw(staff, edit tx, chain, at)
+  records.change(edit tx, chain.id, (same, permit) => withdraw(staff, edit same, permit, chain, at))
 }
 
 // For a resident who withdraws, or a chain that's complete and no longer wanted.
 fn remove_chain(staff: Staff<Text>, edit tx: Tx, id: Int) {
   chain = records.load(edit tx, id)
-  if chain.open.is_empty() {
-    remove_households(staff, edit tx, chain.closed.map(sale => sale.buyer_id))
-  } else {
-    withdraw(staff, edit tx, chain, chain.open.size - 1)
-  }
+  records.change(edit tx, id, (same, permit) => {
+    if chain.open.is_empty() {
+      remove_households(staff, edit same, permit, chain.closed.map(sale => sale.buyer_id))
+    } else {
+      withdraw(staff, edit same, permit, chain, chain.open.size - 1)
+    }
 
-  tx.execute("delete from {access.sales(staff)} where chain_id = {id}")
-  tx.must_change("delete from {access.chains(staff)} where id = {id}")
+    same.execute("delete from {access.writable_sales(staff, permit)} where chain_id = {id}")
+    same.must_change("delete from {access.writable_chain(staff, permit)} where id = {id}")
+  })
 }

@@ -36,7 +36,7 @@ fn Stay.span(self) -> Span {
 data ListedStay is Json, Row { household_id: Int, stay: Stay }
 
 fn stays_since(staff: Staff<Text>, day: Day) -> sql.Rows<access.Stays> {
-  access.stays(staff).where("check_out >= {Date.from_day_number(day)}").read_only()
+  access.stays(staff).where("check_out >= {Date.from_day_number(day)}")
 }
 
 fn list_stays(staff: Staff<Text>, paging: owned.Wanted<100>) -> Page<ListedStay> {
@@ -59,19 +59,19 @@ fn lend(staff: Staff<Text>, edit tx: Tx, id: Int, stay: Stay) {
     """)
   if taken_by is not none { fail error.conflict(code: "apartment_taken") }
 
-  records.change(edit tx, chain.id, same => {
+  records.change(edit tx, chain.id, (same, permit) => {
+    stays = access.writable_stays(staff, permit)
+    same.execute("delete from {stays} where household_id = {id}")
     same.execute("""
-      insert into {access.stays(staff)} (household_id, check_in, check_out)
+      insert into {stays} (household_id, check_in, check_out)
       values ({id}, {stay.check_in}, {stay.check_out})
-      on conflict (household_id) do update
-      set check_in = excluded.check_in, check_out = excluded.check_out
       """)
   })
 }
 
 fn release(staff: Staff<Text>, edit tx: Tx, id: Int) {
-  records.change(edit tx, records.chain_id_of(staff, edit tx, id), same => {
-    same.must_change("delete from {access.stays(staff)} where household_id = {id}")
+  records.change(edit tx, records.chain_id_of(staff, edit tx, id), (same, permit) => {
+    same.must_change("delete from {access.writable_stays(staff, permit)} where household_id = {id}")
   })
 }
 

@@ -247,3 +247,43 @@ pub fn Chain.may_withdraw(self, at: Size, today: Day) -> Bool {
 
   @between_homes_since() is none or (at == 0 and @is_stranded(today))
 }
+
+// ## Every change
+
+// Whether a change may turn this chain into `after`, which is none if it deletes the chain.
+pub fn Chain.may_become(self, after: Chain?, today: Day) -> Bool {
+  // A household that has sold, and has a way into its next home, is still there and still has one.
+  claim if result and @has_household_between_homes() and @can_finish(today) {
+    after is some(chain)
+      and chain.closed == @closed
+      and chain.open.size == @open.size
+      and chain.can_finish(today)
+  }
+
+  // A stranded household doesn't leave with anyone that it was waiting for.
+  claim if result and @has_household_between_homes() {
+    if after is some(chain) { chain.open.size == @open.size } else { @open.size == 1 }
+  }
+
+  // No closing is recorded this way, so none gets around `close`.
+  claim if result and after is some(chain) { chain.closed == @closed or chain.closed.is_empty() }
+
+  // Until someone has sold, anything else may change. After that, any terms, stays and dates may
+  // if they leave a plan, or if there was none.
+  claim if @closed.is_empty() and (after?.closed.size else 0) == 0 { result }
+  claim if after is some(chain) and chain.closed == @closed and chain.open.size == @open.size {
+    result == (@closed.is_empty() or chain.can_finish(today) or not @can_finish(today))
+  }
+
+  // Whoever may withdraw can be taken out, and a complete chain can be deleted.
+  claim if after is none and @may_withdraw(max(@open.size - 1, 0), today) { result }
+  claim if after is some(chain) and chain.closed.is_empty() and chain.open.size == @open.size {
+    if @has_household_between_homes() { result == @may_withdraw(0, today) }
+  }
+
+  chain = after else return @may_withdraw(max(@open.size - 1, 0), today)
+  if @closed.is_empty() { return chain.closed.is_empty() }
+  if chain.open.size != @open.size { return false }
+  if chain.closed.is_empty() { return @is_stranded(today) }
+  chain.closed == @closed and (not chain.is_stranded(today) or @is_stranded(today))
+}

@@ -7,7 +7,7 @@ import server/http { Staff }
 import server/verbs { Verbs }
 import ./access
 import ./calendar
-import ./chain { CloseRefusal }
+import ./chain { Chain, CloseRefusal }
 import ./records
 
 pub fn add_routes(edit router: http.Router<Text>) {
@@ -18,17 +18,25 @@ pub fn add_routes(edit router: http.Router<Text>) {
 data NewClosing is Json { on: Date }
 
 fn close(staff: Staff<Text>, edit tx: Tx, id: Int, new: NewClosing) {
+  // Nothing is written until `Chain.close` has accepted this sale and date.
+  claim before records.unchecked_permit(_) {
+    any Chain.close(_, sale_id, on, _) returned _ { sale_id == id and on == new.on.day_number() }
+  }
+
   var chain = records.load_with_sale(edit tx, id)
   chain.close(id, new.on.day_number(), calendar.today()) catch CloseRefusal(refusal) {
     fail error.conflict(code: "{refusal}")
   }
 
-  tx.must_change("update {access.sales(staff)} set closed_on = {new.on} where id = {id}")
+  sales = access.writable_sales(staff, records.unchecked_permit(chain.id))
+  tx.must_change("update {sales} set closed_on = {new.on} where id = {id}")
 }
 
-// Takes back a closing that was recorded by mistake. Only a chain's latest can be.
+// Takes back a closing that was recorded by mistake. Only a chain's latest can be. It isn't
+// refused if the chain is then stranded, since the household really hasn't bought.
 fn reopen(staff: Staff<Text>, edit tx: Tx, id: Int) {
   chain = records.load_with_sale(edit tx, id)
   if chain.closed.last()?.id != id { fail error.conflict(code: "not_latest_closing") }
-  tx.must_change("update {access.sales(staff)} set closed_on = null where id = {id}")
+  sales = access.writable_sales(staff, records.unchecked_permit(chain.id))
+  tx.must_change("update {sales} set closed_on = null where id = {id}")
 }

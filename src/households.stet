@@ -82,8 +82,11 @@ fn change_terms(member: SignedIn<Text>, edit tx: Tx, id: Int, patch: http.Patch<
   }
 
   terms.available_dates = Set.of(terms.available_dates).keys().sorted()
-  records.change(edit tx, own.chain_id, same => {
-    same.save(access.own_households(member), own, HouseholdRow { ..copy own, terms })
+  records.change(edit tx, own.chain_id, (same, permit) => {
+    same.save(access.writable_own_households(member, permit), own, HouseholdRow {
+      ..copy own,
+      terms,
+    })
   })
 
   terms

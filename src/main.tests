@@ -323,6 +323,16 @@ test "only the latest closing can be taken back" {
   })
 }
 
+test "a closing can be taken back even if the chain is then stranded" {
+  with_server(() => {
+    trio = add_trio_under_way()
+    move_clock(day * 5)
+    expect trio.bo.buys_on(5).status() == 204
+    expect staff().delete("/sales/{trio.bo.purchase_id}/closing").status() == 204
+    expect trio.shown().text_at("status") == "stranded"
+  })
+}
+
 test "the database itself refuses a purchase that closes before its sale" {
   with_server(() => {
     _ = add_trio_under_way()

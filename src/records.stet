@@ -8,13 +8,16 @@ import ./chain { Chain }
 import ./loading
 
 // The newest sale closes first, by the database's rule `sales_form_a_line`.
-pub fn load(edit tx: Tx, chain_id: Int) -> Chain {
+fn find(edit tx: Tx, chain_id: Int) -> Chain? {
   rows = tx.all<SaleFacts>(
     "select * from {access.sale_facts()} where chain_id = {chain_id} order by id desc"
   )
-  if rows.is_empty() { fail error.not_found() }
-  loading.chain_from(rows) else fail error.other("chain {chain_id}'s sales aren't in line")
+  if rows.is_empty() { return none }
+  chain = loading.chain_from(rows) else fail error.other("chain {chain_id}'s sales aren't in line")
+  chain
 }
+
+pub fn load(edit tx: Tx, chain_id: Int) -> Chain { error.found(find(edit tx, chain_id)) }
 
 pub fn load_with_sale(edit tx: Tx, sale_id: Int) -> Chain {
   chain_id =
@@ -35,11 +38,23 @@ pub fn would_strand() -> error.Error {
   )
 }
 
-// Makes some writes, and fails the transaction if they take away the way home of a household that
-// has already sold. Any write to terms, stays or the unit's date has to go through this.
-pub fn change(edit tx: Tx, chain_id: Int, write: fn(edit Tx) fails error.Error) {
+// Lets its holder write to one chain's rows, which access.stet only gives out in return for one. It
+// can't be copied, so one that's lent to a closure can't be kept.
+pub unique type Permit { pub readonly chain_id: Int }
+
+// Nothing checks what's written with this. main.stet lists the functions that may call it.
+pub fn unchecked_permit(chain_id: Int) -> Permit { Permit { chain_id } }
+
+// Makes some writes to one chain, and fails the transaction if they take away the way home of a
+// household that has already sold.
+pub fn change<R: Owned>(
+  edit tx: Tx,
+  chain_id: Int,
+  write: fn(edit Tx, Permit) -> R fails error.Error,
+) -> R {
   today = calendar.today()
-  was_stranded = load(edit tx, chain_id).is_stranded(today)
-  write(edit tx)
-  if not was_stranded and load(edit tx, chain_id).is_stranded(today) { fail would_strand() }
+  before = load(edit tx, chain_id)
+  written = write(edit tx, Permit { chain_id })
+  if not before.may_become(find(edit tx, chain_id), today) { fail would_strand() }
+  written
 }

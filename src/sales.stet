@@ -11,6 +11,7 @@ import server/row
 import server/verbs { Verbs }
 import ./access
 import ./households { Terms }
+import ./records { Permit }
 import ./views { ChainView }
 
 pub fn add_routes(edit router: http.Router<Text>) {
@@ -30,29 +31,27 @@ pub type Cents = Int where 0 <= it <= 1_000_000_000_000
 
 data SaleRow is Row { id: Int, chain_id: Int, buyer_id: Int? }
 
-fn insert_household(staff: Staff<Text>, edit tx: Tx, chain_id: Int, name: Str) -> Int {
-  row.required(
-    tx.execute_one<Int>(
-      "insert into {access.households(staff)} (chain_id, name) values ({chain_id}, {name}) returning id"
-    )
-  )
+fn insert_household(staff: Staff<Text>, edit tx: Tx, permit: Permit, name: Str) -> Int {
+  row.required(tx.execute_one<Int>("""
+    insert into {access.writable_households(staff, permit)} (chain_id, name)
+    values ({permit.chain_id}, {name}) returning id
+    """))
 }
 
 // Records a home that has no buyer yet, and whose sale pays for its seller's purchase.
 pub fn insert_sale(
   staff: Staff<Text>,
   edit tx: Tx,
-  chain_id: Int,
+  permit: Permit,
   seller_id: Int,
   home: Str,
 ) -> Int {
-  count = row.required(
-    tx.one<Int>("select count(*) from {access.sales(staff)} where chain_id = {chain_id}")
-  )
+  sales = access.writable_sales(staff, permit)
+  count = row.required(tx.one<Int>("select count(*) from {sales}"))
   if count >= max_sales { fail error.conflict(code: "chain_too_long") }
   row.required(tx.execute_one<Int>("""
-    insert into {access.sales(staff)} (chain_id, seller_id, property)
-    values ({chain_id}, {seller_id}, {home}) returning id
+    insert into {sales} (chain_id, seller_id, property)
+    values ({permit.chain_id}, {seller_id}, {home}) returning id
     """))
 }
 
@@ -67,17 +66,14 @@ data NewChain is Json {
 data AddedChain is Json { id: Int, household_id: Int, move_in_id: Int, sale_id: Int }
 
 fn add_chain(staff: Staff<Text>, edit tx: Tx, new: NewChain) -> Created<AddedChain> {
-  id = row.required(
-    tx.execute_one<Int>(
-      "insert into {access.chains(staff)} (unit_ready_on) values ({new.unit_ready_on}) returning id"
-    )
-  )
-  household_id = insert_household(staff, edit tx, id, new.resident)
+  id = access.insert_chain(staff, edit tx, new.unit_ready_on)
+  permit = records.unchecked_permit(id)
+  household_id = insert_household(staff, edit tx, permit, new.resident)
   move_in_id = row.required(tx.execute_one<Int>("""
-    insert into {access.sales(staff)} (chain_id, buyer_id, property, price_cents)
+    insert into {access.writable_sales(staff, permit)} (chain_id, buyer_id, property, price_cents)
     values ({id}, {household_id}, {new.unit}, {new.price_cents}) returning id
     """))
-  sale_id = insert_sale(staff, edit tx, id, household_id, new.home_to_sell)
+  sale_id = insert_sale(staff, edit tx, permit, household_id, new.home_to_sell)
   Created(AddedChain { id, household_id, move_in_id, sale_id })
 }
 
@@ -90,18 +86,20 @@ fn add_buyer(staff: Staff<Text>, edit tx: Tx, id: Int, new: NewBuyer) -> Created
   home = error.check_field("home_to_sell", new.home_to_sell, "is needed, but may be null")
   sale = error.found(tx.find<SaleRow>(access.sales(staff), id))
   if sale.buyer_id is not none { fail error.conflict(code: "already_has_buyer") }
-  household_id = insert_household(staff, edit tx, sale.chain_id, new.name)
-  tx.must_change("""
-    update {access.sales(staff)} set buyer_id = {household_id}, price_cents = {new.price_cents}
-    where id = {id}
-    """)
+  records.change(edit tx, sale.chain_id, (same, permit) => {
+    household_id = insert_household(staff, edit same, permit, new.name)
+    same.must_change("""
+      update {access.writable_sales(staff, permit)}
+      set buyer_id = {household_id}, price_cents = {new.price_cents} where id = {id}
+      """)
 
-  var sale_id: Int? = none
-  if home is some(address) {
-    sale_id = insert_sale(staff, edit tx, sale.chain_id, household_id, address)
-  }
+    var sale_id: Int? = none
+    if home is some(address) {
+      sale_id = insert_sale(staff, edit same, permit, household_id, address)
+    }
 
-  Created(AddedBuyer { household_id, sale_id })
+    Created(AddedBuyer { household_id, sale_id })
+  })
 }
 
 data ChainRow is Row { id: Int, unit_ready_on: Date }
@@ -121,7 +119,7 @@ fn staff_view(staff: Staff<Text>, edit tx: Tx, found: ChainRow) -> StaffView {
       where speaker.household_id = household.id order by speaker.account_id) as account_ids
     from {access.households(staff)} where chain_id = {found.id} order by id desc
     """)
-  chain = format.Flat(views.of_chain(edit tx, found.id, access.sales(staff).read_only()))
+  chain = format.Flat(views.of_chain(edit tx, found.id, access.sales(staff)))
   StaffView { id: found.id, unit_ready_on: found.unit_ready_on, households: parties, chain }
 }
 
