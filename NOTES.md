@@ -2,6 +2,8 @@
 
 ## Open questions about the spec
 - **How do the guest apartment's nights count?** As nights without a home. A household agrees to one total, and says how many of those it can arrange by itself. The rest have to be in the apartment.
+- **May a household agree to fewer nights than a stay that's already booked?** Taken as yes, since otherwise staff could hold it to nights that it no longer agrees to, just by booking them. No plan or closing then relies on more than the new number. The stay still blocks the apartment until staff shorten or release it, and nothing prompts them to.
+- **May a closing be taken back if that strands its buyer?** Taken as yes, since it corrects a fact. The chain then shows as stranded.
 - **May a household report bad news once someone depends on it?** Not if it would leave a household that has already sold without a home for longer than it agreed. The change is refused until that household agrees to more nights, or the planned date has been missed.
 - **Can one purchase be paid for by two sales?** Taken as no. A household sells at most one home and buys one, so a chain is a line.
 - **What's a move, and when is it freed?** Each purchase is a move, including the resident's move into the village. A loan frees it if it gets a date that it didn't have, or an earlier one.
@@ -19,10 +21,11 @@
 - When a chain has dates, the wait runs from the first day that any of its sales could close, or from today if that's the day of the move in. Each day of it is charged to the sale that rules out the longest run of days from there. The sale with the most is the hold-up, and a tie goes to the one that closes first.
 - When it has none, the hold-up is the first sale that can't close on any day, or else the first that can't follow those before it.
 - A stranded chain shows the quickest dates that suit everyone else, though they exceed one household's nights. That household's purchase may still close, and changes to the chain aren't refused for its sake.
+- A shared date is only shown if a household that has already sold can wait for it, or is stranded anyway.
 - A closing can be recorded late but not in advance, and its date has to be among both sides' available dates. It's judged as of that date, so a late record can show the chain as stranded until the next is recorded.
 - Only a chain's latest closing can be taken back.
 - A stay covers the nights from check-in up to check-out, so one household can arrive on the day that another leaves.
-- A household has one stay, of at most its `max_nights`, and only if it sells before it buys. A stay can't gain a night that has passed, and it's held until staff release it, even if the plan no longer uses it.
+- A household has one stay. It can only be booked or moved if it's of at most the household's `max_nights`, and the household sells before it buys. A stay can't gain a night that has passed, and it's held until staff release it, even if the plan no longer uses it.
 - Each offer is for one more loan, or for moving a household's stay, and never delays a move. Offers are alternatives. A chain that needs two more loans gets none, though staff can book both.
 - Among offers that free as many moves, a chain with no dates comes first, and then the resident who gains the most days, the earlier move in, and the shorter stay.
 - When a purchase falls through, its buyer and everyone whose sale led up to it are deleted, with their stays. That's refused if one of them is in the guest apartment. While a household is between homes, only it can be withdrawn, and only once it's stranded.

@@ -5,6 +5,10 @@ import server/idempotency_sql
 
 pub type Migrations {}
 
+const stay_is_agreed: Literal = """
+  new.check_out - new.check_in <= (select max_nights from household where id = new.household_id)
+  """
+
 // At startup the server runs any of these that it hasn't run before. To change a table, add a step
 // at the end, and never edit one that has run.
 pub Migrations is db.Schema {
@@ -102,5 +106,9 @@ pub Migrations is db.Schema {
         end
         """,
     ),
+    // These aren't `always`, since a stay that staff book mustn't stop a household from agreeing to
+    // fewer nights.
+    db_rules.on_insert("new_stay_is_agreed", "guest_stay", stay_is_agreed),
+    db_rules.on_update("moved_stay_is_agreed", "guest_stay", stay_is_agreed),
   ]
 }

@@ -376,6 +376,35 @@ test "a stay bridges a household's gap, and can't be taken away once it has sold
   })
 }
 
+test "a household may agree to fewer nights than its stay, which is then held but not relied on" {
+  with_server(() => {
+    (trio, other) = (add_trio_with_gap("a"), add_trio_with_gap("b"))
+    expect trio.bo.is_lent(1, 5).status() == 204
+    expect trio.bo.says(`{"max_nights":0}`).status() == 200
+    expect trio.bo.shown().text_at("guest_stay.check_out") == march(5)
+    expect other.bo.is_lent(1, 5).text_at("code") == "apartment_taken"
+    expect trio.shown().text_at("status") == "blocked"
+    expect trio.cy.buys_on(1).text_at("code") == "would_strand"
+    expect trio.bo.is_lent(1, 5).text_at("code") == "more_nights_than_agreed"
+
+    expect trio.bo.says(`{"max_nights":4}`).status() == 200
+    expect trio.cy.buys_on(1).status() == 204
+    expect trio.bo.says(`{"max_nights":3}`).text_at("code") == "would_strand"
+  })
+}
+
+test "the database itself refuses to book more nights than a household agrees to" {
+  with_server(() => {
+    _ = add_trio_with_gap()  // Household 2 agrees to seven.
+    expect refusal_of("insert into guest_stay values (2, '2027-03-01', '2027-03-09')")
+      == "it broke the rule new_stay_is_agreed"
+    expect refusal_of("insert into guest_stay values (2, '2027-03-01', '2027-03-08')") is none
+    expect refusal_of("update guest_stay set check_out = '2027-03-09'")
+      == "it broke the rule moved_stay_is_agreed"
+    expect refusal_of("update guest_stay set check_out = '2027-03-07'") is none
+  })
+}
+
 test "stays may meet, but not overlap" {
   with_server(() => {
     (first, second) = (add_trio_with_gap("a").bo, add_trio_with_gap("b").bo)
