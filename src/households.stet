@@ -68,7 +68,7 @@ fn list_own(member: SignedIn<Text>, paging: owned.Wanted<100>) -> Page<Named> {
 // Someone else's household gets 404, as if it didn't exist.
 fn show_own(member: SignedIn<Text>, edit tx: Tx, id: Int) -> HouseholdView {
   own = error.found(tx.find<HouseholdRow>(access.own_households(member), id))
-  chain = views.of_chain(edit tx, own.chain_id, access.own_sales(member, id))
+  chain = views.for_household(member, edit tx, own.chain_id, id)
   guest_stay = tx.one<Stay>("select * from {access.own_stays(member)} where household_id = {id}")
   HouseholdView { id, name: own.name, terms: own.terms, guest_stay, chain }
 }

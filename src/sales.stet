@@ -119,7 +119,7 @@ fn staff_view(staff: Staff<Text>, edit tx: Tx, found: ChainRow) -> StaffView {
       where speaker.household_id = household.id order by speaker.account_id) as account_ids
     from {access.households(staff)} where chain_id = {found.id} order by id desc
     """)
-  chain = format.Flat(views.of_chain(edit tx, found.id, access.sales(staff)))
+  chain = format.Flat(views.for_staff(staff, edit tx, found.id))
   StaffView { id: found.id, unit_ready_on: found.unit_ready_on, households: parties, chain }
 }
 

@@ -5,16 +5,17 @@ import json { Json }
 import sql { Row }
 import time { Date }
 import server/db { Tx }
+import server/http { SignedIn, Staff }
 import ./access { Sales }
 import ./calendar
-import ./outlook { Link, Reason, Status }
+import ./outlook { Link, Outlook, Reason, Status }
 import ./records
 
 // The private side of a sale. The village is the seller if there's no `seller_id`.
 pub data Details { property: Text, price_cents: Int?, seller_id: Int?, buyer_id: Int? }
 Details is Json { writes_null = true }
 
-data SaleRow { id: Int, details: Details }
+pub data SaleRow { id: Int, details: Details }
 SaleRow is Row
 Details is Row
 
@@ -34,11 +35,30 @@ pub data ChainView {
 
 pub ChainView is Json { writes_null = true }
 
-// Only the sales in `readable` get their details.
-pub fn of_chain(edit tx: Tx, chain_id: Int, readable: sql.Rows<Sales>) -> ChainView {
-  seen = outlook.of(records.load(edit tx, chain_id), calendar.today())
-  rows = tx.all<SaleRow>("select * from {readable} where chain_id = {chain_id}")
-  details = Map.of(rows, row => (row.id, row.details))
+// Whether the view has the outlook's status, dates, hold-up and links, just as they are.
+spec fn ChainView.repeats(self, seen: Outlook) -> Bool {
+  @status == seen.status
+    and @move_in_on == seen.move_in_on
+    and @shared_date == seen.shared_date
+    and @hold_up?.sale_id == seen.hold_up?.sale_id
+    and @hold_up?.reason == seen.hold_up?.reason
+    and @sales.size == seen.links.size
+    and every at, sale in @sales { sale.link.value == seen.links[at] }
+}
+
+fn details_of(sale_id: Int, rows: [SaleRow]) -> Details? {
+  rows.first_where(row => row.id == sale_id)?.details
+}
+
+// Only the sales in `rows` get their details.
+fn render(seen: Outlook, rows: [SaleRow]) -> ChainView {
+  claim result.repeats(seen)
+  claim every sale in result.sales {
+    if sale.details is some(details) {
+      any row in rows { row.id == sale.link.value.id and row.details == details }
+    }
+  }
+
   ChainView {
     status: seen.status,
     move_in_on: seen.move_in_on,
@@ -46,11 +66,69 @@ pub fn of_chain(edit tx: Tx, chain_id: Int, readable: sql.Rows<Sales>) -> ChainV
     hold_up: seen.hold_up.map(it => HoldUpView {
       sale_id: it.sale_id,
       reason: it.reason,
-      property: details.get(it.sale_id)?.property,
+      property: details_of(it.sale_id, rows)?.property,
     }),
     sales: seen.links.map(link => SaleView {
       link: format.Flat(link),
-      details: details.get(link.id),
+      details: details_of(link.id, rows),
     }),
   }
+}
+
+spec fn is_party_to(household_id: Int, row: SaleRow) -> Bool {
+  row.details.seller_id == household_id or row.details.buyer_id == household_id
+}
+
+fn render_for(household_id: Int, seen: Outlook, rows: [SaleRow]) -> ChainView {
+  claim result.repeats(seen)
+
+  // It does get the details of its own sale and purchase.
+  claim every sale in result.sales {
+    (sale.details is not none) == any row in rows {
+      row.id == sale.link.value.id and is_party_to(household_id, row)
+    }
+  }
+
+  render(seen, own_rows(household_id, rows))
+}
+
+fn own_rows(household_id: Int, rows: [SaleRow]) -> List<SaleRow> {
+  rows.filter(row => row.details.seller_id == household_id or row.details.buyer_id == household_id)
+}
+
+// Changing the address or the price of someone else's sale changes nothing that a household sees.
+pub proof fn other_sales_are_hidden(
+  household_id: Int,
+  seen: Outlook,
+  rows: [SaleRow],
+  at: Int,
+  changed: SaleRow,
+) {
+  require 0 <= at < rows.size
+  require not is_party_to(household_id, rows[at]) and not is_party_to(household_id, changed)
+  claim identical(
+    render_for(household_id, seen, rows),
+    render_for(household_id, seen, rows.with_item_at(at, changed)),
+  )
+}
+
+fn fetch(edit tx: Tx, chain_id: Int, readable: sql.Rows<Sales>) -> (Outlook, List<SaleRow>) {
+  seen = outlook.of(records.load(edit tx, chain_id), calendar.today())
+  (seen, tx.all<SaleRow>("select * from {readable} where chain_id = {chain_id}"))
+}
+
+pub fn for_staff(staff: Staff<Text>, edit tx: Tx, chain_id: Int) -> ChainView {
+  (seen, rows) = fetch(edit tx, chain_id, access.sales(staff))
+  render(seen, rows)
+}
+
+// The query leaves out other links' rows too, but a proof can't see what it returns.
+pub fn for_household(
+  member: SignedIn<Text>,
+  edit tx: Tx,
+  chain_id: Int,
+  household_id: Int,
+) -> ChainView {
+  (seen, rows) = fetch(edit tx, chain_id, access.own_sales(member, household_id))
+  render_for(household_id, seen, rows)
 }
