@@ -4,10 +4,12 @@ import tasks
 import server/access_test { Customer }
 import server/db { Schema }
 import server/request_search
-import server/scenarios { anonymous, day, kill, move_clock, set_peer, start }
+import server/scenarios { Reply, anonymous, day, kill, move_clock, set_peer, start }
 import server/test_db
+import server/two_worlds
 import ./scenes {
-  add_buyer, add_chain, add_member, add_trio, add_trio_under_way, add_trio_with_gap, march, staff,
+  Party, add_buyer, add_chain, add_line, add_member, add_trio, add_trio_under_way,
+  add_trio_with_gap, march, staff,
 }
 
 with scenarios
@@ -560,7 +562,14 @@ fn set_up_customer(name: Str) -> Customer {
       "/households/:id/guest-stay",
       "/households/:id/sale",
     ],
-    never_sees: [([trio.ann.member.client], "select name from household where id = {trio.cy.id}")],
+    never_sees: [
+      ([trio.ann.member.client], "select name from household where id = {trio.cy.id}"),
+      ([trio.ann.member.client], "select property from sale where id = {trio.cy.purchase_id}"),
+    ],
+    never_changes: [
+      ([trio.ann.member.client], "select * from household where id <> {trio.ann.id} order by id"),
+      ([trio.ann.member.client], "select * from sale order by id"),
+    ],
   }
 }
 
@@ -602,5 +611,99 @@ test "nothing that a household sees depends on other links' names or prices" {
 
       expect viewer.shown().body == before
     }
+  })
+}
+
+// ## Hidden names and prices
+
+type Stage = blocked | scheduled | between_homes | stranded | complete
+
+// Five households in closing order. Di waits in the guest apartment from the 1st to the 5th.
+fn add_five(stage: Stage) -> List<Party> {
+  five = add_line(["Ed", "Di", "Cy", "Bo", "Ann"])
+  five[0].is_free_on([1])
+  five[1].is_free_on([1, 5, 12], max_nights: 4)
+  for party in five[2..4] { party.is_free_on([5, 12]) }
+  expect five[1].is_lent(1, 5).status() == 204
+  if stage is not :blocked { five[4].is_free_on([5, 12]) }
+  if stage is :between_homes | :stranded | :complete { expect five[0].buys_on(1).status() == 204 }
+  if stage is :stranded | :complete { move_clock(day * 5) }
+  if stage is :complete {
+    for party in five[1..] { expect party.buys_on(5).status() == 204 }
+  }
+
+  status = if stage is :between_homes { "scheduled" } else { stage.name }
+  expect staff().get("/chains/1").text_at("status") == status
+  five
+}
+
+// Gives a new name, address and price to all that the household at `viewer_at` mustn't see.
+fn change_secrets(parties: [Party], viewer_at: Int, name: Str, price_cents: Int) -> Reply {
+  renamed = json.object().put("name", name).finish()
+  sale = json.object().put("property", "{name}'s place").put("price_cents", price_cents).finish()
+  for at, other in parties {
+    if at == viewer_at { continue }
+    expect staff().patch("/households/{other.id}", renamed).status() == 204
+    if at + 1 == viewer_at { continue }  // It's buying the viewer's own home.
+    expect staff().patch("/sales/{other.purchase_id}", sale).status() == 204
+  }
+
+  staff().get("/chains/1")
+}
+
+// Asks for all that a household can, and for much that it's refused. It leaves its terms as they
+// were.
+fn ask_everything(viewer: Party, parties: [Party]) -> List<Reply> {
+  (client, terms) = (viewer.member.client, viewer.shown().json_at("terms"))
+  var replies: List<Reply> = [
+    client.get("/households"),
+    client.get("/chains/1"),
+    viewer.says(`{"own_nights":9}`),
+  ]
+  for other in parties {
+    replies.push(client.get("/households/{other.id}"))
+    replies.push(client.patch("/households/{other.id}/terms", `{"is_ready":false}`))
+  }
+
+  replies.push(viewer.shown())
+  expect viewer.says(terms).status() == 200
+  replies
+}
+
+test "at no stage does a reply or a refusal to any household depend on other links' secrets" {
+  stage = each(Stage.all)
+  with_server(() => {
+    five = add_five(stage)
+    for at, viewer in five {
+      before = ask_everything(viewer, five).map(reply => (reply.status(), reply.body))
+      _ = change_secrets(five, at, "Somebody {at}", at)
+      expect ask_everything(viewer, five).map(reply => (reply.status(), reply.body)) == before
+
+      // These are the refusals that depend on the rest of the chain.
+      if stage is :between_homes and at > 0 { expect before.any(reply => reply.0 == 409) }
+    }
+  })
+}
+
+// This finds each route by itself, so it covers those that are added later.
+test "no route tells the household in the middle of a chain which secrets the others have" {
+  set_time_limit(5m)
+  stage = each(Stage.all)
+  two_worlds.run(with_server, worlds => {
+    five = add_five(stage)
+    _ = worlds.secretly_either(
+      owner: staff(),
+      outsiders: [five[2].member.client],
+      () => change_secrets(five, 2, "Abel", 1),
+      () => change_secrets(five, 2, "Zachariah", 999_999_999),
+    )
+
+    // It can't make these requests up.
+    (client, hidden) = (five[2].member.client, "/sales/{five[0].purchase_id}")
+    _ = client.post("/households/{five[0].id}/sale", `{"home_to_sell":"Abel's place"}`)
+    _ = client.post("{hidden}/closing", `{"on":"2027-03-01"}`)
+    _ = client.delete("{hidden}/closing")
+    _ = client.delete("{hidden}/buyer")
+    _ = five[2].says(`{"is_ready":false}`)
   })
 }

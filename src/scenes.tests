@@ -50,7 +50,7 @@ pub data Party { id: Int, purchase_id: Int, member: Member }
 // Cy has nothing to sell, and buys Bo's house. Bo buys Ann's, and Ann moves into the village.
 pub data Trio { id: Int, ann: Party, bo: Party, cy: Party }
 
-fn party(name: Str, added: Reply, purchase_id: Int) -> Party {
+pub fn party(name: Str, added: Reply, purchase_id: Int) -> Party {
   (id, member) = (added.int_at("household_id"), add_member(name))
   expect staff().put("/households/{id}/accounts/{member.id}", "").status() == 204
   Party { id, purchase_id, member }
@@ -66,6 +66,25 @@ pub fn add_trio(family: Str = "") -> Trio {
     bo: party("Bo{family}", bo, ann.int_at("sale_id")),
     cy: party("Cy{family}", cy, bo.int_at("sale_id")),
   }
+}
+
+// Records a chain with one household for each name, and returns them in closing order. So the last
+// is the resident, and the first has nothing to sell.
+pub fn add_line(names: [Str]) -> List<Party> {
+  var parties = List<Party>(), sale_id = 0
+  for at, name in reverse names {
+    if parties.is_empty() {
+      added = add_chain(name)
+      parties.push(party(name, added, added.int_at("move_in_id")))
+      sale_id = added.int_at("sale_id")
+    } else {
+      added = add_buyer(sale_id, name, 50_000_000 + at, has_home: at > 0)
+      parties.push(party(name, added, sale_id))
+      if at > 0 { sale_id = added.int_at("sale_id") }
+    }
+  }
+
+  parties.reversed()
 }
 
 pub fn Trio.shown(self) -> Reply { staff().get("/chains/{@id}") }
