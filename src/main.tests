@@ -11,6 +11,7 @@ import ./scenes {
   Party, add_buyer, add_chain, add_line, add_member, add_trio, add_trio_under_way,
   add_trio_with_gap, march, staff,
 }
+import ./village
 
 with scenarios
 with Keys, KeyChecks = scenes.fake_keys()
@@ -612,6 +613,11 @@ test "nothing that a household sees depends on other links' names or prices" {
       expect viewer.shown().body == before
     }
   })
+}
+
+test "the server accepts, refuses and shows just what a plain model does" (seed: Int) {
+  set_time_limit(2m)
+  with_server(() => village.compare_with_model(seed))
 }
 
 // ## Hidden names and prices

@@ -1,0 +1,89 @@
+// A slow, plain version of the village, written from SPEC.md and NOTES.md. It must share no code
+// with the server. A day is a day of March.
+
+pub const last_day = 9
+
+pub data Buyer {
+  id: Int,
+  is_ready: Bool = false,
+  days: List<Int> = [],
+  max_nights: Int = 0,
+  own_nights: Int = 0,
+  guest_nights: List<Int> = [],
+}
+
+pub data Sale { id: Int, buyer: Buyer? = none, closed_on: Int? = none }
+
+// Each sale pays for the next, and the last is the move in.
+pub data Line { id: Int, unit_ready_on: Int, sales: List<Sale> }
+
+fn Buyer.can_wait(self, sold: Int, bought: Int) -> Bool {
+  var elsewhere = 0
+  for night in sold..max(sold, bought) {
+    if not @guest_nights.has(night) { elsewhere += 1 }
+  }
+
+  sold <= bought and bought - sold <= @max_nights and elsewhere <= @own_nights
+}
+
+fn Sale.has_buyer_on(self, day: Int) -> Bool {
+  @buyer is some(buyer) and buyer.is_ready and buyer.days.has(day)
+}
+
+pub fn Line.suits(self, at: Int, day: Int) -> Bool {
+  @sales[at].has_buyer_on(day)
+    and if @sales.get(at + 1) is some(next) {
+      next.has_buyer_on(day)
+    } else {
+      day >= @unit_ready_on
+    }
+}
+
+pub fn Line.closed_count(self) -> Int { @sales.count(sale => sale.closed_on is not none) }
+
+pub fn Line.is_between_homes(self) -> Bool { 0 < @closed_count() < @sales.size }
+
+// Returns every list of dates that works, with the closed sales' too, in order. If `is_late`, a
+// household that has already sold may wait for any time.
+pub fn Line.ways(self, today: Int, is_late: Bool = false) -> List<List<Int>> {
+  var ways: List<List<Int>> = [@sales.filter_map(sale => sale.closed_on)]
+  for at in @closed_count()..@sales.size {
+    var longer = List<List<Int>>()
+    for way in ways {
+      for day in today..=last_day {
+        if not @suits(at, day) { continue }
+        if way.last() is some(sold) and @sales[at].buyer is some(buyer) {
+          is_excused = is_late and at == @closed_count() and sold <= day
+          if not is_excused and not buyer.can_wait(sold, day) { continue }
+        }
+
+        longer.push(way + [day])
+      }
+    }
+
+    ways = longer
+  }
+
+  ways
+}
+
+pub fn Line.is_stranded(self, today: Int) -> Bool {
+  @is_between_homes() and @ways(today).is_empty()
+}
+
+pub fn Line.status(self, today: Int) -> Text {
+  if @closed_count() == @sales.size { return "complete" }
+  if @is_stranded(today) { return "stranded" }
+  if @ways(today).is_empty() { "blocked" } else { "scheduled" }
+}
+
+// Returns the ways that people are told about.
+pub fn Line.shown_ways(self, today: Int) -> List<List<Int>> {
+  @ways(today, is_late: @is_stranded(today))
+}
+
+pub fn Line.shared_day(self, today: Int) -> Int? {
+  open_dates = @shown_ways(today).map(way => copy way[@closed_count()..])
+  together = open_dates.filter(dates => dates.min() == dates.max())
+  together.filter_map(dates => dates.first()).min()
+}

@@ -1,0 +1,260 @@
+// Takes random steps on the real server and on the model, and compares them after each one.
+import json
+import random
+import server/scenarios { Reply, day, move_clock }
+import ./model { Buyer, Line, Sale, last_day }
+import ./scenes { Member, add_buyer, add_chain, add_member, march, staff }
+
+// One agent speaks for everyone. There are two chains, so that they compete for the apartment.
+type Village { rng: random.Rng, agent: Member, today: Int = 1, lines: List<Line> = [] }
+
+// A request's reply, whether the rules allow it, and the chain as it would then be.
+data Attempt { reply: Reply, is_allowed: Bool, after: Line }
+
+fn Village.add_household(edit self, added: Reply) -> Buyer {
+  id = added.int_at("household_id")
+  expect staff().put("/households/{id}/accounts/{@agent.id}", "").status() == 204
+  Buyer { id }
+}
+
+fn Village.strands(self, before: Line, after: Line) -> Bool {
+  after.is_stranded(@today) and not before.is_stranded(@today)
+}
+
+// ## Steps
+// Each is about the sale at `at`, or its buyer. It returns none if there's no request to make.
+
+fn Village.set_terms(edit self, line: Line, at: Int) -> Attempt? {
+  var buyer = try line.sales[at].buyer, after = line
+  buyer.is_ready = @rng.below(12) > 0
+  buyer.days = []
+  for on in 1..=last_day {
+    if @rng.below(10) < 7 { buyer.days.push(on) }
+  }
+
+  buyer.max_nights = @rng.below(6)
+  buyer.own_nights = @rng.below(2) * @rng.below(buyer.max_nights + 1)
+  terms = json.object()
+    .put("is_ready", buyer.is_ready)
+    .put("available_dates", buyer.days.map(on => march(on)))
+    .put("max_nights", buyer.max_nights)
+    .put("own_nights", buyer.own_nights)
+  reply = @agent.client.patch("/households/{buyer.id}/terms", terms.finish())
+  after.sales[at].buyer = buyer
+  Attempt { reply, is_allowed: not @strands(line, after), after }
+}
+
+fn Village.set_unit_date(edit self, line: Line) -> Attempt {
+  after = Line { ..copy line, unit_ready_on: 1 + @rng.below(last_day) }
+  body = json.object().put("unit_ready_on", march(after.unit_ready_on)).finish()
+  reply = staff().patch("/chains/{line.id}", body)
+  Attempt { reply, is_allowed: not @strands(line, after), after }
+}
+
+fn Village.find_buyer(edit self, line: Line, at: Int, has_home: Bool) -> Attempt {
+  var after = line
+  reply = add_buyer(line.sales[at].id, "Bo", 1, has_home)
+  if reply.status() == 201 {
+    after.sales[at].buyer = @add_household(reply)
+    if has_home { after.sales.insert(at, Sale { id: reply.int_at("sale_id") }) }
+  }
+
+  Attempt { reply, is_allowed: line.sales[at].buyer is none, after }
+}
+
+fn add_sale(line: Line, at: Int) -> Attempt? {
+  var after = line
+  buyer = try line.sales[at].buyer
+  reply = staff().post("/households/{buyer.id}/sale", `{"home_to_sell":"A flat"}`)
+  if reply.status() == 201 { after.sales.insert(at, Sale { id: reply.int_at("sale_id") }) }
+  Attempt { reply, is_allowed: at == 0 and line.closed_count() == 0, after }
+}
+
+fn remove_sale(line: Line, at: Int) -> Attempt {
+  var after = line
+  sale = after.sales.remove(at)
+  Attempt { reply: staff().delete("/sales/{sale.id}"), is_allowed: sale.buyer is none, after }
+}
+
+fn Village.may_leave(self, line: Line, at: Int) -> Bool {
+  has_guest =
+    line.sales[..at + 1].any(sale => sale.buyer is some(it) and it.guest_nights.has(@today))
+  is_let_go = at == line.closed_count() and line.is_stranded(@today)
+  not has_guest and (is_let_go or not line.is_between_homes())
+}
+
+fn Village.withdraw(self, line: Line, at: Int) -> Attempt {
+  sale = line.sales[at]
+  is_open_purchase = sale.buyer is not none and sale.closed_on is none and at + 1 < line.sales.size
+  Attempt {
+    reply: staff().delete("/sales/{sale.id}/buyer"),
+    is_allowed: is_open_purchase and @may_leave(line, at),
+    after: Line { ..copy line, sales: [Sale { id: sale.id }] + copy line.sales[at + 1..] },
+  }
+}
+
+fn Village.replace_chain(edit self, line: Line) -> Attempt {
+  reply = staff().delete("/chains/{line.id}")
+  is_allowed = @may_leave(line, line.sales.size - 1)
+  Attempt { reply, is_allowed, after: if reply.status() == 204 { @start_chain() } else { line } }
+}
+
+fn Village.close(self, line: Line, at: Int, on: Int) -> Attempt {
+  var after = line
+  after.sales[at].closed_on = on
+  body = json.object().put("on", march(on)).finish()
+  is_in_turn = at == line.closed_count() and line.sales.all(sale => (sale.closed_on else on) <= on)
+  Attempt {
+    reply: staff().post("/sales/{line.sales[at].id}/closing", body),
+    is_allowed: is_in_turn and on <= @today and line.suits(at, on) and not after.is_stranded(on),
+    after,
+  }
+}
+
+fn reopen(line: Line, at: Int) -> Attempt {
+  var after = line
+  after.sales[at].closed_on = none
+  reply = staff().delete("/sales/{line.sales[at].id}/closing")
+  Attempt { reply, is_allowed: at + 1 == line.closed_count(), after }
+}
+
+fn Village.lend(self, line: Line, at: Int, from: Int, until: Int) -> Attempt? {
+  buyer = try line.sales[at].buyer
+  nights = List.filled_by(until - from, i => from + i)
+  var after = line
+  after.sales[at].buyer = Buyer { ..copy buyer, guest_nights: nights }
+  others = @lines
+    .flat_map(each => each.sales.filter_map(sale => sale.buyer))
+    .filter(it => it.id != buyer.id)
+  is_allowed = at > 0
+    and line.sales[at].closed_on is none
+    and nights.size <= buyer.max_nights
+    and nights.all(night => night >= @today or buyer.guest_nights.has(night))
+    and nights.all(night => not others.any(other => other.guest_nights.has(night)))
+    and not @strands(line, after)
+  body = json.object().put("check_in", march(from)).put("check_out", march(until)).finish()
+  Attempt { reply: staff().put("/households/{buyer.id}/guest-stay", body), is_allowed, after }
+}
+
+fn Village.release(self, line: Line, at: Int) -> Attempt? {
+  buyer = try line.sales[at].buyer
+  var after = line
+  after.sales[at].buyer = Buyer { ..copy buyer, guest_nights: [] }
+  is_allowed = not buyer.guest_nights.is_empty() and not @strands(line, after)
+  Attempt { reply: staff().delete("/households/{buyer.id}/guest-stay"), is_allowed, after }
+}
+
+fn day_in(node: json.Node) -> Int? { node.opt_text()?.strip_prefix("2027-03-")?.to_int() }
+
+// Books the chain's best offer, which has to be allowed, and to do what it says.
+fn Village.take_offer(self, line: Line) -> Attempt? {
+  offers = json.parse(staff().get("/guest-apartment/offers").body)
+  for offer in offers.at("items").items() {
+    if offer.at("chain_id").int() != line.id { continue }
+    guest_id = offer.at("household_id").int()
+    at = line.sales.find_where(sale => sale.buyer?.id == guest_id) else panic("no such guest")
+    from = day_in(offer.at("stay").at("check_in")) else panic("no check-in")
+    until = day_in(offer.at("stay").at("check_out")) else panic("no check-out")
+    booked = try @lend(line, at, from, until)
+    (was, now) = (line.ways(@today).first() else [], booked.after.ways(@today)[0])
+    gains = List.filled_by(now.size, i => (was.get(i) else 99) - now[i])[line.closed_count()..]
+    expect booked.is_allowed and now.last() == day_in(offer.at("move_in_on"))
+    expect gains.all(gain => gain >= 0)
+    expect gains.count(gain => gain > 0) == offer.at("moves_freed").int()
+    return booked
+  }
+
+  none
+}
+
+// Most steps are about the next sale to close, since few of the others would be allowed.
+fn Village.attempt(edit self, line: Line) -> Attempt? {
+  next = min(line.closed_count(), line.sales.size - 1)
+  anywhere = @rng.below(line.sales.size)
+  at = if @rng.below(4) == 0 { anywhere } else { next }
+  near_today = max(1, @today + (@rng.choice([-2, -1, 0, 0, 0, 0, 1]) else 0))
+  if line.sales[0].buyer is none and @rng.below(3) > 0 {
+    return @find_buyer(line, at, has_home: line.sales.size < 4 and @rng.below(2) == 0)
+  }
+
+  match @rng.below(24) {
+    0..=4 =>
+      @set_terms(line, line.sales.find_where(sale => sale.buyer?.is_ready == false) else anywhere)
+    5..=10 => @close(line, at, near_today)
+    11..=13 =>
+      @lend(line, @rng.choice([at, anywhere]) else at, near_today, near_today + 1 + @rng.below(3))
+    14..=15 => @take_offer(line)
+    16 => @release(line, at)
+    17 => @set_unit_date(line)
+    18 => reopen(line, max(at - @rng.below(2), 0))
+    19 => @withdraw(line, at)
+    20 => @replace_chain(line)
+    21 => add_sale(line, at)
+    22 => remove_sale(line, at)
+    else => @find_buyer(line, at, has_home: false)
+  }
+}
+
+fn Village.start_chain(edit self) -> Line {
+  added = add_chain("Ann")
+  move_in = Sale { id: added.int_at("move_in_id"), buyer: @add_household(added) }
+  sales: List<Sale> = [Sale { id: added.int_at("sale_id") }, move_in]
+  var line = Line { id: added.int_at("id"), unit_ready_on: 1, sales }
+  for left in reverse 0..1 + @rng.below(4) { line = @find_buyer(line, 0, has_home: left > 0).after }
+  for at in 0..line.sales.size { line = @set_terms(line, at)?.after else panic("no buyer") }
+  line
+}
+
+// ## What's shown
+
+// `viewer_id` is the household that it's shown to, or none for staff.
+fn expect_chain(shown: json.Node, line: Line, today: Int, viewer_id: Int?) {
+  ways = line.shown_ways(today)
+  expect shown.at("status").text() == line.status(today)
+  expect day_in(shown.at("shared_date")) == line.shared_day(today)
+  expect day_in(shown.at("move_in_on")) == ways.filter_map(way => way.last()).min()
+  expect shown.at("sales").items().count() == line.sales.size
+  for at, sale in line.sales {
+    link = shown.at("sales").item(at)
+    earliest = if sale.closed_on is none { ways.map(way => way[at]).min() } else { none }
+    expect link.at("id").int() == sale.id
+    expect day_in(link.at("closed_on")) == sale.closed_on
+    expect day_in(link.at("earliest_on")) == earliest
+
+    (buyer_id, seller_id) = (sale.buyer?.id, line.sales.get(at + 1)?.buyer?.id)
+    if viewer_id is none or viewer_id == buyer_id or viewer_id == seller_id {
+      expect link.at("details").at("buyer_id").opt_int() == buyer_id
+      expect link.at("details").at("seller_id").opt_int() == seller_id
+    } else {
+      expect link.at("details").json() == "null"
+    }
+  }
+}
+
+fn Village.expect_shown(edit self, line: Line) {
+  if @rng.below(2) == 0 and line.sales[@rng.below(line.sales.size)].buyer is some(viewer) {
+    shown = json.parse(@agent.client.get("/households/{viewer.id}").body)
+    expect_chain(shown.at("chain"), line, @today, viewer.id)
+    expect day_in(shown.at("guest_stay").at("check_in")) == viewer.guest_nights.first()
+  } else {
+    expect_chain(json.parse(staff().get("/chains/{line.id}").body).root(), line, @today, none)
+  }
+}
+
+pub fn compare_with_model(seed: Int) {
+  var village = Village { rng: random.new(seed), agent: add_member("agent") }
+  for _ in 0..2 { village.lines.push(village.start_chain()) }
+  for today in 1..last_day {
+    for _ in 0..12 {
+      which = village.rng.below(2)
+      attempt = village.attempt(copy village.lines[which]) else continue
+      expect attempt.reply.status() < 500
+      expect (attempt.reply.status() < 300) == attempt.is_allowed
+      if attempt.is_allowed { village.lines[which] = attempt.after }
+      village.expect_shown(copy village.lines[which])
+    }
+
+    move_clock(day)
+    village.today = today + 1
+  }
+}
