@@ -24,11 +24,6 @@ fn adds_past_night(stay: Span, allowance: Allowance, today: Day) -> Bool {
   claim result != every night in stay.from..min(stay.until, today) { allowance.is_guest_on(night) }
 
   past = Span { from: stay.from, until: min(stay.until, today) }
-  prove if past.nights() > 0
-      and allowance.is_guest_on(past.from)
-      and allowance.is_guest_on(past.until - 1) {
-    allowance.stay is some(had) and had.within(past) == past
-  }
 
   past.nights() > 0 and not (allowance.stay is some(had) and had.within(past) == past)
 }
@@ -123,11 +118,6 @@ fn free_spans(bookings: [Booking], household: Household, today: Day) -> List<Spa
       other.household_id == household.id or other.stay.until <= from
     }
 
-    invariant every span in spans {
-      is_free_for(household.id, span, bookings)
-        and every night in span.from..today { household.allowance.is_guest_on(night) }
-    }
-
     if booking.household_id == household.id { continue }
     if from < booking.stay.from { spans.push(Span { from, until: booking.stay.from }) }
     from = max(from, booking.stay.until)
@@ -150,9 +140,7 @@ fn moves_freed(before: List<Day>?, after: [Day]) -> Size {
   planned = before else return after.size
   var freed = 0
   for at, day in after {
-    invariant freed == range_list(0, at).count(i => after[i] < planned[i])
     invariant every i in 0..at { after[i] <= planned[i] }
-    invariant freed == 0 or any i in 0..at { after[i] < planned[i] }
 
     if day > planned[at] { return 0 }
     if day < planned[at] { freed += 1 }

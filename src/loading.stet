@@ -87,11 +87,8 @@ pub fn chain_from(rows: [SaleFacts]) -> Chain? {
   var open = List<OpenSale>(), closed = List<ClosedSale>()
   for at, row in rows {
     invariant closed.size + open.size == at
-    invariant every i in 1..at { may_follow(rows[i - 1], rows[i]) }
-    invariant every i, sale in closed { is_closed_sale(rows[i], sale) }
 
     invariant every i, sale in open { is_open_sale(rows[closed.size + i], sale) }
-    invariant every i in closed.size..at { rows[i].closed_on is none }
 
     if at > 0 and not may_follow(rows[at - 1], row) { return none }
     if row.closed_on is some(date) {

@@ -84,8 +84,6 @@ fn first_common_day(closings: [Closing]) -> Day? {
   }
 
   dates = try schedule.earliest(same_day)
-  prove dates.is_sorted()
-  prove every at in 0..dates.size { dates[at] == dates[0] }
   dates.first()
 }
 

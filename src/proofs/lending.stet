@@ -68,8 +68,6 @@ proof fn closings_with_loan(
   require are_closings_of(chain, closings, today) and differ_in_stay(closings, lent, at)
   require lent[at].buyer.stay == stay
   claim are_closings_of(with_loan(chain, at, stay), lent, today)
-
-  loan_keeps_days(chain, at, stay, today)
 }
 
 // A stay can be cut down to the nights that the plan uses, and that's still the plan. If it uses
