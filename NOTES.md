@@ -21,7 +21,6 @@
 - When a chain has dates, the wait runs from the first day that any of its sales could close, or from today if that's the day of the move in. Each day of it is charged to the sale that rules out the longest run of days from there. The sale with the most is the hold-up, and a tie goes to the one that closes first.
 - When it has none, the hold-up is the first sale that can't close on any day, or else the first that can't follow those before it.
 - A stranded chain shows the quickest dates that suit everyone else, though they exceed one household's nights. That household's purchase may still close, and changes to the chain aren't refused for its sake.
-- A shared date is only shown if a household that has already sold can wait for it, or is stranded anyway.
 - A closing can be recorded late but not in advance, and its date has to be among both sides' available dates. It's judged as of that date, so a late record can show the chain as stranded until the next is recorded.
 - Only a chain's latest closing can be taken back.
 - A stay covers the nights from check-in up to check-out, so one household can arrive on the day that another leaves.

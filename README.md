@@ -66,29 +66,39 @@ Every caller sends a bearer token. `ADMIN_TOKEN` is the first staff account's. A
 |-|-|
 | `status` | `blocked` (no dates work), `scheduled`, `stranded` (a household has sold, and can't buy within its nights) or `complete` |
 | `move_in_on` | The resident's earliest date, or the day that she moved |
-| `shared_date` | The first day on which all of the open sales could close together |
+| `shared_date` | The first day on which all of the open sales could close together, if a household that has already sold can wait for it. A stranded chain's is shown anyway |
 | `hold_up` | The sale that's causing the wait. Its `reason` is `no_buyer`, `buyer_not_ready`, `seller_not_ready`, `no_shared_day` (between its two sides), `cannot_follow` (none of its days fits the sales before it) or `not_free_sooner` |
 | `sales` | In closing order, ending with the move into the village. Each has its `progress`, its `closed_on` or `earliest_on`, and the `days_added` to the resident's wait |
 
 NOTES.md has the finer rules, and the open questions.
 
 ## What's proved, and what's tested
-**Proved,** of any chain as it's loaded, whenever the planner returns an answer:
-- In a plan, no purchase closes before the sale that pays for it. Every date suits both sides, and both are ready.
-- In a plan, nobody is without a home for more nights than they agreed to, or needs more nights outside their guest stay than they can arrange. That includes a household that has already sold.
-- No dates that work are earlier for any sale, and there's a plan whenever some dates work.
-- A closing is only accepted in its turn, and only if the rest of the chain has a plan as of that day.
+**Proved,** for every input on which the code returns an answer:
+- **Loading.** A chain is built from its rows only if each sale pays for the next. It then has each row's buyer, terms, stay and closing date.
+- **Plans.** No purchase closes before the sale that pays for it. Every date suits both sides, and both are ready. Nobody is without a home for more nights than they agreed to, or needs more nights outside their guest stay than they can arrange. That includes a household that has already sold, and one whose stay is longer than it now agrees to.
+- **Waiting.** No dates that work are earlier for any sale, and there's a plan whenever some dates work.
+- **What people read.** A chain is `scheduled` just when it has open sales and a plan, and it then shows that plan's dates. Its shared date is the first day on which they can all close, if there is one. A `blocked` chain shows no dates. A chain is `stranded` just when a household has sold and no dates work, and it shows the earliest dates that suit everyone else, if any do.
+- **Closings.** One is only accepted in its turn, and only if the rest of the chain has a plan as of that day. The next sale is always accepted on its planned date, once that has come.
+- **Stays.** Apart from clashes and stranding, which are below, a stay is allowed just when the household sells first and has yet to buy, agrees to that many nights, and gains none that has passed.
+- **Offers.** Each meets those conditions, overlaps no other household's stay, and delays no move. Booking it gives the chain a plan, with the offer's `move_in_on`, `moves_freed` and `days_saved`. That none is missing, and their order, are only tested.
+- **Privacy.** A household's view of its chain doesn't depend on the address or the price of any sale but its own two, and it does get those. The view is made from no household's name.
+
+The proofs stop at the database and at the handlers. They don't cover which rows a query returns, that a handler passes the real caller and today's date, that it saves what was judged, or the JSON that's sent. Nor do they rule out a panic.
 
 **Kept by the database** on every write, and tested:
 - The guest apartment holds one household at a time.
 - No recorded purchase closes before the sale that pays for it.
+- A chain's sales form one line, in which each pays for the one that was recorded before it.
+- No stay is booked or moved for more nights than its household agrees to at the time.
 
-**Checked on every change** to terms, stays or a unit's date, and on every withdrawal, and tested: it doesn't take away the plan of a household that has already sold. The service can't make people close, so a missed date can still leave someone out too long. The chain then shows as `stranded`.
+**Checked at run time,** on every change to a chain: it doesn't remove a household that has already sold and has a plan, or take that plan away. The check is proved to refuse such a change, and to allow any other change of terms, stays or the unit's date. A route that forgets it doesn't compile, since src/access.stet only lets a chain's rows be written with a permit for that chain. Three routes get a permit without the check, and src/main.stet lists them: a new chain, a closing, which is judged as above, and taking a closing back.
+
+So a chain can still become `stranded`: when a date is missed, when a closing is taken back, or between one late record and the next. The service can't make people close.
 
 **Only tested:**
-- Loading a chain from the database, and turning its plan into a reply.
-- That a closing on its planned date is accepted.
-- Which sale is named as the hold-up, and the shared date.
-- The offers, which are compared with trying every possible stay on 3,000 small chains.
-- Who may see and change what, including that another link's names and prices never reach a household.
+- All that the proofs stop short of. Random requests on two chains are compared with a plain model, in src/model.tests and src/village.tests, which checks what's accepted, what's refused and which dates are shown.
+- Each sale's `progress` and `days_added`, which one is named as the hold-up, and a stranded chain's shared date.
+- That no stay frees more moves than the one that's offered, by trying every stay on 3,000 small chains.
+- Who may see and change what. That includes that no reply or refusal to a household depends on another link's name, address or price, in chains of five that are blocked, scheduled, under way, stranded and complete.
+- That a household isn't withdrawn while it's in the guest apartment, and that each kind of refusal has a code.
 - Requests that race, and 50 chains of the largest size through the built server.
