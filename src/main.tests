@@ -379,6 +379,35 @@ test "a stay bridges a household's gap, and can't be taken away once it has sold
   })
 }
 
+test "a household whose date is missed keeps the apartment, until it can do without it" {
+  with_server(() => {
+    (trio, other) = (add_trio_with_gap("a"), add_trio_with_gap("b"))
+    path = "/households/{trio.bo.id}/guest-stay"
+    expect trio.bo.is_lent(1, 8).status() == 204 and trio.cy.buys_on(1).status() == 204
+    move_clock(day * 5)  // It's the 6th, and Bo has nowhere else to sleep.
+    expect trio.shown().text_at("status") == "stranded"
+
+    for reply in [staff().delete(path), trio.bo.is_lent(1, 7), trio.bo.is_lent(7, 9)] {
+      expect reply.status() == 409 and reply.text_at("code") == "would_strand"
+    }
+
+    expect other.bo.is_lent(6, 8).text_at("code") == "apartment_taken"
+    expect trio.bo.is_lent(6, 9).status() == 204
+    expect trio.bo.says(`{"max_nights":8,"own_nights":8}`).status() == 200
+    expect staff().delete(path).status() == 204
+  })
+}
+
+test "a stranded household's stay can be moved or released if it was booked for the wrong nights" {
+  with_server(() => {
+    bo = add_trio_under_way().bo
+    move_clock(day * 5)
+    expect bo.is_lent(16, 19).status() == 204
+    expect staff().delete("/households/{bo.id}/guest-stay").status() == 204
+    expect bo.is_lent(16, 19).status() == 204 and bo.is_lent(6, 9).status() == 204
+  })
+}
+
 test "a household may agree to fewer nights than its stay, which is then held but not relied on" {
   with_server(() => {
     (trio, other) = (add_trio_with_gap("a"), add_trio_with_gap("b"))
