@@ -250,6 +250,18 @@ pub fn Chain.may_withdraw(self, at: Size, today: Day) -> Bool {
 
 // ## Every change
 
+// Whether a household that's between homes has a bed for as long with its stay in `after` as it
+// would with the one that it has now. It's judged by its terms in `after`, which are up to it.
+spec fn Chain.keeps_bed_in(self, after: Chain, today: Day) -> Bool {
+  sold = @closed.last() else return true
+  guest = @open.first()?.buyer else return true
+  given = after.open.first()?.buyer?.allowance else return true
+  kept = Allowance { ..given, stay: guest.allowance.stay }
+  every until: Day {
+    if kept.has_bed_until(sold.on, today, until) { given.has_bed_until(sold.on, today, until) }
+  }
+}
+
 // Whether a change may turn this chain into `after`, which is none if it deletes the chain.
 pub fn Chain.may_become(self, after: Chain?, today: Day) -> Bool {
   // A household that has sold, and has a way into its next home, is still there and still has one.
@@ -258,6 +270,11 @@ pub fn Chain.may_become(self, after: Chain?, today: Day) -> Bool {
       and chain.closed == @closed
       and chain.open.size == @open.size
       and chain.can_finish(today)
+  }
+
+  // One that has no way in isn't put out of the guest apartment with nowhere to go.
+  claim if result and after is some(chain) and chain.closed == @closed {
+    chain.can_finish(today) or @keeps_bed_in(chain, today)
   }
 
   // A stranded household doesn't leave with anyone that it was waiting for.
@@ -269,10 +286,13 @@ pub fn Chain.may_become(self, after: Chain?, today: Day) -> Bool {
   claim if result and after is some(chain) { chain.closed == @closed or chain.closed.is_empty() }
 
   // Until someone has sold, anything else may change. After that, any terms, stays and dates may
-  // if they leave a plan, or if there was none.
+  // if they leave a plan, or if there was none and nobody loses a bed.
   claim if @closed.is_empty() and (after?.closed.size else 0) == 0 { result }
   claim if after is some(chain) and chain.closed == @closed and chain.open.size == @open.size {
-    result == (@closed.is_empty() or chain.can_finish(today) or not @can_finish(today))
+    result
+      == (@closed.is_empty()
+        or chain.can_finish(today)
+        or (not @can_finish(today) and @keeps_bed_in(chain, today)))
   }
 
   // Whoever may withdraw can be taken out, and a complete chain can be deleted.

@@ -26,6 +26,13 @@ fn Buyer.can_wait(self, sold: Int, bought: Int) -> Bool {
   sold <= bought and bought - sold <= @max_nights and elsewhere <= @own_nights
 }
 
+// The first night, from today on, that's neither in the apartment nor one that it agreed to.
+pub fn Buyer.first_night_out(self, sold: Int, today: Int) -> Int {
+  var night = today
+  while @guest_nights.has(night) or @can_wait(sold, night + 1) { night += 1 }
+  night
+}
+
 fn Sale.has_buyer_on(self, day: Int) -> Bool {
   @buyer is some(buyer) and buyer.is_ready and buyer.days.has(day)
 }

@@ -57,6 +57,12 @@ pub fn Allowance.permits(self, sold: Day, bought: Day) -> Bool {
   gap.nights() <= @max_nights and gap.nights() - as_guest <= @own_nights
 }
 
+// Whether a household that has sold can spend every night in `today..until` in the guest apartment,
+// or in a way that it agreed to.
+pub spec fn Allowance.has_bed_until(self, sold: Day, today: Day, until: Day) -> Bool {
+  every night in today..until { @is_guest_on(night) or @permits(sold, night + 1) }
+}
+
 pub type Days = List<Day> where it.is_sorted()
 
 // One sale, with the days that suit both of its sides. In a list of them, each is paid for by the

@@ -18,7 +18,16 @@ fn Village.add_household(edit self, added: Reply) -> Buyer {
 }
 
 fn Village.strands(self, before: Line, after: Line) -> Bool {
-  after.is_stranded(@today) and not before.is_stranded(@today)
+  if not after.is_stranded(@today) { return false }
+  if not before.is_stranded(@today) { return true }
+
+  // It was stranded already, so it can only lose its bed.
+  at = after.closed_count()
+  sold = after.sales[at - 1].closed_on else panic("it has sold")
+  had = before.sales[at].buyer?.guest_nights else panic("it's between homes")
+  buyer = after.sales[at].buyer else panic("it's between homes")
+  undisturbed = Buyer { ..copy buyer, guest_nights: had }
+  buyer.first_night_out(sold, @today) < undisturbed.first_night_out(sold, @today)
 }
 
 // ## Steps
