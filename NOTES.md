@@ -20,7 +20,8 @@
 - The village can hand over a unit on any day from `unit_ready_on`. Weekends and holidays aren't special.
 - When a chain has dates, the wait runs from the first day that any of its sales could close, or from today if that's the day of the move in. Each day of it is charged to the sale that rules out the longest run of days from there. The sale with the most is the hold-up, and a tie goes to the one that closes first.
 - When it has none, the hold-up is the first sale that can't close on any day, or else the first that can't follow those before it.
-- A stranded chain shows the quickest dates that suit everyone else, though they exceed one household's nights. That household's purchase may still close, and changes to the chain aren't refused for its sake.
+- A stranded chain shows the quickest dates that suit everyone else, though they exceed one household's nights. That household's purchase may still close, and changes of terms or of the unit's date aren't refused for its sake.
+- A stranded household's stay can't be released, shortened or moved if it would then be without a bed any sooner, counting the nights that it can arrange by itself, unless that gives the chain a plan. If it leaves the apartment early, it says so by raising `own_nights`.
 - A closing can be recorded late but not in advance, and its date has to be among both sides' available dates. It's judged as of that date, so a late record can show the chain as stranded until the next is recorded.
 - Only a chain's latest closing can be taken back.
 - A stay covers the nights from check-in up to check-out, so one household can arrive on the day that another leaves.

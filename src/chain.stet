@@ -250,16 +250,23 @@ pub fn Chain.may_withdraw(self, at: Size, today: Day) -> Bool {
 
 // ## Every change
 
-// Whether a household that's between homes has a bed for as long with its stay in `after` as it
-// would with the one that it has now. It's judged by its terms in `after`, which are up to it.
-spec fn Chain.keeps_bed_in(self, after: Chain, today: Day) -> Bool {
-  sold = @closed.last() else return true
-  guest = @open.first()?.buyer else return true
-  given = after.open.first()?.buyer?.allowance else return true
-  kept = Allowance { ..given, stay: guest.allowance.stay }
-  every until: Day {
-    if kept.has_bed_until(sold.on, today, until) { given.has_bed_until(sold.on, today, until) }
-  }
+// Whether a change to its stay leaves the household that's between homes without a bed any sooner.
+// It's judged by its terms in `after`, since those are up to it.
+fn Chain.loses_bed_in(self, after: Chain, today: Day) -> Bool {
+  claim result
+    == (@closed.last() is some(sold)
+      and @open.first()?.buyer is some(was)
+      and after.open.first()?.buyer is some(now)
+      and any until: Day {
+        Allowance { ..now.allowance, stay: was.allowance.stay }.has_bed_until(sold.on, today, until)
+          and not now.allowance.has_bed_until(sold.on, today, until)
+      })
+
+  sold = @between_homes_since() else return false
+  was = @open[0].buyer else return false
+  now = after.open.first()?.buyer else return false
+  undisturbed = Allowance { ..now.allowance, stay: was.allowance.stay }
+  now.allowance.first_night_out(sold, today) < undisturbed.first_night_out(sold, today)
 }
 
 // Whether a change may turn this chain into `after`, which is none if it deletes the chain.
@@ -274,7 +281,7 @@ pub fn Chain.may_become(self, after: Chain?, today: Day) -> Bool {
 
   // One that has no way in isn't put out of the guest apartment with nowhere to go.
   claim if result and after is some(chain) and chain.closed == @closed {
-    chain.can_finish(today) or @keeps_bed_in(chain, today)
+    chain.can_finish(today) or not @loses_bed_in(chain, today)
   }
 
   // A stranded household doesn't leave with anyone that it was waiting for.
@@ -292,7 +299,7 @@ pub fn Chain.may_become(self, after: Chain?, today: Day) -> Bool {
     result
       == (@closed.is_empty()
         or chain.can_finish(today)
-        or (not @can_finish(today) and @keeps_bed_in(chain, today)))
+        or (not @can_finish(today) and not @loses_bed_in(chain, today)))
   }
 
   // Whoever may withdraw can be taken out, and a complete chain can be deleted.
@@ -305,5 +312,6 @@ pub fn Chain.may_become(self, after: Chain?, today: Day) -> Bool {
   if @closed.is_empty() { return chain.closed.is_empty() }
   if chain.open.size != @open.size { return false }
   if chain.closed.is_empty() { return @is_stranded(today) }
-  chain.closed == @closed and (not chain.is_stranded(today) or @is_stranded(today))
+  if chain.closed != @closed { return false }
+  not chain.is_stranded(today) or (@is_stranded(today) and not @loses_bed_in(chain, today))
 }

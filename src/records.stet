@@ -45,8 +45,8 @@ pub unique type Permit { pub readonly chain_id: Int }
 // Nothing checks what's written with this. main.stet lists the functions that may call it.
 pub fn unchecked_permit(chain_id: Int) -> Permit { Permit { chain_id } }
 
-// Makes some writes to one chain, and fails the transaction if they take away the way home of a
-// household that has already sold.
+// Makes some writes to one chain, and fails the transaction if they take away the way home, or the
+// bed, of a household that has already sold.
 pub fn change<R: Owned>(
   edit tx: Tx,
   chain_id: Int,

@@ -63,6 +63,20 @@ pub spec fn Allowance.has_bed_until(self, sold: Day, today: Day, until: Day) -> 
   every night in today..until { @is_guest_on(night) or @permits(sold, night + 1) }
 }
 
+const last_day: Day = 2_932_896  // The end of the year 9999.
+
+// Returns the first night, from today on, for which a household that has sold has no bed.
+pub fn Allowance.first_night_out(self, sold: Day, today: Day) -> Day {
+  claim every until: Day { @has_bed_until(sold, today, until) == (until <= result) }
+
+  for night in today..last_day {
+    is_guest = @stay is some(stay) and stay.from <= night < stay.until
+    if not is_guest and not @permits(sold, night + 1) { return night }
+  }
+
+  last_day
+}
+
 pub type Days = List<Day> where it.is_sorted()
 
 // One sale, with the days that suit both of its sides. In a list of them, each is paid for by the
