@@ -37,6 +37,20 @@ test "if every sale has the same first day, the first to close is named" {
   expect hold_up_in([free_on([1, 9]), free_on([9])]) == (1, :not_free_sooner)
 }
 
+test "a unit that's a day late is named, and not a sale that was ready on the day" {
+  (usual, resident) = (free_on([1, 30]), free_on([1, 2, 30]))
+  seen = of(Chain { ..chain_of([usual, usual, usual, resident]), unit_ready_on: 2 }, 0)
+  expect seen.hold_up?.sale_id == 4
+  expect seen.links.map(link => link.days_added) == [0, 0, 0, 29]
+}
+
+test "the one household that's out of step is named, and not those that agree with the rest" {
+  (usual, either, late) = (free_on([1, 30]), free_on([1, 2, 30]), free_on([2, 30]))
+  expect hold_up_in([usual, usual, either, late, either]) == (3, :not_free_sooner)
+  expect hold_up_in([free_on([1]), free_on([1, 5]), free_on([1, 5]), free_on([5]), free_on([5])])
+    == (1, :cannot_follow)
+}
+
 test "nothing holds up a chain that can close today" {
   expect hold_up_in([free_on([0]), free_on([0])]) is none
 }
