@@ -1,3 +1,4 @@
+import random
 import ./chain { Household }
 import ./samples { chain_of, free_on, with_closing }
 import ./schedule { Nights }
@@ -82,4 +83,54 @@ test "no shared date is shown that would keep a household that has sold out too 
 
   // Once it's stranded, the shared date is a way out like any other.
   expect of(sold, 4).shared_date == date(9)
+}
+
+// ## Who is named
+
+const day_count = 12
+
+fn draw_chain(edit rng: random.Rng) -> Chain {
+  var buyers = List<Household?>()
+  for _ in 0..3 + rng.below(4) {
+    days = List.filled_by(day_count, _ => Day(rng.below(day_count)))
+    buyers.push(free_on(days, Nights(rng.below(2) * rng.below(3))))
+  }
+
+  Chain { ..chain_of(buyers), unit_ready_on: rng.below(5) }
+}
+
+// The resident's date if one buyer were free on every day. After the last buyer comes the village.
+fn move_in_without_waiting_for(chain: Chain, party: Int) -> Day? {
+  var eased = chain
+  if party == chain.open.size {
+    eased.unit_ready_on = 0
+  } else if edit eased.open[party].buyer is some(buyer) {
+    buyer.days = List.filled_by(day_count, day => Day(day))
+  }
+
+  eased.plan(0)?.last()
+}
+
+test "a sale whose sides can't help isn't named ahead of someone who alone could do more" {
+  var rng = random.new(1), named_count = 0
+  for _ in 0..3000 {
+    drawn = draw_chain(edit rng)
+    seen = of(drawn, 0)
+    hold_up = seen.hold_up else continue
+    if hold_up.reason is :no_shared_day { continue }
+    named_count += 1
+
+    (at, move_in) = (hold_up.sale_id - 1, drawn.plan(0)?.last())
+    hoped = List.filled_by(drawn.open.size + 1, party => move_in_without_waiting_for(drawn, party))
+    if hoped[at] != move_in or hoped[at + 1] != move_in { continue }
+    if move_in is some(day) {
+      wait = seen.links.filter_map(link => link.days_added).sum()
+      charged = seen.links[at].days_added else panic("the chain has dates")
+      expect hoped.all(it => it is some(sooner) and min(day - sooner, wait) <= charged)
+    } else {
+      expect hoped.all(it => it is none)
+    }
+  }
+
+  expect named_count > 2000
 }
