@@ -20,6 +20,7 @@
 - The village can hand over a unit on any day from `unit_ready_on`. Weekends and holidays aren't special.
 - When a chain has dates, the wait runs from the first day that any of its sales could close, or from today if that's the day of the move in. Each day of it is charged to the sale that rules out the longest run of days from there. The sale with the most is the hold-up, and a tie goes to the one that closes first.
 - When it has none, the hold-up is the first sale that can't close on any day, or else the first that can't follow those before it.
+- Either rule is overruled if the sale that it picks has days, and neither of its sides could get the resident a date, or a sooner one, by being free on every day, while one other household or the village could. The one that could help most is charged with the days that it would save, or is named if there are no dates. That goes on its sale, or on its purchase if only that needs a new day.
 - A stranded chain shows the quickest dates that suit everyone else, though they exceed one household's nights. That household's purchase may still close, and changes of terms or of the unit's date aren't refused for its sake.
 - A stranded household's stay can't be released, shortened or moved if it would then be without a bed any sooner, counting the nights that it can arrange by itself, unless that gives the chain a plan. If it leaves the apartment early, it says so by raising `own_nights`.
 - A closing can be recorded late but not in advance, and its date has to be among both sides' available dates. It's judged as of that date, so a late record can show the chain as stranded until the next is recorded.

@@ -67,7 +67,7 @@ Every caller sends a bearer token. `ADMIN_TOKEN` is the first staff account's. A
 | `status` | `blocked` (no dates work), `scheduled`, `stranded` (a household has sold, and can't buy within its nights) or `complete` |
 | `move_in_on` | The resident's earliest date, or the day that she moved |
 | `shared_date` | The first day on which all of the open sales could close together, if a household that has already sold can wait for it. A stranded chain's is shown anyway |
-| `hold_up` | The sale that's causing the wait. Its `reason` is `no_buyer`, `buyer_not_ready`, `seller_not_ready`, `no_shared_day` (between its two sides), `cannot_follow` (none of its days fits the sales before it) or `not_free_sooner` |
+| `hold_up` | The sale that's causing the wait. Its `reason` is `no_buyer`, `buyer_not_ready`, `seller_not_ready`, `no_shared_day` (between its two sides), `cannot_follow` (none of its days fits the other sales) or `not_free_sooner` |
 | `sales` | In closing order, ending with the move into the village. Each has its `progress`, its `closed_on` or `earliest_on`, and the `days_added` to the resident's wait |
 
 NOTES.md has the finer rules, and the open questions.

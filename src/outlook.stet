@@ -17,7 +17,7 @@ pub type Reason =
   | buyer_not_ready
   | seller_not_ready
   | no_shared_day  // Its two sides have no day in common.
-  | cannot_follow  // None of its days fits with the sales before it.
+  | cannot_follow  // None of its days fits with the other sales.
   | not_free_sooner
 
 pub data Link {
@@ -98,12 +98,12 @@ fn shared_day(chain: Chain, closings: [Closing], status: Status) -> Day? {
 }
 
 // A sale that can't close at all comes before one that's only out of step with the others.
-fn blocker(open: [Link], closings: [Closing]) -> HoldUp {
+fn blocker(chain: Chain, open: [Link], closings: [Closing], today: Day) -> HoldUp {
   for link in open {
     if reason_for(link.progress) is some(reason) { return HoldUp { sale_id: link.id, reason } }
   }
 
-  at = blame.first_impossible(closings) else panic("the chain isn't blocked")
+  at = blame.out_of_step(chain, closings, today)
   HoldUp { sale_id: open[at].id, reason: :cannot_follow }
 }
 
@@ -170,7 +170,7 @@ pub fn of(chain: Chain, today: Day) -> Outlook {
 
   var hold_up: HoldUp? = none
   if chain.quickest_dates(today) is some(dates) {
-    days_added = blame.days_added(closings, dates, blame.start_of_wait(closings, dates, today))
+    days_added = blame.shares_of_wait(chain, closings, dates, today)
     for at, edit link in open {
       link.earliest_on = Date.from_day_number(dates[at])
       link.days_added = days_added[at]
@@ -178,7 +178,7 @@ pub fn of(chain: Chain, today: Day) -> Outlook {
 
     hold_up = slowest(open, days_added)
   } else {
-    hold_up = blocker(open, closings)
+    hold_up = blocker(chain, open, closings, today)
   }
 
   closed = chain.closed.map(sale => Link {

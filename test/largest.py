@@ -95,6 +95,16 @@ def check():
     seen = timed(f"/households/{best['household_id']}", agent_token)["chain"]
     assert seen["status"] == "scheduled" and seen["move_in_on"] == day(1), seen
 
+    # With two households out of step at each end, nobody can help alone, so naming the hold-up has
+    # to try everyone.
+    call("DELETE", f"/households/{best['household_id']}/guest-stay")
+    for households in chains:
+        for household, first in (households[1], 1), (households[-2], 0):
+            terms = {"available_dates": [day(n) for n in range(first, 2 * DATES, 2)]}
+            call("PATCH", f"/households/{household}/terms", terms, agent_token)
+    page = timed("/chains")["items"]
+    assert [chain["hold_up"]["reason"] for chain in page] == ["cannot_follow"] * CHAINS
+
 
 connection = http.client.HTTPConnection("127.0.0.1", int(os.environ["PORT"]), timeout=60)
 with open("server.log", "w") as log:
