@@ -44,6 +44,13 @@ test "a sale closes in its turn, on a day that suits it and leaves its seller a 
   expect two.open.is_empty() and two.closed.map(sale => sale.on) == [2, 4]
 }
 
+test "no change may put another household in the place of one that has sold" {
+  sold = with_closing(chain_of([free_on([1]), free_on([1, 4], 3)]), 1)
+  var swapped = sold
+  swapped.open[0].buyer = Household { ..free_on([1, 4], 3), id: 9 }
+  expect sold.may_become(sold, 2) and not sold.may_become(swapped, 2)
+}
+
 type Small = Int where 0 <= it <= 6
 
 test "every sale can be closed on its planned date" (buyers: List<(List<Small>, Small)>) {
