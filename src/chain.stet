@@ -276,6 +276,7 @@ pub fn Chain.may_become(self, after: Chain?, today: Day) -> Bool {
     after is some(chain)
       and chain.closed == @closed
       and chain.open.size == @open.size
+      and chain.open[0].buyer?.id == @open[0].buyer?.id
       and chain.can_finish(today)
   }
 
@@ -295,7 +296,10 @@ pub fn Chain.may_become(self, after: Chain?, today: Day) -> Bool {
   // Until someone has sold, anything else may change. After that, any terms, stays and dates may
   // if they leave a plan, or if there was none and nobody loses a bed.
   claim if @closed.is_empty() and (after?.closed.size else 0) == 0 { result }
-  claim if after is some(chain) and chain.closed == @closed and chain.open.size == @open.size {
+  claim if after is some(chain)
+      and chain.closed == @closed
+      and chain.open.size == @open.size
+      and chain.open.first()?.buyer?.id == @open.first()?.buyer?.id {
     result
       == (@closed.is_empty()
         or chain.can_finish(today)
