@@ -317,5 +317,6 @@ pub fn Chain.may_become(self, after: Chain?, today: Day) -> Bool {
   if chain.open.size != @open.size { return false }
   if chain.closed.is_empty() { return @is_stranded(today) }
   if chain.closed != @closed { return false }
+  if chain.open.first()?.buyer?.id != @open.first()?.buyer?.id { return false }
   not chain.is_stranded(today) or (@is_stranded(today) and not @loses_bed_in(chain, today))
 }
