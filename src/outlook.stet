@@ -141,6 +141,10 @@ pub fn of(chain: Chain, today: Day) -> Outlook {
   }
 
   claim (result.status is :complete) == chain.open.is_empty()
+  claim if chain.open.is_empty() and chain.closed.last() is some(moved) {
+    result.move_in_on == Date.from_day_number(moved.on)
+  }
+
   claim (result.status is :stranded) == chain.is_stranded(today)
   claim (result.status is :scheduled | :complete) == (chain.plan(today) is not none)
   claim if chain.plan(today) is some(dates) { result.shows(chain, dates) }
@@ -149,6 +153,11 @@ pub fn of(chain: Chain, today: Day) -> Outlook {
     result.shows(chain, dates)
   } else {
     result.shows_no_dates()
+  }
+
+  // The hold-up is one of this chain's open sales.
+  claim if result.hold_up is some(named) {
+    any sale in chain.open { sale.id == named.sale_id }
   }
 
   // The shared date leaves nobody without a home for too long, and is the first that doesn't.
