@@ -437,6 +437,37 @@ test "the database itself refuses to book more nights than a household agrees to
   })
 }
 
+// The access test can't try its queries around these two routes.
+test "no member can book, move or release a stay, even its own" {
+  with_server(() => {
+    trio = add_trio_with_gap()
+    path = "/households/{trio.bo.id}/guest-stay"
+    expect trio.bo.is_lent(1, 5).status() == 204
+    booked = staff().get("/guest-apartment/stays").body
+    for client in [trio.bo.member.client, trio.ann.member.client] {
+      expect client.put(path, `{"check_in":"2027-03-02","check_out":"2027-03-06"}`).status() == 403
+      expect client.delete(path).status() == 403
+    }
+
+    expect staff().get("/guest-apartment/stays").body == booked
+  })
+}
+
+test "after a second stay is booked, the nights of the first count as the household's own" {
+  with_server(() => {
+    trio = add_trio_with_gap()
+    expect trio.bo.is_lent(1, 5).status() == 204 and trio.cy.buys_on(1).status() == 204
+    move_clock(day * 5)
+    trio.bo.is_free_on([8], max_nights: 7, own_nights: 1)
+    trio.ann.is_free_on([8])
+    expect staff().get("/guest-apartment/offers").int_at("items.size") == 0
+    expect trio.bo.is_lent(6, 8).status() == 204
+    expect trio.shown().text_at("status") == "stranded"
+    expect trio.bo.says(`{"own_nights":5}`).status() == 200
+    expect trio.shown().text_at("status") == "scheduled"
+  })
+}
+
 test "stays may meet, but not overlap" {
   with_server(() => {
     (first, second) = (add_trio_with_gap("a").bo, add_trio_with_gap("b").bo)
