@@ -5,6 +5,11 @@
 - **May a household agree to fewer nights than a stay that's already booked?** Taken as yes, since otherwise staff could hold it to nights that it no longer agrees to, just by booking them. No plan or closing then relies on more than the new number. The stay still blocks the apartment until staff shorten or release it, and nothing prompts them to.
 - **May a closing be taken back if that strands its buyer?** Taken as yes, since it corrects a fact. The chain then shows as stranded.
 - **May a household report bad news once someone depends on it?** Not if it would leave a household that has already sold without a home for longer than it agreed. The change is refused until that household agrees to more nights, or the planned date has been missed.
+- **May others lengthen a stranded household's wait?** Taken as yes, so that they can give their real dates. Its seller can move the closing from tomorrow to months away, and so can the unit's date. The alternative is to refuse any change that makes its way out later.
+- **Should a closing that really happened ever be refused?** Taken as yes. A late record is judged by today's terms, so it's refused if either side has since dropped that date or is no longer ready, or if the rest of the chain has no plan. The households have to put their terms back first, and until then the seller isn't known to be between homes. The alternative is to record it, and show the chain as stranded.
+- **Can a household have a second stay?** Taken as no. A new one replaces the old, whose nights then count as its own. So one that has checked out and needs the apartment again can get no offer, and show as stranded, until it raises `own_nights`. The alternative is to keep past stays.
+- **Should an offer cover nights that the household could arrange by itself?** Taken as yes, where they're free, which saves it a move. One that needs 1 night of 30 is offered all 30, though staff can book fewer. The alternative is the fewest nights, which leaves more for other chains.
+- **How far are staff and members trusted?** Staff issue members' tokens, so they could use one to speak for a household. They can add staff accounts, which can't be listed, and a token for account 1 outlasts a change of `ADMIN_TOKEN`. Nothing limits a member's requests, and each write with a new `idempotency-key` stores up to 5 KB for a day. The alternatives are for members to sign in by themselves, a list of accounts, and a rate limit.
 - **Can one purchase be paid for by two sales?** Taken as no. A household sells at most one home and buys one, so a chain is a line.
 - **What's a move, and when is it freed?** Each purchase is a move, including the resident's move into the village. A loan frees it if it gets a date that it didn't have, or an earlier one.
 
@@ -31,4 +36,4 @@
 - Among offers that free as many moves, a chain with no dates comes first, and then the resident who gains the most days, the earlier move in, and the shorter stay.
 - When a purchase falls through, its buyer and everyone whose sale led up to it are deleted, with their stays. That's refused if one of them is in the guest apartment. While a household is between homes, only it can be withdrawn, and only once it's stranded.
 - A household sees the address and price of its own sale and purchase, and no other household's name.
-- A chain has at most 30 sales, counting the move in. A household has at most 366 dates and 365 nights, and a name or an address at most 200 characters.
+- A chain has at most 30 sales, counting the move in. A household has at most 366 dates and 365 nights, and a name or an address at most 200 characters. An account's name has at most 100.

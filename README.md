@@ -76,8 +76,8 @@ NOTES.md has the finer rules, and the open questions.
 **Proved,** for every input on which the code returns an answer:
 - **Loading.** A chain is built from its rows only if each sale pays for the next. It then has each row's buyer, terms, stay and closing date.
 - **Plans.** No purchase closes before the sale that pays for it. Every date suits both sides, and both are ready. Nobody is without a home for more nights than they agreed to, or needs more nights outside their guest stay than they can arrange. That includes a household that has already sold, and one whose stay is longer than it now agrees to.
-- **Waiting.** No dates that work are earlier for any sale, and there's a plan whenever some dates work.
-- **What people read.** A chain is `scheduled` just when it has open sales and a plan, and it then shows that plan's dates. Its shared date is the first day on which they can all close, if there is one. A `blocked` chain shows no dates. A chain is `stranded` just when a household has sold and no dates work, and it shows the earliest dates that suit everyone else, if any do.
+- **Waiting.** No dates that work are earlier for any sale, and there's a plan whenever some dates work. Only a household's present stay counts as nights in the guest apartment.
+- **What people read.** A chain is `scheduled` just when it has open sales and a plan, and it then shows that plan's dates. Its shared date is the first day on which they can all close, if there is one. A `blocked` chain shows no dates. A chain is `stranded` just when a household has sold and no dates work, and it shows the earliest dates that suit everyone else, if any do. A `complete` chain shows the day of the move in. A hold-up is always one of the chain's open sales.
 - **Closings.** One is only accepted in its turn, and only if the rest of the chain has a plan as of that day. The next sale is always accepted on its planned date, once that has come.
 - **Stays.** Apart from clashes and stranding, which are below, a stay is allowed just when the household sells first and has yet to buy, agrees to that many nights, and gains none that has passed.
 - **Offers.** Each meets those conditions, overlaps no other household's stay, and delays no move. Booking it gives the chain a plan, with the offer's `move_in_on`, `moves_freed` and `days_saved`. That none is missing, and their order, are only tested.
@@ -91,13 +91,14 @@ The proofs stop at the database and at the handlers. They don't cover which rows
 - A chain's sales form one line, in which each pays for the one that was recorded before it.
 - No stay is booked or moved for more nights than its household agrees to at the time.
 
-**Checked at run time,** on every change to a chain: it doesn't remove a household that has already sold and has a plan, or take that plan away. The check is proved to refuse such a change, and to allow any other change of terms, stays or the unit's date. A route that forgets it doesn't compile, since src/access.stet only lets a chain's rows be written with a permit for that chain. Three routes get a permit without the check, and src/main.stet lists them: a new chain, a closing, which is judged as above, and taking a closing back.
+**Checked at run time,** on every change to a chain: it doesn't remove a household that has already sold and has a plan, or take that plan away. Nor does it change a stranded household's stay so that it's still stranded, and without a bed sooner. The check is proved to refuse such a change, and to allow any other change of terms, stays or the unit's date. A route that forgets it doesn't compile, since src/access.stet only lets a chain's rows be written with a permit for that chain. Three routes get a permit without the check, and src/main.stet lists them: a new chain, a closing, which is judged as above, and taking a closing back.
 
 So a chain can still become `stranded`: when a date is missed, when a closing is taken back, or between one late record and the next. The service can't make people close.
 
 **Only tested:**
 - All that the proofs stop short of. Random requests on two chains are compared with a plain model, in src/model.tests and src/village.tests, which checks what's accepted, what's refused and which dates are shown.
 - Each sale's `progress` and `days_added`, which one is named as the hold-up, and a stranded chain's shared date.
+- That a sale whose sides can't help isn't named ahead of a party that alone could do more, on 3,000 small chains.
 - That no stay frees more moves than the one that's offered, by trying every stay on 3,000 small chains.
 - Who may see and change what. That includes that no reply or refusal to a household depends on another link's name, address or price, in chains of five that are blocked, scheduled, under way, stranded and complete.
 - That a household isn't withdrawn while it's in the guest apartment, and that each kind of refusal has a code.
