@@ -315,6 +315,56 @@ test "a missed date shows the chain as stranded, and the purchase can still clos
   })
 }
 
+test "a closing that has happened is recorded, though its buyer has since dropped the date" {
+  with_server(() => {
+    trio = add_trio()
+    trio.bo.is_free_on([3, 10], max_nights: 10, own_nights: 10)
+    trio.ann.is_free_on([3, 10])
+    trio.cy.is_free_on([3])
+    move_clock(day * 4)
+    expect trio.cy.says(`{"is_ready":false,"available_dates":[]}`).status() == 200
+
+    path = "/sales/{trio.cy.purchase_id}/closing"
+    for body in [`{"on":"2027-03-03"}`, `{"on":"2027-03-03","has_happened":false}`] {
+      refused = staff().post(path, body)
+      expect refused.status() == 409 and refused.text_at("code") == "date_not_available"
+    }
+
+    expect trio.cy.has_bought_on(3).status() == 204
+    expect trio.shown().text_at("status") == "scheduled"
+    expect trio.shown().text_at("move_in_on") == march(10)
+  })
+}
+
+test "closings that have happened on a day that nobody listed are still recorded in order" {
+  with_server(() => {
+    trio = add_trio()
+    for party in [trio.ann, trio.bo, trio.cy] { party.is_free_on([3]) }
+    move_clock(day * 4)
+    expect trio.bo.has_bought_on(4).text_at("code") == "paying_sale_not_closed"
+    expect trio.cy.has_bought_on(4).status() == 204
+    expect trio.shown().text_at("status") == "stranded"
+    expect staff().delete("/chains/{trio.id}").text_at("code") == "would_strand"
+
+    expect trio.cy.has_bought_on(6).text_at("code") == "already_closed"
+    expect trio.bo.has_bought_on(3).text_at("code") == "paying_sale_not_closed"
+    expect trio.bo.has_bought_on(6).text_at("code") == "date_in_future"
+    for party in [trio.bo, trio.ann] { expect party.has_bought_on(4).status() == 204 }
+    expect trio.shown().text_at("status") == "complete"
+  })
+}
+
+test "a closing that has happened needs a buyer, and only staff can record it" {
+  with_server(() => {
+    path = "/sales/{add_chain("Ann").int_at("sale_id")}/closing"
+    body = `{"on":"2027-03-01","has_happened":true}`
+    refused = staff().post(path, body)
+    expect refused.status() == 409 and refused.text_at("code") == "no_buyer"
+    expect staff().post(path, body.replace("03-01", "03-02")).text_at("code") == "date_in_future"
+    expect add_member("Bo").client.post(path, body).status() == 403
+  })
+}
+
 test "only the latest closing can be taken back" {
   with_server(() => {
     trio = add_trio_under_way()

@@ -109,6 +109,12 @@ pub fn Party.buys_on(self, day: Int) -> Reply {
   staff().post("/sales/{@purchase_id}/closing", json.object().put("on", march(day)).finish())
 }
 
+// Records the purchase as one that has happened, whatever was planned.
+pub fn Party.has_bought_on(self, day: Int) -> Reply {
+  closing = json.object().put("on", march(day)).put("has_happened", true)
+  staff().post("/sales/{@purchase_id}/closing", closing.finish())
+}
+
 // Bo sells on the 1st, and has agreed to wait for Ann's house until the 5th.
 pub fn add_trio_under_way() -> Trio {
   trio = add_trio()
