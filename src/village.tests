@@ -108,14 +108,17 @@ fn Village.replace_chain(edit self, line: Line) -> Attempt {
   Attempt { reply, is_allowed, after: if reply.status() == 204 { @start_chain() } else { line } }
 }
 
-fn Village.close(self, line: Line, at: Int, on: Int) -> Attempt {
+fn Village.close(self, line: Line, at: Int, on: Int, has_happened: Bool) -> Attempt {
   var after = line
   after.sales[at].closed_on = on
-  body = json.object().put("on", march(on)).finish()
+  usual = json.object().put("on", march(on))
+  body = if has_happened { usual.put("has_happened", true).finish() } else { usual.finish() }
   is_in_turn = at == line.closed_count() and line.sales.all(sale => (sale.closed_on else on) <= on)
+  is_possible = is_in_turn and on <= @today and line.sales[at].buyer is not none
   Attempt {
     reply: staff().post("/sales/{line.sales[at].id}/closing", body),
-    is_allowed: is_in_turn and on <= @today and line.suits(at, on) and not after.is_stranded(on),
+    is_allowed: is_possible
+      and (has_happened or (line.suits(at, on) and not after.is_stranded(on))),
     after,
   }
 }
@@ -186,10 +189,10 @@ fn Village.attempt(edit self, line: Line) -> Attempt? {
     return @find_buyer(line, at, has_home: line.sales.size < 4 and @rng.below(2) == 0)
   }
 
-  match @rng.below(24) {
+  match @rng.below(26) {
     0..=4 =>
       @set_terms(line, line.sales.find_where(sale => sale.buyer?.is_ready == false) else anywhere)
-    5..=10 => @close(line, at, near_today)
+    5..=10 => @close(line, at, near_today, has_happened: false)
     11..=13 =>
       @lend(line, @rng.choice([at, anywhere]) else at, near_today, near_today + 1 + @rng.below(3))
     14..=15 => @take_offer(line)
@@ -200,6 +203,7 @@ fn Village.attempt(edit self, line: Line) -> Attempt? {
     20 => @replace_chain(line)
     21 => add_sale(line, at)
     22 => remove_sale(line, at)
+    23..=24 => @close(line, at, near_today, has_happened: true)
     else => @find_buyer(line, at, has_home: false)
   }
 }
