@@ -6,7 +6,6 @@
 - **May a closing be taken back if that strands its buyer?** Taken as yes, since it corrects a fact. The chain then shows as stranded.
 - **May a household report bad news once someone depends on it?** Not if it would leave a household that has already sold without a home for longer than it agreed. The change is refused until that household agrees to more nights, or the planned date has been missed.
 - **May others lengthen a stranded household's wait?** Taken as yes, so that they can give their real dates. Its seller can move the closing from tomorrow to months away, and so can the unit's date. The alternative is to refuse any change that makes its way out later.
-- **Should a closing that really happened ever be refused?** Taken as yes. A late record is judged by today's terms, so it's refused if either side has since dropped that date or is no longer ready, or if the rest of the chain has no plan. The households have to put their terms back first, and until then the seller isn't known to be between homes. The alternative is to record it, and show the chain as stranded.
 - **Can a household have a second stay?** Taken as no. A new one replaces the old, whose nights then count as its own. So one that has checked out and needs the apartment again can get no offer, and show as stranded, until it raises `own_nights`. The alternative is to keep past stays.
 - **Should an offer cover nights that the household could arrange by itself?** Taken as yes, where they're free, which saves it a move. One that needs 1 night of 30 is offered all 30, though staff can book fewer. The alternative is the fewest nights, which leaves more for other chains.
 - **How far are staff and members trusted?** Staff issue members' tokens, so they could use one to speak for a household. They can add staff accounts, which can't be listed, and a token for account 1 outlasts a change of `ADMIN_TOKEN`. Nothing limits a member's requests, and each write with a new `idempotency-key` stores up to 5 KB for a day. The alternatives are for members to sign in by themselves, a list of accounts, and a rate limit.
@@ -14,7 +13,7 @@
 - **What's a move, and when is it freed?** Each purchase is a move, including the resident's move into the village. A loan frees it if it gets a date that it didn't have, or an earlier one.
 
 ## Rules that must always hold
-1. No purchase closes before the sale that pays for it.
+1. No purchase closes before the sale that pays for it, even one that's recorded as having happened.
 2. Nobody is left without a home for more nights than they agreed to.
 3. The guest apartment holds one household at a time.
 4. A household never sees another link's names or prices, and only it or its agent speaks for it.
@@ -28,7 +27,8 @@
 - Either rule is overruled if the sale that it picks has days, and neither of its sides could get the resident a date, or a sooner one, by being free on every day, while one other household or the village could. The one that could help most is charged with the days that it would save, or is named if there are no dates. That goes on its sale, or on its purchase if only that needs a new day.
 - A stranded chain shows the quickest dates that suit everyone else, though they exceed one household's nights. That household's purchase may still close, and changes of terms or of the unit's date aren't refused for its sake.
 - A stranded household's stay can't be released, shortened or moved if it would then be without a bed any sooner, counting the nights that it can arrange by itself, unless that gives the chain a plan. If it leaves the apartment early, it says so by raising `own_nights`.
-- A closing can be recorded late but not in advance, and its date has to be among both sides' available dates. It's judged as of that date, so a late record can show the chain as stranded until the next is recorded.
+- A closing can be recorded late but not in advance. Without `has_happened`, its date has to be among both sides' available dates, and the rest of the chain needs a plan. It's judged as of that date, so a late record can show the chain as stranded until the next is recorded.
+- With `has_happened`, readiness, available dates, the unit's date and the rest of the plan don't matter. It's only refused for `already_closed`, `paying_sale_not_closed`, `date_in_future` and `no_buyer`, in that order. It then counts like any other closing.
 - Only a chain's latest closing can be taken back.
 - A stay covers the nights from check-in up to check-out, so one household can arrive on the day that another leaves.
 - A household has one stay. It can only be booked or moved if it's of at most the household's `max_nights`, and the household sells before it buys. A stay can't gain a night that has passed, and it's held until staff release it, even if the plan no longer uses it.

@@ -53,7 +53,7 @@ Every caller sends a bearer token. `ADMIN_TOKEN` is the first staff account's. A
 | `GET /chains`, `GET /chains/:id` | Chains, with all of their households and details |
 | `POST /sales/:id/buyer` | `name`, `price_cents` and `home_to_sell`, which is null if there's none |
 | `DELETE /sales/:id/buyer` | The purchase fell through |
-| `POST`, `DELETE /sales/:id/closing` | Records that it closed `on` a date, or takes that back |
+| `POST`, `DELETE /sales/:id/closing` | Records that it closed `on` a date, or takes that back. With `has_happened`, it's recorded whatever the households' terms and the plan say |
 | `GET /guest-apartment/offers` | Each household's best loan, with those that free the most moves first |
 | `GET /guest-apartment/stays` | The stays that check out today or later |
 | `PUT`, `DELETE /households/:id/guest-stay` | Lends the apartment from `check_in` to `check_out`, or releases it |
@@ -78,7 +78,7 @@ NOTES.md has the finer rules, and the open questions.
 - **Plans.** No purchase closes before the sale that pays for it. Every date suits both sides, and both are ready. Nobody is without a home for more nights than they agreed to, or needs more nights outside their guest stay than they can arrange. That includes a household that has already sold, and one whose stay is longer than it now agrees to.
 - **Waiting.** No dates that work are earlier for any sale, and there's a plan whenever some dates work. Only a household's present stay counts as nights in the guest apartment.
 - **What people read.** A chain is `scheduled` just when it has open sales and a plan, and it then shows that plan's dates. Its shared date is the first day on which they can all close, if there is one. A `blocked` chain shows no dates. A chain is `stranded` just when a household has sold and no dates work, and it shows the earliest dates that suit everyone else, if any do. A `complete` chain shows the day of the move in. A hold-up is always one of the chain's open sales.
-- **Closings.** One is only accepted in its turn, and only if the rest of the chain has a plan as of that day. The next sale is always accepted on its planned date, once that has come.
+- **Closings.** One is only accepted in its turn, and not in advance. Without `has_happened`, its day has to suit both sides, and the rest of the chain has to have a plan as of that day. With it, the next sale is accepted on any day from the last closing to today, if it has a buyer. The next sale is always accepted on its planned date, once that has come.
 - **Stays.** Apart from clashes and stranding, which are below, a stay is allowed just when the household sells first and has yet to buy, agrees to that many nights, and gains none that has passed.
 - **Offers.** Each meets those conditions, overlaps no other household's stay, and delays no move. Booking it gives the chain a plan, with the offer's `move_in_on`, `moves_freed` and `days_saved`. That none is missing, and their order, are only tested.
 - **Privacy.** A household's view of its chain doesn't depend on the address or the price of any sale but its own two, and it does get those. The view is made from no household's name.
@@ -93,7 +93,7 @@ The proofs stop at the database and at the handlers. They don't cover which rows
 
 **Checked at run time,** on every change to a chain: it doesn't remove a household that has already sold and has a plan, or take that plan away. Nor does it change a stranded household's stay so that it's still stranded, and without a bed sooner. The check is proved to refuse such a change, and to allow any other change of terms, stays or the unit's date. A route that forgets it doesn't compile, since src/access.stet only lets a chain's rows be written with a permit for that chain. Three routes get a permit without the check, and src/main.stet lists them: a new chain, a closing, which is judged as above, and taking a closing back.
 
-So a chain can still become `stranded`: when a date is missed, when a closing is taken back, or between one late record and the next. The service can't make people close.
+So a chain can still become `stranded`: when a date is missed, when a closing has happened or is taken back, or between one late record and the next. The service can't make people close.
 
 **Only tested:**
 - All that the proofs stop short of. Random requests on two chains are compared with a plain model, in src/model.tests and src/village.tests, which checks what's accepted, what's refused and which dates are shown.

@@ -187,12 +187,14 @@ pub type CloseRefusal =
   | already_closed
   | paying_sale_not_closed
   | date_in_future
+  | no_buyer
   | date_not_available
   | would_strand
 
 // Records that a sale closed. It's judged as of its own day, so it can be recorded late. A buyer
-// that's past its agreed nights may always close, since that's what gives it a home.
-pub fn Chain.close(edit self, sale_id: Int, on: Day, today: Day) {
+// that's past its agreed nights may always close, since that's what gives it a home. One that
+// `has_happened` is a fact, so nobody's terms can refuse it.
+pub fn Chain.close(edit self, sale_id: Int, on: Day, today: Day, has_happened: Bool = false) {
   claim if fails { self == old self }
   claim if succeeds {
     (old @open).first() is some(sale)
@@ -201,14 +203,19 @@ pub fn Chain.close(edit self, sale_id: Int, on: Day, today: Day) {
       and @closed.last() is some(sold)
       and sold.on == on
       and on <= today
-      and (old self).suits(0, on, on)
+      and (has_happened or (old self).suits(0, on, on))
   }
 
   // The sale that pays for it has closed, and not on a later day.
   claim if succeeds and (old @closed).last() is some(paying) { paying.on <= on }
 
   // Its seller, and everyone after them, can still move within the nights that they agreed to.
-  claim if succeeds and not @open.is_empty() { @plan(on) is not none }
+  claim if succeeds and not has_happened and not @open.is_empty() { @plan(on) is not none }
+
+  // What has happened is always recorded, if it's the next sale and could have closed on that day.
+  claim if has_happened and (old @open).first() is some(sale) and sale.id == sale_id {
+    succeeds == (sale.buyer is not none and ((old @closed).last()?.on else on) <= on <= today)
+  }
 
   // A sale can always close on its planned date.
   claim every dates: List<Day> {
@@ -226,15 +233,15 @@ pub fn Chain.close(edit self, sale_id: Int, on: Day, today: Day) {
   }
 
   if on > today { fail CloseRefusal.date_in_future }
-  if not @days_for(0, on).has(on) { fail CloseRefusal.date_not_available }
-  buyer = @open[0].buyer else panic("a sale with no buyer has no days")
+  if not has_happened and not @days_for(0, on).has(on) { fail CloseRefusal.date_not_available }
+  buyer = @open[0].buyer else fail CloseRefusal.no_buyer
   sold = ClosedSale { id: sale_id, buyer_id: buyer.id, on }
   after = Chain { ..copy self, closed: @closed + [sold], open: copy @open[1..] }
   prove every dates: List<Day> {
     if @works_on(dates, on) and dates.first() == on { after.works_on(copy dates[1..], on) }
   }
 
-  if after.is_stranded(on) { fail CloseRefusal.would_strand }
+  if not has_happened and after.is_stranded(on) { fail CloseRefusal.would_strand }
   self = after
 }
 

@@ -15,16 +15,23 @@ pub fn add_routes(edit router: http.Router<Text>) {
   router.change("DELETE /sales/:id/closing", reopen)
 }
 
-data NewClosing is Json { on: Date }
+data NewClosing is Json { on: Date, has_happened: Bool = false }
 
 fn close(staff: Staff<Text>, edit tx: Tx, id: Int, new: NewClosing) {
   // Nothing is written until `Chain.close` has accepted this sale and date.
   claim before records.unchecked_permit(_) {
-    any Chain.close(_, sale_id, on, _) returned _ { sale_id == id and on == new.on.day_number() }
+    any Chain.close(_, sale_id, on, _, has_happened) returned _ {
+      sale_id == id and on == new.on.day_number() and has_happened == new.has_happened
+    }
   }
 
   var chain = records.load_with_sale(edit tx, id)
-  chain.close(id, new.on.day_number(), calendar.today()) catch CloseRefusal(refusal) {
+  chain.close(
+    id,
+    new.on.day_number(),
+    calendar.today(),
+    new.has_happened,
+  ) catch CloseRefusal(refusal) {
     fail error.conflict(code: "{refusal}")
   }
 
