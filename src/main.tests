@@ -286,6 +286,58 @@ test "once a household has sold, nobody can change terms that it depends on" {
   })
 }
 
+test "a household can say that it isn't ready, and the one that has sold is told and keeps its bed" {
+  with_server(() => {
+    trio = add_trio()
+    trio.cy.is_free_on([1])
+    trio.bo.is_free_on([1, 4], max_nights: 3)
+    trio.ann.is_free_on([4])
+    expect trio.bo.is_lent(1, 4).status() == 204 and trio.cy.buys_on(1).status() == 204
+    for changes in [`{"available_dates":[]}`, `{"is_ready":false,"available_dates":[]}`] {
+      expect trio.ann.says(changes).text_at("code") == "would_strand"
+    }
+
+    expect trio.ann.says(`{"is_ready":false}`).status() == 200
+    seen = trio.bo.shown()
+    expect seen.text_at("chain.status") == "stranded" and seen.json_at("chain.move_in_on") == "null"
+    expect seen.text_at("chain.hold_up.property") == "Ann's house"
+    expect seen.text_at("chain.hold_up.reason") == "seller_not_ready"
+    expect staff().delete("/households/{trio.bo.id}/guest-stay").text_at("code") == "would_strand"
+
+    expect trio.ann.says(`{"is_ready":true}`).status() == 200
+    expect trio.shown().text_at("status") == "scheduled"
+    expect trio.shown().text_at("move_in_on") == march(4)
+  })
+}
+
+test "bad news may repeat the household's other terms, but not change them" {
+  with_server(() => {
+    trio = add_trio_under_way()
+    expect trio.bo.says(`{"is_ready":false,"max_nights":5}`).text_at("code") == "would_strand"
+    repeated =
+      `{"is_ready":false,"max_nights":4,"available_dates":["2027-03-12","2027-03-05","2027-03-01"]}`
+    expect trio.bo.says(repeated).status() == 200
+    expect trio.shown().text_at("status") == "stranded"
+  })
+}
+
+test "bad news that races a closing is accepted, and the chain says which came first" {
+  with_server(() => {
+    trio = add_trio()
+    for party in [trio.ann, trio.bo, trio.cy] { party.is_free_on([1]) }
+    statuses = tasks.map_index(2, i => {
+      if i == 0 {
+        trio.cy.buys_on(1).status()
+      } else {
+        trio.ann.says(`{"is_ready":false}`).status()
+      }
+    })
+
+    expect statuses == [204, 200] or statuses == [409, 200]
+    expect trio.shown().text_at("status") == if statuses[0] == 204 { "stranded" } else { "blocked" }
+  })
+}
+
 test "a closing and a change that would strand its seller can't both happen" {
   with_server(() => {
     trio = add_trio()
