@@ -257,6 +257,20 @@ pub fn Chain.may_withdraw(self, at: Size, today: Day) -> Bool {
 
 // ## Every change
 
+// Whether all that's different in `after` is that some households are no longer ready.
+spec fn Chain.is_bad_news(self, after: Chain) -> Bool {
+  after.id == @id
+    and after.unit_ready_on == @unit_ready_on
+    and after.closed == @closed
+    and after.open.size == @open.size
+    and every at, sale in @open {
+      after.open[at] == sale
+        or (after.open[at].id == sale.id
+          and sale.buyer is some(buyer)
+          and after.open[at].buyer == Household { ..buyer, is_ready: false })
+    }
+}
+
 // Whether a change to its stay leaves the household that's between homes without a bed any sooner.
 // It's judged by its terms in `after`, since those are up to it.
 fn Chain.loses_bed_in(self, after: Chain, today: Day) -> Bool {
@@ -286,6 +300,9 @@ pub fn Chain.may_become(self, after: Chain?, today: Day) -> Bool {
       and chain.open[0].buyer?.id == @open[0].buyer?.id
       and chain.can_finish(today)
   }
+
+  // A household can always say that it isn't ready.
+  claim if after is some(chain) and @is_bad_news(chain) { result }
 
   // One that has no way in isn't put out of the guest apartment with nowhere to go.
   claim if result and after is some(chain) and chain.closed == @closed {

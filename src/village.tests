@@ -34,7 +34,8 @@ fn Village.strands(self, before: Line, after: Line) -> Bool {
 // Each is about the sale at `at`, or its buyer. It returns none if there's no request to make.
 
 fn Village.set_terms(edit self, line: Line, at: Int) -> Attempt? {
-  var buyer = try line.sales[at].buyer, after = line
+  was = try line.sales[at].buyer
+  var buyer = was, after = line
   buyer.is_ready = @rng.below(12) > 0
   buyer.days = []
   for on in 1..=last_day {
@@ -50,7 +51,17 @@ fn Village.set_terms(edit self, line: Line, at: Int) -> Attempt? {
     .put("own_nights", buyer.own_nights)
   reply = @agent.client.patch("/households/{buyer.id}/terms", terms.finish())
   after.sales[at].buyer = buyer
-  Attempt { reply, is_allowed: not @strands(line, after), after }
+  is_bad_news = buyer == Buyer { ..copy was, is_ready: false }
+  Attempt { reply, is_allowed: is_bad_news or not @strands(line, after), after }
+}
+
+fn Village.flip_readiness(self, line: Line, at: Int) -> Attempt? {
+  var buyer = try line.sales[at].buyer, after = line
+  buyer.is_ready = not buyer.is_ready
+  terms = json.object().put("is_ready", buyer.is_ready)
+  reply = @agent.client.patch("/households/{buyer.id}/terms", terms.finish())
+  after.sales[at].buyer = buyer
+  Attempt { reply, is_allowed: true, after }
 }
 
 fn Village.set_unit_date(edit self, line: Line) -> Attempt {
@@ -189,7 +200,7 @@ fn Village.attempt(edit self, line: Line) -> Attempt? {
     return @find_buyer(line, at, has_home: line.sales.size < 4 and @rng.below(2) == 0)
   }
 
-  match @rng.below(26) {
+  match @rng.below(28) {
     0..=4 =>
       @set_terms(line, line.sales.find_where(sale => sale.buyer?.is_ready == false) else anywhere)
     5..=10 => @close(line, at, near_today, has_happened: false)
@@ -204,6 +215,7 @@ fn Village.attempt(edit self, line: Line) -> Attempt? {
     21 => add_sale(line, at)
     22 => remove_sale(line, at)
     23..=24 => @close(line, at, near_today, has_happened: true)
+    25..=26 => @flip_readiness(line, anywhere)
     else => @find_buyer(line, at, has_home: false)
   }
 }
