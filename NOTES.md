@@ -4,7 +4,6 @@
 - **How do the guest apartment's nights count?** As nights without a home. A household agrees to one total, and says how many of those it can arrange by itself. The rest have to be in the apartment.
 - **May a household agree to fewer nights than a stay that's already booked?** Taken as yes, since otherwise staff could hold it to nights that it no longer agrees to, just by booking them. No plan or closing then relies on more than the new number. The stay still blocks the apartment until staff shorten or release it, and nothing prompts them to.
 - **May a closing be taken back if that strands its buyer?** Taken as yes, since it corrects a fact. The chain then shows as stranded.
-- **May a household report bad news once someone depends on it?** Not if it would leave a household that has already sold without a home for longer than it agreed. The change is refused until that household agrees to more nights, or the planned date has been missed.
 - **May others lengthen a stranded household's wait?** Taken as yes, so that they can give their real dates. Its seller can move the closing from tomorrow to months away, and so can the unit's date. The alternative is to refuse any change that makes its way out later.
 - **Can a household have a second stay?** Taken as no. A new one replaces the old, whose nights then count as its own. So one that has checked out and needs the apartment again can get no offer, and show as stranded, until it raises `own_nights`. The alternative is to keep past stays.
 - **Should an offer cover nights that the household could arrange by itself?** Taken as yes, where they're free, which saves it a move. One that needs 1 night of 30 is offered all 30, though staff can book fewer. The alternative is the fewest nights, which leaves more for other chains.
@@ -14,7 +13,7 @@
 
 ## Rules that must always hold
 1. No purchase closes before the sale that pays for it, even one that's recorded as having happened.
-2. Nobody is left without a home for more nights than they agreed to.
+2. Nobody is left without a home for more nights than they agreed to. Only a missed date, a closing that has happened or is taken back, a late record, or a household that's no longer ready can strand anyone, and the chain then always says so.
 3. The guest apartment holds one household at a time.
 4. A household never sees another link's names or prices, and only it or its agent speaks for it.
 5. Nobody waits longer than they have to: the dates that we're given are the earliest that work, and we're only told that none work when none do.
@@ -25,6 +24,7 @@
 - When a chain has dates, the wait runs from the first day that any of its sales could close, or from today if that's the day of the move in. Each day of it is charged to the sale that rules out the longest run of days from there. The sale with the most is the hold-up, and a tie goes to the one that closes first.
 - When it has none, the hold-up is the first sale that can't close on any day, or else the first that can't follow those before it.
 - Either rule is overruled if the sale that it picks has days, and neither of its sides could get the resident a date, or a sooner one, by being free on every day, while one other household or the village could. The one that could help most is charged with the days that it would save, or is named if there are no dates. That goes on its sale, or on its purchase if only that needs a new day.
+- A change of terms that sets `is_ready` to false, and changes nothing else, is always accepted. It may repeat the other terms as they are. Any other change is refused if it would strand a household that has already sold.
 - A stranded chain shows the quickest dates that suit everyone else, though they exceed one household's nights. That household's purchase may still close, and changes of terms or of the unit's date aren't refused for its sake.
 - A stranded household's stay can't be released, shortened or moved if it would then be without a bed any sooner, counting the nights that it can arrange by itself, unless that gives the chain a plan. If it leaves the apartment early, it says so by raising `own_nights`.
 - A closing can be recorded late but not in advance. Without `has_happened`, its date has to be among both sides' available dates, and the rest of the chain needs a plan. It's judged as of that date, so a late record can show the chain as stranded until the next is recorded.

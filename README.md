@@ -91,9 +91,9 @@ The proofs stop at the database and at the handlers. They don't cover which rows
 - A chain's sales form one line, in which each pays for the one that was recorded before it.
 - No stay is booked or moved for more nights than its household agrees to at the time.
 
-**Checked at run time,** on every change to a chain: it doesn't remove a household that has already sold and has a plan, or take that plan away. Nor does it change a stranded household's stay so that it's still stranded, and without a bed sooner. The check is proved to refuse such a change, and to allow any other change of terms, stays or the unit's date. A route that forgets it doesn't compile, since src/access.stet only lets a chain's rows be written with a permit for that chain. Three routes get a permit without the check, and src/main.stet lists them: a new chain, a closing, which is judged as above, and taking a closing back.
+**Checked at run time,** on every change to a chain: it doesn't remove a household that has already sold and has a plan, or take that plan away, unless all that changes is that a household is no longer ready. Nor does it change a stranded household's stay so that it's still stranded, and without a bed sooner. The check is proved to refuse such a change, and to allow that bad news and any other change of terms, stays or the unit's date. A route that forgets it doesn't compile, since src/access.stet only lets a chain's rows be written with a permit for that chain. Three routes get a permit without the check, and src/main.stet lists them: a new chain, a closing, which is judged as above, and taking a closing back.
 
-So a chain can still become `stranded`: when a date is missed, when a closing has happened or is taken back, or between one late record and the next. The service can't make people close.
+So a chain can still become `stranded`: when a date is missed, when a closing has happened or is taken back, when a household is no longer ready, or between one late record and the next. The service can't make people close.
 
 **Only tested:**
 - All that the proofs stop short of. Random requests on two chains are compared with a plain model, in src/model.tests and src/village.tests, which checks what's accepted, what's refused and which dates are shown.

@@ -271,6 +271,18 @@ spec fn Chain.is_bad_news(self, after: Chain) -> Bool {
     }
 }
 
+fn Chain.only_loses_readiness_in(self, after: Chain) -> Bool {
+  claim result == @is_bad_news(after)
+
+  var expected = copy self
+  for at, edit sale in expected.open {
+    is_unready = after.open.get(at)?.buyer?.is_ready == false
+    if is_unready and edit sale.buyer is some(buyer) { buyer.is_ready = false }
+  }
+
+  expected == after
+}
+
 // Whether a change to its stay leaves the household that's between homes without a bed any sooner.
 // It's judged by its terms in `after`, since those are up to it.
 fn Chain.loses_bed_in(self, after: Chain, today: Day) -> Bool {
@@ -292,13 +304,14 @@ fn Chain.loses_bed_in(self, after: Chain, today: Day) -> Bool {
 
 // Whether a change may turn this chain into `after`, which is none if it deletes the chain.
 pub fn Chain.may_become(self, after: Chain?, today: Day) -> Bool {
-  // A household that has sold, and has a way into its next home, is still there and still has one.
+  // A household that has sold, and has a way into its next home, is still there and still has one,
+  // unless someone is no longer ready.
   claim if result and @has_household_between_homes() and @can_finish(today) {
     after is some(chain)
       and chain.closed == @closed
       and chain.open.size == @open.size
       and chain.open[0].buyer?.id == @open[0].buyer?.id
-      and chain.can_finish(today)
+      and (chain.can_finish(today) or @is_bad_news(chain))
   }
 
   // A household can always say that it isn't ready.
@@ -327,6 +340,7 @@ pub fn Chain.may_become(self, after: Chain?, today: Day) -> Bool {
     result
       == (@closed.is_empty()
         or chain.can_finish(today)
+        or @is_bad_news(chain)
         or (not @can_finish(today) and not @loses_bed_in(chain, today)))
   }
 
@@ -342,5 +356,7 @@ pub fn Chain.may_become(self, after: Chain?, today: Day) -> Bool {
   if chain.closed.is_empty() { return @is_stranded(today) }
   if chain.closed != @closed { return false }
   if chain.open.first()?.buyer?.id != @open.first()?.buyer?.id { return false }
-  not chain.is_stranded(today) or (@is_stranded(today) and not @loses_bed_in(chain, today))
+  not chain.is_stranded(today)
+    or @only_loses_readiness_in(chain)
+    or (@is_stranded(today) and not @loses_bed_in(chain, today))
 }

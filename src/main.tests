@@ -276,7 +276,6 @@ test "once a household has sold, nobody can change terms that it depends on" {
     trio = add_trio_under_way()
     later = `{"available_dates":["2027-03-12"]}`
     expect trio.ann.says(later).text_at("code") == "would_strand"
-    expect trio.ann.says(`{"is_ready":false}`).text_at("code") == "would_strand"
     expect trio.bo.says(`{"own_nights":3}`).text_at("code") == "would_strand"
     expect trio.shown().text_at("move_in_on") == march(5)
 
@@ -346,7 +345,7 @@ test "a closing and a change that would strand its seller can't both happen" {
       if i == 0 {
         trio.cy.buys_on(1).status()
       } else {
-        trio.ann.says(`{"is_ready":false}`).status()
+        trio.ann.says(`{"available_dates":[]}`).status()
       }
     })
 
@@ -830,6 +829,7 @@ fn ask_everything(viewer: Party, parties: [Party]) -> List<Reply> {
   ]
   for other in parties {
     replies.push(client.get("/households/{other.id}"))
+    replies.push(client.patch("/households/{other.id}/terms", `{"available_dates":[]}`))
     replies.push(client.patch("/households/{other.id}/terms", `{"is_ready":false}`))
   }
 
@@ -872,6 +872,7 @@ test "no route tells the household in the middle of a chain which secrets the ot
     _ = client.post("{hidden}/closing", `{"on":"2027-03-01"}`)
     _ = client.delete("{hidden}/closing")
     _ = client.delete("{hidden}/buyer")
+    _ = five[2].says(`{"available_dates":[]}`)
     _ = five[2].says(`{"is_ready":false}`)
   })
 }

@@ -46,7 +46,7 @@ pub unique type Permit { pub readonly chain_id: Int }
 pub fn unchecked_permit(chain_id: Int) -> Permit { Permit { chain_id } }
 
 // Makes some writes to one chain, and fails the transaction if they take away the way home, or the
-// bed, of a household that has already sold.
+// bed, of a household that has already sold. But a household may always stop being ready.
 pub fn change<R: Owned>(
   edit tx: Tx,
   chain_id: Int,
