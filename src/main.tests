@@ -9,7 +9,7 @@ import server/test_db
 import server/two_worlds
 import ./scenes {
   Party, add_buyer, add_chain, add_line, add_member, add_trio, add_trio_under_way,
-  add_trio_with_gap, march, staff,
+  add_trio_with_gap, add_trio_with_guest, march, staff, stay_json,
 }
 import ./village
 
@@ -554,17 +554,61 @@ test "no member can book, move or release a stay, even its own" {
   })
 }
 
-test "after a second stay is booked, the nights of the first count as the household's own" {
+test "a household that has spent nights in the apartment is offered a second stay, and saved by it" {
   with_server(() => {
-    trio = add_trio_with_gap()
-    expect trio.bo.is_lent(1, 5).status() == 204 and trio.cy.buys_on(1).status() == 204
-    move_clock(day * 5)
-    trio.bo.is_free_on([8], max_nights: 7, own_nights: 1)
-    trio.ann.is_free_on([8])
-    expect staff().get("/guest-apartment/offers").int_at("items.size") == 0
-    expect trio.bo.is_lent(6, 8).status() == 204
+    trio = add_trio_with_guest([8, 12], max_nights: 14, own_nights: 4)
+    move_clock(day * 8)
     expect trio.shown().text_at("status") == "stranded"
-    expect trio.bo.says(`{"own_nights":5}`).status() == 200
+    offers = staff().get("/guest-apartment/offers")
+    expect offers.int_at("items.size") == 1 and offers.int_at("items.0.household_id") == trio.bo.id
+    expect offers.json_at("items.0.stay") == stay_json(9, 12)
+    expect offers.int_at("items.0.moves_freed") == 2
+
+    expect trio.bo.is_lent(9, 12).status() == 204
+    expect trio.shown().text_at("status") == "scheduled"
+    expect trio.shown().text_at("move_in_on") == march(12)
+    expect trio.bo.shown().json_at("guest_stay") == stay_json(9, 12)
+    expect staff().get("/guest-apartment/stays").int_at("items.size") == 1
+
+    // All eleven nights count toward his total.
+    expect trio.bo.says(`{"max_nights":10}`).text_at("code") == "would_strand"
+    expect trio.bo.says(`{"max_nights":11}`).status() == 200
+  })
+}
+
+test "the nights that were spent still count once a stay is released" {
+  with_server(() => {
+    trio = add_trio_with_guest([8], max_nights: 7, own_nights: 3)
+    move_clock(day * 5)
+    expect trio.bo.is_released().status() == 204
+    expect trio.bo.shown().json_at("guest_stay") == "null"
+    expect trio.shown().text_at("status") == "scheduled"
+    expect trio.shown().text_at("move_in_on") == march(8)
+  })
+}
+
+test "each night that was spent counts once, however often the stay is changed" {
+  with_server(() => {
+    trio = add_trio_with_guest([8], max_nights: 7, own_nights: 7)
+    move_clock(day * 2)
+    for (check_in, check_out) in [(1, 2), (1, 5), (2, 4), (4, 6)] {
+      expect trio.bo.is_lent(check_in, check_out).status() == 204
+    }
+
+    move_clock(day * 2)  // It's the 5th, and he has spent the nights of the 1st, 2nd and 4th there.
+    expect trio.bo.is_lent(1, 6).text_at("code") == "night_has_passed"
+    expect trio.bo.is_released().status() == 204
+    expect trio.bo.says(`{"own_nights":3}`).text_at("code") == "would_strand"
+    expect trio.bo.says(`{"own_nights":4}`).status() == 200
+  })
+}
+
+test "the nights that were spent still count if the purchase is taken back after the release" {
+  with_server(() => {
+    trio = add_trio_with_guest([5], max_nights: 4, own_nights: 0)
+    move_clock(day * 4)
+    expect trio.bo.buys_on(5).status() == 204 and trio.bo.is_released().status() == 204
+    expect staff().delete("/sales/{trio.bo.purchase_id}/closing").status() == 204
     expect trio.shown().text_at("status") == "scheduled"
   })
 }

@@ -126,8 +126,7 @@ pub fn add_trio_under_way() -> Trio {
 }
 
 pub fn Party.is_lent(self, check_in: Int, check_out: Int) -> Reply {
-  stay = json.object().put("check_in", march(check_in)).put("check_out", march(check_out))
-  staff().put("/households/{@id}/guest-stay", stay.finish())
+  staff().put("/households/{@id}/guest-stay", stay_json(check_in, check_out))
 }
 
 // Cy can only close on the 1st and Ann on the 5th, and Bo has nowhere to stay in between.
@@ -137,4 +136,20 @@ pub fn add_trio_with_gap(family: Str = "") -> Trio {
   trio.bo.is_free_on([1, 5], max_nights: 7)
   trio.ann.is_free_on([5])
   trio
+}
+
+// Bo sells on the 1st, and has the apartment until the 5th. He and Ann can close on `days`.
+pub fn add_trio_with_guest(days: List<Int>, max_nights: Int, own_nights: Int) -> Trio {
+  trio = add_trio()
+  trio.cy.is_free_on([1])
+  trio.bo.is_free_on([1] + days, max_nights, own_nights)
+  trio.ann.is_free_on(days)
+  expect trio.bo.is_lent(1, 5).status() == 204 and trio.cy.buys_on(1).status() == 204
+  trio
+}
+
+pub fn Party.is_released(self) -> Reply { staff().delete("/households/{@id}/guest-stay") }
+
+pub fn stay_json(check_in: Int, check_out: Int) -> Text {
+  json.object().put("check_in", march(check_in)).put("check_out", march(check_out)).finish()
 }
