@@ -822,7 +822,12 @@ test "nothing that a household sees depends on other links' names or prices" {
 
 test "the server accepts, refuses and shows just what a plain model does" (seed: Int) {
   set_time_limit(2m)
-  with_server(() => village.compare_with_model(seed))
+  with_server(() => village.compare_with_model(seed, :of_every_kind))
+}
+
+test "the server follows a plain model while stays are changed day after day" (seed: Int) {
+  set_time_limit(2m)
+  with_server(() => village.compare_with_model(seed, :on_stays))
 }
 
 // ## Hidden names and prices

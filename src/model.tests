@@ -10,6 +10,7 @@ pub data Buyer {
   max_nights: Int = 0,
   own_nights: Int = 0,
   guest_nights: List<Int> = [],
+  spent_nights: List<Int> = [],  // Those that it has slept in the apartment, on any stay.
 }
 
 pub data Sale { id: Int, buyer: Buyer? = none, closed_on: Int? = none }
@@ -20,7 +21,7 @@ pub data Line { id: Int, unit_ready_on: Int, sales: List<Sale> }
 fn Buyer.can_wait(self, sold: Int, bought: Int) -> Bool {
   var elsewhere = 0
   for night in sold..max(sold, bought) {
-    if not @guest_nights.has(night) { elsewhere += 1 }
+    if not @guest_nights.has(night) and not @spent_nights.has(night) { elsewhere += 1 }
   }
 
   sold <= bought and bought - sold <= @max_nights and elsewhere <= @own_nights
@@ -44,6 +45,14 @@ pub fn Line.suits(self, at: Int, day: Int) -> Bool {
     } else {
       day >= @unit_ready_on
     }
+}
+
+pub fn Line.pass_night(edit self, night: Int) {
+  for edit sale in @sales {
+    if edit sale.buyer is some(buyer) and buyer.guest_nights.has(night) {
+      buyer.spent_nights.push(night)
+    }
+  }
 }
 
 pub fn Line.closed_count(self) -> Int { @sales.count(sale => sale.closed_on is not none) }

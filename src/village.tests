@@ -152,7 +152,7 @@ fn Village.lend(self, line: Line, at: Int, from: Int, until: Int) -> Attempt? {
   is_allowed = at > 0
     and line.sales[at].closed_on is none
     and nights.size <= buyer.max_nights
-    and nights.all(night => night >= @today or buyer.guest_nights.has(night))
+    and nights.all(night => night >= @today or buyer.spent_nights.has(night))
     and nights.all(night => not others.any(other => other.guest_nights.has(night)))
     and not @strands(line, after)
   body = json.object().put("check_in", march(from)).put("check_out", march(until)).finish()
@@ -220,6 +220,18 @@ fn Village.attempt(edit self, line: Line) -> Attempt? {
   }
 }
 
+// Gets a household between homes, and then only changes its stay and its terms.
+fn Village.attempt_on_stay(edit self, line: Line) -> Attempt? {
+  if line.closed_count() == 0 { return @close(line, 0, @today, has_happened: true) }
+  from = max(1, @today + (@rng.choice([-2, -1, 0, 0, 0, 1]) else 0))
+  match @rng.below(6) {
+    0 => @set_terms(line, 1)
+    1..=3 => @lend(line, 1, from, from + 1 + @rng.below(3))
+    4 => @take_offer(line)
+    else => @release(line, 1)
+  }
+}
+
 fn Village.start_chain(edit self) -> Line {
   added = add_chain("Ann")
   move_in = Sale { id: added.int_at("move_in_id"), buyer: @add_household(added) }
@@ -266,13 +278,21 @@ fn Village.expect_shown(edit self, line: Line) {
   }
 }
 
-pub fn compare_with_model(seed: Int) {
+pub type Steps = of_every_kind | on_stays
+
+pub fn compare_with_model(seed: Int, steps: Steps) {
   var village = Village { rng: random.new(seed), agent: add_member("agent") }
   for _ in 0..2 { village.lines.push(village.start_chain()) }
   for today in 1..last_day {
     for _ in 0..12 {
       which = village.rng.below(2)
-      attempt = village.attempt(copy village.lines[which]) else continue
+      line = village.lines[which]
+      tried = match steps {
+        :of_every_kind => village.attempt(line)
+        :on_stays => village.attempt_on_stay(line)
+      }
+
+      attempt = tried else continue
       expect attempt.reply.status() < 500
       expect (attempt.reply.status() < 300) == attempt.is_allowed
       if attempt.is_allowed { village.lines[which] = attempt.after }
@@ -280,6 +300,7 @@ pub fn compare_with_model(seed: Int) {
     }
 
     move_clock(day)
+    for edit line in village.lines { line.pass_night(today) }
     village.today = today + 1
   }
 }
