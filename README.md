@@ -74,12 +74,12 @@ NOTES.md has the finer rules, and the open questions.
 
 ## What's proved, and what's tested
 **Proved,** for every input on which the code returns an answer:
-- **Loading.** A chain is built from its rows only if each sale pays for the next. It then has each row's buyer, terms, stay and closing date.
-- **Plans.** No purchase closes before the sale that pays for it. Every date suits both sides, and both are ready. Nobody is without a home for more nights than they agreed to, or needs more nights outside their guest stay than they can arrange. That includes a household that has already sold, and one whose stay is longer than it now agrees to.
-- **Waiting.** No dates that work are earlier for any sale, and there's a plan whenever some dates work. Only a household's present stay counts as nights in the guest apartment.
+- **Loading.** A chain is built from its rows only if each sale pays for the next. It then has each row's buyer, terms, stay, spent nights and closing date.
+- **Plans.** No purchase closes before the sale that pays for it. Every date suits both sides, and both are ready. Nobody is without a home for more nights than they agreed to, or needs more nights outside the guest apartment than they can arrange. That includes a household that has already sold, and one whose stay is longer than it now agrees to.
+- **Waiting.** No dates that work are earlier for any sale, and there's a plan whenever some dates work. A household's present stay, and the saved nights of its earlier ones, count as nights in the guest apartment.
 - **What people read.** A chain is `scheduled` just when it has open sales and a plan, and it then shows that plan's dates. Its shared date is the first day on which they can all close, if there is one. A `blocked` chain shows no dates. A chain is `stranded` just when a household has sold and no dates work, and it shows the earliest dates that suit everyone else, if any do. A `complete` chain shows the day of the move in. A hold-up is always one of the chain's open sales.
 - **Closings.** One is only accepted in its turn, and not in advance. Without `has_happened`, its day has to suit both sides, and the rest of the chain has to have a plan as of that day. With it, the next sale is accepted on any day from the last closing to today, if it has a buyer. The next sale is always accepted on its planned date, once that has come.
-- **Stays.** Apart from clashes and stranding, which are below, a stay is allowed just when the household sells first and has yet to buy, agrees to that many nights, and gains none that has passed.
+- **Stays.** Apart from clashes and stranding, which are below, a stay is allowed just when the household sells first and has yet to buy, agrees to that many nights, and gains none that has passed, other than those that it spent there.
 - **Offers.** Each meets those conditions, overlaps no other household's stay, and delays no move. Booking it gives the chain a plan, with the offer's `move_in_on`, `moves_freed` and `days_saved`. That none is missing, and their order, are only tested.
 - **Privacy.** A household's view of its chain doesn't depend on the address or the price of any sale but its own two, and it does get those. The view is made from no household's name.
 
@@ -97,6 +97,7 @@ So a chain can still become `stranded`: when a date is missed, when a closing ha
 
 **Only tested:**
 - All that the proofs stop short of. Random requests on two chains are compared with a plain model, in src/model.tests and src/village.tests, which checks what's accepted, what's refused and which dates are shown.
+- That the nights spent so far are saved whenever a stay is changed. src/access.stet does that before it lets any route write to the stays.
 - Each sale's `progress` and `days_added`, which one is named as the hold-up, and a stranded chain's shared date.
 - That a sale whose sides can't help isn't named ahead of a party that alone could do more, on 3,000 small chains.
 - That no stay frees more moves than the one that's offered, by trying every stay on 3,000 small chains.

@@ -10,6 +10,7 @@ import server/db { Tx }
 import server/http { SignedIn, Staff }
 import server/row
 import server/tables
+import ./calendar
 import ./records { Permit }
 import ./schedule { Nights }
 
@@ -70,6 +71,10 @@ Sales is tables.Shared {
 
 pub type Stays {}
 Stays is tables.Shared { name = "guest_stay" }
+
+// The nights that households had spent in the guest apartment when their stays were changed.
+type SpentNights {}
+SpentNights is tables.Shared { name = "spent_night" }
 
 // Which accounts speak for which households. An agent may speak for several.
 pub type Speakers {}
@@ -151,11 +156,23 @@ pub fn writable_sales(_: Staff<Text>, permit: Permit) -> sql.Writable<Sales, sql
   Sales.rows().restrict_to("chain_id = {permit.chain_id}")
 }
 
-pub fn writable_stays(_: Staff<Text>, permit: Permit) -> sql.Writable<Stays, sql.Everyone> {
-  Stays.rows().restrict_to("""
+// This first saves the nights that the chain's stays have had so far, so no write can lose them.
+pub fn writable_stays(
+  _: Staff<Text>,
+  edit tx: Tx,
+  permit: Permit,
+) -> sql.Writable<Stays, sql.Everyone> {
+  in_chain = Stays.rows().restrict_to("""
     household_id in (
       select household.id from {Households.rows()} where household.chain_id = {permit.chain_id})
     """)
+  today = Date.from_day_number(calendar.today())
+  tx.execute("""
+    insert into {SpentNights.rows()} (household_id, night)
+    select household_id, check_in + generate_series(0, least(check_out, {today}) - check_in - 1)
+    from {in_chain} on conflict do nothing
+    """)
+  in_chain
 }
 
 pub fn writable_own_households(
@@ -182,6 +199,7 @@ pub data SaleFacts is Row {
   own_nights: Nights,
   check_in: Date?,
   check_out: Date?,
+  spent_nights: List<Date>,
 }
 
 pub fn sale_facts() -> sql.Rows<SaleFacts> {
@@ -192,7 +210,10 @@ pub fn sale_facts() -> sql.Rows<SaleFacts> {
       coalesce(household.available_dates, array[]::date[]) as available_dates,
       coalesce(household.max_nights, 0) as max_nights,
       coalesce(household.own_nights, 0) as own_nights,
-      guest_stay.check_in, guest_stay.check_out
+      guest_stay.check_in, guest_stay.check_out,
+      array(
+        select spent_night.night from {SpentNights.rows()}
+        where spent_night.household_id = sale.buyer_id) as spent_nights
     from {Sales.rows()}
     join {Chains.rows()} on chain.id = sale.chain_id
     left join {Households.rows()} on household.id = sale.buyer_id

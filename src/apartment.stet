@@ -43,7 +43,7 @@ fn list_stays(staff: Staff<Text>, paging: owned.Wanted<100>) -> Page<ListedStay>
   db.page<ListedStay>(stays_since(staff, calendar.today()), "check_in", paging.page())
 }
 
-// A household has one stay, so this replaces any that it had.
+// A household has one present stay, so this replaces any that it had.
 fn lend(staff: Staff<Text>, edit tx: Tx, id: Int, stay: Stay) {
   if stay.check_out <= stay.check_in { fail error.bad_request("check_out must be after check_in") }
   chain = records.load(edit tx, records.chain_id_of(staff, edit tx, id))
@@ -60,7 +60,7 @@ fn lend(staff: Staff<Text>, edit tx: Tx, id: Int, stay: Stay) {
   if taken_by is not none { fail error.conflict(code: "apartment_taken") }
 
   records.change(edit tx, chain.id, (same, permit) => {
-    stays = access.writable_stays(staff, permit)
+    stays = access.writable_stays(staff, edit same, permit)
     same.execute("delete from {stays} where household_id = {id}")
     same.execute("""
       insert into {stays} (household_id, check_in, check_out)
@@ -71,7 +71,8 @@ fn lend(staff: Staff<Text>, edit tx: Tx, id: Int, stay: Stay) {
 
 fn release(staff: Staff<Text>, edit tx: Tx, id: Int) {
   records.change(edit tx, records.chain_id_of(staff, edit tx, id), (same, permit) => {
-    same.must_change("delete from {access.writable_stays(staff, permit)} where household_id = {id}")
+    stays = access.writable_stays(staff, edit same, permit)
+    same.must_change("delete from {stays} where household_id = {id}")
   })
 }
 

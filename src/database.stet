@@ -110,5 +110,14 @@ pub Migrations is db.Schema {
     // fewer nights.
     db_rules.on_insert("new_stay_is_agreed", "guest_stay", stay_is_agreed),
     db_rules.on_update("moved_stay_is_agreed", "guest_stay", stay_is_agreed),
+    db.step(
+      "create_spent_night",
+      """
+        create table spent_night (
+          household_id bigint not null references household on delete cascade,
+          night date not null,
+          primary key (household_id, night))
+        """,
+    ),
   ]
 }

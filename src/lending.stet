@@ -23,9 +23,11 @@ fn can_have_gap(chain: Chain, at: Size) -> Bool { at > 0 or not chain.closed.is_
 fn adds_past_night(stay: Span, allowance: Allowance, today: Day) -> Bool {
   claim result != every night in stay.from..min(stay.until, today) { allowance.is_guest_on(night) }
 
-  past = Span { from: stay.from, until: min(stay.until, today) }
+  for night in stay.from..min(stay.until, today) {
+    if not allowance.has_apartment_on(night) { return true }
+  }
 
-  past.nights() > 0 and not (allowance.stay is some(had) and had.within(past) == past)
+  false
 }
 
 // Says why a household can't be lent the apartment for these nights, even if it's free.
@@ -59,10 +61,12 @@ pub data Offer {
 }
 
 // The chain as it would be if this open sale's buyer had this stay, in place of any that it has.
-pub spec fn with_loan(chain: Chain, at: Int, stay: Span) -> Chain {
+// It keeps the nights that it has spent.
+pub spec fn with_loan(chain: Chain, at: Int, stay: Span, today: Day) -> Chain {
   sale = chain.open.get(at) else return chain
   buyer = sale.buyer else return chain
-  guest = Household { ..buyer, allowance: Allowance { ..buyer.allowance, stay } }
+  spent = buyer.allowance.spent_by(today)
+  guest = Household { ..buyer, allowance: Allowance { ..buyer.allowance, stay, spent } }
   Chain { ..chain, open: chain.open.with_item_at(at, OpenSale { id: sale.id, buyer: guest }) }
 }
 
@@ -96,7 +100,7 @@ pub spec fn Offer.works_in(self, chain: Chain, today: Day) -> Bool {
     and @stay.from < @stay.until
     and may_lend(chain, @at, @stay, today)
     and chain.open[@at].buyer?.id == @household_id
-    and with_loan(chain, @at, @stay).is_plan(@dates, today)
+    and with_loan(chain, @at, @stay, today).is_plan(@dates, today)
 }
 
 const all_nights = Span { from: -719_528, until: 2_932_896 }  // The years 0 to 9999.
@@ -174,6 +178,7 @@ fn best_offer(
   // Lending more nights never delays a plan. So no loan beats one of every night, and each free
   // span can be tried whole, and then trimmed to the nights that are used.
   var lent = copy closings
+  lent[at].buyer.spent = household.allowance.spent_by(today)
   lent[at].buyer.stay = all_nights
   ideal = try chain.plan_for(lent)
   if moves_freed(before, ideal) == 0 { return none }
@@ -182,6 +187,7 @@ fn best_offer(
   for free in free_spans(bookings, household, today) {
     invariant every offer in found { is_sound(offer, chain, before, bookings, today) }
     invariant differ_in_stay(closings, lent, at)
+    invariant lent[at].buyer.spent == household.allowance.spent_by(today)
 
     lent[at].buyer.stay = free
     proof closings_with_loan(chain, closings, lent, at, free, today)

@@ -51,9 +51,16 @@ test "a stranded household is offered the nights that it still needs" {
     == [span(1, 6)]
 }
 
-fn with_stay(take chain: Chain, at: Size, stay: Span) -> Chain {
+fn with_stay(take chain: Chain, at: Size, stay: Span, today: Day) -> Chain {
   var lent = chain
-  if edit lent.open[at].buyer is some(buyer) { buyer.allowance.stay = stay }
+  if edit lent.open[at].buyer is some(buyer) {
+    if buyer.allowance.stay is some(had) {
+      for night in had.from..min(had.until, today) { buyer.allowance.spent.add(night) }
+    }
+
+    buyer.allowance.stay = stay
+  }
+
   lent
 }
 
@@ -69,7 +76,7 @@ fn is_taken(bookings: [Booking], household_id: Int, stay: Span) -> Bool {
 fn freed_by(chain: Chain, at: Size, stay: Span, bookings: [Booking], today: Day) -> Int {
   id = chain.open[at].id
   if refusal(chain, id, stay, today) is not none or is_taken(bookings, id, stay) { return 0 }
-  after = with_stay(chain, at, stay).plan(today) else return 0
+  after = with_stay(chain, at, stay, today).plan(today) else return 0
   before = chain.plan(today) else return after.size
   gains = List.filled_by(after.size, i => before[i] - after[i])
   if gains.any(gain => gain < 0) { 0 } else { gains.count(gain => gain > 0) }
@@ -102,7 +109,7 @@ test "each offer can be booked, does what it says, and no other stay frees more"
       id = drawn.open.get(at)?.id else (100 + bookings.size)
       if is_taken(bookings, id, stay) or bookings.any(it => it.household_id == id) { continue }
       bookings.push(Booking { household_id: id, stay })
-      if at < drawn.open.size { drawn = with_stay(drawn, at, stay) }
+      if at < drawn.open.size { drawn = with_stay(drawn, at, stay, today) }
     }
 
     found = offers([drawn], bookings, today)
@@ -119,7 +126,7 @@ test "each offer can be booked, does what it says, and no other stay frees more"
       expect (offer?.moves_freed else 0) == most
       if offer is some(it) {
         expect freed_by(drawn, at, it.stay, bookings, today) == most
-        expect with_stay(drawn, at, it.stay).plan(today)?.last() == it.move_in_on
+        expect with_stay(drawn, at, it.stay, today).plan(today)?.last() == it.move_in_on
       }
     }
   }

@@ -15,7 +15,7 @@ pub spec fn are_in_line(rows: [SaleFacts]) -> Bool {
     }
 }
 
-// Whether this is the row's buyer, with the terms that it gave and the stay that it was lent.
+// Whether this is the row's buyer, with the terms that it gave and the nights that it was lent.
 pub spec fn is_buyer_in(row: SaleFacts, buyer: Household) -> Bool {
   row.buyer_id == buyer.id
     and buyer.is_ready == row.is_ready
@@ -24,6 +24,9 @@ pub spec fn is_buyer_in(row: SaleFacts, buyer: Household) -> Bool {
     }
     and buyer.allowance.max_nights == row.max_nights
     and buyer.allowance.own_nights == row.own_nights
+    and every night: Day {
+      buyer.allowance.spent.has(night) == row.spent_nights.map(date => date.day_number()).has(night)
+    }
     and if row.check_in is some(check_in) and row.check_out is some(check_out) {
       buyer.allowance.stay is some(stay)
         and stay.from == check_in.day_number()
@@ -61,6 +64,7 @@ fn buyer_in(row: SaleFacts) -> Household? {
       max_nights: row.max_nights,
       own_nights: row.own_nights,
       stay: stay_in(row),
+      spent: Set.of(row.spent_nights.map(date => date.day_number())),
     },
   }
 }

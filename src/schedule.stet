@@ -14,12 +14,41 @@ pub fn Span.within(self, other: Span) -> Span {
 
 pub fn Span.nights(self) -> Int { max(@until - @from, 0) }
 
+pub fn Span.has(self, night: Int) -> Bool { @from <= night < @until }
+
 // How long a household may be between homes. It agreed to `max_nights` in all, and can arrange
-// `own_nights` of them by itself. Any others have to be in its `stay` at the guest apartment.
-pub data Allowance { max_nights: Nights = 0, own_nights: Nights = 0, stay: Span? = none }
+// `own_nights` of them by itself. Any others have to be in the guest apartment.
+pub data Allowance {
+  max_nights: Nights = 0,
+  own_nights: Nights = 0,
+  stay: Span? = none,
+  spent: Set<Day> = Set(),  // The nights that it had spent there when its stay was last changed.
+}
 
 pub spec fn Allowance.is_guest_on(self, night: Int) -> Bool {
-  @stay is some(stay) and stay.from <= night < stay.until
+  (@stay is some(stay) and stay.from <= night < stay.until) or any day in @spent { day == night }
+}
+
+fn Allowance.is_in_stay(self, night: Int) -> Bool { @stay is some(stay) and stay.has(night) }
+
+pub fn Allowance.has_apartment_on(self, night: Day) -> Bool {
+  claim result == @is_guest_on(night)
+
+  @is_in_stay(night) or @spent.has(night)
+}
+
+// Returns the nights that still count if its stay is replaced today.
+pub fn Allowance.spent_by(self, today: Day) -> Set<Day> {
+  claim every night: Day {
+    result.has(night) == (@spent.has(night) or (night < today and @is_guest_on(night)))
+  }
+
+  var nights = copy @spent
+  if @stay is some(stay) {
+    for night in stay.from..min(stay.until, today) { nights.add(night) }
+  }
+
+  nights
 }
 
 // Counts the nights in `sold..bought` that the household has to arrange by itself.
@@ -33,6 +62,7 @@ pub spec fn Allowance.nights_elsewhere(self, sold: Int, bought: Int) -> Int {
 proof fn count_nights_elsewhere(allowance: Allowance, sold: Int, bought: Int) {
   require sold <= bought
   claim allowance.nights_elsewhere(sold, bought)
+      + allowance.spent.count(night => sold <= night < bought and not allowance.is_in_stay(night))
     == bought - sold - match allowance.stay {
       some(stay) => max(min(stay.until, bought) - max(stay.from, sold), 0)
       none => 0
@@ -53,8 +83,9 @@ pub fn Allowance.permits(self, sold: Day, bought: Day) -> Bool {
   if bought < sold { return false }
   proof count_nights_elsewhere(self, sold, bought)
   gap = Span { from: sold, until: bought }
-  as_guest = if @stay is some(stay) { stay.within(gap).nights() } else { 0 }
-  gap.nights() <= @max_nights and gap.nights() - as_guest <= @own_nights
+  in_stay = if @stay is some(stay) { stay.within(gap).nights() } else { 0 }
+  in_others = @spent.count(night => gap.has(night) and not @is_in_stay(night))
+  gap.nights() <= @max_nights and gap.nights() - in_stay - in_others <= @own_nights
 }
 
 // Whether a household that has sold can spend every night in `today..until` in the guest apartment,
@@ -70,8 +101,7 @@ pub fn Allowance.first_night_out(self, sold: Day, today: Day) -> Day {
   claim every until: Day { @has_bed_until(sold, today, until) == (until <= result) }
 
   for night in today..last_day {
-    is_guest = @stay is some(stay) and stay.from <= night < stay.until
-    if not is_guest and not @permits(sold, night + 1) { return night }
+    if not @has_apartment_on(night) and not @permits(sold, night + 1) { return night }
   }
 
   last_day

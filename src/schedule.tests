@@ -24,3 +24,10 @@ test "the guest apartment covers its own nights, but doesn't raise the agreed to
   expect not guest.permits(1, 4) and not guest.permits(7, 10)
   expect not Allowance { ..guest, max_nights: 4 }.permits(3, 8)
 }
+
+test "a night that was spent in the apartment counts once, and only while between homes" {
+  stay = Span { from: 4, until: 6 }
+  guest = Allowance { max_nights: 6, own_nights: 1, stay, spent: Set.of([0, 1, 2, 4]) }
+  expect guest.permits(1, 6) and not guest.permits(1, 7) and not guest.permits(3, 7)
+  expect not Allowance { ..guest, max_nights: 4 }.permits(1, 6)
+}

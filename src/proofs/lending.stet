@@ -50,7 +50,7 @@ spec fn differ_in_stay(closings: [Closing], lent: [Closing], at: Int) -> Bool {
 proof fn loan_keeps_days(chain: Chain, at: Int, stay: Span, today: Day) {
   claim every i in 0..chain.open.size {
     every day: Day {
-      with_loan(chain, at, stay).suits(i, day, today) == chain.suits(i, day, today)
+      with_loan(chain, at, stay, today).suits(i, day, today) == chain.suits(i, day, today)
     }
   }
 }
@@ -66,27 +66,27 @@ proof fn closings_with_loan(
 ) {
   require 0 <= at < chain.open.size and chain.open[at].buyer is not none
   require are_closings_of(chain, closings, today) and differ_in_stay(closings, lent, at)
-  require lent[at].buyer.stay == stay
-  claim are_closings_of(with_loan(chain, at, stay), lent, today)
+  require lent[at].buyer.stay == stay and lent[at].buyer.spent == closings[at].buyer.spent_by(today)
+  claim are_closings_of(with_loan(chain, at, stay, today), lent, today)
 }
 
 // A stay can be cut down to the nights that the plan uses, and that's still the plan. If it uses
 // none, the plan works without the loan.
 proof fn trim_loan(chain: Chain, at: Int, free: Span, stay: Span, dates: [Day], today: Day) {
   require 0 <= at < chain.open.size and at + chain.closed.size > 0
-  require with_loan(chain, at, free).is_plan(dates, today)
+  require with_loan(chain, at, free, today).is_plan(dates, today)
   require stay.from
     == max(free.from, if at > 0 { dates[at - 1] } else { chain.closed[chain.closed.size - 1].on })
   require stay.until == min(free.until, dates[at])
-  claim with_loan(chain, at, stay).is_plan(dates, today)
+  claim with_loan(chain, at, stay, today).is_plan(dates, today)
   claim stay.from < stay.until or chain.works_on(dates, today)
   claim chain.open[at].buyer is some(buyer) and stay.until - stay.from <= buyer.allowance.max_nights
 
   loan_keeps_days(chain, at, free, today)
   loan_keeps_days(chain, at, stay, today)
   prove every other: List<Day> {
-    if with_loan(chain, at, stay).works_on(other, today) {
-      with_loan(chain, at, free).works_on(other, today)
+    if with_loan(chain, at, stay, today).works_on(other, today) {
+      with_loan(chain, at, free, today).works_on(other, today)
     }
   }
 }
