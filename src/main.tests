@@ -658,6 +658,54 @@ test "staff are shown where lending frees the most moves, and can book it" {
   })
 }
 
+test "an offer asks for the one night that's needed, and the first that's free" {
+  with_server(() => {
+    (trio, other) = (add_trio(), add_trio_with_gap("b"))
+    move_clock(day * 92)  // It's 1 June.
+    for (party, terms) in [
+      (trio.cy, `{"is_ready":true,"available_dates":["2027-06-10"]}`),
+      (trio.ann, `{"is_ready":true,"available_dates":["2027-07-10"]}`),
+      (trio.bo, `{"is_ready":true,"available_dates":["2027-06-10","2027-07-10"]}`),
+      (trio.bo, `{"max_nights":30,"own_nights":29}`),
+    ] {
+      expect party.says(terms).status() == 200
+    }
+
+    expect staff().get("/guest-apartment/offers").json_at("items")
+      == `[{"chain_id":1,"household_id":2,"stay":{"check_in":"2027-06-10","check_out":"2027-06-11"},"moves_freed":3,"move_in_on":"2027-07-10","days_saved":null}]`
+
+    taken = `{"check_in":"2027-06-08","check_out":"2027-06-13"}`
+    expect staff().put("/households/{other.bo.id}/guest-stay", taken).status() == 204
+    expect staff().get("/guest-apartment/offers").json_at("items.0.stay")
+      == `{"check_in":"2027-06-13","check_out":"2027-06-14"}`
+  })
+}
+
+test "an offer that goes on from a stay under way includes it, and adds only what's needed" {
+  with_server(() => {
+    trio = add_trio_with_guest([2, 9], max_nights: 14, own_nights: 2)
+    move_clock(day * 2)
+    offers = staff().get("/guest-apartment/offers")
+    expect offers.json_at("items.0.stay") == stay_json(1, 7)
+    expect offers.int_at("items.0.moves_freed") == 2
+    expect offers.text_at("items.0.move_in_on") == march(9)
+    expect trio.bo.is_lent(1, 7).status() == 204 and trio.shown().text_at("status") == "scheduled"
+  })
+}
+
+test "booking an offer leaves the nights that aren't needed for another chain" {
+  with_server(() => {
+    (flexible, other) = (add_trio_with_gap("a"), add_trio_with_gap("b"))
+    flexible.bo.is_free_on([1, 5], max_nights: 4, own_nights: 3)
+    other.bo.is_free_on([1, 5], max_nights: 4, own_nights: 1)
+    for trio in [flexible, other] {
+      offered = staff().get("/guest-apartment/offers").json_at("items.0.stay")
+      expect staff().put("/households/{trio.bo.id}/guest-stay", offered).status() == 204
+      expect trio.shown().text_at("status") == "scheduled"
+    }
+  })
+}
+
 // ## Corrections and withdrawals
 
 test "staff correct names, prices and the unit's date" {
