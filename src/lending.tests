@@ -98,20 +98,27 @@ fn draw_chain(edit rng: random.Rng) -> Chain {
   if rng.below(3) == 0 { with_closing(drawn, 0) } else { drawn }
 }
 
+// Lends the apartment to a few households, in this chain or in others.
+fn draw_bookings(edit rng: random.Rng, edit drawn: Chain, today: Day) -> List<Booking> {
+  var bookings = List<Booking>()
+  for _ in 0..rng.below(4) {
+    (at, from) = (rng.below(drawn.open.size + 1), Day(rng.below(9)))
+    stay = span(from, from + 1 + rng.below(3))
+    id = drawn.open.get(at)?.id else (100 + bookings.size)
+    if is_taken(bookings, id, stay) or bookings.any(it => it.household_id == id) { continue }
+    bookings.push(Booking { household_id: id, stay })
+    if at < drawn.open.size { drawn = with_stay(drawn, at, stay, today) }
+  }
+
+  bookings
+}
+
 test "each offer can be booked, does what it says, and no other stay frees more" {
   var rng = random.new(1), offer_count = 0
   for _ in 0..3000 {
-    var drawn = draw_chain(edit rng), bookings = List<Booking>()
+    var drawn = draw_chain(edit rng)
     today = Day(rng.below(3))
-    for _ in 0..rng.below(4) {
-      (at, from) = (rng.below(drawn.open.size + 1), Day(rng.below(9)))
-      stay = span(from, from + 1 + rng.below(3))
-      id = drawn.open.get(at)?.id else (100 + bookings.size)
-      if is_taken(bookings, id, stay) or bookings.any(it => it.household_id == id) { continue }
-      bookings.push(Booking { household_id: id, stay })
-      if at < drawn.open.size { drawn = with_stay(drawn, at, stay, today) }
-    }
-
+    bookings = draw_bookings(edit rng, edit drawn, today)
     found = offers([drawn], bookings, today)
     offer_count += found.size
     for at, sale in drawn.open {
@@ -132,4 +139,53 @@ test "each offer can be booked, does what it says, and no other stay frees more"
   }
 
   expect offer_count > 300
+}
+
+// Tries every stay from today on, shortest first and then earliest, for one that gives the offer's
+// dates.
+fn least_stay(chain: Chain, offer: Offer, bookings: [Booking], today: Day) -> Span? {
+  for nights in 1..10 {
+    for from in today..10 {
+      stay = span(from, from + nights)
+      if freed_by(chain, offer.at, stay, bookings, today) > 0
+          and with_stay(chain, offer.at, stay, today).plan(today) == offer.dates {
+        return stay
+      }
+    }
+  }
+
+  none
+}
+
+test "each offer is for the fewest nights that give its dates, and of those the earliest" {
+  var rng = random.new(2), offer_count = 0, continued_count = 0
+  for _ in 0..30_000 {
+    var drawn = draw_chain(edit rng)
+    today = Day(rng.below(5))
+    for edit sale in drawn.open {
+      if edit sale.buyer is some(buyer) {
+        buyer.allowance.max_nights = 9
+        buyer.allowance.own_nights = Nights(rng.below(5))
+        if today > 0 and rng.below(3) == 0 { buyer.allowance.spent.add(rng.below(today)) }
+      }
+    }
+
+    bookings = draw_bookings(edit rng, edit drawn, today)
+    for offer in offers([drawn], bookings, today) {
+      offer_count += 1
+      var expected =
+        least_stay(drawn, offer, bookings, today) else panic("no stay gives those dates")
+      if offer.at == 0
+          and expected.from == today
+          and drawn.open[0].buyer?.allowance.stay is some(had)
+          and had.from < today <= had.until {
+        continued_count += 1
+        expected.from = had.from
+      }
+
+      expect offer.stay == expected
+    }
+  }
+
+  expect offer_count > 3000 and continued_count > 30
 }
