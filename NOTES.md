@@ -5,7 +5,6 @@
 - **May a household agree to fewer nights than a stay that's already booked?** Taken as yes, since otherwise staff could hold it to nights that it no longer agrees to, just by booking them. No plan or closing then relies on more than the new number. The stay still blocks the apartment until staff shorten or release it, and nothing prompts them to.
 - **May a closing be taken back if that strands its buyer?** Taken as yes, since it corrects a fact. The chain then shows as stranded.
 - **May others lengthen a stranded household's wait?** Taken as yes, so that they can give their real dates. Its seller can move the closing from tomorrow to months away, and so can the unit's date. The alternative is to refuse any change that makes its way out later.
-- **Should an offer cover nights that the household could arrange by itself?** Taken as yes, where they're free, which saves it a move. One that needs 1 night of 30 is offered all 30, though staff can book fewer. The alternative is the fewest nights, which leaves more for other chains.
 - **How far are staff and members trusted?** Staff issue members' tokens, so they could use one to speak for a household. They can add staff accounts, which can't be listed, and a token for account 1 outlasts a change of `ADMIN_TOKEN`. Nothing limits a member's requests, and each write with a new `idempotency-key` stores up to 5 KB for a day. The alternatives are for members to sign in by themselves, a list of accounts, and a rate limit.
 - **Can one purchase be paid for by two sales?** Taken as no. A household sells at most one home and buys one, so a chain is a line.
 - **What's a move, and when is it freed?** Each purchase is a move, including the resident's move into the village. A loan frees it if it gets a date that it didn't have, or an earlier one.
@@ -34,6 +33,7 @@
 - A household has one present stay, and `guest_stay` and the list of stays show only that. It can only be booked or moved if it's of at most the household's `max_nights`, and the household sells before it buys. A stay can't gain a night that has passed, unless the household spent it there. It's held until staff release it, even if the plan no longer uses it.
 - Each night of a stay that's before today counts as a night in the apartment for good, however the stay is later replaced, shortened or released. Like any night between homes, it counts toward `max_nights` in plans, closings and offers. But `more_nights_than_agreed` only counts the stay that's being booked, so a stranded household can still be given a bed.
 - Each offer is for one more loan, or for moving a household's stay, and never delays a move. Offers are alternatives. A chain that needs two more loans gets none, though staff can book both.
+- An offer asks for the fewest nights from today on that give its dates, and of those the earliest. One that goes on from a stay under way, even one that checks out today, includes that stay's nights since the sale.
 - Among offers that free as many moves, a chain with no dates comes first, and then the resident who gains the most days, the earlier move in, and the shorter stay.
 - When a purchase falls through, its buyer and everyone whose sale led up to it are deleted, with their stays. That's refused if one of them is in the guest apartment. While a household is between homes, only it can be withdrawn, and only once it's stranded.
 - A household sees the address and price of its own sale and purchase, and no other household's name.

@@ -159,6 +159,39 @@ fn Offer.rank(self) -> (Int, Bool, Int, Int, Int) {
   (-@moves_freed, @days_saved is not none, -(@days_saved else 0), @move_in_on, @stay.nights())
 }
 
+// The nights that an open sale's buyer is between homes, if the chain closes on these dates.
+fn gap_of(chain: Chain, at: Size, dates: [Day]) -> Span {
+  sold = if at > 0 { dates[at - 1] } else { chain.closed[chain.closed.size - 1].on }
+  Span { from: sold, until: dates[at] }
+}
+
+// Returns the stay with the fewest nights from today on that gives an offer its dates, and of those
+// the earliest. `lent` is the chain's closings with a loan to the offer's household.
+fn fewest_nights(
+  chain: Chain,
+  edit lent: List<Closing>,
+  offer: Offer,
+  spans: [Span],
+  today: Day,
+) -> Span {
+  gap = gap_of(chain, offer.at, offer.dates)
+  spent = lent[offer.at].buyer.spent.count(night => gap.has(night) and night < today)
+  needed = gap.nights() - spent - lent[offer.at].buyer.own_nights
+  for free in spans {
+    usable = free.within(gap)
+    for first in max(usable.from, today)..usable.until {
+      // A stay that's under way goes on, so it keeps its nights since the sale.
+      from = if first == today { usable.from } else { first }
+      stay = Span { from, until: min(first + needed, usable.until) }
+      lent[offer.at].buyer.stay = stay
+      if not lent[offer.at].buyer.permits(gap.from, gap.until) { break }
+      if chain.plan_for(lent) == offer.dates { return stay }
+    }
+  }
+
+  panic("the offer's own span has the nights that it needs")
+}
+
 // Returns the best loan to an open sale's buyer, if any frees a move. `before` is the chain's plan.
 fn best_offer(
   chain: Chain,
@@ -176,15 +209,16 @@ fn best_offer(
   if not can_have_gap(chain, at) { return none }
 
   // Lending more nights never delays a plan. So no loan beats one of every night, and each free
-  // span can be tried whole, and then trimmed to the nights that are used.
+  // span can be tried whole. That settles the dates, and the stay is then cut to what they need.
   var lent = copy closings
   lent[at].buyer.spent = household.allowance.spent_by(today)
   lent[at].buyer.stay = all_nights
   ideal = try chain.plan_for(lent)
   if moves_freed(before, ideal) == 0 { return none }
 
+  spans = free_spans(bookings, household, today)
   var found = List<Offer>()
-  for free in free_spans(bookings, household, today) {
+  for free in spans {
     invariant every offer in found { is_sound(offer, chain, before, bookings, today) }
     invariant differ_in_stay(closings, lent, at)
     invariant lent[at].buyer.spent == household.allowance.spent_by(today)
@@ -194,8 +228,7 @@ fn best_offer(
     after = chain.plan_for(lent) else continue
     freed = moves_freed(before, after)
     if freed == 0 { continue }
-    sold = if at > 0 { after[at - 1] } else { chain.closed[chain.closed.size - 1].on }
-    stay = free.within(Span { from: sold, until: after[at] })
+    stay = free.within(gap_of(chain, at, after))
     proof trim_loan(chain, at, free, stay, after, today)
     last = after.size - 1
     found.push(Offer {
@@ -212,7 +245,9 @@ fn best_offer(
     if after == ideal { break }
   }
 
-  found.min_by(offer => offer.rank())
+  var best = try found.min_by(offer => offer.rank())
+  best.stay = fewest_nights(chain, edit lent, best, spans, today)
+  best
 }
 
 fn offers_in(chain: Chain, bookings: [Booking], today: Day) -> List<Offer> {

@@ -51,6 +51,21 @@ test "a stranded household is offered the nights that it still needs" {
     == [span(1, 6)]
 }
 
+test "an offer's nights may lie in an earlier run than the one that settled its dates" {
+  var bo = guest([0, 1, 5, 20], 20)
+  bo.allowance.own_nights = 12
+  three = chain_of([free_on([0, 1, 5]), bo, free_on([20])])
+  taken = [span(0, 3), span(10, 12), span(17, 20)].map(stay => Booking { household_id: 99, stay })
+  expect offers([three], taken, 0).map(it => (it.dates[0], it.stay)) == [(5, span(5, 8))]
+}
+
+test "a household is still made an offer if the clock is put back past a night that it spent" {
+  var bo = guest([1, 5], 9)
+  bo.allowance.spent = Set.of([1, 3])
+  expect offers([with_closing(chain_of([free_on([1]), bo]), 1)], [], 2).map(it => it.stay)
+    == [span(2, 5)]
+}
+
 fn with_stay(take chain: Chain, at: Size, stay: Span, today: Day) -> Chain {
   var lent = chain
   if edit lent.open[at].buyer is some(buyer) {
