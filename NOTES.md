@@ -1,13 +1,7 @@
 # Notes
 
 ## Open questions about the spec
-- **How do the guest apartment's nights count?** As nights without a home. A household agrees to one total, and says how many of those it can arrange by itself. The rest have to be in the apartment.
-- **May a household agree to fewer nights than a stay that's already booked?** Taken as yes, since otherwise staff could hold it to nights that it no longer agrees to, just by booking them. No plan or closing then relies on more than the new number. The stay still blocks the apartment until staff shorten or release it, and nothing prompts them to.
-- **May a closing be taken back if that strands its buyer?** Taken as yes, since it corrects a fact. The chain then shows as stranded.
-- **May others lengthen a stranded household's wait?** Taken as yes, so that they can give their real dates. Its seller can move the closing from tomorrow to months away, and so can the unit's date. The alternative is to refuse any change that makes its way out later.
-- **How far are staff and members trusted?** Staff issue members' tokens, so they could use one to speak for a household. They can add staff accounts, which can't be listed, and a token for account 1 outlasts a change of `ADMIN_TOKEN`. Nothing limits a member's requests, and each write with a new `idempotency-key` stores up to 5 KB for a day. The alternatives are for members to sign in by themselves, a list of accounts, and a rate limit.
-- **Can one purchase be paid for by two sales?** Taken as no. A household sells at most one home and buys one, so a chain is a line.
-- **What's a move, and when is it freed?** Each purchase is a move, including the resident's move into the village. A loan frees it if it gets a date that it didn't have, or an earlier one.
+None.
 
 ## Rules that must always hold
 1. No purchase closes before the sale that pays for it, even one that's recorded as having happened.
@@ -18,17 +12,21 @@
 6. A night that a household has spent in the apartment never counts as one of its own.
 
 ## Other rules
+- A chain is a line: a household sells at most one home and buys one. Each purchase is a move, including the resident's move into the village. A loan frees a move if it gets a date that it didn't have, or an earlier one.
+- Nights in the guest apartment are nights without a home, and count toward the agreed total. A household says how many of that total it can arrange by itself, and the rest have to be in the apartment.
+- A household may agree to fewer nights than its booked stay. No plan or closing then relies on more than the new number. The stay still blocks the apartment until staff shorten or release it.
+- Staff are trusted, and members have no rate limit. README.md says what that means.
 - A new household isn't ready, has no dates, and agrees to no nights. Staff can't set its terms, or be made to speak for it.
 - The village can hand over a unit on any day from `unit_ready_on`. Weekends and holidays aren't special.
 - When a chain has dates, the wait runs from the first day that any of its sales could close, or from today if that's the day of the move in. Each day of it is charged to the sale that rules out the longest run of days from there. The sale with the most is the hold-up, and a tie goes to the one that closes first.
 - When it has none, the hold-up is the first sale that can't close on any day, or else the first that can't follow those before it.
 - Either rule is overruled if the sale that it picks has days, and neither of its sides could get the resident a date, or a sooner one, by being free on every day, while one other household or the village could. The one that could help most is charged with the days that it would save, or is named if there are no dates. That goes on its sale, or on its purchase if only that needs a new day.
 - A change of terms that sets `is_ready` to false, and changes nothing else, is always accepted. It may repeat the other terms as they are. Any other change is refused if it would strand a household that has already sold.
-- A stranded chain shows the quickest dates that suit everyone else, though they exceed one household's nights. That household's purchase may still close, and changes of terms or of the unit's date aren't refused for its sake.
+- A stranded chain shows the quickest dates that suit everyone else, though they exceed one household's nights. That household's purchase may still close, and changes of terms or of the unit's date aren't refused for its sake. So others may give their real dates, though that lengthens its wait.
 - A stranded household's stay can't be released, shortened or moved if it would then be without a bed any sooner, counting the nights that it can arrange by itself, unless that gives the chain a plan. If it leaves the apartment early, it says so by raising `own_nights`.
 - A closing can be recorded late but not in advance. Without `has_happened`, its date has to be among both sides' available dates, and the rest of the chain needs a plan. It's judged as of that date, so a late record can show the chain as stranded until the next is recorded.
 - With `has_happened`, readiness, available dates, the unit's date and the rest of the plan don't matter. It's only refused for `already_closed`, `paying_sale_not_closed`, `date_in_future` and `no_buyer`, in that order. It then counts like any other closing.
-- Only a chain's latest closing can be taken back.
+- Only a chain's latest closing can be taken back. It may be though that strands its buyer.
 - A stay covers the nights from check-in up to check-out, so one household can arrive on the day that another leaves.
 - A household has one present stay, and `guest_stay` and the list of stays show only that. It can only be booked or moved if it's of at most the household's `max_nights`, and the household sells before it buys. A stay can't gain a night that has passed, unless the household spent it there. It's held until staff release it, even if the plan no longer uses it.
 - Each night of a stay that's before today counts as a night in the apartment for good, however the stay is later replaced, shortened or released. Like any night between homes, it counts toward `max_nights` in plans, closings and offers. But `more_nights_than_agreed` only counts the stay that's being booked, so a stranded household can still be given a bed.

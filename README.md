@@ -9,6 +9,11 @@ An HTTP service on Postgres that follows the home sales behind each move into a 
 
 That serves http://127.0.0.1:8080 on a development database, and needs Postgres 14 or later to be installed. For a database of your own, set `DATABASE_URL` and run `tmp/main` directly. Set `TIME_ZONE` to the village's, such as `America/Chicago`, or days end at midnight UTC. `HOST` and `PORT` say where to listen, and `HOSTS` lists the names that it answers to.
 
+## Who is trusted
+Staff are trusted. They issue members' tokens, so they could use one to speak for a household, and they can add other staff accounts. Members have no rate limit, and the reply to each write with a new `idempotency-key` is stored for a day.
+
+To end a staff account's token, call `POST /accounts/:id/token` for that account, and throw away the new token. Accounts can't be listed, so keep the `id` that `POST /accounts` returns. To end `ADMIN_TOKEN`, restart every copy of the server with a new one. That doesn't end a token that was issued for its account, so also call `POST /accounts/1/token`.
+
 ## An example
 Ann is moving into the village. Bo is buying her house, and Cy is buying Bo's. The ids are those of an empty database.
 
@@ -70,7 +75,7 @@ Every caller sends a bearer token. `ADMIN_TOKEN` is the first staff account's. A
 | `hold_up` | The sale that's causing the wait. Its `reason` is `no_buyer`, `buyer_not_ready`, `seller_not_ready`, `no_shared_day` (between its two sides), `cannot_follow` (none of its days fits the other sales) or `not_free_sooner` |
 | `sales` | In closing order, ending with the move into the village. Each has its `progress`, its `closed_on` or `earliest_on`, and the `days_added` to the resident's wait |
 
-NOTES.md has the finer rules, and the open questions.
+NOTES.md has the finer rules.
 
 ## What's proved, and what's tested
 **Proved,** for every input on which the code returns an answer:

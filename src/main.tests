@@ -31,6 +31,19 @@ test "only staff hand out tokens, and a new token ends the last one" {
   })
 }
 
+test "a staff account's token is ended by issuing another, even the first account's" {
+  with_server(() => {
+    added = staff().post("/accounts", `{"name":"Di","role":"staff"}`)
+    for id in [added.int_at("id"), 1] {
+      path = "/accounts/{id}/token"
+      holder = scenes.with_token("holder", staff().post(path, "").text_at("token"))
+      expect holder.get("/chains").status() == 200
+      expect staff().post(path, "").status() == 201
+      expect holder.get("/chains").status() == 401
+    }
+  })
+}
+
 // ## Refusals
 
 test "every kind of refusal has a message and a code" {
