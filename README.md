@@ -85,7 +85,7 @@ NOTES.md has the finer rules.
 - **What people read.** A chain is `scheduled` just when it has open sales and a plan, and it then shows that plan's dates. Its shared date is the first day on which they can all close, if there is one. A `blocked` chain shows no dates. A chain is `stranded` just when a household has sold and no dates work, and it shows the earliest dates that suit everyone else, if any do. A `complete` chain shows the day of the move in. A hold-up is always one of the chain's open sales.
 - **Closings.** One is only accepted in its turn, and not in advance. Without `has_happened`, its day has to suit both sides, and the rest of the chain has to have a plan as of that day. With it, the next sale is accepted on any day from the last closing to today, if it has a buyer. The next sale is always accepted on its planned date, once that has come.
 - **Stays.** Apart from clashes and stranding, which are below, a stay is allowed just when the household sells first and has yet to buy, agrees to that many nights, and gains none that has passed, other than those that it spent there.
-- **Offers.** Each meets those conditions, overlaps no other household's stay, and delays no move. Booking it gives the chain a plan, with the offer's `move_in_on`, `moves_freed` and `days_saved`. That none is missing, and their order, are only tested.
+- **Offers.** Each meets those conditions, overlaps no other household's stay, and delays no move. Booking it gives the chain a plan, with the offer's `move_in_on`, `moves_freed` and `days_saved`, counting the nights that the household has already spent. No stay that gives those dates has fewer nights from today on, unless the clock has been put back past a night that was spent. That it's the earliest such stay, that no offer is missing, and their order, are only tested.
 - **Privacy.** A household's view of its chain doesn't depend on the address or the price of any sale but its own two, and it does get those. The view is made from no household's name.
 
 The proofs stop at the database and at the handlers. They don't cover which rows a query returns, that a handler passes the real caller and today's date, that it saves what was judged, or the JSON that's sent. Nor do they rule out a panic.
@@ -106,7 +106,7 @@ So a chain can still become `stranded`: when a date is missed, when a closing ha
 - Each sale's `progress` and `days_added`, which one is named as the hold-up, and a stranded chain's shared date.
 - That a sale whose sides can't help isn't named ahead of a party that alone could do more, on 3,000 small chains.
 - That no stay frees more moves than the one that's offered, by trying every stay on 3,000 small chains.
-- That an offer asks for the fewest nights that give its dates, and of those the earliest, by trying every stay on 30,000 small chains.
+- That an offer's stay is the earliest of the shortest, and when it includes a stay under way, by trying every stay on 30,000 small chains.
 - Who may see and change what. That includes that no reply or refusal to a household depends on another link's name, address or price, in chains of five that are blocked, scheduled, under way, stranded and complete.
 - That a household isn't withdrawn while it's in the guest apartment, and that each kind of refusal has a code.
 - Requests that race, and 50 chains of the largest size through the built server.

@@ -54,6 +54,7 @@ pub data Offer {
   household_id: Int,
   at: Size,  // The open sale in which that household is the buyer.
   stay: Span,
+  spent: Set<Day>,   // The nights that it has spent in the apartment so far.
   dates: List<Day>,  // The chain's plan, once the stay is booked.
   moves_freed: Size,
   move_in_on: Day,
@@ -61,11 +62,10 @@ pub data Offer {
 }
 
 // The chain as it would be if this open sale's buyer had this stay, in place of any that it has.
-// It keeps the nights that it has spent.
-pub spec fn with_loan(chain: Chain, at: Int, stay: Span, today: Day) -> Chain {
+// It keeps the nights in `spent`.
+pub spec fn with_loan(chain: Chain, at: Int, stay: Span, spent: Set<Day>) -> Chain {
   sale = chain.open.get(at) else return chain
   buyer = sale.buyer else return chain
-  spent = buyer.allowance.spent_by(today)
   guest = Household { ..buyer, allowance: Allowance { ..buyer.allowance, stay, spent } }
   Chain { ..chain, open: chain.open.with_item_at(at, OpenSale { id: sale.id, buyer: guest }) }
 }
@@ -99,8 +99,25 @@ pub spec fn Offer.works_in(self, chain: Chain, today: Day) -> Bool {
   @chain_id == chain.id
     and @stay.from < @stay.until
     and may_lend(chain, @at, @stay, today)
-    and chain.open[@at].buyer?.id == @household_id
-    and with_loan(chain, @at, @stay, today).is_plan(@dates, today)
+    and chain.open[@at].buyer is some(buyer)
+    and buyer.id == @household_id
+    and buyer.allowance.has_spent(@spent, today)
+    and with_loan(chain, @at, @stay, @spent).is_plan(@dates, today)
+}
+
+pub spec fn nights_from(today: Int, stay: Span) -> Int {
+  max(stay.until - max(stay.from, today), 0)
+}
+
+// Whether every stay that would let the chain close on the offer's dates has as many nights from
+// today on. It says nothing if the clock has been put back past a night that was spent.
+pub spec fn Offer.takes_fewest_nights(self, chain: Chain, today: Day) -> Bool {
+  (any night in @spent { night >= today }) or every other: Span {
+    if may_lend(chain, @at, other, today)
+        and with_loan(chain, @at, other, @spent).works_on(@dates, today) {
+      nights_from(today, @stay) <= nights_from(today, other)
+    }
+  }
 }
 
 const all_nights = Span { from: -719_528, until: 2_932_896 }  // The years 0 to 9999.
@@ -159,6 +176,26 @@ fn Offer.rank(self) -> (Int, Bool, Int, Int, Int) {
   (-@moves_freed, @days_saved is not none, -(@days_saved else 0), @move_in_on, @stay.nights())
 }
 
+// Returns the plan that a chain would have if an open sale's buyer had this stay. `lent` is the
+// chain's closings, in which that buyer has all the nights that it has spent.
+fn plan_with_loan(
+  chain: Chain,
+  edit lent: List<Closing>,
+  at: Size,
+  stay: Span,
+  today: Day,
+) -> List<Day>? {
+  proved require are_ready_for_loan(chain, lent, at, today)
+  claim are_ready_for_loan(chain, lent, at, today)
+  claim identical(lent[at].buyer.spent, (old lent)[at].buyer.spent)
+  claim is_outcome(with_loan(chain, at, stay, lent[at].buyer.spent), result, today)
+
+  lent[at].buyer.stay = stay
+  proof closings_with_loan(chain, lent, at, stay, today)
+  proof closings_decide(with_loan(chain, at, stay, lent[at].buyer.spent), lent, today)
+  chain.plan_for(lent)
+}
+
 // The nights that an open sale's buyer is between homes, if the chain closes on these dates.
 fn gap_of(chain: Chain, at: Size, dates: [Day]) -> Span {
   sold = if at > 0 { dates[at - 1] } else { chain.closed[chain.closed.size - 1].on }
@@ -166,7 +203,7 @@ fn gap_of(chain: Chain, at: Size, dates: [Day]) -> Span {
 }
 
 // Returns the stay with the fewest nights from today on that gives an offer its dates, and of those
-// the earliest. `lent` is the chain's closings with a loan to the offer's household.
+// the earliest.
 fn fewest_nights(
   chain: Chain,
   edit lent: List<Closing>,
@@ -174,18 +211,31 @@ fn fewest_nights(
   spans: [Span],
   today: Day,
 ) -> Span {
+  proved require are_ready_for_loan(chain, lent, offer.at, today) and offer.works_in(chain, today)
+  proved require identical(lent[offer.at].buyer.spent, offer.spent)
+  claim with_loan(chain, offer.at, result, offer.spent).is_plan(offer.dates, today)
+  claim result.within(gap_of(chain, offer.at, offer.dates)) == result
+  claim any free in spans { result.within(free) == result }
+  claim Offer { ..offer, stay: result }.takes_fewest_nights(chain, today)
+
   gap = gap_of(chain, offer.at, offer.dates)
-  spent = lent[offer.at].buyer.spent.count(night => gap.has(night) and night < today)
+  spent = offer.spent.count(night => gap.has(night) and night < today)
   needed = gap.nights() - spent - lent[offer.at].buyer.own_nights
+  proof count_nights_needed(chain, offer, gap, today)
   for free in spans {
+    invariant are_ready_for_loan(chain, lent, offer.at, today)
+    invariant identical(lent[offer.at].buyer.spent, offer.spent)
+
     usable = free.within(gap)
     for first in max(usable.from, today)..usable.until {
+      invariant are_ready_for_loan(chain, lent, offer.at, today)
+      invariant identical(lent[offer.at].buyer.spent, offer.spent)
+
       // A stay that's under way goes on, so it keeps its nights since the sale.
       from = if first == today { usable.from } else { first }
       stay = Span { from, until: min(first + needed, usable.until) }
-      lent[offer.at].buyer.stay = stay
-      if not lent[offer.at].buyer.permits(gap.from, gap.until) { break }
-      if chain.plan_for(lent) == offer.dates { return stay }
+      if plan_with_loan(chain, edit lent, offer.at, stay, today) == offer.dates { return stay }
+      if stay.until == usable.until { break }
     }
   }
 
@@ -204,38 +254,39 @@ fn best_offer(
   proved require at < chain.open.size and are_in_order(bookings)
   proved require are_closings_of(chain, closings, today) and is_outcome(chain, before, today)
   claim if result is some(offer) { is_sound(offer, chain, before, bookings, today) }
+  claim if result is some(offer) { offer.takes_fewest_nights(chain, today) }
 
   household = try chain.open[at].buyer
   if not can_have_gap(chain, at) { return none }
 
   // Lending more nights never delays a plan. So no loan beats one of every night, and each free
   // span can be tried whole. That settles the dates, and the stay is then cut to what they need.
+  spent = household.allowance.spent_by(today)
   var lent = copy closings
-  lent[at].buyer.spent = household.allowance.spent_by(today)
-  lent[at].buyer.stay = all_nights
-  ideal = try chain.plan_for(lent)
+  lent[at].buyer.spent = spent
+  ideal = try plan_with_loan(chain, edit lent, at, all_nights, today)
   if moves_freed(before, ideal) == 0 { return none }
 
   spans = free_spans(bookings, household, today)
   var found = List<Offer>()
   for free in spans {
     invariant every offer in found { is_sound(offer, chain, before, bookings, today) }
-    invariant differ_in_stay(closings, lent, at)
-    invariant lent[at].buyer.spent == household.allowance.spent_by(today)
+    invariant every offer in found { offer.at == at and identical(offer.spent, spent) }
+    invariant are_ready_for_loan(chain, lent, at, today) and identical(lent[at].buyer.spent, spent)
 
-    lent[at].buyer.stay = free
-    proof closings_with_loan(chain, closings, lent, at, free, today)
-    after = chain.plan_for(lent) else continue
+    after = plan_with_loan(chain, edit lent, at, free, today) else continue
     freed = moves_freed(before, after)
     if freed == 0 { continue }
     stay = free.within(gap_of(chain, at, after))
-    proof trim_loan(chain, at, free, stay, after, today)
+    proof trim_loan(chain, at, free, stay, spent, after, today)
+    proof stay_in_gap(chain, at, stay, spent, after, today)
     last = after.size - 1
     found.push(Offer {
       chain_id: chain.id,
       household_id: household.id,
       at,
       stay,
+      spent,
       dates: after,
       moves_freed: freed,
       move_in_on: after[last],
@@ -247,12 +298,14 @@ fn best_offer(
 
   var best = try found.min_by(offer => offer.rank())
   best.stay = fewest_nights(chain, edit lent, best, spans, today)
+  proof stay_in_gap(chain, at, best.stay, spent, best.dates, today)
   best
 }
 
 fn offers_in(chain: Chain, bookings: [Booking], today: Day) -> List<Offer> {
   proved require are_in_order(bookings)
   claim every offer in result { is_sound(offer, chain, chain.plan(today), bookings, today) }
+  claim every offer in result { offer.takes_fewest_nights(chain, today) }
 
   closings = chain.closings(today)
   before = chain.plan_for(closings)
@@ -269,7 +322,9 @@ fn offers_in(chain: Chain, bookings: [Booking], today: Day) -> List<Offer> {
 pub fn offers(chains: [Chain], bookings: [Booking], today: Day) -> List<Offer> {
   claim every offer in result {
     is_free_for(offer.household_id, offer.stay, bookings) and any chain in chains {
-      offer.works_in(chain, today) and offer.improves_on(chain.plan(today))
+      offer.works_in(chain, today)
+        and offer.improves_on(chain.plan(today))
+        and offer.takes_fewest_nights(chain, today)
     }
   }
 

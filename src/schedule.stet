@@ -37,11 +37,15 @@ pub fn Allowance.has_apartment_on(self, night: Day) -> Bool {
   @is_in_stay(night) or @spent.has(night)
 }
 
-// Returns the nights that still count if its stay is replaced today.
-pub fn Allowance.spent_by(self, today: Day) -> Set<Day> {
-  claim every night: Day {
-    result.has(night) == (@spent.has(night) or (night < today and @is_guest_on(night)))
+// Whether these are the nights that still count if its stay is replaced today.
+pub spec fn Allowance.has_spent(self, nights: Set<Day>, today: Day) -> Bool {
+  every night: Day {
+    nights.has(night) == (@spent.has(night) or (night < today and @is_guest_on(night)))
   }
+}
+
+pub fn Allowance.spent_by(self, today: Day) -> Set<Day> {
+  claim @has_spent(result, today)
 
   var nights = copy @spent
   if @stay is some(stay) {
@@ -59,7 +63,7 @@ pub spec fn Allowance.nights_elsewhere(self, sold: Int, bought: Int) -> Int {
   @nights_elsewhere(sold, bought - 1) + if @is_guest_on(bought - 1) { 0 } else { 1 }
 }
 
-proof fn count_nights_elsewhere(allowance: Allowance, sold: Int, bought: Int) {
+pub proof fn count_nights_elsewhere(allowance: Allowance, sold: Int, bought: Int) {
   require sold <= bought
   claim allowance.nights_elsewhere(sold, bought)
       + allowance.spent.count(night => sold <= night < bought and not allowance.is_in_stay(night))
