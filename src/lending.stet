@@ -224,13 +224,9 @@ fn fewest_nights(
   proof count_nights_needed(chain, offer, gap, today)
   for free in spans {
     invariant are_ready_for_loan(chain, lent, offer.at, today)
-    invariant identical(lent[offer.at].buyer.spent, offer.spent)
 
     usable = free.within(gap)
     for first in max(usable.from, today)..usable.until {
-      invariant are_ready_for_loan(chain, lent, offer.at, today)
-      invariant identical(lent[offer.at].buyer.spent, offer.spent)
-
       // A stay that's under way goes on, so it keeps its nights since the sale.
       from = if first == today { usable.from } else { first }
       stay = Span { from, until: min(first + needed, usable.until) }

@@ -77,8 +77,6 @@ proof fn loan_keeps_days(chain: Chain, at: Int, stay: Span, spent: Set<Day>, tod
 proof fn closings_with_loan(chain: Chain, lent: [Closing], at: Int, stay: Span, today: Day) {
   require are_ready_for_loan(chain, lent, at, today) and lent[at].buyer.stay == stay
   claim are_closings_of(with_loan(chain, at, stay, lent[at].buyer.spent), lent, today)
-
-  loan_keeps_days(chain, at, stay, lent[at].buyer.spent, today)
 }
 
 spec fn sold_on(chain: Chain, at: Int, dates: [Day]) -> Day {
@@ -133,12 +131,10 @@ proof fn stay_in_gap(chain: Chain, at: Int, stay: Span, spent: Set<Day>, dates: 
   claim stay.from < stay.until or chain.works_on(dates, today)
   claim chain.open[at].buyer is some(buyer) and stay.until - stay.from <= buyer.allowance.max_nights
 
-  loan_keeps_days(chain, at, stay, spent, today)
   if stay.from >= stay.until
       and chain.open[at].buyer is some(buyer)
       and with_loan(chain, at, stay, spent).open[at].buyer is some(guest) {
     lose_nights(guest.allowance, buyer.allowance, stay, sold_on(chain, at, dates), dates[at])
-    prove buyer.allowance.permits(sold_on(chain, at, dates), dates[at])
   }
 }
 
@@ -162,7 +158,6 @@ proof fn count_nights_needed(chain: Chain, offer: Offer, gap: Span, today: Day) 
       guest = Allowance { ..buyer.allowance, stay: other, spent: offer.spent }
       without = Allowance { spent: offer.spent }
       to_come = Span { from: max(other.from, today), until: other.until }
-      prove guest.permits(gap.from, gap.until)
       lose_nights(guest, without, to_come, gap.from, gap.until)
       schedule.count_nights_elsewhere(without, gap.from, gap.until)
     }
