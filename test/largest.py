@@ -105,6 +105,22 @@ def check():
     page = timed("/chains")["items"]
     assert [chain["hold_up"]["reason"] for chain in page] == ["cannot_follow"] * CHAINS
 
+    # One chain's far end sold a few days ago, on a day that nobody listed. Once its seller can wait,
+    # the resident's bad news strands it again. Then every other sale turns out to have closed too.
+    households, path = chains[0], f"/chains/{page[0]['id']}"
+    closings = [f"/sales/{sale['id']}/closing" for sale in page[0]["sales"]]
+    happened = {"on": day(-5), "has_happened": True}
+    call("POST", closings[0], happened)
+    assert timed(path)["status"] == "stranded"
+    terms = {"available_dates": [day(n) for n in range(DATES)], "own_nights": 365}
+    call("PATCH", f"/households/{households[-2]}/terms", terms, agent_token)
+    assert timed(path)["status"] == "scheduled"
+    call("PATCH", f"/households/{households[0]}/terms", {"is_ready": False}, agent_token)
+    assert timed(path)["status"] == "stranded"
+    for closing in closings[1:]:
+        call("POST", closing, happened)
+    assert timed(path)["status"] == "complete"
+
 
 connection = http.client.HTTPConnection("127.0.0.1", int(os.environ["PORT"]), timeout=60)
 with open("server.log", "w") as log:
