@@ -26,7 +26,7 @@ None.
 - A stranded household's stay can't be released, shortened or moved if it would then be without a bed any sooner, counting the nights that it can arrange by itself, unless that gives the chain a plan. If it leaves the apartment early, it says so by raising `own_nights`.
 - A closing can be recorded late but not in advance. Without `has_happened`, its date has to be among both sides' available dates, and the rest of the chain needs a plan. It's judged as of that date, so a late record can show the chain as stranded until the next is recorded.
 - With `has_happened`, readiness, available dates, the unit's date and the rest of the plan don't matter. It's only refused for `already_closed`, `paying_sale_not_closed`, `date_in_future` and `no_buyer`, in that order. It then counts like any other closing.
-- Only a chain's latest closing can be taken back. It may be though that strands its buyer.
+- Only a chain's latest closing can be taken back. That's allowed even if it strands its buyer.
 - A stay covers the nights from check-in up to check-out, so one household can arrive on the day that another leaves.
 - A household has one present stay, and `guest_stay` and the list of stays show only that. It can only be booked or moved if it's of at most the household's `max_nights`, and the household sells before it buys. A stay can't gain a night that has passed, unless the household spent it there. It's held until staff release it, even if the plan no longer uses it.
 - Each night of a stay that's before today counts as a night in the apartment for good, however the stay is later replaced, shortened or released. Like any night between homes, it counts toward `max_nights` in plans, closings and offers. But `more_nights_than_agreed` only counts the stay that's being booked, so a stranded household can still be given a bed.

@@ -106,7 +106,7 @@ So a chain can still become `stranded`: when a date is missed, when a closing ha
 - Each sale's `progress` and `days_added`, which one is named as the hold-up, and a stranded chain's shared date.
 - That a sale whose sides can't help isn't named ahead of a party that alone could do more, on 3,000 small chains.
 - That no stay frees more moves than the one that's offered, by trying every stay on 3,000 small chains.
-- That an offer's stay is the earliest of the shortest, and when it includes a stay under way, by trying every stay on 30,000 small chains.
+- That an offer's stay is the earliest of the shortest, and includes a stay under way that it goes on from, by trying every stay on 30,000 small chains.
 - Who may see and change what. That includes that no reply or refusal to a household depends on another link's name, address or price, in chains of five that are blocked, scheduled, under way, stranded and complete.
 - That a household isn't withdrawn while it's in the guest apartment, and that each kind of refusal has a code.
 - Requests that race, and 50 chains of the largest size through the built server.

@@ -626,6 +626,22 @@ test "the nights that were spent still count if the purchase is taken back after
   })
 }
 
+test "changes to a stay that race keep the nights that were spent, until the chain is deleted" {
+  with_server(() => {
+    trio = add_trio_with_guest([8], max_nights: 7, own_nights: 3)
+    move_clock(day * 5)
+    statuses = tasks.map_index(3, i => {
+      if i == 0 { trio.bo.is_released().status() } else { trio.bo.is_lent(5 + i, 8).status() }
+    })
+
+    expect statuses == [204, 204, 204] and test_db.rows("select night from spent_night").size == 4
+    move_clock(day * 2)
+    for party in [trio.bo, trio.ann] { expect party.buys_on(8).status() == 204 }
+    expect staff().delete("/chains/{trio.id}").status() == 204
+    expect test_db.rows("select night from spent_night").is_empty()
+  })
+}
+
 test "stays may meet, but not overlap" {
   with_server(() => {
     (first, second) = (add_trio_with_gap("a").bo, add_trio_with_gap("b").bo)
