@@ -8,8 +8,10 @@ None.
 2. Nobody is left without a home for more nights than they agreed to. Only a missed date, a closing that has happened or is taken back, a late record, or a household that's no longer ready can strand anyone, and the chain then always says so.
 3. The guest apartment holds one household at a time.
 4. A household never sees another link's names or prices, and only it or its agent speaks for it.
-5. Nobody waits longer than they have to: the dates that we're given are the earliest that work, and we're only told that none work when none do.
+5. Nobody waits longer than they have to: the dates that we're given are the earliest that work, and we're only told that none work when none do. The one exception is that a chain shows its agreed dates while its agreement is `agreed`.
 6. A night that a household has spent in the apartment never counts as one of its own.
+7. While an agreement reads `agreed`, its dates work, and every household that has yet to buy has accepted exactly those dates.
+8. An agreement never hides that a household is stranded, and never shows a household another link's names or prices.
 
 ## Other rules
 - A chain is a line: a household sells at most one home and buys one. Each purchase is a move, including the resident's move into the village. A loan frees a move if it gets a date that it didn't have, or an earlier one.
@@ -21,7 +23,7 @@ None.
 - When a chain has dates, the wait runs from the first day that any of its sales could close, or from today if that's the day of the move in. Each day of it is charged to the sale that rules out the longest run of days from there. The sale with the most is the hold-up, and a tie goes to the one that closes first.
 - When it has none, the hold-up is the first sale that can't close on any day, or else the first that can't follow those before it.
 - Either rule is overruled if the sale that it picks has days, and neither of its sides could get the resident a date, or a sooner one, by being free on every day, while one other household or the village could. The one that could help most is charged with the days that it would save, or is named if there are no dates. That goes on its sale, or on its purchase if only that needs a new day.
-- A change of terms that sets `is_ready` to false, and changes nothing else, is always accepted. It may repeat the other terms as they are. Any other change is refused if it would strand a household that has already sold.
+- A change of terms that sets `is_ready` to false, and changes nothing else, is always accepted. It may repeat the other terms as they are. Any other change is refused if it would strand a household that has already sold, or else if dates that are held would no longer work.
 - A stranded chain shows the quickest dates that suit everyone else, though they exceed one household's nights. That household's purchase may still close, and changes of terms or of the unit's date aren't refused for its sake. So others may give their real dates, though that lengthens its wait.
 - A stranded household's stay can't be released, shortened or moved if it would then be without a bed any sooner, counting the nights that it can arrange by itself, unless that gives the chain a plan. If it leaves the apartment early, it says so by raising `own_nights`.
 - A closing can be recorded late but not in advance. Without `has_happened`, its date has to be among both sides' available dates, and the rest of the chain needs a plan. It's judged as of that date, so a late record can show the chain as stranded until the next is recorded.
@@ -34,5 +36,11 @@ None.
 - An offer asks for the fewest nights from today on that give its dates, and of those the earliest. One that goes on from a stay under way, even one that checks out today, includes that stay's nights since the sale.
 - Among offers that free as many moves, a chain with no dates comes first, and then the resident who gains the most days, the earlier move in, and the shorter stay.
 - When a purchase falls through, its buyer and everyone whose sale led up to it are deleted, with their stays. That's refused if one of them is in the guest apartment. While a household is between homes, only it can be withdrawn, and only once it's stranded.
+- A proposal has the earliest dates that work with no open sale before `not_before` or today. It replaces the chain's last agreement, with a new `id` and no acceptances. It's refused for `dates_agreed` if that one is `agreed`, even in a complete chain, or else for `no_dates`, and the last one then stays as it was.
+- An acceptance may be repeated, but not taken back. It's refused for `not_current` if the agreement is broken or isn't the chain's, or else for `already_closed` if the household has bought. It outlasts any change that leaves the dates working.
+- An agreement is `proposed` until every buyer has accepted, and then `agreed`, or `overdue` while an open sale's day has passed. Only an `agreed` one changes how its chain reads.
+- An `agreed` or `overdue` agreement holds its dates. Its chain gets no offers, and a change of terms, a stay or the unit's date is refused for `dates_agreed` if they'd no longer work. While it's `agreed`, so is a closing on another day without `has_happened`. Any other refusal comes first.
+- Whether an agreement's dates work is only asked of its open sales, and leaves aside that days have passed. So a household that has bought may change its terms freely, and one that's overdue has to keep listing the day that has passed.
+- An agreement is broken for good when staff call it off, a change is accepted after which its dates don't work, a sale closes on another day, a closing is taken back, or a sale or a buyer is added or removed. A `proposed` one is also broken when any sale closes, or its first day passes. That last goes by the clock until the chain is next changed, so putting the clock or the time zone back before then undoes it.
 - A household sees the address and price of its own sale and purchase, and no other household's name.
 - A chain has at most 30 sales, counting the move in. A household has at most 366 dates and 365 nights, and a name or an address at most 200 characters. An account's name has at most 100.
