@@ -76,6 +76,17 @@ Stays is tables.Shared { name = "guest_stay" }
 type SpentNights {}
 SpentNights is tables.Shared { name = "spent_night" }
 
+// Each chain's latest agreement, and the sales in it.
+pub type Agreements {}
+Agreements is tables.Shared { name = "agreement" }
+
+pub type AgreedSales {}
+
+AgreedSales is tables.Shared {
+  name = "agreed_sale"
+  fixed = ["chain_id", "sale_id", "buyer_id", "closes_on"]
+}
+
 // Which accounts speak for which households. An agent may speak for several.
 pub type Speakers {}
 
@@ -175,6 +186,21 @@ pub fn writable_stays(
   in_chain
 }
 
+pub fn writable_agreements(
+  _: Staff<Text>,
+  permit: Permit,
+) -> sql.Writable<Agreements, sql.Everyone> {
+  Agreements.rows().restrict_to("chain_id = {permit.chain_id}")
+}
+
+// Staff can't accept for anyone.
+pub fn writable_agreed_sales(
+  _: Staff<Text>,
+  permit: Permit,
+) -> sql.Writable<AgreedSales, sql.Everyone> {
+  AgreedSales.rows().restrict_to("chain_id = {permit.chain_id} and not is_accepted")
+}
+
 pub fn writable_own_households(
   member: SignedIn<Text>,
   permit: Permit,
@@ -220,3 +246,16 @@ pub fn sale_facts() -> sql.Rows<SaleFacts> {
     left join {Stays.rows()} on guest_stay.household_id = sale.buyer_id
     """
 }
+
+// Everyone in the chain is shown these, so the same goes for them.
+pub data AgreedFacts is Row {
+  chain_id: Int,
+  sale_id: Int,
+  buyer_id: Int,
+  closes_on: Date,
+  is_accepted: Bool,
+}
+
+pub fn agreements() -> sql.Rows<Agreements> { Agreements.rows().read_only() }
+
+pub fn agreed_sales() -> sql.Rows<AgreedSales> { AgreedSales.rows().read_only() }

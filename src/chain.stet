@@ -174,6 +174,20 @@ pub fn Chain.quickest_dates(self, today: Day) -> List<Day>? {
   schedule.earliest(@closings(today))
 }
 
+// Checks dates that were chosen earlier, which needn't be the earliest.
+pub fn Chain.allows(self, dates: [Day], today: Day) -> Bool {
+  claim result == @works_on(dates, today)
+
+  if dates.size != @open.size { return false }
+  for at, closing in @closings(today) {
+    if not closing.days.has(dates[at]) { return false }
+    sold = if at > 0 { some(dates[at - 1]) } else { @between_homes_since() }
+    if sold is some(day) and not closing.buyer.permits(day, dates[at]) { return false }
+  }
+
+  true
+}
+
 // Whether a household has sold its home, and no dates get it into the next one in time.
 pub fn Chain.is_stranded(self, today: Day) -> Bool {
   claim result == (@has_household_between_homes() and not @can_finish(today))

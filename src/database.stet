@@ -119,5 +119,22 @@ pub Migrations is db.Schema {
           primary key (household_id, night))
         """,
     ),
+    db.step(
+      "create_agreement",
+      """
+        create table agreement (
+          id bigserial primary key,
+          chain_id bigint not null unique references chain on delete cascade);
+
+        create table agreed_sale (
+          chain_id bigint not null references agreement (chain_id) on delete cascade,
+          sale_id bigint primary key references sale on delete cascade,
+          buyer_id bigint not null,
+          closes_on date not null,
+          is_accepted boolean not null,
+          unique (chain_id, buyer_id),
+          foreign key (chain_id, buyer_id) references household (chain_id, id) on delete cascade)
+        """,
+    ),
   ]
 }

@@ -10,6 +10,7 @@ import server/db { Db, Tx }
 import server/http
 import ./access { Role }
 import ./accounts
+import ./agreements
 import ./amendments
 import ./apartment
 import ./calendar
@@ -30,6 +31,7 @@ fn add_routes(edit router: http.Router<Text>) {
   sales.add_routes(edit router)
   amendments.add_routes(edit router)
   households.add_routes(edit router)
+  agreements.add_routes(edit router)
   closings.add_routes(edit router)
   apartment.add_routes(edit router)
   router.health("/healthz", () => true)

@@ -8,8 +8,8 @@ import server/scenarios { Reply, anonymous, day, kill, move_clock, set_peer, sta
 import server/test_db
 import server/two_worlds
 import ./scenes {
-  Party, add_buyer, add_chain, add_line, add_member, add_trio, add_trio_under_way,
-  add_trio_with_gap, add_trio_with_guest, march, staff, stay_json,
+  Party, add_buyer, add_chain, add_line, add_member, add_trio, add_trio_in_june, add_trio_under_way,
+  add_trio_with_gap, add_trio_with_guest, conflict_in, july, june, march, staff, stay_json,
 }
 import ./village
 
@@ -817,6 +817,65 @@ test "a complete chain can be deleted" {
   })
 }
 
+// ## Agreements
+
+test "staff propose the earliest dates from a day on, and the chain reads as it did" {
+  with_server(() => {
+    trio = add_trio_in_june([2, 20, 30])
+    before = trio.shown().body
+    expect conflict_in(trio.propose(june(july + 1))) == "no_dates"
+    expect trio.shown().json_at("agreement") == "null"
+    expect trio.ann.shown().json_at("chain.agreement") == "null"
+
+    proposed = trio.propose(june(15))
+    expect proposed.status() == 201
+    expect proposed.body
+      == `{"id":1,"state":"proposed","sales":[{"id":3,"on":"2027-06-20","accepted":false},{"id":2,"on":"2027-06-20","accepted":false},{"id":1,"on":"2027-06-20","accepted":false}]}`
+    expect trio.shown().body == before.replace(`"agreement":null`, "\"agreement\":{proposed.body}")
+    expect trio.ann.shown().json_at("chain.agreement") == proposed.body
+    expect staff().get("/chains").json_at("items.0.agreement") == proposed.body
+  })
+}
+
+test "a proposal replaces the last one, unless it's refused, and has no day that has passed" {
+  with_server(() => {
+    trio = add_trio_in_june([2, 20, 30])
+    first_id = trio.propose(june(30)).int_at("id")
+    move_clock(day * 2)
+    second = trio.propose("0001-01-01")
+    expect second.int_at("id") != first_id and second.text_at("sales.0.on") == june(20)
+
+    path = "/chains/{trio.id}/agreement"
+    expect conflict_in(trio.propose("9999-12-31")) == "no_dates"
+    expect staff().post(path, `{}`).status() == 400 and trio.propose(june(0)).status() == 400
+    expect trio.ann.member.client.post(path, `{"not_before":"2027-06-01"}`).status() == 403
+    expect staff().post("/chains/99/agreement", `{"not_before":"2027-06-01"}`).status() == 404
+    expect trio.shown().json_at("agreement") == second.body
+  })
+}
+
+test "nothing can be proposed for a chain that's stranded or complete" {
+  with_server(() => {
+    trio = add_trio_under_way()
+    move_clock(day * 5)
+    expect conflict_in(trio.propose(march(1))) == "no_dates"
+    for party in [trio.bo, trio.ann] { expect party.buys_on(5).status() == 204 }
+    expect conflict_in(trio.propose(march(1))) == "no_dates"
+  })
+}
+
+test "a proposal is broken once any sale closes, or its first day passes" {
+  is_closed = each(false, true)
+  with_server(() => {
+    trio = add_trio_in_june([20, 30])
+    expect trio.propose(june(1)).status() == 201
+    move_clock(day * 19)
+    expect trio.state() == "proposed"
+    if is_closed { expect trio.cy.closes_on(june(20)).status() == 204 } else { move_clock(day) }
+    expect trio.shown().json_at("agreement") == `{"id":1,"state":"broken","sales":[]}`
+  })
+}
+
 // ## Every route
 
 fn set_up_customer(name: Str) -> Customer {
@@ -832,6 +891,7 @@ fn set_up_customer(name: Str) -> Customer {
   _ = trio.bo.shown()
   _ = staff().delete("/households/{trio.bo.id}/guest-stay")
   _ = trio.cy.buys_on(1)
+  _ = trio.propose(march(1))
   Customer {
     people: [trio.bo.member.client, trio.ann.member.client, trio.cy.member.client],
     staff: [staff()],
@@ -998,6 +1058,7 @@ test "no route tells the household in the middle of a chain which secrets the ot
     _ = client.post("{hidden}/closing", `{"on":"2027-03-01"}`)
     _ = client.delete("{hidden}/closing")
     _ = client.delete("{hidden}/buyer")
+    _ = client.post("/chains/1/agreement", `{"not_before":"2027-03-01"}`)
     _ = five[2].says(`{"available_dates":[]}`)
     _ = five[2].says(`{"is_ready":false}`)
   })

@@ -2,6 +2,7 @@
 // the chain may see this, so it has no names or prices.
 import json { Json }
 import time { Date }
+import ./agreement { Agreement, State }
 import ./blame
 import ./chain { Chain }
 import ./schedule { Allowance, Closing, Day }
@@ -32,12 +33,19 @@ pub Link is Json { writes_null = true }
 
 pub data HoldUp { sale_id: Int, reason: Reason }
 
+pub data AgreedDay { id: Int, on: Date, accepted: Bool }
+
+// How an agreement stands.
+pub data Standing { id: Int, state: State, sales: List<AgreedDay> }
+pub Standing is Json
+
 pub data Outlook {
   status: Status,
   move_in_on: Date?,
   shared_date: Date?,  // The first day on which all of the open sales could close together.
   hold_up: HoldUp?,
   links: List<Link>,
+  agreement: Standing? = none,
 }
 
 table reason_for(progress: Progress) -> Reason? {
@@ -128,6 +136,7 @@ pub spec fn Outlook.shows_no_dates(self) -> Bool {
   @move_in_on is none and every link in @links { link.earliest_on is none }
 }
 
+// How the chain stands if it has no agreement.
 pub fn of(chain: Chain, today: Day) -> Outlook {
   // Every sale is shown, in order.
   claim result.links.size == chain.closed.size + chain.open.size
@@ -204,4 +213,25 @@ pub fn of(chain: Chain, today: Day) -> Outlook {
     hold_up,
     links: closed + open,
   }
+}
+
+// ## With an agreement
+
+pub fn standing_of(agreement: Agreement, chain: Chain, today: Day) -> Standing {
+  state = agreement.state(chain, today)
+  if state is :broken { return Standing { id: agreement.id, state, sales: [] } }
+  sales = agreement.sales.map(sale => AgreedDay {
+    id: sale.id,
+    on: Date.from_day_number(sale.on),
+    accepted: sale.is_accepted,
+  })
+
+  Standing { id: agreement.id, state, sales }
+}
+
+pub fn with_agreement(chain: Chain, latest: Agreement?, today: Day) -> Outlook {
+  var seen = of(chain, today)
+  agreement = latest else return seen
+  seen.agreement = standing_of(agreement, chain, today)
+  seen
 }

@@ -2,7 +2,8 @@
 import error
 import server/db { Tx }
 import server/http { Staff }
-import ./access { SaleFacts }
+import ./access { AgreedFacts, SaleFacts }
+import ./agreement { AgreedSale, Agreement }
 import ./calendar
 import ./chain { Chain }
 import ./loading
@@ -23,6 +24,21 @@ pub fn load_with_sale(edit tx: Tx, sale_id: Int) -> Chain {
   chain_id =
     error.found(tx.one<Int>("select chain_id from {access.sale_facts()} where id = {sale_id}"))
   load(edit tx, chain_id)
+}
+
+pub fn agreement_of(edit tx: Tx, chain_id: Int) -> Agreement? {
+  id = try tx.one<Int>("select id from {access.agreements()} where chain_id = {chain_id}")
+  rows = tx.all<AgreedFacts>(
+    "select * from {access.agreed_sales()} where chain_id = {chain_id} order by sale_id desc"
+  )
+  sales = rows.map(row => AgreedSale {
+    id: row.sale_id,
+    buyer_id: row.buyer_id,
+    on: row.closes_on.day_number(),
+    is_accepted: row.is_accepted,
+  })
+
+  Agreement { id, sales }
 }
 
 pub fn chain_id_of(staff: Staff<Text>, edit tx: Tx, household_id: Int) -> Int {

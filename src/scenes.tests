@@ -2,7 +2,7 @@
 // and clock.
 import json
 import keys { FakeKeys }
-import server/scenarios { Reply, TestClient, as_user }
+import server/scenarios { Reply, TestClient, as_user, move_clock }
 
 const admin_token: Str = "the admin's token for tests"
 
@@ -152,4 +152,46 @@ pub fn Party.is_released(self) -> Reply { staff().delete("/households/{@id}/gues
 
 pub fn stay_json(check_in: Int, check_out: Int) -> Text {
   json.object().put("check_in", march(check_in)).put("check_out", march(check_out)).finish()
+}
+
+// ## Agreements
+
+// Day 31 is 1 July, and so on.
+pub fn june(number: Int) -> Text {
+  if number > 30 { "2027-07-{(number - 30).zero_pad(2)}" } else { "2027-06-{number.zero_pad(2)}" }
+}
+
+pub const july = 30  // So `july + 20` is 20 July.
+
+pub fn Party.lists(self, days: [Int]) -> Reply {
+  @says(json.object().put("available_dates", days.map(on => june(on))).finish())
+}
+
+// It's 1 June, and everyone is ready on these days.
+pub fn add_trio_in_june(days: [Int]) -> Trio {
+  move_clock(24h * 92)
+  trio = add_trio()
+  for each_party in [trio.cy, trio.bo, trio.ann] {
+    expect each_party.says(`{"is_ready":true}`).status() == 200
+    expect each_party.lists(days).status() == 200
+  }
+
+  trio
+}
+
+pub fn Trio.propose(self, not_before: Str) -> Reply {
+  staff().post("/chains/{@id}/agreement", json.object().put("not_before", not_before).finish())
+}
+
+pub fn Trio.state(self) -> Text { @shown().text_at("agreement.state") }
+
+pub fn Party.closes_on(self, date: Str, has_happened: Bool = false) -> Reply {
+  closing = json.object().put("on", date).put("has_happened", has_happened)
+  staff().post("/sales/{@purchase_id}/closing", closing.finish())
+}
+
+// Returns the code of a 409.
+pub fn conflict_in(reply: Reply) -> Text {
+  expect reply.status() == 409
+  reply.text_at("code")
 }

@@ -5,6 +5,8 @@ import time
 pub type Day = time.DayNumber
 pub type Nights = Int where 0 <= it <= 365
 
+pub const first_day: Day = -719_528  // The start of the year 0. As of then, no day has passed.
+
 // The nights from `from` up to, but not including, `until`. A night goes by the day it begins on.
 pub data Span { from: Day, until: Day }
 

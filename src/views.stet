@@ -8,7 +8,7 @@ import server/db { Tx }
 import server/http { SignedIn, Staff }
 import ./access { Sales }
 import ./calendar
-import ./outlook { Link, Outlook, Reason, Status }
+import ./outlook { Link, Outlook, Reason, Standing, Status }
 import ./records
 
 // The private side of a sale. The village is the seller if there's no `seller_id`.
@@ -31,17 +31,19 @@ pub data ChainView {
   shared_date: Date?,
   hold_up: HoldUpView?,
   sales: List<SaleView>,
+  agreement: Standing?,
 }
 
 pub ChainView is Json { writes_null = true }
 
-// Whether the view has the outlook's status, dates, hold-up and links, just as they are.
+// Whether the view has the outlook's status, dates, hold-up, agreement and links, as they are.
 spec fn ChainView.repeats(self, seen: Outlook) -> Bool {
   @status == seen.status
     and @move_in_on == seen.move_in_on
     and @shared_date == seen.shared_date
     and @hold_up?.sale_id == seen.hold_up?.sale_id
     and @hold_up?.reason == seen.hold_up?.reason
+    and @agreement == seen.agreement
     and @sales.size == seen.links.size
     and every at, sale in @sales { sale.link.value == seen.links[at] }
 }
@@ -72,6 +74,7 @@ fn render(seen: Outlook, rows: [SaleRow]) -> ChainView {
       link: format.Flat(link),
       details: details_of(link.id, rows),
     }),
+    agreement: seen.agreement,
   }
 }
 
@@ -113,7 +116,8 @@ pub proof fn other_sales_are_hidden(
 }
 
 fn fetch(edit tx: Tx, chain_id: Int, readable: sql.Rows<Sales>) -> (Outlook, List<SaleRow>) {
-  seen = outlook.of(records.load(edit tx, chain_id), calendar.today())
+  chain = records.load(edit tx, chain_id)
+  seen = outlook.with_agreement(chain, records.agreement_of(edit tx, chain_id), calendar.today())
   (seen, tx.all<SaleRow>("select * from {readable} where chain_id = {chain_id}"))
 }
 

@@ -1,0 +1,53 @@
+// Closing dates that staff proposed, and who has accepted them. Like a Chain, an Agreement has no
+// names or prices.
+import ./chain { Chain }
+import ./schedule { Day, first_day }
+
+pub data AgreedSale { id: Int, buyer_id: Int, on: Day, is_accepted: Bool }
+
+// The sales are those that were open when it was proposed, in closing order. Breaking an agreement
+// deletes them, so nothing can bring it back.
+pub data Agreement { id: Int, sales: List<AgreedSale> }
+
+pub type State = proposed | broken
+
+// ## Proposing
+
+// Returns the sales of a new agreement, or none if no dates work or nothing is open.
+pub fn propose(chain: Chain, not_before: Day, today: Day) -> List<AgreedSale>? {
+  if chain.open.is_empty() { return none }
+  dates = try chain.plan(max(not_before, today))
+  List.filled_by(dates.size, at => AgreedSale {
+    id: chain.open[at].id,
+    buyer_id: chain.open[at].buyer?.id else panic("a sale with a date has a buyer"),
+    on: dates[at],
+    is_accepted: false,
+  })
+}
+
+// ## States
+
+// Returns its days for the chain's open sales. That's none unless it has just those sales, with the
+// same buyers, after any that closed on their days.
+fn Agreement.open_dates(self, chain: Chain) -> List<Day>? {
+  done = @sales.size - chain.open.size
+  if @sales.is_empty() or done < 0 or done > chain.closed.size { return none }
+  for at, sale in @sales[..done] {
+    closed = chain.closed[chain.closed.size - done + at]
+    if closed.id != sale.id or closed.on != sale.on { return none }
+  }
+
+  for at, open in chain.open {
+    sale = @sales[done + at]
+    if open.id != sale.id or open.buyer?.id != sale.buyer_id { return none }
+  }
+
+  @sales[done..].map(sale => sale.on)
+}
+
+pub fn Agreement.state(self, chain: Chain, today: Day) -> State {
+  dates = @open_dates(chain) else return :broken
+  if not chain.allows(dates, first_day) { return :broken }
+  is_late = dates.any(day => day < today)
+  if is_late or dates.size < @sales.size { :broken } else { :proposed }
+}

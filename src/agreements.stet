@@ -1,0 +1,45 @@
+// Staff propose a chain's closing dates.
+import error
+import json { Json }
+import time { Date }
+import server/db { Tx }
+import server/http { Created, Staff }
+import server/row
+import server/verbs { Verbs }
+import ./access { AgreedFacts }
+import ./agreement { Agreement }
+import ./calendar
+import ./outlook { Standing }
+import ./records
+
+pub fn add_routes(edit router: http.Router<Text>) {
+  router.change("POST /chains/:id/agreement", propose)
+}
+
+data Proposal is Json { not_before: Date }
+
+// A chain has one agreement, so this replaces any that it had.
+fn propose(staff: Staff<Text>, edit tx: Tx, id: Int, new: Proposal) -> Created<Standing> {
+  today = calendar.today()
+  chain = records.load(edit tx, id)
+  sales = agreement.propose(chain, new.not_before.day_number(), today)
+    else fail error.conflict(code: "no_dates")
+
+  records.change(edit tx, id, (same, permit) => {
+    agreements = access.writable_agreements(staff, permit)
+    same.execute("delete from {agreements} where chain_id = {id}")
+    agreement_id = row.required(
+      same.execute_one<Int>("insert into {agreements} (chain_id) values ({id}) returning id")
+    )
+    rows = sales.map(sale => AgreedFacts {
+      chain_id: id,
+      sale_id: sale.id,
+      buyer_id: sale.buyer_id,
+      closes_on: Date.from_day_number(sale.on),
+      is_accepted: sale.is_accepted,
+    })
+
+    _ = same.insert_all(access.writable_agreed_sales(staff, permit), rows)
+    Created(outlook.standing_of(Agreement { id: agreement_id, sales }, chain, today))
+  })
+}
