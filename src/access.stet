@@ -201,6 +201,15 @@ pub fn writable_agreed_sales(
   AgreedSales.rows().restrict_to("chain_id = {permit.chain_id} and not is_accepted")
 }
 
+// Any change to a chain can break its agreement, whoever makes it.
+pub fn break_agreement(edit tx: Tx, permit: Permit, id: Int) {
+  tx.execute("""
+    delete from {AgreedSales.rows()} where chain_id in (
+      select agreement.chain_id from {Agreements.rows()}
+      where agreement.id = {id} and agreement.chain_id = {permit.chain_id})
+    """)
+}
+
 pub fn writable_own_households(
   member: SignedIn<Text>,
   permit: Permit,

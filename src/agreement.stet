@@ -51,3 +51,11 @@ pub fn Agreement.state(self, chain: Chain, today: Day) -> State {
   is_late = dates.any(day => day < today)
   if is_late or dates.size < @sales.size { :broken } else { :proposed }
 }
+
+// ## Changes
+
+// Whether it still stands once its chain has changed. A later change could make its dates work
+// again, so the caller has to save that it doesn't.
+pub fn Agreement.outlasts(self, before: Chain, after: Chain, today: Day) -> Bool {
+  @state(before, today) is not :broken and @state(after, today) is not :broken
+}

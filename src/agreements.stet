@@ -14,6 +14,7 @@ import ./records
 
 pub fn add_routes(edit router: http.Router<Text>) {
   router.change("POST /chains/:id/agreement", propose)
+  router.change("DELETE /chains/:id/agreement", call_off)
 }
 
 data Proposal is Json { not_before: Date }
@@ -42,4 +43,15 @@ fn propose(staff: Staff<Text>, edit tx: Tx, id: Int, new: Proposal) -> Created<S
     _ = same.insert_all(access.writable_agreed_sales(staff, permit), rows)
     Created(outlook.standing_of(Agreement { id: agreement_id, sales }, chain, today))
   })
+}
+
+fn call_off(_: Staff<Text>, edit tx: Tx, id: Int) {
+  chain = records.load(edit tx, id)
+  latest = error.found(records.agreement_of(edit tx, id))
+  if latest.state(chain, calendar.today()) is :broken { fail error.not_found() }
+  records.change(
+    edit tx,
+    id,
+    (same, permit) => access.break_agreement(edit same, permit, latest.id),
+  )
 }

@@ -25,18 +25,20 @@ fn close(staff: Staff<Text>, edit tx: Tx, id: Int, new: NewClosing) {
     }
   }
 
-  var chain = records.load_with_sale(edit tx, id)
-  chain.close(
-    id,
-    new.on.day_number(),
-    calendar.today(),
-    new.has_happened,
-  ) catch CloseRefusal(refusal) {
+  today = calendar.today()
+  before = records.load_with_sale(edit tx, id)
+  var chain = copy before
+  chain.close(id, new.on.day_number(), today, new.has_happened) catch CloseRefusal(refusal) {
     fail error.conflict(code: "{refusal}")
   }
 
-  sales = access.writable_sales(staff, records.unchecked_permit(chain.id))
+  latest = records.agreement_of(edit tx, chain.id)
+  permit = records.unchecked_permit(chain.id)
+  sales = access.writable_sales(staff, permit)
   tx.must_change("update {sales} set closed_on = {new.on} where id = {id}")
+  if latest is some(agreement) and not agreement.outlasts(before, chain, today) {
+    access.break_agreement(edit tx, permit, agreement.id)
+  }
 }
 
 // Takes back a closing that was recorded by mistake. Only a chain's latest can be. It isn't
@@ -44,6 +46,10 @@ fn close(staff: Staff<Text>, edit tx: Tx, id: Int, new: NewClosing) {
 fn reopen(staff: Staff<Text>, edit tx: Tx, id: Int) {
   chain = records.load_with_sale(edit tx, id)
   if chain.closed.last()?.id != id { fail error.conflict(code: "not_latest_closing") }
-  sales = access.writable_sales(staff, records.unchecked_permit(chain.id))
+  permit = records.unchecked_permit(chain.id)
+  sales = access.writable_sales(staff, permit)
   tx.must_change("update {sales} set closed_on = null where id = {id}")
+  if records.agreement_of(edit tx, chain.id) is some(agreement) {
+    access.break_agreement(edit tx, permit, agreement.id)
+  }
 }

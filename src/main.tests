@@ -876,6 +876,76 @@ test "a proposal is broken once any sale closes, or its first day passes" {
   })
 }
 
+test "staff can call off an agreement, unless it's broken already" {
+  with_server(() => {
+    trio = add_trio_in_june([2, 20])
+    expect trio.call_off().status() == 404
+    expect trio.propose(june(1)).status() == 201
+    expect trio.ann.member.client.delete("/chains/{trio.id}/agreement").status() == 403
+    expect trio.call_off().status() == 204
+    expect trio.shown().json_at("agreement") == `{"id":1,"state":"broken","sales":[]}`
+    expect trio.call_off().status() == 404
+
+    expect trio.propose(june(1)).text_at("state") == "proposed"
+    move_clock(day * 2)
+    expect trio.call_off().status() == 404
+  })
+}
+
+test "a proposal stays broken when what broke it is undone" {
+  cause = each("terms", "unit", "sale", "buyer", "closing")
+  with_server(() => {
+    trio = add_trio_in_june([1, 20])
+    (path, purchase) = ("/chains/{trio.id}", "/sales/{trio.cy.purchase_id}")
+    expect trio.propose(june(1)).status() == 201
+    if cause == "terms" {
+      for days in [[20, 30], [1, 20]] { expect trio.cy.lists(days).status() == 200 }
+    } else if cause == "unit" {
+      expect staff().patch(path, `{"unit_ready_on":"2027-06-02"}`).status() == 204
+      expect staff().patch(path, `{"unit_ready_on":"2027-06-01"}`).status() == 204
+    } else if cause == "sale" {
+      added = staff().post("/households/{trio.cy.id}/sale", `{"home_to_sell":"Cy's flat"}`)
+      expect staff().delete("/sales/{added.int_at("sale_id")}").status() == 204
+    } else if cause == "buyer" {
+      expect staff().delete("{purchase}/buyer").status() == 204
+      di = scenes.party("Di", add_buyer(trio.cy.purchase_id, "Di", 1, false), trio.cy.purchase_id)
+      expect di.says(`{"is_ready":true,"available_dates":["2027-06-01"]}`).status() == 200
+    } else {
+      expect trio.cy.closes_on(june(1)).status() == 204
+      expect staff().delete("{purchase}/closing").status() == 204
+    }
+
+    expect trio.shown().text_at("move_in_on") == june(1) and trio.state() == "broken"
+  })
+}
+
+test "a proposal whose day has passed stays broken after a change, even if the day comes back" {
+  with_server(() => {
+    trio = add_trio_in_june([1, 20])
+    expect trio.propose(june(1)).status() == 201
+    move_clock(17h)  // It's now 02:00 UTC on the 2nd.
+    expect trio.cy.lists([1, 20, 30]).status() == 200
+    kill()
+    start(["TIME_ZONE=America/Chicago"])
+    expect trio.shown().text_at("move_in_on") == june(1) and trio.state() == "broken"
+  })
+}
+
+test "corrections leave an agreement alone, and it's deleted with its chain" {
+  with_server(() => {
+    trio = add_trio_in_june([20])
+    proposed = trio.propose(june(1))
+    corrected = `{"property":"2 Elm St","price_cents":5}`
+    expect staff().patch("/sales/{trio.bo.purchase_id}", corrected).status() == 204
+    expect staff().patch("/households/{trio.bo.id}", `{"name":"Beau"}`).status() == 204
+    expect trio.shown().json_at("agreement") == proposed.body
+
+    expect staff().delete("/chains/{trio.id}").status() == 204
+    expect test_db.rows("select id from agreement").is_empty()
+    expect test_db.rows("select sale_id from agreed_sale").is_empty()
+  })
+}
+
 // ## Every route
 
 fn set_up_customer(name: Str) -> Customer {
@@ -891,6 +961,8 @@ fn set_up_customer(name: Str) -> Customer {
   _ = trio.bo.shown()
   _ = staff().delete("/households/{trio.bo.id}/guest-stay")
   _ = trio.cy.buys_on(1)
+  _ = trio.propose(march(1))
+  _ = trio.call_off()
   _ = trio.propose(march(1))
   Customer {
     people: [trio.bo.member.client, trio.ann.member.client, trio.cy.member.client],

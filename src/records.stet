@@ -62,7 +62,8 @@ pub unique type Permit { pub readonly chain_id: Int }
 pub fn unchecked_permit(chain_id: Int) -> Permit { Permit { chain_id } }
 
 // Makes some writes to one chain, and fails the transaction if they take away the way home, or the
-// bed, of a household that has already sold. But a household may always stop being ready.
+// bed, of a household that has already sold. But a household may always stop being ready. It also
+// breaks the chain's agreement if that doesn't outlast them.
 pub fn change<R: Owned>(
   edit tx: Tx,
   chain_id: Int,
@@ -70,7 +71,16 @@ pub fn change<R: Owned>(
 ) -> R {
   today = calendar.today()
   before = load(edit tx, chain_id)
-  written = write(edit tx, Permit { chain_id })
-  if not before.may_become(find(edit tx, chain_id), today) { fail would_strand() }
+  latest = agreement_of(edit tx, chain_id)
+  permit = Permit { chain_id }
+  written = write(edit tx, permit)
+  after = find(edit tx, chain_id)
+  if not before.may_become(after, today) { fail would_strand() }
+  if latest is some(agreement) and after is some(chain) {
+    if not agreement.outlasts(before, chain, today) {
+      access.break_agreement(edit tx, permit, agreement.id)
+    }
+  }
+
   written
 }

@@ -183,6 +183,8 @@ pub fn Trio.propose(self, not_before: Str) -> Reply {
   staff().post("/chains/{@id}/agreement", json.object().put("not_before", not_before).finish())
 }
 
+pub fn Trio.call_off(self) -> Reply { staff().delete("/chains/{@id}/agreement") }
+
 pub fn Trio.state(self) -> Text { @shown().text_at("agreement.state") }
 
 pub fn Party.closes_on(self, date: Str, has_happened: Bool = false) -> Reply {
