@@ -201,6 +201,16 @@ pub fn writable_agreed_sales(
   AgreedSales.rows().restrict_to("chain_id = {permit.chain_id} and not is_accepted")
 }
 
+// The agreed purchases of the households that the member speaks for.
+pub fn writable_own_agreed_sales(
+  member: SignedIn<Text>,
+  permit: Permit,
+) -> sql.Writable<AgreedSales, sql.Everyone> {
+  AgreedSales.rows()
+    .where("buyer_id in (select speaker.household_id from {Speakers.readable(member.owner())})")
+    .restrict_to("chain_id = {permit.chain_id}")
+}
+
 // Any change to a chain can break its agreement, whoever makes it.
 pub fn break_agreement(edit tx: Tx, permit: Permit, id: Int) {
   tx.execute("""

@@ -9,7 +9,7 @@ pub data AgreedSale { id: Int, buyer_id: Int, on: Day, is_accepted: Bool }
 // deletes them, so nothing can bring it back.
 pub data Agreement { id: Int, sales: List<AgreedSale> }
 
-pub type State = proposed | broken
+pub type State = proposed | agreed | overdue | broken
 
 // ## Proposing
 
@@ -29,7 +29,7 @@ pub fn propose(chain: Chain, not_before: Day, today: Day) -> List<AgreedSale>? {
 
 // Returns its days for the chain's open sales. That's none unless it has just those sales, with the
 // same buyers, after any that closed on their days.
-fn Agreement.open_dates(self, chain: Chain) -> List<Day>? {
+pub fn Agreement.open_dates(self, chain: Chain) -> List<Day>? {
   done = @sales.size - chain.open.size
   if @sales.is_empty() or done < 0 or done > chain.closed.size { return none }
   for at, sale in @sales[..done] {
@@ -49,7 +49,32 @@ pub fn Agreement.state(self, chain: Chain, today: Day) -> State {
   dates = @open_dates(chain) else return :broken
   if not chain.allows(dates, first_day) { return :broken }
   is_late = dates.any(day => day < today)
+  if @sales.all(sale => sale.is_accepted) {
+    return if is_late { :overdue } else { :agreed }
+  }
+
   if is_late or dates.size < @sales.size { :broken } else { :proposed }
+}
+
+// ## Accepting
+
+pub type AcceptRefusal = not_current | already_closed
+
+// Says why one of the chain's households can't accept the agreement with this id.
+pub fn acceptance_refusal(
+  latest: Agreement?,
+  chain: Chain,
+  agreement_id: Int,
+  household_id: Int,
+  today: Day,
+) -> AcceptRefusal? {
+  agreement = latest else return :not_current
+  if agreement.id != agreement_id or agreement.state(chain, today) is :broken {
+    return :not_current
+  }
+
+  if chain.closed.any(sale => sale.buyer_id == household_id) { return :already_closed }
+  none
 }
 
 // ## Changes

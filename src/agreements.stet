@@ -1,9 +1,9 @@
-// Staff propose a chain's closing dates.
+// Staff propose a chain's closing dates, and each household accepts them.
 import error
 import json { Json }
 import time { Date }
 import server/db { Tx }
-import server/http { Created, Staff }
+import server/http { Created, SignedIn, Staff }
 import server/row
 import server/verbs { Verbs }
 import ./access { AgreedFacts }
@@ -15,6 +15,7 @@ import ./records
 pub fn add_routes(edit router: http.Router<Text>) {
   router.change("POST /chains/:id/agreement", propose)
   router.change("DELETE /chains/:id/agreement", call_off)
+  router.change("POST /households/:id/acceptance", accept)
 }
 
 data Proposal is Json { not_before: Date }
@@ -23,6 +24,10 @@ data Proposal is Json { not_before: Date }
 fn propose(staff: Staff<Text>, edit tx: Tx, id: Int, new: Proposal) -> Created<Standing> {
   today = calendar.today()
   chain = records.load(edit tx, id)
+  if records.agreement_of(edit tx, id) is some(last) and last.state(chain, today) is :agreed {
+    fail records.dates_agreed()
+  }
+
   sales = agreement.propose(chain, new.not_before.day_number(), today)
     else fail error.conflict(code: "no_dates")
 
@@ -54,4 +59,24 @@ fn call_off(_: Staff<Text>, edit tx: Tx, id: Int) {
     id,
     (same, permit) => access.break_agreement(edit same, permit, latest.id),
   )
+}
+
+data Acceptance is Json { agreement_id: Int }
+
+// Someone else's household gets 404, whatever was sent.
+fn accept(member: SignedIn<Text>, edit tx: Tx, id: Int, body: http.Later<Acceptance>) {
+  chain_id =
+    error.found(tx.one<Int>("select chain_id from {access.own_households(member)} where id = {id}"))
+  agreement_id = body.read().agreement_id
+  chain = records.load(edit tx, chain_id)
+  latest = records.agreement_of(edit tx, chain_id)
+  if agreement.acceptance_refusal(latest, chain, agreement_id, id, calendar.today())
+      is some(refusal) {
+    fail error.conflict(code: "{refusal}")
+  }
+
+  records.change(edit tx, chain_id, (same, permit) => {
+    own = access.writable_own_agreed_sales(member, permit)
+    same.must_change("update {own} set is_accepted = true where buyer_id = {id}")
+  })
 }

@@ -946,6 +946,127 @@ test "corrections leave an agreement alone, and it's deleted with its chain" {
   })
 }
 
+test "once everyone has accepted, the chain shows the agreed dates, though earlier ones work" {
+  with_server(() => {
+    trio = add_trio_in_june([2, 20, 30])
+    id = trio.propose(june(15)).int_at("id")
+    for party in [trio.ann, trio.bo, trio.ann] { expect party.accepts(id).status() == 204 }
+    var shown = trio.shown()
+    expect shown.text_at("agreement.state") == "proposed" and shown.text_at("move_in_on") == june(2)
+    for at in 0..3 {
+      expect shown.json_at("agreement.sales.{at}.accepted") == "{at > 0}"
+    }
+
+    for _ in 0..2 { expect trio.cy.accepts(id).status() == 204 }
+    shown = trio.shown()
+    expect shown.text_at("agreement.state") == "agreed" and shown.text_at("status") == "scheduled"
+    expect shown.text_at("move_in_on") == june(20) and shown.text_at("shared_date") == june(20)
+    expect shown.json_at("hold_up") == "null"
+    for at in 0..3 {
+      expect shown.text_at("sales.{at}.earliest_on") == june(20)
+      expect shown.int_at("sales.{at}.days_added") == 0
+    }
+
+    expect trio.ann.shown().json_at("chain.agreement") == shown.json_at("agreement")
+    expect trio.ann.shown().text_at("chain.move_in_on") == june(20)
+    for on in [15, july + 1] { expect conflict_in(trio.propose(june(on))) == "dates_agreed" }
+  })
+}
+
+test "bad news breaks an agreement for good" {
+  with_server(() => {
+    trio = add_trio_in_june([2, 20, 30])
+    id = trio.agree(june(15))
+    expect trio.ann.says(`{"is_ready":false}`).status() == 200
+    expect trio.state() == "broken" and trio.shown().text_at("status") == "blocked"
+
+    expect trio.ann.says(`{"is_ready":true}`).status() == 200
+    expect trio.state() == "broken" and trio.shown().text_at("status") == "scheduled"
+    expect trio.shown().text_at("move_in_on") == june(2)
+    expect conflict_in(trio.ann.accepts(id)) == "not_current" and trio.call_off().status() == 404
+  })
+}
+
+test "an acceptance is of one proposal, and only comes from the household" {
+  with_server(() => {
+    trio = add_trio_in_june([20, 30])
+    expect conflict_in(trio.ann.accepts(1)) == "not_current"
+    old_id = trio.propose(june(20)).int_at("id")
+    expect trio.ann.accepts(old_id).status() == 204
+    expect trio.cy.lists([30]).status() == 200 and trio.state() == "broken"
+
+    new = trio.propose(june(20))
+    expect new.int_at("id") != old_id and new.text_at("sales.0.on") == june(30)
+    expect conflict_in(trio.ann.accepts(old_id)) == "not_current"
+    path = "/households/{trio.ann.id}/acceptance"
+    body = json.object().put("agreement_id", new.int_at("id")).finish()
+    for other in [staff(), trio.bo.member.client] {
+      expect other.post(path, body).status() == 404 and other.post(path, `{}`).status() == 404
+    }
+
+    expect anonymous().post(path, body).status() == 401
+    expect trio.ann.member.client.post(path, `{}`).status() == 400
+    expect conflict_in(add_trio("b").ann.accepts(new.int_at("id"))) == "not_current"
+    expect trio.shown().json_at("agreement") == new.body and not new.contains(":true")
+
+    move_clock(day * 29)
+    expect trio.state() == "proposed"
+    move_clock(day)
+    expect trio.state() == "broken"
+    expect conflict_in(trio.ann.accepts(new.int_at("id"))) == "not_current"
+  })
+}
+
+test "an agreement leaves out a household that has bought, and breaks if that's taken back" {
+  with_server(() => {
+    trio = add_trio_in_june([1, 5, 12])
+    expect trio.bo.says(`{"max_nights":7,"own_nights":7}`).status() == 200
+    expect trio.cy.closes_on(june(1)).status() == 204
+    for party in [trio.bo, trio.ann] { expect party.lists([5, 12]).status() == 200 }
+    expect conflict_in(trio.propose(june(6))) == "no_dates"
+
+    proposed = trio.propose("2027-05-01")
+    id = proposed.int_at("id")
+    expect proposed.int_at("sales.size") == 2
+    for at in 0..2 { expect proposed.text_at("sales.{at}.on") == june(5) }
+    expect conflict_in(trio.cy.accepts(id)) == "already_closed"
+    for party in [trio.ann, trio.bo] { expect party.accepts(id).status() == 204 }
+    expect trio.state() == "agreed"
+
+    expect staff().delete("/sales/{trio.cy.purchase_id}/closing").status() == 204
+    expect trio.state() == "broken" and conflict_in(trio.cy.accepts(id)) == "not_current"
+  })
+}
+
+test "an agreement outlasts a closing on its day, but not taking that back" {
+  with_server(() => {
+    trio = add_trio_in_june([1])
+    id = trio.agree(june(1))
+    expect trio.cy.closes_on(june(1)).status() == 204 and trio.state() == "agreed"
+    expect trio.shown().int_at("agreement.sales.size") == 3
+    expect conflict_in(trio.cy.accepts(id)) == "already_closed"
+    expect trio.cy.says(`{"is_ready":false,"available_dates":[]}`).status() == 200
+    expect trio.state() == "agreed"
+
+    expect trio.bo.closes_on(june(1)).status() == 204 and trio.state() == "agreed"
+    expect staff().delete("/sales/{trio.bo.purchase_id}/closing").status() == 204
+    expect trio.state() == "broken"
+  })
+}
+
+test "an overdue agreement can be replaced, and everyone has to accept again" {
+  with_server(() => {
+    trio = add_trio_in_june([2, 20])
+    id = trio.agree(june(1))
+    move_clock(day * 2)
+    expect trio.state() == "overdue" and trio.ann.accepts(id).status() == 204
+    expect conflict_in(trio.propose(june(21))) == "no_dates" and trio.state() == "overdue"
+    new = trio.propose(june(1))
+    expect new.text_at("sales.0.on") == june(20) and not new.contains(":true")
+    expect trio.state() == "proposed"
+  })
+}
+
 // ## Every route
 
 fn set_up_customer(name: Str) -> Customer {
@@ -961,9 +1082,7 @@ fn set_up_customer(name: Str) -> Customer {
   _ = trio.bo.shown()
   _ = staff().delete("/households/{trio.bo.id}/guest-stay")
   _ = trio.cy.buys_on(1)
-  _ = trio.propose(march(1))
-  _ = trio.call_off()
-  _ = trio.propose(march(1))
+  _ = trio.bo.accepts(trio.propose(march(1)).int_at("id"))
   Customer {
     people: [trio.bo.member.client, trio.ann.member.client, trio.cy.member.client],
     staff: [staff()],
@@ -984,6 +1103,10 @@ fn set_up_customer(name: Str) -> Customer {
     never_changes: [
       ([trio.ann.member.client], "select * from household where id <> {trio.ann.id} order by id"),
       ([trio.ann.member.client], "select * from sale order by id"),
+      (
+        [trio.bo.member.client],
+        "select count(*) from agreed_sale where is_accepted and buyer_id = {trio.ann.id}",
+      ),
     ],
   }
 }

@@ -229,9 +229,27 @@ pub fn standing_of(agreement: Agreement, chain: Chain, today: Day) -> Standing {
   Standing { id: agreement.id, state, sales }
 }
 
+// Nobody is holding up dates that everyone chose.
+fn Outlook.show_agreed(edit self, chain: Chain, dates: [Day]) {
+  last = dates.last() else return
+  for at, day in dates {
+    edit link = @links[chain.closed.size + at]
+    link.earliest_on = Date.from_day_number(day)
+    link.days_added = 0
+  }
+
+  @move_in_on = Date.from_day_number(last)
+  @shared_date = if dates.all(day => day == last) { @move_in_on } else { none }
+  @hold_up = none
+}
+
 pub fn with_agreement(chain: Chain, latest: Agreement?, today: Day) -> Outlook {
   var seen = of(chain, today)
   agreement = latest else return seen
   seen.agreement = standing_of(agreement, chain, today)
+  if seen.agreement?.state == :agreed {
+    seen.show_agreed(chain, agreement.open_dates(chain) else panic("it isn't broken"))
+  }
+
   seen
 }

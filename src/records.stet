@@ -54,6 +54,13 @@ pub fn would_strand() -> error.Error {
   )
 }
 
+pub fn dates_agreed() -> error.Error {
+  error.conflict(
+    "The closing dates have been agreed, so staff would have to call that off first.",
+    code: "dates_agreed",
+  )
+}
+
 // Lets its holder write to one chain's rows, which access.stet only gives out in return for one. It
 // can't be copied, so one that's lent to a closure can't be kept.
 pub unique type Permit { pub readonly chain_id: Int }

@@ -183,6 +183,19 @@ pub fn Trio.propose(self, not_before: Str) -> Reply {
   staff().post("/chains/{@id}/agreement", json.object().put("not_before", not_before).finish())
 }
 
+pub fn Party.accepts(self, agreement_id: Int) -> Reply {
+  body = json.object().put("agreement_id", agreement_id).finish()
+  @member.client.post("/households/{@id}/acceptance", body)
+}
+
+// Proposes dates, has everyone accept them, and returns the agreement's id.
+pub fn Trio.agree(self, not_before: Str) -> Int {
+  id = @propose(not_before).int_at("id")
+  for each_party in [@ann, @bo, @cy] { expect each_party.accepts(id).status() == 204 }
+  expect @state() == "agreed"
+  id
+}
+
 pub fn Trio.call_off(self) -> Reply { staff().delete("/chains/{@id}/agreement") }
 
 pub fn Trio.state(self) -> Text { @shown().text_at("agreement.state") }
