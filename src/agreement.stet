@@ -56,6 +56,10 @@ pub fn Agreement.state(self, chain: Chain, today: Day) -> State {
   if is_late or dates.size < @sales.size { :broken } else { :proposed }
 }
 
+pub fn Agreement.is_holding(self, chain: Chain, today: Day) -> Bool {
+  @state(chain, today) is :agreed | :overdue
+}
+
 // ## Accepting
 
 pub type AcceptRefusal = not_current | already_closed
@@ -78,6 +82,26 @@ pub fn acceptance_refusal(
 }
 
 // ## Changes
+
+// Whether it holds its dates against a change to its chain, other than a closing. Bad news, or a
+// change in who sells and buys, is a fact. So that breaks it instead.
+pub fn Agreement.refuses_change(self, before: Chain, after: Chain, today: Day) -> Bool {
+  dates = @open_dates(after) else return false
+  @is_holding(before, today)
+    and not after.allows(dates, first_day)
+    and not before.only_loses_readiness_in(after)
+}
+
+// Whether it holds the chain's next sale to another day than `on`.
+pub fn Agreement.refuses_closing(
+  self,
+  chain: Chain,
+  on: Day,
+  has_happened: Bool,
+  today: Day,
+) -> Bool {
+  not has_happened and @state(chain, today) is :agreed and @open_dates(chain)?.first() != on
+}
 
 // Whether it still stands once its chain has changed. A later change could make its dates work
 // again, so the caller has to save that it doesn't.

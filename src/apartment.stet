@@ -105,12 +105,18 @@ fn view_of(offer: Offer) -> OfferView {
   }
 }
 
-fn unfinished_chains(staff: Staff<Text>, edit tx: Tx) -> List<Chain> {
+// Returns the unfinished chains whose dates aren't held.
+fn movable_chains(staff: Staff<Text>, edit tx: Tx, today: Day) -> List<Chain> {
   ids = tx.all<Int>(
     "select distinct chain_id from {access.sales(staff)} where closed_on is null order by chain_id"
   )
   var chains = List<Chain>()
-  for id in ids { chains.push(records.load(edit tx, id)) }
+  for id in ids {
+    chain = records.load(edit tx, id)
+    if records.agreement_of(edit tx, id) is some(it) and it.is_holding(chain, today) { continue }
+    chains.push(chain)
+  }
+
   chains
 }
 
@@ -118,7 +124,7 @@ fn list_offers(staff: Staff<Text>, request: http.Request) -> Offers {
   today = calendar.today()
   (chains, stays) = db.snapshot(
     tx => (
-      unfinished_chains(staff, edit tx),
+      movable_chains(staff, edit tx, today),
       tx.all<ListedStay>("select * from {stays_since(staff, today)}"),
     )
   )

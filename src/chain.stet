@@ -285,7 +285,7 @@ spec fn Chain.is_bad_news(self, after: Chain) -> Bool {
     }
 }
 
-fn Chain.only_loses_readiness_in(self, after: Chain) -> Bool {
+pub fn Chain.only_loses_readiness_in(self, after: Chain) -> Bool {
   claim result == @is_bad_news(after)
 
   var expected = copy self

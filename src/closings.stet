@@ -20,19 +20,23 @@ data NewClosing is Json { on: Date, has_happened: Bool = false }
 fn close(staff: Staff<Text>, edit tx: Tx, id: Int, new: NewClosing) {
   // Nothing is written until `Chain.close` has accepted this sale and date.
   claim before records.unchecked_permit(_) {
-    any Chain.close(_, sale_id, on, _, has_happened) returned _ {
-      sale_id == id and on == new.on.day_number() and has_happened == new.has_happened
+    any Chain.close(_, sale_id, day, _, has_happened) returned _ {
+      sale_id == id and day == new.on.day_number() and has_happened == new.has_happened
     }
   }
 
-  today = calendar.today()
+  (on, today) = (new.on.day_number(), calendar.today())
   before = records.load_with_sale(edit tx, id)
   var chain = copy before
-  chain.close(id, new.on.day_number(), today, new.has_happened) catch CloseRefusal(refusal) {
+  chain.close(id, on, today, new.has_happened) catch CloseRefusal(refusal) {
     fail error.conflict(code: "{refusal}")
   }
 
   latest = records.agreement_of(edit tx, chain.id)
+  if latest is some(agreement) and agreement.refuses_closing(before, on, new.has_happened, today) {
+    fail records.dates_agreed()
+  }
+
   permit = records.unchecked_permit(chain.id)
   sales = access.writable_sales(staff, permit)
   tx.must_change("update {sales} set closed_on = {new.on} where id = {id}")

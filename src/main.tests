@@ -8,8 +8,9 @@ import server/scenarios { Reply, anonymous, day, kill, move_clock, set_peer, sta
 import server/test_db
 import server/two_worlds
 import ./scenes {
-  Party, add_buyer, add_chain, add_line, add_member, add_trio, add_trio_in_june, add_trio_under_way,
-  add_trio_with_gap, add_trio_with_guest, conflict_in, july, june, march, staff, stay_json,
+  Party, add_buyer, add_chain, add_line, add_member, add_trio, add_trio_agreed_on_stay,
+  add_trio_with_june_gap, add_trio_in_june, add_trio_under_way, add_trio_with_gap,
+  add_trio_with_guest, conflict_in, july, june, march, staff, stay_json,
 }
 import ./village
 
@@ -1064,6 +1065,158 @@ test "an overdue agreement can be replaced, and everyone has to accept again" {
     new = trio.propose(june(1))
     expect new.text_at("sales.0.on") == june(20) and not new.contains(":true")
     expect trio.state() == "proposed"
+  })
+}
+
+// ## Holding agreed dates
+
+test "agreed dates are held against terms, the unit's date and closings, but not against facts" {
+  with_server(() => {
+    trio = add_trio_in_june([2, 20, 30])
+    _ = trio.agree(june(15))
+    (path, before) = ("/chains/{trio.id}", trio.shown().body)
+    for refused in [
+      trio.cy.lists([30]),
+      trio.cy.says(`{"is_ready":false,"max_nights":1}`),
+      staff().patch(path, `{"unit_ready_on":"2027-06-21"}`),
+    ] {
+      expect conflict_in(refused) == "dates_agreed"
+    }
+
+    expect trio.shown().body == before and trio.cy.lists([2, 20]).status() == 200
+    move_clock(day)
+    expect conflict_in(trio.cy.closes_on(june(2))) == "dates_agreed"
+    expect conflict_in(trio.cy.closes_on(june(1))) == "date_not_available"
+    expect conflict_in(trio.cy.closes_on(june(30))) == "date_in_future"
+    expect trio.cy.closes_on(june(2), has_happened: true).status() == 204
+    expect trio.state() == "broken" and trio.shown().text_at("status") == "scheduled"
+    expect trio.shown().text_at("move_in_on") == june(2)
+  })
+}
+
+test "a stay that agreed dates rely on is held, but may grow" {
+  with_server(() => {
+    trio = add_trio_agreed_on_stay()
+    shown = trio.shown()
+    for at, on in [10, 14, 14] { expect shown.text_at("agreement.sales.{at}.on") == june(on) }
+    expect shown.json_at("shared_date") == "null"
+    expect conflict_in(trio.bo.is_released()) == "dates_agreed"
+    expect conflict_in(trio.bo.is_lent_in_june(11, 14)) == "dates_agreed"
+    expect conflict_in(trio.bo.is_lent_in_june(11, 19)) == "more_nights_than_agreed"
+    expect conflict_in(trio.bo.says(`{"max_nights":3}`)) == "dates_agreed"
+    expect trio.bo.is_lent_in_june(10, 15).status() == 204 and trio.state() == "agreed"
+  })
+}
+
+test "an overdue agreement hides nothing, and is agreed again once its closings are recorded" {
+  with_server(() => {
+    trio = add_trio_agreed_on_stay()
+    expect trio.bo.is_lent_in_june(10, 15).status() == 204
+    move_clock(day * 11)
+    expect trio.state() == "overdue" and trio.shown().text_at("status") == "scheduled"
+    expect trio.shown().text_at("move_in_on") == june(july + 20)
+    expect conflict_in(trio.bo.is_released()) == "dates_agreed"
+    expect conflict_in(trio.cy.lists([july + 20])) == "dates_agreed"
+
+    expect trio.cy.closes_on(june(10)).status() == 204
+    expect trio.state() == "agreed" and trio.shown().text_at("move_in_on") == june(14)
+    expect trio.shown().text_at("shared_date") == june(14)
+    expect conflict_in(trio.bo.is_released()) == "would_strand"
+
+    move_clock(day * 3)
+    expect trio.state() == "overdue" and trio.shown().text_at("status") == "stranded"
+    expect trio.bo.shown().text_at("chain.status") == "stranded"
+    expect trio.bo.is_lent_in_june(15, 22).status() == 204  // He can still be given a bed.
+    for party in [trio.bo, trio.ann] { expect party.closes_on(june(14)).status() == 204 }
+    expect trio.state() == "agreed" and trio.shown().text_at("status") == "complete"
+    expect trio.shown().json_at("shared_date") == "null"
+    expect conflict_in(trio.propose(june(1))) == "dates_agreed"
+  })
+}
+
+test "an overdue sale may close on another day, which breaks the agreement" {
+  with_server(() => {
+    trio = add_trio_in_june([2, 3])
+    _ = trio.agree(june(1))
+    move_clock(day * 2)
+    expect trio.cy.closes_on(june(3)).status() == 204 and trio.state() == "broken"
+  })
+}
+
+test "a sale that's added, or a buyer who withdraws, breaks agreed dates and isn't refused" {
+  is_added = each(false, true)
+  with_server(() => {
+    trio = add_trio_in_june([20])
+    _ = trio.agree(june(1))
+    if is_added {
+      expect staff().post("/households/{trio.cy.id}/sale", `{"home_to_sell":"Flat"}`).status()
+        == 201
+    } else {
+      expect staff().delete("/sales/{trio.bo.purchase_id}/buyer").status() == 204
+    }
+
+    expect trio.state() == "broken" and trio.shown().text_at("hold_up.reason") == "no_buyer"
+  })
+}
+
+test "a chain gets no offers while its dates are held" {
+  with_server(() => {
+    trio = add_trio_with_june_gap()
+    proposed = trio.propose(june(1))
+    for at in 0..3 { expect proposed.text_at("sales.{at}.on") == june(july + 20) }
+    expect staff().get("/guest-apartment/offers").json_at("items.0.stay")
+      == `{"check_in":"2027-06-10","check_out":"2027-06-14"}`
+
+    _ = trio.agree(june(1))
+    expect staff().get("/guest-apartment/offers").int_at("items.size") == 0
+    expect trio.bo.is_lent_in_june(10, 14).status() == 204
+    expect trio.shown().text_at("move_in_on") == june(july + 20)
+    expect trio.call_off().status() == 204 and trio.shown().text_at("move_in_on") == june(14)
+  })
+}
+
+test "an overdue chain gets offers again once its agreement is called off" {
+  with_server(() => {
+    trio = add_trio_in_june([1, 10, 14])
+    expect trio.cy.lists([1, 10]).status() == 200 and trio.ann.lists([1, 14]).status() == 200
+    expect trio.bo.says(`{"max_nights":7}`).status() == 200
+    _ = trio.agree(june(1))
+    move_clock(day)
+    expect staff().get("/guest-apartment/offers").int_at("items.size") == 0
+    expect trio.call_off().status() == 204
+    expect staff().get("/guest-apartment/offers").int_at("items.size") == 1
+  })
+}
+
+test "acceptances that race are all kept" {
+  with_server(() => {
+    trio = add_trio_in_june([20])
+    (id, parties) = (trio.propose(june(1)).int_at("id"), [trio.ann, trio.bo, trio.cy])
+    expect tasks.map_index(3, i => parties[i].accepts(id).status()) == [204, 204, 204]
+    expect trio.state() == "agreed"
+  })
+}
+
+test "the last acceptance can't race a change of dates or a new proposal, and both win" {
+  (is_proposal, accepts_at) = (each(false, true), each(0, 1))
+  with_server(() => {
+    trio = add_trio_in_june([20, 30])
+    id = trio.propose(june(1)).int_at("id")
+    for party in [trio.ann, trio.bo] { expect party.accepts(id).status() == 204 }
+    replies = tasks.map_index(2, i => {
+      if i == accepts_at { return trio.cy.accepts(id) }
+      if is_proposal { trio.propose(june(30)) } else { trio.ann.lists([30]) }
+    })
+
+    (acceptance, other) = (replies[accepts_at], replies[1 - accepts_at])
+    if acceptance.status() == 204 {
+      expect conflict_in(other) == "dates_agreed" and trio.state() == "agreed"
+      expect trio.shown().text_at("move_in_on") == june(20)
+    } else {
+      expect conflict_in(acceptance) == "not_current"
+      expect (other.status(), trio.state())
+        == if is_proposal { (201, "proposed") } else { (200, "broken") }
+    }
   })
 }
 

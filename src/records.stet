@@ -69,8 +69,8 @@ pub unique type Permit { pub readonly chain_id: Int }
 pub fn unchecked_permit(chain_id: Int) -> Permit { Permit { chain_id } }
 
 // Makes some writes to one chain, and fails the transaction if they take away the way home, or the
-// bed, of a household that has already sold. But a household may always stop being ready. It also
-// breaks the chain's agreement if that doesn't outlast them.
+// bed, of a household that has already sold, or else spoil dates that are held. But a household may
+// always stop being ready. It breaks the chain's agreement if that doesn't outlast them.
 pub fn change<R: Owned>(
   edit tx: Tx,
   chain_id: Int,
@@ -84,6 +84,7 @@ pub fn change<R: Owned>(
   after = find(edit tx, chain_id)
   if not before.may_become(after, today) { fail would_strand() }
   if latest is some(agreement) and after is some(chain) {
+    if agreement.refuses_change(before, chain, today) { fail dates_agreed() }
     if not agreement.outlasts(before, chain, today) {
       access.break_agreement(edit tx, permit, agreement.id)
     }

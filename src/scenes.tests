@@ -210,3 +210,26 @@ pub fn conflict_in(reply: Reply) -> Text {
   expect reply.status() == 409
   reply.text_at("code")
 }
+
+// Cy can close on 10 June and Ann on the 14th, or else everyone has to wait for 20 July. Bo has
+// nowhere to stay in between.
+pub fn add_trio_with_june_gap() -> Trio {
+  trio = add_trio_in_june([10, 14, july + 20])
+  expect trio.cy.lists([10, july + 20]).status() == 200
+  expect trio.ann.lists([14, july + 20]).status() == 200
+  expect trio.bo.says(`{"max_nights":7}`).status() == 200
+  trio
+}
+
+pub fn Party.is_lent_in_june(self, check_in: Int, check_out: Int) -> Reply {
+  stay = json.object().put("check_in", june(check_in)).put("check_out", june(check_out))
+  staff().put("/households/{@id}/guest-stay", stay.finish())
+}
+
+// Everyone has agreed to 10 and 14 June, and Bo has the apartment in between.
+pub fn add_trio_agreed_on_stay() -> Trio {
+  trio = add_trio_with_june_gap()
+  expect trio.bo.is_lent_in_june(10, 14).status() == 204
+  _ = trio.agree(june(1))
+  trio
+}
