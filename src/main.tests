@@ -1315,6 +1315,11 @@ test "the server follows a plain model while stays are changed day after day" (s
   with_server(() => village.compare_with_model(seed, :on_stays))
 }
 
+test "the server follows a plain model while dates are proposed, held and broken" (seed: Int) {
+  set_time_limit(2m)
+  with_server(() => village.compare_with_model(seed, :on_deals))
+}
+
 // ## Hidden names and prices
 
 type Stage = blocked | scheduled | between_homes | stranded | complete

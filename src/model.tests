@@ -15,8 +15,11 @@ pub data Buyer {
 
 pub data Sale { id: Int, buyer: Buyer? = none, closed_on: Int? = none }
 
+// `days` has a day for each sale that was open, by its id. `accepted` has some of those ids.
+pub data Deal { id: Int, days: Map<Int, Int>, accepted: Set<Int> = Set(), is_broken: Bool = false }
+
 // Each sale pays for the next, and the last is the move in.
-pub data Line { id: Int, unit_ready_on: Int, sales: List<Sale> }
+pub data Line { id: Int, unit_ready_on: Int, sales: List<Sale>, deal: Deal? = none }
 
 fn Buyer.can_wait(self, sold: Int, bought: Int) -> Bool {
   var elsewhere = 0
@@ -53,6 +56,8 @@ pub fn Line.pass_night(edit self, night: Int) {
       buyer.spent_nights.push(night)
     }
   }
+
+  if @deal_state(night) == "proposed" and @deal?.days.values().min() == night { @break_deal() }
 }
 
 pub fn Line.closed_count(self) -> Int { @sales.count(sale => sale.closed_on is not none) }
@@ -95,6 +100,7 @@ pub fn Line.status(self, today: Int) -> Text {
 
 // Returns the ways that people are told about.
 pub fn Line.shown_ways(self, today: Int) -> List<List<Int>> {
+  if @deal_state(today) == "agreed" { return [@agreed_way()] }
   @ways(today, is_late: @is_stranded(today))
 }
 
@@ -102,4 +108,50 @@ pub fn Line.shared_day(self, today: Int) -> Int? {
   open_dates = @shown_ways(today).map(way => copy way[@closed_count()..])
   together = open_dates.filter(dates => dates.min() == dates.max())
   together.filter_map(dates => dates.first()).min()
+}
+
+// ## Agreements
+
+// The days on which the sales closed, or are to close under the chain's agreement.
+fn Line.agreed_way(self) -> List<Int> {
+  deal = @deal else panic("it has no agreement")
+  @sales.map(sale => sale.closed_on else deal.days[sale.id])
+}
+
+pub fn Line.deal_state(self, today: Int) -> Text? {
+  deal = try @deal
+  if deal.is_broken { return "broken" }
+  if deal.accepted.size < deal.days.size { return "proposed" }
+  is_late = @sales.any(sale => sale.closed_on is none and deal.days[sale.id] < today)
+  if is_late { "overdue" } else { "agreed" }
+}
+
+pub fn Line.is_held(self, today: Int) -> Bool {
+  @deal_state(today) == "agreed" or @deal_state(today) == "overdue"
+}
+
+pub fn Line.break_deal(edit self) {
+  if edit @deal is some(deal) { deal.is_broken = true }
+}
+
+// What a request is, as far as an agreement cares. A choice is of terms, a stay or the unit's date.
+pub type Change = choice | bad_news | reshaping | closing(Int, Bool) | about_deal
+
+// Returns the chain after a change that would be accepted with no agreement, or none if its
+// agreement refuses it.
+pub fn Line.under_deal(self, change: Change, take after: Line, today: Int) -> Line? {
+  state = @deal_state(today) else return after
+  if state == "broken" { return after }
+  is_kept = match change {
+    :about_deal => true
+    :reshaping => false
+    :choice | :bad_news => after.ways(1).has(@agreed_way())
+    :closing(on, _) => state != "proposed" and on == @agreed_way()[@closed_count()]
+  }
+
+  if is_kept { return after }
+  if change is :choice and @is_held(today) { return none }
+  if change is :closing(_, false) and state == "agreed" { return none }
+  after.break_deal()
+  after
 }

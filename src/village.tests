@@ -2,14 +2,15 @@
 import json
 import random
 import server/scenarios { Reply, day, move_clock }
-import ./model { Buyer, Line, Sale, last_day }
-import ./scenes { Member, add_buyer, add_chain, add_member, march, staff }
+import ./model { Buyer, Change, Deal, Line, Sale, last_day }
+import ./scenes { Member, add_buyer, add_chain, add_member, conflict_in, march, staff }
 
 // One agent speaks for everyone. There are two chains, so that they compete for the apartment.
 type Village { rng: random.Rng, agent: Member, today: Int = 1, lines: List<Line> = [] }
 
-// A request's reply, whether the rules allow it, and the chain as it would then be.
-data Attempt { reply: Reply, is_allowed: Bool, after: Line }
+// A request's reply, whether the rules allow it, and the chain as it would then be. Those leave out
+// what an agreement does about the change.
+data Attempt { reply: Reply, is_allowed: Bool, after: Line, change: Change }
 
 fn Village.add_household(edit self, added: Reply) -> Buyer {
   id = added.int_at("household_id")
@@ -52,7 +53,8 @@ fn Village.set_terms(edit self, line: Line, at: Int) -> Attempt? {
   reply = @agent.client.patch("/households/{buyer.id}/terms", terms.finish())
   after.sales[at].buyer = buyer
   is_bad_news = buyer == Buyer { ..copy was, is_ready: false }
-  Attempt { reply, is_allowed: is_bad_news or not @strands(line, after), after }
+  change: Change = if is_bad_news { :bad_news } else { :choice }
+  Attempt { reply, is_allowed: is_bad_news or not @strands(line, after), after, change }
 }
 
 fn Village.flip_readiness(self, line: Line, at: Int) -> Attempt? {
@@ -61,14 +63,19 @@ fn Village.flip_readiness(self, line: Line, at: Int) -> Attempt? {
   terms = json.object().put("is_ready", buyer.is_ready)
   reply = @agent.client.patch("/households/{buyer.id}/terms", terms.finish())
   after.sales[at].buyer = buyer
-  Attempt { reply, is_allowed: true, after }
+  Attempt {
+    reply,
+    is_allowed: true,
+    after,
+    change: if buyer.is_ready { :choice } else { :bad_news },
+  }
 }
 
 fn Village.set_unit_date(edit self, line: Line) -> Attempt {
   after = Line { ..copy line, unit_ready_on: 1 + @rng.below(last_day) }
   body = json.object().put("unit_ready_on", march(after.unit_ready_on)).finish()
   reply = staff().patch("/chains/{line.id}", body)
-  Attempt { reply, is_allowed: not @strands(line, after), after }
+  Attempt { reply, is_allowed: not @strands(line, after), after, change: :choice }
 }
 
 fn Village.find_buyer(edit self, line: Line, at: Int, has_home: Bool) -> Attempt {
@@ -79,7 +86,7 @@ fn Village.find_buyer(edit self, line: Line, at: Int, has_home: Bool) -> Attempt
     if has_home { after.sales.insert(at, Sale { id: reply.int_at("sale_id") }) }
   }
 
-  Attempt { reply, is_allowed: line.sales[at].buyer is none, after }
+  Attempt { reply, is_allowed: line.sales[at].buyer is none, after, change: :reshaping }
 }
 
 fn add_sale(line: Line, at: Int) -> Attempt? {
@@ -87,13 +94,18 @@ fn add_sale(line: Line, at: Int) -> Attempt? {
   buyer = try line.sales[at].buyer
   reply = staff().post("/households/{buyer.id}/sale", `{"home_to_sell":"A flat"}`)
   if reply.status() == 201 { after.sales.insert(at, Sale { id: reply.int_at("sale_id") }) }
-  Attempt { reply, is_allowed: at == 0 and line.closed_count() == 0, after }
+  Attempt { reply, is_allowed: at == 0 and line.closed_count() == 0, after, change: :reshaping }
 }
 
 fn remove_sale(line: Line, at: Int) -> Attempt {
   var after = line
   sale = after.sales.remove(at)
-  Attempt { reply: staff().delete("/sales/{sale.id}"), is_allowed: sale.buyer is none, after }
+  Attempt {
+    reply: staff().delete("/sales/{sale.id}"),
+    is_allowed: sale.buyer is none,
+    after,
+    change: :reshaping,
+  }
 }
 
 fn Village.may_leave(self, line: Line, at: Int) -> Bool {
@@ -110,13 +122,19 @@ fn Village.withdraw(self, line: Line, at: Int) -> Attempt {
     reply: staff().delete("/sales/{sale.id}/buyer"),
     is_allowed: is_open_purchase and @may_leave(line, at),
     after: Line { ..copy line, sales: [Sale { id: sale.id }] + copy line.sales[at + 1..] },
+    change: :reshaping,
   }
 }
 
 fn Village.replace_chain(edit self, line: Line) -> Attempt {
   reply = staff().delete("/chains/{line.id}")
   is_allowed = @may_leave(line, line.sales.size - 1)
-  Attempt { reply, is_allowed, after: if reply.status() == 204 { @start_chain() } else { line } }
+  Attempt {
+    reply,
+    is_allowed,
+    after: if reply.status() == 204 { @start_chain() } else { line },
+    change: :reshaping,
+  }
 }
 
 fn Village.close(self, line: Line, at: Int, on: Int, has_happened: Bool) -> Attempt {
@@ -131,6 +149,7 @@ fn Village.close(self, line: Line, at: Int, on: Int, has_happened: Bool) -> Atte
     is_allowed: is_possible
       and (has_happened or (line.suits(at, on) and not after.is_stranded(on))),
     after,
+    change: :closing(on, has_happened),
   }
 }
 
@@ -138,7 +157,7 @@ fn reopen(line: Line, at: Int) -> Attempt {
   var after = line
   after.sales[at].closed_on = none
   reply = staff().delete("/sales/{line.sales[at].id}/closing")
-  Attempt { reply, is_allowed: at + 1 == line.closed_count(), after }
+  Attempt { reply, is_allowed: at + 1 == line.closed_count(), after, change: :reshaping }
 }
 
 fn Village.lend(self, line: Line, at: Int, from: Int, until: Int) -> Attempt? {
@@ -156,7 +175,12 @@ fn Village.lend(self, line: Line, at: Int, from: Int, until: Int) -> Attempt? {
     and nights.all(night => not others.any(other => other.guest_nights.has(night)))
     and not @strands(line, after)
   body = json.object().put("check_in", march(from)).put("check_out", march(until)).finish()
-  Attempt { reply: staff().put("/households/{buyer.id}/guest-stay", body), is_allowed, after }
+  Attempt {
+    reply: staff().put("/households/{buyer.id}/guest-stay", body),
+    is_allowed,
+    after,
+    change: :choice,
+  }
 }
 
 fn Village.release(self, line: Line, at: Int) -> Attempt? {
@@ -164,7 +188,12 @@ fn Village.release(self, line: Line, at: Int) -> Attempt? {
   var after = line
   after.sales[at].buyer = Buyer { ..copy buyer, guest_nights: [] }
   is_allowed = not buyer.guest_nights.is_empty() and not @strands(line, after)
-  Attempt { reply: staff().delete("/households/{buyer.id}/guest-stay"), is_allowed, after }
+  Attempt {
+    reply: staff().delete("/households/{buyer.id}/guest-stay"),
+    is_allowed,
+    after,
+    change: :choice,
+  }
 }
 
 fn day_in(node: json.Node) -> Int? { node.opt_text()?.strip_prefix("2027-03-")?.to_int() }
@@ -174,6 +203,7 @@ fn Village.take_offer(self, line: Line) -> Attempt? {
   offers = json.parse(staff().get("/guest-apartment/offers").body)
   for offer in offers.at("items").items() {
     if offer.at("chain_id").int() != line.id { continue }
+    expect not line.is_held(@today)
     guest_id = offer.at("household_id").int()
     at = line.sales.find_where(sale => sale.buyer?.id == guest_id) else panic("no such guest")
     from = day_in(offer.at("stay").at("check_in")) else panic("no check-in")
@@ -188,6 +218,49 @@ fn Village.take_offer(self, line: Line) -> Attempt? {
   }
 
   none
+}
+
+fn Village.propose(self, line: Line, not_before: Int) -> Attempt {
+  body = json.object().put("not_before", march(not_before)).finish()
+  reply = staff().post("/chains/{line.id}/agreement", body)
+  ways = line.ways(max(not_before, @today))
+  var after = line, is_allowed = false
+  if line.deal_state(@today) == "agreed" {
+    expect conflict_in(reply) == "dates_agreed"
+  } else if ways.is_empty() or line.closed_count() == line.sales.size {
+    expect conflict_in(reply) == "no_dates"
+  } else {
+    var deal = Deal { id: reply.int_at("id"), days: Map() }
+    for at in line.closed_count()..line.sales.size { deal.days[line.sales[at].id] = ways[0][at] }
+    expect deal.id != line.deal?.id
+    after.deal = deal
+    is_allowed = true
+    expect_deal(json.parse(reply.body).root(), after, @today)
+  }
+
+  Attempt { reply, is_allowed, after, change: :about_deal }
+}
+
+fn Village.accept(self, line: Line, at: Int, is_stale: Bool) -> Attempt? {
+  (sale, buyer) = (line.sales[at], try line.sales[at].buyer)
+  var deal = try line.deal
+  body = json.object().put("agreement_id", if is_stale { deal.id - 1 } else { deal.id }).finish()
+  reply = @agent.client.post("/households/{buyer.id}/acceptance", body)
+  is_current = not is_stale and not deal.is_broken
+  is_allowed = is_current and sale.closed_on is none
+  if not is_allowed {
+    expect conflict_in(reply) == if is_current { "already_closed" } else { "not_current" }
+  }
+
+  deal.accepted.add(sale.id)
+  Attempt { reply, is_allowed, after: Line { ..copy line, deal }, change: :about_deal }
+}
+
+fn call_off(line: Line) -> Attempt {
+  var after = line
+  after.break_deal()
+  reply = staff().delete("/chains/{line.id}/agreement")
+  Attempt { reply, is_allowed: line.deal?.is_broken == false, after, change: :about_deal }
 }
 
 // Most steps are about the next sale to close, since few of the others would be allowed.
@@ -232,6 +305,35 @@ fn Village.attempt_on_stay(edit self, line: Line) -> Attempt? {
   }
 }
 
+// Leans toward getting dates agreed, and then takes steps of every kind.
+fn Village.attempt_on_deal(edit self, line: Line) -> Attempt? {
+  (state, next) = (line.deal_state(@today) else "broken", line.closed_count())
+  if @rng.below(6) > 0 {
+    if state == "broken" and line.status(@today) == "scheduled" {
+      return @propose(line, @today + @rng.below(3))
+    }
+
+    if state == "proposed" and line.deal is some(deal) {
+      waiting = line.sales[next..].find_where(sale => not deal.accepted.has(sale.id))
+      return @accept(line, next + (waiting else panic("someone has yet to")), is_stale: false)
+    }
+  }
+
+  match @rng.below(16) {
+    0 => @propose(line, 1 + @rng.below(last_day))
+    1 => @accept(line, @rng.below(line.sales.size), is_stale: @rng.below(3) == 0)
+    2 => call_off(line)
+    3..=4 if line.is_held(@today) and next < line.sales.size => @close(
+      line,
+      next,
+      try line.deal?.days.get(line.sales[next].id),
+      has_happened: @rng.below(4) == 0,
+    )
+    5..=7 => @set_terms(line, @rng.below(line.sales.size))
+    else => @attempt(line)
+  }
+}
+
 fn Village.start_chain(edit self) -> Line {
   added = add_chain("Ann")
   move_in = Sale { id: added.int_at("move_in_id"), buyer: @add_household(added) }
@@ -244,9 +346,28 @@ fn Village.start_chain(edit self) -> Line {
 
 // ## What's shown
 
+fn expect_deal(shown: json.Node, line: Line, today: Int) {
+  deal = line.deal else {
+    expect shown.json() == "null"
+    return
+  }
+
+  expect shown.at("id").int() == deal.id and shown.at("state").text() == line.deal_state(today)
+  ids: List<Int> = if deal.is_broken { [] } else { deal.days.keys() }
+  expect shown.at("sales").items().count() == ids.size
+  for at, id in ids {
+    sale = shown.at("sales").item(at)
+    expect sale.at("id").int() == id and day_in(sale.at("on")) == deal.days[id]
+    expect sale.at("accepted").bool() == deal.accepted.has(id)
+  }
+}
+
 // `viewer_id` is the household that it's shown to, or none for staff.
 fn expect_chain(shown: json.Node, line: Line, today: Int, viewer_id: Int?) {
   ways = line.shown_ways(today)
+  is_agreed = line.deal_state(today) == "agreed"
+  expect_deal(shown.at("agreement"), line, today)
+  if is_agreed { expect shown.at("hold_up").json() == "null" }
   expect shown.at("status").text() == line.status(today)
   expect day_in(shown.at("shared_date")) == line.shared_day(today)
   expect day_in(shown.at("move_in_on")) == ways.filter_map(way => way.last()).min()
@@ -257,6 +378,7 @@ fn expect_chain(shown: json.Node, line: Line, today: Int, viewer_id: Int?) {
     expect link.at("id").int() == sale.id
     expect day_in(link.at("closed_on")) == sale.closed_on
     expect day_in(link.at("earliest_on")) == earliest
+    if is_agreed and sale.closed_on is none { expect link.at("days_added").int() == 0 }
 
     (buyer_id, seller_id) = (sale.buyer?.id, line.sales.get(at + 1)?.buyer?.id)
     if viewer_id is none or viewer_id == buyer_id or viewer_id == seller_id {
@@ -278,7 +400,7 @@ fn Village.expect_shown(edit self, line: Line) {
   }
 }
 
-pub type Steps = of_every_kind | on_stays
+pub type Steps = of_every_kind | on_stays | on_deals
 
 pub fn compare_with_model(seed: Int, steps: Steps) {
   var village = Village { rng: random.new(seed), agent: add_member("agent") }
@@ -290,12 +412,21 @@ pub fn compare_with_model(seed: Int, steps: Steps) {
       tried = match steps {
         :of_every_kind => village.attempt(line)
         :on_stays => village.attempt_on_stay(line)
+        :on_deals => village.attempt_on_deal(line)
       }
 
       attempt = tried else continue
       expect attempt.reply.status() < 500
-      expect (attempt.reply.status() < 300) == attempt.is_allowed
-      if attempt.is_allowed { village.lines[which] = attempt.after }
+      if not attempt.is_allowed {
+        expect attempt.reply.status() >= 300
+        expect attempt.change is :about_deal or attempt.reply.text_at("code") != "dates_agreed"
+      } else if line.under_deal(attempt.change, attempt.after, today) is some(after) {
+        expect attempt.reply.status() < 300
+        village.lines[which] = after
+      } else {
+        expect conflict_in(attempt.reply) == "dates_agreed"
+      }
+
       village.expect_shown(copy village.lines[which])
     }
 
