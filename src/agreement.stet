@@ -1,6 +1,6 @@
 // Closing dates that staff proposed, and who has accepted them. Like a Chain, an Agreement has no
 // names or prices.
-import ./chain { Chain }
+import ./chain { Chain, OpenSale }
 import ./schedule { Day, first_day }
 
 pub data AgreedSale { id: Int, buyer_id: Int, on: Day, is_accepted: Bool }
@@ -11,10 +11,42 @@ pub data Agreement { id: Int, sales: List<AgreedSale> }
 
 pub type State = proposed | agreed | overdue | broken
 
+pub spec fn is_for(sale: AgreedSale, open: OpenSale) -> Bool {
+  sale.id == open.id and open.buyer is some(buyer) and buyer.id == sale.buyer_id
+}
+
+// Whether it ends with just the chain's open sales, and the same buyers. Those before them have to
+// be the chain's latest closings, each on its day.
+pub spec fn Agreement.matches(self, chain: Chain) -> Bool {
+  done = @sales.size - chain.open.size
+  @sales.size > 0
+    and 0 <= done <= chain.closed.size
+    and every at in 0..done {
+      closed = chain.closed[chain.closed.size - done + at]
+      closed.id == @sales[at].id and closed.on == @sales[at].on
+    }
+    and every at, open in chain.open { is_for(@sales[done + at], open) }
+}
+
+// Whether each household that has yet to buy has accepted its purchase, on its day in `dates`.
+pub spec fn Agreement.is_accepted_for(self, chain: Chain, dates: [Day]) -> Bool {
+  dates.size == chain.open.size and every at, open in chain.open {
+    any sale in @sales {
+      is_for(sale, open) and sale.on == dates[at] and sale.is_accepted
+    }
+  }
+}
+
 // ## Proposing
 
 // Returns the sales of a new agreement, or none if no dates work or nothing is open.
 pub fn propose(chain: Chain, not_before: Day, today: Day) -> List<AgreedSale>? {
+  claim (result is not none) == (chain.open.size > 0 and chain.can_finish(max(not_before, today)))
+  claim if result is some(sales) {
+    chain.is_plan(sales.map(sale => sale.on), max(not_before, today))
+      and every at, sale in sales { is_for(sale, chain.open[at]) and not sale.is_accepted }
+  }
+
   if chain.open.is_empty() { return none }
   dates = try chain.plan(max(not_before, today))
   List.filled_by(dates.size, at => AgreedSale {
@@ -27,9 +59,14 @@ pub fn propose(chain: Chain, not_before: Day, today: Day) -> List<AgreedSale>? {
 
 // ## States
 
-// Returns its days for the chain's open sales. That's none unless it has just those sales, with the
-// same buyers, after any that closed on their days.
+// Returns its days for the chain's open sales, or none if it doesn't match the chain.
 pub fn Agreement.open_dates(self, chain: Chain) -> List<Day>? {
+  claim (result is not none) == @matches(chain)
+  claim if result is some(dates) {
+    dates.size == chain.open.size
+      and every at, day in dates { day == @sales[@sales.size - dates.size + at].on }
+  }
+
   done = @sales.size - chain.open.size
   if @sales.is_empty() or done < 0 or done > chain.closed.size { return none }
   for at, sale in @sales[..done] {
@@ -46,6 +83,25 @@ pub fn Agreement.open_dates(self, chain: Chain) -> List<Day>? {
 }
 
 pub fn Agreement.state(self, chain: Chain, today: Day) -> State {
+  // Nobody is told to rely on dates that don't work, or that someone hasn't accepted.
+  claim if result is :agreed {
+    @open_dates(chain) is some(dates)
+      and chain.works_on(dates, today)
+      and @is_accepted_for(chain, dates)
+  }
+
+  claim if @open_dates(chain) is some(dates) and chain.works_on(dates, first_day) {
+    if every sale in @sales { sale.is_accepted } {
+      if chain.works_on(dates, today) { result is :agreed } else { result is :overdue }
+    } else if chain.works_on(dates, today) and @sales.size == chain.open.size {
+      result is :proposed
+    } else {
+      result is :broken
+    }
+  } else {
+    result is :broken
+  }
+
   dates = @open_dates(chain) else return :broken
   if not chain.allows(dates, first_day) { return :broken }
   is_late = dates.any(day => day < today)
@@ -83,9 +139,31 @@ pub fn acceptance_refusal(
 
 // ## Changes
 
+// Whether only terms, stays and the unit's date differ.
+pub spec fn has_same_sales(before: Chain, after: Chain) -> Bool {
+  after.closed == before.closed
+    and after.open.size == before.open.size
+    and every at, sale in before.open {
+      after.open[at].id == sale.id and after.open[at].buyer?.id == sale.buyer?.id
+    }
+}
+
 // Whether it holds its dates against a change to its chain, other than a closing. Bad news, or a
 // change in who sells and buys, is a fact. So that breaks it instead.
 pub fn Agreement.refuses_change(self, before: Chain, after: Chain, today: Day) -> Bool {
+  // If it's let through, and isn't such a fact, the agreement stands just as it did.
+  claim if not result and @is_holding(before, today) and has_same_sales(before, after) {
+    before.is_bad_news(after) or @state(after, today) == @state(before, today)
+  }
+
+  // It's only refused to keep dates that are held, and would be lost.
+  claim if result {
+    @is_holding(before, today)
+      and @matches(after)
+      and @state(after, today) is :broken
+      and not before.is_bad_news(after)
+  }
+
   dates = @open_dates(after) else return false
   @is_holding(before, today)
     and not after.allows(dates, first_day)
@@ -100,6 +178,14 @@ pub fn Agreement.refuses_closing(
   has_happened: Bool,
   today: Day,
 ) -> Bool {
+  claim if chain.open.first() is some(next)
+      and @state(chain, today) is :agreed
+      and not has_happened {
+    any sale in @sales { is_for(sale, next) and result == (sale.on != on) }
+  }
+
+  claim if has_happened or @state(chain, today) is not :agreed { not result }
+
   not has_happened and @state(chain, today) is :agreed and @open_dates(chain)?.first() != on
 }
 

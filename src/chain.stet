@@ -272,7 +272,7 @@ pub fn Chain.may_withdraw(self, at: Size, today: Day) -> Bool {
 // ## Every change
 
 // Whether all that's different in `after` is that some households are no longer ready.
-spec fn Chain.is_bad_news(self, after: Chain) -> Bool {
+pub spec fn Chain.is_bad_news(self, after: Chain) -> Bool {
   after.id == @id
     and after.unit_ready_on == @unit_ready_on
     and after.closed == @closed

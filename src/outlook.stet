@@ -218,6 +218,13 @@ pub fn of(chain: Chain, today: Day) -> Outlook {
 // ## With an agreement
 
 pub fn standing_of(agreement: Agreement, chain: Chain, today: Day) -> Standing {
+  claim result.id == agreement.id and result.state == agreement.state(chain, today)
+  claim result.sales.size == if result.state is :broken { 0 } else { agreement.sales.size }
+  claim every at, shown in result.sales {
+    sale = agreement.sales[at]
+    shown.id == sale.id and shown.on.day_number() == sale.on and shown.accepted == sale.is_accepted
+  }
+
   state = agreement.state(chain, today)
   if state is :broken { return Standing { id: agreement.id, state, sales: [] } }
   sales = agreement.sales.map(sale => AgreedDay {
@@ -244,6 +251,31 @@ fn Outlook.show_agreed(edit self, chain: Chain, dates: [Day]) {
 }
 
 pub fn with_agreement(chain: Chain, latest: Agreement?, today: Day) -> Outlook {
+  // No agreement hides that a household is stranded, or changes the chain's status at all.
+  claim (result.status is :stranded) == chain.is_stranded(today)
+  claim result.status == of(chain, today).status
+
+  claim result.agreement?.state == latest.map(it => it.state(chain, today))
+  claim if result.agreement?.state != :agreed {
+    result == Outlook { ..of(chain, today), agreement: result.agreement }
+  }
+
+  // The dates that are shown as agreed work, and are the ones that everyone accepted.
+  claim if result.agreement?.state == :agreed {
+    latest is some(agreement)
+      and agreement.open_dates(chain) is some(dates)
+      and result.shows(chain, dates)
+      and chain.works_on(dates, today)
+      and agreement.is_accepted_for(chain, dates)
+      and result.status is :scheduled | :complete
+      and result.hold_up is none
+      and every link in result.links[chain.closed.size..] { link.days_added == 0 }
+      and every date: Date {
+        (result.shared_date == date)
+          == (dates.size > 0 and every day in dates { day == date.day_number() })
+      }
+  }
+
   var seen = of(chain, today)
   agreement = latest else return seen
   seen.agreement = standing_of(agreement, chain, today)
