@@ -1392,6 +1392,30 @@ test "at no stage does a reply or a refusal to any household depend on other lin
   })
 }
 
+test "no reply or refusal about an agreement depends on other links' secrets" {
+  state = each("proposed", "agreed", "overdue")
+  with_server(() => {
+    five = add_five(:scheduled)
+    id = staff().post("/chains/1/agreement", `{"not_before":"2027-03-01"}`).int_at("id")
+    if state != "proposed" {
+      for party in five { expect party.accepts(id).status() == 204 }
+    }
+
+    if state == "overdue" { move_clock(day) }
+    for at, viewer in five {
+      var worlds = List<List<(Int, Text)>>()
+      for name in ["Abel", "Zachariah"] {
+        expect change_secrets(five, at, name, name.size).text_at("agreement.state") == state
+        var replies: List<Reply> = [viewer.shown(), viewer.accepts(id + 1)]
+        if state != "proposed" { replies += [viewer.accepts(id), viewer.lists([])] }
+        worlds.push(replies.map(reply => (reply.status(), reply.body)))
+      }
+
+      expect worlds[0] == worlds[1]
+    }
+  })
+}
+
 // This finds each route by itself, so it covers those that are added later.
 test "no route tells the household in the middle of a chain which secrets the others have" {
   set_time_limit(5m)

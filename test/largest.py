@@ -1,5 +1,6 @@
 #!/usr/bin/env python3
 """Runs the built server on a full page of the longest chains, with the most dates."""
+import concurrent.futures
 import datetime
 import http.client
 import json
@@ -16,10 +17,15 @@ def day(number):
     return str(START + datetime.timedelta(days=number))
 
 
-def call(method, path, body=None, token=TOKEN, expect=(200, 201, 204)):
+def connect():
+    return http.client.HTTPConnection("127.0.0.1", int(os.environ["PORT"]), timeout=60)
+
+
+def call(method, path, body=None, token=TOKEN, expect=(200, 201, 204), over=None):
+    over = over or connection
     headers = {"authorization": f"Bearer {token}", "content-type": "application/json"}
-    connection.request(method, path, None if body is None else json.dumps(body), headers)
-    reply = connection.getresponse()
+    over.request(method, path, None if body is None else json.dumps(body), headers)
+    reply = over.getresponse()
     text = reply.read()
     assert reply.status in expect, (method, path, reply.status, text)
     return json.loads(text) if text else None
@@ -69,6 +75,42 @@ def add_chain(agent_id, agent_token):
         terms = {"is_ready": True, "available_dates": [day(n) for n in days], "max_nights": 365}
         call("PATCH", f"/households/{household}/terms", terms, agent_token)
     return households
+
+
+def propose(chain_id, households, agent_token):
+    """Proposes the last day that everyone lists, and returns a function that accepts it."""
+    terms = {"available_dates": [day(n) for n in range(DATES)]}
+    for household in households[0], households[1], households[-2], households[-1]:
+        call("PATCH", f"/households/{household}/terms", terms, agent_token)
+    proposed = call("POST", f"/chains/{chain_id}/agreement", {"not_before": day(DATES - 1)})
+    assert [sale["on"] for sale in proposed["sales"]] == [day(DATES - 1)] * SALES, proposed
+
+    def accept(household):
+        own, body = connect(), {"agreement_id": proposed["id"]}
+        call("POST", f"/households/{household}/acceptance", body, agent_token, over=own)
+        own.close()
+
+    return accept
+
+
+def check_agreements(chain_ids, chains, agent_token):
+    # In the first chain, everyone accepts at once.
+    for number, (chain_id, households) in enumerate(zip(chain_ids, chains)):
+        accept = propose(chain_id, households, agent_token)
+        with concurrent.futures.ThreadPoolExecutor(SALES if number == 0 else 1) as pool:
+            list(pool.map(accept, households))
+
+    for chain in timed("/chains")["items"][-len(chains):]:
+        assert chain["agreement"]["state"] == "agreed", chain["agreement"]
+        assert chain["move_in_on"] == day(DATES - 1) and chain["hold_up"] is None
+    assert timed("/guest-apartment/offers")["items"] == []
+
+    path = f"/households/{chains[0][0]}/terms"
+    sooner = {"available_dates": [day(n) for n in range(DATES - 1)]}
+    assert call("PATCH", path, sooner, agent_token, expect=[409])["code"] == "dates_agreed"
+    call("DELETE", f"/chains/{chain_ids[0]}/agreement")
+    call("PATCH", path, sooner, agent_token)
+    assert timed(f"/chains/{chain_ids[0]}")["move_in_on"] == day(0)
 
 
 def check():
@@ -121,8 +163,10 @@ def check():
         call("POST", closing, happened)
     assert timed(path)["status"] == "complete"
 
+    check_agreements([chain["id"] for chain in page[1:]], chains[1:], agent_token)
 
-connection = http.client.HTTPConnection("127.0.0.1", int(os.environ["PORT"]), timeout=60)
+
+connection = connect()
 with open("server.log", "w") as log:
     server = subprocess.Popen(
         [os.environ["PROGRAM"]], env={**os.environ, "ADMIN_TOKEN": TOKEN}, stdout=log, stderr=log)
