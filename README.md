@@ -1,6 +1,6 @@
 # Moving Day Chains
 
-An HTTP service on Postgres that follows the home sales behind each move into a retirement village. Staff record the sales. Each household, or its agent, says whether it's ready, on which days it can close, and how many nights it would spend without a home. The service finds the earliest closing dates that work, names the sale that's causing the wait, and shows where lending the guest apartment would free the most moves.
+An HTTP service on Postgres that follows the home sales behind each move into a retirement village. Staff record the sales. Each household, or its agent, says whether it's ready, on which days it can close, and how many nights it would spend without a home. The service finds the earliest closing dates that work, names the sale that's causing the wait, and shows where lending the guest apartment would free the most moves. Staff can then propose dates, and once every household has accepted them, the service holds them.
 
 ## Running it
     stet build
@@ -38,6 +38,10 @@ staff GET /chains/1                 # Everyone closes on 20 July, and the sale o
 staff GET /guest-apartment/offers   # Four nights for Bo would free three moves, and save Ann 42 days.
 staff PUT /households/2/guest-stay '{"check_in":"2035-06-04","check_out":"2035-06-08"}'
 call "$AGENT" GET /households/1     # Ann moves in on 8 June. She sees no details of Bo's sale.
+
+staff POST /chains/1/agreement '{"not_before":"2035-06-01"}'
+for id in 1 2 3; do call "$AGENT" POST /households/$id/acceptance '{"agreement_id":1}'; done
+staff DELETE /households/2/guest-stay   # This gets dates_agreed, since the agreed dates need that stay.
 ```
 
 ## Routes
@@ -48,6 +52,7 @@ Every caller sends a bearer token. `ADMIN_TOKEN` is the first staff account's. A
 | `GET /households` | The households that the caller speaks for |
 | `GET /households/:id` | Its terms, its guest stay and its chain. Only its own sale and purchase have `details` |
 | `PATCH /households/:id/terms` | Any of `is_ready`, `available_dates`, `max_nights` (without a home, in all) and `own_nights` (how many of those it can arrange without the guest apartment) |
+| `POST /households/:id/acceptance` | Accepts the dates of the agreement with that `agreement_id` |
 
 | For staff | |
 |-|-|
@@ -58,8 +63,9 @@ Every caller sends a bearer token. `ADMIN_TOKEN` is the first staff account's. A
 | `GET /chains`, `GET /chains/:id` | Chains, with all of their households and details |
 | `POST /sales/:id/buyer` | `name`, `price_cents` and `home_to_sell`, which is null if there's none |
 | `DELETE /sales/:id/buyer` | The purchase fell through |
+| `POST`, `DELETE /chains/:id/agreement` | Proposes the earliest dates from `not_before` on, or calls the agreement off |
 | `POST`, `DELETE /sales/:id/closing` | Records that it closed `on` a date, or takes that back. With `has_happened`, it's recorded whatever the households' terms and the plan say |
-| `GET /guest-apartment/offers` | Each household's best loan, with those that free the most moves first |
+| `GET /guest-apartment/offers` | Each household's best loan, with those that free the most moves first. A chain whose dates are held gets none |
 | `GET /guest-apartment/stays` | The stays that check out today or later |
 | `PUT`, `DELETE /households/:id/guest-stay` | Lends the apartment from `check_in` to `check_out`, or releases it |
 | `PATCH /chains/:id`, `/sales/:id`, `/households/:id` | Corrects `unit_ready_on`, `property` or `price_cents`, and `name` |
@@ -74,6 +80,14 @@ Every caller sends a bearer token. `ADMIN_TOKEN` is the first staff account's. A
 | `shared_date` | The first day on which all of the open sales could close together, if a household that has already sold can wait for it. A stranded chain's is shown anyway |
 | `hold_up` | The sale that's causing the wait. Its `reason` is `no_buyer`, `buyer_not_ready`, `seller_not_ready`, `no_shared_day` (between its two sides), `cannot_follow` (none of its days fits the other sales) or `not_free_sooner` |
 | `sales` | In closing order, ending with the move into the village. Each has its `progress`, its `closed_on` or `earliest_on`, and the `days_added` to the resident's wait |
+| `agreement` | Null until one is proposed. Its `id`, its `state`, and the `sales` that were open then, each with its `id`, its day `on` and whether its buyer has `accepted` |
+
+| An agreement's `state` | |
+|-|-|
+| `proposed` | Some buyer has yet to accept. Nothing is held |
+| `agreed` | All have accepted, and a change that would spoil the dates gets `dates_agreed`. The chain shows them as `earliest_on` and `move_in_on`, even if earlier ones work. There's no hold-up, each `days_added` is 0, and `shared_date` is the open sales' day if they all have the same one |
+| `overdue` | An open sale's agreed day has passed. The dates are still held, but the chain reads as it would with no agreement. Recording the closings on their days makes it `agreed` again |
+| `broken` | It's over, and its `sales` is empty. That follows from calling it off, from a household that's no longer ready, and from the other events in NOTES.md |
 
 NOTES.md has the finer rules.
 
@@ -82,9 +96,10 @@ NOTES.md has the finer rules.
 - **Loading.** A chain is built from its rows only if each sale pays for the next. It then has each row's buyer, terms, stay, spent nights and closing date.
 - **Plans.** No purchase closes before the sale that pays for it. Every date suits both sides, and both are ready. Nobody is without a home for more nights than they agreed to, or needs more nights outside the guest apartment than they can arrange. That includes a household that has already sold, and one whose stay is longer than it now agrees to.
 - **Waiting.** No dates that work are earlier for any sale, and there's a plan whenever some dates work. A household's present stay, and the saved nights of its earlier ones, count as nights in the guest apartment.
-- **What people read.** A chain is `scheduled` just when it has open sales and a plan, and it then shows that plan's dates. Its shared date is the first day on which they can all close, if there is one. A `blocked` chain shows no dates. A chain is `stranded` just when a household has sold and no dates work, and it shows the earliest dates that suit everyone else, if any do. A `complete` chain shows the day of the move in. A hold-up is always one of the chain's open sales.
-- **Closings.** One is only accepted in its turn, and not in advance. Without `has_happened`, its day has to suit both sides, and the rest of the chain has to have a plan as of that day. With it, the next sale is accepted on any day from the last closing to today, if it has a buyer. The next sale is always accepted on its planned date, once that has come.
-- **Stays.** Apart from clashes and stranding, which are below, a stay is allowed just when the household sells first and has yet to buy, agrees to that many nights, and gains none that has passed, other than those that it spent there.
+- **What people read.** A chain is `scheduled` just when it has open sales and a plan. Unless its agreement is `agreed`, it then shows that plan's dates, and its shared date is the first day on which they can all close, if there is one. A `blocked` chain shows no dates. A chain is `stranded` just when a household has sold and no dates work, and it shows the earliest dates that suit everyone else, if any do. A `complete` chain shows the day of the move in. A hold-up is always one of the chain's open sales.
+- **Agreements.** A proposal has the earliest dates that work from `not_before` and today on, with no acceptances, and there's one whenever an open sale has such dates. While an agreement reads `agreed`, the chain shows its dates, they work, and every household that has yet to buy has accepted its purchase on that day. There's then no hold-up and no days added, and a shared date just if all have one day. In any other state the chain reads as it would with no agreement, and no agreement changes a chain's `status`, so none hides that it's `stranded`. That each acceptance came from the household, and that a broken agreement stays broken, are only tested.
+- **Closings.** One is only accepted in its turn, and not in advance. Without `has_happened`, its day has to suit both sides, and the rest of the chain has to have a plan as of that day. With it, the next sale is accepted on any day from the last closing to today, if it has a buyer. The next sale is always accepted on its planned date, once that has come. But while dates are `agreed`, one without `has_happened` is also refused on any day but its agreed one. An agreement refuses no other closing.
+- **Stays.** Apart from clashes, stranding and held dates, which are below, a stay is allowed just when the household sells first and has yet to buy, agrees to that many nights, and gains none that has passed, other than those that it spent there.
 - **Offers.** Each meets those conditions, overlaps no other household's stay, and delays no move. Booking it gives the chain a plan, with the offer's `move_in_on`, `moves_freed` and `days_saved`, counting the nights that the household has already spent. No stay that gives those dates has fewer nights from today on, unless the clock has been put back past a night that was spent. That it's the earliest such stay, that no offer is missing, and their order, are only tested.
 - **Privacy.** A household's view of its chain doesn't depend on the address or the price of any sale but its own two, and it does get those. The view is made from no household's name.
 
@@ -96,17 +111,18 @@ The proofs stop at the database and at the handlers. They don't cover which rows
 - A chain's sales form one line, in which each pays for the one that was recorded before it.
 - No stay is booked or moved for more nights than its household agrees to at the time.
 
-**Checked at run time,** on every change to a chain: it doesn't remove a household that has already sold and has a plan, or take that plan away, unless all that changes is that a household is no longer ready. Nor does it change a stranded household's stay so that it's still stranded, and without a bed sooner. The check is proved to refuse such a change, and to allow that bad news and any other change of terms, stays or the unit's date. A route that forgets it doesn't compile, since src/access.stet only lets a chain's rows be written with a permit for that chain. Three routes get a permit without the check, and src/main.stet lists them: a new chain, a closing, which is judged as above, and taking a closing back.
+**Checked at run time,** on every change to a chain: it doesn't remove a household that has already sold and has a plan, or take that plan away, unless all that changes is that a household is no longer ready. Nor does it change a stranded household's stay so that it's still stranded, and without a bed sooner. The check is proved to refuse such a change, and to allow that bad news and any other change of terms, stays or the unit's date. A second check holds the dates of an `agreed` or `overdue` agreement. It's proved that a change of terms, stays or the unit's date that it lets through, other than that bad news, leaves the agreement's state as it was, and that it only refuses one that would break it, and never the bad news. A route that forgets these checks doesn't compile, since src/access.stet only lets a chain's rows be written with a permit for that chain. Three routes get a permit without them, and src/main.stet lists them: a new chain, a closing, which is judged as above, and taking a closing back.
 
 So a chain can still become `stranded`: when a date is missed, when a closing has happened or is taken back, when a household is no longer ready, or between one late record and the next. The service can't make people close.
 
 **Only tested:**
 - All that the proofs stop short of. Random requests on two chains are compared with a plain model, in src/model.tests and src/village.tests, which checks what's accepted, what's refused and which dates are shown.
 - That the nights spent so far are saved whenever a stay is changed. src/access.stet does that before it lets any route write to the stays.
+- That an agreement is saved as broken after each event that breaks it, the order of the refusals, who may accept and when, and that a chain whose dates are held gets no offers.
 - Each sale's `progress` and `days_added`, which one is named as the hold-up, and a stranded chain's shared date.
 - That a sale whose sides can't help isn't named ahead of a party that alone could do more, on 3,000 small chains.
 - That no stay frees more moves than the one that's offered, by trying every stay on 3,000 small chains.
 - That an offer's stay is the earliest of the shortest, and includes a stay under way that it goes on from, by trying every stay on 30,000 small chains.
-- Who may see and change what. That includes that no reply or refusal to a household depends on another link's name, address or price, in chains of five that are blocked, scheduled, under way, stranded and complete.
+- Who may see and change what. That includes that no reply or refusal to a household depends on another link's name, address or price, in chains of five that are blocked, scheduled, under way, stranded and complete, and under an agreement.
 - That a household isn't withdrawn while it's in the guest apartment, and that each kind of refusal has a code.
-- Requests that race, and 50 chains of the largest size through the built server.
+- Requests that race, and 50 chains of the largest size through the built server, where 30 households accept at once.
