@@ -211,7 +211,8 @@ pub fn writable_own_agreed_sales(
     .restrict_to("chain_id = {permit.chain_id}")
 }
 
-// Any change to a chain can break its agreement, whoever makes it.
+// Any change to a chain can break its agreement, whoever makes it. This goes by the agreement's id,
+// so that it spares one that the same change has just proposed.
 pub fn break_agreement(edit tx: Tx, permit: Permit, id: Int) {
   tx.execute("""
     delete from {AgreedSales.rows()} where chain_id in (
