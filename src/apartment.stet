@@ -13,6 +13,7 @@ import ./chain { Chain }
 import ./lending { Booking, Offer }
 import ./records
 import ./schedule { Day, Span }
+import ./unused
 
 pub fn add_routes(edit router: http.Router<Text>) {
   router.read("GET /guest-apartment/stays", list_stays)
@@ -22,6 +23,7 @@ pub fn add_routes(edit router: http.Router<Text>) {
 
   router.change("PUT /households/:id/guest-stay", lend)
   router.change("DELETE /households/:id/guest-stay", release)
+  router.change("POST /guest-apartment/release-unused", release_unused)
 }
 
 // The next household may check in on the day that this one checks out.
@@ -33,7 +35,15 @@ fn Stay.span(self) -> Span {
   Span { from: @check_in.day_number(), until: @check_out.day_number() }
 }
 
+fn stay_of(span: Span) -> Stay {
+  Stay { check_in: Date.from_day_number(span.from), check_out: Date.from_day_number(span.until) }
+}
+
 data ListedStay is Json, Row { household_id: Int, stay: Stay }
+
+fn ListedStay.booking(self) -> Booking {
+  Booking { household_id: @household_id, stay: @stay.span() }
+}
 
 fn stays_since(staff: Staff<Text>, day: Day) -> sql.Rows<access.Stays> {
   access.stays(staff).where("check_out >= {Date.from_day_number(day)}")
@@ -76,6 +86,50 @@ fn release(staff: Staff<Text>, edit tx: Tx, id: Int) {
   })
 }
 
+// ## Releasing the unused stays
+
+data StayInChain is Row { chain_id: Int, listed: ListedStay }
+data Released is Json { items: List<ListedStay> }
+
+fn release_unused(staff: Staff<Text>, edit tx: Tx) -> Released {
+  today = calendar.today()
+  stays = tx.all<StayInChain>("""
+    select household.chain_id, guest_stay.* from {stays_since(staff, today + 1)}
+    join {access.households(staff)} on household.id = guest_stay.household_id
+    order by household.chain_id
+    """)
+  var released = List<Booking>()
+  for chain_id, in_chain in stays.group_by(it => it.chain_id) {
+    bookings = in_chain.map(it => it.listed.booking())
+    released.append(release_unused_in(staff, edit tx, chain_id, bookings, today))
+  }
+
+  released.sort_by(it => it.stay.from)
+  Released {
+    items: released.map(it => ListedStay { household_id: it.household_id, stay: stay_of(it.stay) }),
+  }
+}
+
+// Returns those of one chain's bookings that it released.
+fn release_unused_in(
+  staff: Staff<Text>,
+  edit tx: Tx,
+  chain_id: Int,
+  bookings: [Booking],
+  today: Day,
+) -> List<Booking> {
+  chain = records.load(edit tx, chain_id)
+  found = unused.among(bookings, chain, records.agreement_of(edit tx, chain_id), today)
+  if found.is_empty() { return [] }
+  ids = found.map(it => it.household_id)
+  records.change(edit tx, chain_id, (same, permit) => {
+    stays = access.writable_stays(staff, edit same, permit)
+    same.execute("delete from {stays} where household_id = any({ids})")
+  })
+
+  found
+}
+
 // ## Where lending would help
 
 data OfferView {
@@ -95,10 +149,7 @@ fn view_of(offer: Offer) -> OfferView {
   OfferView {
     chain_id: offer.chain_id,
     household_id: offer.household_id,
-    stay: Stay {
-      check_in: Date.from_day_number(offer.stay.from),
-      check_out: Date.from_day_number(offer.stay.until),
-    },
+    stay: stay_of(offer.stay),
     moves_freed: offer.moves_freed,
     move_in_on: Date.from_day_number(offer.move_in_on),
     days_saved: offer.days_saved,
@@ -128,7 +179,7 @@ fn list_offers(staff: Staff<Text>, request: http.Request) -> Offers {
       tx.all<ListedStay>("select * from {stays_since(staff, today)}"),
     )
   )
-  bookings = stays.map(it => Booking { household_id: it.household_id, stay: it.stay.span() })
+  bookings = stays.map(it => it.booking())
 
   // This grows with the whole village, so it runs without holding up other requests.
   Offers { items: request.compute(() => lending.offers(chains, bookings, today)).map(view_of) }

@@ -10,7 +10,8 @@ import server/two_worlds
 import ./scenes {
   Party, add_buyer, add_chain, add_line, add_member, add_trio, add_trio_agreed_on_stay,
   add_trio_with_june_gap, add_trio_in_june, add_trio_under_way, add_trio_with_gap,
-  add_trio_with_guest, conflict_in, july, june, march, staff, stay_json,
+  add_second_trio_with_june_gap, add_trio_with_june_stay, add_trio_with_guest, conflict_in, july,
+  june, march, staff, stay_json,
 }
 import ./village
 
@@ -1217,6 +1218,159 @@ test "the last acceptance can't race a change of dates or a new proposal, and bo
       expect (other.status(), trio.state())
         == if is_proposal { (201, "proposed") } else { (200, "broken") }
     }
+  })
+}
+
+// ## Releasing the unused stays
+
+fn june_stay(check_in: Int, check_out: Int) -> Text {
+  json.object().put("check_in", june(check_in)).put("check_out", june(check_out)).finish()
+}
+
+// Sends the request, and expects just these stays: each one's guest, check-in and check-out.
+fn expect_released(stays: [(Party, Int, Int)]) {
+  items = stays.map(
+    ((guest, from, until)) => "\{\"household_id\":{guest.id},\"stay\":{june_stay(from, until)}}"
+  )
+  reply = scenes.release_unused()
+  expect reply.status() == 200 and reply.body == "\{\"items\":[{items.join(",")}]}"
+}
+
+test "a stay that's in use is left whole, and only staff can release the unused ones" {
+  with_server(() => {
+    trio = add_trio_with_june_stay()
+    expect_released([])
+    expect trio.shown().text_at("move_in_on") == june(14)
+    expect trio.bo.is_lent_in_june(9, 16).status() == 204
+    expect_released([])
+    expect trio.bo.shown().json_at("guest_stay") == june_stay(9, 16)
+    expect trio.bo.member.client.post("/guest-apartment/release-unused", "").status() == 403
+  })
+}
+
+test "a stay is unused once its chain's dates move, and releasing it frees it for another" {
+  with_server(() => {
+    (trio, eve) = (add_trio_with_june_stay(), add_second_trio_with_june_gap().bo)
+    expect trio.cy.lists([july + 20]).status() == 200
+    expect staff().get("/guest-apartment/offers").int_at("items.size") == 0
+
+    expect_released([(trio.bo, 10, 14)])
+    expect trio.bo.shown().json_at("guest_stay") == "null"
+    expect trio.shown().text_at("status") == "scheduled"
+    expect trio.shown().text_at("move_in_on") == june(july + 20)
+    offers = staff().get("/guest-apartment/offers")
+    expect offers.int_at("items.0.household_id") == eve.id
+    expect offers.json_at("items.0.stay") == june_stay(10, 14)
+    expect_released([])
+  })
+}
+
+test "a blocked chain's stay is unused" {
+  with_server(() => {
+    trio = add_trio_with_june_stay()
+    expect trio.ann.says(`{"is_ready":false}`).status() == 200
+    expect trio.shown().text_at("status") == "blocked"
+    expect_released([(trio.bo, 10, 14)])
+
+    expect trio.ann.says(`{"is_ready":true}`).status() == 200
+    expect trio.shown().text_at("status") == "scheduled"
+    expect trio.shown().text_at("move_in_on") == june(july + 20)
+    offers = staff().get("/guest-apartment/offers")
+    expect offers.int_at("items.0.household_id") == trio.bo.id
+    expect offers.json_at("items.0.stay") == june_stay(10, 14)
+  })
+}
+
+test "a stay is unused once its guest has the keys, but is left alone if it checks out today" {
+  check_out = each(14, 15, 17)
+  with_server(() => {
+    trio = add_trio_with_june_stay()
+    expect trio.bo.is_lent_in_june(10, check_out).status() == 204
+    move_clock(day * 9)
+    expect trio.cy.closes_on(june(10)).status() == 204
+    move_clock(day * 2)
+    expect_released([])
+
+    move_clock(day * 2)
+    for party in [trio.bo, trio.ann] { expect party.closes_on(june(14)).status() == 204 }
+    if check_out == 14 {
+      expect_released([])
+      expect trio.bo.shown().json_at("guest_stay") == june_stay(10, 14)
+    } else {
+      expect_released([(trio.bo, 10, check_out)])
+      expect test_db.rows("select night from spent_night").size == 4
+    }
+  })
+}
+
+test "a stay that only a proposal relies on isn't unused until that's called off" {
+  with_server(() => {
+    trio = add_trio_with_june_stay()
+    list_june_2_as_well(trio)
+    proposed = trio.propose(june(5))
+    for at, on in [10, 14, 14] { expect proposed.text_at("sales.{at}.on") == june(on) }
+    expect_released([])
+    expect trio.state() == "proposed" and trio.call_off().status() == 204
+    expect_released([(trio.bo, 10, 14)])
+  })
+}
+
+fn list_june_2_as_well(trio: scenes.Trio) {
+  expect trio.cy.lists([2, 10, july + 20]).status() == 200
+  expect trio.bo.lists([2, 10, 14, july + 20]).status() == 200
+  expect trio.ann.lists([2, 14, july + 20]).status() == 200
+  expect trio.shown().text_at("move_in_on") == june(2)
+}
+
+test "a stay that an overdue agreement relies on isn't unused" {
+  with_server(() => {
+    trio = add_trio_agreed_on_stay()
+    move_clock(day * 11)
+    expect trio.state() == "overdue" and trio.shown().text_at("move_in_on") == june(july + 20)
+    expect_released([])
+    expect trio.cy.closes_on(june(10)).status() == 204 and trio.state() == "agreed"
+  })
+}
+
+test "every chain's unused stays are released, and listed by check-in" {
+  with_server(() => {
+    (trio, eve) = (add_trio_with_june_stay(), add_second_trio_with_june_gap().bo)
+    expect trio.cy.lists([july + 20]).status() == 200 and eve.is_lent_in_june(3, 5).status() == 204
+    expect_released([(eve, 3, 5), (trio.bo, 10, 14)])
+    expect staff().get("/guest-apartment/stays").int_at("items.size") == 0
+  })
+}
+
+test "a stay for the earliest dates is unused once later ones are agreed, and not just proposed" {
+  with_server(() => {
+    trio = add_trio_with_june_stay()
+    expect trio.propose(june(15)).status() == 201
+    expect_released([])
+    _ = trio.agree(june(15))
+    before = trio.shown().body
+    expect_released([(trio.bo, 10, 14)])
+    expect trio.shown().body == before
+  })
+}
+
+test "a stay isn't unused if it's between a closed sale and a purchase that was proposed since" {
+  with_server(() => {
+    trio = add_trio_in_june([1, 3, 6])
+    expect trio.bo.says(`{"max_nights":7,"own_nights":2}`).status() == 200
+    expect trio.cy.closes_on(june(1)).status() == 204
+    expect trio.bo.is_lent_in_june(3, 6).status() == 204 and trio.propose(june(6)).status() == 201
+    expect_released([])
+    expect trio.state() == "proposed"
+  })
+}
+
+test "a stay between the earliest day of a sale and its proposed day is unused" {
+  with_server(() => {
+    trio = add_trio_in_june([2, 20])
+    expect trio.bo.says(`{"max_nights":7}`).status() == 200
+    expect trio.bo.is_lent_in_june(3, 6).status() == 204 and trio.propose(june(5)).status() == 201
+    expect_released([(trio.bo, 3, 6)])
+    expect trio.state() == "proposed"
   })
 }
 

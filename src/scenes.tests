@@ -150,6 +150,8 @@ pub fn add_trio_with_guest(days: List<Int>, max_nights: Int, own_nights: Int) ->
 
 pub fn Party.is_released(self) -> Reply { staff().delete("/households/{@id}/guest-stay") }
 
+pub fn release_unused() -> Reply { staff().post("/guest-apartment/release-unused", "") }
+
 pub fn stay_json(check_in: Int, check_out: Int) -> Text {
   json.object().put("check_in", march(check_in)).put("check_out", march(check_out)).finish()
 }
@@ -170,7 +172,11 @@ pub fn Party.lists(self, days: [Int]) -> Reply {
 // It's 1 June, and everyone is ready on these days.
 pub fn add_trio_in_june(days: [Int]) -> Trio {
   move_clock(24h * 92)
-  trio = add_trio()
+  add_ready_trio(days)
+}
+
+fn add_ready_trio(days: [Int], family: Str = "") -> Trio {
+  trio = add_trio(family)
   for each_party in [trio.cy, trio.bo, trio.ann] {
     expect each_party.says(`{"is_ready":true}`).status() == 200
     expect each_party.lists(days).status() == 200
@@ -213,8 +219,14 @@ pub fn conflict_in(reply: Reply) -> Text {
 
 // Cy can close on 10 June and Ann on the 14th, or else everyone has to wait for 20 July. Bo has
 // nowhere to stay in between.
-pub fn add_trio_with_june_gap() -> Trio {
-  trio = add_trio_in_june([10, 14, july + 20])
+pub fn add_trio_with_june_gap() -> Trio { with_june_gap(add_trio_in_june([10, 14, july + 20])) }
+
+// Another chain on the same terms, once it's June.
+pub fn add_second_trio_with_june_gap() -> Trio {
+  with_june_gap(add_ready_trio([10, 14, july + 20], family: "2"))
+}
+
+fn with_june_gap(take trio: Trio) -> Trio {
   expect trio.cy.lists([10, july + 20]).status() == 200
   expect trio.ann.lists([14, july + 20]).status() == 200
   expect trio.bo.says(`{"max_nights":7}`).status() == 200
@@ -226,10 +238,16 @@ pub fn Party.is_lent_in_june(self, check_in: Int, check_out: Int) -> Reply {
   staff().put("/households/{@id}/guest-stay", stay.finish())
 }
 
-// Everyone has agreed to 10 and 14 June, and Bo has the apartment in between.
-pub fn add_trio_agreed_on_stay() -> Trio {
+// The chain is to close on 10 and 14 June, and Bo has the apartment in between.
+pub fn add_trio_with_june_stay() -> Trio {
   trio = add_trio_with_june_gap()
   expect trio.bo.is_lent_in_june(10, 14).status() == 204
+  trio
+}
+
+// Everyone has agreed to 10 and 14 June, and Bo has the apartment in between.
+pub fn add_trio_agreed_on_stay() -> Trio {
+  trio = add_trio_with_june_stay()
   _ = trio.agree(june(1))
   trio
 }
