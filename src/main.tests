@@ -1374,6 +1374,42 @@ test "a stay between the earliest day of a sale and its proposed day is unused" 
   })
 }
 
+test "a stranded household keeps its bed though no dates are shown, and other unused stays go" {
+  with_server(() => {
+    (trio, eve) = (add_trio_with_june_stay(), add_second_trio_with_june_gap().bo)
+    expect trio.ann.says(`{"max_nights":2}`).status() == 200
+    expect trio.ann.is_lent_in_june(20, 22).status() == 204
+    expect eve.is_lent_in_june(14, 16).status() == 204
+    move_clock(day * 11)
+    expect trio.cy.closes_on(june(10)).status() == 204
+    expect trio.ann.says(`{"is_ready":false}`).status() == 200
+    before = trio.bo.shown()
+    expect before.text_at("chain.status") == "stranded"
+    expect before.json_at("chain.move_in_on") == "null"
+
+    expect_released([(eve, 14, 16), (trio.ann, 20, 22)])
+    expect trio.bo.shown().body == before.body
+
+    expect trio.bo.says(`{"own_nights":5}`).status() == 200  // Now he can do without it.
+    expect_released([(trio.bo, 10, 14)])
+  })
+}
+
+test "a stranded household's bed isn't unused just because it could buy today" {
+  with_server(() => {
+    trio = add_trio_with_guest([5, 9], max_nights: 4, own_nights: 0)
+    move_clock(day * 8)
+    expect trio.bo.is_lent(9, 11).status() == 204
+    expect trio.shown().text_at("status") == "stranded"
+    expect trio.shown().text_at("move_in_on") == march(9)
+    expect conflict_in(trio.bo.is_released()) == "would_strand"
+    expect_released([])
+
+    expect trio.bo.buys_on(9).status() == 204
+    expect scenes.release_unused().json_at("items.0.stay") == stay_json(9, 11)
+  })
+}
+
 // ## Every route
 
 fn set_up_customer(name: Str) -> Customer {
