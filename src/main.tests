@@ -1410,6 +1410,32 @@ test "a stranded household's bed isn't unused just because it could buy today" {
   })
 }
 
+test "when staff release the unused stays at once, each stay is listed once" {
+  with_server(() => {
+    (trio, eve) = (add_trio_with_june_stay(), add_second_trio_with_june_gap().bo)
+    expect trio.cy.lists([july + 20]).status() == 200 and eve.is_lent_in_june(3, 5).status() == 204
+    counts = tasks.map_index(3, _ => scenes.release_unused().int_at("items.size"))
+    expect counts.sorted() == [0, 0, 2]
+  })
+}
+
+test "an unused stay can't be released while a proposal that races it comes to rely on it" {
+  releases_at = each(0, 1)
+  with_server(() => {
+    trio = add_trio_with_june_stay()
+    list_june_2_as_well(trio)
+    replies = tasks.map_index(2, i => {
+      if i == releases_at { scenes.release_unused() } else { trio.propose(june(5)) }
+    })
+
+    is_kept = replies[releases_at].int_at("items.size") == 0
+    expect replies[1 - releases_at].text_at("sales.0.on")
+      == june(if is_kept { 10 } else { july + 20 })
+    expect trio.bo.shown().json_at("guest_stay") == if is_kept { june_stay(10, 14) } else { "null" }
+    expect trio.state() == "proposed"
+  })
+}
+
 // ## Every route
 
 fn set_up_customer(name: Str) -> Customer {
@@ -1508,6 +1534,20 @@ test "the server follows a plain model while stays are changed day after day" (s
 test "the server follows a plain model while dates are proposed, held and broken" (seed: Int) {
   set_time_limit(2m)
   with_server(() => village.compare_with_model(seed, :on_deals))
+}
+
+test "the server follows a plain model while stays are booked, and the unused ones released" (
+  seed: Int,
+) {
+  set_time_limit(2m)
+  with_server(() => village.compare_with_model(seed, :on_bookings, releases_unused: true))
+}
+
+test "the server follows a plain model on which stays are unused while guests are between homes" (
+  seed: Int,
+) {
+  set_time_limit(2m)
+  with_server(() => village.compare_with_model(seed, :on_stays, releases_unused: true))
 }
 
 // ## Hidden names and prices

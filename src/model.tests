@@ -155,3 +155,14 @@ pub fn Line.under_deal(self, change: Change, take after: Line, today: Int) -> Li
   after.break_deal()
   after
 }
+
+// ## Unused stays
+
+// Whether the buyer at `at` has the apartment on a night to come when it's between homes.
+pub fn Line.uses_stay(self, at: Int, today: Int) -> Bool {
+  buyer = @sales[at].buyer else return false
+  var ways = copy @shown_ways(today).first_items(1)
+  if @deal?.is_broken == false { ways.push(@agreed_way()) }
+  nights = buyer.guest_nights.filter(night => night >= today)
+  at > 0 and ways.any(way => nights.any(night => way[at - 1] <= night < way[at]))
+}

@@ -196,6 +196,29 @@ fn Village.release(self, line: Line, at: Int) -> Attempt? {
   }
 }
 
+// This step is about both chains, so it checks its own reply and changes the model itself.
+fn Village.release_unused(edit self) {
+  var expected = List<(Int, Int, Int)>()  // Each stay's check-in, check-out and household.
+  for which, line in copy @lines {
+    for at, sale in line.sales {
+      guest = sale.buyer else continue
+      last_night = guest.guest_nights.last() else continue
+      var without = line
+      without.sales[at].buyer = Buyer { ..copy guest, guest_nights: [] }
+      if last_night < @today or line.uses_stay(at, @today) or @strands(line, without) { continue }
+      expected.push((guest.guest_nights[0], last_night + 1, guest.id))
+      @lines[which].sales[at] = without.sales[at]
+    }
+  }
+
+  reply = scenes.release_unused()
+  expect reply.status() == 200 and reply.int_at("items.size") == expected.size
+  for at, (check_in, check_out, id) in expected.sorted() {
+    expect reply.int_at("items.{at}.household_id") == id
+    expect reply.json_at("items.{at}.stay") == scenes.stay_json(check_in, check_out)
+  }
+}
+
 fn day_in(node: json.Node) -> Int? { node.opt_text()?.strip_prefix("2027-03-")?.to_int() }
 
 // Books the chain's best offer, which has to be allowed, and to do what it says.
@@ -334,6 +357,16 @@ fn Village.attempt_on_deal(edit self, line: Line) -> Attempt? {
   }
 }
 
+// Leans toward booking stays, of use or not, and otherwise toward agreements.
+fn Village.attempt_on_bookings(edit self, line: Line) -> Attempt? {
+  from = @today + @rng.below(4)
+  match @rng.below(6) {
+    0..=1 => @lend(line, @rng.below(line.sales.size), from, from + 1 + @rng.below(2))
+    2 => @take_offer(line)
+    else => @attempt_on_deal(line)
+  }
+}
+
 fn Village.start_chain(edit self) -> Line {
   added = add_chain("Ann")
   move_in = Sale { id: added.int_at("move_in_id"), buyer: @add_household(added) }
@@ -400,19 +433,47 @@ fn Village.expect_shown(edit self, line: Line) {
   }
 }
 
-pub type Steps = of_every_kind | on_stays | on_deals
+fn Village.expect_stays(self) {
+  guests = @lines
+    .flat_map(line => line.sales.filter_map(sale => sale.buyer))
+    .filter(it => it.guest_nights.any(night => night + 1 >= @today))
+    .sorted_by(it => it.guest_nights[0])
+  listed = staff().get("/guest-apartment/stays")
+  expect listed.int_at("items.size") == guests.size
+  for at, guest in guests {
+    (check_in, nights) = (guest.guest_nights[0], guest.guest_nights.size)
+    expect listed.int_at("items.{at}.household_id") == guest.id
+    expect listed.json_at("items.{at}.stay") == scenes.stay_json(check_in, check_in + nights)
+  }
+}
 
-pub fn compare_with_model(seed: Int, steps: Steps) {
+fn Village.expect_harmless_release(edit self) {
+  before = copy @lines
+  @release_unused()
+  @expect_stays()
+  for which, line in @lines {
+    expect_chain(json.parse(staff().get("/chains/{line.id}").body).root(), line, @today, none)
+    expect line.status(@today) == before[which].status(@today)
+    expect line.shown_ways(@today).first() == before[which].shown_ways(@today).first()
+    expect line.deal_state(@today) == before[which].deal_state(@today)
+  }
+}
+
+pub type Steps = of_every_kind | on_stays | on_deals | on_bookings
+
+pub fn compare_with_model(seed: Int, steps: Steps, releases_unused: Bool = false) {
   var village = Village { rng: random.new(seed), agent: add_member("agent") }
   for _ in 0..2 { village.lines.push(village.start_chain()) }
   for today in 1..last_day {
     for _ in 0..12 {
+      if releases_unused and village.rng.below(5) == 0 { village.expect_harmless_release() }
       which = village.rng.below(2)
       line = village.lines[which]
       tried = match steps {
         :of_every_kind => village.attempt(line)
         :on_stays => village.attempt_on_stay(line)
         :on_deals => village.attempt_on_deal(line)
+        :on_bookings => village.attempt_on_bookings(line)
       }
 
       attempt = tried else continue
