@@ -1,13 +1,44 @@
 // Finds the stays in the guest apartment that a chain has no use for.
+part proofs/unused
+
 import ./agreement { Agreement }
-import ./chain { Chain }
+import ./chain { Chain, Household }
 import ./lending { Booking }
 import ./outlook
 import ./schedule { Allowance, Day, Span }
 
-// Whether the stay has a night, from today on, between its household's sale and its purchase.
+// These two count all of a chain's sales, closed or open.
+spec fn buyer_of(chain: Chain, at: Int) -> Int? {
+  if chain.closed.get(at) is some(sale) { return sale.buyer_id }
+  chain.open.get(at - chain.closed.size)?.buyer?.id
+}
+
+spec fn day_of(chain: Chain, dates: [Day], at: Int) -> Day? {
+  if chain.closed.get(at) is some(sale) { return sale.on }
+  dates.get(at - chain.closed.size)
+}
+
+// Whether the stay is that of the buyer at `at`, and has a night, from today on, between its sale
+// and its purchase.
+spec fn bridges(chain: Chain, dates: [Day], at: Int, booking: Booking, today: Day) -> Bool {
+  buyer_of(chain, at) == booking.household_id
+    and day_of(chain, dates, at - 1) is some(sold)
+    and day_of(chain, dates, at) is some(bought)
+    and max(booking.stay.from, max(sold, today)) < min(booking.stay.until, bought)
+}
+
+spec fn has_use(chain: Chain, dates: [Day], booking: Booking, today: Day) -> Bool {
+  any at in 0..chain.closed.size + chain.open.size { bridges(chain, dates, at, booking, today) }
+}
+
+spec fn are_unused(bookings: [Booking], chain: Chain, dates: [Day], today: Day) -> Bool {
+  every booking in bookings { not has_use(chain, dates, booking, today) }
+}
+
 // `dates` has a day for each open sale, or is empty if they have none.
 fn is_used_on(chain: Chain, dates: [Day], booking: Booking, today: Day) -> Bool {
+  claim result == has_use(chain, dates, booking, today)
+
   days = chain.closed.map(sale => sale.on) + dates
   buyer_ids = chain.closed.map(sale => some(sale.buyer_id)) + chain.open.map(sale => sale.buyer?.id)
   for at in 1..days.size {
@@ -21,8 +52,20 @@ fn is_used_on(chain: Chain, dates: [Day], booking: Booking, today: Day) -> Bool 
 }
 
 fn shown_dates(chain: Chain, latest: Agreement?, today: Day) -> List<Day> {
-  links = outlook.with_agreement(chain, latest, today).links
-  links.filter_map(link => link.earliest_on?.day_number())
+  claim if latest is some(agreement) and agreement.state(chain, today) is :agreed {
+    agreement.open_dates(chain) == result
+  } else {
+    result == (chain.quickest_dates(today) else [])
+  }
+
+  claim if chain.can_finish(today) { chain.works_on(result, today) }
+
+  seen = outlook.with_agreement(chain, latest, today)
+  if seen.move_in_on is none { return [] }
+  List.filled_by(chain.open.size, at => {
+    date = seen.links[chain.closed.size + at].earliest_on else panic("all have dates, or none")
+    date.day_number()
+  })
 }
 
 fn agreement_dates(chain: Chain, latest: Agreement?, today: Day) -> List<Day> {
@@ -44,6 +87,33 @@ fn is_only_bed(chain: Chain, household_id: Int, today: Day) -> Bool {
 // Returns those of a chain's bookings that should be released. A stranded household keeps its bed,
 // whatever dates are shown.
 pub fn among(bookings: [Booking], chain: Chain, latest: Agreement?, today: Day) -> List<Booking> {
+  // None is in use, on the agreement's days or on those that are shown.
+  claim every booking in result { bookings.has(booking) }
+  claim if latest is some(agreement) and agreement.state(chain, today) is not :broken {
+    agreement.open_dates(chain) is some(dates) and are_unused(result, chain, dates, today)
+  }
+
+  claim (latest is some(agreement) and agreement.state(chain, today) is :agreed)
+    or are_unused(result, chain, chain.quickest_dates(today) else [], today)
+
+  // Every other is, or is a stranded household's.
+  claim every booking in bookings {
+    result.has(booking)
+      or has_use(chain, shown_dates(chain, latest, today), booking, today)
+      or (latest is some(agreement)
+        and agreement.state(chain, today) is not :broken
+        and agreement.open_dates(chain) is some(dates)
+        and has_use(chain, dates, booking, today))
+      or (chain.is_stranded(today) and chain.open[0].buyer?.id == booking.household_id)
+  }
+
+  // If some dates work, then some work without any of these stays.
+  claim if chain.can_finish(today) {
+    any dates: List<Day> {
+      chain.works_on(dates, today) and are_unused(result, chain, dates, today)
+    }
+  }
+
   (shown, agreed) = (shown_dates(chain, latest, today), agreement_dates(chain, latest, today))
   bookings.filter(
     it => not is_used_on(chain, shown, it, today)
