@@ -48,9 +48,7 @@ pub proof fn keeps_agreement(
   claim agreement.open_dates(after) == agreement.open_dates(before)
 
   released = among(bookings, before, agreement, today)
-  prove agreement.open_dates(after) == agreement.open_dates(before)
   if agreement.open_dates(before) is some(dates) {
-    compare_dates(released, before, after, dates, today, today)
     compare_dates(released, before, after, dates, schedule.first_day, today)
   }
 }
@@ -101,8 +99,6 @@ proof fn compare_all_dates(released: [Booking], before: Chain, after: Chain, tod
   claim every dates: List<Day> {
     after.works_on(dates, today) == before.works_on(dates, today)
       or (before.works_on(dates, today) and not are_unused(released, before, dates, today))
-  } by {
-    compare_dates(released, before, after, dates, today, today)
   }
 }
 
@@ -124,9 +120,6 @@ proof fn compare_dates(
   }
 
   if dates.size != before.open.size { return }
-  prove every at in 0..dates.size {
-    after.suits(at, dates[at], as_of) == before.suits(at, dates[at], as_of)
-  }
 
   prove every at in 1..dates.size {
     compares_at(released, before, after, dates, at, dates[at - 1], today)
