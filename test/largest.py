@@ -113,6 +113,25 @@ def check_agreements(chain_ids, chains, agent_token):
     assert timed(f"/chains/{chain_ids[0]}")["move_in_on"] == day(0)
 
 
+def check_release(chains):
+    """Lends a year that's no use to each household that sells first, and releases them all."""
+    guests = [household for households in chains for household in households[:-1]]
+    booked = call("GET", "/guest-apartment/stays?limit=100")["items"]
+    for year, household in enumerate(reversed(guests), start=3):
+        stay = {"check_in": day(365 * year), "check_out": day(365 * (year + 1))}
+        call("PUT", f"/households/{household}/guest-stay", stay)
+        booked = [it for it in booked if it["household_id"] != household]
+        booked.append({"household_id": household, "stay": stay})
+
+    def outlooks():
+        return [(it["status"], it["sales"], it["agreement"]) for it in timed("/chains")["items"]]
+
+    before, began = outlooks(), time.monotonic()
+    assert call("POST", "/guest-apartment/release-unused") == {"items": booked}
+    print(f"releasing {len(booked)} stays: {time.monotonic() - began:.2f} s")
+    assert outlooks() == before and call("GET", "/guest-apartment/stays")["items"] == []
+
+
 def check():
     wait_for_server()
     agent_id = call("POST", "/accounts", {"name": "agent", "role": "member"})["id"]
@@ -164,6 +183,7 @@ def check():
     assert timed(path)["status"] == "complete"
 
     check_agreements([chain["id"] for chain in page[1:]], chains[1:], agent_token)
+    check_release(chains[1:])
 
 
 connection = connect()
