@@ -45,7 +45,7 @@ staff DELETE /households/2/guest-stay   # This gets dates_agreed, since the agre
 ```
 
 ## Routes
-Every caller sends a bearer token. `ADMIN_TOKEN` is the first staff account's. A write may have an `idempotency-key` header, every list but the offers takes `after` and `limit`, and every refusal is `{"error": …, "code": …}`, with a `field` if one input is at fault. A 409's code names the rule, such as `would_strand`. The others' are general, such as `bad_request`, `bad_key` (401), `forbidden` and `not_found`. `GET /healthz` is the readiness check.
+Every caller sends a bearer token. `ADMIN_TOKEN` is the first staff account's. A write may have an `idempotency-key` header, every list but the offers and the released stays takes `after` and `limit`, and every refusal is `{"error": …, "code": …}`, with a `field` if one input is at fault. A 409's code names the rule, such as `would_strand`. The others' are general, such as `bad_request`, `bad_key` (401), `forbidden` and `not_found`. `GET /healthz` is the readiness check.
 
 | For a household or its agent | |
 |-|-|
@@ -68,6 +68,7 @@ Every caller sends a bearer token. `ADMIN_TOKEN` is the first staff account's. A
 | `GET /guest-apartment/offers` | Each household's best loan, with those that free the most moves first. A chain whose dates are held gets none |
 | `GET /guest-apartment/stays` | The stays that check out today or later |
 | `PUT`, `DELETE /households/:id/guest-stay` | Lends the apartment from `check_in` to `check_out`, or releases it |
+| `POST /guest-apartment/release-unused` | Releases each stay that checks out after today and has no night left between its household's sale and purchase, on the chain's dates or its agreement's. A stranded household keeps its bed. `items` has the stays that were released, earliest first |
 | `PATCH /chains/:id`, `/sales/:id`, `/households/:id` | Corrects `unit_ready_on`, `property` or `price_cents`, and `name` |
 | `POST /households/:id/sale`, `DELETE /sales/:id` | A buyer has a `home_to_sell` after all, or no longer needs to sell |
 | `DELETE /chains/:id` | The resident withdrew, or the record is no longer wanted |
@@ -101,6 +102,7 @@ NOTES.md has the finer rules.
 - **Closings.** One is only accepted in its turn, and not in advance. Without `has_happened`, its day has to suit both sides, and the rest of the chain has to have a plan as of that day. With it, the next sale is accepted on any day from the last closing to today, if it has a buyer. The next sale is always accepted on its planned date, once that has come. But while dates are `agreed`, one without `has_happened` is also refused on any day but its agreed one. An agreement refuses no other closing.
 - **Stays.** Apart from clashes, stranding and held dates, which are below, a stay is allowed just when the household sells first and has yet to buy, agrees to that many nights, and gains none that has passed, other than those that it spent there.
 - **Offers.** Each meets those conditions, overlaps no other household's stay, and delays no move. Booking it gives the chain a plan, with the offer's `move_in_on`, `moves_freed` and `days_saved`, counting the nights that the household has already spent. No stay that gives those dates has fewer nights from today on, unless the clock has been put back past a night that was spent. That it's the earliest such stay, that no offer is missing, and their order, are only tested.
+- **Unused stays.** No stay is picked for release if it's in use, on the dates that are shown or on those of an agreement that isn't broken. Every other is picked, unless it's a stranded household's. Releasing them, with the nights so far saved, strands or blocks no chain, and changes neither the dates that it shows for its sales nor its agreement's state. Which of the stranded households' stays are kept, that one that has ended is left alone, and that the reply lists just what was released, are only tested.
 - **Privacy.** A household's view of its chain doesn't depend on the address or the price of any sale but its own two, and it does get those. The view is made from no household's name.
 
 The proofs stop at the database and at the handlers. They don't cover which rows a query returns, that a handler passes the real caller and today's date, that it saves what was judged, or the JSON that's sent. Nor do they rule out a panic.
@@ -125,4 +127,4 @@ So a chain can still become `stranded`: when a date is missed, when a closing ha
 - That an offer's stay is the earliest of the shortest, and includes a stay under way that it goes on from, by trying every stay on 30,000 small chains.
 - Who may see and change what. That includes that no reply or refusal to a household depends on another link's name, address or price, in chains of five that are blocked, scheduled, under way, stranded and complete, and under an agreement.
 - That a household isn't withdrawn while it's in the guest apartment, and that each kind of refusal has a code.
-- Requests that race, and 50 chains of the largest size through the built server, where 30 households accept at once.
+- Requests that race, and 50 chains of the largest size through the built server, where 30 households accept at once, and one request releases over 1,400 stays.
