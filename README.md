@@ -68,7 +68,7 @@ Every caller sends a bearer token. `ADMIN_TOKEN` is the first staff account's. A
 | `GET /guest-apartment/offers` | Each household's best loan, with those that free the most moves first. A chain whose dates are held gets none |
 | `GET /guest-apartment/stays` | The stays that check out today or later |
 | `PUT`, `DELETE /households/:id/guest-stay` | Lends the apartment from `check_in` to `check_out`, or releases it |
-| `POST /guest-apartment/release-unused` | Releases each stay that checks out after today and has no night left between its household's sale and purchase, on the chain's dates or its agreement's. A stranded household keeps its bed. `items` has the stays that were released, earliest first |
+| `POST /guest-apartment/release-unused` | Releases each stay that checks out after today and has no night left between its household's sale and purchase, on the chain's dates or its agreement's. That can include a stay whose guest has moved in, so record closings first. A stranded household's stay is kept only if it would otherwise be without a bed sooner. `items` has the stays that were released, earliest first |
 | `PATCH /chains/:id`, `/sales/:id`, `/households/:id` | Corrects `unit_ready_on`, `property` or `price_cents`, and `name` |
 | `POST /households/:id/sale`, `DELETE /sales/:id` | A buyer has a `home_to_sell` after all, or no longer needs to sell |
 | `DELETE /chains/:id` | The resident withdrew, or the record is no longer wanted |
@@ -93,17 +93,34 @@ Every caller sends a bearer token. `ADMIN_TOKEN` is the first staff account's. A
 NOTES.md has the finer rules.
 
 ## What's proved, and what's tested
+Dates *work* if they keep the rules under Plans, given the stays that are booked. A chain's *plan* is the earliest dates that work.
+
 **Proved,** for every input on which the code returns an answer:
-- **Loading.** A chain is built from its rows only if each sale pays for the next. It then has each row's buyer, terms, stay, spent nights and closing date.
+- **Loading.** A chain is built from its rows only if each sale pays for the next. It then has each row's buyer, terms, stay, nights spent in the guest apartment and closing date.
 - **Plans.** No purchase closes before the sale that pays for it. Every date suits both sides, and both are ready. Nobody is without a home for more nights than they agreed to, or needs more nights outside the guest apartment than they can arrange. That includes a household that has already sold, and one whose stay is longer than it now agrees to.
 - **Waiting.** No dates that work are earlier for any sale, and there's a plan whenever some dates work. A household's present stay, and the saved nights of its earlier ones, count as nights in the guest apartment.
-- **What people read.** A chain is `scheduled` just when it has open sales and a plan. Unless its agreement is `agreed`, it then shows that plan's dates, and its shared date is the first day on which they can all close, if there is one. A `blocked` chain shows no dates. A chain is `stranded` just when a household has sold and no dates work, and it shows the earliest dates that suit everyone else, if any do. A `complete` chain shows the day of the move in. A hold-up is always one of the chain's open sales.
-- **Agreements.** A proposal has the earliest dates that work from `not_before` and today on, with no acceptances, and there's one whenever an open sale has such dates. While an agreement reads `agreed`, the chain shows its dates, they work, and every household that has yet to buy has accepted its purchase on that day. There's then no hold-up and no days added, and a shared date just if all have one day. In any other state the chain reads as it would with no agreement, and no agreement changes a chain's `status`, so none hides that it's `stranded`. That each acceptance came from the household, and that a broken agreement stays broken, are only tested.
-- **Closings.** One is only accepted in its turn, and not in advance. Without `has_happened`, its day has to suit both sides, and the rest of the chain has to have a plan as of that day. With it, the next sale is accepted on any day from the last closing to today, if it has a buyer. The next sale is always accepted on its planned date, once that has come. But while dates are `agreed`, one without `has_happened` is also refused on any day but its agreed one. An agreement refuses no other closing.
-- **Stays.** Apart from clashes, stranding and held dates, which are below, a stay is allowed just when the household sells first and has yet to buy, agrees to that many nights, and gains none that has passed, other than those that it spent there.
-- **Offers.** Each meets those conditions, overlaps no other household's stay, and delays no move. Booking it gives the chain a plan, with the offer's `move_in_on`, `moves_freed` and `days_saved`, counting the nights that the household has already spent. No stay that gives those dates has fewer nights from today on, unless the clock has been put back past a night that was spent. That it's the earliest such stay, that no offer is missing, and their order, are only tested.
-- **Unused stays.** No stay is picked for release if it's in use, on the dates that are shown or on those of an agreement that isn't broken. Every other is picked, unless it's a stranded household's. Releasing them, with the nights so far saved, strands or blocks no chain, and changes neither the dates that it shows for its sales nor its agreement's state. Which of the stranded households' stays are kept, that one that has ended is left alone, and that the reply lists just what was released, are only tested.
-- **Privacy.** A household's view of its chain doesn't depend on the address or the price of any sale but its own two, and it does get those. The view is made from no household's name.
+- **What people read.**
+  - A chain is `scheduled` just when it has open sales and a plan. Unless its agreement is `agreed`, it shows the plan's dates, and the first day on which the sales can all close together, if there is one.
+  - A chain is `stranded` just when a household has sold and no dates work. It shows the earliest dates that suit everyone else, if any do. Those aren't a plan, since that household would need more nights than it agreed to or can arrange.
+  - A `blocked` chain shows no dates, and a `complete` one shows the day of the move in.
+  - A hold-up is always one of the chain's open sales. Which one is only tested.
+- **Agreements.**
+  - A proposal has the earliest dates that work from `not_before` and today on, and starts with no acceptances. One can be made whenever the open sales have such dates.
+  - While an agreement reads `agreed`, the chain shows its dates, they work, and every household that has yet to buy has accepted its day. There's no hold-up and no days added, and a shared date only if all the sales have the same day.
+  - In any other state, the chain reads as it would with no agreement. No agreement changes a chain's `status`, so none hides that it's `stranded`.
+  - That each acceptance came from the household, and that a broken agreement stays broken, are only tested.
+- **Closings.**
+  - A closing is only accepted in its turn, and not in advance.
+  - Without `has_happened`, its day has to suit both sides, and the rest of the chain has to have a plan as of that day. The next sale is accepted on its planned date, once that has come. While dates are `agreed`, it's refused on any day but its agreed one.
+  - With `has_happened`, the next sale is accepted on any day from the last closing to today, if it has a buyer. No agreement refuses it.
+- **Stays.** A stay is allowed just when the household sells first, has yet to buy, and agrees to that many nights. It can't include a past night, unless the household spent it there. It can still be refused by the database or the run-time checks below.
+- **Offers.** Each is a stay that's allowed, overlaps no other household's, and delays no move in the chain's plan. Booking it gives the chain a plan, with the offer's `move_in_on`, `moves_freed` and `days_saved`. No stay that gives those dates has fewer nights from today on, unless the clock has been put back past a night that was spent. That it's the earliest such stay, that no offer is missing, and their order, are only tested.
+- **Unused stays.**
+  - A stay isn't released if it has a night, from today on, between its household's sale and purchase. That goes by the dates that are shown, and by those of an agreement that isn't broken. Every other stay that checks out after today is released, unless it's a stranded household's.
+  - On the day of the release, it strands or blocks no chain, and changes neither the sales' dates nor an agreement's state.
+  - This is about dates, and not about who is living in the apartment. A guest can lose his stay if his sale hasn't been recorded, or if his purchase is due today and then slips.
+  - Which stranded households keep their stay, that a stay that has ended is left alone, and that the reply lists just what was released, are only tested.
+- **Privacy.** A household's view of its chain has the address and the price of its own sale and purchase, and doesn't depend on those of any other. The view is made without any household's name.
 
 The proofs stop at the database and at the handlers. They don't cover which rows a query returns, that a handler passes the real caller and today's date, that it saves what was judged, or the JSON that's sent. Nor do they rule out a panic.
 
@@ -113,7 +130,12 @@ The proofs stop at the database and at the handlers. They don't cover which rows
 - A chain's sales form one line, in which each pays for the one that was recorded before it.
 - No stay is booked or moved for more nights than its household agrees to at the time.
 
-**Checked at run time,** on every change to a chain: it doesn't remove a household that has already sold and has a plan, or take that plan away, unless all that changes is that a household is no longer ready. Nor does it change a stranded household's stay so that it's still stranded, and without a bed sooner. The check is proved to refuse such a change, and to allow that bad news and any other change of terms, stays or the unit's date. A second check holds the dates of an `agreed` or `overdue` agreement. It's proved that a change of terms, stays or the unit's date that it lets through, other than that bad news, leaves the agreement's state as it was, and that it only refuses one that would break it, and never the bad news. A route that forgets these checks doesn't compile, since src/access.stet only lets a chain's rows be written with a permit for that chain. Three routes get a permit without them, and src/main.stet lists them: a new chain, a closing, which is judged as above, and taking a closing back.
+**Checked at run time,** on each change to a chain, other than recording a closing or taking one back:
+- A household that's between homes, and has a plan, isn't removed and doesn't lose that plan.
+- A stranded household's stay isn't changed so that it's without a bed sooner, unless that gives the chain a plan. A stay that starts after a night with no bed isn't protected.
+- No change of terms, stays or the unit's date spoils the dates of an `agreed` or `overdue` agreement.
+
+The one exception is that a household may always say that it's no longer ready, if it changes nothing else. The checks are proved to keep these rules, and to refuse no other change of terms, stays or the unit's date. A route that forgets them doesn't compile. src/main.stet lists the three that go without: adding a chain, recording a closing, and taking one back.
 
 So a chain can still become `stranded`: when a date is missed, when a closing has happened or is taken back, when a household is no longer ready, or between one late record and the next. The service can't make people close.
 
@@ -122,7 +144,7 @@ So a chain can still become `stranded`: when a date is missed, when a closing ha
 - That the nights spent so far are saved whenever a stay is changed. src/access.stet does that before it lets any route write to the stays.
 - That an agreement is saved as broken after each event that breaks it, the order of the refusals, who may accept and when, and that a chain whose dates are held gets no offers.
 - Each sale's `progress` and `days_added`, which one is named as the hold-up, and a stranded chain's shared date.
-- That a sale whose sides can't help isn't named ahead of a party that alone could do more, on 3,000 small chains.
+- That the hold-up is fairly named, on 3,000 small chains: either one of its sides could get the resident in sooner, or nobody alone could save more of the wait than its `days_added`. So it isn't always a sale whose sides can help.
 - That no stay frees more moves than the one that's offered, by trying every stay on 3,000 small chains.
 - That an offer's stay is the earliest of the shortest, and includes a stay under way that it goes on from, by trying every stay on 30,000 small chains.
 - Who may see and change what. That includes that no reply or refusal to a household depends on another link's name, address or price, in chains of five that are blocked, scheduled, under way, stranded and complete, and under an agreement.
