@@ -25,3 +25,31 @@ These follow the ticket or NOTES.md, but could hurt someone. Each was seen. The 
 5. **A resident can't withdraw without deleting a completed purchase.** Once Cy has bought Bo's house, `DELETE /chains/:id` gets `would_strand`, even when Ann isn't ready. Staff first have to withdraw Bo, which also deletes Cy, and that sale's price and closing date.
 6. **The hold-up can be a sale whose sides can't help.** In one chain of six, the move in was named, with 6 days, though neither the resident nor the village could have saved a day. The only household that could, by one day, wasn't named.
 7. **Staff can accept dates for a household,** by issuing a token for its member and using it. README.md says that staff are trusted.
+
+## 2027-01-09, at db61f4b
+This looked where the review above didn't. It found one more small bug, and no wrong date, lost write, leak or panic. The code hasn't changed since that review, so its bug and its questions still stand.
+
+### What was tried
+All of it went through the built server, on Postgres.
+- About 2,100 races between pairs of 22 kinds of write, on chains that were unsold, proposed, or agreed and under way. The replies, their codes and the chain afterwards were compared with sending the pair in either order.
+- A real midnight, with `TIME_ZONE=America/Anchorage`, while proposals, acceptances, moves of a stay and releases were being sent.
+- About 26,000 random chains, against a separate model of `progress`, `days_added`, the hold-up, the shared date and each household's view. It found only item 6 above again, in 135 chains.
+- Starting on a database that was written by the build at 19efb74.
+- Database connections cut during 7,400 writes that were retried with keys, and a table locked for longer than a request may take.
+- 1,000 chains of 3 to 10 sales, with 300 stays released while members wrote. The release took at most 1.3 s, and offers 0.8 s.
+- Misspelled and null fields, the year 0, and keys reused by another account, on another route or after losing access.
+- The gaps that README.md and NOTES.md name. For these, days were made to pass by moving every stored date back.
+
+### Bugs
+1. **Adding a household's sale twice at once gets the wrong refusal.** Minor, since only one sale is saved.
+   - Input: a buyer who was recorded with `"home_to_sell":null`. Staff send two of `POST /households/:id/sale` for it at the same moment, each with a `home_to_sell` and no `idempotency-key`.
+   - Right answer: one 201, and one 409 with the code `already_has_sale`, as when they're sent in turn. README.md says that a 409's code names the rule.
+   - What it did: in 100 of 100 tries the loser got 409 with the code `conflict`.
+
+### For the owner to decide
+These follow NOTES.md, but could hurt someone. Each was seen. All but the second use the chain in TICKET.md's cases, where Bo's house has closed on 10 June and he has the apartment until 14 June.
+1. **Should staff always be able to record that the unit will be late?** It slips to 30 June, and `PATCH /chains/:id` gets `would_strand`. The chain stays `scheduled`, with Ann moving in on 14 June. Her house is then allowed to close on that day, though she has nowhere to go, and the new date is still refused. A household can always say that it isn't ready, but the village can't.
+2. **Should a stranded household be lent a bed if it agreed to no nights?** That's the default. All three sales are due on 10 June, and only Bo's house closes. On 11 June he's `stranded`, and lending him one night gets `more_nights_than_agreed`. Staff can't help until he or his agent raises `max_nights`. NOTES.md says that "a stranded household can still be given a bed", without this exception.
+3. **Should an overdue agreement be held while someone is stranded?** The dates are agreed, Bo's stay runs to 15 June, he also lists 16 June, and his purchase is missed on the 14th. On the 15th Ann sends her real dates, 16 June and 20 July, and gets `dates_agreed` unless she also lists the day that has passed. Once she does, one more night would get everyone home, but there's no offer until staff call the agreement off. Bo has no bed that night.
+4. **Should two requests get around `would_strand`?** Ann is refused when she lists only 20 July. She says that she isn't ready, and then that she's ready with only 20 July, and both are accepted. Bo is `stranded`, and faces 40 nights where he agreed to 7.
+5. **Should withdrawing a stranded household take its bed?** Here Bo can arrange 2 nights himself, and his stay is 12 to 14 June. On 10 June Ann isn't ready. Releasing his stay gets `would_strand`, but `DELETE /sales/:id/buyer` on his purchase is accepted and deletes it, since he hasn't checked in yet.
