@@ -1410,6 +1410,62 @@ test "a stranded household's bed isn't unused just because it could buy today" {
   })
 }
 
+test "a guest keeps his bed though his sale hasn't been recorded yet" {
+  with_server(() => {
+    (trio, eve) = (add_trio_with_june_stay(), add_second_trio_with_june_gap().bo)
+    move_clock(day * 11)
+    expect trio.shown().text_at("move_in_on") == june(july + 20)
+    expect_released([])
+    expect conflict_in(eve.is_lent_in_june(12, 14)) == "apartment_taken"
+
+    expect trio.cy.closes_on(june(10)).status() == 204
+    expect trio.shown().text_at("status") == "scheduled"
+    expect trio.shown().text_at("move_in_on") == june(14)
+  })
+}
+
+test "a guest keeps his bed on the day that his purchase is due, until it's recorded" {
+  with_server(() => {
+    trio = add_trio_with_june_stay()
+    expect trio.bo.is_lent_in_june(10, 17).status() == 204
+    move_clock(day * 9)
+    expect trio.cy.closes_on(june(10)).status() == 204
+    move_clock(day * 4)
+    expect_released([])
+
+    for party in [trio.bo, trio.ann] { expect party.closes_on(june(14)).status() == 204 }
+    expect_released([(trio.bo, 10, 17)])
+  })
+}
+
+test "a stranded household keeps his bed though he only checks in tomorrow" {
+  with_server(() => {
+    (trio, eve) = (add_trio_with_june_stay(), add_second_trio_with_june_gap().bo)
+    expect trio.bo.is_lent_in_june(11, 17).status() == 204
+    expect eve.is_lent_in_june(20, 22).status() == 204
+    move_clock(day * 9)
+    expect trio.cy.closes_on(june(10), has_happened: true).status() == 204
+    expect trio.ann.says(`{"is_ready":false}`).status() == 200
+    expect_released([(eve, 20, 22)])
+    expect trio.bo.shown().json_at("guest_stay") == june_stay(11, 17)
+  })
+}
+
+test "a guest who never came keeps his bed from check-in on, until it's released singly" {
+  today = each(9, 10)
+  with_server(() => {
+    trio = add_trio_with_june_stay()
+    expect trio.cy.lists([july + 20]).status() == 200
+    move_clock(day * (today - 1))
+    if today == 9 {
+      expect_released([(trio.bo, 10, 14)])
+    } else {
+      expect_released([])
+      expect trio.bo.is_released().status() == 204
+    }
+  })
+}
+
 test "when staff release the unused stays at once, each stay is listed once" {
   with_server(() => {
     (trio, eve) = (add_trio_with_june_stay(), add_second_trio_with_june_gap().bo)
