@@ -87,6 +87,16 @@ fn is_only_bed(chain: Chain, household_id: Int, today: Day) -> Bool {
 // Returns those of a chain's bookings that should be released. A stranded household keeps its bed,
 // whatever dates are shown.
 pub fn among(bookings: [Booking], chain: Chain, latest: Agreement?, today: Day) -> List<Booking> {
+  // Nobody who may be living in the apartment is put out before it has a home.
+  claim every booking in result {
+    booking.stay.from > today or every sale in chain.open { sale.buyer?.id != booking.household_id }
+  }
+
+  // A household that has sold, and has no way into its next home, keeps whatever it was lent.
+  claim if chain.has_household_between_homes() and not chain.can_finish(today) {
+    every booking in result { chain.open[0].buyer?.id != booking.household_id }
+  }
+
   // None is in use, on the agreement's days or on those that are shown.
   claim every booking in result { bookings.has(booking) }
   claim if latest is some(agreement) and agreement.state(chain, today) is not :broken {

@@ -203,11 +203,11 @@ fn Village.release_unused(edit self) {
     for at, sale in line.sales {
       guest = sale.buyer else continue
       last_night = guest.guest_nights.last() else continue
-      var without = line
-      without.sales[at].buyer = Buyer { ..copy guest, guest_nights: [] }
-      if last_night < @today or line.uses_stay(at, @today) or @strands(line, without) { continue }
+      if last_night < @today or line.uses_stay(at, @today) { continue }
+      if guest.guest_nights.has(@today) and sale.closed_on is none { continue }
+      if line.is_stranded(@today) and at == line.closed_count() { continue }
       expected.push((guest.guest_nights[0], last_night + 1, guest.id))
-      @lines[which].sales[at] = without.sales[at]
+      @lines[which].sales[at].buyer = Buyer { ..copy guest, guest_nights: [] }
     }
   }
 
