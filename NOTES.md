@@ -1,7 +1,7 @@
 # Notes
 
 ## Open questions about the spec
-- Should releasing the unused stays ever take a stranded household's bed? Its ticket calls a stay unused if the chain shows no dates, as when Bo has sold and is in the apartment, and Ann then isn't ready. Releasing it would put him out, against rule 2. So a stay is kept, and isn't listed, wherever releasing it alone would get `would_strand`.
+None.
 
 ## Rules that must always hold
 1. No purchase closes before the sale that pays for it, even one that's recorded as having happened.
@@ -13,6 +13,7 @@
 7. While an agreement reads `agreed`, its dates work, and every household that has yet to buy has accepted exactly those dates.
 8. An agreement never hides that a household is stranded, and never shows a household another link's names or prices.
 9. Releasing the unused stays lists exactly those that it released, and leaves every other as it was. It never changes a chain's `status`, a sale's `earliest_on` or an agreement's `state`.
+10. Releasing the unused stays never takes a stranded household's stay, or one that has begun while its household has yet to buy.
 
 ## Other rules
 - A chain is a line: a household sells at most one home and buys one. Each purchase is a move, including the resident's move into the village. A loan frees a move if it gets a date that it didn't have, or an earlier one.
@@ -33,7 +34,7 @@
 - A stay covers the nights from check-in up to check-out, so one household can arrive on the day that another leaves.
 - A household has one present stay, and `guest_stay` and the list of stays show only that. It can only be booked or moved if it's of at most the household's `max_nights`, and the household sells before it buys. A stay can't gain a night that has passed, unless the household spent it there. It's held until staff release it, even if the plan no longer uses it.
 - A stay is in use if it has a night, from today on, from the day of its household's sale up to the day of its purchase. That goes by the chain's `closed_on` and `earliest_on`, or else by the days of an agreement that isn't broken, but not by one day from each. A sale that closed before the agreement was proposed has its `closed_on` in both.
-- When staff ask, every stay that checks out after today and isn't in use is released whole, unless a stranded household would then be without a bed any sooner.
+- When staff ask, every stay that checks out after today and isn't in use is released whole, unless rule 10 keeps it. A stay has begun on the day that it checks in. Only the household that's between homes is stranded, and not the others in its chain.
 - Each night of a stay that's before today counts as a night in the apartment for good, however the stay is later replaced, shortened or released. Like any night between homes, it counts toward `max_nights` in plans, closings and offers. But `more_nights_than_agreed` only counts the stay that's being booked, so a stranded household can still be given a bed.
 - Each offer is for one more loan, or for moving a household's stay, and never delays a move. Offers are alternatives. A chain that needs two more loans gets none, though staff can book both.
 - An offer asks for the fewest nights from today on that give its dates, and of those the earliest. One that goes on from a stay under way, even one that checks out today, includes that stay's nights since the sale.

@@ -68,7 +68,7 @@ Every caller sends a bearer token. `ADMIN_TOKEN` is the first staff account's. A
 | `GET /guest-apartment/offers` | Each household's best loan, with those that free the most moves first. A chain whose dates are held gets none |
 | `GET /guest-apartment/stays` | The stays that check out today or later |
 | `PUT`, `DELETE /households/:id/guest-stay` | Lends the apartment from `check_in` to `check_out`, or releases it |
-| `POST /guest-apartment/release-unused` | Releases each stay that checks out after today and has no night left between its household's sale and purchase, on the chain's dates or its agreement's. That can include a stay whose guest has moved in, so record closings first. A stranded household's stay is kept only if it would otherwise be without a bed sooner. `items` has the stays that were released, earliest first |
+| `POST /guest-apartment/release-unused` | Releases each stay that checks out after today and has no night left between its household's sale and purchase, on the chain's dates or its agreement's. It keeps a stranded household's stay, and one that checks in today or earlier until its household's purchase is recorded. So a stay whose guest never came is kept too, and staff release that one singly. `items` has the stays that were released, earliest first |
 | `PATCH /chains/:id`, `/sales/:id`, `/households/:id` | Corrects `unit_ready_on`, `property` or `price_cents`, and `name` |
 | `POST /households/:id/sale`, `DELETE /sales/:id` | A buyer has a `home_to_sell` after all, or no longer needs to sell |
 | `DELETE /chains/:id` | The resident withdrew, or the record is no longer wanted |
@@ -116,10 +116,10 @@ Dates *work* if they keep the rules under Plans, given the stays that are booked
 - **Stays.** A stay is allowed just when the household sells first, has yet to buy, and agrees to that many nights. It can't include a past night, unless the household spent it there. It can still be refused by the database or the run-time checks below.
 - **Offers.** Each is a stay that's allowed, overlaps no other household's, and delays no move in the chain's plan. Booking it gives the chain a plan, with the offer's `move_in_on`, `moves_freed` and `days_saved`. No stay that gives those dates has fewer nights from today on, unless the clock has been put back past a night that was spent. That it's the earliest such stay, that no offer is missing, and their order, are only tested.
 - **Unused stays.**
-  - A stay isn't released if it has a night, from today on, between its household's sale and purchase. That goes by the dates that are shown, and by those of an agreement that isn't broken. Every other stay that checks out after today is released, unless it's a stranded household's.
+  - A stay isn't released if it's a stranded household's, or if it checks in today or earlier and its household has yet to buy.
+  - Nor is one that has a night, from today on, between its household's sale and purchase. That goes by the dates that are shown, and by those of an agreement that isn't broken. Every other stay that checks out after today is released.
   - On the day of the release, it strands or blocks no chain, and changes neither the sales' dates nor an agreement's state.
-  - This is about dates, and not about who is living in the apartment. A guest can lose his stay if his sale hasn't been recorded, or if his purchase is due today and then slips.
-  - Which stranded households keep their stay, that a stay that has ended is left alone, and that the reply lists just what was released, are only tested.
+  - That a stay that has ended is left alone, and that the reply lists just what was released, are only tested.
 - **Privacy.** A household's view of its chain has the address and the price of its own sale and purchase, and doesn't depend on those of any other. The view is made without any household's name.
 
 The proofs stop at the database and at the handlers. They don't cover which rows a query returns, that a handler passes the real caller and today's date, that it saves what was judged, or the JSON that's sent. Nor do they rule out a panic.

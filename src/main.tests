@@ -1391,7 +1391,8 @@ test "a stranded household keeps its bed though no dates are shown, and other un
     expect trio.bo.shown().body == before.body
 
     expect trio.bo.says(`{"own_nights":5}`).status() == 200  // Now he can do without it.
-    expect_released([(trio.bo, 10, 14)])
+    expect_released([])
+    expect trio.bo.is_released().status() == 204
   })
 }
 

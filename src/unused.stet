@@ -74,18 +74,14 @@ fn agreement_dates(chain: Chain, latest: Agreement?, today: Day) -> List<Day> {
   agreement.open_dates(chain) else panic("it isn't broken")
 }
 
-// Whether the household is stranded, and would be without a bed sooner if its stay were released.
-fn is_only_bed(chain: Chain, household_id: Int, today: Day) -> Bool {
-  sold = chain.between_homes_since() else return false
-  guest = chain.open[0].buyer else return false
-  if guest.id != household_id or not chain.is_stranded(today) { return false }
-  released = Allowance { ..guest.allowance, stay: none, spent: guest.allowance.spent_by(today) }
-  kept = Allowance { ..released, stay: guest.allowance.stay }
-  released.first_night_out(sold, today) < kept.first_night_out(sold, today)
+// Whether the household may be living in the apartment, or is stranded. The dates that are shown
+// can't say, since a record may be late and a purchase may slip.
+fn may_need_bed(chain: Chain, booking: Booking, today: Day) -> Bool {
+  at = chain.open.find_where(sale => sale.buyer?.id == booking.household_id) else return false
+  booking.stay.from <= today or (at == 0 and chain.is_stranded(today))
 }
 
-// Returns those of a chain's bookings that should be released. A stranded household keeps its bed,
-// whatever dates are shown.
+// Returns those of a chain's bookings that should be released.
 pub fn among(bookings: [Booking], chain: Chain, latest: Agreement?, today: Day) -> List<Booking> {
   // Nobody who may be living in the apartment is put out before it has a home.
   claim every booking in result {
@@ -106,7 +102,7 @@ pub fn among(bookings: [Booking], chain: Chain, latest: Agreement?, today: Day) 
   claim (latest is some(agreement) and agreement.state(chain, today) is :agreed)
     or are_unused(result, chain, chain.quickest_dates(today) else [], today)
 
-  // Every other is, or is a stranded household's.
+  // Every other is, or is one of those two kinds that are kept.
   claim every booking in bookings {
     result.has(booking)
       or has_use(chain, shown_dates(chain, latest, today), booking, today)
@@ -114,6 +110,8 @@ pub fn among(bookings: [Booking], chain: Chain, latest: Agreement?, today: Day) 
         and agreement.state(chain, today) is not :broken
         and agreement.open_dates(chain) is some(dates)
         and has_use(chain, dates, booking, today))
+      or (booking.stay.from <= today
+        and any sale in chain.open { sale.buyer?.id == booking.household_id })
       or (chain.is_stranded(today) and chain.open[0].buyer?.id == booking.household_id)
   }
 
@@ -128,6 +126,6 @@ pub fn among(bookings: [Booking], chain: Chain, latest: Agreement?, today: Day) 
   bookings.filter(
     it => not is_used_on(chain, shown, it, today)
       and not is_used_on(chain, agreed, it, today)
-      and not is_only_bed(chain, it.household_id, today)
+      and not may_need_bed(chain, it, today)
   )
 }
