@@ -1493,6 +1493,38 @@ test "an unused stay can't be released while a proposal that races it comes to r
   })
 }
 
+// ## When the plan slips
+
+test "a late unit is recorded though it strands a household, and the resident can't then sell" {
+  with_server(() => {
+    trio = add_trio_with_june_stay()
+    move_clock(day * 9)
+    expect trio.cy.closes_on(june(10)).status() == 204
+    expect trio.unit_is_ready_on(june(30)).status() == 204
+    expect trio.shown().text_at("status") == "stranded"
+    expect trio.shown().text_at("move_in_on") == june(july + 20)
+    expect conflict_in(trio.bo.is_released()) == "would_strand"
+
+    move_clock(day * 4)
+    expect conflict_in(trio.bo.closes_on(june(14))) == "would_strand"
+    expect trio.unit_is_ready_on(june(14)).status() == 204
+    expect trio.shown().text_at("status") == "scheduled"
+    expect trio.shown().text_at("move_in_on") == june(14)
+  })
+}
+
+test "a late unit that would spoil agreed dates is recorded once they're called off" {
+  with_server(() => {
+    trio = add_trio_agreed_on_stay()
+    move_clock(day * 9)
+    expect trio.cy.closes_on(june(10)).status() == 204
+    expect conflict_in(trio.unit_is_ready_on(june(30))) == "dates_agreed"
+    expect trio.state() == "agreed" and trio.call_off().status() == 204
+    expect trio.unit_is_ready_on(june(30)).status() == 204
+    expect trio.shown().text_at("status") == "stranded"
+  })
+}
+
 // ## Every route
 
 fn set_up_customer(name: Str) -> Customer {

@@ -202,6 +202,10 @@ pub fn Trio.agree(self, not_before: Str) -> Int {
   id
 }
 
+pub fn Trio.unit_is_ready_on(self, date: Str) -> Reply {
+  staff().patch("/chains/{@id}", json.object().put("unit_ready_on", date).finish())
+}
+
 pub fn Trio.call_off(self) -> Reply { staff().delete("/chains/{@id}/agreement") }
 
 pub fn Trio.state(self) -> Text { @shown().text_at("agreement.state") }
