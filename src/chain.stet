@@ -285,6 +285,11 @@ pub spec fn Chain.is_bad_news(self, after: Chain) -> Bool {
     }
 }
 
+// Whether all that's different in `after`, if anything, is the unit's date.
+spec fn Chain.is_news_of_unit(self, after: Chain) -> Bool {
+  after.id == @id and after.closed == @closed and after.open == @open
+}
+
 pub fn Chain.only_loses_readiness_in(self, after: Chain) -> Bool {
   claim result == @is_bad_news(after)
 
@@ -328,8 +333,9 @@ pub fn Chain.may_become(self, after: Chain?, today: Day) -> Bool {
       and (chain.can_finish(today) or @is_bad_news(chain))
   }
 
-  // A household can always say that it isn't ready.
+  // A household can always say that it isn't ready, and the village when its unit will be.
   claim if after is some(chain) and @is_bad_news(chain) { result }
+  claim if after is some(chain) and @is_news_of_unit(chain) { result }
 
   // One that has no way in isn't put out of the guest apartment with nowhere to go.
   claim if result and after is some(chain) and chain.closed == @closed {

@@ -1639,6 +1639,11 @@ test "the server follows a plain model on which stays are unused while guests ar
   with_server(() => village.compare_with_model(seed, :on_stays, releases_unused: true))
 }
 
+test "the server follows a plain model while units are late, and agreed dates missed" (seed: Int) {
+  set_time_limit(2m)
+  with_server(() => village.compare_with_model(seed, :on_slips, releases_unused: true))
+}
+
 // ## Hidden names and prices
 
 type Stage = blocked | scheduled | between_homes | stranded | complete

@@ -75,7 +75,7 @@ fn Village.set_unit_date(edit self, line: Line) -> Attempt {
   after = Line { ..copy line, unit_ready_on: 1 + @rng.below(last_day) }
   body = json.object().put("unit_ready_on", march(after.unit_ready_on)).finish()
   reply = staff().patch("/chains/{line.id}", body)
-  Attempt { reply, is_allowed: not @strands(line, after), after, change: :choice }
+  Attempt { reply, is_allowed: true, after, change: :choice }
 }
 
 fn Village.find_buyer(edit self, line: Line, at: Int, has_home: Bool) -> Attempt {
@@ -328,20 +328,25 @@ fn Village.attempt_on_stay(edit self, line: Line) -> Attempt? {
   }
 }
 
-// Leans toward getting dates agreed, and then takes steps of every kind.
-fn Village.attempt_on_deal(edit self, line: Line) -> Attempt? {
+// Proposes dates or accepts them, if the chain needs that in order to agree.
+fn Village.work_toward_deal(edit self, line: Line) -> Attempt? {
   (state, next) = (line.deal_state(@today) else "broken", line.closed_count())
-  if @rng.below(6) > 0 {
-    if state == "broken" and line.status(@today) == "scheduled" {
-      return @propose(line, @today + @rng.below(3))
-    }
-
-    if state == "proposed" and line.deal is some(deal) {
-      waiting = line.sales[next..].find_where(sale => not deal.accepted.has(sale.id))
-      return @accept(line, next + (waiting else panic("someone has yet to")), is_stale: false)
-    }
+  if state == "broken" and line.status(@today) == "scheduled" {
+    return @propose(line, @today + @rng.below(3))
   }
 
+  if state == "proposed" and line.deal is some(deal) {
+    waiting = line.sales[next..].find_where(sale => not deal.accepted.has(sale.id))
+    return @accept(line, next + (waiting else panic("someone has yet to")), is_stale: false)
+  }
+
+  none
+}
+
+// Leans toward getting dates agreed, and then takes steps of every kind.
+fn Village.attempt_on_deal(edit self, line: Line) -> Attempt? {
+  if @rng.below(6) > 0 and @work_toward_deal(line) is some(attempt) { return attempt }
+  next = line.closed_count()
   match @rng.below(16) {
     0 => @propose(line, 1 + @rng.below(last_day))
     1 => @accept(line, @rng.below(line.sales.size), is_stale: @rng.below(3) == 0)
@@ -364,6 +369,18 @@ fn Village.attempt_on_bookings(edit self, line: Line) -> Attempt? {
     0..=1 => @lend(line, @rng.below(line.sales.size), from, from + 1 + @rng.below(2))
     2 => @take_offer(line)
     else => @attempt_on_deal(line)
+  }
+}
+
+// Gets a household between homes, and dates agreed. Its purchase never closes, so they're missed.
+fn Village.attempt_on_slip(edit self, line: Line) -> Attempt? {
+  if line.closed_count() == 0 { return @close(line, 0, @today, has_happened: true) }
+  if @rng.below(6) > 0 and @work_toward_deal(line) is some(attempt) { return attempt }
+  match @rng.below(6) {
+    0 => @set_terms(line, 1 + @rng.below(line.sales.size - 1))
+    1 => @set_unit_date(line)
+    2..=3 => @attempt_on_stay(line)
+    else => @take_offer(line)
   }
 }
 
@@ -459,7 +476,7 @@ fn Village.expect_harmless_release(edit self) {
   }
 }
 
-pub type Steps = of_every_kind | on_stays | on_deals | on_bookings
+pub type Steps = of_every_kind | on_stays | on_deals | on_bookings | on_slips
 
 pub fn compare_with_model(seed: Int, steps: Steps, releases_unused: Bool = false) {
   var village = Village { rng: random.new(seed), agent: add_member("agent") }
@@ -474,6 +491,7 @@ pub fn compare_with_model(seed: Int, steps: Steps, releases_unused: Bool = false
         :on_stays => village.attempt_on_stay(line)
         :on_deals => village.attempt_on_deal(line)
         :on_bookings => village.attempt_on_bookings(line)
+        :on_slips => village.attempt_on_slip(line)
       }
 
       attempt = tried else continue
