@@ -5,7 +5,7 @@ None.
 
 ## Rules that must always hold
 1. No purchase closes before the sale that pays for it, even one that's recorded as having happened.
-2. Nobody is left without a home for more nights than they agreed to. Only a missed date, a closing that has happened or is taken back, a late record, or a household that's no longer ready can strand anyone, and the chain then always says so.
+2. Nobody is left without a home for more nights than they agreed to. Only a missed date, a closing that has happened or is taken back, a late record, a late unit, or a household that's no longer ready can strand anyone, and the chain then always says so.
 3. The guest apartment holds one household at a time.
 4. A household never sees another link's names or prices, and only it or its agent speaks for it.
 5. Nobody waits longer than they have to: the dates that we're given are the earliest that work, and we're only told that none work when none do. The one exception is that a chain shows its agreed dates while its agreement is `agreed`.
@@ -25,8 +25,9 @@ None.
 - When a chain has dates, the wait runs from the first day that any of its sales could close, or from today if that's the day of the move in. Each day of it is charged to the sale that rules out the longest run of days from there. The sale with the most is the hold-up, and a tie goes to the one that closes first.
 - When it has none, the hold-up is the first sale that can't close on any day, or else the first that can't follow those before it.
 - Either rule is overruled if the sale that it picks has days, and neither of its sides could get the resident a date, or a sooner one, by being free on every day, while one other household or the village could. The one that could help most is charged with the days that it would save, or is named if there are no dates. That goes on its sale, or on its purchase if only that needs a new day.
-- A change of terms that sets `is_ready` to false, and changes nothing else, is always accepted. It may repeat the other terms as they are. Any other change is refused if it would strand a household that has already sold, or else if dates that are held would no longer work.
-- A stranded chain shows the quickest dates that suit everyone else, though they exceed one household's nights. That household's purchase may still close, and changes of terms or of the unit's date aren't refused for its sake. So others may give their real dates, though that lengthens its wait.
+- A change of terms that sets `is_ready` to false, and changes nothing else, is always accepted. It may repeat the other terms as they are. Any other change of terms is refused if it would strand a household that has already sold, or else if dates that are held would no longer work.
+- A change of the unit's date is never refused for `would_strand`, though it may leave the chain `stranded`. If it would spoil dates that are held, staff have to call the agreement off first.
+- A stranded chain shows the quickest dates that suit everyone else, though they exceed one household's nights. That household's purchase may still close, and changes of terms aren't refused for its sake. So others may give their real dates, though that lengthens its wait.
 - A stranded household's stay can't be released, shortened or moved if it would then be without a bed any sooner, counting the nights that it can arrange by itself, unless that gives the chain a plan. If it leaves the apartment early, it says so by raising `own_nights`.
 - A closing can be recorded late but not in advance. Without `has_happened`, its date has to be among both sides' available dates, and the rest of the chain needs a plan. It's judged as of that date, so a late record can show the chain as stranded until the next is recorded.
 - With `has_happened`, readiness, available dates, the unit's date and the rest of the plan don't matter. It's only refused for `already_closed`, `paying_sale_not_closed`, `date_in_future` and `no_buyer`, in that order. It then counts like any other closing.

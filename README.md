@@ -69,7 +69,7 @@ Every caller sends a bearer token. `ADMIN_TOKEN` is the first staff account's. A
 | `GET /guest-apartment/stays` | The stays that check out today or later |
 | `PUT`, `DELETE /households/:id/guest-stay` | Lends the apartment from `check_in` to `check_out`, or releases it |
 | `POST /guest-apartment/release-unused` | Releases each stay that checks out after today and has no night left between its household's sale and purchase, on the chain's dates or its agreement's. It keeps a stranded household's stay, and one that checks in today or earlier until its household's purchase is recorded. So a stay whose guest never came is kept too, and staff release that one singly. `items` has the stays that were released, earliest first |
-| `PATCH /chains/:id`, `/sales/:id`, `/households/:id` | Corrects `unit_ready_on`, `property` or `price_cents`, and `name` |
+| `PATCH /chains/:id`, `/sales/:id`, `/households/:id` | Corrects `unit_ready_on`, `property` or `price_cents`, and `name`. A late unit is recorded even if it strands someone, but gets `dates_agreed` if it would spoil dates that are held |
 | `POST /households/:id/sale`, `DELETE /sales/:id` | A buyer has a `home_to_sell` after all, or no longer needs to sell |
 | `DELETE /chains/:id` | The resident withdrew, or the record is no longer wanted |
 
@@ -135,9 +135,9 @@ The proofs stop at the database and at the handlers. They don't cover which rows
 - A stranded household's stay isn't changed so that it's without a bed sooner, unless that gives the chain a plan. A stay that starts after a night with no bed isn't protected.
 - No change of terms, stays or the unit's date spoils the dates of an `agreed` or `overdue` agreement.
 
-The one exception is that a household may always say that it's no longer ready, if it changes nothing else. The checks are proved to keep these rules, and to refuse no other change of terms, stays or the unit's date. A route that forgets them doesn't compile. src/main.stet lists the three that go without: adding a chain, recording a closing, and taking one back.
+There are two exceptions. A household may always say that it's no longer ready, if it changes nothing else. And a later date for the unit may take away a plan, though it can't spoil dates that are held. The checks are proved to keep these rules, and to refuse no other change of terms, stays or the unit's date. A route that forgets them doesn't compile. src/main.stet lists the three that go without: adding a chain, recording a closing, and taking one back.
 
-So a chain can still become `stranded`: when a date is missed, when a closing has happened or is taken back, when a household is no longer ready, or between one late record and the next. The service can't make people close.
+So a chain can still become `stranded`: when a date is missed, when a closing has happened or is taken back, when the unit is late, when a household is no longer ready, or between one late record and the next. The service can't make people close.
 
 **Only tested:**
 - All that the proofs stop short of. Random requests on two chains are compared with a plain model, in src/model.tests and src/village.tests, which checks what's accepted, what's refused and which dates are shown.

@@ -287,7 +287,7 @@ pub spec fn Chain.is_bad_news(self, after: Chain) -> Bool {
 
 // Whether all that's different in `after`, if anything, is the unit's date.
 spec fn Chain.is_news_of_unit(self, after: Chain) -> Bool {
-  after.id == @id and after.closed == @closed and after.open == @open
+  after.closed == @closed and after.open == @open
 }
 
 pub fn Chain.only_loses_readiness_in(self, after: Chain) -> Bool {
@@ -324,13 +324,15 @@ fn Chain.loses_bed_in(self, after: Chain, today: Day) -> Bool {
 // Whether a change may turn this chain into `after`, which is none if it deletes the chain.
 pub fn Chain.may_become(self, after: Chain?, today: Day) -> Bool {
   // A household that has sold, and has a way into its next home, is still there and still has one,
-  // unless someone is no longer ready.
+  // unless someone is no longer ready, or the unit will be later.
   claim if result and @has_household_between_homes() and @can_finish(today) {
     after is some(chain)
       and chain.closed == @closed
       and chain.open.size == @open.size
       and chain.open[0].buyer?.id == @open[0].buyer?.id
-      and (chain.can_finish(today) or @is_bad_news(chain))
+      and (chain.can_finish(today)
+        or @is_bad_news(chain)
+        or (@is_news_of_unit(chain) and chain.unit_ready_on > @unit_ready_on))
   }
 
   // A household can always say that it isn't ready, and the village when its unit will be.
@@ -361,6 +363,7 @@ pub fn Chain.may_become(self, after: Chain?, today: Day) -> Bool {
       == (@closed.is_empty()
         or chain.can_finish(today)
         or @is_bad_news(chain)
+        or @is_news_of_unit(chain)
         or (not @can_finish(today) and not @loses_bed_in(chain, today)))
   }
 
@@ -376,6 +379,18 @@ pub fn Chain.may_become(self, after: Chain?, today: Day) -> Bool {
   if chain.closed.is_empty() { return @is_stranded(today) }
   if chain.closed != @closed { return false }
   if chain.open.first()?.buyer?.id != @open.first()?.buyer?.id { return false }
+
+  // Only the unit's date can have changed, and an earlier one spoils no dates.
+  if chain.open == @open {
+    prove every dates: List<Day> {
+      if @works_on(dates, today) and chain.unit_ready_on <= @unit_ready_on {
+        chain.works_on(dates, today)
+      }
+    }
+
+    return true
+  }
+
   not chain.is_stranded(today)
     or @only_loses_readiness_in(chain)
     or (@is_stranded(today) and not @loses_bed_in(chain, today))

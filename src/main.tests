@@ -750,8 +750,10 @@ test "staff correct names, prices and the unit's date" {
 
     path = "/chains/{trio.id}"
     expect staff().patch(path, `{"unit_ready_on":"2027-03-05"}`).status() == 204
-    expect staff().patch(path, `{"unit_ready_on":"2027-03-06"}`).text_at("code") == "would_strand"
-    expect trio.shown().text_at("unit_ready_on") == march(5)
+    expect trio.shown().text_at("status") == "scheduled"
+    expect staff().patch(path, `{"unit_ready_on":"2027-03-06"}`).status() == 204
+    expect trio.shown().text_at("status") == "stranded"
+    expect trio.shown().text_at("unit_ready_on") == march(6)
   })
 }
 

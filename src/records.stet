@@ -70,7 +70,8 @@ pub fn unchecked_permit(chain_id: Int) -> Permit { Permit { chain_id } }
 
 // Makes some writes to one chain, and fails the transaction if they take away the way home, or the
 // bed, of a household that has already sold, or else spoil dates that are held. But a household may
-// always stop being ready. It breaks the chain's agreement if that doesn't outlast them.
+// always stop being ready, and only held dates can refuse the unit's. It breaks the chain's
+// agreement if that doesn't outlast them.
 pub fn change<R: Owned>(
   edit tx: Tx,
   chain_id: Int,
