@@ -1527,6 +1527,79 @@ test "a late unit that would spoil agreed dates is recorded once they're called 
   })
 }
 
+// It's 15 June, and Bo's agreed purchase on the 14th was missed. He checks out today.
+fn add_trio_with_missed_agreement() -> scenes.Trio {
+  trio = add_trio_with_june_stay()
+  expect trio.bo.is_lent_in_june(10, 15).status() == 204
+  expect trio.bo.lists([10, 14, 16, july + 20]).status() == 200
+  _ = trio.agree(june(1))
+  for at, on in [10, 14, 14] {
+    expect trio.shown().text_at("agreement.sales.{at}.on") == june(on)
+  }
+
+  move_clock(day * 9)
+  expect trio.cy.closes_on(june(10)).status() == 204
+  move_clock(day * 5)
+  expect trio.shown().text_at("status") == "stranded" and trio.state() == "overdue"
+  trio
+}
+
+// Books the one offer, which gets Bo and Ann home on 16 June.
+fn lend_one_more_night(trio: scenes.Trio) {
+  offers = staff().get("/guest-apartment/offers")
+  expect offers.int_at("items.size") == 1 and offers.int_at("items.0.household_id") == trio.bo.id
+  expect offers.json_at("items.0.stay") == june_stay(10, 16)
+  expect offers.int_at("items.0.moves_freed") == 2
+  expect trio.bo.is_lent_in_june(10, 16).status() == 204
+  expect trio.shown().text_at("status") == "scheduled"
+  expect trio.shown().text_at("move_in_on") == june(16)
+}
+
+test "a missed agreement gives way to real dates while a household is stranded" {
+  with_server(() => {
+    trio = add_trio_with_missed_agreement()
+    expect trio.ann.lists([16, july + 20]).status() == 200 and trio.state() == "broken"
+    lend_one_more_night(trio)
+  })
+}
+
+test "a missed agreement stops no offer to a stranded household, and holds again afterward" {
+  with_server(() => {
+    trio = add_trio_with_missed_agreement()
+    expect trio.ann.lists([14, 16, july + 20]).status() == 200 and trio.state() == "overdue"
+    lend_one_more_night(trio)
+    expect trio.state() == "overdue"
+    expect conflict_in(trio.ann.lists([16, july + 20])) == "dates_agreed"
+  })
+}
+
+test "a missed agreement gives way to a late unit while a household is stranded" {
+  with_server(() => {
+    trio = add_trio_with_missed_agreement()
+    expect trio.unit_is_ready_on(june(30)).status() == 204 and trio.state() == "broken"
+  })
+}
+
+test "a missed agreement gives way to a stay's release, but not to that of all the unused ones" {
+  with_server(() => {
+    trio = add_trio_in_june([10, 14, 20])
+    expect trio.cy.lists([10]).status() == 200 and trio.ann.lists([14, 20]).status() == 200
+    expect trio.bo.says(`{"max_nights":4,"own_nights":4}`).status() == 200
+    expect trio.ann.says(`{"max_nights":6}`).status() == 200
+    expect trio.unit_is_ready_on(june(20)).status() == 204
+    expect trio.ann.says(`{"own_nights":2}`).status() == 200
+    expect trio.ann.is_lent_in_june(16, 20).status() == 204
+    _ = trio.agree(june(1))
+    move_clock(day * 14)
+    expect trio.cy.closes_on(june(10)).status() == 204
+    expect trio.shown().text_at("status") == "stranded"
+
+    expect_released([])
+    expect trio.state() == "overdue"
+    expect trio.ann.is_released().status() == 204 and trio.state() == "broken"
+  })
+}
+
 // ## Every route
 
 fn set_up_customer(name: Str) -> Customer {
