@@ -112,7 +112,16 @@ pub fn Agreement.state(self, chain: Chain, today: Day) -> State {
   if is_late or dates.size < @sales.size { :broken } else { :proposed }
 }
 
+// Whatever is refused or left unoffered for the sake of agreed dates, other than a closing or a
+// proposal, goes by this.
 pub fn Agreement.is_holding(self, chain: Chain, today: Day) -> Bool {
+  // It never stands in the way while a household has sold and has no way into its next home.
+  claim if chain.has_household_between_homes() and not chain.can_finish(today) {
+    not result
+  } else {
+    result == (@state(chain, today) is :agreed | :overdue)
+  }
+
   @state(chain, today) is :agreed | :overdue
 }
 

@@ -126,8 +126,12 @@ pub fn Line.deal_state(self, today: Int) -> Text? {
   if is_late { "overdue" } else { "agreed" }
 }
 
-pub fn Line.is_held(self, today: Int) -> Bool {
+pub fn Line.is_accepted_by_all(self, today: Int) -> Bool {
   @deal_state(today) == "agreed" or @deal_state(today) == "overdue"
+}
+
+pub fn Line.is_held(self, today: Int) -> Bool {
+  @is_accepted_by_all(today) and not @is_stranded(today)
 }
 
 pub fn Line.break_deal(edit self) {

@@ -160,7 +160,8 @@ fn reopen(line: Line, at: Int) -> Attempt {
   Attempt { reply, is_allowed: at + 1 == line.closed_count(), after, change: :reshaping }
 }
 
-fn Village.lend(self, line: Line, at: Int, from: Int, until: Int) -> Attempt? {
+// Returns whether the rules allow a loan, and the chain as it would then be.
+fn Village.judge_loan(self, line: Line, at: Int, from: Int, until: Int) -> (Bool, Line)? {
   buyer = try line.sales[at].buyer
   nights = List.filled_by(until - from, i => from + i)
   var after = line
@@ -174,6 +175,12 @@ fn Village.lend(self, line: Line, at: Int, from: Int, until: Int) -> Attempt? {
     and nights.all(night => night >= @today or buyer.spent_nights.has(night))
     and nights.all(night => not others.any(other => other.guest_nights.has(night)))
     and not @strands(line, after)
+  (is_allowed, after)
+}
+
+fn Village.lend(self, line: Line, at: Int, from: Int, until: Int) -> Attempt? {
+  buyer = try line.sales[at].buyer
+  (is_allowed, after) = try @judge_loan(line, at, from, until)
   body = json.object().put("check_in", march(from)).put("check_out", march(until)).finish()
   Attempt {
     reply: staff().put("/households/{buyer.id}/guest-stay", body),
@@ -221,7 +228,22 @@ fn Village.release_unused(edit self) {
 
 fn day_in(node: json.Node) -> Int? { node.opt_text()?.strip_prefix("2027-03-")?.to_int() }
 
-// Books the chain's best offer, which has to be allowed, and to do what it says.
+// Whether any one loan would give the chain dates that work.
+fn Village.has_way_by_loan(self, line: Line) -> Bool {
+  for at in line.closed_count()..line.sales.size {
+    for from in @today..last_day {
+      for until in from + 1..=last_day {
+        (is_allowed, after) = @judge_loan(line, at, from, until) else continue
+        if is_allowed and not after.ways(@today).is_empty() { return true }
+      }
+    }
+  }
+
+  false
+}
+
+// Books the chain's best offer, which has to be allowed, and to do what it says. A stranded chain
+// has to have one, if a loan would get everyone home.
 fn Village.take_offer(self, line: Line) -> Attempt? {
   offers = json.parse(staff().get("/guest-apartment/offers").body)
   for offer in offers.at("items").items() {
@@ -240,6 +262,7 @@ fn Village.take_offer(self, line: Line) -> Attempt? {
     return booked
   }
 
+  if line.is_stranded(@today) { expect not @has_way_by_loan(line) }
   none
 }
 
@@ -351,7 +374,7 @@ fn Village.attempt_on_deal(edit self, line: Line) -> Attempt? {
     0 => @propose(line, 1 + @rng.below(last_day))
     1 => @accept(line, @rng.below(line.sales.size), is_stale: @rng.below(3) == 0)
     2 => call_off(line)
-    3..=4 if line.is_held(@today) and next < line.sales.size => @close(
+    3..=4 if line.is_accepted_by_all(@today) and next < line.sales.size => @close(
       line,
       next,
       try line.deal?.days.get(line.sales[next].id),
