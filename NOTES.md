@@ -1,7 +1,7 @@
 # Notes
 
 ## Open questions about the spec
-None.
+- Should releasing the unused stays take one that only a stranded chain's `overdue` agreement relies on? That agreement holds nothing, but releasing the stay would break it, against rule 9. So the stay is kept, and staff can release it singly.
 
 ## Rules that must always hold
 1. No purchase closes before the sale that pays for it, even one that's recorded as having happened.
@@ -44,8 +44,9 @@ None.
 - A proposal has the earliest dates that work with no open sale before `not_before` or today. It replaces the chain's last agreement, with a new `id` and no acceptances. It's refused for `dates_agreed` if that one is `agreed`, even in a complete chain, or else for `no_dates`, and the last one then stays as it was.
 - An acceptance may be repeated, but not taken back. It's refused for `not_current` if the agreement is broken or isn't the chain's, or else for `already_closed` if the household has bought. It outlasts any change that leaves the dates working.
 - An agreement is `proposed` until every buyer has accepted, and then `agreed`, or `overdue` while an open sale's day has passed. Only an `agreed` one changes how its chain reads.
-- An `agreed` or `overdue` agreement holds its dates. Its chain gets no offers, and a change of terms, a stay or the unit's date is refused for `dates_agreed` if they'd no longer work. While it's `agreed`, so is a closing on another day without `has_happened`. Any other refusal comes first.
-- Whether an agreement's dates work is only asked of its open sales, and leaves aside that days have passed. So a household that has bought may change its terms freely, and one that's overdue has to keep listing the day that has passed.
+- An `agreed` agreement holds its dates, and so does an `overdue` one unless its chain is `stranded`. Its chain then gets no offers, and a change of terms, a stay or the unit's date is refused for `dates_agreed` if they'd no longer work. While it's `agreed`, so is a closing on another day without `has_happened`. Any other refusal comes first.
+- While a chain is `stranded`, changes of terms, stays and the unit's date are judged, and offers are made, as if it had no agreement. That goes by the chain as it was before the change. If the agreed dates still work afterward, the agreement stays `overdue`, and holds them again once the chain isn't stranded.
+- Whether an agreement's dates work is only asked of its open sales, and leaves aside that days have passed. So a household that has bought may change its terms freely, and one that's overdue has to keep listing the day that has passed while the dates are held.
 - An agreement is broken for good when staff call it off, a change is accepted after which its dates don't work, a sale closes on another day, a closing is taken back, or a sale or a buyer is added or removed. A `proposed` one is also broken when any sale closes, or its first day passes. That last goes by the clock until the chain is next changed, so putting the clock or the time zone back before then undoes it.
 - A household sees the address and price of its own sale and purchase, and no other household's name.
 - A chain has at most 30 sales, counting the move in. A household has at most 366 dates and 365 nights, and a name or an address at most 200 characters. An account's name has at most 100.

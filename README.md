@@ -87,8 +87,10 @@ Every caller sends a bearer token. `ADMIN_TOKEN` is the first staff account's. A
 |-|-|
 | `proposed` | Some buyer has yet to accept. Nothing is held |
 | `agreed` | All have accepted, and a change that would spoil the dates gets `dates_agreed`. The chain shows them as `earliest_on` and `move_in_on`, even if earlier ones work. There's no hold-up, each `days_added` is 0, and `shared_date` is the open sales' day if they all have the same one |
-| `overdue` | An open sale's agreed day has passed. The dates are still held, but the chain reads as it would with no agreement. Recording the closings on their days makes it `agreed` again |
+| `overdue` | An open sale's agreed day has passed. The chain reads as it would with no agreement. The dates are still held, unless the chain is `stranded`. Recording the closings on their days makes it `agreed` again |
 | `broken` | It's over, and its `sales` is empty. That follows from calling it off, from a household that's no longer ready, and from the other events in NOTES.md |
+
+While a chain is `stranded`, its agreement holds nothing, and a change that spoils the agreed dates breaks it. The service can't tell a missed closing from one that hasn't been recorded yet. So a late record can make a chain look stranded, and its agreement can then be broken though everyone kept to it. Record closings on their day.
 
 NOTES.md has the finer rules.
 
@@ -108,6 +110,7 @@ Dates *work* if they keep the rules under Plans, given the stays that are booked
   - A proposal has the earliest dates that work from `not_before` and today on, and starts with no acceptances. One can be made whenever the open sales have such dates.
   - While an agreement reads `agreed`, the chain shows its dates, they work, and every household that has yet to buy has accepted its day. There's no hold-up and no days added, and a shared date only if all the sales have the same day.
   - In any other state, the chain reads as it would with no agreement. No agreement changes a chain's `status`, so none hides that it's `stranded`.
+  - An agreement holds its dates just when it's `agreed` or `overdue` and its chain isn't `stranded`.
   - That each acceptance came from the household, and that a broken agreement stays broken, are only tested.
 - **Closings.**
   - A closing is only accepted in its turn, and not in advance.
@@ -133,7 +136,7 @@ The proofs stop at the database and at the handlers. They don't cover which rows
 **Checked at run time,** on each change to a chain, other than recording a closing or taking one back:
 - A household that's between homes, and has a plan, isn't removed and doesn't lose that plan.
 - A stranded household's stay isn't changed so that it's without a bed sooner, unless that gives the chain a plan. A stay that starts after a night with no bed isn't protected.
-- No change of terms, stays or the unit's date spoils the dates of an `agreed` or `overdue` agreement.
+- No change of terms, stays or the unit's date spoils dates that are held.
 
 There are two exceptions. A household may always say that it's no longer ready, if it changes nothing else. And a later date for the unit may take away a plan, though it can't spoil dates that are held. The checks are proved to keep these rules, and to refuse no other change of terms, stays or the unit's date. A route that forgets them doesn't compile. src/main.stet lists the three that go without: adding a chain, recording a closing, and taking one back.
 
@@ -142,7 +145,7 @@ So a chain can still become `stranded`: when a date is missed, when a closing ha
 **Only tested:**
 - All that the proofs stop short of. Random requests on two chains are compared with a plain model, in src/model.tests and src/village.tests, which checks what's accepted, what's refused and which dates are shown.
 - That the nights spent so far are saved whenever a stay is changed. src/access.stet does that before it lets any route write to the stays.
-- That an agreement is saved as broken after each event that breaks it, the order of the refusals, who may accept and when, and that a chain whose dates are held gets no offers.
+- That an agreement is saved as broken after each event that breaks it, the order of the refusals, who may accept and when, that a chain whose dates are held gets no offers, and that a stranded one gets an offer whenever one loan would give it a plan.
 - Each sale's `progress` and `days_added`, which one is named as the hold-up, and a stranded chain's shared date.
 - That the hold-up is fairly named, on 3,000 small chains: either one of its sides could get the resident in sooner, or nobody alone could save more of the wait than its `days_added`. So it isn't always a sale whose sides can help.
 - That no stay frees more moves than the one that's offered, by trying every stay on 3,000 small chains.

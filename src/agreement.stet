@@ -122,7 +122,11 @@ pub fn Agreement.is_holding(self, chain: Chain, today: Day) -> Bool {
     result == (@state(chain, today) is :agreed | :overdue)
   }
 
-  @state(chain, today) is :agreed | :overdue
+  match @state(chain, today) {
+    :agreed => true
+    :overdue => not chain.is_stranded(today)
+    :proposed | :broken => false
+  }
 }
 
 // ## Accepting
