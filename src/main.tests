@@ -1600,6 +1600,33 @@ test "a missed agreement gives way to a stay's release, but not to that of all t
   })
 }
 
+// ## Races
+
+test "a booking that loses a race is told that the apartment is taken" {
+  with_server(() => {
+    guests = [add_trio_with_june_stay().bo, add_second_trio_with_june_gap().bo]
+    expect guests[0].is_released().status() == 204
+    for _ in 0..20 {
+      replies = tasks.map_index(2, i => guests[i].is_lent_in_june(10 + i, 14 + i))
+      winner = replies.find_where(reply => reply.status() == 204) else panic("one has to win")
+      expect conflict_in(replies[1 - winner]) == "apartment_taken"
+      expect guests[winner].is_released().status() == 204
+    }
+  })
+}
+
+test "a household's sale that loses a race is told that it has one already" {
+  with_server(() => {
+    path = "/households/{add_trio_with_june_gap().cy.id}/sale"
+    for _ in 0..20 {
+      replies = tasks.map_index(2, _ => staff().post(path, `{"home_to_sell":"Cy's flat"}`))
+      winner = replies.find_where(reply => reply.status() == 201) else panic("one has to win")
+      expect conflict_in(replies[1 - winner]) == "already_has_sale"
+      expect staff().delete("/sales/{replies[winner].int_at("sale_id")}").status() == 204
+    }
+  })
+}
+
 // ## Every route
 
 fn set_up_customer(name: Str) -> Customer {
