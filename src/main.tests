@@ -7,6 +7,7 @@ import server/request_search
 import server/scenarios { Reply, anonymous, day, kill, move_clock, set_peer, start }
 import server/test_db
 import server/two_worlds
+import ./races
 import ./scenes {
   Party, add_buyer, add_chain, add_line, add_member, add_trio, add_trio_agreed_on_stay,
   add_trio_with_june_gap, add_trio_in_june, add_trio_under_way, add_trio_with_gap,
@@ -1625,6 +1626,29 @@ test "a household's sale that loses a race is told that it has one already" {
       expect staff().delete("/sales/{replies[winner].int_at("sale_id")}").status() == 204
     }
   })
+}
+
+fn outcome_of(
+  stage: races.Stage,
+  first: races.Write,
+  second: races.Write,
+  order: races.Order,
+) -> races.Outcome {
+  var outcome: races.Outcome? = none
+  with_server(() => outcome = races.play(stage, first, second, order))
+  outcome else panic("the scene has run")
+}
+
+test "any two writes that race end just as they would if one were sent after the other" {
+  set_time_limit(10m)
+  stage = each(races.Stage.all)
+  writes = races.writes_at(stage)
+  at = each(0..writes.size)
+  (first, second) = (writes[at], each(writes[at..]))
+  raced = outcome_of(stage, first, second, :at_once)
+  if raced != outcome_of(stage, first, second, :in_turn) {
+    expect raced == outcome_of(stage, first, second, :in_reverse)
+  }
 }
 
 // ## Every route
