@@ -14,6 +14,7 @@
 8. An agreement never hides that a household is stranded, and never shows a household another link's names or prices.
 9. Releasing the unused stays lists exactly those that it released, and leaves every other as it was. It never changes a chain's `status`, a sale's `earliest_on` or an agreement's `state`.
 10. Releasing the unused stays never takes a stranded household's stay, or one that has begun while its household has yet to buy.
+11. A request that loses a race is refused just as it would be if it were sent afterwards.
 
 ## Other rules
 - A chain is a line: a household sells at most one home and buys one. Each purchase is a move, including the resident's move into the village. A loan frees a move if it gets a date that it didn't have, or an earlier one.

@@ -72,9 +72,11 @@ fn lend(staff: Staff<Text>, edit tx: Tx, id: Int, stay: Stay) {
   records.change(edit tx, chain.id, (same, permit) => {
     stays = access.writable_stays(staff, edit same, permit)
     same.execute("delete from {stays} where household_id = {id}")
-    same.execute("""
+
+    // With `on conflict`, a request that loses a race is run again, and gets its usual refusal.
+    same.must_change("""
       insert into {stays} (household_id, check_in, check_out)
-      values ({id}, {stay.check_in}, {stay.check_out})
+      values ({id}, {stay.check_in}, {stay.check_out}) on conflict do nothing
       """)
   })
 }

@@ -49,9 +49,11 @@ pub fn insert_sale(
   sales = access.writable_sales(staff, permit)
   count = row.required(tx.one<Int>("select count(*) from {sales}"))
   if count >= max_sales { fail error.conflict(code: "chain_too_long") }
+
+  // With `on conflict`, a request that loses a race is run again, and gets its usual refusal.
   row.required(tx.execute_one<Int>("""
     insert into {sales} (chain_id, seller_id, property)
-    values ({permit.chain_id}, {seller_id}, {home}) returning id
+    values ({permit.chain_id}, {seller_id}, {home}) on conflict do nothing returning id
     """))
 }
 
