@@ -167,7 +167,8 @@ def check():
     assert [chain["hold_up"]["reason"] for chain in page] == ["cannot_follow"] * CHAINS
 
     # One chain's far end sold a few days ago, on a day that nobody listed. Once its seller can wait,
-    # the resident's bad news strands it again. Then every other sale turns out to have closed too.
+    # a late unit strands it again, and so does the resident's bad news. Then every other sale turns
+    # out to have closed too.
     households, path = chains[0], f"/chains/{page[0]['id']}"
     closings = [f"/sales/{sale['id']}/closing" for sale in page[0]["sales"]]
     happened = {"on": day(-5), "has_happened": True}
@@ -176,6 +177,9 @@ def check():
     terms = {"available_dates": [day(n) for n in range(DATES)], "own_nights": 365}
     call("PATCH", f"/households/{households[-2]}/terms", terms, agent_token)
     assert timed(path)["status"] == "scheduled"
+    for unit_ready_on, status in ("9999-12-31", "stranded"), (day(0), "scheduled"):
+        call("PATCH", path, {"unit_ready_on": unit_ready_on})
+        assert timed(path)["status"] == status
     call("PATCH", f"/households/{households[0]}/terms", {"is_ready": False}, agent_token)
     assert timed(path)["status"] == "stranded"
     for closing in closings[1:]:
