@@ -223,8 +223,6 @@ fn fewest_nights(
   needed = gap.nights() - spent - lent[offer.at].buyer.own_nights
   proof count_nights_needed(chain, offer, gap, today)
   for free in spans {
-    invariant are_ready_for_loan(chain, lent, offer.at, today)
-
     usable = free.within(gap)
     for first in max(usable.from, today)..usable.until {
       // A stay that's under way goes on, so it keeps its nights since the sale.

@@ -121,6 +121,7 @@ proof fn compare_dates(
 
   if dates.size != before.open.size { return }
 
+  // Each household's nights between homes are compared on their own.
   prove every at in 1..dates.size {
     compares_at(released, before, after, dates, at, dates[at - 1], today)
   } by {
