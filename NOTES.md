@@ -37,7 +37,7 @@
 - A household has one present stay, and `guest_stay` and the list of stays show only that. It can only be booked or moved if it's of at most the household's `max_nights`, and the household sells before it buys. A stay can't gain a night that has passed, unless the household spent it there. It's held until staff release it, even if the plan no longer uses it.
 - A stay is in use if it has a night, from today on, from the day of its household's sale up to the day of its purchase. That goes by the chain's `closed_on` and `earliest_on`, or else by the days of an agreement that isn't broken, but not by one day from each. A sale that closed before the agreement was proposed has its `closed_on` in both.
 - When staff ask, every stay that checks out after today and isn't in use is released whole, unless rule 10 keeps it. A stay has begun on the day that it checks in. Only the household that's between homes is stranded, and not the others in its chain.
-- Each night of a stay that's before today counts as a night in the apartment for good, however the stay is later replaced, shortened or released. Like any night between homes, it counts toward `max_nights` in plans, closings and offers. But `more_nights_than_agreed` only counts the stay that's being booked, so a stranded household can still be given a bed.
+- Each night of a stay that's before today counts as a night in the apartment for good, however the stay is later replaced, shortened or released. Like any night between homes, it counts toward `max_nights` in plans, closings and offers. But `more_nights_than_agreed` only counts the stay that's being booked, so a stranded household can still be given a bed, for up to `max_nights` at a time. One that agreed to none has to raise that first.
 - Each offer is for one more loan, or for moving a household's stay, and never delays a move. Offers are alternatives. A chain that needs two more loans gets none, though staff can book both.
 - An offer asks for the fewest nights from today on that give its dates, and of those the earliest. One that goes on from a stay under way, even one that checks out today, includes that stay's nights since the sale.
 - Among offers that free as many moves, a chain with no dates comes first, and then the resident who gains the most days, the earlier move in, and the shorter stay.
@@ -45,7 +45,7 @@
 - A proposal has the earliest dates that work with no open sale before `not_before` or today. It replaces the chain's last agreement, with a new `id` and no acceptances. It's refused for `dates_agreed` if that one is `agreed`, even in a complete chain, or else for `no_dates`, and the last one then stays as it was.
 - An acceptance may be repeated, but not taken back. It's refused for `not_current` if the agreement is broken or isn't the chain's, or else for `already_closed` if the household has bought. It outlasts any change that leaves the dates working.
 - An agreement is `proposed` until every buyer has accepted, and then `agreed`, or `overdue` while an open sale's day has passed. Only an `agreed` one changes how its chain reads.
-- An `agreed` agreement holds its dates, and so does an `overdue` one unless its chain is `stranded`. Its chain then gets no offers, and a change of terms, a stay or the unit's date is refused for `dates_agreed` if they'd no longer work. While it's `agreed`, so is a closing on another day without `has_happened`. Any other refusal comes first.
+- An `agreed` agreement holds its dates, and so does an `overdue` one unless its chain is `stranded`. A chain whose dates are held gets no offers, and a change of terms, a stay or the unit's date is refused for `dates_agreed` if they'd no longer work. While it's `agreed`, so is a closing on another day without `has_happened`. Any other refusal comes first.
 - While a chain is `stranded`, changes of terms, stays and the unit's date are judged, and offers are made, as if it had no agreement. That goes by the chain as it was before the change. If the agreed dates still work afterward, the agreement stays `overdue`, and holds them again once the chain isn't stranded.
 - Whether an agreement's dates work is only asked of its open sales, and leaves aside that days have passed. So a household that has bought may change its terms freely, and one that's overdue has to keep listing the day that has passed while the dates are held.
 - An agreement is broken for good when staff call it off, a change is accepted after which its dates don't work, a sale closes on another day, a closing is taken back, or a sale or a buyer is added or removed. A `proposed` one is also broken when any sale closes, or its first day passes. That last goes by the clock until the chain is next changed, so putting the clock or the time zone back before then undoes it.
