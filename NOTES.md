@@ -1,53 +1,53 @@
 # Notes
 
-## Open questions about the spec
-- Should releasing the unused stays take one that only a stranded chain's `overdue` agreement relies on? That agreement holds nothing, but releasing the stay would break it, against rule 9. So the stay is kept, and staff can release it singly.
-
 ## Rules that must always hold
 1. No purchase closes before the sale that pays for it, even one that's recorded as having happened.
-2. Nobody is left without a home for more nights than they agreed to. Only a missed date, a closing that has happened or is taken back, a late record, a late unit, or a household that's no longer ready can strand anyone, and the chain then always says so.
+2. Nobody is left without a home for more nights than they agreed to. Only a missed date, a closing that has happened or is taken back, a late record, a late unit, or a household that's no longer ready can strand anyone. The chain then always says so, whatever its agreement.
 3. The guest apartment holds one household at a time.
-4. A household never sees another link's names or prices, and only it or its agent speaks for it.
+4. A household never sees another link's names or prices, even in an agreement, and only it or its agent speaks for it.
 5. Nobody waits longer than they have to: the dates that we're given are the earliest that work, and we're only told that none work when none do. The one exception is that a chain shows its agreed dates while its agreement is `agreed`.
-6. A night that a household has spent in the apartment never counts as one of its own.
+6. A night that a household has spent in the apartment never counts as one of its own, however its stay is later replaced, shortened or released.
 7. While an agreement reads `agreed`, its dates work, and every household that has yet to buy has accepted exactly those dates.
-8. An agreement never hides that a household is stranded, and never shows a household another link's names or prices.
-9. Releasing the unused stays lists exactly those that it released, and leaves every other as it was. It never changes a chain's `status`, a sale's `earliest_on` or an agreement's `state`.
-10. Releasing the unused stays never takes a stranded household's stay, or one that has begun while its household has yet to buy.
-11. A request that loses a race is refused just as it would be if it were sent afterwards.
+8. Releasing the unused stays lists exactly those that it released, and leaves every other as it was. It never changes a chain's `status`, a sale's `earliest_on` or an agreement's `state`. It never takes a stranded household's stay, or one that has begun while its household has yet to buy.
+9. A request that loses a race is refused just as it would be if it were sent afterwards.
 
 ## Other rules
-- A chain is a line: a household sells at most one home and buys one. Each purchase is a move, including the resident's move into the village. A loan frees a move if it gets a date that it didn't have, or an earlier one.
-- Nights in the guest apartment are nights without a home, and count toward the agreed total. A household says how many of that total it can arrange by itself, and the rest have to be in the apartment.
-- A household may agree to fewer nights than its booked stay. No plan or closing then relies on more than the new number. The stay still blocks the apartment until staff shorten or release it.
-- Staff are trusted, and members have no rate limit. README.md says what that means.
-- A new household isn't ready, has no dates, and agrees to no nights. Staff can't set its terms, or be made to speak for it.
+
+### Households and dates
+- A household sells at most one home and buys one. A new one isn't ready, has no dates, and agrees to no nights. Staff can't set its terms, or be made to speak for it.
 - The village can hand over a unit on any day from `unit_ready_on`. Weekends and holidays aren't special.
+- A change of terms is refused if it would strand a household that has already sold. But one that sets `is_ready` to false is always accepted, if it leaves out the other terms or repeats them as they are.
+- Once a chain is stranded, changes of terms aren't refused for that household's sake. So others may give their real dates, though that lengthens its wait. The others in its chain don't count as stranded themselves.
+- When a purchase falls through, its buyer and everyone whose sale led up to it are deleted, with their stays. That's refused if one of them is in the guest apartment. While a household is between homes, only it can be withdrawn, and only once it's stranded.
+- A chain has at most 30 sales, counting the move in. A household has at most 366 dates and 365 nights, and a name or an address at most 200 characters. An account's name has at most 100.
+
+### The hold-up
 - When a chain has dates, the wait runs from the first day that any of its sales could close, or from today if that's the day of the move in. Each day of it is charged to the sale that rules out the longest run of days from there. The sale with the most is the hold-up, and a tie goes to the one that closes first.
 - When it has none, the hold-up is the first sale that can't close on any day, or else the first that can't follow those before it.
 - Either rule is overruled if the sale that it picks has days, and neither of its sides could get the resident a date, or a sooner one, by being free on every day, while one other household or the village could. The one that could help most is charged with the days that it would save, or is named if there are no dates. That goes on its sale, or on its purchase if only that needs a new day.
-- A change of terms that sets `is_ready` to false, and changes nothing else, is always accepted. It may repeat the other terms as they are. Any other change of terms is refused if it would strand a household that has already sold, or else if dates that are held would no longer work.
-- A change of the unit's date is never refused for `would_strand`, though it may leave the chain `stranded`. If it would spoil dates that are held, staff have to call the agreement off first.
-- A stranded chain shows the quickest dates that suit everyone else, though they exceed one household's nights. That household's purchase may still close, and changes of terms aren't refused for its sake. So others may give their real dates, though that lengthens its wait.
-- A stranded household's stay can't be released, shortened or moved if it would then be without a bed any sooner, counting the nights that it can arrange by itself, unless that gives the chain a plan. If it leaves the apartment early, it says so by raising `own_nights`.
-- A closing can be recorded late but not in advance. Without `has_happened`, its date has to be among both sides' available dates, and the rest of the chain needs a plan. It's judged as of that date, so a late record can show the chain as stranded until the next is recorded.
-- With `has_happened`, readiness, available dates, the unit's date and the rest of the plan don't matter. It's only refused for `already_closed`, `paying_sale_not_closed`, `date_in_future` and `no_buyer`, in that order. It then counts like any other closing.
+
+### Closings
+- A closing is judged as of its own date. A stranded household's purchase may still close, though that's past its nights.
+- A closing with `has_happened` is only refused for `already_closed`, `paying_sale_not_closed`, `date_in_future` and `no_buyer`, in that order. It then counts like any other closing.
 - Only a chain's latest closing can be taken back. That's allowed even if it strands its buyer.
+
+### Stays
 - A stay covers the nights from check-in up to check-out, so one household can arrive on the day that another leaves.
-- A household has one present stay, and `guest_stay` and the list of stays show only that. It can only be booked or moved if it's of at most the household's `max_nights`, and the household sells before it buys. A stay can't gain a night that has passed, unless the household spent it there. It's held until staff release it, even if the plan no longer uses it.
-- A stay is in use if it has a night, from today on, from the day of its household's sale up to the day of its purchase. That goes by the chain's `closed_on` and `earliest_on`, or else by the days of an agreement that isn't broken, but not by one day from each. A sale that closed before the agreement was proposed has its `closed_on` in both.
-- When staff ask, every stay that checks out after today and isn't in use is released whole, unless rule 10 keeps it. A stay has begun on the day that it checks in. Only the household that's between homes is stranded, and not the others in its chain.
-- Each night of a stay that's before today counts as a night in the apartment for good, however the stay is later replaced, shortened or released. Like any night between homes, it counts toward `max_nights` in plans, closings and offers. But `more_nights_than_agreed` only counts the stay that's being booked, so a stranded household can still be given a bed, for up to `max_nights` at a time. One that agreed to none has to raise that first.
-- Each offer is for one more loan, or for moving a household's stay, and never delays a move. Offers are alternatives. A chain that needs two more loans gets none, though staff can book both.
+- A household has one present stay, and `guest_stay` and the list of stays show only that. It blocks the apartment until staff change or release it, even if the plan no longer uses it or the household now agrees to fewer nights.
+- Each night of a stay that's before today counts as spent in the apartment. It counts toward `max_nights` in plans, closings and offers, but `more_nights_than_agreed` only counts the stay that's being booked. So a stranded household can still be given a bed, for up to `max_nights` at a time. One that agreed to none has to raise that first.
+- A stranded household's stay can't be released, shortened or moved if it would then be without a bed any sooner, counting the nights that it can arrange by itself, unless that gives the chain a plan. If it leaves the apartment early, it says so by raising `own_nights`.
+- Whether a stay is unused goes by the chain's `closed_on` and `earliest_on`, and by the days of an agreement that isn't broken, but not by one day from each. A sale that closed before the agreement was proposed has its `closed_on` in both. So a stay that only a stranded chain's `overdue` agreement relies on is kept. An unused stay is released whole.
+
+### Offers
+- Each purchase is a move, including the resident's move into the village. A loan frees a move if it gets a date that it didn't have, or an earlier one.
+- Each offer is for one more loan, or for moving a household's stay. Offers are alternatives. A chain that needs two more loans gets none, though staff can book both.
 - An offer asks for the fewest nights from today on that give its dates, and of those the earliest. One that goes on from a stay under way, even one that checks out today, includes that stay's nights since the sale.
 - Among offers that free as many moves, a chain with no dates comes first, and then the resident who gains the most days, the earlier move in, and the shorter stay.
-- When a purchase falls through, its buyer and everyone whose sale led up to it are deleted, with their stays. That's refused if one of them is in the guest apartment. While a household is between homes, only it can be withdrawn, and only once it's stranded.
-- A proposal has the earliest dates that work with no open sale before `not_before` or today. It replaces the chain's last agreement, with a new `id` and no acceptances. It's refused for `dates_agreed` if that one is `agreed`, even in a complete chain, or else for `no_dates`, and the last one then stays as it was.
+
+### Agreements
+- A proposal replaces the chain's last agreement, with a new `id`. It's refused for `dates_agreed` if that one is `agreed`, even in a complete chain, or else for `no_dates`, and the last one then stays as it was.
 - An acceptance may be repeated, but not taken back. It's refused for `not_current` if the agreement is broken or isn't the chain's, or else for `already_closed` if the household has bought. It outlasts any change that leaves the dates working.
-- An agreement is `proposed` until every buyer has accepted, and then `agreed`, or `overdue` while an open sale's day has passed. Only an `agreed` one changes how its chain reads.
-- An `agreed` agreement holds its dates, and so does an `overdue` one unless its chain is `stranded`. A chain whose dates are held gets no offers, and a change of terms, a stay or the unit's date is refused for `dates_agreed` if they'd no longer work. While it's `agreed`, so is a closing on another day without `has_happened`. Any other refusal comes first.
-- While a chain is `stranded`, changes of terms, stays and the unit's date are judged, and offers are made, as if it had no agreement. That goes by the chain as it was before the change. If the agreed dates still work afterward, the agreement stays `overdue`, and holds them again once the chain isn't stranded.
+- A change or a closing only gets `dates_agreed` if nothing else refuses it.
+- Whether dates are held goes by the chain as it was before the change. If they still work after a change to a stranded chain, the agreement stays `overdue`, and holds them again once the chain isn't stranded.
 - Whether an agreement's dates work is only asked of its open sales, and leaves aside that days have passed. So a household that has bought may change its terms freely, and one that's overdue has to keep listing the day that has passed while the dates are held.
 - An agreement is broken for good when staff call it off, a change is accepted after which its dates don't work, a sale closes on another day, a closing is taken back, or a sale or a buyer is added or removed. A `proposed` one is also broken when any sale closes, or its first day passes. That last goes by the clock until the chain is next changed, so putting the clock or the time zone back before then undoes it.
-- A household sees the address and price of its own sale and purchase, and no other household's name.
-- A chain has at most 30 sales, counting the move in. A household has at most 366 dates and 365 nights, and a name or an address at most 200 characters. An account's name has at most 100.
