@@ -4,22 +4,28 @@ import tasks
 import server/access_test { Customer }
 import server/db { Schema }
 import server/request_search
-import server/scenarios { Reply, anonymous, day, kill, move_clock, set_peer, start }
+import server/scenarios { Reply, anonymous, kill, move_clock, set_peer, start }
 import server/test_db
 import server/two_worlds
 import ./races
 import ./scenes {
   Party, add_buyer, add_chain, add_line, add_member, add_trio, add_trio_agreed_on_stay,
-  add_trio_with_june_gap, add_trio_in_june, add_trio_under_way, add_trio_with_gap,
-  add_second_trio_with_june_gap, add_trio_with_june_stay, add_trio_with_guest, conflict_in, july,
-  june, march, staff, stay_json,
+  add_trio_with_june_gap, add_ready_trio, add_trio_under_way, add_trio_with_gap,
+  add_trio_with_june_stay, add_trio_with_guest, conflict_in, july, june, move_clock_to, staff,
+  stay_json,
 }
 import ./village
 
 with scenarios
 with Keys, KeyChecks = scenes.fake_keys()
 
-fn with_server(scene: fn()) { test_db.run(main, database.Migrations.steps, scene) }
+// Every scene begins on 1 June 2027, just after 09:00 UTC.
+fn with_server(scene: fn()) {
+  test_db.run(main, database.Migrations.steps, () => {
+    move_clock_to(june(1))
+    scene()
+  })
+}
 
 // ## Accounts
 
@@ -65,7 +71,7 @@ test "every kind of refusal has a message and a code" {
       (staff().get("/nowhere"), 404, "no_route"),
       (staff().delete("/chains/99"), 404, "not_found"),
       (staff().delete("/accounts"), 405, "bad_method"),
-      (bo.is_lent(1, 9), 409, "more_nights_than_agreed"),
+      (bo.is_lent(june(1), june(9)), 409, "more_nights_than_agreed"),
       (keyed.patch("/households/{bo.id}/terms", `{"max_nights":2}`), 409, "key_reused"),
       (bo.says(" ".repeat(70_000)), 413, "too_large"),
     ]
@@ -156,7 +162,7 @@ test "when two buyers are recorded at once, only one gets the house" {
 test "a retry doesn't record a resident twice, even if a reply is lost" {
   with_server(() => {
     client = staff().with_header("idempotency-key", "k")
-    body = `{"resident":"Ann","home_to_sell":"1 Elm","unit":"A","unit_ready_on":"2027-03-01"}`
+    body = `{"resident":"Ann","home_to_sell":"1 Elm","unit":"A","unit_ready_on":"2027-06-01"}`
     _ = simulate(only: [:lost_reply], () => client.post("/chains", body))
     expect client.post("/chains", body).status() == 201
     expect staff().get("/chains").int_at("items.size") == 1
@@ -168,22 +174,22 @@ test "a retry doesn't record a resident twice, even if a reply is lost" {
 test "a chain gets its dates once every household is ready" {
   with_server(() => {
     trio = add_trio()
-    trio.ann.is_free_on([5, 12, 19])
-    trio.cy.is_free_on([5, 12, 19])
+    trio.ann.is_free_on([june(5), june(12), june(19)])
+    trio.cy.is_free_on([june(5), june(12), june(19)])
     expect trio.shown().text_at("hold_up.reason") == "seller_not_ready"
 
-    trio.bo.is_free_on([12, 19])
+    trio.bo.is_free_on([june(12), june(19)])
     var shown = trio.shown()
-    expect shown.text_at("status") == "scheduled" and shown.text_at("shared_date") == march(12)
-    for at in 0..3 { expect shown.text_at("sales.{at}.earliest_on") == march(12) }
+    expect shown.text_at("status") == "scheduled" and shown.text_at("shared_date") == june(12)
+    for at in 0..3 { expect shown.text_at("sales.{at}.earliest_on") == june(12) }
     expect shown.text_at("hold_up.property") == "Bo's house"
     expect shown.int_at("sales.0.days_added") == 7  // Ann could have moved on the 5th.
 
-    trio.bo.is_free_on([5, 12], max_nights: 7, own_nights: 7)
-    trio.ann.is_free_on([12])
+    trio.bo.is_free_on([june(5), june(12)], max_nights: 7, own_nights: 7)
+    trio.ann.is_free_on([june(12)])
     shown = trio.ann.shown()
-    expect shown.text_at("chain.sales.0.earliest_on") == march(5)
-    expect shown.text_at("chain.move_in_on") == march(12)
+    expect shown.text_at("chain.sales.0.earliest_on") == june(5)
+    expect shown.text_at("chain.move_in_on") == june(12)
     expect shown.text_at("chain.hold_up.property") == "Ann's house"
   })
 }
@@ -191,12 +197,12 @@ test "a chain gets its dates once every household is ready" {
 test "a date passes at the village's midnight" {
   with_server(() => {
     trio = add_trio()
-    for party in [trio.ann, trio.bo, trio.cy] { party.is_free_on([1, 8]) }
+    for party in [trio.ann, trio.bo, trio.cy] { party.is_free_on([june(1), june(8)]) }
     move_clock(17h)  // It's now 02:00 UTC on the 2nd.
-    expect trio.shown().text_at("move_in_on") == march(8)
+    expect trio.shown().text_at("move_in_on") == june(8)
     kill()
     start(["TIME_ZONE=America/Chicago"])
-    expect trio.shown().text_at("move_in_on") == march(1)
+    expect trio.shown().text_at("move_in_on") == june(1)
   })
 }
 
@@ -244,11 +250,11 @@ test "changes to different terms at the same time are all kept" {
     changes = [
       `{"is_ready":true}`,
       `{"max_nights":4}`,
-      `{"available_dates":["2027-03-09","2027-03-02","2027-03-09"]}`,
+      `{"available_dates":["2027-06-09","2027-06-02","2027-06-09"]}`,
     ]
     expect tasks.map_index(3, i => bo.says(changes[i]).status()) == [200, 200, 200]
     expect bo.shown().json_at("terms")
-      == `{"is_ready":true,"available_dates":["2027-03-02","2027-03-09"],"max_nights":4,"own_nights":0}`
+      == `{"is_ready":true,"available_dates":["2027-06-02","2027-06-09"],"max_nights":4,"own_nights":0}`
   })
 }
 
@@ -269,45 +275,46 @@ test "terms that make no sense are refused" {
 test "sales are recorded in order, even days after they closed" {
   with_server(() => {
     trio = add_trio()
-    for party in [trio.ann, trio.bo, trio.cy] { party.is_free_on([5]) }
-    expect trio.cy.buys_on(5).text_at("code") == "date_in_future"
-    move_clock(day * 7)
-    expect trio.ann.buys_on(5).text_at("code") == "paying_sale_not_closed"
-    for party in [trio.cy, trio.bo, trio.ann] { expect party.buys_on(5).status() == 204 }
+    for party in [trio.ann, trio.bo, trio.cy] { party.is_free_on([june(5)]) }
+    expect trio.cy.closes_on(june(5)).text_at("code") == "date_in_future"
+    move_clock_to(june(8))
+    expect trio.ann.closes_on(june(5)).text_at("code") == "paying_sale_not_closed"
+    for party in [trio.cy, trio.bo, trio.ann] { expect party.closes_on(june(5)).status() == 204 }
     expect trio.shown().text_at("status") == "complete"
-    expect trio.shown().text_at("move_in_on") == march(5)
+    expect trio.shown().text_at("move_in_on") == june(5)
   })
 }
 
 test "a sale can't close while its seller has nowhere to go" {
   with_server(() => {
     trio = add_trio()
-    for party in [trio.bo, trio.cy] { party.is_free_on([1], max_nights: 30, own_nights: 30) }
-    expect trio.cy.buys_on(1).text_at("code") == "would_strand"
+    for party in [trio.bo, trio.cy] { party.is_free_on([june(1)], max_nights: 30, own_nights: 30) }
+    expect trio.cy.closes_on(june(1)).text_at("code") == "would_strand"
   })
 }
 
 test "once a household has sold, nobody can change terms that it depends on" {
   with_server(() => {
     trio = add_trio_under_way()
-    later = `{"available_dates":["2027-03-12"]}`
+    later = `{"available_dates":["2027-06-12"]}`
     expect trio.ann.says(later).text_at("code") == "would_strand"
     expect trio.bo.says(`{"own_nights":3}`).text_at("code") == "would_strand"
-    expect trio.shown().text_at("move_in_on") == march(5)
+    expect trio.shown().text_at("move_in_on") == june(5)
 
     expect trio.bo.says(`{"max_nights":11,"own_nights":11}`).status() == 200
     expect trio.ann.says(later).status() == 200
-    expect trio.shown().text_at("move_in_on") == march(12)
+    expect trio.shown().text_at("move_in_on") == june(12)
   })
 }
 
 test "a household can say that it isn't ready, and the one that has sold is told and keeps its bed" {
   with_server(() => {
     trio = add_trio()
-    trio.cy.is_free_on([1])
-    trio.bo.is_free_on([1, 4], max_nights: 3)
-    trio.ann.is_free_on([4])
-    expect trio.bo.is_lent(1, 4).status() == 204 and trio.cy.buys_on(1).status() == 204
+    trio.cy.is_free_on([june(1)])
+    trio.bo.is_free_on([june(1), june(4)], max_nights: 3)
+    trio.ann.is_free_on([june(4)])
+    expect trio.bo.is_lent(june(1), june(4)).status() == 204
+      and trio.cy.closes_on(june(1)).status() == 204
     for changes in [`{"available_dates":[]}`, `{"is_ready":false,"available_dates":[]}`] {
       expect trio.ann.says(changes).text_at("code") == "would_strand"
     }
@@ -321,7 +328,7 @@ test "a household can say that it isn't ready, and the one that has sold is told
 
     expect trio.ann.says(`{"is_ready":true}`).status() == 200
     expect trio.shown().text_at("status") == "scheduled"
-    expect trio.shown().text_at("move_in_on") == march(4)
+    expect trio.shown().text_at("move_in_on") == june(4)
   })
 }
 
@@ -330,7 +337,7 @@ test "bad news may repeat the household's other terms, but not change them" {
     trio = add_trio_under_way()
     expect trio.bo.says(`{"is_ready":false,"max_nights":5}`).text_at("code") == "would_strand"
     repeated =
-      `{"is_ready":false,"max_nights":4,"available_dates":["2027-03-12","2027-03-05","2027-03-01"]}`
+      `{"is_ready":false,"max_nights":4,"available_dates":["2027-06-12","2027-06-05","2027-06-01"]}`
     expect trio.bo.says(repeated).status() == 200
     expect trio.shown().text_at("status") == "stranded"
   })
@@ -339,10 +346,10 @@ test "bad news may repeat the household's other terms, but not change them" {
 test "bad news that races a closing is accepted, and the chain says which came first" {
   with_server(() => {
     trio = add_trio()
-    for party in [trio.ann, trio.bo, trio.cy] { party.is_free_on([1]) }
+    for party in [trio.ann, trio.bo, trio.cy] { party.is_free_on([june(1)]) }
     statuses = tasks.map_index(2, i => {
       if i == 0 {
-        trio.cy.buys_on(1).status()
+        trio.cy.closes_on(june(1)).status()
       } else {
         trio.ann.says(`{"is_ready":false}`).status()
       }
@@ -356,10 +363,10 @@ test "bad news that races a closing is accepted, and the chain says which came f
 test "a closing and a change that would strand its seller can't both happen" {
   with_server(() => {
     trio = add_trio()
-    for party in [trio.ann, trio.bo, trio.cy] { party.is_free_on([1]) }
+    for party in [trio.ann, trio.bo, trio.cy] { party.is_free_on([june(1)]) }
     statuses = tasks.map_index(2, i => {
       if i == 0 {
-        trio.cy.buys_on(1).status()
+        trio.cy.closes_on(june(1)).status()
       } else {
         trio.ann.says(`{"available_dates":[]}`).status()
       }
@@ -373,11 +380,11 @@ test "a closing and a change that would strand its seller can't both happen" {
 test "a missed date shows the chain as stranded, and the purchase can still close" {
   with_server(() => {
     trio = add_trio_under_way()
-    move_clock(day * 5)
+    move_clock_to(june(6))
     expect trio.shown().text_at("status") == "stranded"
-    expect trio.shown().text_at("move_in_on") == march(12)
-    for party in [trio.ann, trio.bo] { party.is_free_on([6]) }
-    expect trio.bo.buys_on(6).status() == 204
+    expect trio.shown().text_at("move_in_on") == june(12)
+    for party in [trio.ann, trio.bo] { party.is_free_on([june(6)]) }
+    expect trio.bo.closes_on(june(6)).status() == 204
     expect trio.shown().text_at("status") == "scheduled"
   })
 }
@@ -385,38 +392,43 @@ test "a missed date shows the chain as stranded, and the purchase can still clos
 test "a closing that has happened is recorded, though its buyer has since dropped the date" {
   with_server(() => {
     trio = add_trio()
-    trio.bo.is_free_on([3, 10], max_nights: 10, own_nights: 10)
-    trio.ann.is_free_on([3, 10])
-    trio.cy.is_free_on([3])
-    move_clock(day * 4)
+    trio.bo.is_free_on([june(3), june(10)], max_nights: 10, own_nights: 10)
+    trio.ann.is_free_on([june(3), june(10)])
+    trio.cy.is_free_on([june(3)])
+    move_clock_to(june(5))
     expect trio.cy.says(`{"is_ready":false,"available_dates":[]}`).status() == 200
 
     path = "/sales/{trio.cy.purchase_id}/closing"
-    for body in [`{"on":"2027-03-03"}`, `{"on":"2027-03-03","has_happened":false}`] {
+    for body in [`{"on":"2027-06-03"}`, `{"on":"2027-06-03","has_happened":false}`] {
       refused = staff().post(path, body)
       expect refused.status() == 409 and refused.text_at("code") == "date_not_available"
     }
 
-    expect trio.cy.has_bought_on(3).status() == 204
+    expect trio.cy.closes_on(june(3), has_happened: true).status() == 204
     expect trio.shown().text_at("status") == "scheduled"
-    expect trio.shown().text_at("move_in_on") == march(10)
+    expect trio.shown().text_at("move_in_on") == june(10)
   })
 }
 
 test "closings that have happened on a day that nobody listed are still recorded in order" {
   with_server(() => {
     trio = add_trio()
-    for party in [trio.ann, trio.bo, trio.cy] { party.is_free_on([3]) }
-    move_clock(day * 4)
-    expect trio.bo.has_bought_on(4).text_at("code") == "paying_sale_not_closed"
-    expect trio.cy.has_bought_on(4).status() == 204
+    for party in [trio.ann, trio.bo, trio.cy] { party.is_free_on([june(3)]) }
+    move_clock_to(june(5))
+    expect trio.bo.closes_on(june(4), has_happened: true).text_at("code")
+      == "paying_sale_not_closed"
+    expect trio.cy.closes_on(june(4), has_happened: true).status() == 204
     expect trio.shown().text_at("status") == "stranded"
     expect staff().delete("/chains/{trio.id}").text_at("code") == "would_strand"
 
-    expect trio.cy.has_bought_on(6).text_at("code") == "already_closed"
-    expect trio.bo.has_bought_on(3).text_at("code") == "paying_sale_not_closed"
-    expect trio.bo.has_bought_on(6).text_at("code") == "date_in_future"
-    for party in [trio.bo, trio.ann] { expect party.has_bought_on(4).status() == 204 }
+    expect trio.cy.closes_on(june(6), has_happened: true).text_at("code") == "already_closed"
+    expect trio.bo.closes_on(june(3), has_happened: true).text_at("code")
+      == "paying_sale_not_closed"
+    expect trio.bo.closes_on(june(6), has_happened: true).text_at("code") == "date_in_future"
+    for party in [trio.bo, trio.ann] {
+      expect party.closes_on(june(4), has_happened: true).status() == 204
+    }
+
     expect trio.shown().text_at("status") == "complete"
   })
 }
@@ -424,10 +436,10 @@ test "closings that have happened on a day that nobody listed are still recorded
 test "a closing that has happened needs a buyer, and only staff can record it" {
   with_server(() => {
     path = "/sales/{add_chain("Ann").int_at("sale_id")}/closing"
-    body = `{"on":"2027-03-01","has_happened":true}`
+    body = `{"on":"2027-06-01","has_happened":true}`
     refused = staff().post(path, body)
     expect refused.status() == 409 and refused.text_at("code") == "no_buyer"
-    expect staff().post(path, body.replace("03-01", "03-02")).text_at("code") == "date_in_future"
+    expect staff().post(path, body.replace("06-01", "06-02")).text_at("code") == "date_in_future"
     expect add_member("Bo").client.post(path, body).status() == 403
   })
 }
@@ -435,8 +447,8 @@ test "a closing that has happened needs a buyer, and only staff can record it" {
 test "only the latest closing can be taken back" {
   with_server(() => {
     trio = add_trio_under_way()
-    move_clock(day * 4)
-    expect trio.bo.buys_on(5).status() == 204
+    move_clock_to(june(5))
+    expect trio.bo.closes_on(june(5)).status() == 204
     expect staff().delete("/sales/{trio.cy.purchase_id}/closing").status() == 409
     expect staff().delete("/sales/{trio.bo.purchase_id}/closing").status() == 204
     expect trio.shown().text_at("sales.1.progress") == "ready"
@@ -446,8 +458,8 @@ test "only the latest closing can be taken back" {
 test "a closing can be taken back even if the chain is then stranded" {
   with_server(() => {
     trio = add_trio_under_way()
-    move_clock(day * 5)
-    expect trio.bo.buys_on(5).status() == 204
+    move_clock_to(june(6))
+    expect trio.bo.closes_on(june(5)).status() == 204
     expect staff().delete("/sales/{trio.bo.purchase_id}/closing").status() == 204
     expect trio.shown().text_at("status") == "stranded"
   })
@@ -458,12 +470,12 @@ test "the database itself refuses a purchase that closes before its sale" {
     _ = add_trio_under_way()
     with db.Pool = db.new_pool(), db.Db = test_db.of_scene() {
       expect db.transaction(
-        tx => tx.execute("update sale set closed_on = '2027-03-05' where id = 1")
+        tx => tx.execute("update sale set closed_on = '2027-06-05' where id = 1")
       ) fails _
       expect db.transaction(
-        tx => tx.execute("update sale set closed_on = '2027-02-28' where id = 2")
+        tx => tx.execute("update sale set closed_on = '2027-05-31' where id = 2")
       ) fails _
-      db.transaction(tx => tx.execute("update sale set closed_on = '2027-03-01' where id = 2"))
+      db.transaction(tx => tx.execute("update sale set closed_on = '2027-06-01' where id = 2"))
       expect db.transaction(
         tx => tx.execute("update sale set closed_on = null where id = 3")
       ) fails _
@@ -478,20 +490,20 @@ test "a stay bridges a household's gap, and can't be taken away once it has sold
     trio = add_trio_with_gap()
     path = "/households/{trio.bo.id}/guest-stay"
     expect trio.shown().text_at("hold_up.reason") == "cannot_follow"
-    expect trio.bo.is_lent(5, 5).status() == 400
-    expect trio.bo.is_lent(1, 9).text_at("code") == "more_nights_than_agreed"
-    expect trio.bo.is_lent(1, 5).status() == 204
-    expect trio.shown().text_at("move_in_on") == march(5)
-    expect trio.bo.shown().text_at("guest_stay.check_out") == march(5)
+    expect trio.bo.is_lent(june(5), june(5)).status() == 400
+    expect trio.bo.is_lent(june(1), june(9)).text_at("code") == "more_nights_than_agreed"
+    expect trio.bo.is_lent(june(1), june(5)).status() == 204
+    expect trio.shown().text_at("move_in_on") == june(5)
+    expect trio.bo.shown().text_at("guest_stay.check_out") == june(5)
     expect trio.ann.shown().json_at("guest_stay") == "null"
 
-    expect trio.cy.buys_on(1).status() == 204
+    expect trio.cy.closes_on(june(1)).status() == 204
     expect staff().delete(path).text_at("code") == "would_strand"
-    expect trio.bo.is_lent(1, 4).text_at("code") == "would_strand"
-    expect trio.bo.is_lent(1, 7).status() == 204
+    expect trio.bo.is_lent(june(1), june(4)).text_at("code") == "would_strand"
+    expect trio.bo.is_lent(june(1), june(7)).status() == 204
 
-    move_clock(day * 4)
-    expect trio.bo.buys_on(5).status() == 204
+    move_clock_to(june(5))
+    expect trio.bo.closes_on(june(5)).status() == 204
     expect staff().delete(path).status() == 204 and staff().delete(path).status() == 404
   })
 }
@@ -500,16 +512,21 @@ test "a household whose date is missed keeps the apartment, until it can do with
   with_server(() => {
     (trio, other) = (add_trio_with_gap("a"), add_trio_with_gap("b"))
     path = "/households/{trio.bo.id}/guest-stay"
-    expect trio.bo.is_lent(1, 8).status() == 204 and trio.cy.buys_on(1).status() == 204
-    move_clock(day * 5)  // It's the 6th, and Bo has nowhere else to sleep.
+    expect trio.bo.is_lent(june(1), june(8)).status() == 204
+      and trio.cy.closes_on(june(1)).status() == 204
+    move_clock_to(june(6))  // Bo has nowhere else to sleep.
     expect trio.shown().text_at("status") == "stranded"
 
-    for reply in [staff().delete(path), trio.bo.is_lent(1, 7), trio.bo.is_lent(7, 9)] {
+    for reply in [
+      staff().delete(path),
+      trio.bo.is_lent(june(1), june(7)),
+      trio.bo.is_lent(june(7), june(9)),
+    ] {
       expect reply.status() == 409 and reply.text_at("code") == "would_strand"
     }
 
-    expect other.bo.is_lent(6, 8).text_at("code") == "apartment_taken"
-    expect trio.bo.is_lent(6, 9).status() == 204
+    expect other.bo.is_lent(june(6), june(8)).text_at("code") == "apartment_taken"
+    expect trio.bo.is_lent(june(6), june(9)).status() == 204
     expect trio.bo.says(`{"max_nights":8,"own_nights":8}`).status() == 200
     expect staff().delete(path).status() == 204
   })
@@ -518,26 +535,27 @@ test "a household whose date is missed keeps the apartment, until it can do with
 test "a stranded household's stay can be moved or released if it was booked for the wrong nights" {
   with_server(() => {
     bo = add_trio_under_way().bo
-    move_clock(day * 5)
-    expect bo.is_lent(16, 19).status() == 204
+    move_clock_to(june(6))
+    expect bo.is_lent(june(16), june(19)).status() == 204
     expect staff().delete("/households/{bo.id}/guest-stay").status() == 204
-    expect bo.is_lent(16, 19).status() == 204 and bo.is_lent(6, 9).status() == 204
+    expect bo.is_lent(june(16), june(19)).status() == 204
+      and bo.is_lent(june(6), june(9)).status() == 204
   })
 }
 
 test "a household may agree to fewer nights than its stay, which is then held but not relied on" {
   with_server(() => {
     (trio, other) = (add_trio_with_gap("a"), add_trio_with_gap("b"))
-    expect trio.bo.is_lent(1, 5).status() == 204
+    expect trio.bo.is_lent(june(1), june(5)).status() == 204
     expect trio.bo.says(`{"max_nights":0}`).status() == 200
-    expect trio.bo.shown().text_at("guest_stay.check_out") == march(5)
-    expect other.bo.is_lent(1, 5).text_at("code") == "apartment_taken"
+    expect trio.bo.shown().text_at("guest_stay.check_out") == june(5)
+    expect other.bo.is_lent(june(1), june(5)).text_at("code") == "apartment_taken"
     expect trio.shown().text_at("status") == "blocked"
-    expect trio.cy.buys_on(1).text_at("code") == "would_strand"
-    expect trio.bo.is_lent(1, 5).text_at("code") == "more_nights_than_agreed"
+    expect trio.cy.closes_on(june(1)).text_at("code") == "would_strand"
+    expect trio.bo.is_lent(june(1), june(5)).text_at("code") == "more_nights_than_agreed"
 
     expect trio.bo.says(`{"max_nights":4}`).status() == 200
-    expect trio.cy.buys_on(1).status() == 204
+    expect trio.cy.closes_on(june(1)).status() == 204
     expect trio.bo.says(`{"max_nights":3}`).text_at("code") == "would_strand"
   })
 }
@@ -545,12 +563,12 @@ test "a household may agree to fewer nights than its stay, which is then held bu
 test "the database itself refuses to book more nights than a household agrees to" {
   with_server(() => {
     _ = add_trio_with_gap()  // Household 2 agrees to seven.
-    expect refusal_of("insert into guest_stay values (2, '2027-03-01', '2027-03-09')")
+    expect refusal_of("insert into guest_stay values (2, '2027-06-01', '2027-06-09')")
       == "it broke the rule new_stay_is_agreed"
-    expect refusal_of("insert into guest_stay values (2, '2027-03-01', '2027-03-08')") is none
-    expect refusal_of("update guest_stay set check_out = '2027-03-09'")
+    expect refusal_of("insert into guest_stay values (2, '2027-06-01', '2027-06-08')") is none
+    expect refusal_of("update guest_stay set check_out = '2027-06-09'")
       == "it broke the rule moved_stay_is_agreed"
-    expect refusal_of("update guest_stay set check_out = '2027-03-07'") is none
+    expect refusal_of("update guest_stay set check_out = '2027-06-07'") is none
   })
 }
 
@@ -559,10 +577,10 @@ test "no member can book, move or release a stay, even its own" {
   with_server(() => {
     trio = add_trio_with_gap()
     path = "/households/{trio.bo.id}/guest-stay"
-    expect trio.bo.is_lent(1, 5).status() == 204
+    expect trio.bo.is_lent(june(1), june(5)).status() == 204
     booked = staff().get("/guest-apartment/stays").body
     for client in [trio.bo.member.client, trio.ann.member.client] {
-      expect client.put(path, `{"check_in":"2027-03-02","check_out":"2027-03-06"}`).status() == 403
+      expect client.put(path, `{"check_in":"2027-06-02","check_out":"2027-06-06"}`).status() == 403
       expect client.delete(path).status() == 403
     }
 
@@ -572,18 +590,18 @@ test "no member can book, move or release a stay, even its own" {
 
 test "a household that has spent nights in the apartment is offered a second stay, and saved by it" {
   with_server(() => {
-    trio = add_trio_with_guest([8, 12], max_nights: 14, own_nights: 4)
-    move_clock(day * 8)
+    trio = add_trio_with_guest([june(8), june(12)], max_nights: 14, own_nights: 4)
+    move_clock_to(june(9))
     expect trio.shown().text_at("status") == "stranded"
     offers = staff().get("/guest-apartment/offers")
     expect offers.int_at("items.size") == 1 and offers.int_at("items.0.household_id") == trio.bo.id
-    expect offers.json_at("items.0.stay") == stay_json(9, 12)
+    expect offers.json_at("items.0.stay") == stay_json(june(9), june(12))
     expect offers.int_at("items.0.moves_freed") == 2
 
-    expect trio.bo.is_lent(9, 12).status() == 204
+    expect trio.bo.is_lent(june(9), june(12)).status() == 204
     expect trio.shown().text_at("status") == "scheduled"
-    expect trio.shown().text_at("move_in_on") == march(12)
-    expect trio.bo.shown().json_at("guest_stay") == stay_json(9, 12)
+    expect trio.shown().text_at("move_in_on") == june(12)
+    expect trio.bo.shown().json_at("guest_stay") == stay_json(june(9), june(12))
     expect staff().get("/guest-apartment/stays").int_at("items.size") == 1
 
     // All eleven nights count toward his total.
@@ -594,25 +612,25 @@ test "a household that has spent nights in the apartment is offered a second sta
 
 test "the nights that were spent still count once a stay is released" {
   with_server(() => {
-    trio = add_trio_with_guest([8], max_nights: 7, own_nights: 3)
-    move_clock(day * 5)
+    trio = add_trio_with_guest([june(8)], max_nights: 7, own_nights: 3)
+    move_clock_to(june(6))
     expect trio.bo.is_released().status() == 204
     expect trio.bo.shown().json_at("guest_stay") == "null"
     expect trio.shown().text_at("status") == "scheduled"
-    expect trio.shown().text_at("move_in_on") == march(8)
+    expect trio.shown().text_at("move_in_on") == june(8)
   })
 }
 
 test "each night that was spent counts once, however often the stay is changed" {
   with_server(() => {
-    trio = add_trio_with_guest([8], max_nights: 7, own_nights: 7)
-    move_clock(day * 2)
+    trio = add_trio_with_guest([june(8)], max_nights: 7, own_nights: 7)
+    move_clock_to(june(3))
     for (check_in, check_out) in [(1, 2), (1, 5), (2, 4), (4, 6)] {
-      expect trio.bo.is_lent(check_in, check_out).status() == 204
+      expect trio.bo.is_lent(june(check_in), june(check_out)).status() == 204
     }
 
-    move_clock(day * 2)  // It's the 5th, and he has spent the nights of the 1st, 2nd and 4th there.
-    expect trio.bo.is_lent(1, 6).text_at("code") == "night_has_passed"
+    move_clock_to(june(5))  // He has spent the nights of the 1st, 2nd and 4th there.
+    expect trio.bo.is_lent(june(1), june(6)).text_at("code") == "night_has_passed"
     expect trio.bo.is_released().status() == 204
     expect trio.bo.says(`{"own_nights":3}`).text_at("code") == "would_strand"
     expect trio.bo.says(`{"own_nights":4}`).status() == 200
@@ -621,9 +639,9 @@ test "each night that was spent counts once, however often the stay is changed" 
 
 test "the nights that were spent still count if the purchase is taken back after the release" {
   with_server(() => {
-    trio = add_trio_with_guest([5], max_nights: 4, own_nights: 0)
-    move_clock(day * 4)
-    expect trio.bo.buys_on(5).status() == 204 and trio.bo.is_released().status() == 204
+    trio = add_trio_with_guest([june(5)], max_nights: 4, own_nights: 0)
+    move_clock_to(june(5))
+    expect trio.bo.closes_on(june(5)).status() == 204 and trio.bo.is_released().status() == 204
     expect staff().delete("/sales/{trio.bo.purchase_id}/closing").status() == 204
     expect trio.shown().text_at("status") == "scheduled"
   })
@@ -631,15 +649,19 @@ test "the nights that were spent still count if the purchase is taken back after
 
 test "changes to a stay that race keep the nights that were spent, until the chain is deleted" {
   with_server(() => {
-    trio = add_trio_with_guest([8], max_nights: 7, own_nights: 3)
-    move_clock(day * 5)
+    trio = add_trio_with_guest([june(8)], max_nights: 7, own_nights: 3)
+    move_clock_to(june(6))
     statuses = tasks.map_index(3, i => {
-      if i == 0 { trio.bo.is_released().status() } else { trio.bo.is_lent(5 + i, 8).status() }
+      if i == 0 {
+        trio.bo.is_released().status()
+      } else {
+        trio.bo.is_lent(june(5 + i), june(8)).status()
+      }
     })
 
     expect statuses == [204, 204, 204] and test_db.rows("select night from spent_night").size == 4
-    move_clock(day * 2)
-    for party in [trio.bo, trio.ann] { expect party.buys_on(8).status() == 204 }
+    move_clock_to(june(8))
+    for party in [trio.bo, trio.ann] { expect party.closes_on(june(8)).status() == 204 }
     expect staff().delete("/chains/{trio.id}").status() == 204
     expect test_db.rows("select night from spent_night").is_empty()
   })
@@ -648,18 +670,19 @@ test "changes to a stay that race keep the nights that were spent, until the cha
 test "stays may meet, but not overlap" {
   with_server(() => {
     (first, second) = (add_trio_with_gap("a").bo, add_trio_with_gap("b").bo)
-    expect first.is_lent(3, 6).status() == 204
+    expect first.is_lent(june(3), june(6)).status() == 204
     for (check_in, check_out) in [(1, 4), (5, 8), (4, 5), (2, 7)] {
-      expect second.is_lent(check_in, check_out).text_at("code") == "apartment_taken"
+      expect second.is_lent(june(check_in), june(check_out)).text_at("code") == "apartment_taken"
     }
 
-    expect second.is_lent(6, 8).status() == 204 and second.is_lent(1, 3).status() == 204
+    expect second.is_lent(june(6), june(8)).status() == 204
+      and second.is_lent(june(1), june(3)).status() == 204
     listed = staff().get("/guest-apartment/stays")
     expect listed.int_at("items.size") == 2 and listed.int_at("items.0.household_id") == second.id
 
     with db.Pool = db.new_pool(), db.Db = test_db.of_scene() {
       expect db.transaction(
-        tx => tx.execute("update guest_stay set check_out = '2027-03-06'")
+        tx => tx.execute("update guest_stay set check_out = '2027-06-06'")
       ) fails _
     }
   })
@@ -668,7 +691,8 @@ test "stays may meet, but not overlap" {
 test "when two households are lent the apartment at once, only one gets it" {
   with_server(() => {
     guests = [add_trio_with_gap("a").bo, add_trio_with_gap("b").bo]
-    expect tasks.map_index(2, i => guests[i].is_lent(1 + i, 5).status()).sorted() == [204, 409]
+    expect tasks.map_index(2, i => guests[i].is_lent(june(1 + i), june(5)).status()).sorted()
+      == [204, 409]
     expect staff().get("/guest-apartment/stays").int_at("items.size") == 1
   })
 }
@@ -676,16 +700,16 @@ test "when two households are lent the apartment at once, only one gets it" {
 test "staff are shown where lending frees the most moves, and can book it" {
   with_server(() => {
     (small, large) = (add_trio_with_gap("a"), add_trio_with_gap("b"))
-    small.cy.is_free_on([1, 5])
+    small.cy.is_free_on([june(1), june(5)])
     offers = staff().get("/guest-apartment/offers")
     expect offers.json_at("items.0")
-      == `{"chain_id":2,"household_id":5,"stay":{"check_in":"2027-03-01","check_out":"2027-03-05"},"moves_freed":3,"move_in_on":"2027-03-05","days_saved":null}`
+      == `{"chain_id":2,"household_id":5,"stay":{"check_in":"2027-06-01","check_out":"2027-06-05"},"moves_freed":3,"move_in_on":"2027-06-05","days_saved":null}`
     expect offers.int_at("items.size") == 2 and offers.int_at("items.1.moves_freed") == 1
     expect large.bo.member.client.get("/guest-apartment/offers").status() == 403
 
     path = "/households/{large.bo.id}/guest-stay"
     expect staff().put(path, offers.json_at("items.0.stay")).status() == 204
-    expect large.shown().text_at("move_in_on") == march(5)
+    expect large.shown().text_at("move_in_on") == june(5)
     expect staff().get("/guest-apartment/offers").int_at("items.size") == 0
   })
 }
@@ -693,7 +717,7 @@ test "staff are shown where lending frees the most moves, and can book it" {
 test "an offer asks for the one night that's needed, and the first that's free" {
   with_server(() => {
     (trio, other) = (add_trio(), add_trio_with_gap("b"))
-    move_clock(day * 92)  // It's 1 June.
+    move_clock_to(june(6))  // The other chain's dates have passed, so it gets no offer.
     for (party, terms) in [
       (trio.cy, `{"is_ready":true,"available_dates":["2027-06-10"]}`),
       (trio.ann, `{"is_ready":true,"available_dates":["2027-07-10"]}`),
@@ -715,21 +739,22 @@ test "an offer asks for the one night that's needed, and the first that's free" 
 
 test "an offer that goes on from a stay under way includes it, and adds only what's needed" {
   with_server(() => {
-    trio = add_trio_with_guest([2, 9], max_nights: 14, own_nights: 2)
-    move_clock(day * 2)
+    trio = add_trio_with_guest([june(2), june(9)], max_nights: 14, own_nights: 2)
+    move_clock_to(june(3))
     offers = staff().get("/guest-apartment/offers")
-    expect offers.json_at("items.0.stay") == stay_json(1, 7)
+    expect offers.json_at("items.0.stay") == stay_json(june(1), june(7))
     expect offers.int_at("items.0.moves_freed") == 2
-    expect offers.text_at("items.0.move_in_on") == march(9)
-    expect trio.bo.is_lent(1, 7).status() == 204 and trio.shown().text_at("status") == "scheduled"
+    expect offers.text_at("items.0.move_in_on") == june(9)
+    expect trio.bo.is_lent(june(1), june(7)).status() == 204
+      and trio.shown().text_at("status") == "scheduled"
   })
 }
 
 test "booking an offer leaves the nights that aren't needed for another chain" {
   with_server(() => {
     (flexible, other) = (add_trio_with_gap("a"), add_trio_with_gap("b"))
-    flexible.bo.is_free_on([1, 5], max_nights: 4, own_nights: 3)
-    other.bo.is_free_on([1, 5], max_nights: 4, own_nights: 1)
+    flexible.bo.is_free_on([june(1), june(5)], max_nights: 4, own_nights: 3)
+    other.bo.is_free_on([june(1), june(5)], max_nights: 4, own_nights: 1)
     for trio in [flexible, other] {
       offered = staff().get("/guest-apartment/offers").json_at("items.0.stay")
       expect staff().put("/households/{trio.bo.id}/guest-stay", offered).status() == 204
@@ -750,26 +775,26 @@ test "staff correct names, prices and the unit's date" {
     expect seen.text_at("chain.sales.1.details.property") == "Ann's house"
 
     path = "/chains/{trio.id}"
-    expect staff().patch(path, `{"unit_ready_on":"2027-03-05"}`).status() == 204
+    expect staff().patch(path, `{"unit_ready_on":"2027-06-05"}`).status() == 204
     expect trio.shown().text_at("status") == "scheduled"
-    expect staff().patch(path, `{"unit_ready_on":"2027-03-06"}`).status() == 204
+    expect staff().patch(path, `{"unit_ready_on":"2027-06-06"}`).status() == 204
     expect trio.shown().text_at("status") == "stranded"
-    expect trio.shown().text_at("unit_ready_on") == march(6)
+    expect trio.shown().text_at("unit_ready_on") == june(6)
   })
 }
 
 test "a buyer can turn out to need a sale, and then not to" {
   with_server(() => {
     (trio, home) = (add_trio_with_gap(), `{"home_to_sell":"Cy's flat"}`)
-    expect trio.bo.is_lent(1, 5).status() == 204
+    expect trio.bo.is_lent(june(1), june(5)).status() == 204
     expect staff().post("/households/{trio.bo.id}/sale", home).text_at("code") == "already_has_sale"
     sale_id = staff().post("/households/{trio.cy.id}/sale", home).int_at("sale_id")
     expect trio.shown().text_at("hold_up.property") == "Cy's flat"
-    expect trio.cy.buys_on(1).text_at("code") == "paying_sale_not_closed"
+    expect trio.cy.closes_on(june(1)).text_at("code") == "paying_sale_not_closed"
 
     expect staff().delete("/sales/{trio.cy.purchase_id}").text_at("code") == "already_has_buyer"
     expect staff().delete("/sales/{sale_id}").status() == 204
-    expect trio.cy.buys_on(1).status() == 204
+    expect trio.cy.closes_on(june(1)).status() == 204
     expect staff().post("/households/{trio.cy.id}/sale", home).text_at("code") == "already_closed"
   })
 }
@@ -777,8 +802,8 @@ test "a buyer can turn out to need a sale, and then not to" {
 test "when a purchase falls through, those behind it leave, and the house can be sold again" {
   with_server(() => {
     trio = add_trio()
-    trio.bo.is_free_on([5], max_nights: 7)
-    expect trio.bo.is_lent(2, 5).status() == 204
+    trio.bo.is_free_on([june(5)], max_nights: 7)
+    expect trio.bo.is_lent(june(2), june(5)).status() == 204
     expect staff().delete("/sales/{trio.ann.purchase_id}/buyer").text_at("code") == "is_move_in"
     expect staff().delete("/sales/{trio.bo.purchase_id}/buyer").status() == 204
     expect staff().delete("/sales/{trio.bo.purchase_id}/buyer").status() == 404
@@ -797,16 +822,17 @@ test "a household between homes is only let go once its plan has failed and it h
   with_server(() => {
     trio = add_trio_with_gap()
     (buyer, chain) = ("/sales/{trio.bo.purchase_id}/buyer", "/chains/{trio.id}")
-    expect trio.bo.is_lent(1, 8).status() == 204 and trio.cy.buys_on(1).status() == 204
+    expect trio.bo.is_lent(june(1), june(8)).status() == 204
+      and trio.cy.closes_on(june(1)).status() == 204
     expect staff().delete("/sales/{trio.cy.purchase_id}/buyer").text_at("code") == "already_closed"
     for path in [buyer, chain] {
       expect staff().delete(path).text_at("code") == "would_strand"
     }
 
-    move_clock(day * 5)
+    move_clock_to(june(6))
     expect staff().delete(chain).text_at("code") == "would_strand"
     expect staff().delete(buyer).text_at("code") == "in_guest_apartment"
-    move_clock(day * 2)
+    move_clock_to(june(8))
     expect staff().delete(buyer).status() == 204
     expect trio.shown().text_at("hold_up.reason") == "no_buyer"
   })
@@ -815,8 +841,8 @@ test "a household between homes is only let go once its plan has failed and it h
 test "a complete chain can be deleted" {
   with_server(() => {
     trio = add_trio_under_way()
-    move_clock(day * 4)
-    for party in [trio.bo, trio.ann] { expect party.buys_on(5).status() == 204 }
+    move_clock_to(june(5))
+    for party in [trio.bo, trio.ann] { expect party.closes_on(june(5)).status() == 204 }
     expect staff().delete("/chains/{trio.id}").status() == 204
     expect test_db.rows("select id from household").is_empty()
   })
@@ -826,9 +852,9 @@ test "a complete chain can be deleted" {
 
 test "staff propose the earliest dates from a day on, and the chain reads as it did" {
   with_server(() => {
-    trio = add_trio_in_june([2, 20, 30])
+    trio = add_ready_trio([june(2), june(20), june(30)])
     before = trio.shown().body
-    expect conflict_in(trio.propose(june(july + 1))) == "no_dates"
+    expect conflict_in(trio.propose(july(1))) == "no_dates"
     expect trio.shown().json_at("agreement") == "null"
     expect trio.ann.shown().json_at("chain.agreement") == "null"
 
@@ -844,9 +870,9 @@ test "staff propose the earliest dates from a day on, and the chain reads as it 
 
 test "a proposal replaces the last one, unless it's refused, and has no day that has passed" {
   with_server(() => {
-    trio = add_trio_in_june([2, 20, 30])
+    trio = add_ready_trio([june(2), june(20), june(30)])
     first_id = trio.propose(june(30)).int_at("id")
-    move_clock(day * 2)
+    move_clock_to(june(3))
     second = trio.propose("0001-01-01")
     expect second.int_at("id") != first_id and second.text_at("sales.0.on") == june(20)
 
@@ -862,28 +888,33 @@ test "a proposal replaces the last one, unless it's refused, and has no day that
 test "nothing can be proposed for a chain that's stranded or complete" {
   with_server(() => {
     trio = add_trio_under_way()
-    move_clock(day * 5)
-    expect conflict_in(trio.propose(march(1))) == "no_dates"
-    for party in [trio.bo, trio.ann] { expect party.buys_on(5).status() == 204 }
-    expect conflict_in(trio.propose(march(1))) == "no_dates"
+    move_clock_to(june(6))
+    expect conflict_in(trio.propose(june(1))) == "no_dates"
+    for party in [trio.bo, trio.ann] { expect party.closes_on(june(5)).status() == 204 }
+    expect conflict_in(trio.propose(june(1))) == "no_dates"
   })
 }
 
 test "a proposal is broken once any sale closes, or its first day passes" {
   is_closed = each(false, true)
   with_server(() => {
-    trio = add_trio_in_june([20, 30])
+    trio = add_ready_trio([june(20), june(30)])
     expect trio.propose(june(1)).status() == 201
-    move_clock(day * 19)
+    move_clock_to(june(20))
     expect trio.state() == "proposed"
-    if is_closed { expect trio.cy.closes_on(june(20)).status() == 204 } else { move_clock(day) }
+    if is_closed {
+      expect trio.cy.closes_on(june(20)).status() == 204
+    } else {
+      move_clock_to(june(21))
+    }
+
     expect trio.shown().json_at("agreement") == `{"id":1,"state":"broken","sales":[]}`
   })
 }
 
 test "staff can call off an agreement, unless it's broken already" {
   with_server(() => {
-    trio = add_trio_in_june([2, 20])
+    trio = add_ready_trio([june(2), june(20)])
     expect trio.call_off().status() == 404
     expect trio.propose(june(1)).status() == 201
     expect trio.ann.member.client.delete("/chains/{trio.id}/agreement").status() == 403
@@ -892,7 +923,7 @@ test "staff can call off an agreement, unless it's broken already" {
     expect trio.call_off().status() == 404
 
     expect trio.propose(june(1)).text_at("state") == "proposed"
-    move_clock(day * 2)
+    move_clock_to(june(3))
     expect trio.call_off().status() == 404
   })
 }
@@ -900,11 +931,13 @@ test "staff can call off an agreement, unless it's broken already" {
 test "a proposal stays broken when what broke it is undone" {
   cause = each("terms", "unit", "sale", "buyer", "closing")
   with_server(() => {
-    trio = add_trio_in_june([1, 20])
+    trio = add_ready_trio([june(1), june(20)])
     (path, purchase) = ("/chains/{trio.id}", "/sales/{trio.cy.purchase_id}")
     expect trio.propose(june(1)).status() == 201
     if cause == "terms" {
-      for days in [[20, 30], [1, 20]] { expect trio.cy.lists(days).status() == 200 }
+      for days in [[june(20), june(30)], [june(1), june(20)]] {
+        expect trio.cy.lists(days).status() == 200
+      }
     } else if cause == "unit" {
       expect staff().patch(path, `{"unit_ready_on":"2027-06-02"}`).status() == 204
       expect staff().patch(path, `{"unit_ready_on":"2027-06-01"}`).status() == 204
@@ -926,10 +959,10 @@ test "a proposal stays broken when what broke it is undone" {
 
 test "a proposal whose day has passed stays broken after a change, even if the day comes back" {
   with_server(() => {
-    trio = add_trio_in_june([1, 20])
+    trio = add_ready_trio([june(1), june(20)])
     expect trio.propose(june(1)).status() == 201
     move_clock(17h)  // It's now 02:00 UTC on the 2nd.
-    expect trio.cy.lists([1, 20, 30]).status() == 200
+    expect trio.cy.lists([june(1), june(20), june(30)]).status() == 200
     kill()
     start(["TIME_ZONE=America/Chicago"])
     expect trio.shown().text_at("move_in_on") == june(1) and trio.state() == "broken"
@@ -938,7 +971,7 @@ test "a proposal whose day has passed stays broken after a change, even if the d
 
 test "corrections leave an agreement alone, and it's deleted with its chain" {
   with_server(() => {
-    trio = add_trio_in_june([20])
+    trio = add_ready_trio([june(20)])
     proposed = trio.propose(june(1))
     corrected = `{"property":"2 Elm St","price_cents":5}`
     expect staff().patch("/sales/{trio.bo.purchase_id}", corrected).status() == 204
@@ -953,7 +986,7 @@ test "corrections leave an agreement alone, and it's deleted with its chain" {
 
 test "once everyone has accepted, the chain shows the agreed dates, though earlier ones work" {
   with_server(() => {
-    trio = add_trio_in_june([2, 20, 30])
+    trio = add_ready_trio([june(2), june(20), june(30)])
     id = trio.propose(june(15)).int_at("id")
     for party in [trio.ann, trio.bo, trio.ann] { expect party.accepts(id).status() == 204 }
     var shown = trio.shown()
@@ -974,13 +1007,13 @@ test "once everyone has accepted, the chain shows the agreed dates, though earli
 
     expect trio.ann.shown().json_at("chain.agreement") == shown.json_at("agreement")
     expect trio.ann.shown().text_at("chain.move_in_on") == june(20)
-    for on in [15, july + 1] { expect conflict_in(trio.propose(june(on))) == "dates_agreed" }
+    for on in [june(15), july(1)] { expect conflict_in(trio.propose(on)) == "dates_agreed" }
   })
 }
 
 test "bad news breaks an agreement for good" {
   with_server(() => {
-    trio = add_trio_in_june([2, 20, 30])
+    trio = add_ready_trio([june(2), june(20), june(30)])
     id = trio.agree(june(15))
     expect trio.ann.says(`{"is_ready":false}`).status() == 200
     expect trio.state() == "broken" and trio.shown().text_at("status") == "blocked"
@@ -994,11 +1027,11 @@ test "bad news breaks an agreement for good" {
 
 test "an acceptance is of one proposal, and only comes from the household" {
   with_server(() => {
-    trio = add_trio_in_june([20, 30])
+    trio = add_ready_trio([june(20), june(30)])
     expect conflict_in(trio.ann.accepts(1)) == "not_current"
     old_id = trio.propose(june(20)).int_at("id")
     expect trio.ann.accepts(old_id).status() == 204
-    expect trio.cy.lists([30]).status() == 200 and trio.state() == "broken"
+    expect trio.cy.lists([june(30)]).status() == 200 and trio.state() == "broken"
 
     new = trio.propose(june(20))
     expect new.int_at("id") != old_id and new.text_at("sales.0.on") == june(30)
@@ -1014,9 +1047,9 @@ test "an acceptance is of one proposal, and only comes from the household" {
     expect conflict_in(add_trio("b").ann.accepts(new.int_at("id"))) == "not_current"
     expect trio.shown().json_at("agreement") == new.body and not new.contains(":true")
 
-    move_clock(day * 29)
+    move_clock_to(june(30))
     expect trio.state() == "proposed"
-    move_clock(day)
+    move_clock_to(july(1))
     expect trio.state() == "broken"
     expect conflict_in(trio.ann.accepts(new.int_at("id"))) == "not_current"
   })
@@ -1024,10 +1057,10 @@ test "an acceptance is of one proposal, and only comes from the household" {
 
 test "an agreement leaves out a household that has bought, and breaks if that's taken back" {
   with_server(() => {
-    trio = add_trio_in_june([1, 5, 12])
+    trio = add_ready_trio([june(1), june(5), june(12)])
     expect trio.bo.says(`{"max_nights":7,"own_nights":7}`).status() == 200
     expect trio.cy.closes_on(june(1)).status() == 204
-    for party in [trio.bo, trio.ann] { expect party.lists([5, 12]).status() == 200 }
+    for party in [trio.bo, trio.ann] { expect party.lists([june(5), june(12)]).status() == 200 }
     expect conflict_in(trio.propose(june(6))) == "no_dates"
 
     proposed = trio.propose("2027-05-01")
@@ -1045,7 +1078,7 @@ test "an agreement leaves out a household that has bought, and breaks if that's 
 
 test "an agreement outlasts a closing on its day, but not taking that back" {
   with_server(() => {
-    trio = add_trio_in_june([1])
+    trio = add_ready_trio([june(1)])
     id = trio.agree(june(1))
     expect trio.cy.closes_on(june(1)).status() == 204 and trio.state() == "agreed"
     expect trio.shown().int_at("agreement.sales.size") == 3
@@ -1061,9 +1094,9 @@ test "an agreement outlasts a closing on its day, but not taking that back" {
 
 test "an overdue agreement can be replaced, and everyone has to accept again" {
   with_server(() => {
-    trio = add_trio_in_june([2, 20])
+    trio = add_ready_trio([june(2), june(20)])
     id = trio.agree(june(1))
-    move_clock(day * 2)
+    move_clock_to(june(3))
     expect trio.state() == "overdue" and trio.ann.accepts(id).status() == 204
     expect conflict_in(trio.propose(june(21))) == "no_dates" and trio.state() == "overdue"
     new = trio.propose(june(1))
@@ -1076,19 +1109,19 @@ test "an overdue agreement can be replaced, and everyone has to accept again" {
 
 test "agreed dates are held against terms, the unit's date and closings, but not against facts" {
   with_server(() => {
-    trio = add_trio_in_june([2, 20, 30])
+    trio = add_ready_trio([june(2), june(20), june(30)])
     _ = trio.agree(june(15))
     (path, before) = ("/chains/{trio.id}", trio.shown().body)
     for refused in [
-      trio.cy.lists([30]),
+      trio.cy.lists([june(30)]),
       trio.cy.says(`{"is_ready":false,"max_nights":1}`),
       staff().patch(path, `{"unit_ready_on":"2027-06-21"}`),
     ] {
       expect conflict_in(refused) == "dates_agreed"
     }
 
-    expect trio.shown().body == before and trio.cy.lists([2, 20]).status() == 200
-    move_clock(day)
+    expect trio.shown().body == before and trio.cy.lists([june(2), june(20)]).status() == 200
+    move_clock_to(june(2))
     expect conflict_in(trio.cy.closes_on(june(2))) == "dates_agreed"
     expect conflict_in(trio.cy.closes_on(june(1))) == "date_not_available"
     expect conflict_in(trio.cy.closes_on(june(30))) == "date_in_future"
@@ -1105,32 +1138,32 @@ test "a stay that agreed dates rely on is held, but may grow" {
     for at, on in [10, 14, 14] { expect shown.text_at("agreement.sales.{at}.on") == june(on) }
     expect shown.json_at("shared_date") == "null"
     expect conflict_in(trio.bo.is_released()) == "dates_agreed"
-    expect conflict_in(trio.bo.is_lent_in_june(11, 14)) == "dates_agreed"
-    expect conflict_in(trio.bo.is_lent_in_june(11, 19)) == "more_nights_than_agreed"
+    expect conflict_in(trio.bo.is_lent(june(11), june(14))) == "dates_agreed"
+    expect conflict_in(trio.bo.is_lent(june(11), june(19))) == "more_nights_than_agreed"
     expect conflict_in(trio.bo.says(`{"max_nights":3}`)) == "dates_agreed"
-    expect trio.bo.is_lent_in_june(10, 15).status() == 204 and trio.state() == "agreed"
+    expect trio.bo.is_lent(june(10), june(15)).status() == 204 and trio.state() == "agreed"
   })
 }
 
 test "an overdue agreement hides nothing, and is agreed again once its closings are recorded" {
   with_server(() => {
     trio = add_trio_agreed_on_stay()
-    expect trio.bo.is_lent_in_june(10, 15).status() == 204
-    move_clock(day * 11)
+    expect trio.bo.is_lent(june(10), june(15)).status() == 204
+    move_clock_to(june(12))
     expect trio.state() == "overdue" and trio.shown().text_at("status") == "scheduled"
-    expect trio.shown().text_at("move_in_on") == june(july + 20)
+    expect trio.shown().text_at("move_in_on") == july(20)
     expect conflict_in(trio.bo.is_released()) == "dates_agreed"
-    expect conflict_in(trio.cy.lists([july + 20])) == "dates_agreed"
+    expect conflict_in(trio.cy.lists([july(20)])) == "dates_agreed"
 
     expect trio.cy.closes_on(june(10)).status() == 204
     expect trio.state() == "agreed" and trio.shown().text_at("move_in_on") == june(14)
     expect trio.shown().text_at("shared_date") == june(14)
     expect conflict_in(trio.bo.is_released()) == "would_strand"
 
-    move_clock(day * 3)
+    move_clock_to(june(15))
     expect trio.state() == "overdue" and trio.shown().text_at("status") == "stranded"
     expect trio.bo.shown().text_at("chain.status") == "stranded"
-    expect trio.bo.is_lent_in_june(15, 22).status() == 204  // He can still be given a bed.
+    expect trio.bo.is_lent(june(15), june(22)).status() == 204  // He can still be given a bed.
     for party in [trio.bo, trio.ann] { expect party.closes_on(june(14)).status() == 204 }
     expect trio.state() == "agreed" and trio.shown().text_at("status") == "complete"
     expect trio.shown().json_at("shared_date") == "null"
@@ -1140,9 +1173,9 @@ test "an overdue agreement hides nothing, and is agreed again once its closings 
 
 test "an overdue sale may close on another day, which breaks the agreement" {
   with_server(() => {
-    trio = add_trio_in_june([2, 3])
+    trio = add_ready_trio([june(2), june(3)])
     _ = trio.agree(june(1))
-    move_clock(day * 2)
+    move_clock_to(june(3))
     expect trio.cy.closes_on(june(3)).status() == 204 and trio.state() == "broken"
   })
 }
@@ -1150,7 +1183,7 @@ test "an overdue sale may close on another day, which breaks the agreement" {
 test "a sale that's added, or a buyer who withdraws, breaks agreed dates and isn't refused" {
   is_added = each(false, true)
   with_server(() => {
-    trio = add_trio_in_june([20])
+    trio = add_ready_trio([june(20)])
     _ = trio.agree(june(1))
     if is_added {
       expect staff().post("/households/{trio.cy.id}/sale", `{"home_to_sell":"Flat"}`).status()
@@ -1167,25 +1200,26 @@ test "a chain gets no offers while its dates are held" {
   with_server(() => {
     trio = add_trio_with_june_gap()
     proposed = trio.propose(june(1))
-    for at in 0..3 { expect proposed.text_at("sales.{at}.on") == june(july + 20) }
+    for at in 0..3 { expect proposed.text_at("sales.{at}.on") == july(20) }
     expect staff().get("/guest-apartment/offers").json_at("items.0.stay")
       == `{"check_in":"2027-06-10","check_out":"2027-06-14"}`
 
     _ = trio.agree(june(1))
     expect staff().get("/guest-apartment/offers").int_at("items.size") == 0
-    expect trio.bo.is_lent_in_june(10, 14).status() == 204
-    expect trio.shown().text_at("move_in_on") == june(july + 20)
+    expect trio.bo.is_lent(june(10), june(14)).status() == 204
+    expect trio.shown().text_at("move_in_on") == july(20)
     expect trio.call_off().status() == 204 and trio.shown().text_at("move_in_on") == june(14)
   })
 }
 
 test "an overdue chain gets offers again once its agreement is called off" {
   with_server(() => {
-    trio = add_trio_in_june([1, 10, 14])
-    expect trio.cy.lists([1, 10]).status() == 200 and trio.ann.lists([1, 14]).status() == 200
+    trio = add_ready_trio([june(1), june(10), june(14)])
+    expect trio.cy.lists([june(1), june(10)]).status() == 200
+      and trio.ann.lists([june(1), june(14)]).status() == 200
     expect trio.bo.says(`{"max_nights":7}`).status() == 200
     _ = trio.agree(june(1))
-    move_clock(day)
+    move_clock_to(june(2))
     expect staff().get("/guest-apartment/offers").int_at("items.size") == 0
     expect trio.call_off().status() == 204
     expect staff().get("/guest-apartment/offers").int_at("items.size") == 1
@@ -1194,7 +1228,7 @@ test "an overdue chain gets offers again once its agreement is called off" {
 
 test "acceptances that race are all kept" {
   with_server(() => {
-    trio = add_trio_in_june([20])
+    trio = add_ready_trio([june(20)])
     (id, parties) = (trio.propose(june(1)).int_at("id"), [trio.ann, trio.bo, trio.cy])
     expect tasks.map_index(3, i => parties[i].accepts(id).status()) == [204, 204, 204]
     expect trio.state() == "agreed"
@@ -1204,12 +1238,12 @@ test "acceptances that race are all kept" {
 test "the last acceptance can't race a change of dates or a new proposal, and both win" {
   (is_proposal, accepts_at) = (each(false, true), each(0, 1))
   with_server(() => {
-    trio = add_trio_in_june([20, 30])
+    trio = add_ready_trio([june(20), june(30)])
     id = trio.propose(june(1)).int_at("id")
     for party in [trio.ann, trio.bo] { expect party.accepts(id).status() == 204 }
     replies = tasks.map_index(2, i => {
       if i == accepts_at { return trio.cy.accepts(id) }
-      if is_proposal { trio.propose(june(30)) } else { trio.ann.lists([30]) }
+      if is_proposal { trio.propose(june(30)) } else { trio.ann.lists([june(30)]) }
     })
 
     (acceptance, other) = (replies[accepts_at], replies[1 - accepts_at])
@@ -1226,14 +1260,10 @@ test "the last acceptance can't race a change of dates or a new proposal, and bo
 
 // ## Releasing the unused stays
 
-fn june_stay(check_in: Int, check_out: Int) -> Text {
-  json.object().put("check_in", june(check_in)).put("check_out", june(check_out)).finish()
-}
-
 // Sends the request, and expects just these stays: each one's guest, check-in and check-out.
-fn expect_released(stays: [(Party, Int, Int)]) {
+fn expect_released(stays: [(Party, Text, Text)]) {
   items = stays.map(
-    ((guest, from, until)) => "\{\"household_id\":{guest.id},\"stay\":{june_stay(from, until)}}"
+    ((guest, from, until)) => "\{\"household_id\":{guest.id},\"stay\":{stay_json(from, until)}}"
   )
   reply = scenes.release_unused()
   expect reply.status() == 200 and reply.body == "\{\"items\":[{items.join(",")}]}"
@@ -1244,26 +1274,26 @@ test "a stay that's in use is left whole, and only staff can release the unused 
     trio = add_trio_with_june_stay()
     expect_released([])
     expect trio.shown().text_at("move_in_on") == june(14)
-    expect trio.bo.is_lent_in_june(9, 16).status() == 204
+    expect trio.bo.is_lent(june(9), june(16)).status() == 204
     expect_released([])
-    expect trio.bo.shown().json_at("guest_stay") == june_stay(9, 16)
+    expect trio.bo.shown().json_at("guest_stay") == stay_json(june(9), june(16))
     expect trio.bo.member.client.post("/guest-apartment/release-unused", "").status() == 403
   })
 }
 
 test "a stay is unused once its chain's dates move, and releasing it frees it for another" {
   with_server(() => {
-    (trio, eve) = (add_trio_with_june_stay(), add_second_trio_with_june_gap().bo)
-    expect trio.cy.lists([july + 20]).status() == 200
+    (trio, eve) = (add_trio_with_june_stay(), add_trio_with_june_gap("2").bo)
+    expect trio.cy.lists([july(20)]).status() == 200
     expect staff().get("/guest-apartment/offers").int_at("items.size") == 0
 
-    expect_released([(trio.bo, 10, 14)])
+    expect_released([(trio.bo, june(10), june(14))])
     expect trio.bo.shown().json_at("guest_stay") == "null"
     expect trio.shown().text_at("status") == "scheduled"
-    expect trio.shown().text_at("move_in_on") == june(july + 20)
+    expect trio.shown().text_at("move_in_on") == july(20)
     offers = staff().get("/guest-apartment/offers")
     expect offers.int_at("items.0.household_id") == eve.id
-    expect offers.json_at("items.0.stay") == june_stay(10, 14)
+    expect offers.json_at("items.0.stay") == stay_json(june(10), june(14))
     expect_released([])
   })
 }
@@ -1273,14 +1303,14 @@ test "a blocked chain's stay is unused" {
     trio = add_trio_with_june_stay()
     expect trio.ann.says(`{"is_ready":false}`).status() == 200
     expect trio.shown().text_at("status") == "blocked"
-    expect_released([(trio.bo, 10, 14)])
+    expect_released([(trio.bo, june(10), june(14))])
 
     expect trio.ann.says(`{"is_ready":true}`).status() == 200
     expect trio.shown().text_at("status") == "scheduled"
-    expect trio.shown().text_at("move_in_on") == june(july + 20)
+    expect trio.shown().text_at("move_in_on") == july(20)
     offers = staff().get("/guest-apartment/offers")
     expect offers.int_at("items.0.household_id") == trio.bo.id
-    expect offers.json_at("items.0.stay") == june_stay(10, 14)
+    expect offers.json_at("items.0.stay") == stay_json(june(10), june(14))
   })
 }
 
@@ -1288,19 +1318,19 @@ test "a stay is unused once its guest has the keys, but is left alone if it chec
   check_out = each(14, 15, 17)
   with_server(() => {
     trio = add_trio_with_june_stay()
-    expect trio.bo.is_lent_in_june(10, check_out).status() == 204
-    move_clock(day * 9)
+    expect trio.bo.is_lent(june(10), june(check_out)).status() == 204
+    move_clock_to(june(10))
     expect trio.cy.closes_on(june(10)).status() == 204
-    move_clock(day * 2)
+    move_clock_to(june(12))
     expect_released([])
 
-    move_clock(day * 2)
+    move_clock_to(june(14))
     for party in [trio.bo, trio.ann] { expect party.closes_on(june(14)).status() == 204 }
     if check_out == 14 {
       expect_released([])
-      expect trio.bo.shown().json_at("guest_stay") == june_stay(10, 14)
+      expect trio.bo.shown().json_at("guest_stay") == stay_json(june(10), june(14))
     } else {
-      expect_released([(trio.bo, 10, check_out)])
+      expect_released([(trio.bo, june(10), june(check_out))])
       expect test_db.rows("select night from spent_night").size == 4
     }
   })
@@ -1314,22 +1344,22 @@ test "a stay that only a proposal relies on isn't unused until that's called off
     for at, on in [10, 14, 14] { expect proposed.text_at("sales.{at}.on") == june(on) }
     expect_released([])
     expect trio.state() == "proposed" and trio.call_off().status() == 204
-    expect_released([(trio.bo, 10, 14)])
+    expect_released([(trio.bo, june(10), june(14))])
   })
 }
 
 fn list_june_2_as_well(trio: scenes.Trio) {
-  expect trio.cy.lists([2, 10, july + 20]).status() == 200
-  expect trio.bo.lists([2, 10, 14, july + 20]).status() == 200
-  expect trio.ann.lists([2, 14, july + 20]).status() == 200
+  expect trio.cy.lists([june(2), june(10), july(20)]).status() == 200
+  expect trio.bo.lists([june(2), june(10), june(14), july(20)]).status() == 200
+  expect trio.ann.lists([june(2), june(14), july(20)]).status() == 200
   expect trio.shown().text_at("move_in_on") == june(2)
 }
 
 test "a stay that an overdue agreement relies on isn't unused" {
   with_server(() => {
     trio = add_trio_agreed_on_stay()
-    move_clock(day * 11)
-    expect trio.state() == "overdue" and trio.shown().text_at("move_in_on") == june(july + 20)
+    move_clock_to(june(12))
+    expect trio.state() == "overdue" and trio.shown().text_at("move_in_on") == july(20)
     expect_released([])
     expect trio.cy.closes_on(june(10)).status() == 204 and trio.state() == "agreed"
   })
@@ -1337,9 +1367,10 @@ test "a stay that an overdue agreement relies on isn't unused" {
 
 test "every chain's unused stays are released, and listed by check-in" {
   with_server(() => {
-    (trio, eve) = (add_trio_with_june_stay(), add_second_trio_with_june_gap().bo)
-    expect trio.cy.lists([july + 20]).status() == 200 and eve.is_lent_in_june(3, 5).status() == 204
-    expect_released([(eve, 3, 5), (trio.bo, 10, 14)])
+    (trio, eve) = (add_trio_with_june_stay(), add_trio_with_june_gap("2").bo)
+    expect trio.cy.lists([july(20)]).status() == 200
+      and eve.is_lent(june(3), june(5)).status() == 204
+    expect_released([(eve, june(3), june(5)), (trio.bo, june(10), june(14))])
     expect staff().get("/guest-apartment/stays").int_at("items.size") == 0
   })
 }
@@ -1351,17 +1382,18 @@ test "a stay for the earliest dates is unused once later ones are agreed, and no
     expect_released([])
     _ = trio.agree(june(15))
     before = trio.shown().body
-    expect_released([(trio.bo, 10, 14)])
+    expect_released([(trio.bo, june(10), june(14))])
     expect trio.shown().body == before
   })
 }
 
 test "a stay isn't unused if it's between a closed sale and a purchase that was proposed since" {
   with_server(() => {
-    trio = add_trio_in_june([1, 3, 6])
+    trio = add_ready_trio([june(1), june(3), june(6)])
     expect trio.bo.says(`{"max_nights":7,"own_nights":2}`).status() == 200
     expect trio.cy.closes_on(june(1)).status() == 204
-    expect trio.bo.is_lent_in_june(3, 6).status() == 204 and trio.propose(june(6)).status() == 201
+    expect trio.bo.is_lent(june(3), june(6)).status() == 204
+      and trio.propose(june(6)).status() == 201
     expect_released([])
     expect trio.state() == "proposed"
   })
@@ -1369,28 +1401,29 @@ test "a stay isn't unused if it's between a closed sale and a purchase that was 
 
 test "a stay between the earliest day of a sale and its proposed day is unused" {
   with_server(() => {
-    trio = add_trio_in_june([2, 20])
+    trio = add_ready_trio([june(2), june(20)])
     expect trio.bo.says(`{"max_nights":7}`).status() == 200
-    expect trio.bo.is_lent_in_june(3, 6).status() == 204 and trio.propose(june(5)).status() == 201
-    expect_released([(trio.bo, 3, 6)])
+    expect trio.bo.is_lent(june(3), june(6)).status() == 204
+      and trio.propose(june(5)).status() == 201
+    expect_released([(trio.bo, june(3), june(6))])
     expect trio.state() == "proposed"
   })
 }
 
 test "a stranded household keeps its bed though no dates are shown, and other unused stays go" {
   with_server(() => {
-    (trio, eve) = (add_trio_with_june_stay(), add_second_trio_with_june_gap().bo)
+    (trio, eve) = (add_trio_with_june_stay(), add_trio_with_june_gap("2").bo)
     expect trio.ann.says(`{"max_nights":2}`).status() == 200
-    expect trio.ann.is_lent_in_june(20, 22).status() == 204
-    expect eve.is_lent_in_june(14, 16).status() == 204
-    move_clock(day * 11)
+    expect trio.ann.is_lent(june(20), june(22)).status() == 204
+    expect eve.is_lent(june(14), june(16)).status() == 204
+    move_clock_to(june(12))
     expect trio.cy.closes_on(june(10)).status() == 204
     expect trio.ann.says(`{"is_ready":false}`).status() == 200
     before = trio.bo.shown()
     expect before.text_at("chain.status") == "stranded"
     expect before.json_at("chain.move_in_on") == "null"
 
-    expect_released([(eve, 14, 16), (trio.ann, 20, 22)])
+    expect_released([(eve, june(14), june(16)), (trio.ann, june(20), june(22))])
     expect trio.bo.shown().body == before.body
 
     expect trio.bo.says(`{"own_nights":5}`).status() == 200  // Now he can do without it.
@@ -1401,26 +1434,26 @@ test "a stranded household keeps its bed though no dates are shown, and other un
 
 test "a stranded household's bed isn't unused just because it could buy today" {
   with_server(() => {
-    trio = add_trio_with_guest([5, 9], max_nights: 4, own_nights: 0)
-    move_clock(day * 8)
-    expect trio.bo.is_lent(9, 11).status() == 204
+    trio = add_trio_with_guest([june(5), june(9)], max_nights: 4, own_nights: 0)
+    move_clock_to(june(9))
+    expect trio.bo.is_lent(june(9), june(11)).status() == 204
     expect trio.shown().text_at("status") == "stranded"
-    expect trio.shown().text_at("move_in_on") == march(9)
+    expect trio.shown().text_at("move_in_on") == june(9)
     expect conflict_in(trio.bo.is_released()) == "would_strand"
     expect_released([])
 
-    expect trio.bo.buys_on(9).status() == 204
-    expect scenes.release_unused().json_at("items.0.stay") == stay_json(9, 11)
+    expect trio.bo.closes_on(june(9)).status() == 204
+    expect scenes.release_unused().json_at("items.0.stay") == stay_json(june(9), june(11))
   })
 }
 
 test "a guest keeps his bed though his sale hasn't been recorded yet" {
   with_server(() => {
-    (trio, eve) = (add_trio_with_june_stay(), add_second_trio_with_june_gap().bo)
-    move_clock(day * 11)
-    expect trio.shown().text_at("move_in_on") == june(july + 20)
+    (trio, eve) = (add_trio_with_june_stay(), add_trio_with_june_gap("2").bo)
+    move_clock_to(june(12))
+    expect trio.shown().text_at("move_in_on") == july(20)
     expect_released([])
-    expect conflict_in(eve.is_lent_in_june(12, 14)) == "apartment_taken"
+    expect conflict_in(eve.is_lent(june(12), june(14))) == "apartment_taken"
 
     expect trio.cy.closes_on(june(10)).status() == 204
     expect trio.shown().text_at("status") == "scheduled"
@@ -1431,27 +1464,27 @@ test "a guest keeps his bed though his sale hasn't been recorded yet" {
 test "a guest keeps his bed on the day that his purchase is due, until it's recorded" {
   with_server(() => {
     trio = add_trio_with_june_stay()
-    expect trio.bo.is_lent_in_june(10, 17).status() == 204
-    move_clock(day * 9)
+    expect trio.bo.is_lent(june(10), june(17)).status() == 204
+    move_clock_to(june(10))
     expect trio.cy.closes_on(june(10)).status() == 204
-    move_clock(day * 4)
+    move_clock_to(june(14))
     expect_released([])
 
     for party in [trio.bo, trio.ann] { expect party.closes_on(june(14)).status() == 204 }
-    expect_released([(trio.bo, 10, 17)])
+    expect_released([(trio.bo, june(10), june(17))])
   })
 }
 
 test "a stranded household keeps his bed though he only checks in tomorrow" {
   with_server(() => {
-    (trio, eve) = (add_trio_with_june_stay(), add_second_trio_with_june_gap().bo)
-    expect trio.bo.is_lent_in_june(11, 17).status() == 204
-    expect eve.is_lent_in_june(20, 22).status() == 204
-    move_clock(day * 9)
+    (trio, eve) = (add_trio_with_june_stay(), add_trio_with_june_gap("2").bo)
+    expect trio.bo.is_lent(june(11), june(17)).status() == 204
+    expect eve.is_lent(june(20), june(22)).status() == 204
+    move_clock_to(june(10))
     expect trio.cy.closes_on(june(10), has_happened: true).status() == 204
     expect trio.ann.says(`{"is_ready":false}`).status() == 200
-    expect_released([(eve, 20, 22)])
-    expect trio.bo.shown().json_at("guest_stay") == june_stay(11, 17)
+    expect_released([(eve, june(20), june(22))])
+    expect trio.bo.shown().json_at("guest_stay") == stay_json(june(11), june(17))
   })
 }
 
@@ -1459,10 +1492,10 @@ test "a guest who never came keeps his bed from check-in on, until it's released
   today = each(9, 10)
   with_server(() => {
     trio = add_trio_with_june_stay()
-    expect trio.cy.lists([july + 20]).status() == 200
-    move_clock(day * (today - 1))
+    expect trio.cy.lists([july(20)]).status() == 200
+    move_clock_to(june(today))
     if today == 9 {
-      expect_released([(trio.bo, 10, 14)])
+      expect_released([(trio.bo, june(10), june(14))])
     } else {
       expect_released([])
       expect trio.bo.is_released().status() == 204
@@ -1472,8 +1505,9 @@ test "a guest who never came keeps his bed from check-in on, until it's released
 
 test "when staff release the unused stays at once, each stay is listed once" {
   with_server(() => {
-    (trio, eve) = (add_trio_with_june_stay(), add_second_trio_with_june_gap().bo)
-    expect trio.cy.lists([july + 20]).status() == 200 and eve.is_lent_in_june(3, 5).status() == 204
+    (trio, eve) = (add_trio_with_june_stay(), add_trio_with_june_gap("2").bo)
+    expect trio.cy.lists([july(20)]).status() == 200
+      and eve.is_lent(june(3), june(5)).status() == 204
     counts = tasks.map_index(3, _ => scenes.release_unused().int_at("items.size"))
     expect counts.sorted() == [0, 0, 2]
   })
@@ -1490,8 +1524,9 @@ test "an unused stay can't be released while a proposal that races it comes to r
 
     is_kept = replies[releases_at].int_at("items.size") == 0
     expect replies[1 - releases_at].text_at("sales.0.on")
-      == june(if is_kept { 10 } else { july + 20 })
-    expect trio.bo.shown().json_at("guest_stay") == if is_kept { june_stay(10, 14) } else { "null" }
+      == if is_kept { june(10) } else { july(20) }
+    expect trio.bo.shown().json_at("guest_stay")
+      == if is_kept { stay_json(june(10), june(14)) } else { "null" }
     expect trio.state() == "proposed"
   })
 }
@@ -1501,14 +1536,14 @@ test "an unused stay can't be released while a proposal that races it comes to r
 test "a late unit is recorded though it strands a household, and the resident can't then sell" {
   with_server(() => {
     trio = add_trio_with_june_stay()
-    move_clock(day * 9)
+    move_clock_to(june(10))
     expect trio.cy.closes_on(june(10)).status() == 204
     expect trio.unit_is_ready_on(june(30)).status() == 204
     expect trio.shown().text_at("status") == "stranded"
-    expect trio.shown().text_at("move_in_on") == june(july + 20)
+    expect trio.shown().text_at("move_in_on") == july(20)
     expect conflict_in(trio.bo.is_released()) == "would_strand"
 
-    move_clock(day * 4)
+    move_clock_to(june(14))
     expect conflict_in(trio.bo.closes_on(june(14))) == "would_strand"
     expect trio.unit_is_ready_on(june(14)).status() == 204
     expect trio.shown().text_at("status") == "scheduled"
@@ -1519,7 +1554,7 @@ test "a late unit is recorded though it strands a household, and the resident ca
 test "a late unit that would spoil agreed dates is recorded once they're called off" {
   with_server(() => {
     trio = add_trio_agreed_on_stay()
-    move_clock(day * 9)
+    move_clock_to(june(10))
     expect trio.cy.closes_on(june(10)).status() == 204
     expect conflict_in(trio.unit_is_ready_on(june(30))) == "dates_agreed"
     expect trio.state() == "agreed" and trio.call_off().status() == 204
@@ -1531,16 +1566,16 @@ test "a late unit that would spoil agreed dates is recorded once they're called 
 // It's 15 June, and Bo's agreed purchase on the 14th was missed. He checks out today.
 fn add_trio_with_missed_agreement() -> scenes.Trio {
   trio = add_trio_with_june_stay()
-  expect trio.bo.is_lent_in_june(10, 15).status() == 204
-  expect trio.bo.lists([10, 14, 16, july + 20]).status() == 200
+  expect trio.bo.is_lent(june(10), june(15)).status() == 204
+  expect trio.bo.lists([june(10), june(14), june(16), july(20)]).status() == 200
   _ = trio.agree(june(1))
   for at, on in [10, 14, 14] {
     expect trio.shown().text_at("agreement.sales.{at}.on") == june(on)
   }
 
-  move_clock(day * 9)
+  move_clock_to(june(10))
   expect trio.cy.closes_on(june(10)).status() == 204
-  move_clock(day * 5)
+  move_clock_to(june(15))
   expect trio.shown().text_at("status") == "stranded" and trio.state() == "overdue"
   trio
 }
@@ -1549,9 +1584,9 @@ fn add_trio_with_missed_agreement() -> scenes.Trio {
 fn lend_one_more_night(trio: scenes.Trio) {
   offers = staff().get("/guest-apartment/offers")
   expect offers.int_at("items.size") == 1 and offers.int_at("items.0.household_id") == trio.bo.id
-  expect offers.json_at("items.0.stay") == june_stay(10, 16)
+  expect offers.json_at("items.0.stay") == stay_json(june(10), june(16))
   expect offers.int_at("items.0.moves_freed") == 2
-  expect trio.bo.is_lent_in_june(10, 16).status() == 204
+  expect trio.bo.is_lent(june(10), june(16)).status() == 204
   expect trio.shown().text_at("status") == "scheduled"
   expect trio.shown().text_at("move_in_on") == june(16)
 }
@@ -1559,7 +1594,7 @@ fn lend_one_more_night(trio: scenes.Trio) {
 test "a missed agreement gives way to real dates while a household is stranded" {
   with_server(() => {
     trio = add_trio_with_missed_agreement()
-    expect trio.ann.lists([16, july + 20]).status() == 200 and trio.state() == "broken"
+    expect trio.ann.lists([june(16), july(20)]).status() == 200 and trio.state() == "broken"
     lend_one_more_night(trio)
   })
 }
@@ -1567,10 +1602,11 @@ test "a missed agreement gives way to real dates while a household is stranded" 
 test "a missed agreement stops no offer to a stranded household, and holds again afterward" {
   with_server(() => {
     trio = add_trio_with_missed_agreement()
-    expect trio.ann.lists([14, 16, july + 20]).status() == 200 and trio.state() == "overdue"
+    expect trio.ann.lists([june(14), june(16), july(20)]).status() == 200
+      and trio.state() == "overdue"
     lend_one_more_night(trio)
     expect trio.state() == "overdue"
-    expect conflict_in(trio.ann.lists([16, july + 20])) == "dates_agreed"
+    expect conflict_in(trio.ann.lists([june(16), july(20)])) == "dates_agreed"
   })
 }
 
@@ -1583,15 +1619,16 @@ test "a missed agreement gives way to a late unit while a household is stranded"
 
 test "a missed agreement gives way to a stay's release, but not to that of all the unused ones" {
   with_server(() => {
-    trio = add_trio_in_june([10, 14, 20])
-    expect trio.cy.lists([10]).status() == 200 and trio.ann.lists([14, 20]).status() == 200
+    trio = add_ready_trio([june(10), june(14), june(20)])
+    expect trio.cy.lists([june(10)]).status() == 200
+      and trio.ann.lists([june(14), june(20)]).status() == 200
     expect trio.bo.says(`{"max_nights":4,"own_nights":4}`).status() == 200
     expect trio.ann.says(`{"max_nights":6}`).status() == 200
     expect trio.unit_is_ready_on(june(20)).status() == 204
     expect trio.ann.says(`{"own_nights":2}`).status() == 200
-    expect trio.ann.is_lent_in_june(16, 20).status() == 204
+    expect trio.ann.is_lent(june(16), june(20)).status() == 204
     _ = trio.agree(june(1))
-    move_clock(day * 14)
+    move_clock_to(june(15))
     expect trio.cy.closes_on(june(10)).status() == 204
     expect trio.shown().text_at("status") == "stranded"
 
@@ -1605,10 +1642,10 @@ test "a missed agreement gives way to a stay's release, but not to that of all t
 
 test "a booking that loses a race is told that the apartment is taken" {
   with_server(() => {
-    guests = [add_trio_with_june_stay().bo, add_second_trio_with_june_gap().bo]
+    guests = [add_trio_with_june_stay().bo, add_trio_with_june_gap("2").bo]
     expect guests[0].is_released().status() == 204
     for _ in 0..20 {
-      replies = tasks.map_index(2, i => guests[i].is_lent_in_june(10 + i, 14 + i))
+      replies = tasks.map_index(2, i => guests[i].is_lent(june(10 + i), june(14 + i)))
       winner = replies.find_where(reply => reply.status() == 204) else panic("one has to win")
       expect conflict_in(replies[1 - winner]) == "apartment_taken"
       expect guests[winner].is_released().status() == 204
@@ -1658,15 +1695,15 @@ fn set_up_customer(name: Str) -> Customer {
   added = staff().post("/households/{trio.cy.id}/sale", `{"home_to_sell":"A flat"}`)
   _ = staff().delete("/sales/{added.int_at("sale_id")}")
   _ = trio.bo.says(`{"is_ready":false}`)
-  for party in [trio.cy, trio.bo, trio.ann] { party.is_free_on([1, 5], max_nights: 4) }
+  for party in [trio.cy, trio.bo, trio.ann] { party.is_free_on([june(1), june(5)], max_nights: 4) }
   _ = staff().get("/guest-apartment/offers")
 
   // The customers share the apartment, so each gives it back.
-  _ = trio.bo.is_lent(1, 5)
+  _ = trio.bo.is_lent(june(1), june(5))
   _ = trio.bo.shown()
   _ = staff().delete("/households/{trio.bo.id}/guest-stay")
-  _ = trio.cy.buys_on(1)
-  _ = trio.bo.accepts(trio.propose(march(1)).int_at("id"))
+  _ = trio.cy.closes_on(june(1))
+  _ = trio.bo.accepts(trio.propose(june(1)).int_at("id"))
   Customer {
     people: [trio.bo.member.client, trio.ann.member.client, trio.cy.member.client],
     staff: [staff()],
@@ -1718,7 +1755,7 @@ test "no sequence of requests breaks a rule of the database, or panics" (
 test "nothing that a household sees depends on other links' names or prices" {
   with_server(() => {
     trio = add_trio_with_gap()
-    expect trio.bo.is_lent(1, 5).status() == 204
+    expect trio.bo.is_lent(june(1), june(5)).status() == 204
     parties = [trio.cy, trio.bo, trio.ann]
     for at, viewer in parties {
       before = viewer.shown().body
@@ -1777,15 +1814,18 @@ type Stage = blocked | scheduled | between_homes | stranded | complete
 // Five households in closing order. Di waits in the guest apartment from the 1st to the 5th.
 fn add_five(stage: Stage) -> List<Party> {
   five = add_line(["Ed", "Di", "Cy", "Bo", "Ann"])
-  five[0].is_free_on([1])
-  five[1].is_free_on([1, 5, 12], max_nights: 4)
-  for party in five[2..4] { party.is_free_on([5, 12]) }
-  expect five[1].is_lent(1, 5).status() == 204
-  if stage is not :blocked { five[4].is_free_on([5, 12]) }
-  if stage is :between_homes | :stranded | :complete { expect five[0].buys_on(1).status() == 204 }
-  if stage is :stranded | :complete { move_clock(day * 5) }
+  five[0].is_free_on([june(1)])
+  five[1].is_free_on([june(1), june(5), june(12)], max_nights: 4)
+  for party in five[2..4] { party.is_free_on([june(5), june(12)]) }
+  expect five[1].is_lent(june(1), june(5)).status() == 204
+  if stage is not :blocked { five[4].is_free_on([june(5), june(12)]) }
+  if stage is :between_homes | :stranded | :complete {
+    expect five[0].closes_on(june(1)).status() == 204
+  }
+
+  if stage is :stranded | :complete { move_clock_to(june(6)) }
   if stage is :complete {
-    for party in five[1..] { expect party.buys_on(5).status() == 204 }
+    for party in five[1..] { expect party.closes_on(june(5)).status() == 204 }
   }
 
   status = if stage is :between_homes { "scheduled" } else { stage.name }
@@ -1846,12 +1886,12 @@ test "no reply or refusal about an agreement depends on other links' secrets" {
   state = each("proposed", "agreed", "overdue")
   with_server(() => {
     five = add_five(:scheduled)
-    id = staff().post("/chains/1/agreement", `{"not_before":"2027-03-01"}`).int_at("id")
+    id = staff().post("/chains/1/agreement", `{"not_before":"2027-06-01"}`).int_at("id")
     if state != "proposed" {
       for party in five { expect party.accepts(id).status() == 204 }
     }
 
-    if state == "overdue" { move_clock(day) }
+    if state == "overdue" { move_clock_to(june(2)) }
     for at, viewer in five {
       var worlds = List<List<(Int, Text)>>()
       for name in ["Abel", "Zachariah"] {
@@ -1882,10 +1922,10 @@ test "no route tells the household in the middle of a chain which secrets the ot
     // It can't make these requests up.
     (client, hidden) = (five[2].member.client, "/sales/{five[0].purchase_id}")
     _ = client.post("/households/{five[0].id}/sale", `{"home_to_sell":"Abel's place"}`)
-    _ = client.post("{hidden}/closing", `{"on":"2027-03-01"}`)
+    _ = client.post("{hidden}/closing", `{"on":"2027-06-01"}`)
     _ = client.delete("{hidden}/closing")
     _ = client.delete("{hidden}/buyer")
-    _ = client.post("/chains/1/agreement", `{"not_before":"2027-03-01"}`)
+    _ = client.post("/chains/1/agreement", `{"not_before":"2027-06-01"}`)
     _ = five[2].says(`{"available_dates":[]}`)
     _ = five[2].says(`{"is_ready":false}`)
   })

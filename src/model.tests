@@ -1,5 +1,5 @@
 // A slow, plain version of the village, written from SPEC.md and NOTES.md. It must share no code
-// with the server. A day is a day of March.
+// with the server. A day is a day of June.
 
 pub const last_day = 9
 

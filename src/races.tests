@@ -1,7 +1,7 @@
 // Sends two writes at once or in turn, so that a test can compare what comes of them.
 import tasks
 import server/scenarios { Reply, kill, start }
-import ./scenes { Party, Trio, add_buyer, add_chain, add_trio_with_gap, march, staff }
+import ./scenes { Party, Trio, add_buyer, add_chain, add_trio_with_gap, june, staff }
 
 // Bo has the apartment from the 2nd to the 5th. At `unsold`, Cy has a home that nobody is buying.
 // At `proposed`, only Cy has yet to accept, and at `under_way` his purchase has closed as agreed.
@@ -69,20 +69,20 @@ fn add_sale(trio: Trio) -> Reply {
 fn set_up(stage: Stage) -> Cast {
   (trio, added) = (add_trio_with_gap(), add_chain("Eve"))
   eve = scenes.party("Eve", added, added.int_at("move_in_id"))
-  for party in [eve, trio.ann] { party.is_free_on([5], max_nights: 2) }
-  trio.bo.is_free_on([1, 5], max_nights: 7, own_nights: 1)
-  expect trio.bo.is_lent(2, 5).status() == 204
+  for party in [eve, trio.ann] { party.is_free_on([june(5)], max_nights: 2) }
+  trio.bo.is_free_on([june(1), june(5)], max_nights: 7, own_nights: 1)
+  expect trio.bo.is_lent(june(2), june(5)).status() == 204
   var unsold_id: Int? = none
   match stage {
     :unsold => unsold_id = add_sale(trio).int_at("sale_id")
     :scheduled => {}
     :proposed => {
-      id = trio.propose(march(1)).int_at("id")
+      id = trio.propose(june(1)).int_at("id")
       for party in [trio.ann, trio.bo] { expect party.accepts(id).status() == 204 }
     }
     :under_way => {
-      _ = trio.agree(march(1))
-      expect trio.cy.buys_on(1).status() == 204
+      _ = trio.agree(june(1))
+      expect trio.cy.closes_on(june(1)).status() == 204
     }
   }
 
@@ -92,9 +92,9 @@ fn set_up(stage: Stage) -> Cast {
 fn Cast.send(self, write: Write) -> Reply {
   (trio, purchase) = (@trio, "/sales/{@trio.cy.purchase_id}")
   match write {
-    :lend_bo => trio.bo.is_lent(2, 7)
-    :lend_ann => trio.ann.is_lent(7, 9)
-    :lend_eve => @eve.is_lent(6, 8)
+    :lend_bo => trio.bo.is_lent(june(2), june(7))
+    :lend_ann => trio.ann.is_lent(june(7), june(9))
+    :lend_eve => @eve.is_lent(june(6), june(8))
     :release_bo => trio.bo.is_released()
     :release_unused => scenes.release_unused()
     :add_sale => add_sale(trio)
@@ -102,14 +102,14 @@ fn Cast.send(self, write: Write) -> Reply {
     :add_buyer => add_buyer(@unsold_id else panic("it's unsold"), "Di", 1, has_home: true)
     :withdraw => staff().delete("{purchase}/buyer")
     :remove_chain => staff().delete("/chains/{trio.id}")
-    :delay_unit => trio.unit_is_ready_on(march(9))
+    :delay_unit => trio.unit_is_ready_on(june(9))
     :change_dates => trio.ann.says(`{"available_dates":[]}`)
     :bad_news => trio.ann.says(`{"is_ready":false}`)
     :add_account => staff().put("/households/{trio.cy.id}/accounts/{@eve.member.id}", "")
-    :propose => trio.propose(march(1))
+    :propose => trio.propose(june(1))
     :call_off => trio.call_off()
     :accept => trio.cy.accepts(1)
-    :close => trio.cy.buys_on(1)
+    :close => trio.cy.closes_on(june(1))
     :reopen => staff().delete("{purchase}/closing")
   }
 }

@@ -2,6 +2,7 @@
 // and clock.
 import json
 import keys { FakeKeys }
+import time { Date }
 import server/scenarios { Reply, TestClient, as_user, move_clock }
 
 const admin_token: Str = "the admin's token for tests"
@@ -25,15 +26,22 @@ pub fn add_member(name: Str) -> Member {
   Member { id, client: with_token(name, staff().post("/accounts/{id}/token", "").text_at("token")) }
 }
 
-// A scene begins on 2027-03-01.
-pub fn march(day: Int) -> Text { "2027-03-{day.zero_pad(2)}" }
+pub fn june(day: Int) -> Text { "2027-06-{day.zero_pad(2)}" }
+
+pub fn july(day: Int) -> Text { "2027-07-{day.zero_pad(2)}" }
+
+// The time of day stays as it is.
+pub fn move_clock_to(date: Str) {
+  target = Date.parse(date) else panic("it isn't a date")
+  move_clock(24h * time.days_between(time.date(Clock.now()), target))
+}
 
 pub fn add_chain(resident: Str) -> Reply {
   body = json.object()
     .put("resident", resident)
     .put("home_to_sell", "{resident}'s house")
     .put("unit", "{resident}'s cottage")
-    .put("unit_ready_on", march(1))
+    .put("unit_ready_on", june(1))
     .put("price_cents", 11_100_000)
   staff().post("/chains", body.finish())
 }
@@ -95,56 +103,47 @@ pub fn Party.says(self, changes: Str) -> Reply {
   @member.client.patch("/households/{@id}/terms", changes)
 }
 
-// Says that the household is ready on these days of March.
-pub fn Party.is_free_on(self, days: [Int], max_nights: Int = 0, own_nights: Int = 0) {
+// Says that the household is ready on these days.
+pub fn Party.is_free_on(self, days: [Text], max_nights: Int = 0, own_nights: Int = 0) {
   terms = json.object()
     .put("is_ready", true)
-    .put("available_dates", days.map(day => march(day)))
+    .put("available_dates", days)
     .put("max_nights", max_nights)
     .put("own_nights", own_nights)
   expect @says(terms.finish()).status() == 200
 }
 
-pub fn Party.buys_on(self, day: Int) -> Reply {
-  staff().post("/sales/{@purchase_id}/closing", json.object().put("on", march(day)).finish())
-}
-
-// Records the purchase as one that has happened, whatever was planned.
-pub fn Party.has_bought_on(self, day: Int) -> Reply {
-  closing = json.object().put("on", march(day)).put("has_happened", true)
-  staff().post("/sales/{@purchase_id}/closing", closing.finish())
-}
-
 // Bo sells on the 1st, and has agreed to wait for Ann's house until the 5th.
 pub fn add_trio_under_way() -> Trio {
   trio = add_trio()
-  trio.cy.is_free_on([1])
-  trio.bo.is_free_on([1, 5, 12], max_nights: 4, own_nights: 4)
-  trio.ann.is_free_on([5, 12])
-  expect trio.cy.buys_on(1).status() == 204
+  trio.cy.is_free_on([june(1)])
+  trio.bo.is_free_on([june(1), june(5), june(12)], max_nights: 4, own_nights: 4)
+  trio.ann.is_free_on([june(5), june(12)])
+  expect trio.cy.closes_on(june(1)).status() == 204
   trio
 }
 
-pub fn Party.is_lent(self, check_in: Int, check_out: Int) -> Reply {
+pub fn Party.is_lent(self, check_in: Str, check_out: Str) -> Reply {
   staff().put("/households/{@id}/guest-stay", stay_json(check_in, check_out))
 }
 
 // Cy can only close on the 1st and Ann on the 5th, and Bo has nowhere to stay in between.
 pub fn add_trio_with_gap(family: Str = "") -> Trio {
   trio = add_trio(family)
-  trio.cy.is_free_on([1])
-  trio.bo.is_free_on([1, 5], max_nights: 7)
-  trio.ann.is_free_on([5])
+  trio.cy.is_free_on([june(1)])
+  trio.bo.is_free_on([june(1), june(5)], max_nights: 7)
+  trio.ann.is_free_on([june(5)])
   trio
 }
 
 // Bo sells on the 1st, and has the apartment until the 5th. He and Ann can close on `days`.
-pub fn add_trio_with_guest(days: List<Int>, max_nights: Int, own_nights: Int) -> Trio {
+pub fn add_trio_with_guest(days: List<Text>, max_nights: Int, own_nights: Int) -> Trio {
   trio = add_trio()
-  trio.cy.is_free_on([1])
-  trio.bo.is_free_on([1] + days, max_nights, own_nights)
+  trio.cy.is_free_on([june(1)])
+  trio.bo.is_free_on([june(1)] + days, max_nights, own_nights)
   trio.ann.is_free_on(days)
-  expect trio.bo.is_lent(1, 5).status() == 204 and trio.cy.buys_on(1).status() == 204
+  expect trio.bo.is_lent(june(1), june(5)).status() == 204
+    and trio.cy.closes_on(june(1)).status() == 204
   trio
 }
 
@@ -152,30 +151,18 @@ pub fn Party.is_released(self) -> Reply { staff().delete("/households/{@id}/gues
 
 pub fn release_unused() -> Reply { staff().post("/guest-apartment/release-unused", "") }
 
-pub fn stay_json(check_in: Int, check_out: Int) -> Text {
-  json.object().put("check_in", march(check_in)).put("check_out", march(check_out)).finish()
+pub fn stay_json(check_in: Str, check_out: Str) -> Text {
+  json.object().put("check_in", check_in).put("check_out", check_out).finish()
 }
 
 // ## Agreements
 
-// Day 31 is 1 July, and so on.
-pub fn june(number: Int) -> Text {
-  if number > 30 { "2027-07-{(number - 30).zero_pad(2)}" } else { "2027-06-{number.zero_pad(2)}" }
+pub fn Party.lists(self, days: [Text]) -> Reply {
+  @says(json.object().put("available_dates", days).finish())
 }
 
-pub const july = 30  // So `july + 20` is 20 July.
-
-pub fn Party.lists(self, days: [Int]) -> Reply {
-  @says(json.object().put("available_dates", days.map(on => june(on))).finish())
-}
-
-// It's 1 June, and everyone is ready on these days.
-pub fn add_trio_in_june(days: [Int]) -> Trio {
-  move_clock(24h * 92)
-  add_ready_trio(days)
-}
-
-fn add_ready_trio(days: [Int], family: Str = "") -> Trio {
+// Everyone is ready on these days.
+pub fn add_ready_trio(days: [Text], family: Str = "") -> Trio {
   trio = add_trio(family)
   for each_party in [trio.cy, trio.bo, trio.ann] {
     expect each_party.says(`{"is_ready":true}`).status() == 200
@@ -223,29 +210,18 @@ pub fn conflict_in(reply: Reply) -> Text {
 
 // Cy can close on 10 June and Ann on the 14th, or else everyone has to wait for 20 July. Bo has
 // nowhere to stay in between.
-pub fn add_trio_with_june_gap() -> Trio { with_june_gap(add_trio_in_june([10, 14, july + 20])) }
-
-// Another chain on the same terms, once it's June.
-pub fn add_second_trio_with_june_gap() -> Trio {
-  with_june_gap(add_ready_trio([10, 14, july + 20], family: "2"))
-}
-
-fn with_june_gap(take trio: Trio) -> Trio {
-  expect trio.cy.lists([10, july + 20]).status() == 200
-  expect trio.ann.lists([14, july + 20]).status() == 200
+pub fn add_trio_with_june_gap(family: Str = "") -> Trio {
+  trio = add_ready_trio([june(10), june(14), july(20)], family)
+  expect trio.cy.lists([june(10), july(20)]).status() == 200
+  expect trio.ann.lists([june(14), july(20)]).status() == 200
   expect trio.bo.says(`{"max_nights":7}`).status() == 200
   trio
-}
-
-pub fn Party.is_lent_in_june(self, check_in: Int, check_out: Int) -> Reply {
-  stay = json.object().put("check_in", june(check_in)).put("check_out", june(check_out))
-  staff().put("/households/{@id}/guest-stay", stay.finish())
 }
 
 // The chain is to close on 10 and 14 June, and Bo has the apartment in between.
 pub fn add_trio_with_june_stay() -> Trio {
   trio = add_trio_with_june_gap()
-  expect trio.bo.is_lent_in_june(10, 14).status() == 204
+  expect trio.bo.is_lent(june(10), june(14)).status() == 204
   trio
 }
 

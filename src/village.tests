@@ -1,9 +1,11 @@
 // Takes random steps on the real server and on the model, and compares them after each one.
 import json
 import random
-import server/scenarios { Reply, day, move_clock }
+import server/scenarios { Reply }
 import ./model { Buyer, Change, Deal, Line, Sale, last_day }
-import ./scenes { Member, add_buyer, add_chain, add_member, conflict_in, march, staff }
+import ./scenes {
+  Member, add_buyer, add_chain, add_member, conflict_in, june, move_clock_to, staff,
+}
 
 // One agent speaks for everyone. There are two chains, so that they compete for the apartment.
 type Village { rng: random.Rng, agent: Member, today: Int = 1, lines: List<Line> = [] }
@@ -47,7 +49,7 @@ fn Village.set_terms(edit self, line: Line, at: Int) -> Attempt? {
   buyer.own_nights = @rng.below(2) * @rng.below(buyer.max_nights + 1)
   terms = json.object()
     .put("is_ready", buyer.is_ready)
-    .put("available_dates", buyer.days.map(on => march(on)))
+    .put("available_dates", buyer.days.map(on => june(on)))
     .put("max_nights", buyer.max_nights)
     .put("own_nights", buyer.own_nights)
   reply = @agent.client.patch("/households/{buyer.id}/terms", terms.finish())
@@ -73,7 +75,7 @@ fn Village.flip_readiness(self, line: Line, at: Int) -> Attempt? {
 
 fn Village.set_unit_date(edit self, line: Line) -> Attempt {
   after = Line { ..copy line, unit_ready_on: 1 + @rng.below(last_day) }
-  body = json.object().put("unit_ready_on", march(after.unit_ready_on)).finish()
+  body = json.object().put("unit_ready_on", june(after.unit_ready_on)).finish()
   reply = staff().patch("/chains/{line.id}", body)
   Attempt { reply, is_allowed: true, after, change: :choice }
 }
@@ -140,7 +142,7 @@ fn Village.replace_chain(edit self, line: Line) -> Attempt {
 fn Village.close(self, line: Line, at: Int, on: Int, has_happened: Bool) -> Attempt {
   var after = line
   after.sales[at].closed_on = on
-  usual = json.object().put("on", march(on))
+  usual = json.object().put("on", june(on))
   body = if has_happened { usual.put("has_happened", true).finish() } else { usual.finish() }
   is_in_turn = at == line.closed_count() and line.sales.all(sale => (sale.closed_on else on) <= on)
   is_possible = is_in_turn and on <= @today and line.sales[at].buyer is not none
@@ -181,7 +183,7 @@ fn Village.judge_loan(self, line: Line, at: Int, from: Int, until: Int) -> (Bool
 fn Village.lend(self, line: Line, at: Int, from: Int, until: Int) -> Attempt? {
   buyer = try line.sales[at].buyer
   (is_allowed, after) = try @judge_loan(line, at, from, until)
-  body = json.object().put("check_in", march(from)).put("check_out", march(until)).finish()
+  body = json.object().put("check_in", june(from)).put("check_out", june(until)).finish()
   Attempt {
     reply: staff().put("/households/{buyer.id}/guest-stay", body),
     is_allowed,
@@ -222,11 +224,11 @@ fn Village.release_unused(edit self) {
   expect reply.status() == 200 and reply.int_at("items.size") == expected.size
   for at, (check_in, check_out, id) in expected.sorted() {
     expect reply.int_at("items.{at}.household_id") == id
-    expect reply.json_at("items.{at}.stay") == scenes.stay_json(check_in, check_out)
+    expect reply.json_at("items.{at}.stay") == scenes.stay_json(june(check_in), june(check_out))
   }
 }
 
-fn day_in(node: json.Node) -> Int? { node.opt_text()?.strip_prefix("2027-03-")?.to_int() }
+fn day_in(node: json.Node) -> Int? { node.opt_text()?.strip_prefix("2027-06-")?.to_int() }
 
 // Whether any one loan would give the chain dates that work.
 fn Village.has_way_by_loan(self, line: Line) -> Bool {
@@ -267,7 +269,7 @@ fn Village.take_offer(self, line: Line) -> Attempt? {
 }
 
 fn Village.propose(self, line: Line, not_before: Int) -> Attempt {
-  body = json.object().put("not_before", march(not_before)).finish()
+  body = json.object().put("not_before", june(not_before)).finish()
   reply = staff().post("/chains/{line.id}/agreement", body)
   ways = line.ways(max(not_before, @today))
   var after = line, is_allowed = false
@@ -483,7 +485,8 @@ fn Village.expect_stays(self) {
   for at, guest in guests {
     (check_in, nights) = (guest.guest_nights[0], guest.guest_nights.size)
     expect listed.int_at("items.{at}.household_id") == guest.id
-    expect listed.json_at("items.{at}.stay") == scenes.stay_json(check_in, check_in + nights)
+    expect listed.json_at("items.{at}.stay")
+      == scenes.stay_json(june(check_in), june(check_in + nights))
   }
 }
 
@@ -532,7 +535,7 @@ pub fn compare_with_model(seed: Int, steps: Steps, releases_unused: Bool = false
       village.expect_shown(copy village.lines[which])
     }
 
-    move_clock(day)
+    move_clock_to(june(today + 1))
     for edit line in village.lines { line.pass_night(today) }
     village.today = today + 1
   }
