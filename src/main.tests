@@ -9,11 +9,12 @@ import server/test_db
 import server/two_worlds
 import ./races
 import ./scenes {
-  Party, add_buyer, add_chain, add_line, add_member, add_trio, add_trio_agreed_on_stay,
-  add_trio_with_june_gap, add_ready_trio, add_trio_under_way, add_trio_with_gap,
-  add_trio_with_june_stay, add_trio_with_guest, conflict_in, july, june, move_clock_to, staff,
-  stay_json,
+  Party, add_line, add_member, add_ready_trio, add_trio, add_trio_agreed_on_stay,
+  add_trio_under_way, add_trio_with_gap, add_trio_with_guest, add_trio_with_june_gap,
+  add_trio_with_june_stay, conflict_in,
 }
+import ./scenes/support/dates { july, june, move_clock_to, stay_json }
+import ./scenes/support/staff
 import ./village
 
 with scenarios
@@ -35,19 +36,18 @@ test "only staff hand out tokens, and a new token ends the last one" {
     path = "/accounts/{ann.id}/token"
     expect anonymous().post(path, "").status() == 401
     expect ann.client.post(path, "").status() == 403
-    expect staff().post(path, "").status() == 201
+    expect staff.issue_token(ann.id).status() == 201
     expect ann.client.post(path, "").status() == 401
   })
 }
 
 test "a staff account's token is ended by issuing another, even the first account's" {
   with_server(() => {
-    added = staff().post("/accounts", `{"name":"Di","role":"staff"}`)
+    added = staff.add_account("Di", "staff")
     for id in [added.int_at("id"), 1] {
-      path = "/accounts/{id}/token"
-      holder = scenes.with_token("holder", staff().post(path, "").text_at("token"))
+      holder = scenes.with_token("holder", staff.issue_token(id).text_at("token"))
       expect holder.get("/chains").status() == 200
-      expect staff().post(path, "").status() == 201
+      expect staff.issue_token(id).status() == 201
       expect holder.get("/chains").status() == 401
     }
   })
@@ -61,26 +61,26 @@ test "every kind of refusal has a message and a code" {
     keyed = bo.member.client.with_header("idempotency-key", "k")
     expect keyed.patch("/households/{bo.id}/terms", `{"max_nights":1}`).status() == 200
     refusals = [
-      (bo.says("not JSON"), 400, "bad_request"),
-      (bo.says(`{"max_nights":366}`), 400, "bad_request"),
-      (bo.says(`{"own_nights":2}`), 400, "bad_request"),
+      (bo.set_terms("not JSON"), 400, "bad_request"),
+      (bo.set_terms(`{"max_nights":366}`), 400, "bad_request"),
+      (bo.set_terms(`{"own_nights":2}`), 400, "bad_request"),
       (anonymous().get("/households"), 401, "bad_key"),
       (bo.member.client.get("/chains"), 403, "forbidden"),
       (bo.member.client.get("/households/99"), 404, "not_found"),
-      (staff().get("/chains/first"), 404, "not_found"),
-      (staff().get("/nowhere"), 404, "no_route"),
-      (staff().delete("/chains/99"), 404, "not_found"),
-      (staff().delete("/accounts"), 405, "bad_method"),
-      (bo.is_lent(june(1), june(9)), 409, "more_nights_than_agreed"),
+      (staff.client().get("/chains/first"), 404, "not_found"),
+      (staff.client().get("/nowhere"), 404, "no_route"),
+      (staff.remove_chain(99), 404, "not_found"),
+      (staff.client().delete("/accounts"), 405, "bad_method"),
+      (staff.lend(bo.id, june(1), june(9)), 409, "more_nights_than_agreed"),
       (keyed.patch("/households/{bo.id}/terms", `{"max_nights":2}`), 409, "key_reused"),
-      (bo.says(" ".repeat(70_000)), 413, "too_large"),
+      (bo.set_terms(" ".repeat(70_000)), 413, "too_large"),
     ]
     for (reply, status, code) in refusals {
       expect (reply.status(), reply.text_at("code")) == (status, code)
       expect not reply.text_at("error").is_empty()
     }
 
-    expect bo.says(`{"max_nights":366}`).text_at("field") == "max_nights"
+    expect bo.set_terms(`{"max_nights":366}`).text_at("field") == "max_nights"
     set_peer("sql", :down)
     expect bo.shown().text_at("code") == "unavailable"
   })
@@ -90,11 +90,11 @@ test "every kind of refusal has a message and a code" {
 
 test "a new resident waits for a buyer for her house" {
   with_server(() => {
-    ann = add_chain("Ann")
-    shown = staff().get("/chains/{ann.int_at("id")}")
+    ann = staff.add_chain("Ann")
+    shown = staff.get_chain(ann.int_at("id"))
     expect shown.text_at("status") == "blocked"
     expect shown.json_at("hold_up") == `{"sale_id":2,"reason":"no_buyer","property":"Ann's house"}`
-    expect staff().get("/chains/99").status() == 404
+    expect staff.get_chain(99).status() == 404
     expect add_member("Bo").client.get("/chains/{ann.int_at("id")}").status() == 403
   })
 }
@@ -108,7 +108,7 @@ test "staff see a chain's sales in the order in which they have to close" {
 
     expect shown.int_at("sales.0.details.price_cents") == 33_300_000
     expect shown.text_at("households.0.name") == "Cy"
-    expect staff().get("/chains").json_at("items.0") == shown.body
+    expect staff.list_chains().json_at("items.0") == shown.body
   })
 }
 
@@ -141,31 +141,35 @@ test "the database itself refuses sales that don't each pay for the one before" 
 
 test "staff have to say whether a buyer has a home to sell" {
   with_server(() => {
-    path = "/sales/{add_chain("Ann").int_at("sale_id")}/buyer"
-    expect staff().post(path, `{"name":"Bo","price_cents":1}`).status() == 400
-    expect staff().post(path, `{"name":" ","price_cents":1,"home_to_sell":null}`).status() == 400
-    expect staff().post(path, `{"name":"Bo","price_cents":-1,"home_to_sell":null}`).status() == 400
-    expect staff().post(path, `{"name":"Bo","price_cents":1,"home_to_sell":null}`).status() == 201
+    path = "/sales/{staff.add_chain("Ann").int_at("sale_id")}/buyer"
+    expect staff.client().post(path, `{"name":"Bo","price_cents":1}`).status() == 400
+    expect staff.client().post(path, `{"name":" ","price_cents":1,"home_to_sell":null}`).status()
+      == 400
+    expect staff.client().post(path, `{"name":"Bo","price_cents":-1,"home_to_sell":null}`).status()
+      == 400
+    expect staff.client().post(path, `{"name":"Bo","price_cents":1,"home_to_sell":null}`).status()
+      == 201
   })
 }
 
 test "when two buyers are recorded at once, only one gets the house" {
   with_server(() => {
-    sale_id = add_chain("Ann").int_at("sale_id")
-    statuses = tasks.map_index(2, i => add_buyer(sale_id, "Bo {i}", 1, has_home: true).status())
+    sale_id = staff.add_chain("Ann").int_at("sale_id")
+    statuses =
+      tasks.map_index(2, i => staff.add_buyer(sale_id, "Bo {i}", 1, has_home: true).status())
     expect statuses.sorted() == [201, 409]
-    expect staff().get("/chains/1").int_at("households.size") == 2
+    expect staff.get_chain(1).int_at("households.size") == 2
   })
 }
 
 // This runs many times, and loses a different reply inside `simulate` each time.
 test "a retry doesn't record a resident twice, even if a reply is lost" {
   with_server(() => {
-    client = staff().with_header("idempotency-key", "k")
+    client = staff.client().with_header("idempotency-key", "k")
     body = `{"resident":"Ann","home_to_sell":"1 Elm","unit":"A","unit_ready_on":"2027-06-01"}`
     _ = simulate(only: [:lost_reply], () => client.post("/chains", body))
     expect client.post("/chains", body).status() == 201
-    expect staff().get("/chains").int_at("items.size") == 1
+    expect staff.list_chains().int_at("items.size") == 1
   })
 }
 
@@ -174,19 +178,19 @@ test "a retry doesn't record a resident twice, even if a reply is lost" {
 test "a chain gets its dates once every household is ready" {
   with_server(() => {
     trio = add_trio()
-    trio.ann.is_free_on([june(5), june(12), june(19)])
-    trio.cy.is_free_on([june(5), june(12), june(19)])
+    trio.ann.set_ready_on([june(5), june(12), june(19)])
+    trio.cy.set_ready_on([june(5), june(12), june(19)])
     expect trio.shown().text_at("hold_up.reason") == "seller_not_ready"
 
-    trio.bo.is_free_on([june(12), june(19)])
+    trio.bo.set_ready_on([june(12), june(19)])
     var shown = trio.shown()
     expect shown.text_at("status") == "scheduled" and shown.text_at("shared_date") == june(12)
     for at in 0..3 { expect shown.text_at("sales.{at}.earliest_on") == june(12) }
     expect shown.text_at("hold_up.property") == "Bo's house"
     expect shown.int_at("sales.0.days_added") == 7  // Ann could have moved on the 5th.
 
-    trio.bo.is_free_on([june(5), june(12)], max_nights: 7, own_nights: 7)
-    trio.ann.is_free_on([june(12)])
+    trio.bo.set_ready_on([june(5), june(12)], max_nights: 7, own_nights: 7)
+    trio.ann.set_ready_on([june(12)])
     shown = trio.ann.shown()
     expect shown.text_at("chain.sales.0.earliest_on") == june(5)
     expect shown.text_at("chain.move_in_on") == june(12)
@@ -197,7 +201,7 @@ test "a chain gets its dates once every household is ready" {
 test "a date passes at the village's midnight" {
   with_server(() => {
     trio = add_trio()
-    for party in [trio.ann, trio.bo, trio.cy] { party.is_free_on([june(1), june(8)]) }
+    for party in [trio.ann, trio.bo, trio.cy] { party.set_ready_on([june(1), june(8)]) }
     move_clock(17h)  // It's now 02:00 UTC on the 2nd.
     expect trio.shown().text_at("move_in_on") == june(8)
     kill()
@@ -227,18 +231,18 @@ test "only a household's own accounts speak for it, and only until they're remov
   with_server(() => {
     (trio, agent) = (add_trio(), add_member("agent"))
     (path, ready) = ("/households/{trio.bo.id}", `{"is_ready":true}`)
-    for other in [trio.ann.member.client, agent.client, staff()] {
+    for other in [trio.ann.member.client, agent.client, staff.client()] {
       expect other.get(path).status() == 404 and other.patch("{path}/terms", ready).status() == 404
     }
 
     expect agent.client.put("{path}/accounts/{agent.id}", "").status() == 403
-    expect staff().put("{path}/accounts/1", "").text_at("code") == "not_a_member"
-    expect staff().put("{path}/accounts/{agent.id}", "").status() == 204
+    expect staff.add_speaker(trio.bo.id, 1).text_at("code") == "not_a_member"
+    expect staff.add_speaker(trio.bo.id, agent.id).status() == 204
     expect trio.shown().int_at("households.1.account_ids.1") == agent.id
     expect agent.client.get("/households").json_at("items") == `[{"id":2,"name":"Bo"}]`
     expect agent.client.patch("{path}/terms", ready).status() == 200
 
-    expect staff().delete("{path}/accounts/{agent.id}").status() == 204
+    expect staff.client().delete("{path}/accounts/{agent.id}").status() == 204
     expect agent.client.get(path).status() == 404
     expect agent.client.patch("{path}/terms", ready).status() == 404
   })
@@ -252,7 +256,7 @@ test "changes to different terms at the same time are all kept" {
       `{"max_nights":4}`,
       `{"available_dates":["2027-06-09","2027-06-02","2027-06-09"]}`,
     ]
-    expect tasks.map_index(3, i => bo.says(changes[i]).status()) == [200, 200, 200]
+    expect tasks.map_index(3, i => bo.set_terms(changes[i]).status()) == [200, 200, 200]
     expect bo.shown().json_at("terms")
       == `{"is_ready":true,"available_dates":["2027-06-02","2027-06-09"],"max_nights":4,"own_nights":0}`
   })
@@ -261,12 +265,12 @@ test "changes to different terms at the same time are all kept" {
 test "terms that make no sense are refused" {
   with_server(() => {
     bo = add_trio().bo
-    expect bo.says(`{"own_nights":1}`).status() == 400
-    expect bo.says(`{"max_nights":-1}`).status() == 400
-    expect bo.says(`{"max_nights":366}`).status() == 400
-    expect bo.says(`{"available_dates":["2027-02-30"]}`).status() == 400
-    expect bo.says(`{"available_dates":["9999-12-31","0001-01-01"]}`).status() == 200
-    expect bo.says(`{"available_dates":["0000-01-01"]}`).status() == 400
+    expect bo.set_terms(`{"own_nights":1}`).status() == 400
+    expect bo.set_terms(`{"max_nights":-1}`).status() == 400
+    expect bo.set_terms(`{"max_nights":366}`).status() == 400
+    expect bo.set_terms(`{"available_dates":["2027-02-30"]}`).status() == 400
+    expect bo.set_terms(`{"available_dates":["9999-12-31","0001-01-01"]}`).status() == 200
+    expect bo.set_terms(`{"available_dates":["0000-01-01"]}`).status() == 400
   })
 }
 
@@ -275,11 +279,14 @@ test "terms that make no sense are refused" {
 test "sales are recorded in order, even days after they closed" {
   with_server(() => {
     trio = add_trio()
-    for party in [trio.ann, trio.bo, trio.cy] { party.is_free_on([june(5)]) }
-    expect trio.cy.closes_on(june(5)).text_at("code") == "date_in_future"
+    for party in [trio.ann, trio.bo, trio.cy] { party.set_ready_on([june(5)]) }
+    expect staff.close(trio.cy.purchase_id, june(5)).text_at("code") == "date_in_future"
     move_clock_to(june(8))
-    expect trio.ann.closes_on(june(5)).text_at("code") == "paying_sale_not_closed"
-    for party in [trio.cy, trio.bo, trio.ann] { expect party.closes_on(june(5)).status() == 204 }
+    expect staff.close(trio.ann.purchase_id, june(5)).text_at("code") == "paying_sale_not_closed"
+    for party in [trio.cy, trio.bo, trio.ann] {
+      expect staff.close(party.purchase_id, june(5)).status() == 204
+    }
+
     expect trio.shown().text_at("status") == "complete"
     expect trio.shown().text_at("move_in_on") == june(5)
   })
@@ -288,8 +295,11 @@ test "sales are recorded in order, even days after they closed" {
 test "a sale can't close while its seller has nowhere to go" {
   with_server(() => {
     trio = add_trio()
-    for party in [trio.bo, trio.cy] { party.is_free_on([june(1)], max_nights: 30, own_nights: 30) }
-    expect trio.cy.closes_on(june(1)).text_at("code") == "would_strand"
+    for party in [trio.bo, trio.cy] {
+      party.set_ready_on([june(1)], max_nights: 30, own_nights: 30)
+    }
+
+    expect staff.close(trio.cy.purchase_id, june(1)).text_at("code") == "would_strand"
   })
 }
 
@@ -297,12 +307,12 @@ test "once a household has sold, nobody can change terms that it depends on" {
   with_server(() => {
     trio = add_trio_under_way()
     later = `{"available_dates":["2027-06-12"]}`
-    expect trio.ann.says(later).text_at("code") == "would_strand"
-    expect trio.bo.says(`{"own_nights":3}`).text_at("code") == "would_strand"
+    expect trio.ann.set_terms(later).text_at("code") == "would_strand"
+    expect trio.bo.set_terms(`{"own_nights":3}`).text_at("code") == "would_strand"
     expect trio.shown().text_at("move_in_on") == june(5)
 
-    expect trio.bo.says(`{"max_nights":11,"own_nights":11}`).status() == 200
-    expect trio.ann.says(later).status() == 200
+    expect trio.bo.set_terms(`{"max_nights":11,"own_nights":11}`).status() == 200
+    expect trio.ann.set_terms(later).status() == 200
     expect trio.shown().text_at("move_in_on") == june(12)
   })
 }
@@ -310,23 +320,23 @@ test "once a household has sold, nobody can change terms that it depends on" {
 test "a household can say that it isn't ready, and the one that has sold is told and keeps its bed" {
   with_server(() => {
     trio = add_trio()
-    trio.cy.is_free_on([june(1)])
-    trio.bo.is_free_on([june(1), june(4)], max_nights: 3)
-    trio.ann.is_free_on([june(4)])
-    expect trio.bo.is_lent(june(1), june(4)).status() == 204
-      and trio.cy.closes_on(june(1)).status() == 204
+    trio.cy.set_ready_on([june(1)])
+    trio.bo.set_ready_on([june(1), june(4)], max_nights: 3)
+    trio.ann.set_ready_on([june(4)])
+    expect staff.lend(trio.bo.id, june(1), june(4)).status() == 204
+    expect staff.close(trio.cy.purchase_id, june(1)).status() == 204
     for changes in [`{"available_dates":[]}`, `{"is_ready":false,"available_dates":[]}`] {
-      expect trio.ann.says(changes).text_at("code") == "would_strand"
+      expect trio.ann.set_terms(changes).text_at("code") == "would_strand"
     }
 
-    expect trio.ann.says(`{"is_ready":false}`).status() == 200
+    expect trio.ann.set_terms(`{"is_ready":false}`).status() == 200
     seen = trio.bo.shown()
     expect seen.text_at("chain.status") == "stranded" and seen.json_at("chain.move_in_on") == "null"
     expect seen.text_at("chain.hold_up.property") == "Ann's house"
     expect seen.text_at("chain.hold_up.reason") == "seller_not_ready"
-    expect staff().delete("/households/{trio.bo.id}/guest-stay").text_at("code") == "would_strand"
+    expect staff.release(trio.bo.id).text_at("code") == "would_strand"
 
-    expect trio.ann.says(`{"is_ready":true}`).status() == 200
+    expect trio.ann.set_terms(`{"is_ready":true}`).status() == 200
     expect trio.shown().text_at("status") == "scheduled"
     expect trio.shown().text_at("move_in_on") == june(4)
   })
@@ -335,10 +345,10 @@ test "a household can say that it isn't ready, and the one that has sold is told
 test "bad news may repeat the household's other terms, but not change them" {
   with_server(() => {
     trio = add_trio_under_way()
-    expect trio.bo.says(`{"is_ready":false,"max_nights":5}`).text_at("code") == "would_strand"
+    expect trio.bo.set_terms(`{"is_ready":false,"max_nights":5}`).text_at("code") == "would_strand"
     repeated =
       `{"is_ready":false,"max_nights":4,"available_dates":["2027-06-12","2027-06-05","2027-06-01"]}`
-    expect trio.bo.says(repeated).status() == 200
+    expect trio.bo.set_terms(repeated).status() == 200
     expect trio.shown().text_at("status") == "stranded"
   })
 }
@@ -346,12 +356,12 @@ test "bad news may repeat the household's other terms, but not change them" {
 test "bad news that races a closing is accepted, and the chain says which came first" {
   with_server(() => {
     trio = add_trio()
-    for party in [trio.ann, trio.bo, trio.cy] { party.is_free_on([june(1)]) }
+    for party in [trio.ann, trio.bo, trio.cy] { party.set_ready_on([june(1)]) }
     statuses = tasks.map_index(2, i => {
       if i == 0 {
-        trio.cy.closes_on(june(1)).status()
+        staff.close(trio.cy.purchase_id, june(1)).status()
       } else {
-        trio.ann.says(`{"is_ready":false}`).status()
+        trio.ann.set_terms(`{"is_ready":false}`).status()
       }
     })
 
@@ -363,12 +373,12 @@ test "bad news that races a closing is accepted, and the chain says which came f
 test "a closing and a change that would strand its seller can't both happen" {
   with_server(() => {
     trio = add_trio()
-    for party in [trio.ann, trio.bo, trio.cy] { party.is_free_on([june(1)]) }
+    for party in [trio.ann, trio.bo, trio.cy] { party.set_ready_on([june(1)]) }
     statuses = tasks.map_index(2, i => {
       if i == 0 {
-        trio.cy.closes_on(june(1)).status()
+        staff.close(trio.cy.purchase_id, june(1)).status()
       } else {
-        trio.ann.says(`{"available_dates":[]}`).status()
+        trio.ann.set_terms(`{"available_dates":[]}`).status()
       }
     })
 
@@ -383,8 +393,8 @@ test "a missed date shows the chain as stranded, and the purchase can still clos
     move_clock_to(june(6))
     expect trio.shown().text_at("status") == "stranded"
     expect trio.shown().text_at("move_in_on") == june(12)
-    for party in [trio.ann, trio.bo] { party.is_free_on([june(6)]) }
-    expect trio.bo.closes_on(june(6)).status() == 204
+    for party in [trio.ann, trio.bo] { party.set_ready_on([june(6)]) }
+    expect staff.close(trio.bo.purchase_id, june(6)).status() == 204
     expect trio.shown().text_at("status") == "scheduled"
   })
 }
@@ -392,19 +402,19 @@ test "a missed date shows the chain as stranded, and the purchase can still clos
 test "a closing that has happened is recorded, though its buyer has since dropped the date" {
   with_server(() => {
     trio = add_trio()
-    trio.bo.is_free_on([june(3), june(10)], max_nights: 10, own_nights: 10)
-    trio.ann.is_free_on([june(3), june(10)])
-    trio.cy.is_free_on([june(3)])
+    trio.bo.set_ready_on([june(3), june(10)], max_nights: 10, own_nights: 10)
+    trio.ann.set_ready_on([june(3), june(10)])
+    trio.cy.set_ready_on([june(3)])
     move_clock_to(june(5))
-    expect trio.cy.says(`{"is_ready":false,"available_dates":[]}`).status() == 200
+    expect trio.cy.set_terms(`{"is_ready":false,"available_dates":[]}`).status() == 200
 
     path = "/sales/{trio.cy.purchase_id}/closing"
     for body in [`{"on":"2027-06-03"}`, `{"on":"2027-06-03","has_happened":false}`] {
-      refused = staff().post(path, body)
+      refused = staff.client().post(path, body)
       expect refused.status() == 409 and refused.text_at("code") == "date_not_available"
     }
 
-    expect trio.cy.closes_on(june(3), has_happened: true).status() == 204
+    expect staff.close(trio.cy.purchase_id, june(3), has_happened: true).status() == 204
     expect trio.shown().text_at("status") == "scheduled"
     expect trio.shown().text_at("move_in_on") == june(10)
   })
@@ -413,20 +423,22 @@ test "a closing that has happened is recorded, though its buyer has since droppe
 test "closings that have happened on a day that nobody listed are still recorded in order" {
   with_server(() => {
     trio = add_trio()
-    for party in [trio.ann, trio.bo, trio.cy] { party.is_free_on([june(3)]) }
+    for party in [trio.ann, trio.bo, trio.cy] { party.set_ready_on([june(3)]) }
     move_clock_to(june(5))
-    expect trio.bo.closes_on(june(4), has_happened: true).text_at("code")
+    expect staff.close(trio.bo.purchase_id, june(4), has_happened: true).text_at("code")
       == "paying_sale_not_closed"
-    expect trio.cy.closes_on(june(4), has_happened: true).status() == 204
+    expect staff.close(trio.cy.purchase_id, june(4), has_happened: true).status() == 204
     expect trio.shown().text_at("status") == "stranded"
-    expect staff().delete("/chains/{trio.id}").text_at("code") == "would_strand"
+    expect staff.remove_chain(trio.id).text_at("code") == "would_strand"
 
-    expect trio.cy.closes_on(june(6), has_happened: true).text_at("code") == "already_closed"
-    expect trio.bo.closes_on(june(3), has_happened: true).text_at("code")
+    expect staff.close(trio.cy.purchase_id, june(6), has_happened: true).text_at("code")
+      == "already_closed"
+    expect staff.close(trio.bo.purchase_id, june(3), has_happened: true).text_at("code")
       == "paying_sale_not_closed"
-    expect trio.bo.closes_on(june(6), has_happened: true).text_at("code") == "date_in_future"
+    expect staff.close(trio.bo.purchase_id, june(6), has_happened: true).text_at("code")
+      == "date_in_future"
     for party in [trio.bo, trio.ann] {
-      expect party.closes_on(june(4), has_happened: true).status() == 204
+      expect staff.close(party.purchase_id, june(4), has_happened: true).status() == 204
     }
 
     expect trio.shown().text_at("status") == "complete"
@@ -435,11 +447,12 @@ test "closings that have happened on a day that nobody listed are still recorded
 
 test "a closing that has happened needs a buyer, and only staff can record it" {
   with_server(() => {
-    path = "/sales/{add_chain("Ann").int_at("sale_id")}/closing"
+    path = "/sales/{staff.add_chain("Ann").int_at("sale_id")}/closing"
     body = `{"on":"2027-06-01","has_happened":true}`
-    refused = staff().post(path, body)
+    refused = staff.client().post(path, body)
     expect refused.status() == 409 and refused.text_at("code") == "no_buyer"
-    expect staff().post(path, body.replace("06-01", "06-02")).text_at("code") == "date_in_future"
+    expect staff.client().post(path, body.replace("06-01", "06-02")).text_at("code")
+      == "date_in_future"
     expect add_member("Bo").client.post(path, body).status() == 403
   })
 }
@@ -448,9 +461,9 @@ test "only the latest closing can be taken back" {
   with_server(() => {
     trio = add_trio_under_way()
     move_clock_to(june(5))
-    expect trio.bo.closes_on(june(5)).status() == 204
-    expect staff().delete("/sales/{trio.cy.purchase_id}/closing").status() == 409
-    expect staff().delete("/sales/{trio.bo.purchase_id}/closing").status() == 204
+    expect staff.close(trio.bo.purchase_id, june(5)).status() == 204
+    expect staff.reopen(trio.cy.purchase_id).status() == 409
+    expect staff.reopen(trio.bo.purchase_id).status() == 204
     expect trio.shown().text_at("sales.1.progress") == "ready"
   })
 }
@@ -459,8 +472,8 @@ test "a closing can be taken back even if the chain is then stranded" {
   with_server(() => {
     trio = add_trio_under_way()
     move_clock_to(june(6))
-    expect trio.bo.closes_on(june(5)).status() == 204
-    expect staff().delete("/sales/{trio.bo.purchase_id}/closing").status() == 204
+    expect staff.close(trio.bo.purchase_id, june(5)).status() == 204
+    expect staff.reopen(trio.bo.purchase_id).status() == 204
     expect trio.shown().text_at("status") == "stranded"
   })
 }
@@ -488,47 +501,45 @@ test "the database itself refuses a purchase that closes before its sale" {
 test "a stay bridges a household's gap, and can't be taken away once it has sold" {
   with_server(() => {
     trio = add_trio_with_gap()
-    path = "/households/{trio.bo.id}/guest-stay"
     expect trio.shown().text_at("hold_up.reason") == "cannot_follow"
-    expect trio.bo.is_lent(june(5), june(5)).status() == 400
-    expect trio.bo.is_lent(june(1), june(9)).text_at("code") == "more_nights_than_agreed"
-    expect trio.bo.is_lent(june(1), june(5)).status() == 204
+    expect staff.lend(trio.bo.id, june(5), june(5)).status() == 400
+    expect staff.lend(trio.bo.id, june(1), june(9)).text_at("code") == "more_nights_than_agreed"
+    expect staff.lend(trio.bo.id, june(1), june(5)).status() == 204
     expect trio.shown().text_at("move_in_on") == june(5)
     expect trio.bo.shown().text_at("guest_stay.check_out") == june(5)
     expect trio.ann.shown().json_at("guest_stay") == "null"
 
-    expect trio.cy.closes_on(june(1)).status() == 204
-    expect staff().delete(path).text_at("code") == "would_strand"
-    expect trio.bo.is_lent(june(1), june(4)).text_at("code") == "would_strand"
-    expect trio.bo.is_lent(june(1), june(7)).status() == 204
+    expect staff.close(trio.cy.purchase_id, june(1)).status() == 204
+    expect staff.release(trio.bo.id).text_at("code") == "would_strand"
+    expect staff.lend(trio.bo.id, june(1), june(4)).text_at("code") == "would_strand"
+    expect staff.lend(trio.bo.id, june(1), june(7)).status() == 204
 
     move_clock_to(june(5))
-    expect trio.bo.closes_on(june(5)).status() == 204
-    expect staff().delete(path).status() == 204 and staff().delete(path).status() == 404
+    expect staff.close(trio.bo.purchase_id, june(5)).status() == 204
+    expect staff.release(trio.bo.id).status() == 204 and staff.release(trio.bo.id).status() == 404
   })
 }
 
 test "a household whose date is missed keeps the apartment, until it can do without it" {
   with_server(() => {
     (trio, other) = (add_trio_with_gap("a"), add_trio_with_gap("b"))
-    path = "/households/{trio.bo.id}/guest-stay"
-    expect trio.bo.is_lent(june(1), june(8)).status() == 204
-      and trio.cy.closes_on(june(1)).status() == 204
+    expect staff.lend(trio.bo.id, june(1), june(8)).status() == 204
+    expect staff.close(trio.cy.purchase_id, june(1)).status() == 204
     move_clock_to(june(6))  // Bo has nowhere else to sleep.
     expect trio.shown().text_at("status") == "stranded"
 
     for reply in [
-      staff().delete(path),
-      trio.bo.is_lent(june(1), june(7)),
-      trio.bo.is_lent(june(7), june(9)),
+      staff.release(trio.bo.id),
+      staff.lend(trio.bo.id, june(1), june(7)),
+      staff.lend(trio.bo.id, june(7), june(9)),
     ] {
       expect reply.status() == 409 and reply.text_at("code") == "would_strand"
     }
 
-    expect other.bo.is_lent(june(6), june(8)).text_at("code") == "apartment_taken"
-    expect trio.bo.is_lent(june(6), june(9)).status() == 204
-    expect trio.bo.says(`{"max_nights":8,"own_nights":8}`).status() == 200
-    expect staff().delete(path).status() == 204
+    expect staff.lend(other.bo.id, june(6), june(8)).text_at("code") == "apartment_taken"
+    expect staff.lend(trio.bo.id, june(6), june(9)).status() == 204
+    expect trio.bo.set_terms(`{"max_nights":8,"own_nights":8}`).status() == 200
+    expect staff.release(trio.bo.id).status() == 204
   })
 }
 
@@ -536,27 +547,27 @@ test "a stranded household's stay can be moved or released if it was booked for 
   with_server(() => {
     bo = add_trio_under_way().bo
     move_clock_to(june(6))
-    expect bo.is_lent(june(16), june(19)).status() == 204
-    expect staff().delete("/households/{bo.id}/guest-stay").status() == 204
-    expect bo.is_lent(june(16), june(19)).status() == 204
-      and bo.is_lent(june(6), june(9)).status() == 204
+    expect staff.lend(bo.id, june(16), june(19)).status() == 204
+    expect staff.release(bo.id).status() == 204
+    expect staff.lend(bo.id, june(16), june(19)).status() == 204
+    expect staff.lend(bo.id, june(6), june(9)).status() == 204
   })
 }
 
 test "a household may agree to fewer nights than its stay, which is then held but not relied on" {
   with_server(() => {
     (trio, other) = (add_trio_with_gap("a"), add_trio_with_gap("b"))
-    expect trio.bo.is_lent(june(1), june(5)).status() == 204
-    expect trio.bo.says(`{"max_nights":0}`).status() == 200
+    expect staff.lend(trio.bo.id, june(1), june(5)).status() == 204
+    expect trio.bo.set_terms(`{"max_nights":0}`).status() == 200
     expect trio.bo.shown().text_at("guest_stay.check_out") == june(5)
-    expect other.bo.is_lent(june(1), june(5)).text_at("code") == "apartment_taken"
+    expect staff.lend(other.bo.id, june(1), june(5)).text_at("code") == "apartment_taken"
     expect trio.shown().text_at("status") == "blocked"
-    expect trio.cy.closes_on(june(1)).text_at("code") == "would_strand"
-    expect trio.bo.is_lent(june(1), june(5)).text_at("code") == "more_nights_than_agreed"
+    expect staff.close(trio.cy.purchase_id, june(1)).text_at("code") == "would_strand"
+    expect staff.lend(trio.bo.id, june(1), june(5)).text_at("code") == "more_nights_than_agreed"
 
-    expect trio.bo.says(`{"max_nights":4}`).status() == 200
-    expect trio.cy.closes_on(june(1)).status() == 204
-    expect trio.bo.says(`{"max_nights":3}`).text_at("code") == "would_strand"
+    expect trio.bo.set_terms(`{"max_nights":4}`).status() == 200
+    expect staff.close(trio.cy.purchase_id, june(1)).status() == 204
+    expect trio.bo.set_terms(`{"max_nights":3}`).text_at("code") == "would_strand"
   })
 }
 
@@ -577,14 +588,14 @@ test "no member can book, move or release a stay, even its own" {
   with_server(() => {
     trio = add_trio_with_gap()
     path = "/households/{trio.bo.id}/guest-stay"
-    expect trio.bo.is_lent(june(1), june(5)).status() == 204
-    booked = staff().get("/guest-apartment/stays").body
+    expect staff.lend(trio.bo.id, june(1), june(5)).status() == 204
+    booked = staff.list_stays().body
     for client in [trio.bo.member.client, trio.ann.member.client] {
       expect client.put(path, `{"check_in":"2027-06-02","check_out":"2027-06-06"}`).status() == 403
       expect client.delete(path).status() == 403
     }
 
-    expect staff().get("/guest-apartment/stays").body == booked
+    expect staff.list_stays().body == booked
   })
 }
 
@@ -593,20 +604,20 @@ test "a household that has spent nights in the apartment is offered a second sta
     trio = add_trio_with_guest([june(8), june(12)], max_nights: 14, own_nights: 4)
     move_clock_to(june(9))
     expect trio.shown().text_at("status") == "stranded"
-    offers = staff().get("/guest-apartment/offers")
+    offers = staff.list_offers()
     expect offers.int_at("items.size") == 1 and offers.int_at("items.0.household_id") == trio.bo.id
     expect offers.json_at("items.0.stay") == stay_json(june(9), june(12))
     expect offers.int_at("items.0.moves_freed") == 2
 
-    expect trio.bo.is_lent(june(9), june(12)).status() == 204
+    expect staff.lend(trio.bo.id, june(9), june(12)).status() == 204
     expect trio.shown().text_at("status") == "scheduled"
     expect trio.shown().text_at("move_in_on") == june(12)
     expect trio.bo.shown().json_at("guest_stay") == stay_json(june(9), june(12))
-    expect staff().get("/guest-apartment/stays").int_at("items.size") == 1
+    expect staff.list_stays().int_at("items.size") == 1
 
     // All eleven nights count toward his total.
-    expect trio.bo.says(`{"max_nights":10}`).text_at("code") == "would_strand"
-    expect trio.bo.says(`{"max_nights":11}`).status() == 200
+    expect trio.bo.set_terms(`{"max_nights":10}`).text_at("code") == "would_strand"
+    expect trio.bo.set_terms(`{"max_nights":11}`).status() == 200
   })
 }
 
@@ -614,7 +625,7 @@ test "the nights that were spent still count once a stay is released" {
   with_server(() => {
     trio = add_trio_with_guest([june(8)], max_nights: 7, own_nights: 3)
     move_clock_to(june(6))
-    expect trio.bo.is_released().status() == 204
+    expect staff.release(trio.bo.id).status() == 204
     expect trio.bo.shown().json_at("guest_stay") == "null"
     expect trio.shown().text_at("status") == "scheduled"
     expect trio.shown().text_at("move_in_on") == june(8)
@@ -626,14 +637,14 @@ test "each night that was spent counts once, however often the stay is changed" 
     trio = add_trio_with_guest([june(8)], max_nights: 7, own_nights: 7)
     move_clock_to(june(3))
     for (check_in, check_out) in [(1, 2), (1, 5), (2, 4), (4, 6)] {
-      expect trio.bo.is_lent(june(check_in), june(check_out)).status() == 204
+      expect staff.lend(trio.bo.id, june(check_in), june(check_out)).status() == 204
     }
 
     move_clock_to(june(5))  // He has spent the nights of the 1st, 2nd and 4th there.
-    expect trio.bo.is_lent(june(1), june(6)).text_at("code") == "night_has_passed"
-    expect trio.bo.is_released().status() == 204
-    expect trio.bo.says(`{"own_nights":3}`).text_at("code") == "would_strand"
-    expect trio.bo.says(`{"own_nights":4}`).status() == 200
+    expect staff.lend(trio.bo.id, june(1), june(6)).text_at("code") == "night_has_passed"
+    expect staff.release(trio.bo.id).status() == 204
+    expect trio.bo.set_terms(`{"own_nights":3}`).text_at("code") == "would_strand"
+    expect trio.bo.set_terms(`{"own_nights":4}`).status() == 200
   })
 }
 
@@ -641,8 +652,9 @@ test "the nights that were spent still count if the purchase is taken back after
   with_server(() => {
     trio = add_trio_with_guest([june(5)], max_nights: 4, own_nights: 0)
     move_clock_to(june(5))
-    expect trio.bo.closes_on(june(5)).status() == 204 and trio.bo.is_released().status() == 204
-    expect staff().delete("/sales/{trio.bo.purchase_id}/closing").status() == 204
+    expect staff.close(trio.bo.purchase_id, june(5)).status() == 204
+    expect staff.release(trio.bo.id).status() == 204
+    expect staff.reopen(trio.bo.purchase_id).status() == 204
     expect trio.shown().text_at("status") == "scheduled"
   })
 }
@@ -653,16 +665,19 @@ test "changes to a stay that race keep the nights that were spent, until the cha
     move_clock_to(june(6))
     statuses = tasks.map_index(3, i => {
       if i == 0 {
-        trio.bo.is_released().status()
+        staff.release(trio.bo.id).status()
       } else {
-        trio.bo.is_lent(june(5 + i), june(8)).status()
+        staff.lend(trio.bo.id, june(5 + i), june(8)).status()
       }
     })
 
     expect statuses == [204, 204, 204] and test_db.rows("select night from spent_night").size == 4
     move_clock_to(june(8))
-    for party in [trio.bo, trio.ann] { expect party.closes_on(june(8)).status() == 204 }
-    expect staff().delete("/chains/{trio.id}").status() == 204
+    for party in [trio.bo, trio.ann] {
+      expect staff.close(party.purchase_id, june(8)).status() == 204
+    }
+
+    expect staff.remove_chain(trio.id).status() == 204
     expect test_db.rows("select night from spent_night").is_empty()
   })
 }
@@ -670,14 +685,15 @@ test "changes to a stay that race keep the nights that were spent, until the cha
 test "stays may meet, but not overlap" {
   with_server(() => {
     (first, second) = (add_trio_with_gap("a").bo, add_trio_with_gap("b").bo)
-    expect first.is_lent(june(3), june(6)).status() == 204
+    expect staff.lend(first.id, june(3), june(6)).status() == 204
     for (check_in, check_out) in [(1, 4), (5, 8), (4, 5), (2, 7)] {
-      expect second.is_lent(june(check_in), june(check_out)).text_at("code") == "apartment_taken"
+      expect staff.lend(second.id, june(check_in), june(check_out)).text_at("code")
+        == "apartment_taken"
     }
 
-    expect second.is_lent(june(6), june(8)).status() == 204
-      and second.is_lent(june(1), june(3)).status() == 204
-    listed = staff().get("/guest-apartment/stays")
+    expect staff.lend(second.id, june(6), june(8)).status() == 204
+    expect staff.lend(second.id, june(1), june(3)).status() == 204
+    listed = staff.list_stays()
     expect listed.int_at("items.size") == 2 and listed.int_at("items.0.household_id") == second.id
 
     with db.Pool = db.new_pool(), db.Db = test_db.of_scene() {
@@ -691,26 +707,26 @@ test "stays may meet, but not overlap" {
 test "when two households are lent the apartment at once, only one gets it" {
   with_server(() => {
     guests = [add_trio_with_gap("a").bo, add_trio_with_gap("b").bo]
-    expect tasks.map_index(2, i => guests[i].is_lent(june(1 + i), june(5)).status()).sorted()
+    expect tasks.map_index(2, i => staff.lend(guests[i].id, june(1 + i), june(5)).status()).sorted()
       == [204, 409]
-    expect staff().get("/guest-apartment/stays").int_at("items.size") == 1
+    expect staff.list_stays().int_at("items.size") == 1
   })
 }
 
 test "staff are shown where lending frees the most moves, and can book it" {
   with_server(() => {
     (small, large) = (add_trio_with_gap("a"), add_trio_with_gap("b"))
-    small.cy.is_free_on([june(1), june(5)])
-    offers = staff().get("/guest-apartment/offers")
+    small.cy.set_ready_on([june(1), june(5)])
+    offers = staff.list_offers()
     expect offers.json_at("items.0")
       == `{"chain_id":2,"household_id":5,"stay":{"check_in":"2027-06-01","check_out":"2027-06-05"},"moves_freed":3,"move_in_on":"2027-06-05","days_saved":null}`
     expect offers.int_at("items.size") == 2 and offers.int_at("items.1.moves_freed") == 1
     expect large.bo.member.client.get("/guest-apartment/offers").status() == 403
 
     path = "/households/{large.bo.id}/guest-stay"
-    expect staff().put(path, offers.json_at("items.0.stay")).status() == 204
+    expect staff.client().put(path, offers.json_at("items.0.stay")).status() == 204
     expect large.shown().text_at("move_in_on") == june(5)
-    expect staff().get("/guest-apartment/offers").int_at("items.size") == 0
+    expect staff.list_offers().int_at("items.size") == 0
   })
 }
 
@@ -724,15 +740,14 @@ test "an offer asks for the one night that's needed, and the first that's free" 
       (trio.bo, `{"is_ready":true,"available_dates":["2027-06-10","2027-07-10"]}`),
       (trio.bo, `{"max_nights":30,"own_nights":29}`),
     ] {
-      expect party.says(terms).status() == 200
+      expect party.set_terms(terms).status() == 200
     }
 
-    expect staff().get("/guest-apartment/offers").json_at("items")
+    expect staff.list_offers().json_at("items")
       == `[{"chain_id":1,"household_id":2,"stay":{"check_in":"2027-06-10","check_out":"2027-06-11"},"moves_freed":3,"move_in_on":"2027-07-10","days_saved":null}]`
 
-    taken = `{"check_in":"2027-06-08","check_out":"2027-06-13"}`
-    expect staff().put("/households/{other.bo.id}/guest-stay", taken).status() == 204
-    expect staff().get("/guest-apartment/offers").json_at("items.0.stay")
+    expect staff.lend(other.bo.id, june(8), june(13)).status() == 204
+    expect staff.list_offers().json_at("items.0.stay")
       == `{"check_in":"2027-06-13","check_out":"2027-06-14"}`
   })
 }
@@ -741,23 +756,23 @@ test "an offer that goes on from a stay under way includes it, and adds only wha
   with_server(() => {
     trio = add_trio_with_guest([june(2), june(9)], max_nights: 14, own_nights: 2)
     move_clock_to(june(3))
-    offers = staff().get("/guest-apartment/offers")
+    offers = staff.list_offers()
     expect offers.json_at("items.0.stay") == stay_json(june(1), june(7))
     expect offers.int_at("items.0.moves_freed") == 2
     expect offers.text_at("items.0.move_in_on") == june(9)
-    expect trio.bo.is_lent(june(1), june(7)).status() == 204
-      and trio.shown().text_at("status") == "scheduled"
+    expect staff.lend(trio.bo.id, june(1), june(7)).status() == 204
+    expect trio.shown().text_at("status") == "scheduled"
   })
 }
 
 test "booking an offer leaves the nights that aren't needed for another chain" {
   with_server(() => {
     (flexible, other) = (add_trio_with_gap("a"), add_trio_with_gap("b"))
-    flexible.bo.is_free_on([june(1), june(5)], max_nights: 4, own_nights: 3)
-    other.bo.is_free_on([june(1), june(5)], max_nights: 4, own_nights: 1)
+    flexible.bo.set_ready_on([june(1), june(5)], max_nights: 4, own_nights: 3)
+    other.bo.set_ready_on([june(1), june(5)], max_nights: 4, own_nights: 1)
     for trio in [flexible, other] {
-      offered = staff().get("/guest-apartment/offers").json_at("items.0.stay")
-      expect staff().put("/households/{trio.bo.id}/guest-stay", offered).status() == 204
+      offered = staff.list_offers().json_at("items.0.stay")
+      expect staff.client().put("/households/{trio.bo.id}/guest-stay", offered).status() == 204
       expect trio.shown().text_at("status") == "scheduled"
     }
   })
@@ -768,16 +783,15 @@ test "booking an offer leaves the nights that aren't needed for another chain" {
 test "staff correct names, prices and the unit's date" {
   with_server(() => {
     trio = add_trio_under_way()
-    expect staff().patch("/sales/{trio.bo.purchase_id}", `{"price_cents":5}`).status() == 204
-    expect staff().patch("/households/{trio.bo.id}", `{"name":"Beau"}`).status() == 204
+    expect staff.correct_sale(trio.bo.purchase_id, `{"price_cents":5}`).status() == 204
+    expect staff.rename(trio.bo.id, "Beau").status() == 204
     seen = trio.bo.shown()
     expect seen.text_at("name") == "Beau" and seen.int_at("chain.sales.1.details.price_cents") == 5
     expect seen.text_at("chain.sales.1.details.property") == "Ann's house"
 
-    path = "/chains/{trio.id}"
-    expect staff().patch(path, `{"unit_ready_on":"2027-06-05"}`).status() == 204
+    expect staff.set_unit_date(trio.id, june(5)).status() == 204
     expect trio.shown().text_at("status") == "scheduled"
-    expect staff().patch(path, `{"unit_ready_on":"2027-06-06"}`).status() == 204
+    expect staff.set_unit_date(trio.id, june(6)).status() == 204
     expect trio.shown().text_at("status") == "stranded"
     expect trio.shown().text_at("unit_ready_on") == june(6)
   })
@@ -785,35 +799,35 @@ test "staff correct names, prices and the unit's date" {
 
 test "a buyer can turn out to need a sale, and then not to" {
   with_server(() => {
-    (trio, home) = (add_trio_with_gap(), `{"home_to_sell":"Cy's flat"}`)
-    expect trio.bo.is_lent(june(1), june(5)).status() == 204
-    expect staff().post("/households/{trio.bo.id}/sale", home).text_at("code") == "already_has_sale"
-    sale_id = staff().post("/households/{trio.cy.id}/sale", home).int_at("sale_id")
-    expect trio.shown().text_at("hold_up.property") == "Cy's flat"
-    expect trio.cy.closes_on(june(1)).text_at("code") == "paying_sale_not_closed"
+    trio = add_trio_with_gap()
+    expect staff.lend(trio.bo.id, june(1), june(5)).status() == 204
+    expect staff.add_sale(trio.bo.id).text_at("code") == "already_has_sale"
+    sale_id = staff.add_sale(trio.cy.id).int_at("sale_id")
+    expect trio.shown().text_at("hold_up.property") == "A flat"
+    expect staff.close(trio.cy.purchase_id, june(1)).text_at("code") == "paying_sale_not_closed"
 
-    expect staff().delete("/sales/{trio.cy.purchase_id}").text_at("code") == "already_has_buyer"
-    expect staff().delete("/sales/{sale_id}").status() == 204
-    expect trio.cy.closes_on(june(1)).status() == 204
-    expect staff().post("/households/{trio.cy.id}/sale", home).text_at("code") == "already_closed"
+    expect staff.remove_sale(trio.cy.purchase_id).text_at("code") == "already_has_buyer"
+    expect staff.remove_sale(sale_id).status() == 204
+    expect staff.close(trio.cy.purchase_id, june(1)).status() == 204
+    expect staff.add_sale(trio.cy.id).text_at("code") == "already_closed"
   })
 }
 
 test "when a purchase falls through, those behind it leave, and the house can be sold again" {
   with_server(() => {
     trio = add_trio()
-    trio.bo.is_free_on([june(5)], max_nights: 7)
-    expect trio.bo.is_lent(june(2), june(5)).status() == 204
-    expect staff().delete("/sales/{trio.ann.purchase_id}/buyer").text_at("code") == "is_move_in"
-    expect staff().delete("/sales/{trio.bo.purchase_id}/buyer").status() == 204
-    expect staff().delete("/sales/{trio.bo.purchase_id}/buyer").status() == 404
+    trio.bo.set_ready_on([june(5)], max_nights: 7)
+    expect staff.lend(trio.bo.id, june(2), june(5)).status() == 204
+    expect staff.withdraw_buyer(trio.ann.purchase_id).text_at("code") == "is_move_in"
+    expect staff.withdraw_buyer(trio.bo.purchase_id).status() == 204
+    expect staff.withdraw_buyer(trio.bo.purchase_id).status() == 404
     expect trio.bo.shown().status() == 404 and trio.cy.shown().status() == 404
     expect trio.shown().int_at("sales.size") == 2
     expect trio.shown().json_at("sales.0.details.price_cents") == "null"
-    expect staff().get("/guest-apartment/stays").int_at("items.size") == 0
-    expect add_buyer(trio.bo.purchase_id, "Di", 1, has_home: false).status() == 201
+    expect staff.list_stays().int_at("items.size") == 0
+    expect staff.add_buyer(trio.bo.purchase_id, "Di", 1, has_home: false).status() == 201
 
-    expect staff().delete("/chains/{trio.id}").status() == 204
+    expect staff.remove_chain(trio.id).status() == 204
     expect trio.shown().status() == 404 and trio.ann.shown().status() == 404
   })
 }
@@ -821,19 +835,18 @@ test "when a purchase falls through, those behind it leave, and the house can be
 test "a household between homes is only let go once its plan has failed and it has checked out" {
   with_server(() => {
     trio = add_trio_with_gap()
-    (buyer, chain) = ("/sales/{trio.bo.purchase_id}/buyer", "/chains/{trio.id}")
-    expect trio.bo.is_lent(june(1), june(8)).status() == 204
-      and trio.cy.closes_on(june(1)).status() == 204
-    expect staff().delete("/sales/{trio.cy.purchase_id}/buyer").text_at("code") == "already_closed"
-    for path in [buyer, chain] {
-      expect staff().delete(path).text_at("code") == "would_strand"
+    expect staff.lend(trio.bo.id, june(1), june(8)).status() == 204
+    expect staff.close(trio.cy.purchase_id, june(1)).status() == 204
+    expect staff.withdraw_buyer(trio.cy.purchase_id).text_at("code") == "already_closed"
+    for refused in [staff.withdraw_buyer(trio.bo.purchase_id), staff.remove_chain(trio.id)] {
+      expect refused.text_at("code") == "would_strand"
     }
 
     move_clock_to(june(6))
-    expect staff().delete(chain).text_at("code") == "would_strand"
-    expect staff().delete(buyer).text_at("code") == "in_guest_apartment"
+    expect staff.remove_chain(trio.id).text_at("code") == "would_strand"
+    expect staff.withdraw_buyer(trio.bo.purchase_id).text_at("code") == "in_guest_apartment"
     move_clock_to(june(8))
-    expect staff().delete(buyer).status() == 204
+    expect staff.withdraw_buyer(trio.bo.purchase_id).status() == 204
     expect trio.shown().text_at("hold_up.reason") == "no_buyer"
   })
 }
@@ -842,8 +855,11 @@ test "a complete chain can be deleted" {
   with_server(() => {
     trio = add_trio_under_way()
     move_clock_to(june(5))
-    for party in [trio.bo, trio.ann] { expect party.closes_on(june(5)).status() == 204 }
-    expect staff().delete("/chains/{trio.id}").status() == 204
+    for party in [trio.bo, trio.ann] {
+      expect staff.close(party.purchase_id, june(5)).status() == 204
+    }
+
+    expect staff.remove_chain(trio.id).status() == 204
     expect test_db.rows("select id from household").is_empty()
   })
 }
@@ -854,33 +870,34 @@ test "staff propose the earliest dates from a day on, and the chain reads as it 
   with_server(() => {
     trio = add_ready_trio([june(2), june(20), june(30)])
     before = trio.shown().body
-    expect conflict_in(trio.propose(july(1))) == "no_dates"
+    expect conflict_in(staff.propose(trio.id, july(1))) == "no_dates"
     expect trio.shown().json_at("agreement") == "null"
     expect trio.ann.shown().json_at("chain.agreement") == "null"
 
-    proposed = trio.propose(june(15))
+    proposed = staff.propose(trio.id, june(15))
     expect proposed.status() == 201
     expect proposed.body
       == `{"id":1,"state":"proposed","sales":[{"id":3,"on":"2027-06-20","accepted":false},{"id":2,"on":"2027-06-20","accepted":false},{"id":1,"on":"2027-06-20","accepted":false}]}`
     expect trio.shown().body == before.replace(`"agreement":null`, "\"agreement\":{proposed.body}")
     expect trio.ann.shown().json_at("chain.agreement") == proposed.body
-    expect staff().get("/chains").json_at("items.0.agreement") == proposed.body
+    expect staff.list_chains().json_at("items.0.agreement") == proposed.body
   })
 }
 
 test "a proposal replaces the last one, unless it's refused, and has no day that has passed" {
   with_server(() => {
     trio = add_ready_trio([june(2), june(20), june(30)])
-    first_id = trio.propose(june(30)).int_at("id")
+    first_id = staff.propose(trio.id, june(30)).int_at("id")
     move_clock_to(june(3))
-    second = trio.propose("0001-01-01")
+    second = staff.propose(trio.id, "0001-01-01")
     expect second.int_at("id") != first_id and second.text_at("sales.0.on") == june(20)
 
     path = "/chains/{trio.id}/agreement"
-    expect conflict_in(trio.propose("9999-12-31")) == "no_dates"
-    expect staff().post(path, `{}`).status() == 400 and trio.propose(june(0)).status() == 400
+    expect conflict_in(staff.propose(trio.id, "9999-12-31")) == "no_dates"
+    expect staff.client().post(path, `{}`).status() == 400
+    expect staff.propose(trio.id, june(0)).status() == 400
     expect trio.ann.member.client.post(path, `{"not_before":"2027-06-01"}`).status() == 403
-    expect staff().post("/chains/99/agreement", `{"not_before":"2027-06-01"}`).status() == 404
+    expect staff.propose(99, june(1)).status() == 404
     expect trio.shown().json_at("agreement") == second.body
   })
 }
@@ -889,9 +906,12 @@ test "nothing can be proposed for a chain that's stranded or complete" {
   with_server(() => {
     trio = add_trio_under_way()
     move_clock_to(june(6))
-    expect conflict_in(trio.propose(june(1))) == "no_dates"
-    for party in [trio.bo, trio.ann] { expect party.closes_on(june(5)).status() == 204 }
-    expect conflict_in(trio.propose(june(1))) == "no_dates"
+    expect conflict_in(staff.propose(trio.id, june(1))) == "no_dates"
+    for party in [trio.bo, trio.ann] {
+      expect staff.close(party.purchase_id, june(5)).status() == 204
+    }
+
+    expect conflict_in(staff.propose(trio.id, june(1))) == "no_dates"
   })
 }
 
@@ -899,11 +919,11 @@ test "a proposal is broken once any sale closes, or its first day passes" {
   is_closed = each(false, true)
   with_server(() => {
     trio = add_ready_trio([june(20), june(30)])
-    expect trio.propose(june(1)).status() == 201
+    expect staff.propose(trio.id, june(1)).status() == 201
     move_clock_to(june(20))
-    expect trio.state() == "proposed"
+    expect trio.agreement_state() == "proposed"
     if is_closed {
-      expect trio.cy.closes_on(june(20)).status() == 204
+      expect staff.close(trio.cy.purchase_id, june(20)).status() == 204
     } else {
       move_clock_to(june(21))
     }
@@ -915,16 +935,16 @@ test "a proposal is broken once any sale closes, or its first day passes" {
 test "staff can call off an agreement, unless it's broken already" {
   with_server(() => {
     trio = add_ready_trio([june(2), june(20)])
-    expect trio.call_off().status() == 404
-    expect trio.propose(june(1)).status() == 201
+    expect staff.call_off(trio.id).status() == 404
+    expect staff.propose(trio.id, june(1)).status() == 201
     expect trio.ann.member.client.delete("/chains/{trio.id}/agreement").status() == 403
-    expect trio.call_off().status() == 204
+    expect staff.call_off(trio.id).status() == 204
     expect trio.shown().json_at("agreement") == `{"id":1,"state":"broken","sales":[]}`
-    expect trio.call_off().status() == 404
+    expect staff.call_off(trio.id).status() == 404
 
-    expect trio.propose(june(1)).text_at("state") == "proposed"
+    expect staff.propose(trio.id, june(1)).text_at("state") == "proposed"
     move_clock_to(june(3))
-    expect trio.call_off().status() == 404
+    expect staff.call_off(trio.id).status() == 404
   })
 }
 
@@ -932,53 +952,56 @@ test "a proposal stays broken when what broke it is undone" {
   cause = each("terms", "unit", "sale", "buyer", "closing")
   with_server(() => {
     trio = add_ready_trio([june(1), june(20)])
-    (path, purchase) = ("/chains/{trio.id}", "/sales/{trio.cy.purchase_id}")
-    expect trio.propose(june(1)).status() == 201
+    expect staff.propose(trio.id, june(1)).status() == 201
     if cause == "terms" {
       for days in [[june(20), june(30)], [june(1), june(20)]] {
-        expect trio.cy.lists(days).status() == 200
+        expect trio.cy.list_dates(days).status() == 200
       }
     } else if cause == "unit" {
-      expect staff().patch(path, `{"unit_ready_on":"2027-06-02"}`).status() == 204
-      expect staff().patch(path, `{"unit_ready_on":"2027-06-01"}`).status() == 204
+      expect staff.set_unit_date(trio.id, june(2)).status() == 204
+      expect staff.set_unit_date(trio.id, june(1)).status() == 204
     } else if cause == "sale" {
-      added = staff().post("/households/{trio.cy.id}/sale", `{"home_to_sell":"Cy's flat"}`)
-      expect staff().delete("/sales/{added.int_at("sale_id")}").status() == 204
+      added = staff.add_sale(trio.cy.id)
+      expect staff.remove_sale(added.int_at("sale_id")).status() == 204
     } else if cause == "buyer" {
-      expect staff().delete("{purchase}/buyer").status() == 204
-      di = scenes.party("Di", add_buyer(trio.cy.purchase_id, "Di", 1, false), trio.cy.purchase_id)
-      expect di.says(`{"is_ready":true,"available_dates":["2027-06-01"]}`).status() == 200
+      expect staff.withdraw_buyer(trio.cy.purchase_id).status() == 204
+      di = scenes.party(
+        "Di",
+        staff.add_buyer(trio.cy.purchase_id, "Di", 1, false),
+        trio.cy.purchase_id,
+      )
+      expect di.set_terms(`{"is_ready":true,"available_dates":["2027-06-01"]}`).status() == 200
     } else {
-      expect trio.cy.closes_on(june(1)).status() == 204
-      expect staff().delete("{purchase}/closing").status() == 204
+      expect staff.close(trio.cy.purchase_id, june(1)).status() == 204
+      expect staff.reopen(trio.cy.purchase_id).status() == 204
     }
 
-    expect trio.shown().text_at("move_in_on") == june(1) and trio.state() == "broken"
+    expect trio.shown().text_at("move_in_on") == june(1) and trio.agreement_state() == "broken"
   })
 }
 
 test "a proposal whose day has passed stays broken after a change, even if the day comes back" {
   with_server(() => {
     trio = add_ready_trio([june(1), june(20)])
-    expect trio.propose(june(1)).status() == 201
+    expect staff.propose(trio.id, june(1)).status() == 201
     move_clock(17h)  // It's now 02:00 UTC on the 2nd.
-    expect trio.cy.lists([june(1), june(20), june(30)]).status() == 200
+    expect trio.cy.list_dates([june(1), june(20), june(30)]).status() == 200
     kill()
     start(["TIME_ZONE=America/Chicago"])
-    expect trio.shown().text_at("move_in_on") == june(1) and trio.state() == "broken"
+    expect trio.shown().text_at("move_in_on") == june(1) and trio.agreement_state() == "broken"
   })
 }
 
 test "corrections leave an agreement alone, and it's deleted with its chain" {
   with_server(() => {
     trio = add_ready_trio([june(20)])
-    proposed = trio.propose(june(1))
+    proposed = staff.propose(trio.id, june(1))
     corrected = `{"property":"2 Elm St","price_cents":5}`
-    expect staff().patch("/sales/{trio.bo.purchase_id}", corrected).status() == 204
-    expect staff().patch("/households/{trio.bo.id}", `{"name":"Beau"}`).status() == 204
+    expect staff.correct_sale(trio.bo.purchase_id, corrected).status() == 204
+    expect staff.rename(trio.bo.id, "Beau").status() == 204
     expect trio.shown().json_at("agreement") == proposed.body
 
-    expect staff().delete("/chains/{trio.id}").status() == 204
+    expect staff.remove_chain(trio.id).status() == 204
     expect test_db.rows("select id from agreement").is_empty()
     expect test_db.rows("select sale_id from agreed_sale").is_empty()
   })
@@ -987,15 +1010,15 @@ test "corrections leave an agreement alone, and it's deleted with its chain" {
 test "once everyone has accepted, the chain shows the agreed dates, though earlier ones work" {
   with_server(() => {
     trio = add_ready_trio([june(2), june(20), june(30)])
-    id = trio.propose(june(15)).int_at("id")
-    for party in [trio.ann, trio.bo, trio.ann] { expect party.accepts(id).status() == 204 }
+    id = staff.propose(trio.id, june(15)).int_at("id")
+    for party in [trio.ann, trio.bo, trio.ann] { expect party.accept(id).status() == 204 }
     var shown = trio.shown()
     expect shown.text_at("agreement.state") == "proposed" and shown.text_at("move_in_on") == june(2)
     for at in 0..3 {
       expect shown.json_at("agreement.sales.{at}.accepted") == "{at > 0}"
     }
 
-    for _ in 0..2 { expect trio.cy.accepts(id).status() == 204 }
+    for _ in 0..2 { expect trio.cy.accept(id).status() == 204 }
     shown = trio.shown()
     expect shown.text_at("agreement.state") == "agreed" and shown.text_at("status") == "scheduled"
     expect shown.text_at("move_in_on") == june(20) and shown.text_at("shared_date") == june(20)
@@ -1007,7 +1030,9 @@ test "once everyone has accepted, the chain shows the agreed dates, though earli
 
     expect trio.ann.shown().json_at("chain.agreement") == shown.json_at("agreement")
     expect trio.ann.shown().text_at("chain.move_in_on") == june(20)
-    for on in [june(15), july(1)] { expect conflict_in(trio.propose(on)) == "dates_agreed" }
+    for on in [june(15), july(1)] {
+      expect conflict_in(staff.propose(trio.id, on)) == "dates_agreed"
+    }
   })
 }
 
@@ -1015,64 +1040,68 @@ test "bad news breaks an agreement for good" {
   with_server(() => {
     trio = add_ready_trio([june(2), june(20), june(30)])
     id = trio.agree(june(15))
-    expect trio.ann.says(`{"is_ready":false}`).status() == 200
-    expect trio.state() == "broken" and trio.shown().text_at("status") == "blocked"
+    expect trio.ann.set_terms(`{"is_ready":false}`).status() == 200
+    expect trio.agreement_state() == "broken" and trio.shown().text_at("status") == "blocked"
 
-    expect trio.ann.says(`{"is_ready":true}`).status() == 200
-    expect trio.state() == "broken" and trio.shown().text_at("status") == "scheduled"
+    expect trio.ann.set_terms(`{"is_ready":true}`).status() == 200
+    expect trio.agreement_state() == "broken" and trio.shown().text_at("status") == "scheduled"
     expect trio.shown().text_at("move_in_on") == june(2)
-    expect conflict_in(trio.ann.accepts(id)) == "not_current" and trio.call_off().status() == 404
+    expect conflict_in(trio.ann.accept(id)) == "not_current"
+    expect staff.call_off(trio.id).status() == 404
   })
 }
 
 test "an acceptance is of one proposal, and only comes from the household" {
   with_server(() => {
     trio = add_ready_trio([june(20), june(30)])
-    expect conflict_in(trio.ann.accepts(1)) == "not_current"
-    old_id = trio.propose(june(20)).int_at("id")
-    expect trio.ann.accepts(old_id).status() == 204
-    expect trio.cy.lists([june(30)]).status() == 200 and trio.state() == "broken"
+    expect conflict_in(trio.ann.accept(1)) == "not_current"
+    old_id = staff.propose(trio.id, june(20)).int_at("id")
+    expect trio.ann.accept(old_id).status() == 204
+    expect trio.cy.list_dates([june(30)]).status() == 200 and trio.agreement_state() == "broken"
 
-    new = trio.propose(june(20))
+    new = staff.propose(trio.id, june(20))
     expect new.int_at("id") != old_id and new.text_at("sales.0.on") == june(30)
-    expect conflict_in(trio.ann.accepts(old_id)) == "not_current"
+    expect conflict_in(trio.ann.accept(old_id)) == "not_current"
     path = "/households/{trio.ann.id}/acceptance"
     body = json.object().put("agreement_id", new.int_at("id")).finish()
-    for other in [staff(), trio.bo.member.client] {
+    for other in [staff.client(), trio.bo.member.client] {
       expect other.post(path, body).status() == 404 and other.post(path, `{}`).status() == 404
     }
 
     expect anonymous().post(path, body).status() == 401
     expect trio.ann.member.client.post(path, `{}`).status() == 400
-    expect conflict_in(add_trio("b").ann.accepts(new.int_at("id"))) == "not_current"
+    expect conflict_in(add_trio("b").ann.accept(new.int_at("id"))) == "not_current"
     expect trio.shown().json_at("agreement") == new.body and not new.contains(":true")
 
     move_clock_to(june(30))
-    expect trio.state() == "proposed"
+    expect trio.agreement_state() == "proposed"
     move_clock_to(july(1))
-    expect trio.state() == "broken"
-    expect conflict_in(trio.ann.accepts(new.int_at("id"))) == "not_current"
+    expect trio.agreement_state() == "broken"
+    expect conflict_in(trio.ann.accept(new.int_at("id"))) == "not_current"
   })
 }
 
 test "an agreement leaves out a household that has bought, and breaks if that's taken back" {
   with_server(() => {
     trio = add_ready_trio([june(1), june(5), june(12)])
-    expect trio.bo.says(`{"max_nights":7,"own_nights":7}`).status() == 200
-    expect trio.cy.closes_on(june(1)).status() == 204
-    for party in [trio.bo, trio.ann] { expect party.lists([june(5), june(12)]).status() == 200 }
-    expect conflict_in(trio.propose(june(6))) == "no_dates"
+    expect trio.bo.set_terms(`{"max_nights":7,"own_nights":7}`).status() == 200
+    expect staff.close(trio.cy.purchase_id, june(1)).status() == 204
+    for party in [trio.bo, trio.ann] {
+      expect party.list_dates([june(5), june(12)]).status() == 200
+    }
 
-    proposed = trio.propose("2027-05-01")
+    expect conflict_in(staff.propose(trio.id, june(6))) == "no_dates"
+
+    proposed = staff.propose(trio.id, "2027-05-01")
     id = proposed.int_at("id")
     expect proposed.int_at("sales.size") == 2
     for at in 0..2 { expect proposed.text_at("sales.{at}.on") == june(5) }
-    expect conflict_in(trio.cy.accepts(id)) == "already_closed"
-    for party in [trio.ann, trio.bo] { expect party.accepts(id).status() == 204 }
-    expect trio.state() == "agreed"
+    expect conflict_in(trio.cy.accept(id)) == "already_closed"
+    for party in [trio.ann, trio.bo] { expect party.accept(id).status() == 204 }
+    expect trio.agreement_state() == "agreed"
 
-    expect staff().delete("/sales/{trio.cy.purchase_id}/closing").status() == 204
-    expect trio.state() == "broken" and conflict_in(trio.cy.accepts(id)) == "not_current"
+    expect staff.reopen(trio.cy.purchase_id).status() == 204
+    expect trio.agreement_state() == "broken" and conflict_in(trio.cy.accept(id)) == "not_current"
   })
 }
 
@@ -1080,15 +1109,17 @@ test "an agreement outlasts a closing on its day, but not taking that back" {
   with_server(() => {
     trio = add_ready_trio([june(1)])
     id = trio.agree(june(1))
-    expect trio.cy.closes_on(june(1)).status() == 204 and trio.state() == "agreed"
+    expect staff.close(trio.cy.purchase_id, june(1)).status() == 204
+    expect trio.agreement_state() == "agreed"
     expect trio.shown().int_at("agreement.sales.size") == 3
-    expect conflict_in(trio.cy.accepts(id)) == "already_closed"
-    expect trio.cy.says(`{"is_ready":false,"available_dates":[]}`).status() == 200
-    expect trio.state() == "agreed"
+    expect conflict_in(trio.cy.accept(id)) == "already_closed"
+    expect trio.cy.set_terms(`{"is_ready":false,"available_dates":[]}`).status() == 200
+    expect trio.agreement_state() == "agreed"
 
-    expect trio.bo.closes_on(june(1)).status() == 204 and trio.state() == "agreed"
-    expect staff().delete("/sales/{trio.bo.purchase_id}/closing").status() == 204
-    expect trio.state() == "broken"
+    expect staff.close(trio.bo.purchase_id, june(1)).status() == 204
+    expect trio.agreement_state() == "agreed"
+    expect staff.reopen(trio.bo.purchase_id).status() == 204
+    expect trio.agreement_state() == "broken"
   })
 }
 
@@ -1097,11 +1128,12 @@ test "an overdue agreement can be replaced, and everyone has to accept again" {
     trio = add_ready_trio([june(2), june(20)])
     id = trio.agree(june(1))
     move_clock_to(june(3))
-    expect trio.state() == "overdue" and trio.ann.accepts(id).status() == 204
-    expect conflict_in(trio.propose(june(21))) == "no_dates" and trio.state() == "overdue"
-    new = trio.propose(june(1))
+    expect trio.agreement_state() == "overdue" and trio.ann.accept(id).status() == 204
+    expect conflict_in(staff.propose(trio.id, june(21))) == "no_dates"
+    expect trio.agreement_state() == "overdue"
+    new = staff.propose(trio.id, june(1))
     expect new.text_at("sales.0.on") == june(20) and not new.contains(":true")
-    expect trio.state() == "proposed"
+    expect trio.agreement_state() == "proposed"
   })
 }
 
@@ -1111,22 +1143,22 @@ test "agreed dates are held against terms, the unit's date and closings, but not
   with_server(() => {
     trio = add_ready_trio([june(2), june(20), june(30)])
     _ = trio.agree(june(15))
-    (path, before) = ("/chains/{trio.id}", trio.shown().body)
+    before = trio.shown().body
     for refused in [
-      trio.cy.lists([june(30)]),
-      trio.cy.says(`{"is_ready":false,"max_nights":1}`),
-      staff().patch(path, `{"unit_ready_on":"2027-06-21"}`),
+      trio.cy.list_dates([june(30)]),
+      trio.cy.set_terms(`{"is_ready":false,"max_nights":1}`),
+      staff.set_unit_date(trio.id, june(21)),
     ] {
       expect conflict_in(refused) == "dates_agreed"
     }
 
-    expect trio.shown().body == before and trio.cy.lists([june(2), june(20)]).status() == 200
+    expect trio.shown().body == before and trio.cy.list_dates([june(2), june(20)]).status() == 200
     move_clock_to(june(2))
-    expect conflict_in(trio.cy.closes_on(june(2))) == "dates_agreed"
-    expect conflict_in(trio.cy.closes_on(june(1))) == "date_not_available"
-    expect conflict_in(trio.cy.closes_on(june(30))) == "date_in_future"
-    expect trio.cy.closes_on(june(2), has_happened: true).status() == 204
-    expect trio.state() == "broken" and trio.shown().text_at("status") == "scheduled"
+    expect conflict_in(staff.close(trio.cy.purchase_id, june(2))) == "dates_agreed"
+    expect conflict_in(staff.close(trio.cy.purchase_id, june(1))) == "date_not_available"
+    expect conflict_in(staff.close(trio.cy.purchase_id, june(30))) == "date_in_future"
+    expect staff.close(trio.cy.purchase_id, june(2), has_happened: true).status() == 204
+    expect trio.agreement_state() == "broken" and trio.shown().text_at("status") == "scheduled"
     expect trio.shown().text_at("move_in_on") == june(2)
   })
 }
@@ -1137,37 +1169,43 @@ test "a stay that agreed dates rely on is held, but may grow" {
     shown = trio.shown()
     for at, on in [10, 14, 14] { expect shown.text_at("agreement.sales.{at}.on") == june(on) }
     expect shown.json_at("shared_date") == "null"
-    expect conflict_in(trio.bo.is_released()) == "dates_agreed"
-    expect conflict_in(trio.bo.is_lent(june(11), june(14))) == "dates_agreed"
-    expect conflict_in(trio.bo.is_lent(june(11), june(19))) == "more_nights_than_agreed"
-    expect conflict_in(trio.bo.says(`{"max_nights":3}`)) == "dates_agreed"
-    expect trio.bo.is_lent(june(10), june(15)).status() == 204 and trio.state() == "agreed"
+    expect conflict_in(staff.release(trio.bo.id)) == "dates_agreed"
+    expect conflict_in(staff.lend(trio.bo.id, june(11), june(14))) == "dates_agreed"
+    expect conflict_in(staff.lend(trio.bo.id, june(11), june(19))) == "more_nights_than_agreed"
+    expect conflict_in(trio.bo.set_terms(`{"max_nights":3}`)) == "dates_agreed"
+    expect staff.lend(trio.bo.id, june(10), june(15)).status() == 204
+    expect trio.agreement_state() == "agreed"
   })
 }
 
 test "an overdue agreement hides nothing, and is agreed again once its closings are recorded" {
   with_server(() => {
     trio = add_trio_agreed_on_stay()
-    expect trio.bo.is_lent(june(10), june(15)).status() == 204
+    expect staff.lend(trio.bo.id, june(10), june(15)).status() == 204
     move_clock_to(june(12))
-    expect trio.state() == "overdue" and trio.shown().text_at("status") == "scheduled"
+    expect trio.agreement_state() == "overdue" and trio.shown().text_at("status") == "scheduled"
     expect trio.shown().text_at("move_in_on") == july(20)
-    expect conflict_in(trio.bo.is_released()) == "dates_agreed"
-    expect conflict_in(trio.cy.lists([july(20)])) == "dates_agreed"
+    expect conflict_in(staff.release(trio.bo.id)) == "dates_agreed"
+    expect conflict_in(trio.cy.list_dates([july(20)])) == "dates_agreed"
 
-    expect trio.cy.closes_on(june(10)).status() == 204
-    expect trio.state() == "agreed" and trio.shown().text_at("move_in_on") == june(14)
+    expect staff.close(trio.cy.purchase_id, june(10)).status() == 204
+    expect trio.agreement_state() == "agreed" and trio.shown().text_at("move_in_on") == june(14)
     expect trio.shown().text_at("shared_date") == june(14)
-    expect conflict_in(trio.bo.is_released()) == "would_strand"
+    expect conflict_in(staff.release(trio.bo.id)) == "would_strand"
 
     move_clock_to(june(15))
-    expect trio.state() == "overdue" and trio.shown().text_at("status") == "stranded"
+    expect trio.agreement_state() == "overdue" and trio.shown().text_at("status") == "stranded"
     expect trio.bo.shown().text_at("chain.status") == "stranded"
-    expect trio.bo.is_lent(june(15), june(22)).status() == 204  // He can still be given a bed.
-    for party in [trio.bo, trio.ann] { expect party.closes_on(june(14)).status() == 204 }
-    expect trio.state() == "agreed" and trio.shown().text_at("status") == "complete"
+
+    // He can still be given a bed.
+    expect staff.lend(trio.bo.id, june(15), june(22)).status() == 204
+    for party in [trio.bo, trio.ann] {
+      expect staff.close(party.purchase_id, june(14)).status() == 204
+    }
+
+    expect trio.agreement_state() == "agreed" and trio.shown().text_at("status") == "complete"
     expect trio.shown().json_at("shared_date") == "null"
-    expect conflict_in(trio.propose(june(1))) == "dates_agreed"
+    expect conflict_in(staff.propose(trio.id, june(1))) == "dates_agreed"
   })
 }
 
@@ -1176,7 +1214,8 @@ test "an overdue sale may close on another day, which breaks the agreement" {
     trio = add_ready_trio([june(2), june(3)])
     _ = trio.agree(june(1))
     move_clock_to(june(3))
-    expect trio.cy.closes_on(june(3)).status() == 204 and trio.state() == "broken"
+    expect staff.close(trio.cy.purchase_id, june(3)).status() == 204
+    expect trio.agreement_state() == "broken"
   })
 }
 
@@ -1186,52 +1225,53 @@ test "a sale that's added, or a buyer who withdraws, breaks agreed dates and isn
     trio = add_ready_trio([june(20)])
     _ = trio.agree(june(1))
     if is_added {
-      expect staff().post("/households/{trio.cy.id}/sale", `{"home_to_sell":"Flat"}`).status()
-        == 201
+      expect staff.add_sale(trio.cy.id).status() == 201
     } else {
-      expect staff().delete("/sales/{trio.bo.purchase_id}/buyer").status() == 204
+      expect staff.withdraw_buyer(trio.bo.purchase_id).status() == 204
     }
 
-    expect trio.state() == "broken" and trio.shown().text_at("hold_up.reason") == "no_buyer"
+    expect trio.agreement_state() == "broken"
+    expect trio.shown().text_at("hold_up.reason") == "no_buyer"
   })
 }
 
 test "a chain gets no offers while its dates are held" {
   with_server(() => {
     trio = add_trio_with_june_gap()
-    proposed = trio.propose(june(1))
+    proposed = staff.propose(trio.id, june(1))
     for at in 0..3 { expect proposed.text_at("sales.{at}.on") == july(20) }
-    expect staff().get("/guest-apartment/offers").json_at("items.0.stay")
+    expect staff.list_offers().json_at("items.0.stay")
       == `{"check_in":"2027-06-10","check_out":"2027-06-14"}`
 
     _ = trio.agree(june(1))
-    expect staff().get("/guest-apartment/offers").int_at("items.size") == 0
-    expect trio.bo.is_lent(june(10), june(14)).status() == 204
+    expect staff.list_offers().int_at("items.size") == 0
+    expect staff.lend(trio.bo.id, june(10), june(14)).status() == 204
     expect trio.shown().text_at("move_in_on") == july(20)
-    expect trio.call_off().status() == 204 and trio.shown().text_at("move_in_on") == june(14)
+    expect staff.call_off(trio.id).status() == 204
+    expect trio.shown().text_at("move_in_on") == june(14)
   })
 }
 
 test "an overdue chain gets offers again once its agreement is called off" {
   with_server(() => {
     trio = add_ready_trio([june(1), june(10), june(14)])
-    expect trio.cy.lists([june(1), june(10)]).status() == 200
-      and trio.ann.lists([june(1), june(14)]).status() == 200
-    expect trio.bo.says(`{"max_nights":7}`).status() == 200
+    expect trio.cy.list_dates([june(1), june(10)]).status() == 200
+    expect trio.ann.list_dates([june(1), june(14)]).status() == 200
+    expect trio.bo.set_terms(`{"max_nights":7}`).status() == 200
     _ = trio.agree(june(1))
     move_clock_to(june(2))
-    expect staff().get("/guest-apartment/offers").int_at("items.size") == 0
-    expect trio.call_off().status() == 204
-    expect staff().get("/guest-apartment/offers").int_at("items.size") == 1
+    expect staff.list_offers().int_at("items.size") == 0
+    expect staff.call_off(trio.id).status() == 204
+    expect staff.list_offers().int_at("items.size") == 1
   })
 }
 
 test "acceptances that race are all kept" {
   with_server(() => {
     trio = add_ready_trio([june(20)])
-    (id, parties) = (trio.propose(june(1)).int_at("id"), [trio.ann, trio.bo, trio.cy])
-    expect tasks.map_index(3, i => parties[i].accepts(id).status()) == [204, 204, 204]
-    expect trio.state() == "agreed"
+    (id, parties) = (staff.propose(trio.id, june(1)).int_at("id"), [trio.ann, trio.bo, trio.cy])
+    expect tasks.map_index(3, i => parties[i].accept(id).status()) == [204, 204, 204]
+    expect trio.agreement_state() == "agreed"
   })
 }
 
@@ -1239,20 +1279,20 @@ test "the last acceptance can't race a change of dates or a new proposal, and bo
   (is_proposal, accepts_at) = (each(false, true), each(0, 1))
   with_server(() => {
     trio = add_ready_trio([june(20), june(30)])
-    id = trio.propose(june(1)).int_at("id")
-    for party in [trio.ann, trio.bo] { expect party.accepts(id).status() == 204 }
+    id = staff.propose(trio.id, june(1)).int_at("id")
+    for party in [trio.ann, trio.bo] { expect party.accept(id).status() == 204 }
     replies = tasks.map_index(2, i => {
-      if i == accepts_at { return trio.cy.accepts(id) }
-      if is_proposal { trio.propose(june(30)) } else { trio.ann.lists([june(30)]) }
+      if i == accepts_at { return trio.cy.accept(id) }
+      if is_proposal { staff.propose(trio.id, june(30)) } else { trio.ann.list_dates([june(30)]) }
     })
 
     (acceptance, other) = (replies[accepts_at], replies[1 - accepts_at])
     if acceptance.status() == 204 {
-      expect conflict_in(other) == "dates_agreed" and trio.state() == "agreed"
+      expect conflict_in(other) == "dates_agreed" and trio.agreement_state() == "agreed"
       expect trio.shown().text_at("move_in_on") == june(20)
     } else {
       expect conflict_in(acceptance) == "not_current"
-      expect (other.status(), trio.state())
+      expect (other.status(), trio.agreement_state())
         == if is_proposal { (201, "proposed") } else { (200, "broken") }
     }
   })
@@ -1265,7 +1305,7 @@ fn expect_released(stays: [(Party, Text, Text)]) {
   items = stays.map(
     ((guest, from, until)) => "\{\"household_id\":{guest.id},\"stay\":{stay_json(from, until)}}"
   )
-  reply = scenes.release_unused()
+  reply = staff.release_unused()
   expect reply.status() == 200 and reply.body == "\{\"items\":[{items.join(",")}]}"
 }
 
@@ -1274,7 +1314,7 @@ test "a stay that's in use is left whole, and only staff can release the unused 
     trio = add_trio_with_june_stay()
     expect_released([])
     expect trio.shown().text_at("move_in_on") == june(14)
-    expect trio.bo.is_lent(june(9), june(16)).status() == 204
+    expect staff.lend(trio.bo.id, june(9), june(16)).status() == 204
     expect_released([])
     expect trio.bo.shown().json_at("guest_stay") == stay_json(june(9), june(16))
     expect trio.bo.member.client.post("/guest-apartment/release-unused", "").status() == 403
@@ -1284,14 +1324,14 @@ test "a stay that's in use is left whole, and only staff can release the unused 
 test "a stay is unused once its chain's dates move, and releasing it frees it for another" {
   with_server(() => {
     (trio, eve) = (add_trio_with_june_stay(), add_trio_with_june_gap("2").bo)
-    expect trio.cy.lists([july(20)]).status() == 200
-    expect staff().get("/guest-apartment/offers").int_at("items.size") == 0
+    expect trio.cy.list_dates([july(20)]).status() == 200
+    expect staff.list_offers().int_at("items.size") == 0
 
     expect_released([(trio.bo, june(10), june(14))])
     expect trio.bo.shown().json_at("guest_stay") == "null"
     expect trio.shown().text_at("status") == "scheduled"
     expect trio.shown().text_at("move_in_on") == july(20)
-    offers = staff().get("/guest-apartment/offers")
+    offers = staff.list_offers()
     expect offers.int_at("items.0.household_id") == eve.id
     expect offers.json_at("items.0.stay") == stay_json(june(10), june(14))
     expect_released([])
@@ -1301,14 +1341,14 @@ test "a stay is unused once its chain's dates move, and releasing it frees it fo
 test "a blocked chain's stay is unused" {
   with_server(() => {
     trio = add_trio_with_june_stay()
-    expect trio.ann.says(`{"is_ready":false}`).status() == 200
+    expect trio.ann.set_terms(`{"is_ready":false}`).status() == 200
     expect trio.shown().text_at("status") == "blocked"
     expect_released([(trio.bo, june(10), june(14))])
 
-    expect trio.ann.says(`{"is_ready":true}`).status() == 200
+    expect trio.ann.set_terms(`{"is_ready":true}`).status() == 200
     expect trio.shown().text_at("status") == "scheduled"
     expect trio.shown().text_at("move_in_on") == july(20)
-    offers = staff().get("/guest-apartment/offers")
+    offers = staff.list_offers()
     expect offers.int_at("items.0.household_id") == trio.bo.id
     expect offers.json_at("items.0.stay") == stay_json(june(10), june(14))
   })
@@ -1318,14 +1358,17 @@ test "a stay is unused once its guest has the keys, but is left alone if it chec
   check_out = each(14, 15, 17)
   with_server(() => {
     trio = add_trio_with_june_stay()
-    expect trio.bo.is_lent(june(10), june(check_out)).status() == 204
+    expect staff.lend(trio.bo.id, june(10), june(check_out)).status() == 204
     move_clock_to(june(10))
-    expect trio.cy.closes_on(june(10)).status() == 204
+    expect staff.close(trio.cy.purchase_id, june(10)).status() == 204
     move_clock_to(june(12))
     expect_released([])
 
     move_clock_to(june(14))
-    for party in [trio.bo, trio.ann] { expect party.closes_on(june(14)).status() == 204 }
+    for party in [trio.bo, trio.ann] {
+      expect staff.close(party.purchase_id, june(14)).status() == 204
+    }
+
     if check_out == 14 {
       expect_released([])
       expect trio.bo.shown().json_at("guest_stay") == stay_json(june(10), june(14))
@@ -1340,18 +1383,18 @@ test "a stay that only a proposal relies on isn't unused until that's called off
   with_server(() => {
     trio = add_trio_with_june_stay()
     list_june_2_as_well(trio)
-    proposed = trio.propose(june(5))
+    proposed = staff.propose(trio.id, june(5))
     for at, on in [10, 14, 14] { expect proposed.text_at("sales.{at}.on") == june(on) }
     expect_released([])
-    expect trio.state() == "proposed" and trio.call_off().status() == 204
+    expect trio.agreement_state() == "proposed" and staff.call_off(trio.id).status() == 204
     expect_released([(trio.bo, june(10), june(14))])
   })
 }
 
 fn list_june_2_as_well(trio: scenes.Trio) {
-  expect trio.cy.lists([june(2), june(10), july(20)]).status() == 200
-  expect trio.bo.lists([june(2), june(10), june(14), july(20)]).status() == 200
-  expect trio.ann.lists([june(2), june(14), july(20)]).status() == 200
+  expect trio.cy.list_dates([june(2), june(10), july(20)]).status() == 200
+  expect trio.bo.list_dates([june(2), june(10), june(14), july(20)]).status() == 200
+  expect trio.ann.list_dates([june(2), june(14), july(20)]).status() == 200
   expect trio.shown().text_at("move_in_on") == june(2)
 }
 
@@ -1359,26 +1402,27 @@ test "a stay that an overdue agreement relies on isn't unused" {
   with_server(() => {
     trio = add_trio_agreed_on_stay()
     move_clock_to(june(12))
-    expect trio.state() == "overdue" and trio.shown().text_at("move_in_on") == july(20)
+    expect trio.agreement_state() == "overdue" and trio.shown().text_at("move_in_on") == july(20)
     expect_released([])
-    expect trio.cy.closes_on(june(10)).status() == 204 and trio.state() == "agreed"
+    expect staff.close(trio.cy.purchase_id, june(10)).status() == 204
+    expect trio.agreement_state() == "agreed"
   })
 }
 
 test "every chain's unused stays are released, and listed by check-in" {
   with_server(() => {
     (trio, eve) = (add_trio_with_june_stay(), add_trio_with_june_gap("2").bo)
-    expect trio.cy.lists([july(20)]).status() == 200
-      and eve.is_lent(june(3), june(5)).status() == 204
+    expect trio.cy.list_dates([july(20)]).status() == 200
+    expect staff.lend(eve.id, june(3), june(5)).status() == 204
     expect_released([(eve, june(3), june(5)), (trio.bo, june(10), june(14))])
-    expect staff().get("/guest-apartment/stays").int_at("items.size") == 0
+    expect staff.list_stays().int_at("items.size") == 0
   })
 }
 
 test "a stay for the earliest dates is unused once later ones are agreed, and not just proposed" {
   with_server(() => {
     trio = add_trio_with_june_stay()
-    expect trio.propose(june(15)).status() == 201
+    expect staff.propose(trio.id, june(15)).status() == 201
     expect_released([])
     _ = trio.agree(june(15))
     before = trio.shown().body
@@ -1390,35 +1434,35 @@ test "a stay for the earliest dates is unused once later ones are agreed, and no
 test "a stay isn't unused if it's between a closed sale and a purchase that was proposed since" {
   with_server(() => {
     trio = add_ready_trio([june(1), june(3), june(6)])
-    expect trio.bo.says(`{"max_nights":7,"own_nights":2}`).status() == 200
-    expect trio.cy.closes_on(june(1)).status() == 204
-    expect trio.bo.is_lent(june(3), june(6)).status() == 204
-      and trio.propose(june(6)).status() == 201
+    expect trio.bo.set_terms(`{"max_nights":7,"own_nights":2}`).status() == 200
+    expect staff.close(trio.cy.purchase_id, june(1)).status() == 204
+    expect staff.lend(trio.bo.id, june(3), june(6)).status() == 204
+    expect staff.propose(trio.id, june(6)).status() == 201
     expect_released([])
-    expect trio.state() == "proposed"
+    expect trio.agreement_state() == "proposed"
   })
 }
 
 test "a stay between the earliest day of a sale and its proposed day is unused" {
   with_server(() => {
     trio = add_ready_trio([june(2), june(20)])
-    expect trio.bo.says(`{"max_nights":7}`).status() == 200
-    expect trio.bo.is_lent(june(3), june(6)).status() == 204
-      and trio.propose(june(5)).status() == 201
+    expect trio.bo.set_terms(`{"max_nights":7}`).status() == 200
+    expect staff.lend(trio.bo.id, june(3), june(6)).status() == 204
+    expect staff.propose(trio.id, june(5)).status() == 201
     expect_released([(trio.bo, june(3), june(6))])
-    expect trio.state() == "proposed"
+    expect trio.agreement_state() == "proposed"
   })
 }
 
 test "a stranded household keeps its bed though no dates are shown, and other unused stays go" {
   with_server(() => {
     (trio, eve) = (add_trio_with_june_stay(), add_trio_with_june_gap("2").bo)
-    expect trio.ann.says(`{"max_nights":2}`).status() == 200
-    expect trio.ann.is_lent(june(20), june(22)).status() == 204
-    expect eve.is_lent(june(14), june(16)).status() == 204
+    expect trio.ann.set_terms(`{"max_nights":2}`).status() == 200
+    expect staff.lend(trio.ann.id, june(20), june(22)).status() == 204
+    expect staff.lend(eve.id, june(14), june(16)).status() == 204
     move_clock_to(june(12))
-    expect trio.cy.closes_on(june(10)).status() == 204
-    expect trio.ann.says(`{"is_ready":false}`).status() == 200
+    expect staff.close(trio.cy.purchase_id, june(10)).status() == 204
+    expect trio.ann.set_terms(`{"is_ready":false}`).status() == 200
     before = trio.bo.shown()
     expect before.text_at("chain.status") == "stranded"
     expect before.json_at("chain.move_in_on") == "null"
@@ -1426,9 +1470,9 @@ test "a stranded household keeps its bed though no dates are shown, and other un
     expect_released([(eve, june(14), june(16)), (trio.ann, june(20), june(22))])
     expect trio.bo.shown().body == before.body
 
-    expect trio.bo.says(`{"own_nights":5}`).status() == 200  // Now he can do without it.
+    expect trio.bo.set_terms(`{"own_nights":5}`).status() == 200  // Now he can do without it.
     expect_released([])
-    expect trio.bo.is_released().status() == 204
+    expect staff.release(trio.bo.id).status() == 204
   })
 }
 
@@ -1436,14 +1480,14 @@ test "a stranded household's bed isn't unused just because it could buy today" {
   with_server(() => {
     trio = add_trio_with_guest([june(5), june(9)], max_nights: 4, own_nights: 0)
     move_clock_to(june(9))
-    expect trio.bo.is_lent(june(9), june(11)).status() == 204
+    expect staff.lend(trio.bo.id, june(9), june(11)).status() == 204
     expect trio.shown().text_at("status") == "stranded"
     expect trio.shown().text_at("move_in_on") == june(9)
-    expect conflict_in(trio.bo.is_released()) == "would_strand"
+    expect conflict_in(staff.release(trio.bo.id)) == "would_strand"
     expect_released([])
 
-    expect trio.bo.closes_on(june(9)).status() == 204
-    expect scenes.release_unused().json_at("items.0.stay") == stay_json(june(9), june(11))
+    expect staff.close(trio.bo.purchase_id, june(9)).status() == 204
+    expect staff.release_unused().json_at("items.0.stay") == stay_json(june(9), june(11))
   })
 }
 
@@ -1453,9 +1497,9 @@ test "a guest keeps his bed though his sale hasn't been recorded yet" {
     move_clock_to(june(12))
     expect trio.shown().text_at("move_in_on") == july(20)
     expect_released([])
-    expect conflict_in(eve.is_lent(june(12), june(14))) == "apartment_taken"
+    expect conflict_in(staff.lend(eve.id, june(12), june(14))) == "apartment_taken"
 
-    expect trio.cy.closes_on(june(10)).status() == 204
+    expect staff.close(trio.cy.purchase_id, june(10)).status() == 204
     expect trio.shown().text_at("status") == "scheduled"
     expect trio.shown().text_at("move_in_on") == june(14)
   })
@@ -1464,13 +1508,16 @@ test "a guest keeps his bed though his sale hasn't been recorded yet" {
 test "a guest keeps his bed on the day that his purchase is due, until it's recorded" {
   with_server(() => {
     trio = add_trio_with_june_stay()
-    expect trio.bo.is_lent(june(10), june(17)).status() == 204
+    expect staff.lend(trio.bo.id, june(10), june(17)).status() == 204
     move_clock_to(june(10))
-    expect trio.cy.closes_on(june(10)).status() == 204
+    expect staff.close(trio.cy.purchase_id, june(10)).status() == 204
     move_clock_to(june(14))
     expect_released([])
 
-    for party in [trio.bo, trio.ann] { expect party.closes_on(june(14)).status() == 204 }
+    for party in [trio.bo, trio.ann] {
+      expect staff.close(party.purchase_id, june(14)).status() == 204
+    }
+
     expect_released([(trio.bo, june(10), june(17))])
   })
 }
@@ -1478,11 +1525,11 @@ test "a guest keeps his bed on the day that his purchase is due, until it's reco
 test "a stranded household keeps his bed though he only checks in tomorrow" {
   with_server(() => {
     (trio, eve) = (add_trio_with_june_stay(), add_trio_with_june_gap("2").bo)
-    expect trio.bo.is_lent(june(11), june(17)).status() == 204
-    expect eve.is_lent(june(20), june(22)).status() == 204
+    expect staff.lend(trio.bo.id, june(11), june(17)).status() == 204
+    expect staff.lend(eve.id, june(20), june(22)).status() == 204
     move_clock_to(june(10))
-    expect trio.cy.closes_on(june(10), has_happened: true).status() == 204
-    expect trio.ann.says(`{"is_ready":false}`).status() == 200
+    expect staff.close(trio.cy.purchase_id, june(10), has_happened: true).status() == 204
+    expect trio.ann.set_terms(`{"is_ready":false}`).status() == 200
     expect_released([(eve, june(20), june(22))])
     expect trio.bo.shown().json_at("guest_stay") == stay_json(june(11), june(17))
   })
@@ -1492,13 +1539,13 @@ test "a guest who never came keeps his bed from check-in on, until it's released
   today = each(9, 10)
   with_server(() => {
     trio = add_trio_with_june_stay()
-    expect trio.cy.lists([july(20)]).status() == 200
+    expect trio.cy.list_dates([july(20)]).status() == 200
     move_clock_to(june(today))
     if today == 9 {
       expect_released([(trio.bo, june(10), june(14))])
     } else {
       expect_released([])
-      expect trio.bo.is_released().status() == 204
+      expect staff.release(trio.bo.id).status() == 204
     }
   })
 }
@@ -1506,9 +1553,9 @@ test "a guest who never came keeps his bed from check-in on, until it's released
 test "when staff release the unused stays at once, each stay is listed once" {
   with_server(() => {
     (trio, eve) = (add_trio_with_june_stay(), add_trio_with_june_gap("2").bo)
-    expect trio.cy.lists([july(20)]).status() == 200
-      and eve.is_lent(june(3), june(5)).status() == 204
-    counts = tasks.map_index(3, _ => scenes.release_unused().int_at("items.size"))
+    expect trio.cy.list_dates([july(20)]).status() == 200
+    expect staff.lend(eve.id, june(3), june(5)).status() == 204
+    counts = tasks.map_index(3, _ => staff.release_unused().int_at("items.size"))
     expect counts.sorted() == [0, 0, 2]
   })
 }
@@ -1519,7 +1566,7 @@ test "an unused stay can't be released while a proposal that races it comes to r
     trio = add_trio_with_june_stay()
     list_june_2_as_well(trio)
     replies = tasks.map_index(2, i => {
-      if i == releases_at { scenes.release_unused() } else { trio.propose(june(5)) }
+      if i == releases_at { staff.release_unused() } else { staff.propose(trio.id, june(5)) }
     })
 
     is_kept = replies[releases_at].int_at("items.size") == 0
@@ -1527,7 +1574,7 @@ test "an unused stay can't be released while a proposal that races it comes to r
       == if is_kept { june(10) } else { july(20) }
     expect trio.bo.shown().json_at("guest_stay")
       == if is_kept { stay_json(june(10), june(14)) } else { "null" }
-    expect trio.state() == "proposed"
+    expect trio.agreement_state() == "proposed"
   })
 }
 
@@ -1537,15 +1584,15 @@ test "a late unit is recorded though it strands a household, and the resident ca
   with_server(() => {
     trio = add_trio_with_june_stay()
     move_clock_to(june(10))
-    expect trio.cy.closes_on(june(10)).status() == 204
-    expect trio.unit_is_ready_on(june(30)).status() == 204
+    expect staff.close(trio.cy.purchase_id, june(10)).status() == 204
+    expect staff.set_unit_date(trio.id, june(30)).status() == 204
     expect trio.shown().text_at("status") == "stranded"
     expect trio.shown().text_at("move_in_on") == july(20)
-    expect conflict_in(trio.bo.is_released()) == "would_strand"
+    expect conflict_in(staff.release(trio.bo.id)) == "would_strand"
 
     move_clock_to(june(14))
-    expect conflict_in(trio.bo.closes_on(june(14))) == "would_strand"
-    expect trio.unit_is_ready_on(june(14)).status() == 204
+    expect conflict_in(staff.close(trio.bo.purchase_id, june(14))) == "would_strand"
+    expect staff.set_unit_date(trio.id, june(14)).status() == 204
     expect trio.shown().text_at("status") == "scheduled"
     expect trio.shown().text_at("move_in_on") == june(14)
   })
@@ -1555,10 +1602,10 @@ test "a late unit that would spoil agreed dates is recorded once they're called 
   with_server(() => {
     trio = add_trio_agreed_on_stay()
     move_clock_to(june(10))
-    expect trio.cy.closes_on(june(10)).status() == 204
-    expect conflict_in(trio.unit_is_ready_on(june(30))) == "dates_agreed"
-    expect trio.state() == "agreed" and trio.call_off().status() == 204
-    expect trio.unit_is_ready_on(june(30)).status() == 204
+    expect staff.close(trio.cy.purchase_id, june(10)).status() == 204
+    expect conflict_in(staff.set_unit_date(trio.id, june(30))) == "dates_agreed"
+    expect trio.agreement_state() == "agreed" and staff.call_off(trio.id).status() == 204
+    expect staff.set_unit_date(trio.id, june(30)).status() == 204
     expect trio.shown().text_at("status") == "stranded"
   })
 }
@@ -1566,27 +1613,27 @@ test "a late unit that would spoil agreed dates is recorded once they're called 
 // It's 15 June, and Bo's agreed purchase on the 14th was missed. He checks out today.
 fn add_trio_with_missed_agreement() -> scenes.Trio {
   trio = add_trio_with_june_stay()
-  expect trio.bo.is_lent(june(10), june(15)).status() == 204
-  expect trio.bo.lists([june(10), june(14), june(16), july(20)]).status() == 200
+  expect staff.lend(trio.bo.id, june(10), june(15)).status() == 204
+  expect trio.bo.list_dates([june(10), june(14), june(16), july(20)]).status() == 200
   _ = trio.agree(june(1))
   for at, on in [10, 14, 14] {
     expect trio.shown().text_at("agreement.sales.{at}.on") == june(on)
   }
 
   move_clock_to(june(10))
-  expect trio.cy.closes_on(june(10)).status() == 204
+  expect staff.close(trio.cy.purchase_id, june(10)).status() == 204
   move_clock_to(june(15))
-  expect trio.shown().text_at("status") == "stranded" and trio.state() == "overdue"
+  expect trio.shown().text_at("status") == "stranded" and trio.agreement_state() == "overdue"
   trio
 }
 
 // Books the one offer, which gets Bo and Ann home on 16 June.
 fn lend_one_more_night(trio: scenes.Trio) {
-  offers = staff().get("/guest-apartment/offers")
+  offers = staff.list_offers()
   expect offers.int_at("items.size") == 1 and offers.int_at("items.0.household_id") == trio.bo.id
   expect offers.json_at("items.0.stay") == stay_json(june(10), june(16))
   expect offers.int_at("items.0.moves_freed") == 2
-  expect trio.bo.is_lent(june(10), june(16)).status() == 204
+  expect staff.lend(trio.bo.id, june(10), june(16)).status() == 204
   expect trio.shown().text_at("status") == "scheduled"
   expect trio.shown().text_at("move_in_on") == june(16)
 }
@@ -1594,7 +1641,8 @@ fn lend_one_more_night(trio: scenes.Trio) {
 test "a missed agreement gives way to real dates while a household is stranded" {
   with_server(() => {
     trio = add_trio_with_missed_agreement()
-    expect trio.ann.lists([june(16), july(20)]).status() == 200 and trio.state() == "broken"
+    expect trio.ann.list_dates([june(16), july(20)]).status() == 200
+    expect trio.agreement_state() == "broken"
     lend_one_more_night(trio)
   })
 }
@@ -1602,39 +1650,40 @@ test "a missed agreement gives way to real dates while a household is stranded" 
 test "a missed agreement stops no offer to a stranded household, and holds again afterward" {
   with_server(() => {
     trio = add_trio_with_missed_agreement()
-    expect trio.ann.lists([june(14), june(16), july(20)]).status() == 200
-      and trio.state() == "overdue"
+    expect trio.ann.list_dates([june(14), june(16), july(20)]).status() == 200
+    expect trio.agreement_state() == "overdue"
     lend_one_more_night(trio)
-    expect trio.state() == "overdue"
-    expect conflict_in(trio.ann.lists([june(16), july(20)])) == "dates_agreed"
+    expect trio.agreement_state() == "overdue"
+    expect conflict_in(trio.ann.list_dates([june(16), july(20)])) == "dates_agreed"
   })
 }
 
 test "a missed agreement gives way to a late unit while a household is stranded" {
   with_server(() => {
     trio = add_trio_with_missed_agreement()
-    expect trio.unit_is_ready_on(june(30)).status() == 204 and trio.state() == "broken"
+    expect staff.set_unit_date(trio.id, june(30)).status() == 204
+    expect trio.agreement_state() == "broken"
   })
 }
 
 test "a missed agreement gives way to a stay's release, but not to that of all the unused ones" {
   with_server(() => {
     trio = add_ready_trio([june(10), june(14), june(20)])
-    expect trio.cy.lists([june(10)]).status() == 200
-      and trio.ann.lists([june(14), june(20)]).status() == 200
-    expect trio.bo.says(`{"max_nights":4,"own_nights":4}`).status() == 200
-    expect trio.ann.says(`{"max_nights":6}`).status() == 200
-    expect trio.unit_is_ready_on(june(20)).status() == 204
-    expect trio.ann.says(`{"own_nights":2}`).status() == 200
-    expect trio.ann.is_lent(june(16), june(20)).status() == 204
+    expect trio.cy.list_dates([june(10)]).status() == 200
+    expect trio.ann.list_dates([june(14), june(20)]).status() == 200
+    expect trio.bo.set_terms(`{"max_nights":4,"own_nights":4}`).status() == 200
+    expect trio.ann.set_terms(`{"max_nights":6}`).status() == 200
+    expect staff.set_unit_date(trio.id, june(20)).status() == 204
+    expect trio.ann.set_terms(`{"own_nights":2}`).status() == 200
+    expect staff.lend(trio.ann.id, june(16), june(20)).status() == 204
     _ = trio.agree(june(1))
     move_clock_to(june(15))
-    expect trio.cy.closes_on(june(10)).status() == 204
+    expect staff.close(trio.cy.purchase_id, june(10)).status() == 204
     expect trio.shown().text_at("status") == "stranded"
 
     expect_released([])
-    expect trio.state() == "overdue"
-    expect trio.ann.is_released().status() == 204 and trio.state() == "broken"
+    expect trio.agreement_state() == "overdue"
+    expect staff.release(trio.ann.id).status() == 204 and trio.agreement_state() == "broken"
   })
 }
 
@@ -1643,24 +1692,24 @@ test "a missed agreement gives way to a stay's release, but not to that of all t
 test "a booking that loses a race is told that the apartment is taken" {
   with_server(() => {
     guests = [add_trio_with_june_stay().bo, add_trio_with_june_gap("2").bo]
-    expect guests[0].is_released().status() == 204
+    expect staff.release(guests[0].id).status() == 204
     for _ in 0..20 {
-      replies = tasks.map_index(2, i => guests[i].is_lent(june(10 + i), june(14 + i)))
+      replies = tasks.map_index(2, i => staff.lend(guests[i].id, june(10 + i), june(14 + i)))
       winner = replies.find_where(reply => reply.status() == 204) else panic("one has to win")
       expect conflict_in(replies[1 - winner]) == "apartment_taken"
-      expect guests[winner].is_released().status() == 204
+      expect staff.release(guests[winner].id).status() == 204
     }
   })
 }
 
 test "a household's sale that loses a race is told that it has one already" {
   with_server(() => {
-    path = "/households/{add_trio_with_june_gap().cy.id}/sale"
+    cy = add_trio_with_june_gap().cy
     for _ in 0..20 {
-      replies = tasks.map_index(2, _ => staff().post(path, `{"home_to_sell":"Cy's flat"}`))
+      replies = tasks.map_index(2, _ => staff.add_sale(cy.id))
       winner = replies.find_where(reply => reply.status() == 201) else panic("one has to win")
       expect conflict_in(replies[1 - winner]) == "already_has_sale"
-      expect staff().delete("/sales/{replies[winner].int_at("sale_id")}").status() == 204
+      expect staff.remove_sale(replies[winner].int_at("sale_id")).status() == 204
     }
   })
 }
@@ -1692,21 +1741,24 @@ test "any two writes that race end just as they would if one were sent after the
 
 fn set_up_customer(name: Str) -> Customer {
   trio = add_trio(name)
-  added = staff().post("/households/{trio.cy.id}/sale", `{"home_to_sell":"A flat"}`)
-  _ = staff().delete("/sales/{added.int_at("sale_id")}")
-  _ = trio.bo.says(`{"is_ready":false}`)
-  for party in [trio.cy, trio.bo, trio.ann] { party.is_free_on([june(1), june(5)], max_nights: 4) }
-  _ = staff().get("/guest-apartment/offers")
+  added = staff.add_sale(trio.cy.id)
+  _ = staff.remove_sale(added.int_at("sale_id"))
+  _ = trio.bo.set_terms(`{"is_ready":false}`)
+  for party in [trio.cy, trio.bo, trio.ann] {
+    party.set_ready_on([june(1), june(5)], max_nights: 4)
+  }
+
+  _ = staff.list_offers()
 
   // The customers share the apartment, so each gives it back.
-  _ = trio.bo.is_lent(june(1), june(5))
+  _ = staff.lend(trio.bo.id, june(1), june(5))
   _ = trio.bo.shown()
-  _ = staff().delete("/households/{trio.bo.id}/guest-stay")
-  _ = trio.cy.closes_on(june(1))
-  _ = trio.bo.accepts(trio.propose(june(1)).int_at("id"))
+  _ = staff.release(trio.bo.id)
+  _ = staff.close(trio.cy.purchase_id, june(1))
+  _ = trio.bo.accept(staff.propose(trio.id, june(1)).int_at("id"))
   Customer {
     people: [trio.bo.member.client, trio.ann.member.client, trio.cy.member.client],
-    staff: [staff()],
+    staff: [staff.client()],
     staff_only: [
       "/accounts/*",
       "/chains/*",
@@ -1755,17 +1807,16 @@ test "no sequence of requests breaks a rule of the database, or panics" (
 test "nothing that a household sees depends on other links' names or prices" {
   with_server(() => {
     trio = add_trio_with_gap()
-    expect trio.bo.is_lent(june(1), june(5)).status() == 204
+    expect staff.lend(trio.bo.id, june(1), june(5)).status() == 204
     parties = [trio.cy, trio.bo, trio.ann]
     for at, viewer in parties {
       before = viewer.shown().body
-      name = json.object().put("name", "Other {at}").finish()
       sale = json.object().put("property", "Other {at}").put("price_cents", at).finish()
       for other_at, other in parties {
         if other_at == at { continue }
-        expect staff().patch("/households/{other.id}", name).status() == 204
+        expect staff.rename(other.id, "Other {at}").status() == 204
         if other_at + 1 == at { continue }  // It's buying the viewer's own home.
-        expect staff().patch("/sales/{other.purchase_id}", sale).status() == 204
+        expect staff.correct_sale(other.purchase_id, sale).status() == 204
       }
 
       expect viewer.shown().body == before
@@ -1814,37 +1865,38 @@ type Stage = blocked | scheduled | between_homes | stranded | complete
 // Five households in closing order. Di waits in the guest apartment from the 1st to the 5th.
 fn add_five(stage: Stage) -> List<Party> {
   five = add_line(["Ed", "Di", "Cy", "Bo", "Ann"])
-  five[0].is_free_on([june(1)])
-  five[1].is_free_on([june(1), june(5), june(12)], max_nights: 4)
-  for party in five[2..4] { party.is_free_on([june(5), june(12)]) }
-  expect five[1].is_lent(june(1), june(5)).status() == 204
-  if stage is not :blocked { five[4].is_free_on([june(5), june(12)]) }
+  five[0].set_ready_on([june(1)])
+  five[1].set_ready_on([june(1), june(5), june(12)], max_nights: 4)
+  for party in five[2..4] { party.set_ready_on([june(5), june(12)]) }
+  expect staff.lend(five[1].id, june(1), june(5)).status() == 204
+  if stage is not :blocked { five[4].set_ready_on([june(5), june(12)]) }
   if stage is :between_homes | :stranded | :complete {
-    expect five[0].closes_on(june(1)).status() == 204
+    expect staff.close(five[0].purchase_id, june(1)).status() == 204
   }
 
   if stage is :stranded | :complete { move_clock_to(june(6)) }
   if stage is :complete {
-    for party in five[1..] { expect party.closes_on(june(5)).status() == 204 }
+    for party in five[1..] {
+      expect staff.close(party.purchase_id, june(5)).status() == 204
+    }
   }
 
   status = if stage is :between_homes { "scheduled" } else { stage.name }
-  expect staff().get("/chains/1").text_at("status") == status
+  expect staff.get_chain(1).text_at("status") == status
   five
 }
 
 // Gives a new name, address and price to all that the household at `viewer_at` mustn't see.
 fn change_secrets(parties: [Party], viewer_at: Int, name: Str, price_cents: Int) -> Reply {
-  renamed = json.object().put("name", name).finish()
   sale = json.object().put("property", "{name}'s place").put("price_cents", price_cents).finish()
   for at, other in parties {
     if at == viewer_at { continue }
-    expect staff().patch("/households/{other.id}", renamed).status() == 204
+    expect staff.rename(other.id, name).status() == 204
     if at + 1 == viewer_at { continue }  // It's buying the viewer's own home.
-    expect staff().patch("/sales/{other.purchase_id}", sale).status() == 204
+    expect staff.correct_sale(other.purchase_id, sale).status() == 204
   }
 
-  staff().get("/chains/1")
+  staff.get_chain(1)
 }
 
 // Asks for all that a household can, and for much that it's refused. It leaves its terms as they
@@ -1854,7 +1906,7 @@ fn ask_everything(viewer: Party, parties: [Party]) -> List<Reply> {
   var replies: List<Reply> = [
     client.get("/households"),
     client.get("/chains/1"),
-    viewer.says(`{"own_nights":9}`),
+    viewer.set_terms(`{"own_nights":9}`),
   ]
   for other in parties {
     replies.push(client.get("/households/{other.id}"))
@@ -1863,7 +1915,7 @@ fn ask_everything(viewer: Party, parties: [Party]) -> List<Reply> {
   }
 
   replies.push(viewer.shown())
-  expect viewer.says(terms).status() == 200
+  expect viewer.set_terms(terms).status() == 200
   replies
 }
 
@@ -1886,9 +1938,9 @@ test "no reply or refusal about an agreement depends on other links' secrets" {
   state = each("proposed", "agreed", "overdue")
   with_server(() => {
     five = add_five(:scheduled)
-    id = staff().post("/chains/1/agreement", `{"not_before":"2027-06-01"}`).int_at("id")
+    id = staff.propose(1, june(1)).int_at("id")
     if state != "proposed" {
-      for party in five { expect party.accepts(id).status() == 204 }
+      for party in five { expect party.accept(id).status() == 204 }
     }
 
     if state == "overdue" { move_clock_to(june(2)) }
@@ -1896,8 +1948,8 @@ test "no reply or refusal about an agreement depends on other links' secrets" {
       var worlds = List<List<(Int, Text)>>()
       for name in ["Abel", "Zachariah"] {
         expect change_secrets(five, at, name, name.size).text_at("agreement.state") == state
-        var replies: List<Reply> = [viewer.shown(), viewer.accepts(id + 1)]
-        if state != "proposed" { replies += [viewer.accepts(id), viewer.lists([])] }
+        var replies: List<Reply> = [viewer.shown(), viewer.accept(id + 1)]
+        if state != "proposed" { replies += [viewer.accept(id), viewer.list_dates([])] }
         worlds.push(replies.map(reply => (reply.status(), reply.body)))
       }
 
@@ -1913,7 +1965,7 @@ test "no route tells the household in the middle of a chain which secrets the ot
   two_worlds.run(with_server, worlds => {
     five = add_five(stage)
     _ = worlds.secretly_either(
-      owner: staff(),
+      owner: staff.client(),
       outsiders: [five[2].member.client],
       () => change_secrets(five, 2, "Abel", 1),
       () => change_secrets(five, 2, "Zachariah", 999_999_999),
@@ -1926,7 +1978,7 @@ test "no route tells the household in the middle of a chain which secrets the ot
     _ = client.delete("{hidden}/closing")
     _ = client.delete("{hidden}/buyer")
     _ = client.post("/chains/1/agreement", `{"not_before":"2027-06-01"}`)
-    _ = five[2].says(`{"available_dates":[]}`)
-    _ = five[2].says(`{"is_ready":false}`)
+    _ = five[2].set_terms(`{"available_dates":[]}`)
+    _ = five[2].set_terms(`{"is_ready":false}`)
   })
 }

@@ -1,7 +1,9 @@
 // Sends two writes at once or in turn, so that a test can compare what comes of them.
 import tasks
 import server/scenarios { Reply, kill, start }
-import ./scenes { Party, Trio, add_buyer, add_chain, add_trio_with_gap, june, staff }
+import ./scenes { Party, Trio, add_trio_with_gap }
+import ./scenes/support/dates { june }
+import ./scenes/support/staff
 
 // Bo has the apartment from the 2nd to the 5th. At `unsold`, Cy has a home that nobody is buying.
 // At `proposed`, only Cy has yet to accept, and at `under_way` his purchase has closed as agreed.
@@ -62,27 +64,23 @@ pub fn writes_at(stage: Stage) -> List<Write> {
 // Eve is in another chain.
 data Cast { trio: Trio, eve: Party, unsold_id: Int? }
 
-fn add_sale(trio: Trio) -> Reply {
-  staff().post("/households/{trio.cy.id}/sale", `{"home_to_sell":"Cy's flat"}`)
-}
-
 fn set_up(stage: Stage) -> Cast {
-  (trio, added) = (add_trio_with_gap(), add_chain("Eve"))
+  (trio, added) = (add_trio_with_gap(), staff.add_chain("Eve"))
   eve = scenes.party("Eve", added, added.int_at("move_in_id"))
-  for party in [eve, trio.ann] { party.is_free_on([june(5)], max_nights: 2) }
-  trio.bo.is_free_on([june(1), june(5)], max_nights: 7, own_nights: 1)
-  expect trio.bo.is_lent(june(2), june(5)).status() == 204
+  for party in [eve, trio.ann] { party.set_ready_on([june(5)], max_nights: 2) }
+  trio.bo.set_ready_on([june(1), june(5)], max_nights: 7, own_nights: 1)
+  expect staff.lend(trio.bo.id, june(2), june(5)).status() == 204
   var unsold_id: Int? = none
   match stage {
-    :unsold => unsold_id = add_sale(trio).int_at("sale_id")
+    :unsold => unsold_id = staff.add_sale(trio.cy.id).int_at("sale_id")
     :scheduled => {}
     :proposed => {
-      id = trio.propose(june(1)).int_at("id")
-      for party in [trio.ann, trio.bo] { expect party.accepts(id).status() == 204 }
+      id = staff.propose(trio.id, june(1)).int_at("id")
+      for party in [trio.ann, trio.bo] { expect party.accept(id).status() == 204 }
     }
     :under_way => {
       _ = trio.agree(june(1))
-      expect trio.cy.closes_on(june(1)).status() == 204
+      expect staff.close(trio.cy.purchase_id, june(1)).status() == 204
     }
   }
 
@@ -90,27 +88,27 @@ fn set_up(stage: Stage) -> Cast {
 }
 
 fn Cast.send(self, write: Write) -> Reply {
-  (trio, purchase) = (@trio, "/sales/{@trio.cy.purchase_id}")
+  trio = @trio
   match write {
-    :lend_bo => trio.bo.is_lent(june(2), june(7))
-    :lend_ann => trio.ann.is_lent(june(7), june(9))
-    :lend_eve => @eve.is_lent(june(6), june(8))
-    :release_bo => trio.bo.is_released()
-    :release_unused => scenes.release_unused()
-    :add_sale => add_sale(trio)
-    :remove_sale => staff().delete("/sales/{@unsold_id else panic("it's unsold")}")
-    :add_buyer => add_buyer(@unsold_id else panic("it's unsold"), "Di", 1, has_home: true)
-    :withdraw => staff().delete("{purchase}/buyer")
-    :remove_chain => staff().delete("/chains/{trio.id}")
-    :delay_unit => trio.unit_is_ready_on(june(9))
-    :change_dates => trio.ann.says(`{"available_dates":[]}`)
-    :bad_news => trio.ann.says(`{"is_ready":false}`)
-    :add_account => staff().put("/households/{trio.cy.id}/accounts/{@eve.member.id}", "")
-    :propose => trio.propose(june(1))
-    :call_off => trio.call_off()
-    :accept => trio.cy.accepts(1)
-    :close => trio.cy.closes_on(june(1))
-    :reopen => staff().delete("{purchase}/closing")
+    :lend_bo => staff.lend(trio.bo.id, june(2), june(7))
+    :lend_ann => staff.lend(trio.ann.id, june(7), june(9))
+    :lend_eve => staff.lend(@eve.id, june(6), june(8))
+    :release_bo => staff.release(trio.bo.id)
+    :release_unused => staff.release_unused()
+    :add_sale => staff.add_sale(trio.cy.id)
+    :remove_sale => staff.remove_sale(@unsold_id else panic("it's unsold"))
+    :add_buyer => staff.add_buyer(@unsold_id else panic("it's unsold"), "Di", 1, has_home: true)
+    :withdraw => staff.withdraw_buyer(trio.cy.purchase_id)
+    :remove_chain => staff.remove_chain(trio.id)
+    :delay_unit => staff.set_unit_date(trio.id, june(9))
+    :change_dates => trio.ann.set_terms(`{"available_dates":[]}`)
+    :bad_news => trio.ann.set_terms(`{"is_ready":false}`)
+    :add_account => staff.add_speaker(trio.cy.id, @eve.member.id)
+    :propose => staff.propose(trio.id, june(1))
+    :call_off => staff.call_off(trio.id)
+    :accept => trio.cy.accept(1)
+    :close => staff.close(trio.cy.purchase_id, june(1))
+    :reopen => staff.reopen(trio.cy.purchase_id)
   }
 }
 
@@ -146,7 +144,7 @@ pub fn play(stage: Stage, first: Write, second: Write, order: Order) -> Outcome 
 
   Outcome {
     replies: replies.map(it => (it.status(), if it.status() < 300 { "" } else { it.body })),
-    stays: staff().get("/guest-apartment/stays").body,
+    stays: staff.list_stays().body,
     chain,
   }
 }

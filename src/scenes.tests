@@ -2,54 +2,24 @@
 // and clock.
 import json
 import keys { FakeKeys }
-import time { Date }
-import server/scenarios { Reply, TestClient, as_user, move_clock }
-
-const admin_token: Str = "the admin's token for tests"
+import server/scenarios { Reply, TestClient, as_user }
+import ./scenes/support/dates { july, june }
+import ./scenes/support/staff
 
 // The test database accepts any client, so its password is empty.
 pub fn fake_keys() -> FakeKeys {
-  FakeKeys.with_keys([("DATABASE_URL", "".bytes), ("ADMIN_TOKEN", admin_token.bytes)])
+  FakeKeys.with_keys([("DATABASE_URL", "".bytes), ("ADMIN_TOKEN", staff.admin_token.bytes)])
 }
 
 pub fn with_token(name: Str, token: Str) -> TestClient {
   as_user(name).with_header("authorization", "Bearer {token}")
 }
 
-pub fn staff() -> TestClient { with_token("admin", admin_token) }
-
 pub data Member { id: Int, client: TestClient }
 
 pub fn add_member(name: Str) -> Member {
-  body = json.object().put("name", name).put("role", "member").finish()
-  id = staff().post("/accounts", body).int_at("id")
-  Member { id, client: with_token(name, staff().post("/accounts/{id}/token", "").text_at("token")) }
-}
-
-pub fn june(day: Int) -> Text { "2027-06-{day.zero_pad(2)}" }
-
-pub fn july(day: Int) -> Text { "2027-07-{day.zero_pad(2)}" }
-
-// The time of day stays as it is.
-pub fn move_clock_to(date: Str) {
-  target = Date.parse(date) else panic("it isn't a date")
-  move_clock(24h * time.days_between(time.date(Clock.now()), target))
-}
-
-pub fn add_chain(resident: Str) -> Reply {
-  body = json.object()
-    .put("resident", resident)
-    .put("home_to_sell", "{resident}'s house")
-    .put("unit", "{resident}'s cottage")
-    .put("unit_ready_on", june(1))
-    .put("price_cents", 11_100_000)
-  staff().post("/chains", body.finish())
-}
-
-pub fn add_buyer(sale_id: Int, name: Str, price_cents: Int, has_home: Bool) -> Reply {
-  home = if has_home { json.quote("{name}'s house") } else { "null" }
-  body = "\{\"name\":{json.quote(name)},\"price_cents\":{price_cents},\"home_to_sell\":{home}}"
-  staff().post("/sales/{sale_id}/buyer", body)
+  id = staff.add_account(name, "member").int_at("id")
+  Member { id, client: with_token(name, staff.issue_token(id).text_at("token")) }
 }
 
 // A household, with the sale in which it's the buyer.
@@ -60,14 +30,14 @@ pub data Trio { id: Int, ann: Party, bo: Party, cy: Party }
 
 pub fn party(name: Str, added: Reply, purchase_id: Int) -> Party {
   (id, member) = (added.int_at("household_id"), add_member(name))
-  expect staff().put("/households/{id}/accounts/{member.id}", "").status() == 204
+  expect staff.add_speaker(id, member.id).status() == 204
   Party { id, purchase_id, member }
 }
 
 pub fn add_trio(family: Str = "") -> Trio {
-  ann = add_chain("Ann{family}")
-  bo = add_buyer(ann.int_at("sale_id"), "Bo{family}", 22_200_000, has_home: true)
-  cy = add_buyer(bo.int_at("sale_id"), "Cy{family}", 33_300_000, has_home: false)
+  ann = staff.add_chain("Ann{family}")
+  bo = staff.add_buyer(ann.int_at("sale_id"), "Bo{family}", 22_200_000, has_home: true)
+  cy = staff.add_buyer(bo.int_at("sale_id"), "Cy{family}", 33_300_000, has_home: false)
   Trio {
     id: ann.int_at("id"),
     ann: party("Ann{family}", ann, ann.int_at("move_in_id")),
@@ -82,11 +52,11 @@ pub fn add_line(names: [Str]) -> List<Party> {
   var parties = List<Party>(), sale_id = 0
   for at, name in reverse names {
     if parties.is_empty() {
-      added = add_chain(name)
+      added = staff.add_chain(name)
       parties.push(party(name, added, added.int_at("move_in_id")))
       sale_id = added.int_at("sale_id")
     } else {
-      added = add_buyer(sale_id, name, 50_000_000 + at, has_home: at > 0)
+      added = staff.add_buyer(sale_id, name, 50_000_000 + at, has_home: at > 0)
       parties.push(party(name, added, sale_id))
       if at > 0 { sale_id = added.int_at("sale_id") }
     }
@@ -95,112 +65,85 @@ pub fn add_line(names: [Str]) -> List<Party> {
   parties.reversed()
 }
 
-pub fn Trio.shown(self) -> Reply { staff().get("/chains/{@id}") }
+pub fn Trio.shown(self) -> Reply { staff.get_chain(@id) }
 
 pub fn Party.shown(self) -> Reply { @member.client.get("/households/{@id}") }
 
-pub fn Party.says(self, changes: Str) -> Reply {
+pub fn Party.set_terms(self, changes: Str) -> Reply {
   @member.client.patch("/households/{@id}/terms", changes)
 }
 
 // Says that the household is ready on these days.
-pub fn Party.is_free_on(self, days: [Text], max_nights: Int = 0, own_nights: Int = 0) {
+pub fn Party.set_ready_on(self, days: [Text], max_nights: Int = 0, own_nights: Int = 0) {
   terms = json.object()
     .put("is_ready", true)
     .put("available_dates", days)
     .put("max_nights", max_nights)
     .put("own_nights", own_nights)
-  expect @says(terms.finish()).status() == 200
+  expect @set_terms(terms.finish()).status() == 200
 }
 
 // Bo sells on the 1st, and has agreed to wait for Ann's house until the 5th.
 pub fn add_trio_under_way() -> Trio {
   trio = add_trio()
-  trio.cy.is_free_on([june(1)])
-  trio.bo.is_free_on([june(1), june(5), june(12)], max_nights: 4, own_nights: 4)
-  trio.ann.is_free_on([june(5), june(12)])
-  expect trio.cy.closes_on(june(1)).status() == 204
+  trio.cy.set_ready_on([june(1)])
+  trio.bo.set_ready_on([june(1), june(5), june(12)], max_nights: 4, own_nights: 4)
+  trio.ann.set_ready_on([june(5), june(12)])
+  expect staff.close(trio.cy.purchase_id, june(1)).status() == 204
   trio
-}
-
-pub fn Party.is_lent(self, check_in: Str, check_out: Str) -> Reply {
-  staff().put("/households/{@id}/guest-stay", stay_json(check_in, check_out))
 }
 
 // Cy can only close on the 1st and Ann on the 5th, and Bo has nowhere to stay in between.
 pub fn add_trio_with_gap(family: Str = "") -> Trio {
   trio = add_trio(family)
-  trio.cy.is_free_on([june(1)])
-  trio.bo.is_free_on([june(1), june(5)], max_nights: 7)
-  trio.ann.is_free_on([june(5)])
+  trio.cy.set_ready_on([june(1)])
+  trio.bo.set_ready_on([june(1), june(5)], max_nights: 7)
+  trio.ann.set_ready_on([june(5)])
   trio
 }
 
 // Bo sells on the 1st, and has the apartment until the 5th. He and Ann can close on `days`.
 pub fn add_trio_with_guest(days: List<Text>, max_nights: Int, own_nights: Int) -> Trio {
   trio = add_trio()
-  trio.cy.is_free_on([june(1)])
-  trio.bo.is_free_on([june(1)] + days, max_nights, own_nights)
-  trio.ann.is_free_on(days)
-  expect trio.bo.is_lent(june(1), june(5)).status() == 204
-    and trio.cy.closes_on(june(1)).status() == 204
+  trio.cy.set_ready_on([june(1)])
+  trio.bo.set_ready_on([june(1)] + days, max_nights, own_nights)
+  trio.ann.set_ready_on(days)
+  expect staff.lend(trio.bo.id, june(1), june(5)).status() == 204
+  expect staff.close(trio.cy.purchase_id, june(1)).status() == 204
   trio
-}
-
-pub fn Party.is_released(self) -> Reply { staff().delete("/households/{@id}/guest-stay") }
-
-pub fn release_unused() -> Reply { staff().post("/guest-apartment/release-unused", "") }
-
-pub fn stay_json(check_in: Str, check_out: Str) -> Text {
-  json.object().put("check_in", check_in).put("check_out", check_out).finish()
 }
 
 // ## Agreements
 
-pub fn Party.lists(self, days: [Text]) -> Reply {
-  @says(json.object().put("available_dates", days).finish())
+pub fn Party.list_dates(self, days: [Text]) -> Reply {
+  @set_terms(json.object().put("available_dates", days).finish())
 }
 
 // Everyone is ready on these days.
 pub fn add_ready_trio(days: [Text], family: Str = "") -> Trio {
   trio = add_trio(family)
   for each_party in [trio.cy, trio.bo, trio.ann] {
-    expect each_party.says(`{"is_ready":true}`).status() == 200
-    expect each_party.lists(days).status() == 200
+    expect each_party.set_terms(`{"is_ready":true}`).status() == 200
+    expect each_party.list_dates(days).status() == 200
   }
 
   trio
 }
 
-pub fn Trio.propose(self, not_before: Str) -> Reply {
-  staff().post("/chains/{@id}/agreement", json.object().put("not_before", not_before).finish())
-}
-
-pub fn Party.accepts(self, agreement_id: Int) -> Reply {
+pub fn Party.accept(self, agreement_id: Int) -> Reply {
   body = json.object().put("agreement_id", agreement_id).finish()
   @member.client.post("/households/{@id}/acceptance", body)
 }
 
 // Proposes dates, has everyone accept them, and returns the agreement's id.
 pub fn Trio.agree(self, not_before: Str) -> Int {
-  id = @propose(not_before).int_at("id")
-  for each_party in [@ann, @bo, @cy] { expect each_party.accepts(id).status() == 204 }
-  expect @state() == "agreed"
+  id = staff.propose(@id, not_before).int_at("id")
+  for each_party in [@ann, @bo, @cy] { expect each_party.accept(id).status() == 204 }
+  expect @agreement_state() == "agreed"
   id
 }
 
-pub fn Trio.unit_is_ready_on(self, date: Str) -> Reply {
-  staff().patch("/chains/{@id}", json.object().put("unit_ready_on", date).finish())
-}
-
-pub fn Trio.call_off(self) -> Reply { staff().delete("/chains/{@id}/agreement") }
-
-pub fn Trio.state(self) -> Text { @shown().text_at("agreement.state") }
-
-pub fn Party.closes_on(self, date: Str, has_happened: Bool = false) -> Reply {
-  closing = json.object().put("on", date).put("has_happened", has_happened)
-  staff().post("/sales/{@purchase_id}/closing", closing.finish())
-}
+pub fn Trio.agreement_state(self) -> Text { @shown().text_at("agreement.state") }
 
 // Returns the code of a 409.
 pub fn conflict_in(reply: Reply) -> Text {
@@ -212,16 +155,16 @@ pub fn conflict_in(reply: Reply) -> Text {
 // nowhere to stay in between.
 pub fn add_trio_with_june_gap(family: Str = "") -> Trio {
   trio = add_ready_trio([june(10), june(14), july(20)], family)
-  expect trio.cy.lists([june(10), july(20)]).status() == 200
-  expect trio.ann.lists([june(14), july(20)]).status() == 200
-  expect trio.bo.says(`{"max_nights":7}`).status() == 200
+  expect trio.cy.list_dates([june(10), july(20)]).status() == 200
+  expect trio.ann.list_dates([june(14), july(20)]).status() == 200
+  expect trio.bo.set_terms(`{"max_nights":7}`).status() == 200
   trio
 }
 
 // The chain is to close on 10 and 14 June, and Bo has the apartment in between.
 pub fn add_trio_with_june_stay() -> Trio {
   trio = add_trio_with_june_gap()
-  expect trio.bo.is_lent(june(10), june(14)).status() == 204
+  expect staff.lend(trio.bo.id, june(10), june(14)).status() == 204
   trio
 }
 

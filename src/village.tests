@@ -3,9 +3,9 @@ import json
 import random
 import server/scenarios { Reply }
 import ./model { Buyer, Change, Deal, Line, Sale, last_day }
-import ./scenes {
-  Member, add_buyer, add_chain, add_member, conflict_in, june, move_clock_to, staff,
-}
+import ./scenes { Member, add_member, conflict_in }
+import ./scenes/support/dates { june, move_clock_to, stay_json }
+import ./scenes/support/staff
 
 // One agent speaks for everyone. There are two chains, so that they compete for the apartment.
 type Village { rng: random.Rng, agent: Member, today: Int = 1, lines: List<Line> = [] }
@@ -16,7 +16,7 @@ data Attempt { reply: Reply, is_allowed: Bool, after: Line, change: Change }
 
 fn Village.add_household(edit self, added: Reply) -> Buyer {
   id = added.int_at("household_id")
-  expect staff().put("/households/{id}/accounts/{@agent.id}", "").status() == 204
+  expect staff.add_speaker(id, @agent.id).status() == 204
   Buyer { id }
 }
 
@@ -75,14 +75,13 @@ fn Village.flip_readiness(self, line: Line, at: Int) -> Attempt? {
 
 fn Village.set_unit_date(edit self, line: Line) -> Attempt {
   after = Line { ..copy line, unit_ready_on: 1 + @rng.below(last_day) }
-  body = json.object().put("unit_ready_on", june(after.unit_ready_on)).finish()
-  reply = staff().patch("/chains/{line.id}", body)
+  reply = staff.set_unit_date(line.id, june(after.unit_ready_on))
   Attempt { reply, is_allowed: true, after, change: :choice }
 }
 
 fn Village.find_buyer(edit self, line: Line, at: Int, has_home: Bool) -> Attempt {
   var after = line
-  reply = add_buyer(line.sales[at].id, "Bo", 1, has_home)
+  reply = staff.add_buyer(line.sales[at].id, "Bo", 1, has_home)
   if reply.status() == 201 {
     after.sales[at].buyer = @add_household(reply)
     if has_home { after.sales.insert(at, Sale { id: reply.int_at("sale_id") }) }
@@ -94,7 +93,7 @@ fn Village.find_buyer(edit self, line: Line, at: Int, has_home: Bool) -> Attempt
 fn add_sale(line: Line, at: Int) -> Attempt? {
   var after = line
   buyer = try line.sales[at].buyer
-  reply = staff().post("/households/{buyer.id}/sale", `{"home_to_sell":"A flat"}`)
+  reply = staff.add_sale(buyer.id)
   if reply.status() == 201 { after.sales.insert(at, Sale { id: reply.int_at("sale_id") }) }
   Attempt { reply, is_allowed: at == 0 and line.closed_count() == 0, after, change: :reshaping }
 }
@@ -103,7 +102,7 @@ fn remove_sale(line: Line, at: Int) -> Attempt {
   var after = line
   sale = after.sales.remove(at)
   Attempt {
-    reply: staff().delete("/sales/{sale.id}"),
+    reply: staff.remove_sale(sale.id),
     is_allowed: sale.buyer is none,
     after,
     change: :reshaping,
@@ -121,7 +120,7 @@ fn Village.withdraw(self, line: Line, at: Int) -> Attempt {
   sale = line.sales[at]
   is_open_purchase = sale.buyer is not none and sale.closed_on is none and at + 1 < line.sales.size
   Attempt {
-    reply: staff().delete("/sales/{sale.id}/buyer"),
+    reply: staff.withdraw_buyer(sale.id),
     is_allowed: is_open_purchase and @may_leave(line, at),
     after: Line { ..copy line, sales: [Sale { id: sale.id }] + copy line.sales[at + 1..] },
     change: :reshaping,
@@ -129,7 +128,7 @@ fn Village.withdraw(self, line: Line, at: Int) -> Attempt {
 }
 
 fn Village.replace_chain(edit self, line: Line) -> Attempt {
-  reply = staff().delete("/chains/{line.id}")
+  reply = staff.remove_chain(line.id)
   is_allowed = @may_leave(line, line.sales.size - 1)
   Attempt {
     reply,
@@ -142,12 +141,10 @@ fn Village.replace_chain(edit self, line: Line) -> Attempt {
 fn Village.close(self, line: Line, at: Int, on: Int, has_happened: Bool) -> Attempt {
   var after = line
   after.sales[at].closed_on = on
-  usual = json.object().put("on", june(on))
-  body = if has_happened { usual.put("has_happened", true).finish() } else { usual.finish() }
   is_in_turn = at == line.closed_count() and line.sales.all(sale => (sale.closed_on else on) <= on)
   is_possible = is_in_turn and on <= @today and line.sales[at].buyer is not none
   Attempt {
-    reply: staff().post("/sales/{line.sales[at].id}/closing", body),
+    reply: staff.close(line.sales[at].id, june(on), has_happened),
     is_allowed: is_possible
       and (has_happened or (line.suits(at, on) and not after.is_stranded(on))),
     after,
@@ -158,7 +155,7 @@ fn Village.close(self, line: Line, at: Int, on: Int, has_happened: Bool) -> Atte
 fn reopen(line: Line, at: Int) -> Attempt {
   var after = line
   after.sales[at].closed_on = none
-  reply = staff().delete("/sales/{line.sales[at].id}/closing")
+  reply = staff.reopen(line.sales[at].id)
   Attempt { reply, is_allowed: at + 1 == line.closed_count(), after, change: :reshaping }
 }
 
@@ -183,9 +180,8 @@ fn Village.judge_loan(self, line: Line, at: Int, from: Int, until: Int) -> (Bool
 fn Village.lend(self, line: Line, at: Int, from: Int, until: Int) -> Attempt? {
   buyer = try line.sales[at].buyer
   (is_allowed, after) = try @judge_loan(line, at, from, until)
-  body = json.object().put("check_in", june(from)).put("check_out", june(until)).finish()
   Attempt {
-    reply: staff().put("/households/{buyer.id}/guest-stay", body),
+    reply: staff.lend(buyer.id, june(from), june(until)),
     is_allowed,
     after,
     change: :choice,
@@ -197,12 +193,7 @@ fn Village.release(self, line: Line, at: Int) -> Attempt? {
   var after = line
   after.sales[at].buyer = Buyer { ..copy buyer, guest_nights: [] }
   is_allowed = not buyer.guest_nights.is_empty() and not @strands(line, after)
-  Attempt {
-    reply: staff().delete("/households/{buyer.id}/guest-stay"),
-    is_allowed,
-    after,
-    change: :choice,
-  }
+  Attempt { reply: staff.release(buyer.id), is_allowed, after, change: :choice }
 }
 
 // This step is about both chains, so it checks its own reply and changes the model itself.
@@ -220,11 +211,11 @@ fn Village.release_unused(edit self) {
     }
   }
 
-  reply = scenes.release_unused()
+  reply = staff.release_unused()
   expect reply.status() == 200 and reply.int_at("items.size") == expected.size
   for at, (check_in, check_out, id) in expected.sorted() {
     expect reply.int_at("items.{at}.household_id") == id
-    expect reply.json_at("items.{at}.stay") == scenes.stay_json(june(check_in), june(check_out))
+    expect reply.json_at("items.{at}.stay") == stay_json(june(check_in), june(check_out))
   }
 }
 
@@ -247,7 +238,7 @@ fn Village.has_way_by_loan(self, line: Line) -> Bool {
 // Books the chain's best offer, which has to be allowed, and to do what it says. A stranded chain
 // has to have one, if a loan would get everyone home.
 fn Village.take_offer(self, line: Line) -> Attempt? {
-  offers = json.parse(staff().get("/guest-apartment/offers").body)
+  offers = json.parse(staff.list_offers().body)
   for offer in offers.at("items").items() {
     if offer.at("chain_id").int() != line.id { continue }
     expect not line.is_held(@today)
@@ -269,8 +260,7 @@ fn Village.take_offer(self, line: Line) -> Attempt? {
 }
 
 fn Village.propose(self, line: Line, not_before: Int) -> Attempt {
-  body = json.object().put("not_before", june(not_before)).finish()
-  reply = staff().post("/chains/{line.id}/agreement", body)
+  reply = staff.propose(line.id, june(not_before))
   ways = line.ways(max(not_before, @today))
   var after = line, is_allowed = false
   if line.deal_state(@today) == "agreed" {
@@ -307,7 +297,7 @@ fn Village.accept(self, line: Line, at: Int, is_stale: Bool) -> Attempt? {
 fn call_off(line: Line) -> Attempt {
   var after = line
   after.break_deal()
-  reply = staff().delete("/chains/{line.id}/agreement")
+  reply = staff.call_off(line.id)
   Attempt { reply, is_allowed: line.deal?.is_broken == false, after, change: :about_deal }
 }
 
@@ -410,7 +400,7 @@ fn Village.attempt_on_slip(edit self, line: Line) -> Attempt? {
 }
 
 fn Village.start_chain(edit self) -> Line {
-  added = add_chain("Ann")
+  added = staff.add_chain("Ann")
   move_in = Sale { id: added.int_at("move_in_id"), buyer: @add_household(added) }
   sales: List<Sale> = [Sale { id: added.int_at("sale_id") }, move_in]
   var line = Line { id: added.int_at("id"), unit_ready_on: 1, sales }
@@ -471,7 +461,7 @@ fn Village.expect_shown(edit self, line: Line) {
     expect_chain(shown.at("chain"), line, @today, viewer.id)
     expect day_in(shown.at("guest_stay").at("check_in")) == viewer.guest_nights.first()
   } else {
-    expect_chain(json.parse(staff().get("/chains/{line.id}").body).root(), line, @today, none)
+    expect_chain(json.parse(staff.get_chain(line.id).body).root(), line, @today, none)
   }
 }
 
@@ -480,13 +470,12 @@ fn Village.expect_stays(self) {
     .flat_map(line => line.sales.filter_map(sale => sale.buyer))
     .filter(it => it.guest_nights.any(night => night + 1 >= @today))
     .sorted_by(it => it.guest_nights[0])
-  listed = staff().get("/guest-apartment/stays")
+  listed = staff.list_stays()
   expect listed.int_at("items.size") == guests.size
   for at, guest in guests {
     (check_in, nights) = (guest.guest_nights[0], guest.guest_nights.size)
     expect listed.int_at("items.{at}.household_id") == guest.id
-    expect listed.json_at("items.{at}.stay")
-      == scenes.stay_json(june(check_in), june(check_in + nights))
+    expect listed.json_at("items.{at}.stay") == stay_json(june(check_in), june(check_in + nights))
   }
 }
 
@@ -495,7 +484,7 @@ fn Village.expect_harmless_release(edit self) {
   @release_unused()
   @expect_stays()
   for which, line in @lines {
-    expect_chain(json.parse(staff().get("/chains/{line.id}").body).root(), line, @today, none)
+    expect_chain(json.parse(staff.get_chain(line.id).body).root(), line, @today, none)
     expect line.status(@today) == before[which].status(@today)
     expect line.shown_ways(@today).first() == before[which].shown_ways(@today).first()
     expect line.deal_state(@today) == before[which].deal_state(@today)
