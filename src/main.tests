@@ -2,31 +2,22 @@ import json
 import sql
 import tasks
 import server/access_test { Customer }
-import server/db { Schema }
+import server/db
 import server/request_search
 import server/scenarios { Reply, anonymous, kill, move_clock, set_peer, start }
 import server/test_db
 import server/two_worlds
 import ./races
-import ./scenes {
-  Party, add_line, add_member, add_ready_trio, add_trio, add_trio_agreed_on_stay,
-  add_trio_under_way, add_trio_with_gap, add_trio_with_guest, add_trio_with_june_gap,
-  add_trio_with_june_stay, conflict_in,
-}
 import ./scenes/support/dates { july, june, move_clock_to, stay_json }
+import ./scenes/support/people {
+  Party, Trio, TrioTerms, add_member, add_parties, add_trio, all_on, gap, gap_or_july, own_wait,
+}
+import ./scenes/support/server { conflict_in, fake_keys, with_server }
 import ./scenes/support/staff
 import ./village
 
 with scenarios
-with Keys, KeyChecks = scenes.fake_keys()
-
-// Every scene begins on 1 June 2027, just after 09:00 UTC.
-fn with_server(scene: fn()) {
-  test_db.run(main, database.Migrations.steps, () => {
-    move_clock_to(june(1))
-    scene()
-  })
-}
+with Keys, KeyChecks = fake_keys()
 
 // ## Accounts
 
@@ -45,7 +36,7 @@ test "a staff account's token is ended by issuing another, even the first accoun
   with_server(() => {
     added = staff.add_account("Di", "staff")
     for id in [added.int_at("id"), 1] {
-      holder = scenes.with_token("holder", staff.issue_token(id).text_at("token"))
+      holder = people.with_token("holder", staff.issue_token(id).text_at("token"))
       expect holder.get("/chains").status() == 200
       expect staff.issue_token(id).status() == 201
       expect holder.get("/chains").status() == 401
@@ -200,8 +191,7 @@ test "a chain gets its dates once every household is ready" {
 
 test "a date passes at the village's midnight" {
   with_server(() => {
-    trio = add_trio()
-    for party in [trio.ann, trio.bo, trio.cy] { party.set_ready_on([june(1), june(8)]) }
+    trio = add_trio(all_on([june(1), june(8)]))
     move_clock(17h)  // It's now 02:00 UTC on the 2nd.
     expect trio.shown().text_at("move_in_on") == june(8)
     kill()
@@ -278,8 +268,7 @@ test "terms that make no sense are refused" {
 
 test "sales are recorded in order, even days after they closed" {
   with_server(() => {
-    trio = add_trio()
-    for party in [trio.ann, trio.bo, trio.cy] { party.set_ready_on([june(5)]) }
+    trio = add_trio(all_on([june(5)]))
     expect staff.close(trio.cy.purchase_id, june(5)).text_at("code") == "date_in_future"
     move_clock_to(june(8))
     expect staff.close(trio.ann.purchase_id, june(5)).text_at("code") == "paying_sale_not_closed"
@@ -305,7 +294,8 @@ test "a sale can't close while its seller has nowhere to go" {
 
 test "once a household has sold, nobody can change terms that it depends on" {
   with_server(() => {
-    trio = add_trio_under_way()
+    trio = add_trio(own_wait)
+    expect staff.close(trio.cy.purchase_id, june(1)).status() == 204
     later = `{"available_dates":["2027-06-12"]}`
     expect trio.ann.set_terms(later).text_at("code") == "would_strand"
     expect trio.bo.set_terms(`{"own_nights":3}`).text_at("code") == "would_strand"
@@ -323,8 +313,7 @@ test "a household can say that it isn't ready, and the one that has sold is told
     trio.cy.set_ready_on([june(1)])
     trio.bo.set_ready_on([june(1), june(4)], max_nights: 3)
     trio.ann.set_ready_on([june(4)])
-    expect staff.lend(trio.bo.id, june(1), june(4)).status() == 204
-    expect staff.close(trio.cy.purchase_id, june(1)).status() == 204
+    trio.check_bo_in(june(1), june(4))
     for changes in [`{"available_dates":[]}`, `{"is_ready":false,"available_dates":[]}`] {
       expect trio.ann.set_terms(changes).text_at("code") == "would_strand"
     }
@@ -344,7 +333,8 @@ test "a household can say that it isn't ready, and the one that has sold is told
 
 test "bad news may repeat the household's other terms, but not change them" {
   with_server(() => {
-    trio = add_trio_under_way()
+    trio = add_trio(own_wait)
+    expect staff.close(trio.cy.purchase_id, june(1)).status() == 204
     expect trio.bo.set_terms(`{"is_ready":false,"max_nights":5}`).text_at("code") == "would_strand"
     repeated =
       `{"is_ready":false,"max_nights":4,"available_dates":["2027-06-12","2027-06-05","2027-06-01"]}`
@@ -355,8 +345,7 @@ test "bad news may repeat the household's other terms, but not change them" {
 
 test "bad news that races a closing is accepted, and the chain says which came first" {
   with_server(() => {
-    trio = add_trio()
-    for party in [trio.ann, trio.bo, trio.cy] { party.set_ready_on([june(1)]) }
+    trio = add_trio(all_on([june(1)]))
     statuses = tasks.map_index(2, i => {
       if i == 0 {
         staff.close(trio.cy.purchase_id, june(1)).status()
@@ -372,8 +361,7 @@ test "bad news that races a closing is accepted, and the chain says which came f
 
 test "a closing and a change that would strand its seller can't both happen" {
   with_server(() => {
-    trio = add_trio()
-    for party in [trio.ann, trio.bo, trio.cy] { party.set_ready_on([june(1)]) }
+    trio = add_trio(all_on([june(1)]))
     statuses = tasks.map_index(2, i => {
       if i == 0 {
         staff.close(trio.cy.purchase_id, june(1)).status()
@@ -389,7 +377,8 @@ test "a closing and a change that would strand its seller can't both happen" {
 
 test "a missed date shows the chain as stranded, and the purchase can still close" {
   with_server(() => {
-    trio = add_trio_under_way()
+    trio = add_trio(own_wait)
+    expect staff.close(trio.cy.purchase_id, june(1)).status() == 204
     move_clock_to(june(6))
     expect trio.shown().text_at("status") == "stranded"
     expect trio.shown().text_at("move_in_on") == june(12)
@@ -422,8 +411,7 @@ test "a closing that has happened is recorded, though its buyer has since droppe
 
 test "closings that have happened on a day that nobody listed are still recorded in order" {
   with_server(() => {
-    trio = add_trio()
-    for party in [trio.ann, trio.bo, trio.cy] { party.set_ready_on([june(3)]) }
+    trio = add_trio(all_on([june(3)]))
     move_clock_to(june(5))
     expect staff.close(trio.bo.purchase_id, june(4), has_happened: true).text_at("code")
       == "paying_sale_not_closed"
@@ -459,7 +447,8 @@ test "a closing that has happened needs a buyer, and only staff can record it" {
 
 test "only the latest closing can be taken back" {
   with_server(() => {
-    trio = add_trio_under_way()
+    trio = add_trio(own_wait)
+    expect staff.close(trio.cy.purchase_id, june(1)).status() == 204
     move_clock_to(june(5))
     expect staff.close(trio.bo.purchase_id, june(5)).status() == 204
     expect staff.reopen(trio.cy.purchase_id).status() == 409
@@ -470,7 +459,8 @@ test "only the latest closing can be taken back" {
 
 test "a closing can be taken back even if the chain is then stranded" {
   with_server(() => {
-    trio = add_trio_under_way()
+    trio = add_trio(own_wait)
+    expect staff.close(trio.cy.purchase_id, june(1)).status() == 204
     move_clock_to(june(6))
     expect staff.close(trio.bo.purchase_id, june(5)).status() == 204
     expect staff.reopen(trio.bo.purchase_id).status() == 204
@@ -480,7 +470,8 @@ test "a closing can be taken back even if the chain is then stranded" {
 
 test "the database itself refuses a purchase that closes before its sale" {
   with_server(() => {
-    _ = add_trio_under_way()
+    trio = add_trio(own_wait)
+    expect staff.close(trio.cy.purchase_id, june(1)).status() == 204
     with db.Pool = db.new_pool(), db.Db = test_db.of_scene() {
       expect db.transaction(
         tx => tx.execute("update sale set closed_on = '2027-06-05' where id = 1")
@@ -500,7 +491,7 @@ test "the database itself refuses a purchase that closes before its sale" {
 
 test "a stay bridges a household's gap, and can't be taken away once it has sold" {
   with_server(() => {
-    trio = add_trio_with_gap()
+    trio = add_trio(gap)
     expect trio.shown().text_at("hold_up.reason") == "cannot_follow"
     expect staff.lend(trio.bo.id, june(5), june(5)).status() == 400
     expect staff.lend(trio.bo.id, june(1), june(9)).text_at("code") == "more_nights_than_agreed"
@@ -522,9 +513,8 @@ test "a stay bridges a household's gap, and can't be taken away once it has sold
 
 test "a household whose date is missed keeps the apartment, until it can do without it" {
   with_server(() => {
-    (trio, other) = (add_trio_with_gap("a"), add_trio_with_gap("b"))
-    expect staff.lend(trio.bo.id, june(1), june(8)).status() == 204
-    expect staff.close(trio.cy.purchase_id, june(1)).status() == 204
+    (trio, other) = (add_trio(gap, "a"), add_trio(gap, "b"))
+    trio.check_bo_in(june(1), june(8))
     move_clock_to(june(6))  // Bo has nowhere else to sleep.
     expect trio.shown().text_at("status") == "stranded"
 
@@ -545,7 +535,9 @@ test "a household whose date is missed keeps the apartment, until it can do with
 
 test "a stranded household's stay can be moved or released if it was booked for the wrong nights" {
   with_server(() => {
-    bo = add_trio_under_way().bo
+    trio = add_trio(own_wait)
+    expect staff.close(trio.cy.purchase_id, june(1)).status() == 204
+    bo = trio.bo
     move_clock_to(june(6))
     expect staff.lend(bo.id, june(16), june(19)).status() == 204
     expect staff.release(bo.id).status() == 204
@@ -556,7 +548,7 @@ test "a stranded household's stay can be moved or released if it was booked for 
 
 test "a household may agree to fewer nights than its stay, which is then held but not relied on" {
   with_server(() => {
-    (trio, other) = (add_trio_with_gap("a"), add_trio_with_gap("b"))
+    (trio, other) = (add_trio(gap, "a"), add_trio(gap, "b"))
     expect staff.lend(trio.bo.id, june(1), june(5)).status() == 204
     expect trio.bo.set_terms(`{"max_nights":0}`).status() == 200
     expect trio.bo.shown().text_at("guest_stay.check_out") == june(5)
@@ -573,7 +565,7 @@ test "a household may agree to fewer nights than its stay, which is then held bu
 
 test "the database itself refuses to book more nights than a household agrees to" {
   with_server(() => {
-    _ = add_trio_with_gap()  // Household 2 agrees to seven.
+    _ = add_trio(gap)  // Household 2 agrees to seven.
     expect refusal_of("insert into guest_stay values (2, '2027-06-01', '2027-06-09')")
       == "it broke the rule new_stay_is_agreed"
     expect refusal_of("insert into guest_stay values (2, '2027-06-01', '2027-06-08')") is none
@@ -586,7 +578,7 @@ test "the database itself refuses to book more nights than a household agrees to
 // The access test can't try its queries around these two routes.
 test "no member can book, move or release a stay, even its own" {
   with_server(() => {
-    trio = add_trio_with_gap()
+    trio = add_trio(gap)
     path = "/households/{trio.bo.id}/guest-stay"
     expect staff.lend(trio.bo.id, june(1), june(5)).status() == 204
     booked = staff.list_stays().body
@@ -601,7 +593,9 @@ test "no member can book, move or release a stay, even its own" {
 
 test "a household that has spent nights in the apartment is offered a second stay, and saved by it" {
   with_server(() => {
-    trio = add_trio_with_guest([june(8), june(12)], max_nights: 14, own_nights: 4)
+    trio =
+      add_trio(TrioTerms { ..gap, bo_buys_on: [june(8), june(12)], max_nights: 14, own_nights: 4 })
+    trio.check_bo_in(june(1), june(5))
     move_clock_to(june(9))
     expect trio.shown().text_at("status") == "stranded"
     offers = staff.list_offers()
@@ -623,7 +617,8 @@ test "a household that has spent nights in the apartment is offered a second sta
 
 test "the nights that were spent still count once a stay is released" {
   with_server(() => {
-    trio = add_trio_with_guest([june(8)], max_nights: 7, own_nights: 3)
+    trio = add_trio(TrioTerms { ..gap, bo_buys_on: [june(8)], own_nights: 3 })
+    trio.check_bo_in(june(1), june(5))
     move_clock_to(june(6))
     expect staff.release(trio.bo.id).status() == 204
     expect trio.bo.shown().json_at("guest_stay") == "null"
@@ -634,7 +629,8 @@ test "the nights that were spent still count once a stay is released" {
 
 test "each night that was spent counts once, however often the stay is changed" {
   with_server(() => {
-    trio = add_trio_with_guest([june(8)], max_nights: 7, own_nights: 7)
+    trio = add_trio(TrioTerms { ..gap, bo_buys_on: [june(8)], own_nights: 7 })
+    trio.check_bo_in(june(1), june(5))
     move_clock_to(june(3))
     for (check_in, check_out) in [(1, 2), (1, 5), (2, 4), (4, 6)] {
       expect staff.lend(trio.bo.id, june(check_in), june(check_out)).status() == 204
@@ -650,7 +646,8 @@ test "each night that was spent counts once, however often the stay is changed" 
 
 test "the nights that were spent still count if the purchase is taken back after the release" {
   with_server(() => {
-    trio = add_trio_with_guest([june(5)], max_nights: 4, own_nights: 0)
+    trio = add_trio(TrioTerms { ..gap, bo_buys_on: [june(5)], max_nights: 4 })
+    trio.check_bo_in(june(1), june(5))
     move_clock_to(june(5))
     expect staff.close(trio.bo.purchase_id, june(5)).status() == 204
     expect staff.release(trio.bo.id).status() == 204
@@ -661,7 +658,8 @@ test "the nights that were spent still count if the purchase is taken back after
 
 test "changes to a stay that race keep the nights that were spent, until the chain is deleted" {
   with_server(() => {
-    trio = add_trio_with_guest([june(8)], max_nights: 7, own_nights: 3)
+    trio = add_trio(TrioTerms { ..gap, bo_buys_on: [june(8)], own_nights: 3 })
+    trio.check_bo_in(june(1), june(5))
     move_clock_to(june(6))
     statuses = tasks.map_index(3, i => {
       if i == 0 {
@@ -684,7 +682,7 @@ test "changes to a stay that race keep the nights that were spent, until the cha
 
 test "stays may meet, but not overlap" {
   with_server(() => {
-    (first, second) = (add_trio_with_gap("a").bo, add_trio_with_gap("b").bo)
+    (first, second) = (add_trio(gap, "a").bo, add_trio(gap, "b").bo)
     expect staff.lend(first.id, june(3), june(6)).status() == 204
     for (check_in, check_out) in [(1, 4), (5, 8), (4, 5), (2, 7)] {
       expect staff.lend(second.id, june(check_in), june(check_out)).text_at("code")
@@ -706,7 +704,7 @@ test "stays may meet, but not overlap" {
 
 test "when two households are lent the apartment at once, only one gets it" {
   with_server(() => {
-    guests = [add_trio_with_gap("a").bo, add_trio_with_gap("b").bo]
+    guests = [add_trio(gap, "a").bo, add_trio(gap, "b").bo]
     expect tasks.map_index(2, i => staff.lend(guests[i].id, june(1 + i), june(5)).status()).sorted()
       == [204, 409]
     expect staff.list_stays().int_at("items.size") == 1
@@ -715,7 +713,7 @@ test "when two households are lent the apartment at once, only one gets it" {
 
 test "staff are shown where lending frees the most moves, and can book it" {
   with_server(() => {
-    (small, large) = (add_trio_with_gap("a"), add_trio_with_gap("b"))
+    (small, large) = (add_trio(gap, "a"), add_trio(gap, "b"))
     small.cy.set_ready_on([june(1), june(5)])
     offers = staff.list_offers()
     expect offers.json_at("items.0")
@@ -732,7 +730,7 @@ test "staff are shown where lending frees the most moves, and can book it" {
 
 test "an offer asks for the one night that's needed, and the first that's free" {
   with_server(() => {
-    (trio, other) = (add_trio(), add_trio_with_gap("b"))
+    (trio, other) = (add_trio(), add_trio(gap, "b"))
     move_clock_to(june(6))  // The other chain's dates have passed, so it gets no offer.
     for (party, terms) in [
       (trio.cy, `{"is_ready":true,"available_dates":["2027-06-10"]}`),
@@ -754,7 +752,9 @@ test "an offer asks for the one night that's needed, and the first that's free" 
 
 test "an offer that goes on from a stay under way includes it, and adds only what's needed" {
   with_server(() => {
-    trio = add_trio_with_guest([june(2), june(9)], max_nights: 14, own_nights: 2)
+    trio =
+      add_trio(TrioTerms { ..gap, bo_buys_on: [june(2), june(9)], max_nights: 14, own_nights: 2 })
+    trio.check_bo_in(june(1), june(5))
     move_clock_to(june(3))
     offers = staff.list_offers()
     expect offers.json_at("items.0.stay") == stay_json(june(1), june(7))
@@ -767,7 +767,7 @@ test "an offer that goes on from a stay under way includes it, and adds only wha
 
 test "booking an offer leaves the nights that aren't needed for another chain" {
   with_server(() => {
-    (flexible, other) = (add_trio_with_gap("a"), add_trio_with_gap("b"))
+    (flexible, other) = (add_trio(gap, "a"), add_trio(gap, "b"))
     flexible.bo.set_ready_on([june(1), june(5)], max_nights: 4, own_nights: 3)
     other.bo.set_ready_on([june(1), june(5)], max_nights: 4, own_nights: 1)
     for trio in [flexible, other] {
@@ -782,7 +782,8 @@ test "booking an offer leaves the nights that aren't needed for another chain" {
 
 test "staff correct names, prices and the unit's date" {
   with_server(() => {
-    trio = add_trio_under_way()
+    trio = add_trio(own_wait)
+    expect staff.close(trio.cy.purchase_id, june(1)).status() == 204
     expect staff.correct_sale(trio.bo.purchase_id, `{"price_cents":5}`).status() == 204
     expect staff.rename(trio.bo.id, "Beau").status() == 204
     seen = trio.bo.shown()
@@ -799,7 +800,7 @@ test "staff correct names, prices and the unit's date" {
 
 test "a buyer can turn out to need a sale, and then not to" {
   with_server(() => {
-    trio = add_trio_with_gap()
+    trio = add_trio(gap)
     expect staff.lend(trio.bo.id, june(1), june(5)).status() == 204
     expect staff.add_sale(trio.bo.id).text_at("code") == "already_has_sale"
     sale_id = staff.add_sale(trio.cy.id).int_at("sale_id")
@@ -834,9 +835,8 @@ test "when a purchase falls through, those behind it leave, and the house can be
 
 test "a household between homes is only let go once its plan has failed and it has checked out" {
   with_server(() => {
-    trio = add_trio_with_gap()
-    expect staff.lend(trio.bo.id, june(1), june(8)).status() == 204
-    expect staff.close(trio.cy.purchase_id, june(1)).status() == 204
+    trio = add_trio(gap)
+    trio.check_bo_in(june(1), june(8))
     expect staff.withdraw_buyer(trio.cy.purchase_id).text_at("code") == "already_closed"
     for refused in [staff.withdraw_buyer(trio.bo.purchase_id), staff.remove_chain(trio.id)] {
       expect refused.text_at("code") == "would_strand"
@@ -853,7 +853,8 @@ test "a household between homes is only let go once its plan has failed and it h
 
 test "a complete chain can be deleted" {
   with_server(() => {
-    trio = add_trio_under_way()
+    trio = add_trio(own_wait)
+    expect staff.close(trio.cy.purchase_id, june(1)).status() == 204
     move_clock_to(june(5))
     for party in [trio.bo, trio.ann] {
       expect staff.close(party.purchase_id, june(5)).status() == 204
@@ -868,7 +869,7 @@ test "a complete chain can be deleted" {
 
 test "staff propose the earliest dates from a day on, and the chain reads as it did" {
   with_server(() => {
-    trio = add_ready_trio([june(2), june(20), june(30)])
+    trio = add_trio(all_on([june(2), june(20), june(30)]))
     before = trio.shown().body
     expect conflict_in(staff.propose(trio.id, july(1))) == "no_dates"
     expect trio.shown().json_at("agreement") == "null"
@@ -886,7 +887,7 @@ test "staff propose the earliest dates from a day on, and the chain reads as it 
 
 test "a proposal replaces the last one, unless it's refused, and has no day that has passed" {
   with_server(() => {
-    trio = add_ready_trio([june(2), june(20), june(30)])
+    trio = add_trio(all_on([june(2), june(20), june(30)]))
     first_id = staff.propose(trio.id, june(30)).int_at("id")
     move_clock_to(june(3))
     second = staff.propose(trio.id, "0001-01-01")
@@ -904,7 +905,8 @@ test "a proposal replaces the last one, unless it's refused, and has no day that
 
 test "nothing can be proposed for a chain that's stranded or complete" {
   with_server(() => {
-    trio = add_trio_under_way()
+    trio = add_trio(own_wait)
+    expect staff.close(trio.cy.purchase_id, june(1)).status() == 204
     move_clock_to(june(6))
     expect conflict_in(staff.propose(trio.id, june(1))) == "no_dates"
     for party in [trio.bo, trio.ann] {
@@ -918,7 +920,7 @@ test "nothing can be proposed for a chain that's stranded or complete" {
 test "a proposal is broken once any sale closes, or its first day passes" {
   is_closed = each(false, true)
   with_server(() => {
-    trio = add_ready_trio([june(20), june(30)])
+    trio = add_trio(all_on([june(20), june(30)]))
     expect staff.propose(trio.id, june(1)).status() == 201
     move_clock_to(june(20))
     expect trio.agreement_state() == "proposed"
@@ -934,7 +936,7 @@ test "a proposal is broken once any sale closes, or its first day passes" {
 
 test "staff can call off an agreement, unless it's broken already" {
   with_server(() => {
-    trio = add_ready_trio([june(2), june(20)])
+    trio = add_trio(all_on([june(2), june(20)]))
     expect staff.call_off(trio.id).status() == 404
     expect staff.propose(trio.id, june(1)).status() == 201
     expect trio.ann.member.client.delete("/chains/{trio.id}/agreement").status() == 403
@@ -951,7 +953,7 @@ test "staff can call off an agreement, unless it's broken already" {
 test "a proposal stays broken when what broke it is undone" {
   cause = each("terms", "unit", "sale", "buyer", "closing")
   with_server(() => {
-    trio = add_ready_trio([june(1), june(20)])
+    trio = add_trio(all_on([june(1), june(20)]))
     expect staff.propose(trio.id, june(1)).status() == 201
     if cause == "terms" {
       for days in [[june(20), june(30)], [june(1), june(20)]] {
@@ -965,7 +967,7 @@ test "a proposal stays broken when what broke it is undone" {
       expect staff.remove_sale(added.int_at("sale_id")).status() == 204
     } else if cause == "buyer" {
       expect staff.withdraw_buyer(trio.cy.purchase_id).status() == 204
-      di = scenes.party(
+      di = people.party(
         "Di",
         staff.add_buyer(trio.cy.purchase_id, "Di", 1, false),
         trio.cy.purchase_id,
@@ -982,7 +984,7 @@ test "a proposal stays broken when what broke it is undone" {
 
 test "a proposal whose day has passed stays broken after a change, even if the day comes back" {
   with_server(() => {
-    trio = add_ready_trio([june(1), june(20)])
+    trio = add_trio(all_on([june(1), june(20)]))
     expect staff.propose(trio.id, june(1)).status() == 201
     move_clock(17h)  // It's now 02:00 UTC on the 2nd.
     expect trio.cy.list_dates([june(1), june(20), june(30)]).status() == 200
@@ -994,7 +996,7 @@ test "a proposal whose day has passed stays broken after a change, even if the d
 
 test "corrections leave an agreement alone, and it's deleted with its chain" {
   with_server(() => {
-    trio = add_ready_trio([june(20)])
+    trio = add_trio(all_on([june(20)]))
     proposed = staff.propose(trio.id, june(1))
     corrected = `{"property":"2 Elm St","price_cents":5}`
     expect staff.correct_sale(trio.bo.purchase_id, corrected).status() == 204
@@ -1009,7 +1011,7 @@ test "corrections leave an agreement alone, and it's deleted with its chain" {
 
 test "once everyone has accepted, the chain shows the agreed dates, though earlier ones work" {
   with_server(() => {
-    trio = add_ready_trio([june(2), june(20), june(30)])
+    trio = add_trio(all_on([june(2), june(20), june(30)]))
     id = staff.propose(trio.id, june(15)).int_at("id")
     for party in [trio.ann, trio.bo, trio.ann] { expect party.accept(id).status() == 204 }
     var shown = trio.shown()
@@ -1038,7 +1040,7 @@ test "once everyone has accepted, the chain shows the agreed dates, though earli
 
 test "bad news breaks an agreement for good" {
   with_server(() => {
-    trio = add_ready_trio([june(2), june(20), june(30)])
+    trio = add_trio(all_on([june(2), june(20), june(30)]))
     id = trio.agree(june(15))
     expect trio.ann.set_terms(`{"is_ready":false}`).status() == 200
     expect trio.agreement_state() == "broken" and trio.shown().text_at("status") == "blocked"
@@ -1053,7 +1055,7 @@ test "bad news breaks an agreement for good" {
 
 test "an acceptance is of one proposal, and only comes from the household" {
   with_server(() => {
-    trio = add_ready_trio([june(20), june(30)])
+    trio = add_trio(all_on([june(20), june(30)]))
     expect conflict_in(trio.ann.accept(1)) == "not_current"
     old_id = staff.propose(trio.id, june(20)).int_at("id")
     expect trio.ann.accept(old_id).status() == 204
@@ -1070,7 +1072,7 @@ test "an acceptance is of one proposal, and only comes from the household" {
 
     expect anonymous().post(path, body).status() == 401
     expect trio.ann.member.client.post(path, `{}`).status() == 400
-    expect conflict_in(add_trio("b").ann.accept(new.int_at("id"))) == "not_current"
+    expect conflict_in(add_trio(family: "b").ann.accept(new.int_at("id"))) == "not_current"
     expect trio.shown().json_at("agreement") == new.body and not new.contains(":true")
 
     move_clock_to(june(30))
@@ -1083,7 +1085,7 @@ test "an acceptance is of one proposal, and only comes from the household" {
 
 test "an agreement leaves out a household that has bought, and breaks if that's taken back" {
   with_server(() => {
-    trio = add_ready_trio([june(1), june(5), june(12)])
+    trio = add_trio(all_on([june(1), june(5), june(12)]))
     expect trio.bo.set_terms(`{"max_nights":7,"own_nights":7}`).status() == 200
     expect staff.close(trio.cy.purchase_id, june(1)).status() == 204
     for party in [trio.bo, trio.ann] {
@@ -1107,7 +1109,7 @@ test "an agreement leaves out a household that has bought, and breaks if that's 
 
 test "an agreement outlasts a closing on its day, but not taking that back" {
   with_server(() => {
-    trio = add_ready_trio([june(1)])
+    trio = add_trio(all_on([june(1)]))
     id = trio.agree(june(1))
     expect staff.close(trio.cy.purchase_id, june(1)).status() == 204
     expect trio.agreement_state() == "agreed"
@@ -1125,7 +1127,7 @@ test "an agreement outlasts a closing on its day, but not taking that back" {
 
 test "an overdue agreement can be replaced, and everyone has to accept again" {
   with_server(() => {
-    trio = add_ready_trio([june(2), june(20)])
+    trio = add_trio(all_on([june(2), june(20)]))
     id = trio.agree(june(1))
     move_clock_to(june(3))
     expect trio.agreement_state() == "overdue" and trio.ann.accept(id).status() == 204
@@ -1141,7 +1143,7 @@ test "an overdue agreement can be replaced, and everyone has to accept again" {
 
 test "agreed dates are held against terms, the unit's date and closings, but not against facts" {
   with_server(() => {
-    trio = add_ready_trio([june(2), june(20), june(30)])
+    trio = add_trio(all_on([june(2), june(20), june(30)]))
     _ = trio.agree(june(15))
     before = trio.shown().body
     for refused in [
@@ -1165,7 +1167,9 @@ test "agreed dates are held against terms, the unit's date and closings, but not
 
 test "a stay that agreed dates rely on is held, but may grow" {
   with_server(() => {
-    trio = add_trio_agreed_on_stay()
+    trio = add_trio(gap_or_july)
+    expect staff.lend(trio.bo.id, june(10), june(14)).status() == 204
+    _ = trio.agree(june(1))
     shown = trio.shown()
     for at, on in [10, 14, 14] { expect shown.text_at("agreement.sales.{at}.on") == june(on) }
     expect shown.json_at("shared_date") == "null"
@@ -1180,7 +1184,9 @@ test "a stay that agreed dates rely on is held, but may grow" {
 
 test "an overdue agreement hides nothing, and is agreed again once its closings are recorded" {
   with_server(() => {
-    trio = add_trio_agreed_on_stay()
+    trio = add_trio(gap_or_july)
+    expect staff.lend(trio.bo.id, june(10), june(14)).status() == 204
+    _ = trio.agree(june(1))
     expect staff.lend(trio.bo.id, june(10), june(15)).status() == 204
     move_clock_to(june(12))
     expect trio.agreement_state() == "overdue" and trio.shown().text_at("status") == "scheduled"
@@ -1211,7 +1217,7 @@ test "an overdue agreement hides nothing, and is agreed again once its closings 
 
 test "an overdue sale may close on another day, which breaks the agreement" {
   with_server(() => {
-    trio = add_ready_trio([june(2), june(3)])
+    trio = add_trio(all_on([june(2), june(3)]))
     _ = trio.agree(june(1))
     move_clock_to(june(3))
     expect staff.close(trio.cy.purchase_id, june(3)).status() == 204
@@ -1222,7 +1228,7 @@ test "an overdue sale may close on another day, which breaks the agreement" {
 test "a sale that's added, or a buyer who withdraws, breaks agreed dates and isn't refused" {
   is_added = each(false, true)
   with_server(() => {
-    trio = add_ready_trio([june(20)])
+    trio = add_trio(all_on([june(20)]))
     _ = trio.agree(june(1))
     if is_added {
       expect staff.add_sale(trio.cy.id).status() == 201
@@ -1237,7 +1243,7 @@ test "a sale that's added, or a buyer who withdraws, breaks agreed dates and isn
 
 test "a chain gets no offers while its dates are held" {
   with_server(() => {
-    trio = add_trio_with_june_gap()
+    trio = add_trio(gap_or_july)
     proposed = staff.propose(trio.id, june(1))
     for at in 0..3 { expect proposed.text_at("sales.{at}.on") == july(20) }
     expect staff.list_offers().json_at("items.0.stay")
@@ -1254,7 +1260,7 @@ test "a chain gets no offers while its dates are held" {
 
 test "an overdue chain gets offers again once its agreement is called off" {
   with_server(() => {
-    trio = add_ready_trio([june(1), june(10), june(14)])
+    trio = add_trio(all_on([june(1), june(10), june(14)]))
     expect trio.cy.list_dates([june(1), june(10)]).status() == 200
     expect trio.ann.list_dates([june(1), june(14)]).status() == 200
     expect trio.bo.set_terms(`{"max_nights":7}`).status() == 200
@@ -1268,7 +1274,7 @@ test "an overdue chain gets offers again once its agreement is called off" {
 
 test "acceptances that race are all kept" {
   with_server(() => {
-    trio = add_ready_trio([june(20)])
+    trio = add_trio(all_on([june(20)]))
     (id, parties) = (staff.propose(trio.id, june(1)).int_at("id"), [trio.ann, trio.bo, trio.cy])
     expect tasks.map_index(3, i => parties[i].accept(id).status()) == [204, 204, 204]
     expect trio.agreement_state() == "agreed"
@@ -1278,7 +1284,7 @@ test "acceptances that race are all kept" {
 test "the last acceptance can't race a change of dates or a new proposal, and both win" {
   (is_proposal, accepts_at) = (each(false, true), each(0, 1))
   with_server(() => {
-    trio = add_ready_trio([june(20), june(30)])
+    trio = add_trio(all_on([june(20), june(30)]))
     id = staff.propose(trio.id, june(1)).int_at("id")
     for party in [trio.ann, trio.bo] { expect party.accept(id).status() == 204 }
     replies = tasks.map_index(2, i => {
@@ -1311,7 +1317,8 @@ fn expect_released(stays: [(Party, Text, Text)]) {
 
 test "a stay that's in use is left whole, and only staff can release the unused ones" {
   with_server(() => {
-    trio = add_trio_with_june_stay()
+    trio = add_trio(gap_or_july)
+    expect staff.lend(trio.bo.id, june(10), june(14)).status() == 204
     expect_released([])
     expect trio.shown().text_at("move_in_on") == june(14)
     expect staff.lend(trio.bo.id, june(9), june(16)).status() == 204
@@ -1323,7 +1330,8 @@ test "a stay that's in use is left whole, and only staff can release the unused 
 
 test "a stay is unused once its chain's dates move, and releasing it frees it for another" {
   with_server(() => {
-    (trio, eve) = (add_trio_with_june_stay(), add_trio_with_june_gap("2").bo)
+    (trio, eve) = (add_trio(gap_or_july), add_trio(gap_or_july, "b").bo)
+    expect staff.lend(trio.bo.id, june(10), june(14)).status() == 204
     expect trio.cy.list_dates([july(20)]).status() == 200
     expect staff.list_offers().int_at("items.size") == 0
 
@@ -1340,7 +1348,8 @@ test "a stay is unused once its chain's dates move, and releasing it frees it fo
 
 test "a blocked chain's stay is unused" {
   with_server(() => {
-    trio = add_trio_with_june_stay()
+    trio = add_trio(gap_or_july)
+    expect staff.lend(trio.bo.id, june(10), june(14)).status() == 204
     expect trio.ann.set_terms(`{"is_ready":false}`).status() == 200
     expect trio.shown().text_at("status") == "blocked"
     expect_released([(trio.bo, june(10), june(14))])
@@ -1357,7 +1366,8 @@ test "a blocked chain's stay is unused" {
 test "a stay is unused once its guest has the keys, but is left alone if it checks out today" {
   check_out = each(14, 15, 17)
   with_server(() => {
-    trio = add_trio_with_june_stay()
+    trio = add_trio(gap_or_july)
+    expect staff.lend(trio.bo.id, june(10), june(14)).status() == 204
     expect staff.lend(trio.bo.id, june(10), june(check_out)).status() == 204
     move_clock_to(june(10))
     expect staff.close(trio.cy.purchase_id, june(10)).status() == 204
@@ -1381,7 +1391,8 @@ test "a stay is unused once its guest has the keys, but is left alone if it chec
 
 test "a stay that only a proposal relies on isn't unused until that's called off" {
   with_server(() => {
-    trio = add_trio_with_june_stay()
+    trio = add_trio(gap_or_july)
+    expect staff.lend(trio.bo.id, june(10), june(14)).status() == 204
     list_june_2_as_well(trio)
     proposed = staff.propose(trio.id, june(5))
     for at, on in [10, 14, 14] { expect proposed.text_at("sales.{at}.on") == june(on) }
@@ -1391,7 +1402,7 @@ test "a stay that only a proposal relies on isn't unused until that's called off
   })
 }
 
-fn list_june_2_as_well(trio: scenes.Trio) {
+fn list_june_2_as_well(trio: Trio) {
   expect trio.cy.list_dates([june(2), june(10), july(20)]).status() == 200
   expect trio.bo.list_dates([june(2), june(10), june(14), july(20)]).status() == 200
   expect trio.ann.list_dates([june(2), june(14), july(20)]).status() == 200
@@ -1400,7 +1411,9 @@ fn list_june_2_as_well(trio: scenes.Trio) {
 
 test "a stay that an overdue agreement relies on isn't unused" {
   with_server(() => {
-    trio = add_trio_agreed_on_stay()
+    trio = add_trio(gap_or_july)
+    expect staff.lend(trio.bo.id, june(10), june(14)).status() == 204
+    _ = trio.agree(june(1))
     move_clock_to(june(12))
     expect trio.agreement_state() == "overdue" and trio.shown().text_at("move_in_on") == july(20)
     expect_released([])
@@ -1411,7 +1424,8 @@ test "a stay that an overdue agreement relies on isn't unused" {
 
 test "every chain's unused stays are released, and listed by check-in" {
   with_server(() => {
-    (trio, eve) = (add_trio_with_june_stay(), add_trio_with_june_gap("2").bo)
+    (trio, eve) = (add_trio(gap_or_july), add_trio(gap_or_july, "b").bo)
+    expect staff.lend(trio.bo.id, june(10), june(14)).status() == 204
     expect trio.cy.list_dates([july(20)]).status() == 200
     expect staff.lend(eve.id, june(3), june(5)).status() == 204
     expect_released([(eve, june(3), june(5)), (trio.bo, june(10), june(14))])
@@ -1421,7 +1435,8 @@ test "every chain's unused stays are released, and listed by check-in" {
 
 test "a stay for the earliest dates is unused once later ones are agreed, and not just proposed" {
   with_server(() => {
-    trio = add_trio_with_june_stay()
+    trio = add_trio(gap_or_july)
+    expect staff.lend(trio.bo.id, june(10), june(14)).status() == 204
     expect staff.propose(trio.id, june(15)).status() == 201
     expect_released([])
     _ = trio.agree(june(15))
@@ -1433,7 +1448,7 @@ test "a stay for the earliest dates is unused once later ones are agreed, and no
 
 test "a stay isn't unused if it's between a closed sale and a purchase that was proposed since" {
   with_server(() => {
-    trio = add_ready_trio([june(1), june(3), june(6)])
+    trio = add_trio(all_on([june(1), june(3), june(6)]))
     expect trio.bo.set_terms(`{"max_nights":7,"own_nights":2}`).status() == 200
     expect staff.close(trio.cy.purchase_id, june(1)).status() == 204
     expect staff.lend(trio.bo.id, june(3), june(6)).status() == 204
@@ -1445,7 +1460,7 @@ test "a stay isn't unused if it's between a closed sale and a purchase that was 
 
 test "a stay between the earliest day of a sale and its proposed day is unused" {
   with_server(() => {
-    trio = add_ready_trio([june(2), june(20)])
+    trio = add_trio(all_on([june(2), june(20)]))
     expect trio.bo.set_terms(`{"max_nights":7}`).status() == 200
     expect staff.lend(trio.bo.id, june(3), june(6)).status() == 204
     expect staff.propose(trio.id, june(5)).status() == 201
@@ -1456,7 +1471,8 @@ test "a stay between the earliest day of a sale and its proposed day is unused" 
 
 test "a stranded household keeps its bed though no dates are shown, and other unused stays go" {
   with_server(() => {
-    (trio, eve) = (add_trio_with_june_stay(), add_trio_with_june_gap("2").bo)
+    (trio, eve) = (add_trio(gap_or_july), add_trio(gap_or_july, "b").bo)
+    expect staff.lend(trio.bo.id, june(10), june(14)).status() == 204
     expect trio.ann.set_terms(`{"max_nights":2}`).status() == 200
     expect staff.lend(trio.ann.id, june(20), june(22)).status() == 204
     expect staff.lend(eve.id, june(14), june(16)).status() == 204
@@ -1478,7 +1494,8 @@ test "a stranded household keeps its bed though no dates are shown, and other un
 
 test "a stranded household's bed isn't unused just because it could buy today" {
   with_server(() => {
-    trio = add_trio_with_guest([june(5), june(9)], max_nights: 4, own_nights: 0)
+    trio = add_trio(TrioTerms { ..gap, bo_buys_on: [june(5), june(9)], max_nights: 4 })
+    trio.check_bo_in(june(1), june(5))
     move_clock_to(june(9))
     expect staff.lend(trio.bo.id, june(9), june(11)).status() == 204
     expect trio.shown().text_at("status") == "stranded"
@@ -1493,7 +1510,8 @@ test "a stranded household's bed isn't unused just because it could buy today" {
 
 test "a guest keeps his bed though his sale hasn't been recorded yet" {
   with_server(() => {
-    (trio, eve) = (add_trio_with_june_stay(), add_trio_with_june_gap("2").bo)
+    (trio, eve) = (add_trio(gap_or_july), add_trio(gap_or_july, "b").bo)
+    expect staff.lend(trio.bo.id, june(10), june(14)).status() == 204
     move_clock_to(june(12))
     expect trio.shown().text_at("move_in_on") == july(20)
     expect_released([])
@@ -1507,7 +1525,8 @@ test "a guest keeps his bed though his sale hasn't been recorded yet" {
 
 test "a guest keeps his bed on the day that his purchase is due, until it's recorded" {
   with_server(() => {
-    trio = add_trio_with_june_stay()
+    trio = add_trio(gap_or_july)
+    expect staff.lend(trio.bo.id, june(10), june(14)).status() == 204
     expect staff.lend(trio.bo.id, june(10), june(17)).status() == 204
     move_clock_to(june(10))
     expect staff.close(trio.cy.purchase_id, june(10)).status() == 204
@@ -1524,7 +1543,8 @@ test "a guest keeps his bed on the day that his purchase is due, until it's reco
 
 test "a stranded household keeps his bed though he only checks in tomorrow" {
   with_server(() => {
-    (trio, eve) = (add_trio_with_june_stay(), add_trio_with_june_gap("2").bo)
+    (trio, eve) = (add_trio(gap_or_july), add_trio(gap_or_july, "b").bo)
+    expect staff.lend(trio.bo.id, june(10), june(14)).status() == 204
     expect staff.lend(trio.bo.id, june(11), june(17)).status() == 204
     expect staff.lend(eve.id, june(20), june(22)).status() == 204
     move_clock_to(june(10))
@@ -1538,7 +1558,8 @@ test "a stranded household keeps his bed though he only checks in tomorrow" {
 test "a guest who never came keeps his bed from check-in on, until it's released singly" {
   today = each(9, 10)
   with_server(() => {
-    trio = add_trio_with_june_stay()
+    trio = add_trio(gap_or_july)
+    expect staff.lend(trio.bo.id, june(10), june(14)).status() == 204
     expect trio.cy.list_dates([july(20)]).status() == 200
     move_clock_to(june(today))
     if today == 9 {
@@ -1552,7 +1573,8 @@ test "a guest who never came keeps his bed from check-in on, until it's released
 
 test "when staff release the unused stays at once, each stay is listed once" {
   with_server(() => {
-    (trio, eve) = (add_trio_with_june_stay(), add_trio_with_june_gap("2").bo)
+    (trio, eve) = (add_trio(gap_or_july), add_trio(gap_or_july, "b").bo)
+    expect staff.lend(trio.bo.id, june(10), june(14)).status() == 204
     expect trio.cy.list_dates([july(20)]).status() == 200
     expect staff.lend(eve.id, june(3), june(5)).status() == 204
     counts = tasks.map_index(3, _ => staff.release_unused().int_at("items.size"))
@@ -1563,7 +1585,8 @@ test "when staff release the unused stays at once, each stay is listed once" {
 test "an unused stay can't be released while a proposal that races it comes to rely on it" {
   releases_at = each(0, 1)
   with_server(() => {
-    trio = add_trio_with_june_stay()
+    trio = add_trio(gap_or_july)
+    expect staff.lend(trio.bo.id, june(10), june(14)).status() == 204
     list_june_2_as_well(trio)
     replies = tasks.map_index(2, i => {
       if i == releases_at { staff.release_unused() } else { staff.propose(trio.id, june(5)) }
@@ -1582,7 +1605,8 @@ test "an unused stay can't be released while a proposal that races it comes to r
 
 test "a late unit is recorded though it strands a household, and the resident can't then sell" {
   with_server(() => {
-    trio = add_trio_with_june_stay()
+    trio = add_trio(gap_or_july)
+    expect staff.lend(trio.bo.id, june(10), june(14)).status() == 204
     move_clock_to(june(10))
     expect staff.close(trio.cy.purchase_id, june(10)).status() == 204
     expect staff.set_unit_date(trio.id, june(30)).status() == 204
@@ -1600,7 +1624,9 @@ test "a late unit is recorded though it strands a household, and the resident ca
 
 test "a late unit that would spoil agreed dates is recorded once they're called off" {
   with_server(() => {
-    trio = add_trio_agreed_on_stay()
+    trio = add_trio(gap_or_july)
+    expect staff.lend(trio.bo.id, june(10), june(14)).status() == 204
+    _ = trio.agree(june(1))
     move_clock_to(june(10))
     expect staff.close(trio.cy.purchase_id, june(10)).status() == 204
     expect conflict_in(staff.set_unit_date(trio.id, june(30))) == "dates_agreed"
@@ -1610,9 +1636,9 @@ test "a late unit that would spoil agreed dates is recorded once they're called 
   })
 }
 
-// It's 15 June, and Bo's agreed purchase on the 14th was missed. He checks out today.
-fn add_trio_with_missed_agreement() -> scenes.Trio {
-  trio = add_trio_with_june_stay()
+// Goes on to 15 June, when Bo checks out and has missed his agreed purchase on the 14th.
+fn miss_agreed_purchase(trio: Trio) {
+  expect staff.lend(trio.bo.id, june(10), june(14)).status() == 204
   expect staff.lend(trio.bo.id, june(10), june(15)).status() == 204
   expect trio.bo.list_dates([june(10), june(14), june(16), july(20)]).status() == 200
   _ = trio.agree(june(1))
@@ -1624,11 +1650,10 @@ fn add_trio_with_missed_agreement() -> scenes.Trio {
   expect staff.close(trio.cy.purchase_id, june(10)).status() == 204
   move_clock_to(june(15))
   expect trio.shown().text_at("status") == "stranded" and trio.agreement_state() == "overdue"
-  trio
 }
 
 // Books the one offer, which gets Bo and Ann home on 16 June.
-fn lend_one_more_night(trio: scenes.Trio) {
+fn lend_one_more_night(trio: Trio) {
   offers = staff.list_offers()
   expect offers.int_at("items.size") == 1 and offers.int_at("items.0.household_id") == trio.bo.id
   expect offers.json_at("items.0.stay") == stay_json(june(10), june(16))
@@ -1640,7 +1665,8 @@ fn lend_one_more_night(trio: scenes.Trio) {
 
 test "a missed agreement gives way to real dates while a household is stranded" {
   with_server(() => {
-    trio = add_trio_with_missed_agreement()
+    trio = add_trio(gap_or_july)
+    miss_agreed_purchase(trio)
     expect trio.ann.list_dates([june(16), july(20)]).status() == 200
     expect trio.agreement_state() == "broken"
     lend_one_more_night(trio)
@@ -1649,7 +1675,8 @@ test "a missed agreement gives way to real dates while a household is stranded" 
 
 test "a missed agreement stops no offer to a stranded household, and holds again afterward" {
   with_server(() => {
-    trio = add_trio_with_missed_agreement()
+    trio = add_trio(gap_or_july)
+    miss_agreed_purchase(trio)
     expect trio.ann.list_dates([june(14), june(16), july(20)]).status() == 200
     expect trio.agreement_state() == "overdue"
     lend_one_more_night(trio)
@@ -1660,7 +1687,8 @@ test "a missed agreement stops no offer to a stranded household, and holds again
 
 test "a missed agreement gives way to a late unit while a household is stranded" {
   with_server(() => {
-    trio = add_trio_with_missed_agreement()
+    trio = add_trio(gap_or_july)
+    miss_agreed_purchase(trio)
     expect staff.set_unit_date(trio.id, june(30)).status() == 204
     expect trio.agreement_state() == "broken"
   })
@@ -1668,7 +1696,7 @@ test "a missed agreement gives way to a late unit while a household is stranded"
 
 test "a missed agreement gives way to a stay's release, but not to that of all the unused ones" {
   with_server(() => {
-    trio = add_ready_trio([june(10), june(14), june(20)])
+    trio = add_trio(all_on([june(10), june(14), june(20)]))
     expect trio.cy.list_dates([june(10)]).status() == 200
     expect trio.ann.list_dates([june(14), june(20)]).status() == 200
     expect trio.bo.set_terms(`{"max_nights":4,"own_nights":4}`).status() == 200
@@ -1691,7 +1719,8 @@ test "a missed agreement gives way to a stay's release, but not to that of all t
 
 test "a booking that loses a race is told that the apartment is taken" {
   with_server(() => {
-    guests = [add_trio_with_june_stay().bo, add_trio_with_june_gap("2").bo]
+    guests = [add_trio(gap_or_july).bo, add_trio(gap_or_july, "b").bo]
+    expect staff.lend(guests[0].id, june(10), june(14)).status() == 204
     expect staff.release(guests[0].id).status() == 204
     for _ in 0..20 {
       replies = tasks.map_index(2, i => staff.lend(guests[i].id, june(10 + i), june(14 + i)))
@@ -1704,7 +1733,7 @@ test "a booking that loses a race is told that the apartment is taken" {
 
 test "a household's sale that loses a race is told that it has one already" {
   with_server(() => {
-    cy = add_trio_with_june_gap().cy
+    cy = add_trio(gap_or_july).cy
     for _ in 0..20 {
       replies = tasks.map_index(2, _ => staff.add_sale(cy.id))
       winner = replies.find_where(reply => reply.status() == 201) else panic("one has to win")
@@ -1740,7 +1769,7 @@ test "any two writes that race end just as they would if one were sent after the
 // ## Every route
 
 fn set_up_customer(name: Str) -> Customer {
-  trio = add_trio(name)
+  trio = add_trio(family: name)
   added = staff.add_sale(trio.cy.id)
   _ = staff.remove_sale(added.int_at("sale_id"))
   _ = trio.bo.set_terms(`{"is_ready":false}`)
@@ -1806,7 +1835,7 @@ test "no sequence of requests breaks a rule of the database, or panics" (
 
 test "nothing that a household sees depends on other links' names or prices" {
   with_server(() => {
-    trio = add_trio_with_gap()
+    trio = add_trio(gap)
     expect staff.lend(trio.bo.id, june(1), june(5)).status() == 204
     parties = [trio.cy, trio.bo, trio.ann]
     for at, viewer in parties {
@@ -1864,7 +1893,7 @@ type Stage = blocked | scheduled | between_homes | stranded | complete
 
 // Five households in closing order. Di waits in the guest apartment from the 1st to the 5th.
 fn add_five(stage: Stage) -> List<Party> {
-  five = add_line(["Ed", "Di", "Cy", "Bo", "Ann"])
+  five = add_parties(["Ed", "Di", "Cy", "Bo", "Ann"])
   five[0].set_ready_on([june(1)])
   five[1].set_ready_on([june(1), june(5), june(12)], max_nights: 4)
   for party in five[2..4] { party.set_ready_on([june(5), june(12)]) }

@@ -1,8 +1,8 @@
 // Sends two writes at once or in turn, so that a test can compare what comes of them.
 import tasks
 import server/scenarios { Reply, kill, start }
-import ./scenes { Party, Trio, add_trio_with_gap }
 import ./scenes/support/dates { june }
+import ./scenes/support/people { Party, Trio, add_trio, gap }
 import ./scenes/support/staff
 
 // Bo has the apartment from the 2nd to the 5th. At `unsold`, Cy has a home that nobody is buying.
@@ -65,8 +65,8 @@ pub fn writes_at(stage: Stage) -> List<Write> {
 data Cast { trio: Trio, eve: Party, unsold_id: Int? }
 
 fn set_up(stage: Stage) -> Cast {
-  (trio, added) = (add_trio_with_gap(), staff.add_chain("Eve"))
-  eve = scenes.party("Eve", added, added.int_at("move_in_id"))
+  (trio, added) = (add_trio(gap), staff.add_chain("Eve"))
+  eve = people.party("Eve", added, added.int_at("move_in_id"))
   for party in [eve, trio.ann] { party.set_ready_on([june(5)], max_nights: 2) }
   trio.bo.set_ready_on([june(1), june(5)], max_nights: 7, own_nights: 1)
   expect staff.lend(trio.bo.id, june(2), june(5)).status() == 204

@@ -3,8 +3,9 @@ import json
 import random
 import server/scenarios { Reply }
 import ./model { Buyer, Change, Deal, Line, Sale, last_day }
-import ./scenes { Member, add_member, conflict_in }
 import ./scenes/support/dates { june, move_clock_to, stay_json }
+import ./scenes/support/people { Member, add_member }
+import ./scenes/support/server { conflict_in }
 import ./scenes/support/staff
 
 // One agent speaks for everyone. There are two chains, so that they compete for the apartment.
