@@ -152,5 +152,5 @@ So a chain can still become `stranded`: when a date is missed, when a closing ha
 - That an offer's stay is the earliest of the shortest, and includes a stay under way that it goes on from, by trying every stay on 30,000 small chains.
 - Who may see and change what. That includes that no reply or refusal to a household depends on another link's name, address or price, in chains of five that are blocked, scheduled, under way, stranded and complete, and under an agreement.
 - That a household isn't withdrawn while it's in the guest apartment, and that each kind of refusal has a code.
-- That a request that loses a race is refused as if it were sent afterwards. src/races.tests sends pairs of writes at once, and compares that with sending them in turn. It tries one timing for each pair. test/races.py also races two bookings, and two sales for one household, 200 times each.
+- That a request that loses a race is refused as if it were sent afterwards. src/scenes/races.tests sends pairs of writes at once, and compares that with sending them in turn. It tries one timing for each pair. test/races.py also races two bookings, and two sales for one household, 200 times each.
 - 50 chains of the largest size through the built server, where 30 households accept at once, and one request releases over 1,400 stays.

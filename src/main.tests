@@ -7,10 +7,10 @@ import server/request_search
 import server/scenarios { Reply, anonymous, kill, move_clock, set_peer, start }
 import server/test_db
 import server/two_worlds
-import ./races
 import ./scenes/support/dates { july, june, move_clock_to, stay_json }
 import ./scenes/support/people {
-  Party, Trio, TrioTerms, add_member, add_parties, add_trio, all_on, gap, gap_or_july, own_wait,
+  Party, Trio, TrioTerms, add_member, add_parties, add_trio, all_on, early_or_gap, gap, gap_or_july,
+  own_wait,
 }
 import ./scenes/support/server { conflict_in, fake_keys, with_server }
 import ./scenes/support/staff
@@ -143,16 +143,6 @@ test "staff have to say whether a buyer has a home to sell" {
   })
 }
 
-test "when two buyers are recorded at once, only one gets the house" {
-  with_server(() => {
-    sale_id = staff.add_chain("Ann").int_at("sale_id")
-    statuses =
-      tasks.map_index(2, i => staff.add_buyer(sale_id, "Bo {i}", 1, has_home: true).status())
-    expect statuses.sorted() == [201, 409]
-    expect staff.get_chain(1).int_at("households.size") == 2
-  })
-}
-
 // This runs many times, and loses a different reply inside `simulate` each time.
 test "a retry doesn't record a resident twice, even if a reply is lost" {
   with_server(() => {
@@ -235,20 +225,6 @@ test "only a household's own accounts speak for it, and only until they're remov
     expect staff.client().delete("{path}/accounts/{agent.id}").status() == 204
     expect agent.client.get(path).status() == 404
     expect agent.client.patch("{path}/terms", ready).status() == 404
-  })
-}
-
-test "changes to different terms at the same time are all kept" {
-  with_server(() => {
-    bo = add_trio().bo
-    changes = [
-      `{"is_ready":true}`,
-      `{"max_nights":4}`,
-      `{"available_dates":["2027-06-09","2027-06-02","2027-06-09"]}`,
-    ]
-    expect tasks.map_index(3, i => bo.set_terms(changes[i]).status()) == [200, 200, 200]
-    expect bo.shown().json_at("terms")
-      == `{"is_ready":true,"available_dates":["2027-06-02","2027-06-09"],"max_nights":4,"own_nights":0}`
   })
 }
 
@@ -340,38 +316,6 @@ test "bad news may repeat the household's other terms, but not change them" {
       `{"is_ready":false,"max_nights":4,"available_dates":["2027-06-12","2027-06-05","2027-06-01"]}`
     expect trio.bo.set_terms(repeated).status() == 200
     expect trio.shown().text_at("status") == "stranded"
-  })
-}
-
-test "bad news that races a closing is accepted, and the chain says which came first" {
-  with_server(() => {
-    trio = add_trio(all_on([june(1)]))
-    statuses = tasks.map_index(2, i => {
-      if i == 0 {
-        staff.close(trio.cy.purchase_id, june(1)).status()
-      } else {
-        trio.ann.set_terms(`{"is_ready":false}`).status()
-      }
-    })
-
-    expect statuses == [204, 200] or statuses == [409, 200]
-    expect trio.shown().text_at("status") == if statuses[0] == 204 { "stranded" } else { "blocked" }
-  })
-}
-
-test "a closing and a change that would strand its seller can't both happen" {
-  with_server(() => {
-    trio = add_trio(all_on([june(1)]))
-    statuses = tasks.map_index(2, i => {
-      if i == 0 {
-        staff.close(trio.cy.purchase_id, june(1)).status()
-      } else {
-        trio.ann.set_terms(`{"available_dates":[]}`).status()
-      }
-    })
-
-    expect statuses == [204, 409] or statuses == [409, 200]
-    expect trio.shown().text_at("status") != "stranded"
   })
 }
 
@@ -656,30 +600,6 @@ test "the nights that were spent still count if the purchase is taken back after
   })
 }
 
-test "changes to a stay that race keep the nights that were spent, until the chain is deleted" {
-  with_server(() => {
-    trio = add_trio(TrioTerms { ..gap, bo_buys_on: [june(8)], own_nights: 3 })
-    trio.check_bo_in(june(1), june(5))
-    move_clock_to(june(6))
-    statuses = tasks.map_index(3, i => {
-      if i == 0 {
-        staff.release(trio.bo.id).status()
-      } else {
-        staff.lend(trio.bo.id, june(5 + i), june(8)).status()
-      }
-    })
-
-    expect statuses == [204, 204, 204] and test_db.rows("select night from spent_night").size == 4
-    move_clock_to(june(8))
-    for party in [trio.bo, trio.ann] {
-      expect staff.close(party.purchase_id, june(8)).status() == 204
-    }
-
-    expect staff.remove_chain(trio.id).status() == 204
-    expect test_db.rows("select night from spent_night").is_empty()
-  })
-}
-
 test "stays may meet, but not overlap" {
   with_server(() => {
     (first, second) = (add_trio(gap, "a").bo, add_trio(gap, "b").bo)
@@ -699,15 +619,6 @@ test "stays may meet, but not overlap" {
         tx => tx.execute("update guest_stay set check_out = '2027-06-06'")
       ) fails _
     }
-  })
-}
-
-test "when two households are lent the apartment at once, only one gets it" {
-  with_server(() => {
-    guests = [add_trio(gap, "a").bo, add_trio(gap, "b").bo]
-    expect tasks.map_index(2, i => staff.lend(guests[i].id, june(1 + i), june(5)).status()).sorted()
-      == [204, 409]
-    expect staff.list_stays().int_at("items.size") == 1
   })
 }
 
@@ -1272,38 +1183,6 @@ test "an overdue chain gets offers again once its agreement is called off" {
   })
 }
 
-test "acceptances that race are all kept" {
-  with_server(() => {
-    trio = add_trio(all_on([june(20)]))
-    (id, parties) = (staff.propose(trio.id, june(1)).int_at("id"), [trio.ann, trio.bo, trio.cy])
-    expect tasks.map_index(3, i => parties[i].accept(id).status()) == [204, 204, 204]
-    expect trio.agreement_state() == "agreed"
-  })
-}
-
-test "the last acceptance can't race a change of dates or a new proposal, and both win" {
-  (is_proposal, accepts_at) = (each(false, true), each(0, 1))
-  with_server(() => {
-    trio = add_trio(all_on([june(20), june(30)]))
-    id = staff.propose(trio.id, june(1)).int_at("id")
-    for party in [trio.ann, trio.bo] { expect party.accept(id).status() == 204 }
-    replies = tasks.map_index(2, i => {
-      if i == accepts_at { return trio.cy.accept(id) }
-      if is_proposal { staff.propose(trio.id, june(30)) } else { trio.ann.list_dates([june(30)]) }
-    })
-
-    (acceptance, other) = (replies[accepts_at], replies[1 - accepts_at])
-    if acceptance.status() == 204 {
-      expect conflict_in(other) == "dates_agreed" and trio.agreement_state() == "agreed"
-      expect trio.shown().text_at("move_in_on") == june(20)
-    } else {
-      expect conflict_in(acceptance) == "not_current"
-      expect (other.status(), trio.agreement_state())
-        == if is_proposal { (201, "proposed") } else { (200, "broken") }
-    }
-  })
-}
-
 // ## Releasing the unused stays
 
 // Sends the request, and expects just these stays: each one's guest, check-in and check-out.
@@ -1391,22 +1270,15 @@ test "a stay is unused once its guest has the keys, but is left alone if it chec
 
 test "a stay that only a proposal relies on isn't unused until that's called off" {
   with_server(() => {
-    trio = add_trio(gap_or_july)
+    trio = add_trio(early_or_gap)
     expect staff.lend(trio.bo.id, june(10), june(14)).status() == 204
-    list_june_2_as_well(trio)
+    expect trio.shown().text_at("move_in_on") == june(2)
     proposed = staff.propose(trio.id, june(5))
     for at, on in [10, 14, 14] { expect proposed.text_at("sales.{at}.on") == june(on) }
     expect_released([])
     expect trio.agreement_state() == "proposed" and staff.call_off(trio.id).status() == 204
     expect_released([(trio.bo, june(10), june(14))])
   })
-}
-
-fn list_june_2_as_well(trio: Trio) {
-  expect trio.cy.list_dates([june(2), june(10), july(20)]).status() == 200
-  expect trio.bo.list_dates([june(2), june(10), june(14), july(20)]).status() == 200
-  expect trio.ann.list_dates([june(2), june(14), july(20)]).status() == 200
-  expect trio.shown().text_at("move_in_on") == june(2)
 }
 
 test "a stay that an overdue agreement relies on isn't unused" {
@@ -1571,36 +1443,6 @@ test "a guest who never came keeps his bed from check-in on, until it's released
   })
 }
 
-test "when staff release the unused stays at once, each stay is listed once" {
-  with_server(() => {
-    (trio, eve) = (add_trio(gap_or_july), add_trio(gap_or_july, "b").bo)
-    expect staff.lend(trio.bo.id, june(10), june(14)).status() == 204
-    expect trio.cy.list_dates([july(20)]).status() == 200
-    expect staff.lend(eve.id, june(3), june(5)).status() == 204
-    counts = tasks.map_index(3, _ => staff.release_unused().int_at("items.size"))
-    expect counts.sorted() == [0, 0, 2]
-  })
-}
-
-test "an unused stay can't be released while a proposal that races it comes to rely on it" {
-  releases_at = each(0, 1)
-  with_server(() => {
-    trio = add_trio(gap_or_july)
-    expect staff.lend(trio.bo.id, june(10), june(14)).status() == 204
-    list_june_2_as_well(trio)
-    replies = tasks.map_index(2, i => {
-      if i == releases_at { staff.release_unused() } else { staff.propose(trio.id, june(5)) }
-    })
-
-    is_kept = replies[releases_at].int_at("items.size") == 0
-    expect replies[1 - releases_at].text_at("sales.0.on")
-      == if is_kept { june(10) } else { july(20) }
-    expect trio.bo.shown().json_at("guest_stay")
-      == if is_kept { stay_json(june(10), june(14)) } else { "null" }
-    expect trio.agreement_state() == "proposed"
-  })
-}
-
 // ## When the plan slips
 
 test "a late unit is recorded though it strands a household, and the resident can't then sell" {
@@ -1713,57 +1555,6 @@ test "a missed agreement gives way to a stay's release, but not to that of all t
     expect trio.agreement_state() == "overdue"
     expect staff.release(trio.ann.id).status() == 204 and trio.agreement_state() == "broken"
   })
-}
-
-// ## Races
-
-test "a booking that loses a race is told that the apartment is taken" {
-  with_server(() => {
-    guests = [add_trio(gap_or_july).bo, add_trio(gap_or_july, "b").bo]
-    expect staff.lend(guests[0].id, june(10), june(14)).status() == 204
-    expect staff.release(guests[0].id).status() == 204
-    for _ in 0..20 {
-      replies = tasks.map_index(2, i => staff.lend(guests[i].id, june(10 + i), june(14 + i)))
-      winner = replies.find_where(reply => reply.status() == 204) else panic("one has to win")
-      expect conflict_in(replies[1 - winner]) == "apartment_taken"
-      expect staff.release(guests[winner].id).status() == 204
-    }
-  })
-}
-
-test "a household's sale that loses a race is told that it has one already" {
-  with_server(() => {
-    cy = add_trio(gap_or_july).cy
-    for _ in 0..20 {
-      replies = tasks.map_index(2, _ => staff.add_sale(cy.id))
-      winner = replies.find_where(reply => reply.status() == 201) else panic("one has to win")
-      expect conflict_in(replies[1 - winner]) == "already_has_sale"
-      expect staff.remove_sale(replies[winner].int_at("sale_id")).status() == 204
-    }
-  })
-}
-
-fn outcome_of(
-  stage: races.Stage,
-  first: races.Write,
-  second: races.Write,
-  order: races.Order,
-) -> races.Outcome {
-  var outcome: races.Outcome? = none
-  with_server(() => outcome = races.play(stage, first, second, order))
-  outcome else panic("the scene has run")
-}
-
-test "any two writes that race end just as they would if one were sent after the other" {
-  set_time_limit(10m)
-  stage = each(races.Stage.all)
-  writes = races.writes_at(stage)
-  at = each(0..writes.size)
-  (first, second) = (writes[at], each(writes[at..]))
-  raced = outcome_of(stage, first, second, :at_once)
-  if raced != outcome_of(stage, first, second, :in_turn) {
-    expect raced == outcome_of(stage, first, second, :in_reverse)
-  }
 }
 
 // ## Every route

@@ -78,6 +78,13 @@ pub const gap_or_july = TrioTerms {
   max_nights: 7,
 }
 
+// Like `gap_or_july`, but everyone can also close on 2 June.
+pub const early_or_gap = TrioTerms {
+  bo_sells_on: [june(2), june(10), july(20)],
+  bo_buys_on: [june(2), june(14), july(20)],
+  max_nights: 7,
+}
+
 // Bo sells on 1 June. He can wait by himself until the 5th, but not until the 12th.
 pub const own_wait = TrioTerms {
   bo_sells_on: [june(1)],

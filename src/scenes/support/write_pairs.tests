@@ -1,9 +1,10 @@
 // Sends two writes at once or in turn, so that a test can compare what comes of them.
 import tasks
 import server/scenarios { Reply, kill, start }
-import ./scenes/support/dates { june }
-import ./scenes/support/people { Party, Trio, add_trio, gap }
-import ./scenes/support/staff
+import ./dates { june }
+import ./people { Party, Trio, add_trio, gap }
+import ./server { with_server }
+import ./staff
 
 // Bo has the apartment from the 2nd to the 5th. At `unsold`, Cy has a home that nobody is buying.
 // At `proposed`, only Cy has yet to accept, and at `under_way` his purchase has closed as agreed.
@@ -126,7 +127,7 @@ pub type Order = at_once | in_turn | in_reverse
 // This leaves out new rows' ids, since a write that's run again uses some up.
 pub data Outcome { replies: List<(Int, Text)>, stays: Text, chain: List<Text> }
 
-pub fn play(stage: Stage, first: Write, second: Write, order: Order) -> Outcome {
+fn play(stage: Stage, first: Write, second: Write, order: Order) -> Outcome {
   (cast, writes) = (set_up(stage), [first, second])
   replies: List<Reply> = match order {
     :at_once => cast.race(writes)
@@ -147,4 +148,11 @@ pub fn play(stage: Stage, first: Write, second: Write, order: Order) -> Outcome 
     stays: staff.list_stays().body,
     chain,
   }
+}
+
+// Each call runs a scene of its own.
+pub fn outcome_of(stage: Stage, first: Write, second: Write, order: Order) -> Outcome {
+  var outcome: Outcome? = none
+  with_server(() => outcome = play(stage, first, second, order))
+  outcome else panic("the scene has run")
 }
