@@ -143,7 +143,7 @@ There are two exceptions. A household may always say that it's no longer ready, 
 So a chain can still become `stranded`: when a date is missed, when a closing has happened or is taken back, when the unit is late, when a household is no longer ready, or between one late record and the next. The service can't make people close.
 
 **Only tested:**
-- All that the proofs stop short of. Random requests on two chains are compared with a plain model, in src/model.tests and src/village.tests, which checks what's accepted, what's refused and which dates are shown.
+- All that the proofs stop short of. Random requests on two chains are compared with a plain model, in src/scenes/model.tests and src/scenes/random_steps.tests, which checks what's accepted, what's refused and which dates are shown.
 - That the nights spent so far are saved whenever a stay is changed. src/access.stet does that before it lets any route write to the stays.
 - That an agreement is saved as broken after each event that breaks it, the order of the refusals, who may accept and when, that a chain whose dates are held gets no offers, and that a stranded one gets an offer whenever one loan would give it a plan.
 - Each sale's `progress` and `days_added`, which one is named as the hold-up, and a stranded chain's shared date.

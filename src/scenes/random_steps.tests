@@ -1,12 +1,16 @@
 // Takes random steps on the real server and on the model, and compares them after each one.
 import json
+import keys { KeyChecks }
 import random
 import server/scenarios { Reply }
 import ./model { Buyer, Change, Deal, Line, Sale, last_day }
-import ./scenes/support/dates { june, move_clock_to, stay_json }
-import ./scenes/support/people { Member, add_member }
-import ./scenes/support/server { conflict_in }
-import ./scenes/support/staff
+import ./support/dates { june, move_clock_to, stay_json }
+import ./support/people { Member, add_member }
+import ./support/server { conflict_in, fake_keys, with_server }
+import ./support/staff
+
+with scenarios
+with Keys, KeyChecks = fake_keys()
 
 // One agent speaks for everyone. There are two chains, so that they compete for the apartment.
 type Village { rng: random.Rng, agent: Member, today: Int = 1, lines: List<Line> = [] }
@@ -492,9 +496,11 @@ fn Village.expect_harmless_release(edit self) {
   }
 }
 
-pub type Steps = of_every_kind | on_stays | on_deals | on_bookings | on_slips
+// ## The comparisons
 
-pub fn compare_with_model(seed: Int, steps: Steps, releases_unused: Bool = false) {
+type Steps = of_every_kind | on_stays | on_deals | on_bookings | on_slips
+
+fn compare_with_model(seed: Int, steps: Steps, releases_unused: Bool = false) {
   var village = Village { rng: random.new(seed), agent: add_member("agent") }
   for _ in 0..2 { village.lines.push(village.start_chain()) }
   for today in 1..last_day {
@@ -529,4 +535,38 @@ pub fn compare_with_model(seed: Int, steps: Steps, releases_unused: Bool = false
     for edit line in village.lines { line.pass_night(today) }
     village.today = today + 1
   }
+}
+
+test "the server accepts, refuses and shows just what a plain model does" (seed: Int) {
+  set_time_limit(2m)
+  with_server(() => compare_with_model(seed, :of_every_kind))
+}
+
+test "the server follows a plain model while stays are changed day after day" (seed: Int) {
+  set_time_limit(2m)
+  with_server(() => compare_with_model(seed, :on_stays))
+}
+
+test "the server follows a plain model while dates are proposed, held and broken" (seed: Int) {
+  set_time_limit(2m)
+  with_server(() => compare_with_model(seed, :on_deals))
+}
+
+test "the server follows a plain model while stays are booked, and the unused ones released" (
+  seed: Int,
+) {
+  set_time_limit(2m)
+  with_server(() => compare_with_model(seed, :on_bookings, releases_unused: true))
+}
+
+test "the server follows a plain model on which stays are unused while guests are between homes" (
+  seed: Int,
+) {
+  set_time_limit(2m)
+  with_server(() => compare_with_model(seed, :on_stays, releases_unused: true))
+}
+
+test "the server follows a plain model while units are late, and agreed dates missed" (seed: Int) {
+  set_time_limit(2m)
+  with_server(() => compare_with_model(seed, :on_slips, releases_unused: true))
 }
