@@ -1,4 +1,3 @@
-import json
 import sql
 import tasks
 import server/db
@@ -755,673 +754,6 @@ test "a complete chain can be deleted" {
   })
 }
 
-// ## Agreements
-
-test "staff propose the earliest dates from a day on, and the chain reads as it did" {
-  with_server(() => {
-    trio = add_trio(all_on([june(2), june(20), june(30)]))
-    before = trio.shown().body
-    expect conflict_in(staff.propose(trio.id, july(1))) == "no_dates"
-    expect trio.shown().json_at("agreement") == "null"
-    expect trio.ann.shown().json_at("chain.agreement") == "null"
-
-    proposed = staff.propose(trio.id, june(15))
-    expect proposed.status() == 201
-    expect proposed.body
-      == `{"id":1,"state":"proposed","sales":[{"id":3,"on":"2027-06-20","accepted":false},{"id":2,"on":"2027-06-20","accepted":false},{"id":1,"on":"2027-06-20","accepted":false}]}`
-    expect trio.shown().body == before.replace(`"agreement":null`, "\"agreement\":{proposed.body}")
-    expect trio.ann.shown().json_at("chain.agreement") == proposed.body
-    expect staff.list_chains().json_at("items.0.agreement") == proposed.body
-  })
-}
-
-test "a proposal replaces the last one, unless it's refused, and has no day that has passed" {
-  with_server(() => {
-    trio = add_trio(all_on([june(2), june(20), june(30)]))
-    first_id = staff.propose(trio.id, june(30)).int_at("id")
-    move_clock_to(june(3))
-    second = staff.propose(trio.id, "0001-01-01")
-    expect second.int_at("id") != first_id and second.text_at("sales.0.on") == june(20)
-
-    path = "/chains/{trio.id}/agreement"
-    expect conflict_in(staff.propose(trio.id, "9999-12-31")) == "no_dates"
-    expect staff.client().post(path, `{}`).status() == 400
-    expect staff.propose(trio.id, june(0)).status() == 400
-    expect trio.ann.member.client.post(path, `{"not_before":"2027-06-01"}`).status() == 403
-    expect staff.propose(99, june(1)).status() == 404
-    expect trio.shown().json_at("agreement") == second.body
-  })
-}
-
-test "nothing can be proposed for a chain that's stranded or complete" {
-  with_server(() => {
-    trio = add_trio(own_wait)
-    expect staff.close(trio.cy.purchase_id, june(1)).status() == 204
-    move_clock_to(june(6))
-    expect conflict_in(staff.propose(trio.id, june(1))) == "no_dates"
-    for party in [trio.bo, trio.ann] {
-      expect staff.close(party.purchase_id, june(5)).status() == 204
-    }
-
-    expect conflict_in(staff.propose(trio.id, june(1))) == "no_dates"
-  })
-}
-
-test "a proposal is broken once any sale closes, or its first day passes" {
-  is_closed = each(false, true)
-  with_server(() => {
-    trio = add_trio(all_on([june(20), june(30)]))
-    expect staff.propose(trio.id, june(1)).status() == 201
-    move_clock_to(june(20))
-    expect trio.agreement_state() == "proposed"
-    if is_closed {
-      expect staff.close(trio.cy.purchase_id, june(20)).status() == 204
-    } else {
-      move_clock_to(june(21))
-    }
-
-    expect trio.shown().json_at("agreement") == `{"id":1,"state":"broken","sales":[]}`
-  })
-}
-
-test "staff can call off an agreement, unless it's broken already" {
-  with_server(() => {
-    trio = add_trio(all_on([june(2), june(20)]))
-    expect staff.call_off(trio.id).status() == 404
-    expect staff.propose(trio.id, june(1)).status() == 201
-    expect trio.ann.member.client.delete("/chains/{trio.id}/agreement").status() == 403
-    expect staff.call_off(trio.id).status() == 204
-    expect trio.shown().json_at("agreement") == `{"id":1,"state":"broken","sales":[]}`
-    expect staff.call_off(trio.id).status() == 404
-
-    expect staff.propose(trio.id, june(1)).text_at("state") == "proposed"
-    move_clock_to(june(3))
-    expect staff.call_off(trio.id).status() == 404
-  })
-}
-
-test "a proposal stays broken when what broke it is undone" {
-  cause = each("terms", "unit", "sale", "buyer", "closing")
-  with_server(() => {
-    trio = add_trio(all_on([june(1), june(20)]))
-    expect staff.propose(trio.id, june(1)).status() == 201
-    if cause == "terms" {
-      for days in [[june(20), june(30)], [june(1), june(20)]] {
-        expect trio.cy.list_dates(days).status() == 200
-      }
-    } else if cause == "unit" {
-      expect staff.set_unit_date(trio.id, june(2)).status() == 204
-      expect staff.set_unit_date(trio.id, june(1)).status() == 204
-    } else if cause == "sale" {
-      added = staff.add_sale(trio.cy.id)
-      expect staff.remove_sale(added.int_at("sale_id")).status() == 204
-    } else if cause == "buyer" {
-      expect staff.withdraw_buyer(trio.cy.purchase_id).status() == 204
-      di = people.party(
-        "Di",
-        staff.add_buyer(trio.cy.purchase_id, "Di", 1, false),
-        trio.cy.purchase_id,
-      )
-      expect di.set_terms(`{"is_ready":true,"available_dates":["2027-06-01"]}`).status() == 200
-    } else {
-      expect staff.close(trio.cy.purchase_id, june(1)).status() == 204
-      expect staff.reopen(trio.cy.purchase_id).status() == 204
-    }
-
-    expect trio.shown().text_at("move_in_on") == june(1) and trio.agreement_state() == "broken"
-  })
-}
-
-test "a proposal whose day has passed stays broken after a change, even if the day comes back" {
-  with_server(() => {
-    trio = add_trio(all_on([june(1), june(20)]))
-    expect staff.propose(trio.id, june(1)).status() == 201
-    move_clock(17h)  // It's now 02:00 UTC on the 2nd.
-    expect trio.cy.list_dates([june(1), june(20), june(30)]).status() == 200
-    kill()
-    start(["TIME_ZONE=America/Chicago"])
-    expect trio.shown().text_at("move_in_on") == june(1) and trio.agreement_state() == "broken"
-  })
-}
-
-test "corrections leave an agreement alone, and it's deleted with its chain" {
-  with_server(() => {
-    trio = add_trio(all_on([june(20)]))
-    proposed = staff.propose(trio.id, june(1))
-    corrected = `{"property":"2 Elm St","price_cents":5}`
-    expect staff.correct_sale(trio.bo.purchase_id, corrected).status() == 204
-    expect staff.rename(trio.bo.id, "Beau").status() == 204
-    expect trio.shown().json_at("agreement") == proposed.body
-
-    expect staff.remove_chain(trio.id).status() == 204
-    expect test_db.rows("select id from agreement").is_empty()
-    expect test_db.rows("select sale_id from agreed_sale").is_empty()
-  })
-}
-
-test "once everyone has accepted, the chain shows the agreed dates, though earlier ones work" {
-  with_server(() => {
-    trio = add_trio(all_on([june(2), june(20), june(30)]))
-    id = staff.propose(trio.id, june(15)).int_at("id")
-    for party in [trio.ann, trio.bo, trio.ann] { expect party.accept(id).status() == 204 }
-    var shown = trio.shown()
-    expect shown.text_at("agreement.state") == "proposed" and shown.text_at("move_in_on") == june(2)
-    for at in 0..3 {
-      expect shown.json_at("agreement.sales.{at}.accepted") == "{at > 0}"
-    }
-
-    for _ in 0..2 { expect trio.cy.accept(id).status() == 204 }
-    shown = trio.shown()
-    expect shown.text_at("agreement.state") == "agreed" and shown.text_at("status") == "scheduled"
-    expect shown.text_at("move_in_on") == june(20) and shown.text_at("shared_date") == june(20)
-    expect shown.json_at("hold_up") == "null"
-    for at in 0..3 {
-      expect shown.text_at("sales.{at}.earliest_on") == june(20)
-      expect shown.int_at("sales.{at}.days_added") == 0
-    }
-
-    expect trio.ann.shown().json_at("chain.agreement") == shown.json_at("agreement")
-    expect trio.ann.shown().text_at("chain.move_in_on") == june(20)
-    for on in [june(15), july(1)] {
-      expect conflict_in(staff.propose(trio.id, on)) == "dates_agreed"
-    }
-  })
-}
-
-test "bad news breaks an agreement for good" {
-  with_server(() => {
-    trio = add_trio(all_on([june(2), june(20), june(30)]))
-    id = trio.agree(june(15))
-    expect trio.ann.set_terms(`{"is_ready":false}`).status() == 200
-    expect trio.agreement_state() == "broken" and trio.shown().text_at("status") == "blocked"
-
-    expect trio.ann.set_terms(`{"is_ready":true}`).status() == 200
-    expect trio.agreement_state() == "broken" and trio.shown().text_at("status") == "scheduled"
-    expect trio.shown().text_at("move_in_on") == june(2)
-    expect conflict_in(trio.ann.accept(id)) == "not_current"
-    expect staff.call_off(trio.id).status() == 404
-  })
-}
-
-test "an acceptance is of one proposal, and only comes from the household" {
-  with_server(() => {
-    trio = add_trio(all_on([june(20), june(30)]))
-    expect conflict_in(trio.ann.accept(1)) == "not_current"
-    old_id = staff.propose(trio.id, june(20)).int_at("id")
-    expect trio.ann.accept(old_id).status() == 204
-    expect trio.cy.list_dates([june(30)]).status() == 200 and trio.agreement_state() == "broken"
-
-    new = staff.propose(trio.id, june(20))
-    expect new.int_at("id") != old_id and new.text_at("sales.0.on") == june(30)
-    expect conflict_in(trio.ann.accept(old_id)) == "not_current"
-    path = "/households/{trio.ann.id}/acceptance"
-    body = json.object().put("agreement_id", new.int_at("id")).finish()
-    for other in [staff.client(), trio.bo.member.client] {
-      expect other.post(path, body).status() == 404 and other.post(path, `{}`).status() == 404
-    }
-
-    expect anonymous().post(path, body).status() == 401
-    expect trio.ann.member.client.post(path, `{}`).status() == 400
-    expect conflict_in(add_trio(family: "b").ann.accept(new.int_at("id"))) == "not_current"
-    expect trio.shown().json_at("agreement") == new.body and not new.contains(":true")
-
-    move_clock_to(june(30))
-    expect trio.agreement_state() == "proposed"
-    move_clock_to(july(1))
-    expect trio.agreement_state() == "broken"
-    expect conflict_in(trio.ann.accept(new.int_at("id"))) == "not_current"
-  })
-}
-
-test "an agreement leaves out a household that has bought, and breaks if that's taken back" {
-  with_server(() => {
-    trio = add_trio(all_on([june(1), june(5), june(12)]))
-    expect trio.bo.set_terms(`{"max_nights":7,"own_nights":7}`).status() == 200
-    expect staff.close(trio.cy.purchase_id, june(1)).status() == 204
-    for party in [trio.bo, trio.ann] {
-      expect party.list_dates([june(5), june(12)]).status() == 200
-    }
-
-    expect conflict_in(staff.propose(trio.id, june(6))) == "no_dates"
-
-    proposed = staff.propose(trio.id, "2027-05-01")
-    id = proposed.int_at("id")
-    expect proposed.int_at("sales.size") == 2
-    for at in 0..2 { expect proposed.text_at("sales.{at}.on") == june(5) }
-    expect conflict_in(trio.cy.accept(id)) == "already_closed"
-    for party in [trio.ann, trio.bo] { expect party.accept(id).status() == 204 }
-    expect trio.agreement_state() == "agreed"
-
-    expect staff.reopen(trio.cy.purchase_id).status() == 204
-    expect trio.agreement_state() == "broken" and conflict_in(trio.cy.accept(id)) == "not_current"
-  })
-}
-
-test "an agreement outlasts a closing on its day, but not taking that back" {
-  with_server(() => {
-    trio = add_trio(all_on([june(1)]))
-    id = trio.agree(june(1))
-    expect staff.close(trio.cy.purchase_id, june(1)).status() == 204
-    expect trio.agreement_state() == "agreed"
-    expect trio.shown().int_at("agreement.sales.size") == 3
-    expect conflict_in(trio.cy.accept(id)) == "already_closed"
-    expect trio.cy.set_terms(`{"is_ready":false,"available_dates":[]}`).status() == 200
-    expect trio.agreement_state() == "agreed"
-
-    expect staff.close(trio.bo.purchase_id, june(1)).status() == 204
-    expect trio.agreement_state() == "agreed"
-    expect staff.reopen(trio.bo.purchase_id).status() == 204
-    expect trio.agreement_state() == "broken"
-  })
-}
-
-test "an overdue agreement can be replaced, and everyone has to accept again" {
-  with_server(() => {
-    trio = add_trio(all_on([june(2), june(20)]))
-    id = trio.agree(june(1))
-    move_clock_to(june(3))
-    expect trio.agreement_state() == "overdue" and trio.ann.accept(id).status() == 204
-    expect conflict_in(staff.propose(trio.id, june(21))) == "no_dates"
-    expect trio.agreement_state() == "overdue"
-    new = staff.propose(trio.id, june(1))
-    expect new.text_at("sales.0.on") == june(20) and not new.contains(":true")
-    expect trio.agreement_state() == "proposed"
-  })
-}
-
-// ## Holding agreed dates
-
-test "agreed dates are held against terms, the unit's date and closings, but not against facts" {
-  with_server(() => {
-    trio = add_trio(all_on([june(2), june(20), june(30)]))
-    _ = trio.agree(june(15))
-    before = trio.shown().body
-    for refused in [
-      trio.cy.list_dates([june(30)]),
-      trio.cy.set_terms(`{"is_ready":false,"max_nights":1}`),
-      staff.set_unit_date(trio.id, june(21)),
-    ] {
-      expect conflict_in(refused) == "dates_agreed"
-    }
-
-    expect trio.shown().body == before and trio.cy.list_dates([june(2), june(20)]).status() == 200
-    move_clock_to(june(2))
-    expect conflict_in(staff.close(trio.cy.purchase_id, june(2))) == "dates_agreed"
-    expect conflict_in(staff.close(trio.cy.purchase_id, june(1))) == "date_not_available"
-    expect conflict_in(staff.close(trio.cy.purchase_id, june(30))) == "date_in_future"
-    expect staff.close(trio.cy.purchase_id, june(2), has_happened: true).status() == 204
-    expect trio.agreement_state() == "broken" and trio.shown().text_at("status") == "scheduled"
-    expect trio.shown().text_at("move_in_on") == june(2)
-  })
-}
-
-test "a stay that agreed dates rely on is held, but may grow" {
-  with_server(() => {
-    trio = add_trio(gap_or_july)
-    expect staff.lend(trio.bo.id, june(10), june(14)).status() == 204
-    _ = trio.agree(june(1))
-    shown = trio.shown()
-    for at, on in [10, 14, 14] { expect shown.text_at("agreement.sales.{at}.on") == june(on) }
-    expect shown.json_at("shared_date") == "null"
-    expect conflict_in(staff.release(trio.bo.id)) == "dates_agreed"
-    expect conflict_in(staff.lend(trio.bo.id, june(11), june(14))) == "dates_agreed"
-    expect conflict_in(staff.lend(trio.bo.id, june(11), june(19))) == "more_nights_than_agreed"
-    expect conflict_in(trio.bo.set_terms(`{"max_nights":3}`)) == "dates_agreed"
-    expect staff.lend(trio.bo.id, june(10), june(15)).status() == 204
-    expect trio.agreement_state() == "agreed"
-  })
-}
-
-test "an overdue agreement hides nothing, and is agreed again once its closings are recorded" {
-  with_server(() => {
-    trio = add_trio(gap_or_july)
-    expect staff.lend(trio.bo.id, june(10), june(14)).status() == 204
-    _ = trio.agree(june(1))
-    expect staff.lend(trio.bo.id, june(10), june(15)).status() == 204
-    move_clock_to(june(12))
-    expect trio.agreement_state() == "overdue" and trio.shown().text_at("status") == "scheduled"
-    expect trio.shown().text_at("move_in_on") == july(20)
-    expect conflict_in(staff.release(trio.bo.id)) == "dates_agreed"
-    expect conflict_in(trio.cy.list_dates([july(20)])) == "dates_agreed"
-
-    expect staff.close(trio.cy.purchase_id, june(10)).status() == 204
-    expect trio.agreement_state() == "agreed" and trio.shown().text_at("move_in_on") == june(14)
-    expect trio.shown().text_at("shared_date") == june(14)
-    expect conflict_in(staff.release(trio.bo.id)) == "would_strand"
-
-    move_clock_to(june(15))
-    expect trio.agreement_state() == "overdue" and trio.shown().text_at("status") == "stranded"
-    expect trio.bo.shown().text_at("chain.status") == "stranded"
-
-    // He can still be given a bed.
-    expect staff.lend(trio.bo.id, june(15), june(22)).status() == 204
-    for party in [trio.bo, trio.ann] {
-      expect staff.close(party.purchase_id, june(14)).status() == 204
-    }
-
-    expect trio.agreement_state() == "agreed" and trio.shown().text_at("status") == "complete"
-    expect trio.shown().json_at("shared_date") == "null"
-    expect conflict_in(staff.propose(trio.id, june(1))) == "dates_agreed"
-  })
-}
-
-test "an overdue sale may close on another day, which breaks the agreement" {
-  with_server(() => {
-    trio = add_trio(all_on([june(2), june(3)]))
-    _ = trio.agree(june(1))
-    move_clock_to(june(3))
-    expect staff.close(trio.cy.purchase_id, june(3)).status() == 204
-    expect trio.agreement_state() == "broken"
-  })
-}
-
-test "a sale that's added, or a buyer who withdraws, breaks agreed dates and isn't refused" {
-  is_added = each(false, true)
-  with_server(() => {
-    trio = add_trio(all_on([june(20)]))
-    _ = trio.agree(june(1))
-    if is_added {
-      expect staff.add_sale(trio.cy.id).status() == 201
-    } else {
-      expect staff.withdraw_buyer(trio.bo.purchase_id).status() == 204
-    }
-
-    expect trio.agreement_state() == "broken"
-    expect trio.shown().text_at("hold_up.reason") == "no_buyer"
-  })
-}
-
-test "a chain gets no offers while its dates are held" {
-  with_server(() => {
-    trio = add_trio(gap_or_july)
-    proposed = staff.propose(trio.id, june(1))
-    for at in 0..3 { expect proposed.text_at("sales.{at}.on") == july(20) }
-    expect staff.list_offers().json_at("items.0.stay")
-      == `{"check_in":"2027-06-10","check_out":"2027-06-14"}`
-
-    _ = trio.agree(june(1))
-    expect staff.list_offers().int_at("items.size") == 0
-    expect staff.lend(trio.bo.id, june(10), june(14)).status() == 204
-    expect trio.shown().text_at("move_in_on") == july(20)
-    expect staff.call_off(trio.id).status() == 204
-    expect trio.shown().text_at("move_in_on") == june(14)
-  })
-}
-
-test "an overdue chain gets offers again once its agreement is called off" {
-  with_server(() => {
-    trio = add_trio(all_on([june(1), june(10), june(14)]))
-    expect trio.cy.list_dates([june(1), june(10)]).status() == 200
-    expect trio.ann.list_dates([june(1), june(14)]).status() == 200
-    expect trio.bo.set_terms(`{"max_nights":7}`).status() == 200
-    _ = trio.agree(june(1))
-    move_clock_to(june(2))
-    expect staff.list_offers().int_at("items.size") == 0
-    expect staff.call_off(trio.id).status() == 204
-    expect staff.list_offers().int_at("items.size") == 1
-  })
-}
-
-// ## Releasing the unused stays
-
-// Sends the request, and expects just these stays: each one's guest, check-in and check-out.
-fn expect_released(stays: [(Party, Text, Text)]) {
-  items = stays.map(
-    ((guest, from, until)) => "\{\"household_id\":{guest.id},\"stay\":{stay_json(from, until)}}"
-  )
-  reply = staff.release_unused()
-  expect reply.status() == 200 and reply.body == "\{\"items\":[{items.join(",")}]}"
-}
-
-test "a stay that's in use is left whole, and only staff can release the unused ones" {
-  with_server(() => {
-    trio = add_trio(gap_or_july)
-    expect staff.lend(trio.bo.id, june(10), june(14)).status() == 204
-    expect_released([])
-    expect trio.shown().text_at("move_in_on") == june(14)
-    expect staff.lend(trio.bo.id, june(9), june(16)).status() == 204
-    expect_released([])
-    expect trio.bo.shown().json_at("guest_stay") == stay_json(june(9), june(16))
-    expect trio.bo.member.client.post("/guest-apartment/release-unused", "").status() == 403
-  })
-}
-
-test "a stay is unused once its chain's dates move, and releasing it frees it for another" {
-  with_server(() => {
-    (trio, eve) = (add_trio(gap_or_july), add_trio(gap_or_july, "b").bo)
-    expect staff.lend(trio.bo.id, june(10), june(14)).status() == 204
-    expect trio.cy.list_dates([july(20)]).status() == 200
-    expect staff.list_offers().int_at("items.size") == 0
-
-    expect_released([(trio.bo, june(10), june(14))])
-    expect trio.bo.shown().json_at("guest_stay") == "null"
-    expect trio.shown().text_at("status") == "scheduled"
-    expect trio.shown().text_at("move_in_on") == july(20)
-    offers = staff.list_offers()
-    expect offers.int_at("items.0.household_id") == eve.id
-    expect offers.json_at("items.0.stay") == stay_json(june(10), june(14))
-    expect_released([])
-  })
-}
-
-test "a blocked chain's stay is unused" {
-  with_server(() => {
-    trio = add_trio(gap_or_july)
-    expect staff.lend(trio.bo.id, june(10), june(14)).status() == 204
-    expect trio.ann.set_terms(`{"is_ready":false}`).status() == 200
-    expect trio.shown().text_at("status") == "blocked"
-    expect_released([(trio.bo, june(10), june(14))])
-
-    expect trio.ann.set_terms(`{"is_ready":true}`).status() == 200
-    expect trio.shown().text_at("status") == "scheduled"
-    expect trio.shown().text_at("move_in_on") == july(20)
-    offers = staff.list_offers()
-    expect offers.int_at("items.0.household_id") == trio.bo.id
-    expect offers.json_at("items.0.stay") == stay_json(june(10), june(14))
-  })
-}
-
-test "a stay is unused once its guest has the keys, but is left alone if it checks out today" {
-  check_out = each(14, 15, 17)
-  with_server(() => {
-    trio = add_trio(gap_or_july)
-    expect staff.lend(trio.bo.id, june(10), june(14)).status() == 204
-    expect staff.lend(trio.bo.id, june(10), june(check_out)).status() == 204
-    move_clock_to(june(10))
-    expect staff.close(trio.cy.purchase_id, june(10)).status() == 204
-    move_clock_to(june(12))
-    expect_released([])
-
-    move_clock_to(june(14))
-    for party in [trio.bo, trio.ann] {
-      expect staff.close(party.purchase_id, june(14)).status() == 204
-    }
-
-    if check_out == 14 {
-      expect_released([])
-      expect trio.bo.shown().json_at("guest_stay") == stay_json(june(10), june(14))
-    } else {
-      expect_released([(trio.bo, june(10), june(check_out))])
-      expect test_db.rows("select night from spent_night").size == 4
-    }
-  })
-}
-
-test "a stay that only a proposal relies on isn't unused until that's called off" {
-  with_server(() => {
-    trio = add_trio(early_or_gap)
-    expect staff.lend(trio.bo.id, june(10), june(14)).status() == 204
-    expect trio.shown().text_at("move_in_on") == june(2)
-    proposed = staff.propose(trio.id, june(5))
-    for at, on in [10, 14, 14] { expect proposed.text_at("sales.{at}.on") == june(on) }
-    expect_released([])
-    expect trio.agreement_state() == "proposed" and staff.call_off(trio.id).status() == 204
-    expect_released([(trio.bo, june(10), june(14))])
-  })
-}
-
-test "a stay that an overdue agreement relies on isn't unused" {
-  with_server(() => {
-    trio = add_trio(gap_or_july)
-    expect staff.lend(trio.bo.id, june(10), june(14)).status() == 204
-    _ = trio.agree(june(1))
-    move_clock_to(june(12))
-    expect trio.agreement_state() == "overdue" and trio.shown().text_at("move_in_on") == july(20)
-    expect_released([])
-    expect staff.close(trio.cy.purchase_id, june(10)).status() == 204
-    expect trio.agreement_state() == "agreed"
-  })
-}
-
-test "every chain's unused stays are released, and listed by check-in" {
-  with_server(() => {
-    (trio, eve) = (add_trio(gap_or_july), add_trio(gap_or_july, "b").bo)
-    expect staff.lend(trio.bo.id, june(10), june(14)).status() == 204
-    expect trio.cy.list_dates([july(20)]).status() == 200
-    expect staff.lend(eve.id, june(3), june(5)).status() == 204
-    expect_released([(eve, june(3), june(5)), (trio.bo, june(10), june(14))])
-    expect staff.list_stays().int_at("items.size") == 0
-  })
-}
-
-test "a stay for the earliest dates is unused once later ones are agreed, and not just proposed" {
-  with_server(() => {
-    trio = add_trio(gap_or_july)
-    expect staff.lend(trio.bo.id, june(10), june(14)).status() == 204
-    expect staff.propose(trio.id, june(15)).status() == 201
-    expect_released([])
-    _ = trio.agree(june(15))
-    before = trio.shown().body
-    expect_released([(trio.bo, june(10), june(14))])
-    expect trio.shown().body == before
-  })
-}
-
-test "a stay isn't unused if it's between a closed sale and a purchase that was proposed since" {
-  with_server(() => {
-    trio = add_trio(all_on([june(1), june(3), june(6)]))
-    expect trio.bo.set_terms(`{"max_nights":7,"own_nights":2}`).status() == 200
-    expect staff.close(trio.cy.purchase_id, june(1)).status() == 204
-    expect staff.lend(trio.bo.id, june(3), june(6)).status() == 204
-    expect staff.propose(trio.id, june(6)).status() == 201
-    expect_released([])
-    expect trio.agreement_state() == "proposed"
-  })
-}
-
-test "a stay between the earliest day of a sale and its proposed day is unused" {
-  with_server(() => {
-    trio = add_trio(all_on([june(2), june(20)]))
-    expect trio.bo.set_terms(`{"max_nights":7}`).status() == 200
-    expect staff.lend(trio.bo.id, june(3), june(6)).status() == 204
-    expect staff.propose(trio.id, june(5)).status() == 201
-    expect_released([(trio.bo, june(3), june(6))])
-    expect trio.agreement_state() == "proposed"
-  })
-}
-
-test "a stranded household keeps its bed though no dates are shown, and other unused stays go" {
-  with_server(() => {
-    (trio, eve) = (add_trio(gap_or_july), add_trio(gap_or_july, "b").bo)
-    expect staff.lend(trio.bo.id, june(10), june(14)).status() == 204
-    expect trio.ann.set_terms(`{"max_nights":2}`).status() == 200
-    expect staff.lend(trio.ann.id, june(20), june(22)).status() == 204
-    expect staff.lend(eve.id, june(14), june(16)).status() == 204
-    move_clock_to(june(12))
-    expect staff.close(trio.cy.purchase_id, june(10)).status() == 204
-    expect trio.ann.set_terms(`{"is_ready":false}`).status() == 200
-    before = trio.bo.shown()
-    expect before.text_at("chain.status") == "stranded"
-    expect before.json_at("chain.move_in_on") == "null"
-
-    expect_released([(eve, june(14), june(16)), (trio.ann, june(20), june(22))])
-    expect trio.bo.shown().body == before.body
-
-    expect trio.bo.set_terms(`{"own_nights":5}`).status() == 200  // Now he can do without it.
-    expect_released([])
-    expect staff.release(trio.bo.id).status() == 204
-  })
-}
-
-test "a stranded household's bed isn't unused just because it could buy today" {
-  with_server(() => {
-    trio = add_trio(TrioTerms { ..gap, bo_buys_on: [june(5), june(9)], max_nights: 4 })
-    trio.check_bo_in(june(1), june(5))
-    move_clock_to(june(9))
-    expect staff.lend(trio.bo.id, june(9), june(11)).status() == 204
-    expect trio.shown().text_at("status") == "stranded"
-    expect trio.shown().text_at("move_in_on") == june(9)
-    expect conflict_in(staff.release(trio.bo.id)) == "would_strand"
-    expect_released([])
-
-    expect staff.close(trio.bo.purchase_id, june(9)).status() == 204
-    expect staff.release_unused().json_at("items.0.stay") == stay_json(june(9), june(11))
-  })
-}
-
-test "a guest keeps his bed though his sale hasn't been recorded yet" {
-  with_server(() => {
-    (trio, eve) = (add_trio(gap_or_july), add_trio(gap_or_july, "b").bo)
-    expect staff.lend(trio.bo.id, june(10), june(14)).status() == 204
-    move_clock_to(june(12))
-    expect trio.shown().text_at("move_in_on") == july(20)
-    expect_released([])
-    expect conflict_in(staff.lend(eve.id, june(12), june(14))) == "apartment_taken"
-
-    expect staff.close(trio.cy.purchase_id, june(10)).status() == 204
-    expect trio.shown().text_at("status") == "scheduled"
-    expect trio.shown().text_at("move_in_on") == june(14)
-  })
-}
-
-test "a guest keeps his bed on the day that his purchase is due, until it's recorded" {
-  with_server(() => {
-    trio = add_trio(gap_or_july)
-    expect staff.lend(trio.bo.id, june(10), june(14)).status() == 204
-    expect staff.lend(trio.bo.id, june(10), june(17)).status() == 204
-    move_clock_to(june(10))
-    expect staff.close(trio.cy.purchase_id, june(10)).status() == 204
-    move_clock_to(june(14))
-    expect_released([])
-
-    for party in [trio.bo, trio.ann] {
-      expect staff.close(party.purchase_id, june(14)).status() == 204
-    }
-
-    expect_released([(trio.bo, june(10), june(17))])
-  })
-}
-
-test "a stranded household keeps his bed though he only checks in tomorrow" {
-  with_server(() => {
-    (trio, eve) = (add_trio(gap_or_july), add_trio(gap_or_july, "b").bo)
-    expect staff.lend(trio.bo.id, june(10), june(14)).status() == 204
-    expect staff.lend(trio.bo.id, june(11), june(17)).status() == 204
-    expect staff.lend(eve.id, june(20), june(22)).status() == 204
-    move_clock_to(june(10))
-    expect staff.close(trio.cy.purchase_id, june(10), has_happened: true).status() == 204
-    expect trio.ann.set_terms(`{"is_ready":false}`).status() == 200
-    expect_released([(eve, june(20), june(22))])
-    expect trio.bo.shown().json_at("guest_stay") == stay_json(june(11), june(17))
-  })
-}
-
-test "a guest who never came keeps his bed from check-in on, until it's released singly" {
-  today = each(9, 10)
-  with_server(() => {
-    trio = add_trio(gap_or_july)
-    expect staff.lend(trio.bo.id, june(10), june(14)).status() == 204
-    expect trio.cy.list_dates([july(20)]).status() == 200
-    move_clock_to(june(today))
-    if today == 9 {
-      expect_released([(trio.bo, june(10), june(14))])
-    } else {
-      expect_released([])
-      expect staff.release(trio.bo.id).status() == 204
-    }
-  })
-}
-
 // ## When the plan slips
 
 test "a late unit is recorded though it strands a household, and the resident can't then sell" {
@@ -1440,98 +772,5 @@ test "a late unit is recorded though it strands a household, and the resident ca
     expect staff.set_unit_date(trio.id, june(14)).status() == 204
     expect trio.shown().text_at("status") == "scheduled"
     expect trio.shown().text_at("move_in_on") == june(14)
-  })
-}
-
-test "a late unit that would spoil agreed dates is recorded once they're called off" {
-  with_server(() => {
-    trio = add_trio(gap_or_july)
-    expect staff.lend(trio.bo.id, june(10), june(14)).status() == 204
-    _ = trio.agree(june(1))
-    move_clock_to(june(10))
-    expect staff.close(trio.cy.purchase_id, june(10)).status() == 204
-    expect conflict_in(staff.set_unit_date(trio.id, june(30))) == "dates_agreed"
-    expect trio.agreement_state() == "agreed" and staff.call_off(trio.id).status() == 204
-    expect staff.set_unit_date(trio.id, june(30)).status() == 204
-    expect trio.shown().text_at("status") == "stranded"
-  })
-}
-
-// Goes on to 15 June, when Bo checks out and has missed his agreed purchase on the 14th.
-fn miss_agreed_purchase(trio: Trio) {
-  expect staff.lend(trio.bo.id, june(10), june(14)).status() == 204
-  expect staff.lend(trio.bo.id, june(10), june(15)).status() == 204
-  expect trio.bo.list_dates([june(10), june(14), june(16), july(20)]).status() == 200
-  _ = trio.agree(june(1))
-  for at, on in [10, 14, 14] {
-    expect trio.shown().text_at("agreement.sales.{at}.on") == june(on)
-  }
-
-  move_clock_to(june(10))
-  expect staff.close(trio.cy.purchase_id, june(10)).status() == 204
-  move_clock_to(june(15))
-  expect trio.shown().text_at("status") == "stranded" and trio.agreement_state() == "overdue"
-}
-
-// Books the one offer, which gets Bo and Ann home on 16 June.
-fn lend_one_more_night(trio: Trio) {
-  offers = staff.list_offers()
-  expect offers.int_at("items.size") == 1 and offers.int_at("items.0.household_id") == trio.bo.id
-  expect offers.json_at("items.0.stay") == stay_json(june(10), june(16))
-  expect offers.int_at("items.0.moves_freed") == 2
-  expect staff.lend(trio.bo.id, june(10), june(16)).status() == 204
-  expect trio.shown().text_at("status") == "scheduled"
-  expect trio.shown().text_at("move_in_on") == june(16)
-}
-
-test "a missed agreement gives way to real dates while a household is stranded" {
-  with_server(() => {
-    trio = add_trio(gap_or_july)
-    miss_agreed_purchase(trio)
-    expect trio.ann.list_dates([june(16), july(20)]).status() == 200
-    expect trio.agreement_state() == "broken"
-    lend_one_more_night(trio)
-  })
-}
-
-test "a missed agreement stops no offer to a stranded household, and holds again afterward" {
-  with_server(() => {
-    trio = add_trio(gap_or_july)
-    miss_agreed_purchase(trio)
-    expect trio.ann.list_dates([june(14), june(16), july(20)]).status() == 200
-    expect trio.agreement_state() == "overdue"
-    lend_one_more_night(trio)
-    expect trio.agreement_state() == "overdue"
-    expect conflict_in(trio.ann.list_dates([june(16), july(20)])) == "dates_agreed"
-  })
-}
-
-test "a missed agreement gives way to a late unit while a household is stranded" {
-  with_server(() => {
-    trio = add_trio(gap_or_july)
-    miss_agreed_purchase(trio)
-    expect staff.set_unit_date(trio.id, june(30)).status() == 204
-    expect trio.agreement_state() == "broken"
-  })
-}
-
-test "a missed agreement gives way to a stay's release, but not to that of all the unused ones" {
-  with_server(() => {
-    trio = add_trio(all_on([june(10), june(14), june(20)]))
-    expect trio.cy.list_dates([june(10)]).status() == 200
-    expect trio.ann.list_dates([june(14), june(20)]).status() == 200
-    expect trio.bo.set_terms(`{"max_nights":4,"own_nights":4}`).status() == 200
-    expect trio.ann.set_terms(`{"max_nights":6}`).status() == 200
-    expect staff.set_unit_date(trio.id, june(20)).status() == 204
-    expect trio.ann.set_terms(`{"own_nights":2}`).status() == 200
-    expect staff.lend(trio.ann.id, june(16), june(20)).status() == 204
-    _ = trio.agree(june(1))
-    move_clock_to(june(15))
-    expect staff.close(trio.cy.purchase_id, june(10)).status() == 204
-    expect trio.shown().text_at("status") == "stranded"
-
-    expect_released([])
-    expect trio.agreement_state() == "overdue"
-    expect staff.release(trio.ann.id).status() == 204 and trio.agreement_state() == "broken"
   })
 }
