@@ -1,5 +1,6 @@
 // Runs the real server beside an empty database, on a simulated network and clock.
 import keys { FakeKeys }
+import sql
 import server/db { Schema }
 import server/scenarios { Reply }
 import server/test_db
@@ -25,4 +26,13 @@ pub fn with_server(scene: fn()) {
 pub fn conflict_in(reply: Reply) -> Text {
   expect reply.status() == 409
   reply.text_at("code")
+}
+
+// Sends a statement straight to the database, and returns why it was refused, if it was.
+pub fn refusal_of(statement: sql.Statement) -> Text? {
+  with db.Pool = db.new_pool(), db.Db = test_db.of_scene() {
+    db.transaction(tx => tx.execute(statement)) catch e { return e.detail() }
+  }
+
+  none
 }
