@@ -31,6 +31,14 @@ test "a staff account's token is ended by issuing another, even the first accoun
   })
 }
 
+test "an account's name may have 100 characters, however many bytes they take" {
+  with_server(() => {
+    expect staff.add_account("é".repeat(100), "member").status() == 201
+    refused = staff.add_account("é".repeat(101), "member")
+    expect refused.status() == 400 and refused.text_at("field") == "name"
+  })
+}
+
 test "only a household's own accounts speak for it, and only until they're removed" {
   with_server(() => {
     (trio, agent) = (add_trio(), add_member("agent"))

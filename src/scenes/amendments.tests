@@ -30,6 +30,31 @@ test "staff correct names, prices and the unit's date" {
   })
 }
 
+test "a household's name may have 200 characters, however many bytes they take" {
+  with_server(() => {
+    trio = add_trio()
+    expect staff.rename(trio.bo.id, "é".repeat(200)).status() == 204
+    refused = staff.rename(trio.bo.id, "é".repeat(201))
+    expect refused.status() == 400 and refused.text_at("field") == "name"
+    expect trio.shown().text_at("households.1.name") == "é".repeat(200)
+  })
+}
+
+test "a correction keeps what it leaves out, and may clear a price but not an address" {
+  with_server(() => {
+    trio = add_trio()
+    (sale_id, before) = (trio.bo.purchase_id, trio.shown().body)
+    expect staff.correct_sale(sale_id, `{}`).status() == 204
+    refused = staff.correct_sale(sale_id, `{"property":null}`)
+    expect refused.status() == 400 and refused.text_at("field") == "property"
+    expect trio.shown().body == before
+
+    expect staff.correct_sale(sale_id, `{"price_cents":null}`).status() == 204
+    expect trio.shown().json_at("sales.1.details.price_cents") == "null"
+    expect trio.shown().text_at("sales.1.details.property") == "Ann's house"
+  })
+}
+
 test "a late unit is recorded though it strands a household, and the resident can't then sell" {
   with_server(() => {
     trio = add_trio(gap_or_july)

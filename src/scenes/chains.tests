@@ -2,7 +2,7 @@
 import keys { KeyChecks }
 import server/scenarios { kill, move_clock, start }
 import ./support/dates { june }
-import ./support/people { add_member, add_trio, all_on }
+import ./support/people { TrioTerms, add_member, add_trio, all_on }
 import ./support/server { fake_keys, refusal_of, with_server }
 import ./support/staff
 
@@ -32,6 +32,28 @@ test "staff see a chain's sales in the order in which they have to close" {
     expect shown.int_at("sales.0.details.price_cents") == 33_300_000
     expect shown.text_at("households.0.name") == "Cy"
     expect staff.list_chains().json_at("items.0") == shown.body
+  })
+}
+
+test "chains, and the households that an agent speaks for, are listed a page at a time" {
+  with_server(() => {
+    (trios, agent) = (["a", "b", "c"].map(family => add_trio(family: family)), add_member("agent"))
+    for trio in trios {
+      expect staff.add_speaker(trio.ann.id, agent.id).status() == 204
+    }
+
+    for (client, path, ids) in [
+      (staff.client(), "/chains", trios.map(trio => trio.id)),
+      (agent.client, "/households", trios.map(trio => trio.ann.id)),
+    ] {
+      first = client.get("{path}?limit=2")
+      expect first.int_at("items.size") == 2
+      expect first.int_at("items.0.id") == ids[0] and first.int_at("items.1.id") == ids[1]
+
+      second = client.get("{path}?limit=2&after={first.text_at("next")}")
+      expect second.int_at("items.size") == 1 and second.int_at("items.0.id") == ids[2]
+      expect not second.body.contains(`"next"`)
+    }
   })
 }
 
@@ -110,5 +132,21 @@ test "a date passes at the village's midnight" {
     kill()
     start(["TIME_ZONE=America/Chicago"])
     expect trio.shown().text_at("move_in_on") == june(1)
+  })
+}
+
+test "the night of 29 February counts in a leap year" {
+  with_server(() => {
+    trio = add_trio(TrioTerms {
+      bo_sells_on: ["2028-02-28"],
+      bo_buys_on: ["2028-03-01"],
+      max_nights: 1,
+      own_nights: 1,
+    })
+
+    expect trio.shown().text_at("status") == "blocked"
+    expect trio.bo.set_terms(`{"max_nights":2,"own_nights":2}`).status() == 200
+    expect trio.shown().text_at("status") == "scheduled"
+    expect trio.shown().text_at("move_in_on") == "2028-03-01"
   })
 }

@@ -99,3 +99,26 @@ test "a household that has spent nights in the apartment is offered a second sta
     expect trio.bo.set_terms(`{"max_nights":11}`).status() == 200
   })
 }
+
+test "a chain that needs two more loans gets no offer until staff have booked one" {
+  with_server(() => {
+    trio = add_trio(TrioTerms { bo_sells_on: [june(10)], bo_buys_on: [june(14)], max_nights: 4 })
+    trio.ann.set_ready_on([june(14), june(17)], max_nights: 3)
+    expect staff.set_unit_date(trio.id, june(17)).status() == 204
+    expect trio.shown().text_at("status") == "blocked"
+    expect staff.list_offers().int_at("items.size") == 0
+
+    expect staff.lend(trio.bo.id, june(10), june(14)).status() == 204
+    expect trio.shown().text_at("status") == "blocked"
+    offers = staff.list_offers()
+    expect offers.int_at("items.size") == 1 and offers.int_at("items.0.household_id") == trio.ann.id
+    expect offers.json_at("items.0.stay") == stay_json(june(14), june(17))
+    expect offers.int_at("items.0.moves_freed") == 3
+    expect offers.json_at("items.0.days_saved") == "null"
+
+    expect staff.lend(trio.ann.id, june(14), june(17)).status() == 204
+    shown = trio.shown()
+    expect shown.text_at("status") == "scheduled" and shown.text_at("move_in_on") == june(17)
+    expect shown.json_at("shared_date") == "null"
+  })
+}

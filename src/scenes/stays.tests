@@ -2,8 +2,8 @@
 import keys { KeyChecks }
 import server/scenarios
 import ./support/dates { june, move_clock_to }
-import ./support/people { TrioTerms, add_trio, gap, own_wait }
-import ./support/server { fake_keys, refusal_of, with_server }
+import ./support/people { TrioTerms, add_trio, all_on, gap, own_wait }
+import ./support/server { conflict_in, fake_keys, refusal_of, with_server }
 import ./support/staff
 
 with scenarios
@@ -129,6 +129,27 @@ test "a stranded household's stay can be moved or released if it was booked for 
     expect staff.release(bo.id).status() == 204
     expect staff.lend(bo.id, june(16), june(19)).status() == 204
     expect staff.lend(bo.id, june(6), june(9)).status() == 204
+  })
+}
+
+test "a stranded household that agreed to no nights has to raise them before it's lent a bed" {
+  with_server(() => {
+    trio = add_trio(all_on([june(10), june(12)]))
+    move_clock_to(june(10))
+    expect staff.close(trio.cy.purchase_id, june(10)).status() == 204
+    move_clock_to(june(11))
+    expect trio.shown().text_at("status") == "stranded"
+    expect trio.shown().text_at("move_in_on") == june(12)
+    expect staff.list_offers().int_at("items.size") == 0
+    expect conflict_in(staff.lend(trio.bo.id, june(11), june(12))) == "more_nights_than_agreed"
+
+    expect trio.bo.set_terms(`{"max_nights":1}`).status() == 200
+    expect staff.lend(trio.bo.id, june(11), june(12)).status() == 204
+    expect trio.shown().text_at("status") == "stranded"
+
+    expect trio.bo.set_terms(`{"max_nights":2,"own_nights":1}`).status() == 200
+    expect trio.shown().text_at("status") == "scheduled"
+    expect trio.shown().text_at("move_in_on") == june(12)
   })
 }
 

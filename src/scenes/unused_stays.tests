@@ -1,6 +1,6 @@
 // Staff release every stay that its chain has no use for, and nobody loses a bed by it.
 import keys { KeyChecks }
-import server/scenarios
+import server/scenarios { Reply }
 import server/test_db
 import ./support/dates { july, june, move_clock_to, stay_json }
 import ./support/people { Party, TrioTerms, add_trio, all_on, early_or_gap, gap, gap_or_july }
@@ -10,14 +10,15 @@ import ./support/staff
 with scenarios
 with Keys, KeyChecks = fake_keys()
 
-// Sends the request, and expects just these stays: each one's guest, check-in and check-out.
-fn expect_released(stays: [(Party, Text, Text)]) {
+// Expects the reply to list just these stays: each one's guest, check-in and check-out.
+fn expect_stays_in(reply: Reply, stays: [(Party, Text, Text)]) {
   items = stays.map(
     ((guest, from, until)) => "\{\"household_id\":{guest.id},\"stay\":{stay_json(from, until)}}"
   )
-  reply = staff.release_unused()
   expect reply.status() == 200 and reply.body == "\{\"items\":[{items.join(",")}]}"
 }
+
+fn expect_released(stays: [(Party, Text, Text)]) { expect_stays_in(staff.release_unused(), stays) }
 
 test "a stay that's in use is left whole, and only staff can release the unused ones" {
   with_server(() => {
@@ -101,6 +102,23 @@ test "every chain's unused stays are released, and listed by check-in" {
     expect staff.lend(eve.id, june(3), june(5)).status() == 204
     expect_released([(eve, june(3), june(5)), (trio.bo, june(10), june(14))])
     expect staff.list_stays().int_at("items.size") == 0
+  })
+}
+
+test "a release that's repeated with its key gets the first reply, and releases nothing more" {
+  with_server(() => {
+    bo = add_trio(TrioTerms { ..all_on([july(20)]), max_nights: 7 }).bo
+    path = "/guest-apartment/release-unused"
+    keyed = staff.client().with_header("idempotency-key", "first")
+    expect staff.lend(bo.id, june(10), june(14)).status() == 204
+    expect_stays_in(keyed.post(path, ""), [(bo, june(10), june(14))])
+
+    expect staff.lend(bo.id, june(20), june(22)).status() == 204
+    expect_stays_in(keyed.post(path, ""), [(bo, june(10), june(14))])
+    expect bo.shown().json_at("guest_stay") == stay_json(june(20), june(22))
+
+    newly_keyed = staff.client().with_header("idempotency-key", "second")
+    expect_stays_in(newly_keyed.post(path, ""), [(bo, june(20), june(22))])
   })
 }
 
