@@ -3,7 +3,7 @@ import json
 import keys { KeyChecks }
 import random
 import server/scenarios { Reply }
-import ./model { Buyer, Change, Deal, Line, Sale, last_day }
+import ./model { Household, Change, Agreement, Chain, Sale, last_day }
 import ./support/dates { june, move_clock_to, stay_json }
 import ./support/people { Member, add_member }
 import ./support/server { conflict_in, fake_keys, with_server }
@@ -13,19 +13,19 @@ with scenarios
 with Keys, KeyChecks = fake_keys()
 
 // One agent speaks for everyone. There are two chains, so that they compete for the apartment.
-type Village { rng: random.Rng, agent: Member, today: Int = 1, lines: List<Line> = [] }
+type Village { rng: random.Rng, agent: Member, today: Int = 1, chains: List<Chain> = [] }
 
 // A request's reply, whether the rules allow it, and the chain as it would then be. Those leave out
 // what an agreement does about the change.
-data Attempt { reply: Reply, is_allowed: Bool, after: Line, change: Change }
+data Attempt { reply: Reply, is_allowed: Bool, after: Chain, change: Change }
 
-fn Village.add_household(edit self, added: Reply) -> Buyer {
+fn Village.add_household(edit self, added: Reply) -> Household {
   id = added.int_at("household_id")
   expect staff.add_speaker(id, @agent.id).status() == 204
-  Buyer { id }
+  Household { id }
 }
 
-fn Village.strands(self, before: Line, after: Line) -> Bool {
+fn Village.strands(self, before: Chain, after: Chain) -> Bool {
   if not after.is_stranded(@today) { return false }
   if not before.is_stranded(@today) { return true }
 
@@ -34,16 +34,16 @@ fn Village.strands(self, before: Line, after: Line) -> Bool {
   sold = after.sales[at - 1].closed_on else panic("it has sold")
   had = before.sales[at].buyer?.guest_nights else panic("it's between homes")
   buyer = after.sales[at].buyer else panic("it's between homes")
-  undisturbed = Buyer { ..copy buyer, guest_nights: had }
+  undisturbed = Household { ..copy buyer, guest_nights: had }
   buyer.first_night_out(sold, @today) < undisturbed.first_night_out(sold, @today)
 }
 
 // ## Steps
 // Each is about the sale at `at`, or its buyer. It returns none if there's no request to make.
 
-fn Village.set_terms(edit self, line: Line, at: Int) -> Attempt? {
-  was = try line.sales[at].buyer
-  var buyer = was, after = line
+fn Village.set_terms(edit self, chain: Chain, at: Int) -> Attempt? {
+  was = try chain.sales[at].buyer
+  var buyer = was, after = chain
   buyer.is_ready = @rng.below(12) > 0
   buyer.days = []
   for on in 1..=last_day {
@@ -59,13 +59,13 @@ fn Village.set_terms(edit self, line: Line, at: Int) -> Attempt? {
     .put("own_nights", buyer.own_nights)
   reply = @agent.client.patch("/households/{buyer.id}/terms", terms.finish())
   after.sales[at].buyer = buyer
-  is_bad_news = buyer == Buyer { ..copy was, is_ready: false }
+  is_bad_news = buyer == Household { ..copy was, is_ready: false }
   change: Change = if is_bad_news { :bad_news } else { :choice }
-  Attempt { reply, is_allowed: is_bad_news or not @strands(line, after), after, change }
+  Attempt { reply, is_allowed: is_bad_news or not @strands(chain, after), after, change }
 }
 
-fn Village.flip_readiness(self, line: Line, at: Int) -> Attempt? {
-  var buyer = try line.sales[at].buyer, after = line
+fn Village.flip_readiness(self, chain: Chain, at: Int) -> Attempt? {
+  var buyer = try chain.sales[at].buyer, after = chain
   buyer.is_ready = not buyer.is_ready
   terms = json.object().put("is_ready", buyer.is_ready)
   reply = @agent.client.patch("/households/{buyer.id}/terms", terms.finish())
@@ -78,33 +78,33 @@ fn Village.flip_readiness(self, line: Line, at: Int) -> Attempt? {
   }
 }
 
-fn Village.set_unit_date(edit self, line: Line) -> Attempt {
-  after = Line { ..copy line, unit_ready_on: 1 + @rng.below(last_day) }
-  reply = staff.set_unit_date(line.id, june(after.unit_ready_on))
+fn Village.set_unit_date(edit self, chain: Chain) -> Attempt {
+  after = Chain { ..copy chain, unit_ready_on: 1 + @rng.below(last_day) }
+  reply = staff.set_unit_date(chain.id, june(after.unit_ready_on))
   Attempt { reply, is_allowed: true, after, change: :choice }
 }
 
-fn Village.find_buyer(edit self, line: Line, at: Int, has_home: Bool) -> Attempt {
-  var after = line
-  reply = staff.add_buyer(line.sales[at].id, "Bo", 1, has_home)
+fn Village.find_buyer(edit self, chain: Chain, at: Int, has_home: Bool) -> Attempt {
+  var after = chain
+  reply = staff.add_buyer(chain.sales[at].id, "Bo", 1, has_home)
   if reply.status() == 201 {
     after.sales[at].buyer = @add_household(reply)
     if has_home { after.sales.insert(at, Sale { id: reply.int_at("sale_id") }) }
   }
 
-  Attempt { reply, is_allowed: line.sales[at].buyer is none, after, change: :reshaping }
+  Attempt { reply, is_allowed: chain.sales[at].buyer is none, after, change: :reshaping }
 }
 
-fn add_sale(line: Line, at: Int) -> Attempt? {
-  var after = line
-  buyer = try line.sales[at].buyer
+fn add_sale(chain: Chain, at: Int) -> Attempt? {
+  var after = chain
+  buyer = try chain.sales[at].buyer
   reply = staff.add_sale(buyer.id)
   if reply.status() == 201 { after.sales.insert(at, Sale { id: reply.int_at("sale_id") }) }
-  Attempt { reply, is_allowed: at == 0 and line.closed_count() == 0, after, change: :reshaping }
+  Attempt { reply, is_allowed: at == 0 and chain.closed_count() == 0, after, change: :reshaping }
 }
 
-fn remove_sale(line: Line, at: Int) -> Attempt {
-  var after = line
+fn remove_sale(chain: Chain, at: Int) -> Attempt {
+  var after = chain
   sale = after.sales.remove(at)
   Attempt {
     reply: staff.remove_sale(sale.id),
@@ -114,77 +114,78 @@ fn remove_sale(line: Line, at: Int) -> Attempt {
   }
 }
 
-fn Village.may_leave(self, line: Line, at: Int) -> Bool {
+fn Village.may_leave(self, chain: Chain, at: Int) -> Bool {
   has_guest =
-    line.sales[..at + 1].any(sale => sale.buyer is some(it) and it.guest_nights.has(@today))
-  is_let_go = at == line.closed_count() and line.is_stranded(@today)
-  not has_guest and (is_let_go or not line.is_between_homes())
+    chain.sales[..at + 1].any(sale => sale.buyer is some(it) and it.guest_nights.has(@today))
+  is_let_go = at == chain.closed_count() and chain.is_stranded(@today)
+  not has_guest and (is_let_go or not chain.is_between_homes())
 }
 
-fn Village.withdraw(self, line: Line, at: Int) -> Attempt {
-  sale = line.sales[at]
-  is_open_purchase = sale.buyer is not none and sale.closed_on is none and at + 1 < line.sales.size
+fn Village.withdraw(self, chain: Chain, at: Int) -> Attempt {
+  sale = chain.sales[at]
+  is_open_purchase = sale.buyer is not none and sale.closed_on is none and at + 1 < chain.sales.size
   Attempt {
     reply: staff.withdraw_buyer(sale.id),
-    is_allowed: is_open_purchase and @may_leave(line, at),
-    after: Line { ..copy line, sales: [Sale { id: sale.id }] + copy line.sales[at + 1..] },
+    is_allowed: is_open_purchase and @may_leave(chain, at),
+    after: Chain { ..copy chain, sales: [Sale { id: sale.id }] + copy chain.sales[at + 1..] },
     change: :reshaping,
   }
 }
 
-fn Village.replace_chain(edit self, line: Line) -> Attempt {
-  reply = staff.remove_chain(line.id)
-  is_allowed = @may_leave(line, line.sales.size - 1)
+fn Village.replace_chain(edit self, chain: Chain) -> Attempt {
+  reply = staff.remove_chain(chain.id)
+  is_allowed = @may_leave(chain, chain.sales.size - 1)
   Attempt {
     reply,
     is_allowed,
-    after: if reply.status() == 204 { @start_chain() } else { line },
+    after: if reply.status() == 204 { @start_chain() } else { chain },
     change: :reshaping,
   }
 }
 
-fn Village.close(self, line: Line, at: Int, on: Int, has_happened: Bool) -> Attempt {
-  var after = line
+fn Village.close(self, chain: Chain, at: Int, on: Int, has_happened: Bool) -> Attempt {
+  var after = chain
   after.sales[at].closed_on = on
-  is_in_turn = at == line.closed_count() and line.sales.all(sale => (sale.closed_on else on) <= on)
-  is_possible = is_in_turn and on <= @today and line.sales[at].buyer is not none
+  is_in_turn =
+    at == chain.closed_count() and chain.sales.all(sale => (sale.closed_on else on) <= on)
+  is_possible = is_in_turn and on <= @today and chain.sales[at].buyer is not none
   Attempt {
-    reply: staff.close(line.sales[at].id, june(on), has_happened),
+    reply: staff.close(chain.sales[at].id, june(on), has_happened),
     is_allowed: is_possible
-      and (has_happened or (line.suits(at, on) and not after.is_stranded(on))),
+      and (has_happened or (chain.suits(at, on) and not after.is_stranded(on))),
     after,
     change: :closing(on, has_happened),
   }
 }
 
-fn reopen(line: Line, at: Int) -> Attempt {
-  var after = line
+fn reopen(chain: Chain, at: Int) -> Attempt {
+  var after = chain
   after.sales[at].closed_on = none
-  reply = staff.reopen(line.sales[at].id)
-  Attempt { reply, is_allowed: at + 1 == line.closed_count(), after, change: :reshaping }
+  reply = staff.reopen(chain.sales[at].id)
+  Attempt { reply, is_allowed: at + 1 == chain.closed_count(), after, change: :reshaping }
 }
 
 // Returns whether the rules allow a loan, and the chain as it would then be.
-fn Village.judge_loan(self, line: Line, at: Int, from: Int, until: Int) -> (Bool, Line)? {
-  buyer = try line.sales[at].buyer
+fn Village.judge_loan(self, chain: Chain, at: Int, from: Int, until: Int) -> (Bool, Chain)? {
+  buyer = try chain.sales[at].buyer
   nights = List.filled_by(until - from, i => from + i)
-  var after = line
-  after.sales[at].buyer = Buyer { ..copy buyer, guest_nights: nights }
-  others = @lines
+  var after = chain
+  after.sales[at].buyer = Household { ..copy buyer, guest_nights: nights }
+  others = @chains
     .flat_map(each => each.sales.filter_map(sale => sale.buyer))
     .filter(it => it.id != buyer.id)
   is_allowed = at > 0
-    and line.sales[at].closed_on is none
+    and chain.sales[at].closed_on is none
     and nights.size <= buyer.max_nights
     and nights.all(night => night >= @today or buyer.spent_nights.has(night))
     and nights.all(night => not others.any(other => other.guest_nights.has(night)))
-    and not @strands(line, after)
+    and not @strands(chain, after)
   (is_allowed, after)
 }
 
-fn Village.lend(self, line: Line, at: Int, from: Int, until: Int) -> Attempt? {
-  buyer = try line.sales[at].buyer
-  (is_allowed, after) = try @judge_loan(line, at, from, until)
+fn Village.lend(self, chain: Chain, at: Int, from: Int, until: Int) -> Attempt? {
+  buyer = try chain.sales[at].buyer
+  (is_allowed, after) = try @judge_loan(chain, at, from, until)
   Attempt {
     reply: staff.lend(buyer.id, june(from), june(until)),
     is_allowed,
@@ -193,26 +194,26 @@ fn Village.lend(self, line: Line, at: Int, from: Int, until: Int) -> Attempt? {
   }
 }
 
-fn Village.release(self, line: Line, at: Int) -> Attempt? {
-  buyer = try line.sales[at].buyer
-  var after = line
-  after.sales[at].buyer = Buyer { ..copy buyer, guest_nights: [] }
-  is_allowed = not buyer.guest_nights.is_empty() and not @strands(line, after)
+fn Village.release(self, chain: Chain, at: Int) -> Attempt? {
+  buyer = try chain.sales[at].buyer
+  var after = chain
+  after.sales[at].buyer = Household { ..copy buyer, guest_nights: [] }
+  is_allowed = not buyer.guest_nights.is_empty() and not @strands(chain, after)
   Attempt { reply: staff.release(buyer.id), is_allowed, after, change: :choice }
 }
 
 // This step is about both chains, so it checks its own reply and changes the model itself.
 fn Village.release_unused(edit self) {
   var expected = List<(Int, Int, Int)>()  // Each stay's check-in, check-out and household.
-  for which, line in copy @lines {
-    for at, sale in line.sales {
+  for which, chain in copy @chains {
+    for at, sale in chain.sales {
       guest = sale.buyer else continue
       last_night = guest.guest_nights.last() else continue
-      if last_night < @today or line.uses_stay(at, @today) { continue }
+      if last_night < @today or chain.uses_stay(at, @today) { continue }
       if guest.guest_nights.has(@today) and sale.closed_on is none { continue }
-      if line.is_stranded(@today) and at == line.closed_count() { continue }
+      if chain.is_stranded(@today) and at == chain.closed_count() { continue }
       expected.push((guest.guest_nights[0], last_night + 1, guest.id))
-      @lines[which].sales[at].buyer = Buyer { ..copy guest, guest_nights: [] }
+      @chains[which].sales[at].buyer = Household { ..copy guest, guest_nights: [] }
     }
   }
 
@@ -227,12 +228,12 @@ fn Village.release_unused(edit self) {
 fn day_in(node: json.Node) -> Int? { node.opt_text()?.strip_prefix("2027-06-")?.to_int() }
 
 // Whether any one loan would give the chain dates that work.
-fn Village.has_way_by_loan(self, line: Line) -> Bool {
-  for at in line.closed_count()..line.sales.size {
+fn Village.has_dates_by_loan(self, chain: Chain) -> Bool {
+  for at in chain.closed_count()..chain.sales.size {
     for from in @today..last_day {
       for until in from + 1..=last_day {
-        (is_allowed, after) = @judge_loan(line, at, from, until) else continue
-        if is_allowed and not after.ways(@today).is_empty() { return true }
+        (is_allowed, after) = @judge_loan(chain, at, from, until) else continue
+        if is_allowed and not after.workable_dates(@today).is_empty() { return true }
       }
     }
   }
@@ -242,215 +243,230 @@ fn Village.has_way_by_loan(self, line: Line) -> Bool {
 
 // Books the chain's best offer, which has to be allowed, and to do what it says. A stranded chain
 // has to have one, if a loan would get everyone home.
-fn Village.take_offer(self, line: Line) -> Attempt? {
+fn Village.take_offer(self, chain: Chain) -> Attempt? {
   offers = json.parse(staff.list_offers().body)
   for offer in offers.at("items").items() {
-    if offer.at("chain_id").int() != line.id { continue }
-    expect not line.is_held(@today)
+    if offer.at("chain_id").int() != chain.id { continue }
+    expect not chain.is_held(@today)
     guest_id = offer.at("household_id").int()
-    at = line.sales.find_where(sale => sale.buyer?.id == guest_id) else panic("no such guest")
+    at = chain.sales.find_where(sale => sale.buyer?.id == guest_id) else panic("no such guest")
     from = day_in(offer.at("stay").at("check_in")) else panic("no check-in")
     until = day_in(offer.at("stay").at("check_out")) else panic("no check-out")
-    booked = try @lend(line, at, from, until)
-    (was, now) = (line.ways(@today).first() else [], booked.after.ways(@today)[0])
-    gains = List.filled_by(now.size, i => (was.get(i) else 99) - now[i])[line.closed_count()..]
+    booked = try @lend(chain, at, from, until)
+    (was, now) =
+      (chain.workable_dates(@today).first() else [], booked.after.workable_dates(@today)[0])
+    gains = List.filled_by(now.size, i => (was.get(i) else 99) - now[i])[chain.closed_count()..]
     expect booked.is_allowed and now.last() == day_in(offer.at("move_in_on"))
     expect gains.all(gain => gain >= 0)
     expect gains.count(gain => gain > 0) == offer.at("moves_freed").int()
     return booked
   }
 
-  if line.is_stranded(@today) { expect not @has_way_by_loan(line) }
+  if chain.is_stranded(@today) { expect not @has_dates_by_loan(chain) }
   none
 }
 
-fn Village.propose(self, line: Line, not_before: Int) -> Attempt {
-  reply = staff.propose(line.id, june(not_before))
-  ways = line.ways(max(not_before, @today))
-  var after = line, is_allowed = false
-  if line.deal_state(@today) == "agreed" {
+fn Village.propose(self, chain: Chain, not_before: Int) -> Attempt {
+  reply = staff.propose(chain.id, june(not_before))
+  choices = chain.workable_dates(max(not_before, @today))
+  var after = chain, is_allowed = false
+  if chain.agreement_state(@today) == "agreed" {
     expect conflict_in(reply) == "dates_agreed"
-  } else if ways.is_empty() or line.closed_count() == line.sales.size {
+  } else if choices.is_empty() or chain.closed_count() == chain.sales.size {
     expect conflict_in(reply) == "no_dates"
   } else {
-    var deal = Deal { id: reply.int_at("id"), days: Map() }
-    for at in line.closed_count()..line.sales.size { deal.days[line.sales[at].id] = ways[0][at] }
-    expect deal.id != line.deal?.id
-    after.deal = deal
+    var agreement = Agreement { id: reply.int_at("id"), days: Map() }
+    for at in chain.closed_count()..chain.sales.size {
+      agreement.days[chain.sales[at].id] = choices[0][at]
+    }
+
+    expect agreement.id != chain.agreement?.id
+    after.agreement = agreement
     is_allowed = true
-    expect_deal(json.parse(reply.body).root(), after, @today)
+    expect_agreement(json.parse(reply.body).root(), after, @today)
   }
 
-  Attempt { reply, is_allowed, after, change: :about_deal }
+  Attempt { reply, is_allowed, after, change: :about_agreement }
 }
 
-fn Village.accept(self, line: Line, at: Int, is_stale: Bool) -> Attempt? {
-  (sale, buyer) = (line.sales[at], try line.sales[at].buyer)
-  var deal = try line.deal
-  body = json.object().put("agreement_id", if is_stale { deal.id - 1 } else { deal.id }).finish()
+fn Village.accept(self, chain: Chain, at: Int, is_stale: Bool) -> Attempt? {
+  (sale, buyer) = (chain.sales[at], try chain.sales[at].buyer)
+  var agreement = try chain.agreement
+  body = json.object()
+    .put("agreement_id", if is_stale { agreement.id - 1 } else { agreement.id })
+    .finish()
   reply = @agent.client.post("/households/{buyer.id}/acceptance", body)
-  is_current = not is_stale and not deal.is_broken
+  is_current = not is_stale and not agreement.is_broken
   is_allowed = is_current and sale.closed_on is none
   if not is_allowed {
     expect conflict_in(reply) == if is_current { "already_closed" } else { "not_current" }
   }
 
-  deal.accepted.add(sale.id)
-  Attempt { reply, is_allowed, after: Line { ..copy line, deal }, change: :about_deal }
+  agreement.accepted.add(sale.id)
+  Attempt { reply, is_allowed, after: Chain { ..copy chain, agreement }, change: :about_agreement }
 }
 
-fn call_off(line: Line) -> Attempt {
-  var after = line
-  after.break_deal()
-  reply = staff.call_off(line.id)
-  Attempt { reply, is_allowed: line.deal?.is_broken == false, after, change: :about_deal }
+fn call_off(chain: Chain) -> Attempt {
+  var after = chain
+  after.break_agreement()
+  reply = staff.call_off(chain.id)
+  Attempt {
+    reply,
+    is_allowed: chain.agreement?.is_broken == false,
+    after,
+    change: :about_agreement,
+  }
 }
 
 // Most steps are about the next sale to close, since few of the others would be allowed.
-fn Village.attempt(edit self, line: Line) -> Attempt? {
-  next = min(line.closed_count(), line.sales.size - 1)
-  anywhere = @rng.below(line.sales.size)
+fn Village.attempt(edit self, chain: Chain) -> Attempt? {
+  next = min(chain.closed_count(), chain.sales.size - 1)
+  anywhere = @rng.below(chain.sales.size)
   at = if @rng.below(4) == 0 { anywhere } else { next }
   near_today = max(1, @today + (@rng.choice([-2, -1, 0, 0, 0, 0, 1]) else 0))
-  if line.sales[0].buyer is none and @rng.below(3) > 0 {
-    return @find_buyer(line, at, has_home: line.sales.size < 4 and @rng.below(2) == 0)
+  if chain.sales[0].buyer is none and @rng.below(3) > 0 {
+    return @find_buyer(chain, at, has_home: chain.sales.size < 4 and @rng.below(2) == 0)
   }
 
   match @rng.below(28) {
     0..=4 =>
-      @set_terms(line, line.sales.find_where(sale => sale.buyer?.is_ready == false) else anywhere)
-    5..=10 => @close(line, at, near_today, has_happened: false)
+      @set_terms(chain, chain.sales.find_where(sale => sale.buyer?.is_ready == false) else anywhere)
+    5..=10 => @close(chain, at, near_today, has_happened: false)
     11..=13 =>
-      @lend(line, @rng.choice([at, anywhere]) else at, near_today, near_today + 1 + @rng.below(3))
-    14..=15 => @take_offer(line)
-    16 => @release(line, at)
-    17 => @set_unit_date(line)
-    18 => reopen(line, max(at - @rng.below(2), 0))
-    19 => @withdraw(line, at)
-    20 => @replace_chain(line)
-    21 => add_sale(line, at)
-    22 => remove_sale(line, at)
-    23..=24 => @close(line, at, near_today, has_happened: true)
-    25..=26 => @flip_readiness(line, anywhere)
-    else => @find_buyer(line, at, has_home: false)
+      @lend(chain, @rng.choice([at, anywhere]) else at, near_today, near_today + 1 + @rng.below(3))
+    14..=15 => @take_offer(chain)
+    16 => @release(chain, at)
+    17 => @set_unit_date(chain)
+    18 => reopen(chain, max(at - @rng.below(2), 0))
+    19 => @withdraw(chain, at)
+    20 => @replace_chain(chain)
+    21 => add_sale(chain, at)
+    22 => remove_sale(chain, at)
+    23..=24 => @close(chain, at, near_today, has_happened: true)
+    25..=26 => @flip_readiness(chain, anywhere)
+    else => @find_buyer(chain, at, has_home: false)
   }
 }
 
 // Gets a household between homes, and then only changes its stay and its terms.
-fn Village.attempt_on_stay(edit self, line: Line) -> Attempt? {
-  if line.closed_count() == 0 { return @close(line, 0, @today, has_happened: true) }
+fn Village.attempt_on_stay(edit self, chain: Chain) -> Attempt? {
+  if chain.closed_count() == 0 { return @close(chain, 0, @today, has_happened: true) }
   from = max(1, @today + (@rng.choice([-2, -1, 0, 0, 0, 1]) else 0))
   match @rng.below(6) {
-    0 => @set_terms(line, 1)
-    1..=3 => @lend(line, 1, from, from + 1 + @rng.below(3))
-    4 => @take_offer(line)
-    else => @release(line, 1)
+    0 => @set_terms(chain, 1)
+    1..=3 => @lend(chain, 1, from, from + 1 + @rng.below(3))
+    4 => @take_offer(chain)
+    else => @release(chain, 1)
   }
 }
 
 // Proposes dates or accepts them, if the chain needs that in order to agree.
-fn Village.work_toward_deal(edit self, line: Line) -> Attempt? {
-  (state, next) = (line.deal_state(@today) else "broken", line.closed_count())
-  if state == "broken" and line.status(@today) == "scheduled" {
-    return @propose(line, @today + @rng.below(3))
+fn Village.work_toward_agreement(edit self, chain: Chain) -> Attempt? {
+  (state, next) = (chain.agreement_state(@today) else "broken", chain.closed_count())
+  if state == "broken" and chain.status(@today) == "scheduled" {
+    return @propose(chain, @today + @rng.below(3))
   }
 
-  if state == "proposed" and line.deal is some(deal) {
-    waiting = line.sales[next..].find_where(sale => not deal.accepted.has(sale.id))
-    return @accept(line, next + (waiting else panic("someone has yet to")), is_stale: false)
+  if state == "proposed" and chain.agreement is some(agreement) {
+    waiting = chain.sales[next..].find_where(sale => not agreement.accepted.has(sale.id))
+    return @accept(chain, next + (waiting else panic("someone has yet to")), is_stale: false)
   }
 
   none
 }
 
 // Leans toward getting dates agreed, and then takes steps of every kind.
-fn Village.attempt_on_deal(edit self, line: Line) -> Attempt? {
-  if @rng.below(6) > 0 and @work_toward_deal(line) is some(attempt) { return attempt }
-  next = line.closed_count()
+fn Village.attempt_on_agreement(edit self, chain: Chain) -> Attempt? {
+  if @rng.below(6) > 0 and @work_toward_agreement(chain) is some(attempt) { return attempt }
+  next = chain.closed_count()
   match @rng.below(16) {
-    0 => @propose(line, 1 + @rng.below(last_day))
-    1 => @accept(line, @rng.below(line.sales.size), is_stale: @rng.below(3) == 0)
-    2 => call_off(line)
-    3..=4 if line.is_accepted_by_all(@today) and next < line.sales.size => @close(
-      line,
+    0 => @propose(chain, 1 + @rng.below(last_day))
+    1 => @accept(chain, @rng.below(chain.sales.size), is_stale: @rng.below(3) == 0)
+    2 => call_off(chain)
+    3..=4 if chain.is_accepted_by_all(@today) and next < chain.sales.size => @close(
+      chain,
       next,
-      try line.deal?.days.get(line.sales[next].id),
+      try chain.agreement?.days.get(chain.sales[next].id),
       has_happened: @rng.below(4) == 0,
     )
-    5..=7 => @set_terms(line, @rng.below(line.sales.size))
-    else => @attempt(line)
+    5..=7 => @set_terms(chain, @rng.below(chain.sales.size))
+    else => @attempt(chain)
   }
 }
 
 // Leans toward booking stays, of use or not, and otherwise toward agreements.
-fn Village.attempt_on_bookings(edit self, line: Line) -> Attempt? {
+fn Village.attempt_on_bookings(edit self, chain: Chain) -> Attempt? {
   from = @today + @rng.below(4)
   match @rng.below(6) {
-    0..=1 => @lend(line, @rng.below(line.sales.size), from, from + 1 + @rng.below(2))
-    2 => @take_offer(line)
-    else => @attempt_on_deal(line)
+    0..=1 => @lend(chain, @rng.below(chain.sales.size), from, from + 1 + @rng.below(2))
+    2 => @take_offer(chain)
+    else => @attempt_on_agreement(chain)
   }
 }
 
 // Gets a household between homes, and dates agreed. Its purchase never closes, so they're missed.
-fn Village.attempt_on_slip(edit self, line: Line) -> Attempt? {
-  if line.closed_count() == 0 { return @close(line, 0, @today, has_happened: true) }
-  if @rng.below(6) > 0 and @work_toward_deal(line) is some(attempt) { return attempt }
+fn Village.attempt_on_slip(edit self, chain: Chain) -> Attempt? {
+  if chain.closed_count() == 0 { return @close(chain, 0, @today, has_happened: true) }
+  if @rng.below(6) > 0 and @work_toward_agreement(chain) is some(attempt) { return attempt }
   match @rng.below(6) {
-    0 => @set_terms(line, 1 + @rng.below(line.sales.size - 1))
-    1 => @set_unit_date(line)
-    2..=3 => @attempt_on_stay(line)
-    else => @take_offer(line)
+    0 => @set_terms(chain, 1 + @rng.below(chain.sales.size - 1))
+    1 => @set_unit_date(chain)
+    2..=3 => @attempt_on_stay(chain)
+    else => @take_offer(chain)
   }
 }
 
-fn Village.start_chain(edit self) -> Line {
+fn Village.start_chain(edit self) -> Chain {
   added = staff.add_chain("Ann")
   move_in = Sale { id: added.int_at("move_in_id"), buyer: @add_household(added) }
   sales: List<Sale> = [Sale { id: added.int_at("sale_id") }, move_in]
-  var line = Line { id: added.int_at("id"), unit_ready_on: 1, sales }
-  for left in reverse 0..1 + @rng.below(4) { line = @find_buyer(line, 0, has_home: left > 0).after }
-  for at in 0..line.sales.size { line = @set_terms(line, at)?.after else panic("no buyer") }
-  line
+  var chain = Chain { id: added.int_at("id"), unit_ready_on: 1, sales }
+  for left in reverse 0..1 + @rng.below(4) {
+    chain = @find_buyer(chain, 0, has_home: left > 0).after
+  }
+
+  for at in 0..chain.sales.size { chain = @set_terms(chain, at)?.after else panic("no buyer") }
+  chain
 }
 
 // ## What's shown
 
-fn expect_deal(shown: json.Node, line: Line, today: Int) {
-  deal = line.deal else {
+fn expect_agreement(shown: json.Node, chain: Chain, today: Int) {
+  agreement = chain.agreement else {
     expect shown.json() == "null"
     return
   }
 
-  expect shown.at("id").int() == deal.id and shown.at("state").text() == line.deal_state(today)
-  ids: List<Int> = if deal.is_broken { [] } else { deal.days.keys() }
+  expect shown.at("id").int() == agreement.id
+    and shown.at("state").text() == chain.agreement_state(today)
+  ids: List<Int> = if agreement.is_broken { [] } else { agreement.days.keys() }
   expect shown.at("sales").items().count() == ids.size
   for at, id in ids {
     sale = shown.at("sales").item(at)
-    expect sale.at("id").int() == id and day_in(sale.at("on")) == deal.days[id]
-    expect sale.at("accepted").bool() == deal.accepted.has(id)
+    expect sale.at("id").int() == id and day_in(sale.at("on")) == agreement.days[id]
+    expect sale.at("accepted").bool() == agreement.accepted.has(id)
   }
 }
 
 // `viewer_id` is the household that it's shown to, or none for staff.
-fn expect_chain(shown: json.Node, line: Line, today: Int, viewer_id: Int?) {
-  ways = line.shown_ways(today)
-  is_agreed = line.deal_state(today) == "agreed"
-  expect_deal(shown.at("agreement"), line, today)
+fn expect_chain(shown: json.Node, chain: Chain, today: Int, viewer_id: Int?) {
+  choices = chain.shown_dates(today)
+  is_agreed = chain.agreement_state(today) == "agreed"
+  expect_agreement(shown.at("agreement"), chain, today)
   if is_agreed { expect shown.at("hold_up").json() == "null" }
-  expect shown.at("status").text() == line.status(today)
-  expect day_in(shown.at("shared_date")) == line.shared_day(today)
-  expect day_in(shown.at("move_in_on")) == ways.filter_map(way => way.last()).min()
-  expect shown.at("sales").items().count() == line.sales.size
-  for at, sale in line.sales {
+  expect shown.at("status").text() == chain.status(today)
+  expect day_in(shown.at("shared_date")) == chain.shared_day(today)
+  expect day_in(shown.at("move_in_on")) == choices.filter_map(dates => dates.last()).min()
+  expect shown.at("sales").items().count() == chain.sales.size
+  for at, sale in chain.sales {
     link = shown.at("sales").item(at)
-    earliest = if sale.closed_on is none { ways.map(way => way[at]).min() } else { none }
+    earliest = if sale.closed_on is none { choices.map(dates => dates[at]).min() } else { none }
     expect link.at("id").int() == sale.id
     expect day_in(link.at("closed_on")) == sale.closed_on
     expect day_in(link.at("earliest_on")) == earliest
     if is_agreed and sale.closed_on is none { expect link.at("days_added").int() == 0 }
 
-    (buyer_id, seller_id) = (sale.buyer?.id, line.sales.get(at + 1)?.buyer?.id)
+    (buyer_id, seller_id) = (sale.buyer?.id, chain.sales.get(at + 1)?.buyer?.id)
     if viewer_id is none or viewer_id == buyer_id or viewer_id == seller_id {
       expect link.at("details").at("buyer_id").opt_int() == buyer_id
       expect link.at("details").at("seller_id").opt_int() == seller_id
@@ -460,19 +476,19 @@ fn expect_chain(shown: json.Node, line: Line, today: Int, viewer_id: Int?) {
   }
 }
 
-fn Village.expect_shown(edit self, line: Line) {
-  if @rng.below(2) == 0 and line.sales[@rng.below(line.sales.size)].buyer is some(viewer) {
+fn Village.expect_shown(edit self, chain: Chain) {
+  if @rng.below(2) == 0 and chain.sales[@rng.below(chain.sales.size)].buyer is some(viewer) {
     shown = json.parse(@agent.client.get("/households/{viewer.id}").body)
-    expect_chain(shown.at("chain"), line, @today, viewer.id)
+    expect_chain(shown.at("chain"), chain, @today, viewer.id)
     expect day_in(shown.at("guest_stay").at("check_in")) == viewer.guest_nights.first()
   } else {
-    expect_chain(json.parse(staff.get_chain(line.id).body).root(), line, @today, none)
+    expect_chain(json.parse(staff.get_chain(chain.id).body).root(), chain, @today, none)
   }
 }
 
 fn Village.expect_stays(self) {
-  guests = @lines
-    .flat_map(line => line.sales.filter_map(sale => sale.buyer))
+  guests = @chains
+    .flat_map(chain => chain.sales.filter_map(sale => sale.buyer))
     .filter(it => it.guest_nights.any(night => night + 1 >= @today))
     .sorted_by(it => it.guest_nights[0])
   listed = staff.list_stays()
@@ -485,54 +501,54 @@ fn Village.expect_stays(self) {
 }
 
 fn Village.expect_harmless_release(edit self) {
-  before = copy @lines
+  before = copy @chains
   @release_unused()
   @expect_stays()
-  for which, line in @lines {
-    expect_chain(json.parse(staff.get_chain(line.id).body).root(), line, @today, none)
-    expect line.status(@today) == before[which].status(@today)
-    expect line.shown_ways(@today).first() == before[which].shown_ways(@today).first()
-    expect line.deal_state(@today) == before[which].deal_state(@today)
+  for which, chain in @chains {
+    expect_chain(json.parse(staff.get_chain(chain.id).body).root(), chain, @today, none)
+    expect chain.status(@today) == before[which].status(@today)
+    expect chain.shown_dates(@today).first() == before[which].shown_dates(@today).first()
+    expect chain.agreement_state(@today) == before[which].agreement_state(@today)
   }
 }
 
 // ## The comparisons
 
-type Steps = of_every_kind | on_stays | on_deals | on_bookings | on_slips
+type Steps = of_every_kind | on_stays | on_agreements | on_bookings | on_slips
 
 fn compare_with_model(seed: Int, steps: Steps, releases_unused: Bool = false) {
   var village = Village { rng: random.new(seed), agent: add_member("agent") }
-  for _ in 0..2 { village.lines.push(village.start_chain()) }
+  for _ in 0..2 { village.chains.push(village.start_chain()) }
   for today in 1..last_day {
     for _ in 0..12 {
       if releases_unused and village.rng.below(5) == 0 { village.expect_harmless_release() }
       which = village.rng.below(2)
-      line = village.lines[which]
+      chain = village.chains[which]
       tried = match steps {
-        :of_every_kind => village.attempt(line)
-        :on_stays => village.attempt_on_stay(line)
-        :on_deals => village.attempt_on_deal(line)
-        :on_bookings => village.attempt_on_bookings(line)
-        :on_slips => village.attempt_on_slip(line)
+        :of_every_kind => village.attempt(chain)
+        :on_stays => village.attempt_on_stay(chain)
+        :on_agreements => village.attempt_on_agreement(chain)
+        :on_bookings => village.attempt_on_bookings(chain)
+        :on_slips => village.attempt_on_slip(chain)
       }
 
       attempt = tried else continue
       expect attempt.reply.status() < 500
       if not attempt.is_allowed {
         expect attempt.reply.status() >= 300
-        expect attempt.change is :about_deal or attempt.reply.text_at("code") != "dates_agreed"
-      } else if line.under_deal(attempt.change, attempt.after, today) is some(after) {
+        expect attempt.change is :about_agreement or attempt.reply.text_at("code") != "dates_agreed"
+      } else if chain.under_agreement(attempt.change, attempt.after, today) is some(after) {
         expect attempt.reply.status() < 300
-        village.lines[which] = after
+        village.chains[which] = after
       } else {
         expect conflict_in(attempt.reply) == "dates_agreed"
       }
 
-      village.expect_shown(copy village.lines[which])
+      village.expect_shown(copy village.chains[which])
     }
 
     move_clock_to(june(today + 1))
-    for edit line in village.lines { line.pass_night(today) }
+    for edit chain in village.chains { chain.pass_night(today) }
     village.today = today + 1
   }
 }
@@ -549,7 +565,7 @@ test "the server follows a plain model while stays are changed day after day" (s
 
 test "the server follows a plain model while dates are proposed, held and broken" (seed: Int) {
   set_time_limit(2m)
-  with_server(() => compare_with_model(seed, :on_deals))
+  with_server(() => compare_with_model(seed, :on_agreements))
 }
 
 test "the server follows a plain model while stays are booked, and the unused ones released" (
