@@ -3,9 +3,9 @@ import json
 import keys { KeyChecks }
 import random
 import server/scenarios { Reply }
-import ./model { Household, Change, Agreement, Chain, Sale, last_day }
+import ./model { Chain, Change, Household, Sale, last_day }
 import ./support/dates { june, move_clock_to, stay_json }
-import ./support/people { Member, add_member }
+import ./support/people { Member, Party, add_member, terms_json }
 import ./support/server { conflict_in, fake_keys, with_server }
 import ./support/staff
 
@@ -25,25 +25,15 @@ fn Village.add_household(edit self, added: Reply) -> Household {
   Household { id }
 }
 
-fn Village.strands(self, before: Chain, after: Chain) -> Bool {
-  if not after.is_stranded(@today) { return false }
-  if not before.is_stranded(@today) { return true }
-
-  // It was stranded already, so it can only lose its bed.
-  at = after.closed_count()
-  sold = after.sales[at - 1].closed_on else panic("it has sold")
-  had = before.sales[at].buyer?.guest_nights else panic("it's between homes")
-  buyer = after.sales[at].buyer else panic("it's between homes")
-  undisturbed = Household { ..copy buyer, guest_nights: had }
-  buyer.first_night_out(sold, @today) < undisturbed.first_night_out(sold, @today)
+fn Village.buyer_in(self, sale: Sale) -> Party? {
+  Party { id: try sale.buyer?.id, purchase_id: sale.id, member: @agent }
 }
 
 // ## Steps
 // Each is about the sale at `at`, or its buyer. It returns none if there's no request to make.
 
 fn Village.set_terms(edit self, chain: Chain, at: Int) -> Attempt? {
-  was = try chain.sales[at].buyer
-  var buyer = was, after = chain
+  var buyer = try chain.sales[at].buyer
   buyer.is_ready = @rng.below(12) > 0
   buyer.days = []
   for on in 1..=last_day {
@@ -52,28 +42,20 @@ fn Village.set_terms(edit self, chain: Chain, at: Int) -> Attempt? {
 
   buyer.max_nights = @rng.below(6)
   buyer.own_nights = @rng.below(2) * @rng.below(buyer.max_nights + 1)
-  terms = json.object()
-    .put("is_ready", buyer.is_ready)
-    .put("available_dates", buyer.days.map(on => june(on)))
-    .put("max_nights", buyer.max_nights)
-    .put("own_nights", buyer.own_nights)
-  reply = @agent.client.patch("/households/{buyer.id}/terms", terms.finish())
-  after.sales[at].buyer = buyer
-  is_bad_news = buyer == Household { ..copy was, is_ready: false }
-  change: Change = if is_bad_news { :bad_news } else { :choice }
-  Attempt { reply, is_allowed: is_bad_news or not @strands(chain, after), after, change }
+  terms = terms_json(buyer.is_ready, buyer.days.map(june), buyer.max_nights, buyer.own_nights)
+  reply = (try @buyer_in(chain.sales[at])).set_terms(terms)
+  (is_allowed, change) = chain.judge_terms(at, buyer, @today)
+  Attempt { reply, is_allowed, after: chain.with_buyer(at, buyer), change }
 }
 
 fn Village.flip_readiness(self, chain: Chain, at: Int) -> Attempt? {
-  var buyer = try chain.sales[at].buyer, after = chain
+  var buyer = try chain.sales[at].buyer
   buyer.is_ready = not buyer.is_ready
-  terms = json.object().put("is_ready", buyer.is_ready)
-  reply = @agent.client.patch("/households/{buyer.id}/terms", terms.finish())
-  after.sales[at].buyer = buyer
+  terms = json.object().put("is_ready", buyer.is_ready).finish()
   Attempt {
-    reply,
+    reply: (try @buyer_in(chain.sales[at])).set_terms(terms),
     is_allowed: true,
-    after,
+    after: chain.with_buyer(at, buyer),
     change: if buyer.is_ready { :choice } else { :bad_news },
   }
 }
@@ -100,7 +82,7 @@ fn add_sale(chain: Chain, at: Int) -> Attempt? {
   buyer = try chain.sales[at].buyer
   reply = staff.add_sale(buyer.id)
   if reply.status() == 201 { after.sales.insert(at, Sale { id: reply.int_at("sale_id") }) }
-  Attempt { reply, is_allowed: at == 0 and chain.closed_count() == 0, after, change: :reshaping }
+  Attempt { reply, is_allowed: chain.may_add_sale(at), after, change: :reshaping }
 }
 
 fn remove_sale(chain: Chain, at: Int) -> Attempt {
@@ -114,19 +96,11 @@ fn remove_sale(chain: Chain, at: Int) -> Attempt {
   }
 }
 
-fn Village.may_leave(self, chain: Chain, at: Int) -> Bool {
-  has_guest =
-    chain.sales[..at + 1].any(sale => sale.buyer is some(it) and it.guest_nights.has(@today))
-  is_let_go = at == chain.closed_count() and chain.is_stranded(@today)
-  not has_guest and (is_let_go or not chain.is_between_homes())
-}
-
 fn Village.withdraw(self, chain: Chain, at: Int) -> Attempt {
   sale = chain.sales[at]
-  is_open_purchase = sale.buyer is not none and sale.closed_on is none and at + 1 < chain.sales.size
   Attempt {
     reply: staff.withdraw_buyer(sale.id),
-    is_allowed: is_open_purchase and @may_leave(chain, at),
+    is_allowed: chain.may_withdraw(at, @today),
     after: Chain { ..copy chain, sales: [Sale { id: sale.id }] + copy chain.sales[at + 1..] },
     change: :reshaping,
   }
@@ -134,7 +108,7 @@ fn Village.withdraw(self, chain: Chain, at: Int) -> Attempt {
 
 fn Village.replace_chain(edit self, chain: Chain) -> Attempt {
   reply = staff.remove_chain(chain.id)
-  is_allowed = @may_leave(chain, chain.sales.size - 1)
+  is_allowed = chain.may_leave(chain.sales.size - 1, @today)
   Attempt {
     reply,
     is_allowed,
@@ -144,48 +118,26 @@ fn Village.replace_chain(edit self, chain: Chain) -> Attempt {
 }
 
 fn Village.close(self, chain: Chain, at: Int, on: Int, has_happened: Bool) -> Attempt {
-  var after = chain
-  after.sales[at].closed_on = on
-  is_in_turn =
-    at == chain.closed_count() and chain.sales.all(sale => (sale.closed_on else on) <= on)
-  is_possible = is_in_turn and on <= @today and chain.sales[at].buyer is not none
   Attempt {
     reply: staff.close(chain.sales[at].id, june(on), has_happened),
-    is_allowed: is_possible
-      and (has_happened or (chain.suits(at, on) and not after.is_stranded(on))),
-    after,
+    is_allowed: chain.may_close(at, on, has_happened, @today),
+    after: chain.with_closing(at, on),
     change: :closing(on, has_happened),
   }
 }
 
 fn reopen(chain: Chain, at: Int) -> Attempt {
-  var after = chain
-  after.sales[at].closed_on = none
-  reply = staff.reopen(chain.sales[at].id)
-  Attempt { reply, is_allowed: at + 1 == chain.closed_count(), after, change: :reshaping }
-}
-
-// Returns whether the rules allow a loan, and the chain as it would then be.
-fn Village.judge_loan(self, chain: Chain, at: Int, from: Int, until: Int) -> (Bool, Chain)? {
-  buyer = try chain.sales[at].buyer
-  nights = List.filled_by(until - from, i => from + i)
-  var after = chain
-  after.sales[at].buyer = Household { ..copy buyer, guest_nights: nights }
-  others = @chains
-    .flat_map(each => each.sales.filter_map(sale => sale.buyer))
-    .filter(it => it.id != buyer.id)
-  is_allowed = at > 0
-    and chain.sales[at].closed_on is none
-    and nights.size <= buyer.max_nights
-    and nights.all(night => night >= @today or buyer.spent_nights.has(night))
-    and nights.all(night => not others.any(other => other.guest_nights.has(night)))
-    and not @strands(chain, after)
-  (is_allowed, after)
+  Attempt {
+    reply: staff.reopen(chain.sales[at].id),
+    is_allowed: chain.may_reopen(at),
+    after: chain.with_closing(at, none),
+    change: :reshaping,
+  }
 }
 
 fn Village.lend(self, chain: Chain, at: Int, from: Int, until: Int) -> Attempt? {
   buyer = try chain.sales[at].buyer
-  (is_allowed, after) = try @judge_loan(chain, at, from, until)
+  (is_allowed, after) = try chain.judge_loan(at, from, until, @chains, @today)
   Attempt {
     reply: staff.lend(buyer.id, june(from), june(until)),
     is_allowed,
@@ -196,9 +148,7 @@ fn Village.lend(self, chain: Chain, at: Int, from: Int, until: Int) -> Attempt? 
 
 fn Village.release(self, chain: Chain, at: Int) -> Attempt? {
   buyer = try chain.sales[at].buyer
-  var after = chain
-  after.sales[at].buyer = Household { ..copy buyer, guest_nights: [] }
-  is_allowed = not buyer.guest_nights.is_empty() and not @strands(chain, after)
+  (is_allowed, after) = try chain.judge_release(at, @today)
   Attempt { reply: staff.release(buyer.id), is_allowed, after, change: :choice }
 }
 
@@ -207,12 +157,10 @@ fn Village.release_unused(edit self) {
   var expected = List<(Int, Int, Int)>()  // Each stay's check-in, check-out and household.
   for which, chain in copy @chains {
     for at, sale in chain.sales {
-      guest = sale.buyer else continue
-      last_night = guest.guest_nights.last() else continue
-      if last_night < @today or chain.uses_stay(at, @today) { continue }
-      if guest.guest_nights.has(@today) and sale.closed_on is none { continue }
-      if chain.is_stranded(@today) and at == chain.closed_count() { continue }
-      expected.push((guest.guest_nights[0], last_night + 1, guest.id))
+      if not chain.has_unused_stay(at, @today) { continue }
+      guest = sale.buyer else panic("it has a stay")
+      check_in = guest.guest_nights[0]
+      expected.push((check_in, check_in + guest.guest_nights.size, guest.id))
       @chains[which].sales[at].buyer = Household { ..copy guest, guest_nights: [] }
     }
   }
@@ -226,20 +174,6 @@ fn Village.release_unused(edit self) {
 }
 
 fn day_in(node: json.Node) -> Int? { node.opt_text()?.strip_prefix("2027-06-")?.to_int() }
-
-// Whether any one loan would give the chain dates that work.
-fn Village.has_dates_by_loan(self, chain: Chain) -> Bool {
-  for at in chain.closed_count()..chain.sales.size {
-    for from in @today..last_day {
-      for until in from + 1..=last_day {
-        (is_allowed, after) = @judge_loan(chain, at, from, until) else continue
-        if is_allowed and not after.workable_dates(@today).is_empty() { return true }
-      }
-    }
-  }
-
-  false
-}
 
 // Books the chain's best offer, which has to be allowed, and to do what it says. A stranded chain
 // has to have one, if a loan would get everyone home.
@@ -262,61 +196,42 @@ fn Village.take_offer(self, chain: Chain) -> Attempt? {
     return booked
   }
 
-  if chain.is_stranded(@today) { expect not @has_dates_by_loan(chain) }
+  if chain.is_stranded(@today) { expect not chain.has_dates_by_loan(@chains, @today) }
   none
 }
 
 fn Village.propose(self, chain: Chain, not_before: Int) -> Attempt {
   reply = staff.propose(chain.id, june(not_before))
-  choices = chain.workable_dates(max(not_before, @today))
-  var after = chain, is_allowed = false
-  if chain.agreement_state(@today) == "agreed" {
-    expect conflict_in(reply) == "dates_agreed"
-  } else if choices.is_empty() or chain.closed_count() == chain.sales.size {
-    expect conflict_in(reply) == "no_dates"
-  } else {
-    var agreement = Agreement { id: reply.int_at("id"), days: Map() }
-    for at in chain.closed_count()..chain.sales.size {
-      agreement.days[chain.sales[at].id] = choices[0][at]
-    }
-
-    expect agreement.id != chain.agreement?.id
-    after.agreement = agreement
-    is_allowed = true
-    expect_agreement(json.parse(reply.body).root(), after, @today)
+  if chain.proposal_refusal(not_before, @today) is some(code) {
+    expect conflict_in(reply) == code
+    return Attempt { reply, is_allowed: false, after: chain, change: :about_agreement }
   }
 
-  Attempt { reply, is_allowed, after, change: :about_agreement }
+  expect reply.int_at("id") != chain.agreement?.id
+  after = chain.with_proposal(reply.int_at("id"), not_before, @today)
+  expect_agreement(json.parse(reply.body).root(), after, @today)
+  Attempt { reply, is_allowed: true, after, change: :about_agreement }
 }
 
 fn Village.accept(self, chain: Chain, at: Int, is_stale: Bool) -> Attempt? {
-  (sale, buyer) = (chain.sales[at], try chain.sales[at].buyer)
+  buyer = try @buyer_in(chain.sales[at])
   var agreement = try chain.agreement
-  body = json.object()
-    .put("agreement_id", if is_stale { agreement.id - 1 } else { agreement.id })
-    .finish()
-  reply = @agent.client.post("/households/{buyer.id}/acceptance", body)
-  is_current = not is_stale and not agreement.is_broken
-  is_allowed = is_current and sale.closed_on is none
-  if not is_allowed {
-    expect conflict_in(reply) == if is_current { "already_closed" } else { "not_current" }
-  }
-
-  agreement.accepted.add(sale.id)
-  Attempt { reply, is_allowed, after: Chain { ..copy chain, agreement }, change: :about_agreement }
+  id = if is_stale { agreement.id - 1 } else { agreement.id }
+  (reply, refusal) = (buyer.accept(id), chain.acceptance_refusal(at, id))
+  if refusal is some(code) { expect conflict_in(reply) == code }
+  agreement.accepted.add(buyer.purchase_id)
+  after = Chain { ..copy chain, agreement }
+  Attempt { reply, is_allowed: refusal is none, after, change: :about_agreement }
 }
 
 fn call_off(chain: Chain) -> Attempt {
   var after = chain
   after.break_agreement()
   reply = staff.call_off(chain.id)
-  Attempt {
-    reply,
-    is_allowed: chain.agreement?.is_broken == false,
-    after,
-    change: :about_agreement,
-  }
+  Attempt { reply, is_allowed: chain.has_live_agreement(), after, change: :about_agreement }
 }
+
+// ## Choosing a step
 
 // Most steps are about the next sale to close, since few of the others would be allowed.
 fn Village.attempt(edit self, chain: Chain) -> Attempt? {
@@ -477,13 +392,17 @@ fn expect_chain(shown: json.Node, chain: Chain, today: Int, viewer_id: Int?) {
 }
 
 fn Village.expect_shown(edit self, chain: Chain) {
-  if @rng.below(2) == 0 and chain.sales[@rng.below(chain.sales.size)].buyer is some(viewer) {
-    shown = json.parse(@agent.client.get("/households/{viewer.id}").body)
-    expect_chain(shown.at("chain"), chain, @today, viewer.id)
-    expect day_in(shown.at("guest_stay").at("check_in")) == viewer.guest_nights.first()
-  } else {
-    expect_chain(json.parse(staff.get_chain(chain.id).body).root(), chain, @today, none)
+  if @rng.below(2) == 0 {
+    sale = chain.sales[@rng.below(chain.sales.size)]
+    if @buyer_in(sale) is some(viewer) {
+      shown = json.parse(viewer.shown().body)
+      expect_chain(shown.at("chain"), chain, @today, viewer.id)
+      expect day_in(shown.at("guest_stay").at("check_in")) == sale.buyer?.guest_nights.first()
+      return
+    }
   }
+
+  expect_chain(json.parse(staff.get_chain(chain.id).body).root(), chain, @today, none)
 }
 
 fn Village.expect_stays(self) {

@@ -37,14 +37,18 @@ pub fn Party.list_dates(self, days: [Text]) -> Reply {
   @set_terms(json.object().put("available_dates", days).finish())
 }
 
-// Sets all of its terms, and expects them to be accepted.
-pub fn Party.set_ready_on(self, days: [Text], max_nights: Int = 0, own_nights: Int = 0) {
-  terms = json.object()
-    .put("is_ready", true)
+pub fn terms_json(is_ready: Bool, days: [Text], max_nights: Int, own_nights: Int) -> Text {
+  json.object()
+    .put("is_ready", is_ready)
     .put("available_dates", days)
     .put("max_nights", max_nights)
     .put("own_nights", own_nights)
-  expect @set_terms(terms.finish()).status() == 200
+    .finish()
+}
+
+// Sets all of its terms, and expects them to be accepted.
+pub fn Party.set_ready_on(self, days: [Text], max_nights: Int = 0, own_nights: Int = 0) {
+  expect @set_terms(terms_json(true, days, max_nights, own_nights)).status() == 200
 }
 
 pub fn Party.accept(self, agreement_id: Int) -> Reply {
