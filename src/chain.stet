@@ -1,5 +1,7 @@
 // The sales behind one move into the village, and the dates on which they can close. There are no
 // names or prices here, so nothing that's worked out from a Chain can give one away.
+part chain_changes
+
 import ./schedule { Allowance, Closing, Day, Days }
 
 pub data Household { id: Int, is_ready: Bool, days: Days, allowance: Allowance }
@@ -267,131 +269,4 @@ pub fn Chain.may_withdraw(self, at: Size, today: Day) -> Bool {
   claim result == (not @has_household_between_homes() or (at == 0 and not @can_finish(today)))
 
   @between_homes_since() is none or (at == 0 and @is_stranded(today))
-}
-
-// ## Every change
-
-// Whether all that's different in `after` is that some households are no longer ready.
-pub spec fn Chain.is_bad_news(self, after: Chain) -> Bool {
-  after.id == @id
-    and after.unit_ready_on == @unit_ready_on
-    and after.closed == @closed
-    and after.open.size == @open.size
-    and every at, sale in @open {
-      after.open[at] == sale
-        or (after.open[at].id == sale.id
-          and sale.buyer is some(buyer)
-          and after.open[at].buyer == Household { ..buyer, is_ready: false })
-    }
-}
-
-// Whether all that's different in `after`, if anything, is the unit's date.
-spec fn Chain.is_news_of_unit(self, after: Chain) -> Bool {
-  after.closed == @closed and after.open == @open
-}
-
-pub fn Chain.only_loses_readiness_in(self, after: Chain) -> Bool {
-  claim result == @is_bad_news(after)
-
-  var expected = copy self
-  for at, edit sale in expected.open {
-    is_unready = after.open.get(at)?.buyer?.is_ready == false
-    if is_unready and edit sale.buyer is some(buyer) { buyer.is_ready = false }
-  }
-
-  expected == after
-}
-
-// Whether a change to its stay leaves the household that's between homes without a bed any sooner.
-// It's judged by its terms in `after`, since those are up to it.
-fn Chain.loses_bed_in(self, after: Chain, today: Day) -> Bool {
-  claim result
-    == (@closed.last() is some(sold)
-      and @open.first()?.buyer is some(was)
-      and after.open.first()?.buyer is some(now)
-      and any until: Day {
-        Allowance { ..now.allowance, stay: was.allowance.stay }.has_bed_until(sold.on, today, until)
-          and not now.allowance.has_bed_until(sold.on, today, until)
-      })
-
-  sold = @between_homes_since() else return false
-  was = @open[0].buyer else return false
-  now = after.open.first()?.buyer else return false
-  undisturbed = Allowance { ..now.allowance, stay: was.allowance.stay }
-  now.allowance.first_night_out(sold, today) < undisturbed.first_night_out(sold, today)
-}
-
-// Whether a change may turn this chain into `after`, which is none if it deletes the chain.
-pub fn Chain.may_become(self, after: Chain?, today: Day) -> Bool {
-  // A household that has sold, and has a way into its next home, is still there and still has one,
-  // unless someone is no longer ready, or the unit will be later.
-  claim if result and @has_household_between_homes() and @can_finish(today) {
-    after is some(chain)
-      and chain.closed == @closed
-      and chain.open.size == @open.size
-      and chain.open[0].buyer?.id == @open[0].buyer?.id
-      and (chain.can_finish(today)
-        or @is_bad_news(chain)
-        or (@is_news_of_unit(chain) and chain.unit_ready_on > @unit_ready_on))
-  }
-
-  // A household can always say that it isn't ready, and the village when its unit will be.
-  claim if after is some(chain) and @is_bad_news(chain) { result }
-  claim if after is some(chain) and @is_news_of_unit(chain) { result }
-
-  // One that has no way in isn't put out of the guest apartment with nowhere to go.
-  claim if result and after is some(chain) and chain.closed == @closed {
-    chain.can_finish(today) or not @loses_bed_in(chain, today)
-  }
-
-  // A stranded household doesn't leave with anyone that it was waiting for.
-  claim if result and @has_household_between_homes() {
-    if after is some(chain) { chain.open.size == @open.size } else { @open.size == 1 }
-  }
-
-  // No closing is recorded this way, so none gets around `close`.
-  claim if result and after is some(chain) { chain.closed == @closed or chain.closed.is_empty() }
-
-  // Until someone has sold, anything else may change. After that, any terms, stays and dates may
-  // if they leave a plan, or if there was none and nobody loses a bed.
-  claim if @closed.is_empty() and (after?.closed.size else 0) == 0 { result }
-  claim if after is some(chain)
-      and chain.closed == @closed
-      and chain.open.size == @open.size
-      and chain.open.first()?.buyer?.id == @open.first()?.buyer?.id {
-    result
-      == (@closed.is_empty()
-        or chain.can_finish(today)
-        or @is_bad_news(chain)
-        or @is_news_of_unit(chain)
-        or (not @can_finish(today) and not @loses_bed_in(chain, today)))
-  }
-
-  // Whoever may withdraw can be taken out, and a complete chain can be deleted.
-  claim if after is none and @may_withdraw(max(@open.size - 1, 0), today) { result }
-  claim if after is some(chain) and chain.closed.is_empty() and chain.open.size == @open.size {
-    if @has_household_between_homes() { result == @may_withdraw(0, today) }
-  }
-
-  chain = after else return @may_withdraw(max(@open.size - 1, 0), today)
-  if @closed.is_empty() { return chain.closed.is_empty() }
-  if chain.open.size != @open.size { return false }
-  if chain.closed.is_empty() { return @is_stranded(today) }
-  if chain.closed != @closed { return false }
-  if chain.open.first()?.buyer?.id != @open.first()?.buyer?.id { return false }
-
-  // Only the unit's date can have changed, and an earlier one spoils no dates.
-  if chain.open == @open {
-    prove every dates: List<Day> {
-      if @works_on(dates, today) and chain.unit_ready_on <= @unit_ready_on {
-        chain.works_on(dates, today)
-      }
-    }
-
-    return true
-  }
-
-  not chain.is_stranded(today)
-    or @only_loses_readiness_in(chain)
-    or (@is_stranded(today) and not @loses_bed_in(chain, today))
 }

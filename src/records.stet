@@ -68,10 +68,13 @@ pub unique type Permit { pub readonly chain_id: Int }
 // Nothing checks what's written with this. main.stet lists the functions that may call it.
 pub fn unchecked_permit(chain_id: Int) -> Permit { Permit { chain_id } }
 
-// Makes some writes to one chain, and fails the transaction if they take away the way home, or the
-// bed, of a household that has already sold, or else spoil dates that are held. But a household may
-// always stop being ready, and only held dates can refuse the unit's. It breaks the chain's
-// agreement if that doesn't outlast them.
+// Makes some writes to one chain, and then compares it with how it was:
+// 1. It fails with `would_strand` if they take away the way home, or the bed, of a household that
+//    has sold. Two facts are let through anyway: that a household is no longer ready, and the
+//    unit's date. `Chain.may_become` has that rule.
+// 2. It fails with `dates_agreed` if they spoil dates that are held. Of those two facts, only the
+//    first is let through here, so staff have to call the agreement off to record a late unit.
+// 3. It breaks the chain's agreement if that doesn't outlast them.
 pub fn change<R: Owned>(
   edit tx: Tx,
   chain_id: Int,
