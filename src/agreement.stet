@@ -1,7 +1,7 @@
 // Closing dates that staff proposed, and who has accepted them. Like a Chain, an Agreement has no
 // names or prices.
 import ./chain { Chain, OpenSale }
-import ./schedule { Day, first_day }
+import ./schedule { Day }
 
 pub data AgreedSale { id: Int, buyer_id: Int, on: Day, is_accepted: Bool }
 
@@ -10,6 +10,11 @@ pub data AgreedSale { id: Int, buyer_id: Int, on: Day, is_accepted: Bool }
 pub data Agreement { id: Int, sales: List<AgreedSale> }
 
 pub type State = proposed | agreed | overdue | broken
+
+// A Chain only allows dates from today on. But an agreement whose day has passed is overdue and not
+// broken, since the closing may just be unrecorded. So its dates are judged as of this day instead,
+// when none had passed.
+pub const before_any_date: Day = schedule.first_day
 
 pub spec fn is_for(sale: AgreedSale, open: OpenSale) -> Bool {
   sale.id == open.id and open.buyer is some(buyer) and buyer.id == sale.buyer_id
@@ -90,7 +95,7 @@ pub fn Agreement.state(self, chain: Chain, today: Day) -> State {
       and @is_accepted_for(chain, dates)
   }
 
-  claim if @open_dates(chain) is some(dates) and chain.works_on(dates, first_day) {
+  claim if @open_dates(chain) is some(dates) and chain.works_on(dates, before_any_date) {
     if every sale in @sales { sale.is_accepted } {
       if chain.works_on(dates, today) { result is :agreed } else { result is :overdue }
     } else if chain.works_on(dates, today) and @sales.size == chain.open.size {
@@ -103,7 +108,7 @@ pub fn Agreement.state(self, chain: Chain, today: Day) -> State {
   }
 
   dates = @open_dates(chain) else return :broken
-  if not chain.allows(dates, first_day) { return :broken }
+  if not chain.allows(dates, before_any_date) { return :broken }
   is_late = dates.any(day => day < today)
   if @sales.all(sale => sale.is_accepted) {
     return if is_late { :overdue } else { :agreed }
@@ -179,7 +184,7 @@ pub fn Agreement.refuses_change(self, before: Chain, after: Chain, today: Day) -
 
   dates = @open_dates(after) else return false
   @is_holding(before, today)
-    and not after.allows(dates, first_day)
+    and not after.allows(dates, before_any_date)
     and not before.only_loses_readiness_in(after)
 }
 

@@ -2,7 +2,7 @@
 part proofs/lending
 
 import ./chain { Chain, Household, OpenSale }
-import ./schedule { Allowance, Closing, Day, Span }
+import ./schedule { Allowance, Closing, Day, Span, first_day, last_day }
 
 pub type Refusal = no_gap_to_fill | more_nights_than_agreed | night_has_passed
 
@@ -120,7 +120,7 @@ pub spec fn Offer.takes_fewest_nights(self, chain: Chain, today: Day) -> Bool {
   }
 }
 
-const all_nights = Span { from: -719_528, until: 2_932_896 }  // The years 0 to 9999.
+const all_nights = Span { from: first_day, until: last_day }
 
 // Returns the runs of nights on which nobody else has the apartment. The household's own stay would
 // be replaced, so it counts as free, back to its start if it's still going on.

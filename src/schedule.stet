@@ -5,7 +5,8 @@ import time
 pub type Day = time.DayNumber
 pub type Nights = Int where 0 <= it <= 365
 
-pub const first_day: Day = -719_528  // The start of the year 0. As of then, no day has passed.
+pub const first_day: Day = -719_528  // The start of the year 0.
+pub const last_day: Day = 2_932_896  // The end of the year 9999.
 
 // The nights from `from` up to, but not including, `until`. A night goes by the day it begins on.
 pub data Span { from: Day, until: Day }
@@ -79,6 +80,19 @@ pub proof fn count_nights_elsewhere(allowance: Allowance, sold: Int, bought: Int
   if sold < bought { count_nights_elsewhere(allowance, sold, bought - 1) }
 }
 
+// A household needs no more nights of its own, but for those in `lost`. That may be empty.
+pub proof fn lose_nights(had: Allowance, has: Allowance, lost: Span, sold: Int, bought: Int) {
+  require every night in sold..bought {
+    if had.is_guest_on(night) { has.is_guest_on(night) or lost.from <= night < lost.until }
+  }
+
+  claim has.nights_elsewhere(sold, bought)
+    <= had.nights_elsewhere(sold, bought) + max(min(lost.until, bought) - lost.from, 0)
+  decreases bought - sold
+
+  if sold < bought { lose_nights(had, has, lost, sold, bought - 1) }
+}
+
 // Whether the household may sell on one day and buy on the other.
 pub fn Allowance.permits(self, sold: Day, bought: Day) -> Bool {
   claim result
@@ -99,8 +113,6 @@ pub fn Allowance.permits(self, sold: Day, bought: Day) -> Bool {
 pub spec fn Allowance.has_bed_until(self, sold: Day, today: Day, until: Day) -> Bool {
   every night in today..until { @is_guest_on(night) or @permits(sold, night + 1) }
 }
-
-const last_day: Day = 2_932_896  // The end of the year 9999.
 
 // Returns the first night, from today on, for which a household that has sold has no bed.
 pub fn Allowance.first_night_out(self, sold: Day, today: Day) -> Day {

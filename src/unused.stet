@@ -1,11 +1,11 @@
 // Finds the stays in the guest apartment that a chain has no use for.
 part proofs/unused
 
-import ./agreement { Agreement }
+import ./agreement { Agreement, before_any_date }
 import ./chain { Chain, Household }
 import ./lending { Booking }
 import ./outlook
-import ./schedule { Allowance, Day, Span }
+import ./schedule { Day, Span }
 
 // These two count all of a chain's sales, closed or open.
 spec fn buyer_of(chain: Chain, at: Int) -> Int? {

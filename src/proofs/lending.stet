@@ -108,19 +108,6 @@ proof fn trim_loan(
   }
 }
 
-// A household needs no more nights of its own, but for the `extra` ones that it loses.
-proof fn lose_nights(had: Allowance, has: Allowance, extra: Span, sold: Int, bought: Int) {
-  require every night in sold..bought {
-    if had.is_guest_on(night) { has.is_guest_on(night) or extra.from <= night < extra.until }
-  }
-
-  claim has.nights_elsewhere(sold, bought)
-    <= had.nights_elsewhere(sold, bought) + max(min(extra.until, bought) - extra.from, 0)
-  decreases bought - sold
-
-  if sold < bought { lose_nights(had, has, extra, sold, bought - 1) }
-}
-
 // A stay between a household's sale and its purchase is no longer than it agreed to. If it has no
 // nights, the dates work without the loan.
 proof fn stay_in_gap(chain: Chain, at: Int, stay: Span, spent: Set<Day>, dates: [Day], today: Day) {
@@ -134,7 +121,13 @@ proof fn stay_in_gap(chain: Chain, at: Int, stay: Span, spent: Set<Day>, dates: 
   if stay.from >= stay.until
       and chain.open[at].buyer is some(buyer)
       and with_loan(chain, at, stay, spent).open[at].buyer is some(guest) {
-    lose_nights(guest.allowance, buyer.allowance, stay, sold_on(chain, at, dates), dates[at])
+    schedule.lose_nights(
+      guest.allowance,
+      buyer.allowance,
+      stay,
+      sold_on(chain, at, dates),
+      dates[at],
+    )
   }
 }
 
@@ -158,7 +151,7 @@ proof fn count_nights_needed(chain: Chain, offer: Offer, gap: Span, today: Day) 
       guest = Allowance { ..buyer.allowance, stay: other, spent: offer.spent }
       without = Allowance { spent: offer.spent }
       to_come = Span { from: max(other.from, today), until: other.until }
-      lose_nights(guest, without, to_come, gap.from, gap.until)
+      schedule.lose_nights(guest, without, to_come, gap.from, gap.until)
       schedule.count_nights_elsewhere(without, gap.from, gap.until)
     }
   }

@@ -49,7 +49,7 @@ pub proof fn keeps_agreement(
 
   released = among(bookings, before, agreement, today)
   if agreement.open_dates(before) is some(dates) {
-    compare_dates(released, before, after, dates, schedule.first_day, today)
+    compare_dates(released, before, after, dates, before_any_date, today)
   }
 }
 
@@ -165,18 +165,11 @@ proof fn compare_gap(
 
   was = before.open[at].buyer else return
   now = after.open[at].buyer else return
-  more_guest_nights(now.allowance, was.allowance, sold, dates[at])
+  no_nights = Span { from: sold, until: sold }
+  schedule.lose_nights(now.allowance, was.allowance, no_nights, sold, dates[at])
   if every booking in released {
     not bridges(before, dates, before.closed.size + at, booking, today)
   } {
-    more_guest_nights(was.allowance, now.allowance, sold, dates[at])
+    schedule.lose_nights(was.allowance, now.allowance, no_nights, sold, dates[at])
   }
-}
-
-proof fn more_guest_nights(fewer: Allowance, more: Allowance, sold: Int, bought: Int) {
-  require every night in sold..bought { more.is_guest_on(night) or not fewer.is_guest_on(night) }
-  claim more.nights_elsewhere(sold, bought) <= fewer.nights_elsewhere(sold, bought)
-  decreases bought - sold
-
-  if sold < bought { more_guest_nights(fewer, more, sold, bought - 1) }
 }
