@@ -7,39 +7,41 @@ import ./lending { Booking }
 import ./outlook
 import ./schedule { Day, Span }
 
-// These two count all of a chain's sales, closed or open.
+// In this file, `dates` has a day for each open sale, or is none if they have no dates. `at` counts
+// all of a chain's sales, closed or open.
+
 spec fn buyer_of(chain: Chain, at: Int) -> Int? {
   if chain.closed.get(at) is some(sale) { return sale.buyer_id }
   chain.open.get(at - chain.closed.size)?.buyer?.id
 }
 
-spec fn day_of(chain: Chain, dates: [Day], at: Int) -> Day? {
+spec fn day_of(chain: Chain, dates: [Day]?, at: Int) -> Day? {
   if chain.closed.get(at) is some(sale) { return sale.on }
-  dates.get(at - chain.closed.size)
+  (try dates).get(at - chain.closed.size)
 }
 
 // Whether the stay is that of the buyer at `at`, and has a night, from today on, between its sale
 // and its purchase.
-spec fn bridges(chain: Chain, dates: [Day], at: Int, booking: Booking, today: Day) -> Bool {
+spec fn bridges(chain: Chain, dates: [Day]?, at: Int, booking: Booking, today: Day) -> Bool {
   buyer_of(chain, at) == booking.household_id
     and day_of(chain, dates, at - 1) is some(sold)
     and day_of(chain, dates, at) is some(bought)
     and max(booking.stay.from, max(sold, today)) < min(booking.stay.until, bought)
 }
 
-spec fn has_use(chain: Chain, dates: [Day], booking: Booking, today: Day) -> Bool {
+spec fn has_use(chain: Chain, dates: [Day]?, booking: Booking, today: Day) -> Bool {
   any at in 0..chain.closed.size + chain.open.size { bridges(chain, dates, at, booking, today) }
 }
 
-spec fn are_unused(bookings: [Booking], chain: Chain, dates: [Day], today: Day) -> Bool {
+spec fn are_unused(bookings: [Booking], chain: Chain, dates: [Day]?, today: Day) -> Bool {
   every booking in bookings { not has_use(chain, dates, booking, today) }
 }
 
-// `dates` has a day for each open sale, or is empty if they have none.
-fn is_used_on(chain: Chain, dates: [Day], booking: Booking, today: Day) -> Bool {
+fn is_used_on(chain: Chain, dates: [Day]?, booking: Booking, today: Day) -> Bool {
   claim result == has_use(chain, dates, booking, today)
 
-  days = chain.closed.map(sale => sale.on) + dates
+  var days = chain.closed.map(sale => sale.on)
+  if dates is some(open_days) { days.extend(open_days) }
   buyer_ids = chain.closed.map(sale => some(sale.buyer_id)) + chain.open.map(sale => sale.buyer?.id)
   for at in 1..days.size {
     gap = Span { from: max(days[at - 1], today), until: days[at] }
@@ -51,27 +53,30 @@ fn is_used_on(chain: Chain, dates: [Day], booking: Booking, today: Day) -> Bool 
   false
 }
 
-fn shown_dates(chain: Chain, latest: Agreement?, today: Day) -> List<Day> {
-  claim if latest is some(agreement) and agreement.state(chain, today) is :agreed {
-    agreement.open_dates(chain) == result
-  } else {
-    result == (chain.quickest_dates(today) else [])
+fn shown_dates(chain: Chain, latest: Agreement?, today: Day) -> List<Day>? {
+  // These are the dates that people read.
+  claim if outlook.with_agreement(chain, latest, today) returns seen {
+    if result is some(dates) { seen.shows(chain, dates) } else { seen.shows_no_dates() }
   }
 
-  claim if chain.can_finish(today) { chain.works_on(result, today) }
+  claim if latest is some(agreement) and agreement.state(chain, today) is :agreed {
+    result == agreement.open_dates(chain)
+  } else {
+    result == chain.quickest_dates(today)
+  }
 
-  seen = outlook.with_agreement(chain, latest, today)
-  if seen.move_in_on is none { return [] }
-  List.filled_by(chain.open.size, at => {
-    date = seen.links[chain.closed.size + at].earliest_on else panic("all have dates, or none")
-    date.day_number()
-  })
+  claim if chain.can_finish(today) { result is some(dates) and chain.works_on(dates, today) }
+
+  if latest is some(agreement) and agreement.state(chain, today) is :agreed {
+    return agreement.open_dates(chain)
+  }
+
+  chain.quickest_dates(today)
 }
 
-fn agreement_dates(chain: Chain, latest: Agreement?, today: Day) -> List<Day> {
-  agreement = latest else return []
-  if agreement.state(chain, today) is :broken { return [] }
-  agreement.open_dates(chain) else panic("it isn't broken")
+fn agreement_dates(chain: Chain, latest: Agreement?, today: Day) -> List<Day>? {
+  agreement = try latest
+  if agreement.state(chain, today) is :broken { none } else { agreement.open_dates(chain) }
 }
 
 // Whether the household may be living in the apartment, or is stranded. The dates that are shown
@@ -100,9 +105,10 @@ pub fn among(bookings: [Booking], chain: Chain, latest: Agreement?, today: Day) 
   }
 
   claim (latest is some(agreement) and agreement.state(chain, today) is :agreed)
-    or are_unused(result, chain, chain.quickest_dates(today) else [], today)
+    or are_unused(result, chain, chain.quickest_dates(today), today)
 
-  // Every other is, or is one of those two kinds that are kept.
+  // A stay is only kept for one of the reasons above: it's in use on the days that are shown, or on
+  // the agreement's, or its household may be living in the apartment, or is stranded.
   claim every booking in bookings {
     result.has(booking)
       or has_use(chain, shown_dates(chain, latest, today), booking, today)
