@@ -11,8 +11,8 @@ import server/http { SignedIn, Staff }
 import server/row
 import server/tables
 import ./calendar
-import ./records { Permit }
 import ./schedule { Nights }
+import ./writing { Permit }
 
 // ## Callers
 

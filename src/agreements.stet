@@ -9,8 +9,10 @@ import server/verbs { Verbs }
 import ./access { AgreedFacts }
 import ./agreement { Agreement }
 import ./calendar
+import ./loading
 import ./outlook { Standing }
-import ./records
+import ./refusals
+import ./writing
 
 pub fn add_routes(edit router: http.Router<Text>) {
   router.change("POST /chains/:id/agreement", propose)
@@ -23,15 +25,15 @@ data Proposal is Json { not_before: Date }
 // A chain has one agreement, so this replaces any that it had.
 fn propose(staff: Staff<Text>, edit tx: Tx, id: Int, new: Proposal) -> Created<Standing> {
   today = calendar.today()
-  chain = records.load(edit tx, id)
-  if records.agreement_of(edit tx, id) is some(last) and last.state(chain, today) is :agreed {
-    fail records.dates_agreed()
+  chain = loading.load(edit tx, id)
+  if loading.agreement_of(edit tx, id) is some(last) and last.state(chain, today) is :agreed {
+    fail refusals.dates_agreed()
   }
 
   sales = agreement.propose(chain, new.not_before.day_number(), today)
     else fail error.conflict(code: "no_dates")
 
-  records.change(edit tx, id, (same, permit) => {
+  writing.change(edit tx, id, (same, permit) => {
     agreements = access.writable_agreements(staff, permit)
     same.execute("delete from {agreements} where chain_id = {id}")
     agreement_id = row.required(
@@ -51,10 +53,10 @@ fn propose(staff: Staff<Text>, edit tx: Tx, id: Int, new: Proposal) -> Created<S
 }
 
 fn call_off(_: Staff<Text>, edit tx: Tx, id: Int) {
-  chain = records.load(edit tx, id)
-  latest = error.found(records.agreement_of(edit tx, id))
+  chain = loading.load(edit tx, id)
+  latest = error.found(loading.agreement_of(edit tx, id))
   if latest.state(chain, calendar.today()) is :broken { fail error.not_found() }
-  records.change(
+  writing.change(
     edit tx,
     id,
     (same, permit) => access.break_agreement(edit same, permit, latest.id),
@@ -68,14 +70,14 @@ fn accept(member: SignedIn<Text>, edit tx: Tx, id: Int, body: http.Later<Accepta
   chain_id =
     error.found(tx.one<Int>("select chain_id from {access.own_households(member)} where id = {id}"))
   agreement_id = body.read().agreement_id
-  chain = records.load(edit tx, chain_id)
-  latest = records.agreement_of(edit tx, chain_id)
+  chain = loading.load(edit tx, chain_id)
+  latest = loading.agreement_of(edit tx, chain_id)
   if agreement.acceptance_refusal(latest, chain, agreement_id, id, calendar.today())
       is some(refusal) {
     fail error.conflict(code: "{refusal}")
   }
 
-  records.change(edit tx, chain_id, (same, permit) => {
+  writing.change(edit tx, chain_id, (same, permit) => {
     own = access.writable_own_agreed_sales(member, permit)
     same.must_change("update {own} set is_accepted = true where buyer_id = {id}")
   })

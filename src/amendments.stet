@@ -9,8 +9,10 @@ import server/verbs { Verbs }
 import ./access
 import ./calendar
 import ./chain { Chain }
-import ./records { Permit }
+import ./loading
+import ./refusals
 import ./sales { Cents, Label }
+import ./writing { Permit }
 
 pub fn add_routes(edit router: http.Router<Text>) {
   router.change("PATCH /chains/:id", change_chain)
@@ -27,7 +29,7 @@ pub fn add_routes(edit router: http.Router<Text>) {
 data ChainChange is Json { unit_ready_on: Date }
 
 fn change_chain(staff: Staff<Text>, edit tx: Tx, id: Int, new: ChainChange) {
-  records.change(edit tx, id, (same, permit) => {
+  writing.change(edit tx, id, (same, permit) => {
     chains = access.writable_chain(staff, permit)
     same.must_change("update {chains} set unit_ready_on = {new.unit_ready_on} where id = {id}")
   })
@@ -39,7 +41,7 @@ data SaleRow is Row { id: Int, chain_id: Int, fields: SaleFields }
 fn change_sale(staff: Staff<Text>, edit tx: Tx, id: Int, patch: http.Patch<SaleFields>) {
   sale = error.found(tx.find<SaleRow>(access.sales(staff), id))
   changed = SaleRow { ..copy sale, fields: patch.applied_to(sale.fields) }
-  records.change(edit tx, sale.chain_id, (same, permit) => {
+  writing.change(edit tx, sale.chain_id, (same, permit) => {
     same.save(access.writable_sales(staff, permit), sale, changed)
   })
 }
@@ -47,7 +49,7 @@ fn change_sale(staff: Staff<Text>, edit tx: Tx, id: Int, patch: http.Patch<SaleF
 data NewName is Json { name: Label }
 
 fn rename_household(staff: Staff<Text>, edit tx: Tx, id: Int, new: NewName) {
-  records.change(edit tx, records.chain_id_of(staff, edit tx, id), (same, permit) => {
+  writing.change(edit tx, loading.chain_id_of(staff, edit tx, id), (same, permit) => {
     households = access.writable_households(staff, permit)
     same.must_change("update {households} set name = {new.name} where id = {id}")
   })
@@ -58,13 +60,13 @@ data AddedSale is Json { sale_id: Int }
 
 // For a buyer that turns out to need a sale after all. Only the first open sale's can lack one.
 fn add_sale(staff: Staff<Text>, edit tx: Tx, id: Int, new: NewSale) -> Created<AddedSale> {
-  chain = records.load(edit tx, records.chain_id_of(staff, edit tx, id))
+  chain = loading.load(edit tx, loading.chain_id_of(staff, edit tx, id))
   if chain.closed.any(sale => sale.buyer_id == id) { fail error.conflict(code: "already_closed") }
   if not chain.closed.is_empty() or chain.open[0].buyer?.id != id {
     fail error.conflict(code: "already_has_sale")
   }
 
-  records.change(edit tx, chain.id, (same, permit) => {
+  writing.change(edit tx, chain.id, (same, permit) => {
     Created(AddedSale {
       sale_id: sales.insert_sale(staff, edit same, permit, id, new.home_to_sell),
     })
@@ -73,12 +75,12 @@ fn add_sale(staff: Staff<Text>, edit tx: Tx, id: Int, new: NewSale) -> Created<A
 
 // For a household that no longer needs to sell in order to buy.
 fn remove_sale(staff: Staff<Text>, edit tx: Tx, id: Int) {
-  chain = records.load_with_sale(edit tx, id)
+  chain = loading.load_with_sale(edit tx, id)
   if not chain.open.any(sale => sale.id == id and sale.buyer is none) {
     fail error.conflict(code: "already_has_buyer")
   }
 
-  records.change(edit tx, chain.id, (same, permit) => {
+  writing.change(edit tx, chain.id, (same, permit) => {
     same.must_change("delete from {access.writable_sales(staff, permit)} where id = {id}")
   })
 }
@@ -106,26 +108,26 @@ fn remove_households(staff: Staff<Text>, edit tx: Tx, permit: Permit, ids: [Int]
 
 // Takes an open sale's buyer out of the chain, with everyone whose sale led up to its purchase.
 fn withdraw(staff: Staff<Text>, edit tx: Tx, permit: Permit, chain: Chain, at: Size) {
-  if not chain.may_withdraw(at, calendar.today()) { fail records.would_strand() }
+  if not chain.may_withdraw(at, calendar.today()) { fail refusals.would_strand() }
   waiting = chain.open[..at + 1].filter_map(sale => sale.buyer?.id)
   remove_households(staff, edit tx, permit, chain.closed.map(sale => sale.buyer_id) + waiting)
 }
 
 fn withdraw_buyer(staff: Staff<Text>, edit tx: Tx, id: Int) {
-  chain = records.load_with_sale(edit tx, id)
+  chain = loading.load_with_sale(edit tx, id)
   at = chain.open.find_where(sale => sale.id == id) else fail error.conflict(code: "already_closed")
   if chain.open[at].buyer is none { fail error.not_found() }
   if at + 1 == chain.open.size {
     fail error.conflict("Delete the chain instead.", code: "is_move_in")
   }
 
-  records.change(edit tx, chain.id, (same, permit) => withdraw(staff, edit same, permit, chain, at))
+  writing.change(edit tx, chain.id, (same, permit) => withdraw(staff, edit same, permit, chain, at))
 }
 
 // For a resident who withdraws, or a chain that's complete and no longer wanted.
 fn remove_chain(staff: Staff<Text>, edit tx: Tx, id: Int) {
-  chain = records.load(edit tx, id)
-  records.change(edit tx, id, (same, permit) => {
+  chain = loading.load(edit tx, id)
+  writing.change(edit tx, id, (same, permit) => {
     if chain.open.is_empty() {
       remove_households(staff, edit same, permit, chain.closed.map(sale => sale.buyer_id))
     } else {

@@ -11,9 +11,10 @@ import ./access
 import ./calendar
 import ./chain { Chain }
 import ./lending { Booking, Offer }
-import ./records
+import ./loading
 import ./schedule { Day, Span }
 import ./unused
+import ./writing
 
 pub fn add_routes(edit router: http.Router<Text>) {
   router.read("GET /guest-apartment/stays", list_stays)
@@ -56,7 +57,7 @@ fn list_stays(staff: Staff<Text>, paging: owned.Wanted<100>) -> Page<ListedStay>
 // A household has one present stay, so this replaces any that it had.
 fn lend(staff: Staff<Text>, edit tx: Tx, id: Int, stay: Stay) {
   if stay.check_out <= stay.check_in { fail error.bad_request("check_out must be after check_in") }
-  chain = records.load(edit tx, records.chain_id_of(staff, edit tx, id))
+  chain = loading.load(edit tx, loading.chain_id_of(staff, edit tx, id))
   if lending.refusal(chain, id, stay.span(), calendar.today()) is some(refusal) {
     fail error.conflict(code: "{refusal}")
   }
@@ -69,7 +70,7 @@ fn lend(staff: Staff<Text>, edit tx: Tx, id: Int, stay: Stay) {
     """)
   if taken_by is not none { fail error.conflict(code: "apartment_taken") }
 
-  records.change(edit tx, chain.id, (same, permit) => {
+  writing.change(edit tx, chain.id, (same, permit) => {
     stays = access.writable_stays(staff, edit same, permit)
     same.execute("delete from {stays} where household_id = {id}")
 
@@ -82,7 +83,7 @@ fn lend(staff: Staff<Text>, edit tx: Tx, id: Int, stay: Stay) {
 }
 
 fn release(staff: Staff<Text>, edit tx: Tx, id: Int) {
-  records.change(edit tx, records.chain_id_of(staff, edit tx, id), (same, permit) => {
+  writing.change(edit tx, loading.chain_id_of(staff, edit tx, id), (same, permit) => {
     stays = access.writable_stays(staff, edit same, permit)
     same.must_change("delete from {stays} where household_id = {id}")
   })
@@ -120,11 +121,11 @@ fn release_unused_in(
   bookings: [Booking],
   today: Day,
 ) -> List<Booking> {
-  chain = records.load(edit tx, chain_id)
-  found = unused.among(bookings, chain, records.agreement_of(edit tx, chain_id), today)
+  chain = loading.load(edit tx, chain_id)
+  found = unused.among(bookings, chain, loading.agreement_of(edit tx, chain_id), today)
   if found.is_empty() { return [] }
   ids = found.map(it => it.household_id)
-  records.change(edit tx, chain_id, (same, permit) => {
+  writing.change(edit tx, chain_id, (same, permit) => {
     stays = access.writable_stays(staff, edit same, permit)
     same.execute("delete from {stays} where household_id = any({ids})")
   })
@@ -165,8 +166,8 @@ fn movable_chains(staff: Staff<Text>, edit tx: Tx, today: Day) -> List<Chain> {
   )
   var chains = List<Chain>()
   for id in ids {
-    chain = records.load(edit tx, id)
-    if records.agreement_of(edit tx, id) is some(it) and it.is_holding(chain, today) { continue }
+    chain = loading.load(edit tx, id)
+    if loading.agreement_of(edit tx, id) is some(it) and it.is_holding(chain, today) { continue }
     chains.push(chain)
   }
 

@@ -9,9 +9,9 @@ import server/owned
 import server/verbs { Verbs }
 import ./access { Role }
 import ./apartment { Stay }
-import ./records
 import ./schedule { Nights }
 import ./views { ChainView }
+import ./writing
 
 pub fn add_routes(edit router: http.Router<Text>) {
   router.change("PUT /households/:id/accounts/:account_id", add_account)
@@ -82,7 +82,7 @@ fn change_terms(member: SignedIn<Text>, edit tx: Tx, id: Int, patch: http.Patch<
   }
 
   terms.available_dates = Set.of(terms.available_dates).keys().sorted()
-  records.change(edit tx, own.chain_id, (same, permit) => {
+  writing.change(edit tx, own.chain_id, (same, permit) => {
     same.save(access.writable_own_households(member, permit), own, HouseholdRow {
       ..copy own,
       terms,

@@ -1,7 +1,54 @@
-// Turns a chain's rows into the Chain that the planner's claims are about.
-import ./access { SaleFacts }
+// Reads chains and their agreements from the database, as the values that the rules are about.
+import error
+import server/db { Tx }
+import server/http { Staff }
+import ./access { AgreedFacts, SaleFacts }
+import ./agreement { AgreedSale, Agreement }
 import ./chain { Chain, ClosedSale, Household, OpenSale }
 import ./schedule { Allowance, Day, Span }
+
+// ## Reading
+
+// The newest sale closes first, by the database's rule `sales_form_a_line`.
+pub fn find(edit tx: Tx, chain_id: Int) -> Chain? {
+  rows = tx.all<SaleFacts>(
+    "select * from {access.sale_facts()} where chain_id = {chain_id} order by id desc"
+  )
+  if rows.is_empty() { return none }
+  chain = chain_from(rows) else fail error.other("chain {chain_id}'s sales aren't in line")
+  chain
+}
+
+pub fn load(edit tx: Tx, chain_id: Int) -> Chain { error.found(find(edit tx, chain_id)) }
+
+pub fn load_with_sale(edit tx: Tx, sale_id: Int) -> Chain {
+  chain_id =
+    error.found(tx.one<Int>("select chain_id from {access.sale_facts()} where id = {sale_id}"))
+  load(edit tx, chain_id)
+}
+
+pub fn agreement_of(edit tx: Tx, chain_id: Int) -> Agreement? {
+  id = try tx.one<Int>("select id from {access.agreements()} where chain_id = {chain_id}")
+  rows = tx.all<AgreedFacts>(
+    "select * from {access.agreed_sales()} where chain_id = {chain_id} order by sale_id desc"
+  )
+  sales = rows.map(row => AgreedSale {
+    id: row.sale_id,
+    buyer_id: row.buyer_id,
+    on: row.closes_on.day_number(),
+    is_accepted: row.is_accepted,
+  })
+
+  Agreement { id, sales }
+}
+
+pub fn chain_id_of(staff: Staff<Text>, edit tx: Tx, household_id: Int) -> Int {
+  error.found(
+    tx.one<Int>("select chain_id from {access.households(staff)} where id = {household_id}")
+  )
+}
+
+// ## From rows to a Chain
 
 // Whether each sale pays for the next, the last is the move in, and they've closed in that order.
 pub spec fn are_in_line(rows: [SaleFacts]) -> Bool {

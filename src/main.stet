@@ -17,14 +17,14 @@ import ./calendar
 import ./closings
 import ./database
 import ./households
-import ./records
 import ./refusals
 import ./sales
+import ./writing
 
-// Every other write to a chain goes through `records.change`, so a new route can't strand anyone or
+// Every other write to a chain goes through `writing.change`, so a new route can't strand anyone or
 // spoil agreed dates. A new chain has nobody to strand, `Chain.close` judges a closing, and taking
 // one back corrects a fact. Those two see to the chain's agreement themselves.
-claim never uses records.unchecked_permit except [sales.add_chain, closings.close, closings.reopen]
+claim never uses writing.unchecked_permit except [sales.add_chain, closings.close, closings.reopen]
 
 fn add_routes(edit router: http.Router<Text>) {
   accounts.add_routes(edit router)

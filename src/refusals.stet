@@ -1,4 +1,5 @@
-// The reply to every request that fails, whether a handler refused it or the library did.
+// The reply to every request that fails, whether a handler refused it or the library did, and the
+// refusals that several routes give.
 import error
 import json { Json }
 import server/http
@@ -15,4 +16,18 @@ pub fn reply(request: http.Request, e: error.Error) -> http.Response {
   }
 
   http.json(e.status, json.encode(refusal))
+}
+
+pub fn would_strand() -> error.Error {
+  error.conflict(
+    "That would leave a household that has already sold without a home for longer than it agreed to.",
+    code: "would_strand",
+  )
+}
+
+pub fn dates_agreed() -> error.Error {
+  error.conflict(
+    "The closing dates have been agreed, so staff would have to call that off first.",
+    code: "dates_agreed",
+  )
 }

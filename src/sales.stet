@@ -11,8 +11,8 @@ import server/row
 import server/verbs { Verbs }
 import ./access
 import ./households { Terms }
-import ./records { Permit }
 import ./views { ChainView }
+import ./writing { Permit }
 
 pub fn add_routes(edit router: http.Router<Text>) {
   router.change("POST /chains", add_chain)
@@ -69,7 +69,7 @@ data AddedChain is Json { id: Int, household_id: Int, move_in_id: Int, sale_id: 
 
 fn add_chain(staff: Staff<Text>, edit tx: Tx, new: NewChain) -> Created<AddedChain> {
   id = access.insert_chain(staff, edit tx, new.unit_ready_on)
-  permit = records.unchecked_permit(id)
+  permit = writing.unchecked_permit(id)
   household_id = insert_household(staff, edit tx, permit, new.resident)
   move_in_id = row.required(tx.execute_one<Int>("""
     insert into {access.writable_sales(staff, permit)} (chain_id, buyer_id, property, price_cents)
@@ -88,7 +88,7 @@ fn add_buyer(staff: Staff<Text>, edit tx: Tx, id: Int, new: NewBuyer) -> Created
   home = error.check_field("home_to_sell", new.home_to_sell, "is needed, but may be null")
   sale = error.found(tx.find<SaleRow>(access.sales(staff), id))
   if sale.buyer_id is not none { fail error.conflict(code: "already_has_buyer") }
-  records.change(edit tx, sale.chain_id, (same, permit) => {
+  writing.change(edit tx, sale.chain_id, (same, permit) => {
     household_id = insert_household(staff, edit same, permit, new.name)
     same.must_change("""
       update {access.writable_sales(staff, permit)}

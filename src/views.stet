@@ -8,8 +8,9 @@ import server/db { Tx }
 import server/http { SignedIn, Staff }
 import ./access { Sales }
 import ./calendar
+import ./loading
 import ./outlook { Link, Outlook, Reason, Standing, Status }
-import ./records
+import ./writing
 
 // The private side of a sale. The village is the seller if there's no `seller_id`.
 pub data Details { property: Text, price_cents: Int?, seller_id: Int?, buyer_id: Int? }
@@ -116,8 +117,8 @@ pub proof fn other_sales_are_hidden(
 }
 
 fn fetch(edit tx: Tx, chain_id: Int, readable: sql.Rows<Sales>) -> (Outlook, List<SaleRow>) {
-  chain = records.load(edit tx, chain_id)
-  seen = outlook.with_agreement(chain, records.agreement_of(edit tx, chain_id), calendar.today())
+  chain = loading.load(edit tx, chain_id)
+  seen = outlook.with_agreement(chain, loading.agreement_of(edit tx, chain_id), calendar.today())
   (seen, tx.all<SaleRow>("select * from {readable} where chain_id = {chain_id}"))
 }
 
