@@ -9,31 +9,35 @@ import server/config
 import server/db { Db, Tx }
 import server/http
 import ./access { Role }
-import ./accounts
-import ./agreements
-import ./amendments
-import ./apartment
+import ./account_routes
+import ./agreement_routes
+import ./amendment_routes
+import ./apartment_routes
 import ./calendar
-import ./closings
+import ./chain_routes
+import ./closing_routes
 import ./database
-import ./households
+import ./household_routes
 import ./refusals
-import ./sales
 import ./writing
 
 // Every other write to a chain goes through `writing.change`, so a new route can't strand anyone or
 // spoil agreed dates. A new chain has nobody to strand, `Chain.close` judges a closing, and taking
 // one back corrects a fact. Those two see to the chain's agreement themselves.
-claim never uses writing.unchecked_permit except [sales.add_chain, closings.close, closings.reopen]
+claim never uses writing.unchecked_permit except [
+  chain_routes.add_chain,
+  closing_routes.close,
+  closing_routes.reopen,
+]
 
 fn add_routes(edit router: http.Router<Text>) {
-  accounts.add_routes(edit router)
-  sales.add_routes(edit router)
-  amendments.add_routes(edit router)
-  households.add_routes(edit router)
-  agreements.add_routes(edit router)
-  closings.add_routes(edit router)
-  apartment.add_routes(edit router)
+  account_routes.add_routes(edit router)
+  chain_routes.add_routes(edit router)
+  amendment_routes.add_routes(edit router)
+  household_routes.add_routes(edit router)
+  agreement_routes.add_routes(edit router)
+  closing_routes.add_routes(edit router)
+  apartment_routes.add_routes(edit router)
   router.health("/healthz", () => true)
 }
 

@@ -9,9 +9,9 @@ import server/verbs { Verbs }
 import ./access
 import ./calendar
 import ./chain { Chain }
+import ./chain_routes { Cents, Label }
 import ./loading
 import ./refusals
-import ./sales { Cents, Label }
 import ./writing { Permit }
 
 pub fn add_routes(edit router: http.Router<Text>) {
@@ -68,7 +68,7 @@ fn add_sale(staff: Staff<Text>, edit tx: Tx, id: Int, new: NewSale) -> Created<A
 
   writing.change(edit tx, chain.id, (same, permit) => {
     Created(AddedSale {
-      sale_id: sales.insert_sale(staff, edit same, permit, id, new.home_to_sell),
+      sale_id: chain_routes.insert_sale(staff, edit same, permit, id, new.home_to_sell),
     })
   })
 }

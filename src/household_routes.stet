@@ -8,7 +8,7 @@ import server/http { SignedIn, Staff }
 import server/owned
 import server/verbs { Verbs }
 import ./access { Role }
-import ./apartment { Stay }
+import ./apartment_routes { Stay }
 import ./schedule { Nights }
 import ./views { ChainView }
 import ./writing

@@ -10,7 +10,7 @@ import server/owned
 import server/row
 import server/verbs { Verbs }
 import ./access
-import ./households { Terms }
+import ./household_routes { Terms }
 import ./views { ChainView }
 import ./writing { Permit }
 
