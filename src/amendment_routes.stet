@@ -36,11 +36,11 @@ fn change_chain(staff: Staff<Text>, edit tx: Tx, id: Int, new: ChainChange) {
 }
 
 data SaleFields is Json, Row { property: Label, price_cents: Cents? }
-data SaleRow is Row { id: Int, chain_id: Int, fields: SaleFields }
+data EditableSale is Row { id: Int, chain_id: Int, fields: SaleFields }
 
 fn change_sale(staff: Staff<Text>, edit tx: Tx, id: Int, patch: http.Patch<SaleFields>) {
-  sale = error.found(tx.find<SaleRow>(access.sales(staff), id))
-  changed = SaleRow { ..copy sale, fields: patch.applied_to(sale.fields) }
+  sale = error.found(tx.find<EditableSale>(access.sales(staff), id))
+  changed = EditableSale { ..copy sale, fields: patch.applied_to(sale.fields) }
   writing.change(edit tx, sale.chain_id, (same, permit) => {
     same.save(access.writable_sales(staff, permit), sale, changed)
   })

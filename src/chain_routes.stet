@@ -1,6 +1,5 @@
-// Staff record each resident's move, and the sales that it depends on.
+// Staff record each resident's move and the sales that it depends on, and read the chains.
 import error
-import format
 import json { Json }
 import sql { Row }
 import time { Date }
@@ -10,8 +9,7 @@ import server/owned
 import server/row
 import server/verbs { Verbs }
 import ./access
-import ./household_routes { Terms }
-import ./views { ChainView }
+import ./views { ChainRow, StaffView }
 import ./writing { Permit }
 
 pub fn add_routes(edit router: http.Router<Text>) {
@@ -29,7 +27,7 @@ pub type Label = Text
 
 pub type Cents = Int where 0 <= it <= 1_000_000_000_000
 
-data SaleRow is Row { id: Int, chain_id: Int, buyer_id: Int? }
+data SaleAndBuyer is Row { id: Int, chain_id: Int, buyer_id: Int? }
 
 fn insert_household(staff: Staff<Text>, edit tx: Tx, permit: Permit, name: Str) -> Int {
   row.required(tx.execute_one<Int>("""
@@ -86,7 +84,7 @@ AddedBuyer is Json { writes_null = true }
 
 fn add_buyer(staff: Staff<Text>, edit tx: Tx, id: Int, new: NewBuyer) -> Created<AddedBuyer> {
   home = error.check_field("home_to_sell", new.home_to_sell, "is needed, but may be null")
-  sale = error.found(tx.find<SaleRow>(access.sales(staff), id))
+  sale = error.found(tx.find<SaleAndBuyer>(access.sales(staff), id))
   if sale.buyer_id is not none { fail error.conflict(code: "already_has_buyer") }
   writing.change(edit tx, sale.chain_id, (same, permit) => {
     household_id = insert_household(staff, edit same, permit, new.name)
@@ -104,35 +102,14 @@ fn add_buyer(staff: Staff<Text>, edit tx: Tx, id: Int, new: NewBuyer) -> Created
   })
 }
 
-data ChainRow is Row { id: Int, unit_ready_on: Date }
-data HouseholdRow is Json, Row { id: Int, name: Text, terms: Terms, account_ids: List<Int> }
-
-data StaffView is Json {
-  id: Int,
-  unit_ready_on: Date,
-  households: List<HouseholdRow>,
-  chain: format.Flat<ChainView>,
-}
-
-fn staff_view(staff: Staff<Text>, edit tx: Tx, found: ChainRow) -> StaffView {
-  parties = tx.all<HouseholdRow>("""
-    select *, array(
-      select speaker.account_id from {access.speakers(staff)}
-      where speaker.household_id = household.id order by speaker.account_id) as account_ids
-    from {access.households(staff)} where chain_id = {found.id} order by id desc
-    """)
-  chain = format.Flat(views.for_staff(staff, edit tx, found.id))
-  StaffView { id: found.id, unit_ready_on: found.unit_ready_on, households: parties, chain }
-}
-
 fn show_chain(staff: Staff<Text>, edit tx: Tx, id: Int) -> StaffView {
   found = error.found(tx.find<ChainRow>(access.chains(staff), id))
-  staff_view(staff, edit tx, found)
+  views.for_staff(staff, edit tx, found)
 }
 
 fn list_chains(staff: Staff<Text>, edit tx: Tx, paging: owned.Wanted<50>) -> Page<StaffView> {
   page = tx.page<ChainRow>(access.chains(staff), "id", paging.page())
   var items = List<StaffView>()
-  for found in page.items { items.push(staff_view(staff, edit tx, found)) }
+  for found in page.items { items.push(views.for_staff(staff, edit tx, found)) }
   Page { items, next: page.next }
 }

@@ -2,14 +2,13 @@
 import error
 import json { Json }
 import sql { Row }
-import time { Date }
 import server/db { Page, Tx }
 import server/http { SignedIn, Staff }
 import server/owned
 import server/verbs { Verbs }
 import ./access { Role }
 import ./apartment_routes { Stay }
-import ./schedule { Nights }
+import ./terms { Terms }
 import ./views { ChainView }
 import ./writing
 
@@ -45,19 +44,7 @@ fn remove_account(staff: Staff<Text>, edit tx: Tx, id: Int, account_id: Int) {
 
 // ## What a household sees and says
 
-type AvailableDates = List<Date> where it.size <= 366, "can't have more than 366 dates"
-
-pub data Terms {
-  is_ready: Bool,
-  available_dates: AvailableDates,
-  max_nights: Nights,  // How many nights it agrees to be without a home.
-  own_nights: Nights,  // How many of those it can arrange without the guest apartment.
-}
-
-pub Terms is Json
-pub Terms is Row
-
-data HouseholdRow is Row { id: Int, chain_id: Int, name: Text, terms: Terms }
+data OwnHousehold is Row { id: Int, chain_id: Int, name: Text, terms: Terms }
 data HouseholdView { id: Int, name: Text, terms: Terms, guest_stay: Stay?, chain: ChainView }
 HouseholdView is Json { writes_null = true }
 
@@ -67,7 +54,7 @@ fn list_own(member: SignedIn<Text>, paging: owned.Wanted<100>) -> Page<Named> {
 
 // Someone else's household gets 404, as if it didn't exist.
 fn show_own(member: SignedIn<Text>, edit tx: Tx, id: Int) -> HouseholdView {
-  own = error.found(tx.find<HouseholdRow>(access.own_households(member), id))
+  own = error.found(tx.find<OwnHousehold>(access.own_households(member), id))
   chain = views.for_household(member, edit tx, own.chain_id, id)
   guest_stay = tx.one<Stay>("select * from {access.own_stays(member)} where household_id = {id}")
   HouseholdView { id, name: own.name, terms: own.terms, guest_stay, chain }
@@ -75,7 +62,7 @@ fn show_own(member: SignedIn<Text>, edit tx: Tx, id: Int) -> HouseholdView {
 
 // This is a patch, so that a household and its agent don't overwrite each other's fields.
 fn change_terms(member: SignedIn<Text>, edit tx: Tx, id: Int, patch: http.Patch<Terms>) -> Terms {
-  own = error.found(tx.find<HouseholdRow>(access.own_households(member), id))
+  own = error.found(tx.find<OwnHousehold>(access.own_households(member), id))
   var terms = patch.applied_to(own.terms)
   if terms.own_nights > terms.max_nights {
     fail error.bad_request("own_nights can't be more than max_nights")
@@ -83,7 +70,7 @@ fn change_terms(member: SignedIn<Text>, edit tx: Tx, id: Int, patch: http.Patch<
 
   terms.available_dates = Set.of(terms.available_dates).keys().sorted()
   writing.change(edit tx, own.chain_id, (same, permit) => {
-    same.save(access.writable_own_households(member, permit), own, HouseholdRow {
+    same.save(access.writable_own_households(member, permit), own, OwnHousehold {
       ..copy own,
       terms,
     })

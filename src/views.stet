@@ -10,14 +10,15 @@ import ./access { Sales }
 import ./calendar
 import ./loading
 import ./outlook { Link, Outlook, Reason, Standing, Status }
+import ./terms { Terms }
 import ./writing
 
 // The private side of a sale. The village is the seller if there's no `seller_id`.
 pub data Details { property: Text, price_cents: Int?, seller_id: Int?, buyer_id: Int? }
 Details is Json { writes_null = true }
 
-pub data SaleRow { id: Int, details: Details }
-SaleRow is Row
+pub data DetailedSale { id: Int, details: Details }
+DetailedSale is Row
 Details is Row
 
 pub data SaleView { link: format.Flat<Link>, details: Details? }
@@ -49,12 +50,12 @@ spec fn ChainView.repeats(self, seen: Outlook) -> Bool {
     and every at, sale in @sales { sale.link.value == seen.links[at] }
 }
 
-fn details_of(sale_id: Int, rows: [SaleRow]) -> Details? {
+fn details_of(sale_id: Int, rows: [DetailedSale]) -> Details? {
   rows.first_where(row => row.id == sale_id)?.details
 }
 
 // Only the sales in `rows` get their details.
-fn render(seen: Outlook, rows: [SaleRow]) -> ChainView {
+fn render(seen: Outlook, rows: [DetailedSale]) -> ChainView {
   claim result.repeats(seen)
   claim every sale in result.sales {
     if sale.details is some(details) {
@@ -79,11 +80,11 @@ fn render(seen: Outlook, rows: [SaleRow]) -> ChainView {
   }
 }
 
-spec fn is_party_to(household_id: Int, row: SaleRow) -> Bool {
+spec fn is_party_to(household_id: Int, row: DetailedSale) -> Bool {
   row.details.seller_id == household_id or row.details.buyer_id == household_id
 }
 
-fn render_for(household_id: Int, seen: Outlook, rows: [SaleRow]) -> ChainView {
+fn render_for(household_id: Int, seen: Outlook, rows: [DetailedSale]) -> ChainView {
   claim result.repeats(seen)
 
   // It does get the details of its own sale and purchase.
@@ -96,7 +97,7 @@ fn render_for(household_id: Int, seen: Outlook, rows: [SaleRow]) -> ChainView {
   render(seen, own_rows(household_id, rows))
 }
 
-fn own_rows(household_id: Int, rows: [SaleRow]) -> List<SaleRow> {
+fn own_rows(household_id: Int, rows: [DetailedSale]) -> List<DetailedSale> {
   rows.filter(row => row.details.seller_id == household_id or row.details.buyer_id == household_id)
 }
 
@@ -104,9 +105,9 @@ fn own_rows(household_id: Int, rows: [SaleRow]) -> List<SaleRow> {
 pub proof fn other_sales_are_hidden(
   household_id: Int,
   seen: Outlook,
-  rows: [SaleRow],
+  rows: [DetailedSale],
   at: Int,
-  changed: SaleRow,
+  changed: DetailedSale,
 ) {
   require 0 <= at < rows.size
   require not is_party_to(household_id, rows[at]) and not is_party_to(household_id, changed)
@@ -116,15 +117,10 @@ pub proof fn other_sales_are_hidden(
   )
 }
 
-fn fetch(edit tx: Tx, chain_id: Int, readable: sql.Rows<Sales>) -> (Outlook, List<SaleRow>) {
+fn fetch(edit tx: Tx, chain_id: Int, readable: sql.Rows<Sales>) -> (Outlook, List<DetailedSale>) {
   chain = loading.load(edit tx, chain_id)
   seen = outlook.with_agreement(chain, loading.agreement_of(edit tx, chain_id), calendar.today())
-  (seen, tx.all<SaleRow>("select * from {readable} where chain_id = {chain_id}"))
-}
-
-pub fn for_staff(staff: Staff<Text>, edit tx: Tx, chain_id: Int) -> ChainView {
-  (seen, rows) = fetch(edit tx, chain_id, access.sales(staff))
-  render(seen, rows)
+  (seen, tx.all<DetailedSale>("select * from {readable} where chain_id = {chain_id}"))
 }
 
 // The query leaves out other links' rows too, but a proof can't see what it returns.
@@ -136,4 +132,32 @@ pub fn for_household(
 ) -> ChainView {
   (seen, rows) = fetch(edit tx, chain_id, access.own_sales(member, household_id))
   render_for(household_id, seen, rows)
+}
+
+// ## What only staff see
+
+pub data ChainRow { id: Int, unit_ready_on: Date }
+pub ChainRow is Row
+
+data ListedHousehold is Json, Row { id: Int, name: Text, terms: Terms, account_ids: List<Int> }
+
+pub type StaffView {
+  id: Int,
+  unit_ready_on: Date,
+  households: List<ListedHousehold>,
+  chain: format.Flat<ChainView>,
+}
+
+pub StaffView is Json
+
+pub fn for_staff(staff: Staff<Text>, edit tx: Tx, found: ChainRow) -> StaffView {
+  parties = tx.all<ListedHousehold>("""
+    select *, array(
+      select speaker.account_id from {access.speakers(staff)}
+      where speaker.household_id = household.id order by speaker.account_id) as account_ids
+    from {access.households(staff)} where chain_id = {found.id} order by id desc
+    """)
+  (seen, rows) = fetch(edit tx, found.id, access.sales(staff))
+  chain = format.Flat(render(seen, rows))
+  StaffView { id: found.id, unit_ready_on: found.unit_ready_on, households: parties, chain }
 }
