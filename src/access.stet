@@ -115,9 +115,15 @@ pub fn speakers(staff: Staff<Text>) -> sql.Writable<Speakers, sql.Everyone> {
 
 // ## What a member reaches
 
+data HouseholdId is Row { household_id: Int }
+
+// The households that the member speaks for. All that it reaches goes by these.
+fn own_ids(member: SignedIn<Text>) -> sql.Rows<HouseholdId> {
+  "select speaker.household_id from {Speakers.readable(member.owner())}"
+}
+
 fn spoken_for(member: SignedIn<Text>) -> sql.Writable<Households, sql.Everyone> {
-  Households.rows()
-    .where("id in (select speaker.household_id from {Speakers.readable(member.owner())})")
+  Households.rows().where("id in (select * from {own_ids(member)})")
 }
 
 pub fn own_households(member: SignedIn<Text>) -> sql.Rows<Households> {
@@ -128,16 +134,12 @@ pub fn own_households(member: SignedIn<Text>) -> sql.Rows<Households> {
 pub fn own_sales(member: SignedIn<Text>, household_id: Int) -> sql.Rows<Sales> {
   Sales.rows()
     .where("{household_id} in (seller_id, buyer_id)")
-    .where(
-      "{household_id} in (select speaker.household_id from {Speakers.readable(member.owner())})"
-    )
+    .where("{household_id} in (select * from {own_ids(member)})")
     .read_only()
 }
 
 pub fn own_stays(member: SignedIn<Text>) -> sql.Rows<Stays> {
-  Stays.rows()
-    .where("household_id in (select speaker.household_id from {Speakers.readable(member.owner())})")
-    .read_only()
+  Stays.rows().where("household_id in (select * from {own_ids(member)})").read_only()
 }
 
 // ## What may be written
@@ -207,7 +209,7 @@ pub fn writable_own_agreed_sales(
   permit: Permit,
 ) -> sql.Writable<AgreedSales, sql.Everyone> {
   AgreedSales.rows()
-    .where("buyer_id in (select speaker.household_id from {Speakers.readable(member.owner())})")
+    .where("buyer_id in (select * from {own_ids(member)})")
     .restrict_to("chain_id = {permit.chain_id}")
 }
 
