@@ -18,8 +18,7 @@
 - The village can hand over a unit on any day from `unit_ready_on`. Weekends and holidays aren't special.
 - A change of terms is refused if it would strand a household that has already sold. But one that sets `is_ready` to false is always accepted, if it leaves out the other terms or repeats them as they are.
 - Once a chain is stranded, changes of terms aren't refused for that household's sake. So others may give their real dates, though that lengthens its wait. The others in its chain don't count as stranded themselves.
-- When a purchase falls through, its buyer and everyone whose sale led up to it are deleted, with their stays. That's refused if one of them is in the guest apartment. While a household is between homes, only it can be withdrawn, and only once it's stranded.
-- A chain has at most 30 sales, counting the move in. A household has at most 366 dates and 365 nights, and a name or an address at most 200 characters. An account's name has at most 100.
+- A withdrawal also deletes the stays of the households that it deletes, and is refused if one of them is in the guest apartment. While a household is between homes, only it can be withdrawn, and only once it's stranded.
 
 ### The hold-up
 - When a chain has dates, the wait runs from the first day that any of its sales could close, or from today if that's the day of the move in. Each day of it is charged to the sale that rules out the longest run of days from there. The sale with the most is the hold-up, and a tie goes to the one that closes first.
@@ -34,20 +33,19 @@
 ### Stays
 - A stay covers the nights from check-in up to check-out, so one household can arrive on the day that another leaves.
 - A household has one present stay, and `guest_stay` and the list of stays show only that. It blocks the apartment until staff change or release it, even if the plan no longer uses it or the household now agrees to fewer nights.
-- Each night of a stay that's before today counts as spent in the apartment. It counts toward `max_nights` in plans, closings and offers, but `more_nights_than_agreed` only counts the stay that's being booked. So a stranded household can still be given a bed, for up to `max_nights` at a time. One that agreed to none has to raise that first.
+- Each night of a stay that's before today counts as spent in the apartment. It counts toward `max_nights` in plans, closings and offers, but `more_nights_than_agreed` only counts the stay that's being booked. So a stranded household can still be given a bed, for up to `max_nights` at a time.
 - A stranded household's stay can't be released, shortened or moved if it would then be without a bed any sooner, counting the nights that it can arrange by itself, unless that gives the chain a plan. If it leaves the apartment early, it says so by raising `own_nights`.
 - Whether a stay is unused goes by the chain's `closed_on` and `earliest_on`, and by the days of an agreement that isn't broken, but not by one day from each. A sale that closed before the agreement was proposed has its `closed_on` in both. So a stay that only a stranded chain's `overdue` agreement relies on is kept. An unused stay is released whole.
 
 ### Offers
 - Each purchase is a move, including the resident's move into the village. A loan frees a move if it gets a date that it didn't have, or an earlier one.
-- Each offer is for one more loan, or for moving a household's stay. Offers are alternatives. A chain that needs two more loans gets none, though staff can book both.
-- An offer asks for the fewest nights from today on that give its dates, and of those the earliest. One that goes on from a stay under way, even one that checks out today, includes that stay's nights since the sale.
+- An offer is for one more loan, or for moving a household's stay. It asks for the fewest nights from today on that give its dates, and of those the earliest. One that goes on from a stay under way, even one that checks out today, includes that stay's nights since the sale.
 - Among offers that free as many moves, a chain with no dates comes first, and then the resident who gains the most days, the earlier move in, and the shorter stay.
 
 ### Agreements
 - A proposal replaces the chain's last agreement, with a new `id`. It's refused for `dates_agreed` if that one is `agreed`, even in a complete chain, or else for `no_dates`, and the last one then stays as it was.
 - An acceptance may be repeated, but not taken back. It's refused for `not_current` if the agreement is broken or isn't the chain's, or else for `already_closed` if the household has bought. It outlasts any change that leaves the dates working.
 - A change or a closing only gets `dates_agreed` if nothing else refuses it.
-- Whether dates are held goes by the chain as it was before the change. If they still work after a change to a stranded chain, the agreement stays `overdue`, and holds them again once the chain isn't stranded.
+- While a chain is stranded, changes are judged and offers are made as if it had no agreement. That goes by the chain as it was before the change. If the agreed dates still work afterward, the agreement stays `overdue`, and holds them again once the chain isn't stranded.
 - Whether an agreement's dates work is only asked of its open sales, and leaves aside that days have passed. So a household that has bought may change its terms freely, and one that's overdue has to keep listing the day that has passed while the dates are held.
 - An agreement is broken for good when staff call it off, a change is accepted after which its dates don't work, a sale closes on another day, a closing is taken back, or a sale or a buyer is added or removed. A `proposed` one is also broken when any sale closes, or its first day passes. That last goes by the clock until the chain is next changed, so putting the clock or the time zone back before then undoes it.
