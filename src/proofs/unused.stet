@@ -125,6 +125,7 @@ proof fn compare_dates(
   prove every at in 1..dates.size {
     compares_at(released, before, after, dates, at, dates[at - 1], today)
   } by {
+    // This buyer sells on the day of the sale before its purchase.
     compare_gap(released, before, after, dates, at, dates[at - 1], today)
   }
 
