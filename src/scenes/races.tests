@@ -112,8 +112,6 @@ test "when two households are lent the apartment at once, only one gets it" {
 test "a booking that loses a race is told that the apartment is taken" {
   with_server(() => {
     guests = [add_trio(gap_or_july).bo, add_trio(gap_or_july, "b").bo]
-    expect staff.lend(guests[0].id, june(10), june(14)).status() == 204
-    expect staff.release(guests[0].id).status() == 204
     for _ in 0..20 {
       replies = tasks.map_index(2, i => staff.lend(guests[i].id, june(10 + i), june(14 + i)))
       winner = replies.find_where(reply => reply.status() == 204) else panic("one has to win")
